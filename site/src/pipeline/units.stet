@@ -1,0 +1,19 @@
+// The quantities that every stage shares.
+
+pub const micros_per_second = 1_000_000
+
+// Far enough from zero for a logger that writes Unix time.
+pub const latest_time = 4_000_000_000 * micros_per_second
+
+// A moment on a logger's clock, in whole microseconds, so that comparing two is exact.
+pub type Time = Int where -latest_time <= it <= latest_time
+
+// A sound level in decibels. It may be negative, as levels relative to full scale are.
+pub type Level = F64 where -200.0 <= it <= 200.0
+
+pub fn seconds(micros: Int) -> F64 { F64(micros) / F64(micros_per_second) }
+
+// The nearest Time, or none if the number is out of range.
+pub fn time_from_seconds(count: F64) -> Time? {
+  Time.of(try (count * F64(micros_per_second)).round().to_int())
+}
