@@ -1,0 +1,69 @@
+// Sixty pulses, 10 ms apart.
+fn steady() -> List<Time> { List.filled_by(60, index => index * 10_000) }
+
+fn with_extra(extra: Time) -> List<Time> { (steady() + [extra]).sorted() }
+
+fn without(from: Time, to: Time) -> List<Time> { steady().filter(time => not (from <= time <= to)) }
+
+fn times(mended: Mended) -> List<Time> { mended.pulses.map(pulse => pulse.time) }
+
+test "a clean log is left alone" {
+  mended = mend(steady())
+  expect times(mended) == steady() and mended.repairs.is_empty()
+}
+
+test "a stray pulse is removed wherever it falls between two real ones" {
+  stray = 300_000 + each(0..20) * 500
+  mended = mend(with_extra(stray))
+  expect times(mended) == steady()
+  expect mended.repairs == [Repair { fault: :doubled, from: 300_000, to: stray }]
+}
+
+test "up to four missed pulses are restored" {
+  count = each(1..=4)
+  mended = mend(without(310_000, 300_000 + count * 10_000))
+  expect times(mended) == steady()
+  expect mended.repairs
+    == [Repair { fault: :missed(count), from: 300_000, to: 310_000 + count * 10_000 }]
+  expect mended.pulses.count(pulse => pulse.is_restored) == count
+}
+
+test "five missed pulses are a dropout, and none is made up" {
+  mended = mend(without(310_000, 350_000))
+  expect times(mended) == without(310_000, 350_000)
+  expect mended.repairs == [Repair { fault: :dropout, from: 300_000, to: 360_000 }]
+  expect mended.pulses.filter(pulse => pulse.follows_dropout).map(pulse => pulse.time) == [360_000]
+}
+
+test "a gap of one and a half beats isn't guessed at" {
+  mended = mend(steady().map(time => if time > 300_000 { time + 5000 } else { time }))
+  expect mended.repairs == [Repair { fault: :dropout, from: 300_000, to: 315_000 }]
+}
+
+test "a log in which every pulse is written twice is halved" {
+  expect times(mend(steady().flat_map(time => [time, time]))) == steady()
+}
+
+expect mend([]).pulses.is_empty()
+expect times(mend([5, 5, 5])) == [5]
+expect times(mend([-units.latest_time, 0, units.latest_time])).size == 3
+
+test "scattered faults are undone while the engine speeds up" (faults: List<(Bool, u8)>) {
+  var truth = List<Time>(), logged = List<Time>(), time = 0
+  for index in 0..400 {
+    gap = 12_000_000 / (400 + index)
+    time += gap
+    truth.push(time)
+    fault = if index % 8 == 7 and index < 390 { faults.get(index / 8) } else { none }
+    if fault is not some((true, _)) { logged.push(time) }
+    if fault is some((false, place)) { logged.push(time + gap * Int(place) / 300) }
+  }
+
+  mended = times(mend(logged))
+  expect mended.size == truth.size
+  expect every index, real in truth { (mended[index] - real).abs() < 1000 }
+}
+
+test "any log can be mended" (logged: List<Time>) {
+  expect mend(logged.sorted()).pulses.is_empty() == logged.is_empty()
+}
