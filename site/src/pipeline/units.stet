@@ -11,6 +11,9 @@ pub type Time = Int where -latest_time <= it <= latest_time
 // A sound level in decibels. It may be negative, as levels relative to full scale are.
 pub type Level = F64 where -200.0 <= it <= 200.0
 
+// An engine speed in whole revolutions per minute. The limit is far above any engine's.
+pub type Rpm = Int where 0 <= it <= 100_000
+
 pub fn seconds(micros: Int) -> F64 { F64(micros) / F64(micros_per_second) }
 
 // The nearest Time, or none if the number is out of range.

@@ -1,0 +1,52 @@
+fn measured(logged: [Time], per_turn: PulsesPerTurn = 1) -> Trace {
+  measure(pulses.mend(logged), per_turn, 100)
+}
+
+// A trace with a reading at each whole second from 0. A speed of 0 stands for a lost reading.
+pub fn trace_of(speeds: [Rpm]) -> Trace {
+  var readings = List<Reading>()
+  for second, rpm in speeds {
+    follows_gap = second > 0 and speeds[second - 1] == 0
+    if rpm > 0 {
+      readings.push(Reading { time: second * 1_000_000, rpm, follows_gap })
+    }
+  }
+
+  Trace { readings }
+}
+
+test "a pulse every 10 ms is 6,000 rpm, or 3,000 if there are two to a turn" {
+  logged: List<Time> = List.filled_by(25, index => index * 10_000)
+  expect measured(logged).readings
+    == [Reading { time: 50_000, rpm: 6000 }, Reading { time: 150_000, rpm: 6000 }]
+  expect measured(logged, per_turn: 2).readings.map(reading => reading.rpm) == [3000, 3000]
+}
+
+test "unevenly spaced teeth don't ripple the speed" {
+  logged: List<Time> = List.filled_by(200, index => index * 7000 + [0, 600, -300][index % 3])
+  readings = measured(logged, per_turn: 3).readings
+  expect readings.size == 13 and readings.all(reading => reading.rpm == 2857)
+}
+
+test "no window reaches across a dropout, and the speed there is unknown" {
+  logged: List<Time> = List.filled_by(100, index => index * 10_000)
+  trace = measured(logged.filter(time => not (250_000 < time < 600_000)))
+  expect trace.readings.all(reading => reading.rpm == 6000)
+  expect trace.readings.filter(it => it.follows_gap).map(it => it.time) == [650_000]
+  expect trace.rpm_at(400_000) is none and trace.rpm_at(700_000) == 6000
+}
+
+expect measured([]).readings.is_empty()
+expect measured(List.filled_by(2000, index => index * 100)).readings.is_empty()
+
+test "the speed between two readings is on the line between them" {
+  trace = trace_of([1000, 2000, 1600])
+  expect trace.rpm_at(250_000) == 1250 and trace.rpm_at(1_500_000) == 1800
+  expect trace.rpm_at(-1) is none and trace.rpm_at(2_000_000) is none
+}
+
+test "a moment is only rising once it's two steps clear of anything else" {
+  trace = trace_of([900, 900, 1000, 1100, 1200, 1300, 1400, 1500, 1400])
+  expect trace.rising_rpm_at(2_999_999) is none and trace.rising_rpm_at(3_000_000) == 1100
+  expect trace.rising_rpm_at(4_999_999) == 1299 and trace.rising_rpm_at(5_000_000) is none
+}
