@@ -1,0 +1,128 @@
+// Cuts the rising sweeps out of the speed trace, and picks the sound samples that belong to each.
+import ./logs { Measurement }
+import ./speed { Reading, Trace }
+import ./units { Level, Rpm, Time, micros_per_second }
+
+pub type LeastRise = Int where 100 <= it <= 10_000, "Enter a whole number from 100 to 10,000."
+
+// A climb is a stretch that rises at every step. These two limits tell one from a drifting cruise
+// or a hunting idle.
+const least_rpm_per_second = 20
+const least_climb = 60
+
+// Two climbs are one sweep if the driver only hesitated between them. A gear change dips further.
+const longest_pause = 2 * micros_per_second
+const deepest_dip = 300
+
+// The readings from the foot of a sweep to its top.
+pub data Sweep { readings: List<Reading> } where readings.size >= 2
+
+// A measurement that has been given its engine speed. Its time is on the tachometer's clock.
+pub data Sample { time: Int, rpm: Rpm, level: Level }
+
+// Positions in a trace's readings.
+data Span { first: Size, last: Size } where first < last
+
+pub fn Sweep.start(self) -> Reading { @readings[0] }
+
+pub fn Sweep.end(self) -> Reading { @readings[@readings.size - 1] }
+
+pub fn Sweep.rise(self) -> Int { @end().rpm - @start().rpm }
+
+pub fn Sweep.duration(self) -> Int { @end().time - @start().time }
+
+pub fn Sweep.covers(self, time: Int) -> Bool { @start().time <= time < @end().time }
+
+pub fn cut(trace: Trace, least_rise: LeastRise) -> List<Sweep> {
+  claim every sweep in result { sweep.rise() >= least_rise }
+
+  // Sweeps never overlap, so no sample can be in two of them.
+  claim every later in 0..result.size {
+    every earlier in 0..later { result[earlier].end().time <= result[later].start().time }
+  }
+
+  var sweeps = List<Sweep>()
+  for span in join_climbs(trace.readings, find_climbs(trace.readings)) {
+    sweep = Sweep { readings: trace.readings[span.first..span.last + 1] }
+    if sweep.rise() >= least_rise { sweeps.push(sweep) }
+  }
+
+  sweeps
+}
+
+fn find_climbs(readings: [Reading]) -> List<Span> {
+  claim are_in_order(result, readings.size)
+
+  var climbs = List<Span>(), first = 0
+  for last in 0..readings.size {
+    if last + 1 < readings.size and is_climbing(readings[last], readings[last + 1]) { continue }
+    if readings[last].rpm - readings[first].rpm >= least_climb { climbs.push(Span { first, last }) }
+    first = last + 1
+  }
+
+  climbs
+}
+
+fn is_climbing(from: Reading, to: Reading) -> Bool {
+  least_gain = F64(least_rpm_per_second) * units.seconds(to.time - from.time)
+  not to.follows_gap and F64(to.rpm - from.rpm) >= least_gain
+}
+
+fn join_climbs(readings: [Reading], climbs: [Span]) -> List<Span> {
+  require are_in_order(climbs, readings.size)
+  claim are_in_order(result, readings.size)
+
+  var joined = List<Span>()
+  for climb in climbs {
+    if joined.last() is some(so_far) and carries_on(readings, so_far, climb) {
+      joined[joined.size - 1] = Span { first: so_far.first, last: climb.last }
+    } else {
+      joined.push(climb)
+    }
+  }
+
+  joined
+}
+
+fn carries_on(readings: [Reading], so_far: Span, climb: Span) -> Bool {
+  (top, foot) = (readings[so_far.last], readings[climb.first])
+  foot.time - top.time <= longest_pause
+    and top.rpm - foot.rpm <= deepest_dip
+    and readings[climb.last].rpm > top.rpm
+}
+
+fn are_in_order(spans: [Span], reading_count: Size) -> Bool {
+  every later, span in spans {
+    span.last < reading_count and every earlier in 0..later { spans[earlier].last < span.first }
+  }
+}
+
+// `offset` is what to add to a time in the noise log to get the tachometer's time.
+pub fn Sweep.pick_samples(self, trace: Trace, noise: [Measurement], offset: Int) -> List<Sample> {
+  // Each measurement that was taken in this sweep while the speed was rising is kept, and no other.
+  spec kept =
+    noise.filter(row => @covers(row.time + offset) and speed.is_rising_at(trace, row.time + offset))
+  claim result.map(sample => sample.time) == kept.map(row => row.time + offset)
+  claim identical(result.map(sample => sample.level), kept.map(row => row.level))
+  claim every sample in result { trace.rpm_at(sample.time) == sample.rpm }
+
+  // Whatever "rising" is taken to mean, the engine wasn't slowing down, and its speed was known.
+  claim every sample in result {
+    every step in 0..trace.readings.size - 1 {
+      (before, after) = (trace.readings[step], trace.readings[step + 1])
+      if before.time <= sample.time <= after.time {
+        before.rpm < after.rpm and not after.follows_gap
+      }
+    }
+  }
+
+  var samples = List<Sample>()
+  for row in noise {
+    time = row.time + offset
+    if @covers(time) and trace.rising_rpm_at(time) is some(rpm) {
+      samples.push(Sample { time, rpm, level: row.level })
+    }
+  }
+
+  samples
+}
