@@ -1,0 +1,141 @@
+// Judges whether each sweep is comparable with the others, and applies the engineer's own choices.
+import ./logs { Measurement }
+import ./speed { Trace }
+import ./sweeps { Sample, Sweep }
+import ./units { micros_per_second }
+
+// How far a run's rate may be from the typical one, in percent.
+pub type Tolerance = Int where 5 <= it <= 100
+
+// A run hesitates if it goes this long without reaching a new top speed.
+const hesitation = micros_per_second * 4 / 10
+
+// A run is uneven if it strays from a straight climb by more than this share of its rise.
+const most_bend = 0.15
+
+pub type Verdict = comparable | silent | hesitates | uneven | too_fast | too_slow
+
+// A choice belongs to whichever sweep covers its time. So it stays with its run when a new setting
+// moves that run's ends or changes its number.
+pub data Choice { time: Int, is_accepted: Bool }
+
+pub data Run {
+  key number: Int,
+  sweep: Sweep,
+  samples: List<Sample>,
+  // The rate that it was compared with, in rpm a second.
+  typical_rate: Int,
+  verdict: Verdict,
+  is_accepted: Bool,
+}
+
+// A run counts if the engineer says so, or else if it's comparable. One with no sound never does.
+pub fn assess(
+  trace: Trace,
+  sweeps: [Sweep],
+  noise: [Measurement],
+  offset: Int,
+  tolerance: Tolerance,
+  choices: [Choice],
+) -> List<Run> {
+  claim result.size == sweeps.size
+  claim every index, run in result {
+    run.number == index + 1
+      and run.sweep == sweeps[index]
+      and identical(run.samples, sweeps[index].pick_samples(trace, noise, offset))
+  }
+
+  claim every run in result {
+    is_wanted = choice_for(choices, run.sweep) else (run.verdict is :comparable)
+    run.is_accepted == (is_wanted and not run.samples.is_empty())
+  }
+
+  // Comparable runs all climb at nearly one rate.
+  claim every run in result {
+    run.typical_rate == result[0].typical_rate
+      and if run.verdict is :comparable {
+        (rate(run.sweep) - run.typical_rate).abs() * 100 <= run.typical_rate * tolerance
+      }
+  }
+
+  picked = sweeps.map(sweep => sweep.pick_samples(trace, noise, offset))
+  typical_rate = median_rate(sweeps, picked)
+  var runs = List<Run>()
+  for index, sweep in sweeps {
+    samples = picked[index]
+    verdict = find_flaw(sweep, samples) else compare_rate(rate(sweep), typical_rate, tolerance)
+    is_wanted = choice_for(choices, sweep) else (verdict is :comparable)
+    is_accepted = is_wanted and not samples.is_empty()
+    runs.push(Run { number: index + 1, sweep, samples, typical_rate, verdict, is_accepted })
+  }
+
+  runs
+}
+
+// How fast a sweep climbs from end to end, in rpm a second.
+pub fn rate(sweep: Sweep) -> Int { sweep.rise() * micros_per_second / sweep.duration() }
+
+// The median rate of the runs that are sound in themselves. It's always a real run's rate, so at
+// least one of them is comparable. It's 0 if there's none.
+fn median_rate(sweeps: [Sweep], picked: [List<Sample>]) -> Int {
+  var rates = List<Int>()
+  for index, sweep in sweeps {
+    if find_flaw(sweep, picked[index]) is none { rates.push(rate(sweep)) }
+  }
+
+  if rates.is_empty() { 0 } else { rates.sorted()[(rates.size - 1) / 2] }
+}
+
+fn compare_rate(rate: Int, typical: Int, tolerance: Tolerance) -> Verdict {
+  if rate * 100 > typical * (100 + tolerance) { return :too_fast }
+  if rate * 100 < typical * (100 - tolerance) { return :too_slow }
+  :comparable
+}
+
+// What's wrong with a run, whatever the others are like.
+fn find_flaw(sweep: Sweep, samples: [Sample]) -> Verdict? {
+  claim result is not some(:comparable)
+
+  if samples.is_empty() { return :silent }
+  if longest_stall(sweep) >= hesitation { return :hesitates }
+  if bend(sweep) > most_bend { return :uneven }
+  none
+}
+
+fn longest_stall(sweep: Sweep) -> Int {
+  var top = sweep.start(), longest = 0
+  for reading in sweep.readings {
+    if reading.rpm > top.rpm {
+      top = reading
+    } else {
+      longest = max(longest, reading.time - top.time)
+    }
+  }
+
+  longest
+}
+
+// The farthest that a sweep strays from a straight climb, as a share of its rise.
+pub fn bend(sweep: Sweep) -> F64 {
+  start = sweep.start()
+  var farthest = 0.0
+  for reading in sweep.readings {
+    share_of_time = F64(reading.time - start.time) / F64(sweep.duration())
+    share_of_rise = F64(reading.rpm - start.rpm) / F64(sweep.rise())
+    farthest = max(farthest, (share_of_rise - share_of_time).abs())
+  }
+
+  farthest
+}
+
+pub fn choice_for(choices: [Choice], sweep: Sweep) -> Bool? {
+  choices.last_where(choice => sweep.covers(choice.time))?.is_accepted
+}
+
+// Records a choice about one sweep, in place of any earlier one.
+pub fn choose(edit choices: List<Choice>, sweep: Sweep, is_accepted: Bool) {
+  claim if sweep.duration() > 0 { choice_for(choices, sweep) == is_accepted }
+
+  choices.retain(choice => not sweep.covers(choice.time))
+  choices.push(Choice { time: sweep.start().time + sweep.duration() / 2, is_accepted })
+}

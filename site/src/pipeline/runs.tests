@@ -1,0 +1,54 @@
+import ./speed { trace_of }
+import ./units { Rpm }
+
+// The speeds of a straight climb from 1,000 rpm that lasts ten seconds.
+fn climb(rate: Int) -> List<Rpm> { List.filled_by(11, second => 1000 + rate * second) }
+
+fn assessed(speeds: [Rpm], choices: [Choice] = [], logged_seconds: Size = 100) -> List<Run> {
+  trace = trace_of(speeds)
+  noise =
+    List.filled_by(logged_seconds, second => Measurement { time: second * 1_000_000, level: 70.0 })
+  assess(trace, sweeps.cut(trace, 1000), noise, 0, 25, choices)
+}
+
+fn verdicts(runs: [Run]) -> List<Verdict> { runs.map(run => run.verdict) }
+
+fn accepted(runs: [Run]) -> List<Int> { runs.filter(run => run.is_accepted).map(run => run.number) }
+
+const hesitant: List<Rpm> = [1000, 1400, 1800, 2200, 2600, 3000, 2950, 3800, 4200, 4600, 5000]
+const bent: List<Rpm> = [1000, 1100, 1200, 1300, 1400, 1500, 2200, 2900, 3600, 4300, 5000]
+
+test "a run within 25% of the median rate is comparable, and no other" {
+  runs = assessed([400, 500, 501, 300, 299].flat_map(rate => climb(rate)))
+  expect runs.map(run => rate(run.sweep)) == [400, 500, 501, 300, 299]
+  expect verdicts(runs) == [:comparable, :comparable, :too_fast, :comparable, :too_slow]
+  expect accepted(runs) == [1, 2, 4]
+}
+
+test "flawed runs are left out, and have no say in the typical rate" {
+  runs = assessed(hesitant + bent + climb(800))
+  expect verdicts(runs) == [:hesitates, :uneven, :comparable] and accepted(runs) == [3]
+  expect bend(runs[1].sweep) == 0.375
+}
+
+test "of two runs that are far apart, the slower is kept" {
+  expect verdicts(assessed(climb(800) + climb(400))) == [:too_fast, :comparable]
+}
+
+test "a run that the sound meter missed can't be accepted" {
+  runs = assessed(climb(400) + climb(400), [Choice { time: 15_000_000, is_accepted: true }], 11)
+  expect verdicts(runs) == [:comparable, :silent] and accepted(runs) == [1]
+}
+
+test "the engineer can overrule a verdict either way, and change her mind" {
+  speeds = climb(400) + hesitant + climb(400)
+  runs = assessed(speeds)
+  var choices = List<Choice>()
+  choose(edit choices, runs[0].sweep, false)
+  choose(edit choices, runs[1].sweep, true)
+  expect accepted(assessed(speeds, choices)) == [2, 3]
+  choose(edit choices, runs[0].sweep, true)
+  expect accepted(assessed(speeds, choices)) == [1, 2, 3] and choices.size == 2
+}
+
+expect assessed([]).is_empty()
