@@ -1,0 +1,30 @@
+import ./pipeline/bands
+import ./pipeline/curve
+import ./pipeline/logs
+import ./pipeline/peaks
+import ./pipeline/pulses
+import ./pipeline/runs
+import ./pipeline/speed
+import ./pipeline/sweeps
+import ./pipeline/units
+
+pub fn example_trace() -> speed.Trace {
+  speed.measure(pulses.mend(logs.read_pulses(pulse_log(), :seconds).rows), pulses_per_turn, 200)
+}
+
+test "the stages recover the speeds, runs and booms that the example was made from" {
+  trace = example_trace()
+  noise = logs.read_noise(noise_log(), :seconds).rows
+  found = runs.assess(trace, sweeps.cut(trace, 1000), noise, 3_200_000, 25, [])
+  expect found.map(run => run.verdict)
+    == [:comparable, :comparable, :hesitates, :comparable, :comparable, :too_fast, :comparable]
+
+  for sample in found.flat_map(run => run.samples) {
+    truth = state_at(units.seconds(sample.time)) else panic("it's during the drive")
+    expect truth.is_pulling and truth.rpm.is_near(F64(sample.rpm), 5.0)
+  }
+
+  points = bands.sort_into_bands(found, 50).map(curve.average_band)
+  expect peaks.find_peaks(points, 2.0).map(peak => peak.point.center()).sorted()
+    == booms.map(boom => boom.rpm)
+}
