@@ -1,0 +1,111 @@
+// Estimates how far apart the two loggers' clocks are. A cabin gets louder with engine speed, and
+// louder again while the engine pulls. So the search slides one log along the other, and stops
+// where those two explain the sound best. The sudden changes of throttle are what pin it down.
+import ./fitting { Sums }
+import ./logs { Measurement }
+import ./speed { Reading, Trace }
+import ./units { micros_per_second }
+
+// `offset` is what to add to a time in the noise log to get the tachometer's time. `fit` is the
+// share of the level's variation that the engine then explains, from 0 to 1.
+pub data Alignment { offset: Int, fit: F64 }
+
+// Below this, an estimate is little better than a guess.
+pub const trusted_fit = 0.6
+
+// An estimate is rounded to this, which is finer than it can be trusted.
+const finest_step = micros_per_second / 100
+
+// These keep the search quick however long the logs are.
+const coarse_rows = 400
+const fine_rows = 4000
+const most_tries = 3000
+
+// An engine that gains this many rpm a second is taken to be pulling fully.
+const full_pull = 200.0
+
+// A trace, and how hard the engine pulls over each of its steps.
+data Engine { trace: Trace, pulls: List<F64> }
+
+// It's none if the logs are too short or too flat to say anything.
+pub fn estimate(trace: Trace, noise: [Measurement]) -> Alignment? {
+  earliest = (try trace.readings.first()).time - (try noise.last()).time
+  latest = (try trace.readings.last()).time - (try noise.first()).time
+  engine = Engine(trace)
+  var step = max((latest - earliest) / most_tries, micros_per_second / 4)
+  var offset = best_offset(engine, thin(noise, coarse_rows), earliest, latest, step)
+
+  rows = thin(noise, fine_rows)
+  while step > finest_step {
+    reach = 2 * step
+    step = max(step / 5, finest_step)
+    offset = best_offset(engine, rows, offset - reach, offset + reach, step)
+  }
+
+  rounded = (offset + finest_step / 2).floor_div(finest_step) * finest_step
+  fit = compare(engine, rows, rounded).fit()
+  if fit > 0.0 { Alignment { offset: rounded, fit } } else { none }
+}
+
+// The share of the level's variation that the engine explains, where the logs overlap.
+pub fn fit_at(trace: Trace, noise: [Measurement], offset: Int) -> F64 {
+  compare(Engine(trace), thin(noise, fine_rows), offset).fit()
+}
+
+// A fit counts for as much as the logs overlap. Otherwise the last run of one log would match the
+// first of the other just as well.
+fn best_offset(engine: Engine, rows: [Measurement], from: Int, to: Int, step: Int) -> Int {
+  var best = from, best_score = 0.0
+  for index in 0..=(to - from) / step {
+    offset = from + index * step
+    sums = compare(engine, rows, offset)
+    score = sums.fit() * sums.count
+    if score > best_score { (best, best_score) = (offset, score) }
+  }
+
+  best
+}
+
+fn thin(noise: [Measurement], most: Size) -> List<Measurement> {
+  count = min(noise.size, most)
+  List.filled_by(count, index => noise[index * noise.size / count])
+}
+
+fn compare(engine: Engine, rows: [Measurement], offset: Int) -> Sums {
+  var sums = Sums()
+  for row in rows {
+    time = row.time + offset
+    step = engine.trace.step_at(time) else continue
+    (from, to) = (engine.trace.readings[step], engine.trace.readings[step + 1])
+    if to.follows_gap { continue }
+
+    rpm = F64(from.rpm) + slope(from, to) * units.seconds(time - from.time)
+    sums.add(row.level, rpm, engine.pulls[step])
+  }
+
+  sums
+}
+
+// The throttle opens or shuts partway through a step, whose slope is then between those of its
+// neighbors. Counting that step as all or nothing would put every such moment early.
+fn Engine.new(trace: Trace) -> Engine {
+  readings = trace.readings
+  slopes =
+    List.filled_by(max(readings.size - 1, 0), step => slope(readings[step], readings[step + 1]))
+  pulls = List.filled_by(slopes.size, step => {
+    var (lowest, highest) = (0.0, 0.0)
+    for near in slopes[max(step - 2, 0)..min(step + 3, slopes.size)] {
+      (lowest, highest) = (min(lowest, near), max(highest, near))
+    }
+
+    if highest == 0.0 { return 0.0 }
+    min(highest / full_pull, 1.0) * (slopes[step] - lowest) / (highest - lowest)
+  })
+
+  Engine { trace, pulls }
+}
+
+// In rpm a second.
+fn slope(from: Reading, to: Reading) -> F64 {
+  F64(to.rpm - from.rpm) / units.seconds(to.time - from.time)
+}

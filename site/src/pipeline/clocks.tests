@@ -1,0 +1,45 @@
+import random
+import ../example { example_trace }
+import ./speed { trace_of }
+
+// The example's noise between two of its own seconds, on a clock that reads `ahead` more.
+fn noise_between(from: Int, to: Int, ahead: Int = 0) -> List<Measurement> {
+  logs.read_noise(example.noise_log(), :seconds).rows
+    .filter(row => from * 1_000_000 <= row.time <= to * 1_000_000)
+    .map(row => Measurement { ..row, time: row.time + ahead })
+}
+
+// How many seconds the estimate is from the truth.
+fn error(noise: [Measurement], ahead: Int = 0) -> F64 {
+  found = estimate(example_trace(), noise) else panic("the example can be aligned")
+  expect found.fit > trusted_fit
+  (units.seconds(found.offset + ahead) - example.meter_delay).abs()
+}
+
+test "the example's clocks are matched to a twentieth of a second, however far apart they are" {
+  ahead = each(0, -40_123_000, 1_799_425_938_000_000)
+  expect error(noise_between(0, 200, ahead), ahead) <= 0.05
+}
+
+// With fewer changes of throttle to go by, the estimate is good to half of the 0.2 s window.
+test "a noise log that has only some of the runs is matched with those runs" {
+  (from, to) = each((0, 50), (30, 85), (66, 120))
+  expect error(noise_between(from, to)) <= 0.1
+}
+
+test "sound that has nothing to do with the engine isn't trusted" {
+  var rng = random.new(1)
+  noise = noise_between(0, 200).map(row => Measurement { ..row, level: 60.0 + 20.0 * rng.float() })
+  expect (estimate(example_trace(), noise)?.fit else 0.0) < 0.05
+}
+
+test "there's no estimate from a level that never changes, or from nothing" {
+  flat = List.filled_by(50, index => Measurement { time: index * 100_000, level: 71.3 })
+  expect estimate(trace_of([1000, 2000, 3000, 2000]), flat) is none
+  expect estimate(trace_of([]), flat) is none and estimate(trace_of([1000, 2000]), []) is none
+}
+
+test "any logs give a fit from 0 to 1" (speeds: List<units.Rpm>, noise: List<Measurement>) {
+  fit = estimate(trace_of(speeds), noise.sorted_by(row => row.time))?.fit else 0.0
+  expect 0.0 <= fit <= 1.0 + 1e-6
+}
