@@ -2,6 +2,9 @@
 // whose truth is known. It has all the troubles that the stages are there to deal with.
 import random
 
+// Both logs begin with this, so the page can tell if either is still in use.
+pub const remark = "# A made-up example"
+
 pub const pulses_per_turn = 2
 
 // The sound meter was started this many seconds after the tachometer.
@@ -60,7 +63,7 @@ fn state_at(time: F64) -> State? {
 }
 
 pub fn pulse_log() -> Text {
-  var rng = random.new(7), text = "pulse_time_s\n", time = 0.0
+  var rng = random.new(7), text = "{remark}\npulse_time_s\n", time = 0.0
   while state_at(time) is some(state) {
     halfway = state_at(time + pulse_gap(state) / 2.0) else break
     gap = pulse_gap(halfway)
@@ -81,7 +84,7 @@ pub fn pulse_log() -> Text {
 fn pulse_gap(state: State) -> F64 { 60.0 / state.rpm / F64(pulses_per_turn) }
 
 pub fn noise_log() -> Text {
-  var rng = random.new(11), text = "time_s,level_dB\n", time = 0.0
+  var rng = random.new(11), text = "{remark}\ntime_s,level_dB\n", time = 0.0
   while state_at(time + meter_delay) is some(state) {
     text.add("{time.to_fixed(2)},{(cabin_level(state) + 0.55 * rng.normal()).to_fixed(1)}\n")
     time += 1.0 / F64(samples_per_second)

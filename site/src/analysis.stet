@@ -1,0 +1,25 @@
+// The pipeline, with a live value for each stage's result. Each input is picked out of the project
+// by a live value of its own, so that a change only runs the stages that come after it.
+import ./pipeline/logs
+import ./pipeline/pulses
+import ./pipeline/speed
+import ./session
+
+live noise_source = session.project.noise
+live pulse_source = session.project.pulses
+live pulses_per_turn = session.project.settings.pulses_per_turn
+live window = session.project.settings.window
+
+pub live noise_log = logs.read_noise(@noise_source.text, @noise_source.unit)
+pub live pulse_log = logs.read_pulses(@pulse_source.text, @pulse_source.unit)
+pub live mended = pulses.mend(@pulse_log.rows)
+pub live trace = speed.measure(@mended, @pulses_per_turn, @window)
+
+// Neither log can be read where it is, but both could be in the other's place.
+pub live are_logs_swapped = @noise_log.rows.is_empty()
+  and @pulse_log.rows.is_empty()
+  and not logs.read_noise(@pulse_source.text, @pulse_source.unit).rows.is_empty()
+  and not logs.read_pulses(@noise_source.text, @noise_source.unit).rows.is_empty()
+
+pub live slowest_rpm = @trace.readings.map(reading => Int(reading.rpm)).min()
+pub live fastest_rpm = @trace.readings.map(reading => Int(reading.rpm)).max()

@@ -1,0 +1,62 @@
+// Everything that the engineer has pasted or chosen. All the rest is worked out from this.
+import ./example
+import ./pipeline/bands { Width }
+import ./pipeline/logs { TimeUnit }
+import ./pipeline/peaks { LeastProminence }
+import ./pipeline/runs { Choice, Tolerance }
+import ./pipeline/speed { PulsesPerTurn, WindowMillis }
+import ./pipeline/sweeps { LeastRise }
+
+pub table LogKind | title: Str {
+  noise           | "Noise log"
+  pulses          | "Pulse log"
+}
+
+pub data Source { text: Text = "", unit: TimeUnit = :seconds }
+
+pub data Settings {
+  pulses_per_turn: PulsesPerTurn = example.pulses_per_turn,
+  window: WindowMillis = 200,
+  least_rise: LeastRise = 1000,
+  tolerance: Tolerance = 25,
+  band_width: Width = 50,
+  least_prominence: LeastProminence = 2.0,
+}
+
+pub data Project {
+  noise: Source = Source {},
+  pulses: Source = Source {},
+  settings: Settings = Settings {},
+  // In microseconds. It's none while the page's estimate is used.
+  own_offset: Int? = none,
+  choices: List<Choice> = [],
+}
+
+pub fn Project.example() -> Project {
+  Project {
+    noise: Source { text: example.noise_log() },
+    pulses: Source { text: example.pulse_log() },
+  }
+}
+
+pub fn Source.is_example(self) -> Bool { @text.starts_with(example.remark) }
+
+pub fn Project.source(self, kind: LogKind) -> read Source {
+  if kind is :noise { @noise } else { @pulses }
+}
+
+// An offset describes one pair of logs, and a choice describes a run in one pulse log. Neither may
+// be carried over to another recording, where it would quietly give a wrong curve.
+pub fn Project.set_source(edit self, kind: LogKind, source: Source) {
+  claim @source(kind) == source
+  claim if (old self).source(kind) != source {
+    @own_offset is none and (kind is :noise or @choices.is_empty())
+  }
+
+  if @source(kind) == source { return }
+  @own_offset = none
+  match kind {
+    :noise => @noise = source
+    :pulses => (@pulses, @choices) = (source, [])
+  }
+}

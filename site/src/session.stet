@@ -1,0 +1,32 @@
+// The page's state, and the ways to change it.
+import widgets/toasts
+import ./project { LogKind, Project, Settings, Source }
+
+pub table Stage | title: Str {
+  logs          | "Logs"
+}
+
+pub var project = Project.example()
+pub var stage = Stage.logs
+
+pub fn show(next: Stage) { @stage = next }
+
+pub fn adjust(change: fn(edit Settings)) { change(edit @project.settings) }
+
+pub fn set_source(kind: LogKind, source: Source) {
+  (had_offset, had_choices) = (@project.own_offset is not none, not @project.choices.is_empty())
+  @project.set_source(kind, source)
+  if had_offset and @project.own_offset is none {
+    toasts.show("The log has changed, so the clock offset is estimated again.")
+  }
+
+  if had_choices and @project.choices.is_empty() {
+    toasts.show("The pulse log has changed, so its runs are judged afresh.")
+  }
+}
+
+pub fn swap_logs() {
+  (noise, pulses) = (copy @project.noise, copy @project.pulses)
+  set_source(:noise, pulses)
+  set_source(:pulses, noise)
+}

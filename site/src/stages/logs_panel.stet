@@ -1,0 +1,169 @@
+// Stage 1, where the two logs are pasted, dropped or opened.
+import icons { Icon }
+import uploads
+import widgets/toasts
+import ../analysis
+import ../pipeline/logs { Flaws, TimeUnit }
+import ../project { LogKind, Source }
+import ../session
+import ../wording
+import ./parts { Heading, PulsesPerTurnField, Warning }
+
+// A browser takes seconds to lay out a longer log in a field, so that one only shows its start.
+const longest_editable = 200_000
+const excerpt_size = 5000
+
+pub view LogsPanel() {
+  <Heading title="Paste the two logs">
+    "Each paste replaces a log, and nothing leaves this browser. The clocks needn't agree, and headings, tabs, semicolons and decimal commas are all fine."
+  </Heading>
+  if analysis.are_logs_swapped {
+    <Warning>
+      "Each log seems to be in the other's place. "
+      <button class="link" on.click={session.swap_logs()}>"Swap them"</button>
+    </Warning>
+  }
+
+  <div class="log-pair">
+    <LogBox
+      kind={:noise}
+      shape="a time and a level in dB"
+      sample="0.00, 61.8"
+      summary={@noise_summary}
+      flaws={analysis.noise_log.flaws}
+    />
+    <LogBox
+      kind={:pulses}
+      shape="the time of one pulse"
+      sample="0.0333"
+      summary={@pulse_summary}
+      flaws={analysis.pulse_log.flaws}
+    />
+  </div>
+}
+
+live noise_summary =
+  summarize(analysis.noise_log.rows.map(row => Int(row.time)), "sample", "samples")
+
+live pulse_summary = {
+  count = summarize(analysis.pulse_log.rows.map(time => Int(time)), "pulse", "pulses")
+  if analysis.slowest_rpm is some(slowest) and analysis.fastest_rpm is some(fastest) {
+    "{count}, from {slowest.with_commas()} to {fastest.with_commas()} rpm"
+  } else {
+    count
+  }
+}
+
+fn summarize(times: [Int], one: Str, many: Str) -> Text {
+  if times.is_empty() { return "No {many} yet" }
+  "{times.size.with_noun(one, many)} over {wording.seconds(times[times.size - 1] - times[0])} s"
+}
+
+view LogBox(kind: LogKind, shape: Str, sample: Str, summary: Str, flaws: Flaws) {
+  live source = session.project.source(kind)
+
+  live is_long = @source.text.size > longest_editable
+
+  fn set_text(text: Str) {
+    session.set_source(kind, Source { text, unit: @source.unit })
+  }
+
+  // Several lines are a new log, which mustn't be mixed into the old one.
+  fn paste(event: TextEvent) {
+    if not event.text.trim().has('\n') { return }
+    event.prevent_default()
+
+    // A spreadsheet copies a picture of its cells too, which the drop zone would take for a file.
+    event.stop_propagation()
+    set_text(event.text)
+  }
+
+  action open(files: List<File>) {
+    restart if running
+
+    file = files.first() else return
+    if await Files.read_bytes(file) is some(bytes) and not bytes.has(0) {
+      set_text(bytes.utf8_lossy().replace("\u{feff}", ""))
+    } else {
+      toasts.show(
+        "{Files.name(file)} isn't plain text. Save it as CSV, and try again.",
+        kind: :error,
+      )
+    }
+  }
+
+  <uploads.DropZone class="log-box log-{kind.name}" on.files={open(value)}>
+    <header>
+      <hgroup>
+        <h3>{kind.title}</h3>
+        <p>"Each line has {shape}."</p>
+      </hgroup>
+      <uploads.FileButton class="small" multiple={false} on.files={open(value)}>
+        <Icon name={icons.folder_open}/>
+        "Open {kind.title.lower_ascii()}"
+      </uploads.FileButton>
+      <button
+        class="small ghost"
+        aria-label="Clear {kind.title.lower_ascii()}"
+        disabled={@source.text.is_empty()}
+        on.click={set_text("")}
+      >
+        "Clear"
+      </button>
+    </header>
+    <textarea
+      aria-label={kind.title}
+      placeholder="Paste or drop it here, with lines like {sample}"
+      spellcheck="false"
+      wrap="off"
+      readonly={@is_long}
+      value={if @is_long { "{@source.text.first_bytes(excerpt_size)}…" } else { @source.text }}
+      on.input={set_text(value)}
+      on.paste={paste(event)}
+    ></textarea>
+    <p class="summary">{summary}</p>
+    if @is_long {
+      <p class="muted">
+        "This log is too long to edit here, so only its start is shown. All of it is used."
+      </p>
+    }
+
+    <FlawReport text={@source.text} flaws={flaws} shape={shape}/>
+    <div class="log-settings">
+      <label>
+        "Times are in"
+        <select
+          value={@source.unit}
+          on.change={session.set_source(kind, Source { text: @source.text, unit: value })}
+        >
+          for unit in TimeUnit.all {
+            <option value={unit.name}>{unit.name}</option>
+          }
+        </select>
+      </label>
+      if kind is :pulses { <PulsesPerTurnField/> }
+    </div>
+  </uploads.DropZone>
+}
+
+view FlawReport(text: Str, flaws: Flaws, shape: Str) {
+  if flaws.backward_line is some(line) {
+    <Warning>
+      "The time goes back on line {line.with_commas()}, “{quote(text, line)}”. "
+      "The log can't be used until that's put right."
+    </Warning>
+  }
+
+  skipped = flaws.unreadable_lines
+
+  if skipped.first() is some(line) {
+    <Warning>
+      "Skipped {skipped.size.with_noun("line that isn't", "lines that aren't")} just {shape}: "
+      "{wording.list(skipped, 5)}. Line {line.with_commas()} is “{quote(text, line)}”."
+    </Warning>
+  }
+}
+
+fn quote(text: Str, line_number: Int) -> Text {
+  text.lines()[line_number - 1].trim().first_bytes(60)
+}

@@ -1,0 +1,86 @@
+import test_tabs { BrowserTab, css }
+import ../rig { enter, open_with, rig_noise, rig_pulses, warnings }
+
+with test_tabs
+
+const three_samples = "time,level\n1.0,70\n1.5,71\n3.5,72"
+
+// Twenty-one pulses, `gap` apart.
+fn even_pulses(gap: F64) -> Text {
+  List.filled_by(21, i => (F64(i) * gap).to_fixed(3)).join("\n")
+}
+
+fn summaries(tab: BrowserTab) -> List<Text> { tab.texts(css(".summary")) }
+
+test "each log is summed up as it's pasted" {
+  tab = open_with(three_samples, even_pulses(0.025))
+  expect summaries(tab) == ["3 samples over 2.5 s", "21 pulses over 0.5 s, from 1,200 to 1,200 rpm"]
+  expect warnings(tab).is_empty()
+  enter(tab, "Pulses per turn", "1")
+  expect summaries(tab)[1] == "21 pulses over 0.5 s, from 2,400 to 2,400 rpm"
+  tab.click("Clear noise log")
+  expect summaries(tab)[0] == "No samples yet"
+}
+
+test "a number of pulses that makes no sense changes nothing" {
+  tab = open_with(three_samples, even_pulses(0.025))
+  enter(tab, "Pulses per turn", each("0", "1.5", "", "many"))
+  expect summaries(tab)[1] == "21 pulses over 0.5 s, from 1,200 to 1,200 rpm"
+}
+
+test "times may be in milliseconds" {
+  tab = open_with(three_samples, even_pulses(25.0))
+  tab.type(css(".log-pulses select"), "milliseconds")
+  expect summaries(tab) == ["3 samples over 2.5 s", "21 pulses over 0.5 s, from 1,200 to 1,200 rpm"]
+}
+
+test "lines that were skipped, and a clock that goes back, are named" {
+  tab = open_with("1,70\n2,OVER\n3,71\n4\n5,72", "1\n2\n1.5")
+  expect summaries(tab) == ["3 samples over 4.0 s", "No pulses yet"]
+  expect warnings(tab) == [
+    "Skipped 2 lines that aren't just a time and a level in dB: 2 and 4. Line 2 is “2,OVER”.",
+    "The time goes back on line 3, “1.5”. The log can't be used until that's put right.",
+  ]
+}
+
+test "logs that were pasted the wrong way round can be swapped" {
+  tab = open_with(rig_pulses(), rig_noise())
+  tab.click("Swap them")
+  expect tab.value("Noise log") == rig_noise() and tab.value("Pulse log") == rig_pulses()
+  expect warnings(tab).is_empty()
+}
+
+test "a dropped file is read, even with a byte-order mark or a heading that isn't UTF-8" {
+  tab = open_with(three_samples, even_pulses(0.025))
+  tab.add_file(
+    "cabin.csv",
+    "text/csv",
+    each(concat(["\u{feff}1,70\n2,71"]), concat([[0xb5], "Pa\n1,70\n2,71"])),
+  )
+  tab.drop_files(css(".log-noise"), ["cabin.csv"])
+  expect summaries(tab)[0] == "2 samples over 1.0 s"
+  expect tab.value("Noise log").ends_with("2,71")
+}
+
+test "a log can be corrected in its field" {
+  tab = open_with("1,70\n2,OVER", even_pulses(0.025))
+  tab.type("Noise log", "1,70\n2,99")
+  expect summaries(tab)[0] == "2 samples over 1.0 s" and warnings(tab).is_empty()
+}
+
+test "all of a long log is used, though only its start is shown" {
+  tab = open_with(
+    three_samples,
+    List.filled_by(30_001, i => (F64(i) / 100.0).to_fixed(3)).join("\n"),
+  )
+  expect summaries(tab)[1] == "30,001 pulses over 300.0 s, from 3,000 to 3,000 rpm"
+  expect tab.value("Pulse log").size < 6000 and tab.attribute("Pulse log", "readonly") is not none
+}
+
+test "a file that isn't text doesn't replace the log" {
+  tab = open_with(three_samples, even_pulses(0.025))
+  tab.add_file("cabin.xlsx", "application/zip", [0x50, 0x4b, 3, 4, 0, 0])
+  tab.drop_files(css(".log-noise"), ["cabin.xlsx"])
+  expect tab.is_visible("cabin.xlsx isn't plain text. Save it as CSV, and try again.")
+  expect tab.value("Noise log") == three_samples
+}

@@ -1,0 +1,29 @@
+// The pieces that the stages' panels have in common.
+import icons { Icon }
+import ../session
+
+// A panel's heading, which gives the stage's finding, and a line about how it got there.
+pub view Heading(title: Str, children: view()) {
+  <hgroup class="finding">
+    <h2>{title}</h2>
+    <p>children()</p>
+  </hgroup>
+}
+
+pub view Warning(children: view()) {
+  <div class="caution" role="status">
+    <Icon name={icons.triangle_alert}/>
+    <div>children()</div>
+  </div>
+}
+
+pub view PulsesPerTurnField() {
+  <label>
+    "Pulses per turn"
+    <input
+      inputmode="numeric"
+      value={session.project.settings.pulses_per_turn}
+      on.change={session.adjust(it => it.pulses_per_turn = value)}
+    />
+  </label>
+}

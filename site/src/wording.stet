@@ -1,0 +1,31 @@
+// How numbers are written wherever the page or an export shows them.
+import ./pipeline/units
+
+pub fn rpm(speed: F64) -> Text { speed.round().to_int_clamped().with_commas() }
+
+// Adding 0.0 turns a rounded -0.0 into 0.0.
+pub fn fixed(number: F64, places: u8) -> Text {
+  require places <= 15
+
+  (number.round_to(places) + 0.0).to_fixed(places)
+}
+
+pub fn seconds(micros: Int, places: u8 = 1) -> Text {
+  require places <= 15
+
+  fixed(units.seconds(micros), places)
+}
+
+// Lists a few numbers in a sentence, and counts the rest.
+pub fn list(numbers: [Int], most: Size = 12) -> Text {
+  var words = numbers[..min(numbers.size, most)].map(number => number.with_commas())
+  if numbers.size > most { words.push("{(numbers.size - most).with_commas()} more") }
+  last = words.pop() else return ""
+  if words.is_empty() { last } else { "{words.join(", ")} and {last}" }
+}
+
+expect rpm(3424.5) == "3,425" and fixed(-0.04, 1) == "0.0" and seconds(-3_256_000, 2) == "-3.26"
+
+expect list([4]) == "4"
+  and list([1, 2, 4]) == "1, 2 and 4"
+  and list([1, 2, 3, 4], 2) == "1, 2 and 2 more"
