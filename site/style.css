@@ -57,6 +57,66 @@ html, body {
   svg { width: 1.5rem; height: 1.5rem }
 }
 
+/* The row of stages */
+
+.stages {
+  display: grid;
+  grid-template-columns: repeat(6, minmax(0, 1fr));
+  gap: 1rem;
+  overflow: visible;
+  border: 0;
+  box-shadow: none;
+
+  [role=tab] {
+    position: relative;
+    display: block;
+    height: auto;
+    margin: 0;
+    padding: 0.55rem 0.7rem;
+    border: 1px solid var(--rule);
+    border-radius: 0.7rem;
+    background: var(--surface);
+    color: var(--ink);
+    text-align: start;
+    transition: border-color 120ms, box-shadow 120ms;
+  }
+
+  [role=tab]:hover { border-color: var(--primary) }
+
+  [role=tab][aria-selected=true] {
+    border-color: var(--primary);
+    box-shadow: 0 0 0 1.5px var(--primary);
+  }
+
+  /* An arrow leads from each stage to the next. */
+  [role=tab] + [role=tab]::before {
+    content: "";
+    position: absolute;
+    top: 50%;
+    left: -0.9rem;
+    width: 0.45rem;
+    height: 0.45rem;
+    border: solid var(--muted-foreground);
+    border-width: 1.5px 1.5px 0 0;
+    transform: translateY(-50%) rotate(45deg);
+  }
+}
+
+.stage {
+  display: grid;
+  grid-template-columns: minmax(0, 1fr);
+  gap: 0.15rem;
+
+  i { margin-right: 0.4rem; color: var(--primary-text); font-style: normal }
+  small { color: var(--muted-foreground); font-weight: 400; white-space: normal }
+  &.waiting b { color: var(--muted-foreground) }
+}
+
+@media (width < 52rem) {
+  .stages { grid-template-columns: repeat(3, minmax(0, 1fr)); gap: 0.5rem }
+  .stages [role=tab] + [role=tab]::before { display: none }
+}
+
 /* What the panels share */
 
 .panel {
@@ -86,3 +146,51 @@ html, body {
 
   > svg { flex: none; margin-top: 0.15rem; color: var(--caution) }
 }
+
+.blocked {
+  display: grid;
+  place-content: center;
+  justify-items: center;
+  gap: 0.75rem;
+  min-height: 22rem;
+  text-align: center;
+
+  p { max-width: 30rem; color: var(--muted-foreground) }
+}
+
+.workspace {
+  display: grid;
+  grid-template-columns: minmax(0, 1fr) 16rem;
+  align-items: start;
+  gap: 1.25rem 2rem;
+
+  @media (width < 52rem) { grid-template-columns: minmax(0, 1fr) }
+}
+
+.controls, .charts {
+  display: grid;
+  grid-template-columns: minmax(0, 1fr);
+  gap: 1.1rem;
+}
+
+.charts { gap: 0.25rem }
+
+.slider {
+  grid-template-columns: 1fr auto;
+
+  output { color: var(--primary-text); font-weight: 600 }
+  input, small { grid-column: 1 / -1; width: 100% }
+}
+
+/* The marks on the charts. Each sets a color, which its key in a legend shares. */
+
+svg[preserveAspectRatio=none] path {
+  fill: none;
+  stroke-linecap: round;
+  stroke-linejoin: round;
+  vector-effect: non-scaling-stroke;
+}
+
+.swatch { width: 1rem; height: 3px; border-radius: 2px; background: currentColor }
+
+.speed { color: var(--primary-text); stroke: currentColor; stroke-width: 2 }

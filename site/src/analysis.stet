@@ -1,5 +1,6 @@
 // The pipeline, with a live value for each stage's result. Each input is picked out of the project
 // by a live value of its own, so that a change only runs the stages that come after it.
+import ./obstacles { Obstacle }
 import ./pipeline/logs
 import ./pipeline/pulses
 import ./pipeline/speed
@@ -23,3 +24,12 @@ pub live are_logs_swapped = @noise_log.rows.is_empty()
 
 pub live slowest_rpm = @trace.readings.map(reading => Int(reading.rpm)).min()
 pub live fastest_rpm = @trace.readings.map(reading => Int(reading.rpm)).max()
+
+// The first thing that stands between the logs and a curve.
+pub live obstacle = find_obstacle()
+
+fn find_obstacle() -> Obstacle? {
+  if @pulse_log.rows.is_empty() { return :no_pulses }
+  if @trace.readings.size < 2 { return :no_speed }
+  none
+}

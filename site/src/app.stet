@@ -1,7 +1,6 @@
 import icons { Icon }
 import widgets/toasts
-import ./session
-import ./stages/logs_panel { LogsPanel }
+import ./stages/stage_tabs { Stages }
 
 view Page() {
   <div class="bench">
@@ -13,11 +12,7 @@ view Page() {
       </hgroup>
     </header>
     <main>
-      <div class="panel">
-        match session.stage {
-          :logs => <LogsPanel/>
-        }
-      </div>
+      <Stages/>
     </main>
     <toasts.ToastList/>
   </div>

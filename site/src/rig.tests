@@ -67,4 +67,8 @@ pub fn enter(tab: BrowserTab, field: Str, text: Str) {
   tab.press("enter")
 }
 
+pub fn go_to(tab: BrowserTab, stage: Str) { tab.click(css("[role=tab]:has(.stage-{stage})")) }
+
+pub fn headline(tab: BrowserTab) -> Text { tab.texts(css("h2")).join("") }
+
 pub fn warnings(tab: BrowserTab) -> List<Text> { tab.texts(css(".caution")) }

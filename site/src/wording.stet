@@ -1,7 +1,7 @@
 // How numbers are written wherever the page or an export shows them.
 import ./pipeline/units
 
-pub fn rpm(speed: F64) -> Text { speed.round().to_int_clamped().with_commas() }
+pub fn whole(number: F64) -> Text { number.round().to_int_clamped().with_commas() }
 
 // Adding 0.0 turns a rounded -0.0 into 0.0.
 pub fn fixed(number: F64, places: u8) -> Text {
@@ -24,7 +24,7 @@ pub fn list(numbers: [Int], most: Size = 12) -> Text {
   if words.is_empty() { last } else { "{words.join(", ")} and {last}" }
 }
 
-expect rpm(3424.5) == "3,425" and fixed(-0.04, 1) == "0.0" and seconds(-3_256_000, 2) == "-3.26"
+expect whole(3424.5) == "3,425" and fixed(-0.04, 1) == "0.0" and seconds(-3_256_000, 2) == "-3.26"
 
 expect list([4]) == "4"
   and list([1, 2, 4]) == "1, 2 and 4"

@@ -27,3 +27,13 @@ pub view PulsesPerTurnField() {
     />
   </label>
 }
+
+// A slider with its value written beside its name. Other attributes go to the input.
+pub view Slider(label: Str, shown: Str, hint: Str, ...input) {
+  <label class="slider">
+    <span>{label}</span>
+    <output>{shown}</output>
+    <input type="range" aria-label={label} aria-valuetext={shown} .../>
+    <small>{hint}</small>
+  </label>
+}

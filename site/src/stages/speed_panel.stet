@@ -1,0 +1,49 @@
+// Stage 3, which shows the engine's speed through the drive.
+import ../analysis
+import ../chart/plot { Plot }
+import ../chart/series
+import ../session
+import ../wording
+import ./parts { Heading, PulsesPerTurnField, Slider, Warning }
+
+pub view SpeedPanel() {
+  live dots = series.speed(analysis.trace.readings)
+  live frame = series.frame_for(@dots)
+  live window = session.project.settings.window
+
+  slowest = analysis.slowest_rpm else return
+  fastest = analysis.fastest_rpm else return
+
+  <Heading title="The engine ran from {slowest.with_commas()} to {fastest.with_commas()} rpm">
+    "Each reading times a whole number of turns, so uneven teeth cancel out. The line breaks where the pulses were lost."
+  </Heading>
+  if not (1500 <= fastest <= 16_000) {
+    <Warning>
+      "That's an unusual top speed. Check the pulses per turn, and the unit of the pulse log's times."
+    </Warning>
+  }
+
+  <div class="workspace">
+    <Plot
+      frame={@frame}
+      label="Engine speed against time"
+      x_title="Tachometer time, s"
+      y_title="Engine speed, rpm"
+    >
+      <path class="speed" d={@frame.line(@dots)}/>
+    </Plot>
+    <div class="controls">
+      <PulsesPerTurnField/>
+      <Slider
+        label="Smoothing"
+        shown="{wording.seconds(@window * 1000, 2)} s"
+        hint="The least time that a reading covers. Raise it if the line is jagged, since a wobble counts as slowing down."
+        min="50"
+        max="1000"
+        step="50"
+        value={@window}
+        on.input={session.adjust(it => it.window = value)}
+      />
+    </div>
+  </div>
+}

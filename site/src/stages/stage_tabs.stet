@@ -1,0 +1,66 @@
+// The row of stages, each with a few words about its result, and the chosen stage's panel.
+import widgets/tabs
+import ../analysis
+import ../obstacles { Obstacle }
+import ../session { Stage }
+import ./logs_panel { LogsPanel }
+import ./speed_panel { SpeedPanel }
+
+pub view Stages() {
+  <tabs.Tabs
+    id="stages"
+    class="stages"
+    aria-label="Stages"
+    items={Stage.all}
+    selected={session.stage}
+    on.select={session.show(value)}
+  >
+    view label(stage) {
+      <span class="stage stage-{stage.name}" class.waiting={blocking(stage) is not none}>
+        <b><i>{Int(stage) + 1}</i>{stage.title}</b>
+        <small>
+          {if blocking(stage) is none { status(stage) } else { "Waiting" }}
+        </small>
+      </span>
+    }
+  </tabs.Tabs>
+  <tabs.Panel id="stages" class="panel">
+    if blocking(session.stage) is some(obstacle) {
+      <Blocked obstacle={obstacle}/>
+    } else {
+      match session.stage {
+        :logs => <LogsPanel/>
+        :speed => <SpeedPanel/>
+      }
+    }
+  </tabs.Panel>
+}
+
+view Blocked(obstacle: Obstacle) {
+  <div class="blocked">
+    <h2>{obstacle.title}</h2>
+    <p>{obstacle.advice}</p>
+    <button on.click={session.show(obstacle.remedy)}>"Go to {obstacle.remedy.title}"</button>
+  </div>
+}
+
+fn blocking(stage: Stage) -> Obstacle? {
+  obstacle = try analysis.obstacle
+  if Int(stage) >= Int(obstacle.blocks) { obstacle } else { none }
+}
+
+fn status(stage: Stage) -> Text {
+  match stage {
+    :logs => logs_status()
+    :speed => "Up to {(analysis.fastest_rpm else 0).with_commas()} rpm"
+  }
+}
+
+fn logs_status() -> Text {
+  (noise, pulses) = (analysis.noise_log, analysis.pulse_log)
+  skipped = noise.flaws.unreadable_lines.size + pulses.flaws.unreadable_lines.size
+  if noise.rows.is_empty() and pulses.rows.is_empty() { return "Both needed" }
+  if noise.rows.is_empty() { return "Noise needed" }
+  if pulses.rows.is_empty() { return "Pulses needed" }
+  if skipped > 0 { "{skipped.with_noun("line", "lines")} skipped" } else { "Both read" }
+}
