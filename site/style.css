@@ -10,6 +10,8 @@
   --rule: light-dark(#dbe2e9, #263341);
   --ink: light-dark(#12202c, #e8eff5);
   --boom: light-dark(#c2410c, #fb923c);
+  --mended: light-dark(#7c3aed, #c4a5ff);
+  --faint: light-dark(#94a3b8, #5b6b7d);
   --caution: light-dark(#854d0e, #facc15);
 }
 
@@ -120,6 +122,7 @@ html, body {
 /* What the panels share */
 
 .panel {
+  --background: var(--surface);
   display: grid;
   grid-template-columns: minmax(0, 1fr);
   gap: 1.25rem;
@@ -175,6 +178,17 @@ html, body {
 
 .charts { gap: 0.25rem }
 
+.halves {
+  display: grid;
+  grid-template-columns: repeat(auto-fit, minmax(min(24rem, 100%), 1fr));
+  align-items: start;
+  gap: 1.25rem 2rem;
+}
+
+.overview { --plot-height: 14rem }
+.close-up { --plot-height: 10rem }
+.repairs { max-height: 16rem }
+
 .slider {
   grid-template-columns: 1fr auto;
 
@@ -184,8 +198,9 @@ html, body {
 
 /* The marks on the charts. Each sets a color, which its key in a legend shares. */
 
-svg[preserveAspectRatio=none] path {
+:where(svg[preserveAspectRatio=none] path) {
   fill: none;
+  stroke: currentColor;
   stroke-linecap: round;
   stroke-linejoin: round;
   vector-effect: non-scaling-stroke;
@@ -193,4 +208,16 @@ svg[preserveAspectRatio=none] path {
 
 .swatch { width: 1rem; height: 3px; border-radius: 2px; background: currentColor }
 
-.speed { color: var(--primary-text); stroke: currentColor; stroke-width: 2 }
+.speed { color: var(--primary-text); stroke-width: 2 }
+.logged { color: var(--boom); stroke-width: 1 }
+.cursor { color: var(--ink); stroke-width: 1; stroke-dasharray: 3 4 }
+.unknown { color: color-mix(in srgb, var(--faint) 30%, transparent); fill: currentColor }
+.swatch.unknown { height: 0.8rem }
+
+.pulse { stroke-width: 3 }
+.before { color: var(--faint) }
+.kept { color: var(--primary-text) }
+.removed { color: var(--boom) }
+.restored { color: var(--mended) }
+.pulse.removed, .pulse.restored { stroke-width: 5 }
+.row-name { translate: 0.5rem -125%; font-weight: 600 }

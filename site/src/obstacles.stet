@@ -3,6 +3,6 @@ import ./session { Stage }
 
 // `blocks` is the first stage that has nothing to show.
 pub table Obstacle | blocks: Stage | remedy: Stage | title: Str                   | advice: Str {
-  no_pulses        | :speed        | :logs         | "There are no pulses yet"    | "Paste the tachometer's log, with the time of one pulse on each line."
+  no_pulses        | :pulses       | :logs         | "There are no pulses yet"    | "Paste the tachometer's log, with the time of one pulse on each line."
   no_speed         | :speed        | :logs         | "These pulses give no speed" | "There are too few of them, or the pulses per turn or the unit of time is wrong."
 }

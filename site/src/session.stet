@@ -4,6 +4,7 @@ import ./project { LogKind, Project, Settings, Source }
 
 pub table Stage | title: Str {
   logs          | "Logs"
+  pulses        | "Pulses"
   speed         | "Speed"
 }
 

@@ -12,7 +12,8 @@ pub data Frame { x: Axis, y: Axis }
 
 pub fn Frame.across(self, x: F64) -> F64 { (@x.share(x) * side).round_to(1) }
 
-pub fn Frame.down(self, y: F64) -> F64 { (side - @y.share(y) * side).round_to(1) }
+// A spike is cut off a little outside the chart.
+pub fn Frame.down(self, y: F64) -> F64 { (side - @y.share(y).clamp(-0.1, 1.1) * side).round_to(1) }
 
 fn Frame.place(self, dot: Dot) -> Text { "{@across(dot.x)} {@down(dot.y)}" }
 
@@ -26,6 +27,8 @@ pub fn Frame.line(self, dots: [Dot?]) -> Text {
 
   path
 }
+
+pub fn Frame.upright(self, x: F64) -> Text { "M{@across(x)} 0V{side}" }
 
 // Each is a line of no length, which a round cap turns into a dot that stretching can't distort.
 pub fn Frame.dots(self, dots: [Dot]) -> Text { thin(dots).map(dot => "M{@place(dot)}h0").join("") }

@@ -47,6 +47,11 @@ svg {
   li { display: flex; align-items: center; gap: 0.4rem; margin: 0 }
 }
 
+/* Where there's room, a legend shares the line of the axis's title. */
+@media (width >= 64rem) {
+  .legend { margin: -1.4rem 10rem 0 2.9rem }
+}
+
 @media (width < 40rem) {
   .area { height: calc(var(--plot-height, 21rem) * 0.8); margin-left: 2.4rem }
   .crowded span:nth-child(even) { display: none }

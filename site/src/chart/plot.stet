@@ -8,21 +8,19 @@ pub view Plot(
   label: Str,
   x_title: Str,
   y_title: Str,
+  has_y_ticks: Bool = true,
   children: view(),
   labels: view(),
   ...div,
 ) {
   live x_ticks = frame.x.ticks(10)
-  live y_ticks = frame.y.ticks()
+  live y_ticks = if has_y_ticks { frame.y.ticks() } else { [] }
 
   <figure class="plot" aria-label={label}>
     <span class="axis-title">{y_title}</span>
     <div class="area" ...>
       <svg viewBox="0 0 {side} {side}" preserveAspectRatio="none" aria-hidden="true">
-        <path
-          class="grid"
-          d={@x_ticks.map(tick => "M{frame.across(tick.value)} 0V{side}").join("")}
-        />
+        <path class="grid" d={@x_ticks.map(tick => frame.upright(tick.value)).join("")}/>
         <path class="grid" d={@y_ticks.map(tick => "M0 {frame.down(tick.value)}H{side}").join("")}/>
         children()
       </svg>

@@ -1,4 +1,5 @@
 // Picks out of each stage's result the dots that draw it. Times are in seconds.
+import ../pipeline/pulses { Pulse }
 import ../pipeline/speed { Reading }
 import ../pipeline/units { seconds }
 import ./axis
@@ -18,6 +19,22 @@ pub fn speed(readings: [Reading], zero: Int = 0) -> List<Dot?> {
   for reading in readings {
     if reading.follows_gap { dots.push(none) }
     dots.push(Dot { x: seconds(reading.time - zero), y: F64(reading.rpm) })
+  }
+
+  dots
+}
+
+// The pulses a second that each gap between two pulses stands for.
+pub fn pulse_rate(pulses: [Pulse]) -> List<Dot?> {
+  var dots = List<Dot?>()
+  for index in 1..pulses.size {
+    pulse = pulses[index]
+    gap = pulse.time - pulses[index - 1].time
+    if pulse.follows_dropout {
+      dots.push(none)
+    } else if gap > 0 {
+      dots.push(Dot { x: seconds(pulse.time), y: 1.0 / seconds(gap) })
+    }
   }
 
   dots

@@ -4,6 +4,7 @@ import ../analysis
 import ../obstacles { Obstacle }
 import ../session { Stage }
 import ./logs_panel { LogsPanel }
+import ./pulses_panel { PulsesPanel }
 import ./speed_panel { SpeedPanel }
 
 pub view Stages() {
@@ -30,6 +31,7 @@ pub view Stages() {
     } else {
       match session.stage {
         :logs => <LogsPanel/>
+        :pulses => <PulsesPanel/>
         :speed => <SpeedPanel/>
       }
     }
@@ -52,6 +54,7 @@ fn blocking(stage: Stage) -> Obstacle? {
 fn status(stage: Stage) -> Text {
   match stage {
     :logs => logs_status()
+    :pulses => "{analysis.mended.repairs.size.with_noun("fault", "faults")} found"
     :speed => "Up to {(analysis.fastest_rpm else 0).with_commas()} rpm"
   }
 }
