@@ -186,8 +186,40 @@ html, body {
 }
 
 .overview { --plot-height: 14rem }
+.pair { --plot-height: 12.5rem }
+.draggable { cursor: ew-resize; touch-action: pan-y; outline: 0 }
 .close-up { --plot-height: 10rem }
 .repairs { max-height: 16rem }
+
+.nudged {
+  display: grid;
+  grid-template-columns: minmax(0, 1fr) auto auto;
+  align-items: end;
+  gap: 0.4rem;
+}
+
+.presets {
+  display: grid;
+  gap: 0.4rem;
+
+  [aria-pressed=true] {
+    background: color-mix(in srgb, var(--primary) 12%, transparent);
+    box-shadow: inset 0 0 0 1.5px var(--primary);
+  }
+}
+
+.facts {
+  display: grid;
+  gap: 0.6rem;
+  margin: 0;
+  padding-top: 1rem;
+  border-top: 1px solid var(--rule);
+  font-size: 0.8125rem;
+
+  div { display: flex; justify-content: space-between; gap: 1rem }
+  dt { color: var(--muted-foreground); font-weight: 400 }
+  dd { margin: 0; font-weight: 600; white-space: nowrap }
+}
 
 .slider {
   grid-template-columns: 1fr auto;
@@ -209,9 +241,11 @@ html, body {
 .swatch { width: 1rem; height: 3px; border-radius: 2px; background: currentColor }
 
 .speed { color: var(--primary-text); stroke-width: 2 }
+.sound { color: var(--boom); stroke-width: 1.25 }
 .logged { color: var(--boom); stroke-width: 1 }
 .cursor { color: var(--ink); stroke-width: 1; stroke-dasharray: 3 4 }
 .unknown { color: color-mix(in srgb, var(--faint) 30%, transparent); fill: currentColor }
+.swatch.cursor { height: 0; border-top: 1px dashed; background: none }
 .swatch.unknown { height: 0.8rem }
 
 .pulse { stroke-width: 3 }

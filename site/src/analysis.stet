@@ -1,20 +1,30 @@
 // The pipeline, with a live value for each stage's result. Each input is picked out of the project
 // by a live value of its own, so that a change only runs the stages that come after it.
 import ./obstacles { Obstacle }
+import ./pipeline/clocks
 import ./pipeline/logs
 import ./pipeline/pulses
 import ./pipeline/speed
+import ./pipeline/sweeps { cut }
 import ./session
 
 live noise_source = session.project.noise
 live pulse_source = session.project.pulses
 live pulses_per_turn = session.project.settings.pulses_per_turn
 live window = session.project.settings.window
+live own_offset = session.project.own_offset
+live least_rise = session.project.settings.least_rise
 
 pub live noise_log = logs.read_noise(@noise_source.text, @noise_source.unit)
 pub live pulse_log = logs.read_pulses(@pulse_source.text, @pulse_source.unit)
 pub live mended = pulses.mend(@pulse_log.rows)
 pub live trace = speed.measure(@mended, @pulses_per_turn, @window)
+pub live estimate = clocks.estimate(@trace, @noise_log.rows)
+pub live offset = @own_offset else @estimate?.offset else 0
+pub live sweeps = cut(@trace, @least_rise)
+
+pub live fit = clocks.fit_at(@trace, @noise_log.rows, @offset)
+pub live is_offset_doubtful = @own_offset is none and @fit < clocks.trusted_fit
 
 // Neither log can be read where it is, but both could be in the other's place.
 pub live are_logs_swapped = @noise_log.rows.is_empty()
@@ -31,5 +41,6 @@ pub live obstacle = find_obstacle()
 fn find_obstacle() -> Obstacle? {
   if @pulse_log.rows.is_empty() { return :no_pulses }
   if @trace.readings.size < 2 { return :no_speed }
+  if @noise_log.rows.is_empty() { return :no_noise }
   none
 }

@@ -61,6 +61,14 @@ pub fn open_with(noise: Str, pulses: Str) -> BrowserTab {
   tab
 }
 
+// Opens the rig's recording with its true offset, which can't be estimated from such odd levels.
+pub fn open_rig() -> BrowserTab {
+  tab = open_with(rig_noise(), rig_pulses())
+  go_to(tab, "clocks")
+  enter(tab, "Add to noise times, s", "{-meter_lead}")
+  tab
+}
+
 // Types in a field, and presses Enter.
 pub fn enter(tab: BrowserTab, field: Str, text: Str) {
   tab.type(field, text)

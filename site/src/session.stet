@@ -6,6 +6,7 @@ pub table Stage | title: Str {
   logs          | "Logs"
   pulses        | "Pulses"
   speed         | "Speed"
+  clocks        | "Clocks"
 }
 
 pub var project = Project.example()
@@ -14,6 +15,9 @@ pub var stage = Stage.logs
 pub fn show(next: Stage) { @stage = next }
 
 pub fn adjust(change: fn(edit Settings)) { change(edit @project.settings) }
+
+// None goes back to the estimate.
+pub fn set_offset(micros: Int?) { @project.own_offset = micros }
 
 pub fn set_source(kind: LogKind, source: Source) {
   (had_offset, had_choices) = (@project.own_offset is not none, not @project.choices.is_empty())

@@ -1,8 +1,9 @@
 // Picks out of each stage's result the dots that draw it. Times are in seconds.
+import ../pipeline/logs { Measurement }
 import ../pipeline/pulses { Pulse }
 import ../pipeline/speed { Reading }
 import ../pipeline/units { seconds }
-import ./axis
+import ./axis { Axis }
 import ./frame { Dot, Frame }
 
 // A frame that has these dots in it.
@@ -38,4 +39,14 @@ pub fn pulse_rate(pulses: [Pulse]) -> List<Dot?> {
   }
 
   dots
+}
+
+// The sound level against the tachometer's time.
+pub fn noise(rows: [Measurement], offset: Int) -> List<Dot?> {
+  rows.map(row => some(Dot { x: seconds(row.time + offset), y: row.level }))
+}
+
+// The part of a line that's over an axis, and a little more, so that it runs off both ends.
+pub fn within(dots: [Dot?], x: Axis) -> List<Dot?> {
+  dots.filter(dot => dot is not some(present) or -0.2 <= x.share(present.x) <= 1.2)
 }

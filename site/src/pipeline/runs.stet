@@ -72,8 +72,13 @@ pub fn assess(
   runs
 }
 
-// How fast a sweep climbs from end to end, in rpm a second.
-pub fn rate(sweep: Sweep) -> Int { sweep.rise() * micros_per_second / sweep.duration() }
+// How fast a sweep climbs, in rpm a second. Its two end readings take in some of the idle and the
+// slowdown, so they're left out if there are enough others.
+pub fn rate(sweep: Sweep) -> Int {
+  trimmed = if sweep.readings.size >= 8 { 1 } else { 0 }
+  (from, to) = (sweep.readings[trimmed], sweep.readings[sweep.readings.size - 1 - trimmed])
+  (F64(to.rpm - from.rpm) / units.seconds(to.time - from.time)).round().to_int_clamped()
+}
 
 // The median rate of the runs that are sound in themselves. It's always a real run's rate, so at
 // least one of them is comparable. It's 0 if there's none.

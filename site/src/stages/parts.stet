@@ -1,5 +1,6 @@
 // The pieces that the stages' panels have in common.
 import icons { Icon }
+import ../analysis
 import ../session
 
 // A panel's heading, which gives the stage's finding, and a line about how it got there.
@@ -36,4 +37,13 @@ pub view Slider(label: Str, shown: Str, hint: Str, ...input) {
     <input type="range" aria-label={label} aria-valuetext={shown} .../>
     <small>{hint}</small>
   </label>
+}
+
+// Speaks up when the offset between the clocks is only a guess.
+pub view OffsetWarning() {
+  if analysis.is_offset_doubtful {
+    <Warning>
+      "The sound hardly follows the engine, so the offset between the clocks is only a guess. Check that the logs are of one drive, and enter the offset if you know it."
+    </Warning>
+  }
 }

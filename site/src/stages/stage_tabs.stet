@@ -3,6 +3,8 @@ import widgets/tabs
 import ../analysis
 import ../obstacles { Obstacle }
 import ../session { Stage }
+import ../wording
+import ./clocks_panel { ClocksPanel }
 import ./logs_panel { LogsPanel }
 import ./pulses_panel { PulsesPanel }
 import ./speed_panel { SpeedPanel }
@@ -33,6 +35,7 @@ pub view Stages() {
         :logs => <LogsPanel/>
         :pulses => <PulsesPanel/>
         :speed => <SpeedPanel/>
+        :clocks => <ClocksPanel/>
       }
     }
   </tabs.Panel>
@@ -56,7 +59,13 @@ fn status(stage: Stage) -> Text {
     :logs => logs_status()
     :pulses => "{analysis.mended.repairs.size.with_noun("fault", "faults")} found"
     :speed => "Up to {(analysis.fastest_rpm else 0).with_commas()} rpm"
+    :clocks => "{wording.seconds(analysis.offset, 2)} s, {offset_origin()}"
   }
+}
+
+fn offset_origin() -> Str {
+  if session.project.own_offset is not none { return "set by you" }
+  if analysis.is_offset_doubtful { "a guess" } else { "estimated" }
 }
 
 fn logs_status() -> Text {

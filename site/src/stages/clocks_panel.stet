@@ -1,0 +1,166 @@
+// Stage 4, where the noise log is slid along the tachometer's clock until the two agree.
+import icons { Icon }
+import ../analysis
+import ../chart/axis { Axis }
+import ../chart/frame { Frame }
+import ../chart/plot { Key, Legend, Plot }
+import ../chart/series
+import ../pipeline/runs
+import ../pipeline/units { micros_per_second, seconds }
+import ../session
+import ../wording
+import ./parts { Heading, OffsetWarning }
+
+type OffsetSeconds = F64 where -8e9 <= it <= 8e9
+
+const nudge = micros_per_second / 20
+
+// A close view reaches this many seconds each way.
+const close_reach = 3.0
+
+pub view ClocksPanel() {
+  // The run whose top is shown close up, or 0 for the whole drive.
+  var close_on = 0
+
+  <Heading title={finding(analysis.offset)}>
+    "The sound should jump where each run begins, and drop where it ends. If it doesn't, drag the lower chart sideways."
+  </Heading>
+  <OffsetWarning/>
+  <div class="workspace">
+    <Overlay time_axis={time_axis(@close_on)}/>
+    <div class="controls">
+      <OffsetControls/>
+      <label>
+        "Show"
+        <select aria-label="Show" value={edit @close_on}>
+          <option value="0">"The whole drive"</option>
+          for number in 1..=analysis.sweeps.size {
+            <option value={number}>"The top of run {number}"</option>
+          }
+        </select>
+      </label>
+      <dl class="facts">
+        <div>
+          <dt>"Sound explained by the engine"</dt><dd>"{wording.whole(analysis.fit * 100.0)}%"</dd>
+        </div>
+        if analysis.sweeps.map(runs.rate).max() is some(rate) {
+          <div>
+            <dt>"Shift per 0.1 s of error"</dt>
+            <dd>"up to {wording.whole(F64(rate) / 10.0)} rpm"</dd>
+          </div>
+        }
+      </dl>
+    </div>
+  </div>
+}
+
+view OffsetControls() {
+  live offset = OffsetSeconds.of(seconds(analysis.offset)) else 0.0
+
+  <div class="nudged">
+    <label>
+      "Add to noise times, s"
+      <input
+        value={@offset}
+        on.change={session.set_offset((value * F64(micros_per_second)).round().to_int_clamped())}
+      />
+    </label>
+    <button
+      class="icon"
+      aria-label="0.05 s earlier"
+      on.click={session.set_offset(analysis.offset - nudge)}
+    >
+      <Icon name={icons.chevron_left}/>
+    </button>
+    <button
+      class="icon"
+      aria-label="0.05 s later"
+      on.click={session.set_offset(analysis.offset + nudge)}
+    >
+      <Icon name={icons.chevron_right}/>
+    </button>
+  </div>
+  <div class="presets">
+    if analysis.estimate is some(estimate) {
+      <button aria-pressed={session.project.own_offset is none} on.click={session.set_offset(none)}>
+        "Use the estimate, {wording.seconds(estimate.offset, 2)} s"
+      </button>
+    }
+
+    <button aria-pressed={session.project.own_offset == 0} on.click={session.set_offset(0)}>
+      "They share a clock"
+    </button>
+  </div>
+}
+
+// A drag that's under way. It only changes the offset when it ends.
+data Drag { pointer: Int, start_x: F64, micros: Int = 0 }
+
+view Overlay(time_axis: Axis) {
+  var drag: Drag? = none
+  live speed = series.within(series.speed(analysis.trace.readings), time_axis)
+  live offset = analysis.offset + (@drag?.micros else 0)
+  live noise = series.noise(analysis.noise_log.rows, @offset)
+  live speed_frame = Frame { x: time_axis, y: series.frame_for(@speed).y }
+  live noise_frame = Frame { x: time_axis, y: series.frame_for(@noise).y }
+  live edges = analysis.sweeps
+    .flat_map(sweep => [sweep.start().time, sweep.end().time])
+    .map(time => @speed_frame.upright(seconds(time)))
+    .join("")
+
+  fn follow(event: PointerEvent) {
+    if edit @drag is some(drag) and drag.pointer == event.id {
+      moved = (event.x - drag.start_x) / event.width * (time_axis.high - time_axis.low)
+      drag.micros = (moved * 100.0).round().to_int_clamped(-1_000_000_000, 1_000_000_000) * 10_000
+    }
+  }
+
+  fn finish(event: PointerEvent) {
+    if @drag?.pointer != event.id { return }
+    if @offset != analysis.offset { session.set_offset(@offset) }
+    @drag = none
+  }
+
+  <div class="charts pair" on.keydown.escape={@drag = none}>
+    <Plot
+      frame={@speed_frame}
+      label="Engine speed against time"
+      x_title=""
+      y_title="Engine speed, rpm"
+    >
+      <path class="cursor" d={@edges}/>
+      <path class="speed" d={@speed_frame.line(@speed)}/>
+    </Plot>
+    <Plot
+      frame={@noise_frame}
+      label="Sound level against time"
+      x_title="Tachometer time, s"
+      y_title="Sound level, dB"
+      class="draggable"
+      tabindex="-1"
+      on.pointerdown={if event.button == 0 { @drag = Drag { pointer: event.id, start_x: event.x } }}
+      on.pointermove={follow(event)}
+      on.pointerup={finish(event)}
+      on.pointercancel={@drag = none}
+    >
+      <path class="cursor" d={@edges}/>
+      <path class="sound" d={@noise_frame.line(series.within(@noise, time_axis))}/>
+    </Plot>
+    <Legend><Key mark="cursor">"A run's start or end"</Key></Legend>
+  </div>
+}
+
+fn time_axis(close_on: Int) -> Axis {
+  if analysis.sweeps.get(close_on - 1) is some(sweep) {
+    top = seconds(sweep.end().time)
+    return Axis { low: top - close_reach, high: top + close_reach }
+  }
+
+  axis.spanning(analysis.trace.readings.map(reading => seconds(reading.time)))
+}
+
+fn finding(offset: Int) -> Text {
+  if offset == 0 { return "The two clocks are taken to agree" }
+  side = if offset > 0 { "behind" } else { "ahead of" }
+  "The sound meter's clock is {wording.seconds(offset.abs(), 2)} s {side} the tachometer's"
+}

@@ -1,0 +1,74 @@
+import test_tabs { BrowserTab, css, open_tab }
+import ../chart/reading { read_path }
+import ../rig { enter, go_to, headline, open_rig, open_with, rig_noise, rig_pulses, warnings }
+
+with test_tabs
+
+const field = "Add to noise times, s"
+
+// When the chart first shows the rig's 120 dB, which is at 12.025 s if the clocks agree.
+fn first_lift_off(tab: BrowserTab) -> F64 {
+  line = read_path(tab, "Sound level against time", ".sound")[0]
+  line.first_where(dot => dot.y > 119.0)?.x else panic("the engine slows down")
+}
+
+test "the example's offset is estimated, and can be overruled and brought back" {
+  tab = open_tab("/")
+  go_to(tab, "clocks")
+  expect headline(tab) == "The sound meter's clock is 3.22 s behind the tachometer's"
+  expect warnings(tab).is_empty()
+  tab.click("0.05 s later")
+  expect tab.value(field) == "3.27"
+  enter(tab, field, "-1.5")
+  tab.click("0.05 s earlier")
+  expect headline(tab) == "The sound meter's clock is 1.55 s ahead of the tachometer's"
+  enter(tab, field, "soon")
+  tab.click("Use the estimate, 3.22 s")
+  expect tab.value(field) == "3.22"
+}
+
+test "the sound is drawn at its time plus the offset" {
+  set_time_limit(120s)
+  tab = open_rig()
+  expect first_lift_off(tab).is_near(12.025, 0.02)
+  expect tab.texts(css("dd"))[1] == "up to 50 rpm"
+  enter(tab, field, "-4")
+  tab.type("Show", "1")
+  expect first_lift_off(tab).is_near(13.025, 0.01)
+  expect read_path(tab, "Engine speed against time", ".speed")[0].all(dot => 7.0 < dot.x < 17.0)
+}
+
+test "a drag moves the sound as far as the pointer, unless Escape ends it" {
+  set_time_limit(120s)
+  tab = open_rig()
+  tab.type("Show", "1")
+  chart = css(".draggable")
+  second = tab.bounding_box(chart).width / 6.0
+  for is_canceled in [true, false] {
+    tab.point_at(chart, 100.0, 50.0)
+    tab.pointer_down()
+    tab.point_at(chart, 100.0 + second, 60.0)
+    expect first_lift_off(tab).is_near(13.025, 0.02)
+    if is_canceled { tab.press("escape") }
+    tab.pointer_up()
+    expect tab.value(field) == if is_canceled { "-5" } else { "-4" }
+  }
+}
+
+test "an offset isn't carried over to another log" {
+  tab = open_rig()
+  go_to(tab, "logs")
+  tab.paste("Noise log", "1,70\n2,70\n3,70")
+  expect tab.is_visible("The log has changed, so the clock offset is estimated again.")
+  go_to(tab, "clocks")
+  expect headline(tab) == "The two clocks are taken to agree" and warnings(tab).size == 1
+  tab.click("They share a clock")
+  expect warnings(tab).is_empty() and tab.is_visible("0.00 s, set by you")
+}
+
+test "without a noise log there's nothing to align" {
+  tab = open_with("", rig_pulses())
+  tab.click("Clear noise log")
+  go_to(tab, "clocks")
+  expect headline(tab) == "There's no sound yet"
+}
