@@ -6,6 +6,7 @@
   --radius: 8px;
   --paper: light-dark(#eef2f5, #0b1117);
   --surface: light-dark(#ffffff, #131c25);
+  --background: var(--surface);
   --well: light-dark(#f7f9fb, #0e161e);
   --rule: light-dark(#dbe2e9, #263341);
   --ink: light-dark(#12202c, #e8eff5);
@@ -122,7 +123,6 @@ html, body {
 /* What the panels share */
 
 .panel {
-  --background: var(--surface);
   display: grid;
   grid-template-columns: minmax(0, 1fr);
   gap: 1.25rem;
@@ -185,6 +185,16 @@ html, body {
   gap: 1.25rem 2rem;
 }
 
+.side-by-side {
+  --plot-height: 14rem;
+  display: grid;
+  grid-template-columns: minmax(0, 5fr) minmax(0, 3fr);
+  align-items: start;
+  gap: 1rem 1.5rem;
+
+  @media (width < 68rem) { grid-template-columns: minmax(0, 1fr) }
+}
+
 .overview { --plot-height: 14rem }
 .pair { --plot-height: 12.5rem }
 .draggable { cursor: ew-resize; touch-action: pan-y; outline: 0 }
@@ -222,9 +232,11 @@ html, body {
 }
 
 .slider {
+  display: grid;
   grid-template-columns: 1fr auto;
 
-  output { color: var(--primary-text); font-weight: 600 }
+  span { grid-area: 1 / 1 }
+  output { grid-area: 1 / 2; color: var(--primary-text); font-weight: 600 }
   input, small { grid-column: 1 / -1; width: 100% }
 }
 
@@ -255,3 +267,47 @@ html, body {
 .restored { color: var(--mended) }
 .pulse.removed, .pulse.restored { stroke-width: 5 }
 .row-name { translate: 0.5rem -125%; font-weight: 600 }
+
+/* Each run keeps one color throughout. A rejected one is hollow or dashed too. */
+
+.hue-of-1 { color: light-dark(#2563eb, #60a5fa) }
+.hue-of-2 { color: light-dark(#047857, #34d399) }
+.hue-of-3 { color: light-dark(#a16207, #facc15) }
+.hue-of-4 { color: light-dark(#9333ea, #c084fc) }
+.hue-of-5 { color: light-dark(#db2777, #f472b6) }
+.hue-of-6 { color: light-dark(#4d7c0f, #a3e635) }
+.hue-of-7 { color: light-dark(#0e7490, #22d3ee) }
+.hue-of-0 { color: light-dark(#78716c, #d6d3d1) }
+
+.unused { color: var(--faint); stroke-width: 1 }
+.samples { stroke-width: 4 }
+.samples.rejected { opacity: 0.3 }
+.ramp { stroke-width: 1.75 }
+.ramp.rejected { stroke-dasharray: 2 4 }
+.swatch.unused { height: 1px }
+.above { translate: -50% calc(-100% - 0.35rem) }
+
+.run-badge {
+  display: inline-grid;
+  place-items: center;
+  min-width: 1.35rem;
+  height: 1.35rem;
+  border: 1.5px solid;
+  border-radius: 1rem;
+  background: currentColor;
+  font-size: 0.75rem;
+  font-weight: 700;
+  line-height: 1;
+  -webkit-text-fill-color: var(--surface);
+
+  &.rejected { border-style: dashed; background: var(--surface); -webkit-text-fill-color: currentColor }
+}
+
+.run-switch {
+  display: inline-flex;
+  align-items: center;
+  gap: 0.5rem;
+  cursor: pointer;
+
+  input { margin: 0 }
+}

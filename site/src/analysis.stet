@@ -4,6 +4,7 @@ import ./obstacles { Obstacle }
 import ./pipeline/clocks
 import ./pipeline/logs
 import ./pipeline/pulses
+import ./pipeline/runs { assess }
 import ./pipeline/speed
 import ./pipeline/sweeps { cut }
 import ./session
@@ -14,6 +15,8 @@ live pulses_per_turn = session.project.settings.pulses_per_turn
 live window = session.project.settings.window
 live own_offset = session.project.own_offset
 live least_rise = session.project.settings.least_rise
+live tolerance = session.project.settings.tolerance
+live choices = session.project.choices
 
 pub live noise_log = logs.read_noise(@noise_source.text, @noise_source.unit)
 pub live pulse_log = logs.read_pulses(@pulse_source.text, @pulse_source.unit)
@@ -22,6 +25,8 @@ pub live trace = speed.measure(@mended, @pulses_per_turn, @window)
 pub live estimate = clocks.estimate(@trace, @noise_log.rows)
 pub live offset = @own_offset else @estimate?.offset else 0
 pub live sweeps = cut(@trace, @least_rise)
+pub live runs = assess(@trace, @sweeps, @noise_log.rows, @offset, @tolerance, @choices)
+pub live accepted = @runs.filter(run => run.is_accepted)
 
 pub live fit = clocks.fit_at(@trace, @noise_log.rows, @offset)
 pub live is_offset_doubtful = @own_offset is none and @fit < clocks.trusted_fit

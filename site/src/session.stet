@@ -1,5 +1,7 @@
 // The page's state, and the ways to change it.
 import widgets/toasts
+import ./pipeline/runs
+import ./pipeline/sweeps { Sweep }
 import ./project { LogKind, Project, Settings, Source }
 
 pub table Stage | title: Str {
@@ -7,6 +9,7 @@ pub table Stage | title: Str {
   pulses        | "Pulses"
   speed         | "Speed"
   clocks        | "Clocks"
+  runs | "Runs"
 }
 
 pub var project = Project.example()
@@ -18,6 +21,10 @@ pub fn adjust(change: fn(edit Settings)) { change(edit @project.settings) }
 
 // None goes back to the estimate.
 pub fn set_offset(micros: Int?) { @project.own_offset = micros }
+
+pub fn choose(sweep: Sweep, is_accepted: Bool) { runs.choose(edit @project.choices, sweep, is_accepted) }
+
+pub fn forget_choices() { @project.choices.clear() }
 
 pub fn set_source(kind: LogKind, source: Source) {
   (had_offset, had_choices) = (@project.own_offset is not none, not @project.choices.is_empty())

@@ -1,4 +1,5 @@
-// How numbers are written wherever the page or an export shows them.
+// How numbers and verdicts are written wherever the page or an export shows them.
+import ./pipeline/runs { Run }
 import ./pipeline/units
 
 pub fn whole(number: F64) -> Text { number.round().to_int_clamped().with_commas() }
@@ -14,6 +15,21 @@ pub fn seconds(micros: Int, places: u8 = 1) -> Text {
   require places <= 15
 
   fixed(units.seconds(micros), places)
+}
+
+pub fn verdict(run: Run) -> Text {
+  match run.verdict {
+    :comparable => "Comparable"
+    :silent => "No usable samples"
+    :hesitates => "Hesitates on the way up"
+    :uneven => "Climbs unevenly"
+    :too_fast => "{percent_off(run)}% faster than the median"
+    :too_slow => "{percent_off(run)}% slower than the median"
+  }
+}
+
+fn percent_off(run: Run) -> Text {
+  whole((F64(runs.rate(run.sweep)) / F64(run.typical_rate) - 1.0).abs() * 100.0)
 }
 
 // Lists a few numbers in a sentence, and counts the rest.

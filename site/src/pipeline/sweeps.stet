@@ -3,7 +3,7 @@ import ./logs { Measurement }
 import ./speed { Reading, Trace }
 import ./units { Level, Rpm, Time, micros_per_second }
 
-pub type LeastRise = Int where 100 <= it <= 10_000, "Enter a whole number from 100 to 10,000."
+pub type LeastRise = Int where 100 <= it <= 5000
 
 // A climb is a stretch that rises at every step. These two limits tell one from a drifting cruise
 // or a hunting idle.

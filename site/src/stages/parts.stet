@@ -1,6 +1,7 @@
 // The pieces that the stages' panels have in common.
 import icons { Icon }
 import ../analysis
+import ../pipeline/runs { Run }
 import ../session
 
 // A panel's heading, which gives the stage's finding, and a line about how it got there.
@@ -46,4 +47,9 @@ pub view OffsetWarning() {
       "The sound hardly follows the engine, so the offset between the clocks is only a guess. Check that the logs are of one drive, and enter the offset if you know it."
     </Warning>
   }
+}
+
+// A run's number, in the color that it has on every chart.
+pub view RunBadge(run: Run) {
+  <span class="run-badge hue-of-{run.number % 8}" class.rejected={not run.is_accepted}>"{run.number}"</span>
 }

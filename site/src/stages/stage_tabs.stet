@@ -7,6 +7,7 @@ import ../wording
 import ./clocks_panel { ClocksPanel }
 import ./logs_panel { LogsPanel }
 import ./pulses_panel { PulsesPanel }
+import ./runs_panel { RunsPanel }
 import ./speed_panel { SpeedPanel }
 
 pub view Stages() {
@@ -36,6 +37,7 @@ pub view Stages() {
         :pulses => <PulsesPanel/>
         :speed => <SpeedPanel/>
         :clocks => <ClocksPanel/>
+        :runs => <RunsPanel/>
       }
     }
   </tabs.Panel>
@@ -60,6 +62,7 @@ fn status(stage: Stage) -> Text {
     :pulses => "{analysis.mended.repairs.size.with_noun("fault", "faults")} found"
     :speed => "Up to {(analysis.fastest_rpm else 0).with_commas()} rpm"
     :clocks => "{wording.seconds(analysis.offset, 2)} s, {offset_origin()}"
+    :runs => "{analysis.accepted.size} of {analysis.runs.size} accepted"
   }
 }
 
