@@ -195,6 +195,7 @@ html, body {
   @media (width < 68rem) { grid-template-columns: minmax(0, 1fr) }
 }
 
+.result { --plot-height: 24rem }
 .overview { --plot-height: 14rem }
 .pair { --plot-height: 12.5rem }
 .draggable { cursor: ew-resize; touch-action: pan-y; outline: 0 }
@@ -310,4 +311,71 @@ html, body {
   cursor: pointer;
 
   input { margin: 0 }
+}
+
+.run-switches {
+  display: flex;
+  flex-wrap: wrap;
+  gap: 0.55rem 1rem;
+
+  > span { flex-basis: 100% }
+  .run-switch { gap: 0.3rem }
+}
+
+/* The curve */
+
+.mean { color: var(--ink); stroke-width: 2.75 }
+.one-run { stroke-width: 1; opacity: 0.55 }
+.spread { color: color-mix(in srgb, var(--primary) 22%, transparent); fill: currentColor }
+.swatch.spread { height: 0.8rem }
+.partial { color: var(--ink); stroke-width: 7 }
+.hollow { color: var(--well); stroke-width: 3.5 }
+.swatch.partial { width: 0.5rem; height: 0.5rem; border: 1.75px solid; border-radius: 50%; background: none }
+.pointable { cursor: crosshair }
+
+.peak {
+  width: 0.7rem;
+  height: 0.7rem;
+  border: 2px solid var(--well);
+  border-radius: 50%;
+  background: var(--boom);
+  translate: -50% -50%;
+
+  span {
+    position: absolute;
+    bottom: 1.1rem;
+    left: 50%;
+    padding: 0.1rem 0.45rem;
+    border-radius: 1rem;
+    background: var(--surface);
+    box-shadow: 0 0 0 1px var(--boom);
+    color: var(--boom);
+    font-weight: 700;
+    translate: -50%;
+  }
+
+  &.main { z-index: 1; box-shadow: 0 0 0 6px color-mix(in srgb, var(--boom) 25%, transparent) }
+  &.main span { background: var(--boom); color: var(--surface); font-size: 0.9rem }
+}
+
+.readout {
+  z-index: 2;
+  height: 100%;
+  border-left: 1px solid var(--ink);
+
+  div {
+    position: absolute;
+    bottom: 0.6rem;
+    left: 0.6rem;
+    width: max-content;
+    padding: 0.5rem 0.7rem;
+    border: 1px solid var(--rule);
+    border-radius: var(--radius);
+    background: var(--surface);
+    box-shadow: 0 4px 14px rgb(0 0 0 / 0.12);
+  }
+
+  &.flipped div { right: 0.6rem; left: auto }
+  p { margin: 0 }
+  .level { color: var(--ink); font-size: 1.1rem; font-weight: 700 }
 }

@@ -1,8 +1,11 @@
 // The pipeline, with a live value for each stage's result. Each input is picked out of the project
 // by a live value of its own, so that a change only runs the stages that come after it.
 import ./obstacles { Obstacle }
+import ./pipeline/bands
 import ./pipeline/clocks
+import ./pipeline/curve
 import ./pipeline/logs
+import ./pipeline/peaks { find_peaks }
 import ./pipeline/pulses
 import ./pipeline/runs { assess }
 import ./pipeline/speed
@@ -17,6 +20,8 @@ live own_offset = session.project.own_offset
 live least_rise = session.project.settings.least_rise
 live tolerance = session.project.settings.tolerance
 live choices = session.project.choices
+live band_width = session.project.settings.band_width
+live least_prominence = session.project.settings.least_prominence
 
 pub live noise_log = logs.read_noise(@noise_source.text, @noise_source.unit)
 pub live pulse_log = logs.read_pulses(@pulse_source.text, @pulse_source.unit)
@@ -26,8 +31,10 @@ pub live estimate = clocks.estimate(@trace, @noise_log.rows)
 pub live offset = @own_offset else @estimate?.offset else 0
 pub live sweeps = cut(@trace, @least_rise)
 pub live runs = assess(@trace, @sweeps, @noise_log.rows, @offset, @tolerance, @choices)
-pub live accepted = @runs.filter(run => run.is_accepted)
+pub live points = bands.sort_into_bands(@runs, @band_width).map(curve.average_band)
+pub live peaks = find_peaks(@points, @least_prominence)
 
+pub live accepted = @runs.filter(run => run.is_accepted)
 pub live fit = clocks.fit_at(@trace, @noise_log.rows, @offset)
 pub live is_offset_doubtful = @own_offset is none and @fit < clocks.trusted_fit
 
@@ -47,5 +54,7 @@ fn find_obstacle() -> Obstacle? {
   if @pulse_log.rows.is_empty() { return :no_pulses }
   if @trace.readings.size < 2 { return :no_speed }
   if @noise_log.rows.is_empty() { return :no_noise }
+  if @runs.is_empty() { return :no_sweeps }
+  if @runs.all(run => run.samples.is_empty()) { return :no_samples }
   none
 }

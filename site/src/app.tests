@@ -1,7 +1,8 @@
-import test_tabs { css, open_tab }
+import test_tabs { open_tab }
+import ./rig { headline }
 
 with test_tabs
 
-test "the page opens with the example drive" {
-  expect open_tab("/").texts(css(".summary"))[0] == "2,301 samples over 115.0 s"
+test "the page opens on the example's curve" {
+  expect headline(open_tab("/")) == "The cabin booms at 3,425 rpm"
 }

@@ -56,6 +56,7 @@ pub fn rig_noise() -> Text {
 
 pub fn open_with(noise: Str, pulses: Str) -> BrowserTab {
   tab = open_tab("/")
+  go_to(tab, "logs")
   tab.paste("Noise log", noise)
   tab.paste("Pulse log", pulses)
   tab
@@ -66,6 +67,14 @@ pub fn open_rig() -> BrowserTab {
   tab = open_with(rig_noise(), rig_pulses())
   go_to(tab, "clocks")
   enter(tab, "Add to noise times, s", "{-meter_lead}")
+  tab
+}
+
+// The rig's curve, in bands of 200 rpm.
+pub fn open_curve() -> BrowserTab {
+  tab = open_rig()
+  go_to(tab, "curve")
+  tab.type("Band width", "200")
   tab
 }
 

@@ -9,11 +9,12 @@ pub table Stage | title: Str {
   pulses        | "Pulses"
   speed         | "Speed"
   clocks        | "Clocks"
-  runs | "Runs"
+  runs          | "Runs"
+  curve         | "Curve"
 }
 
 pub var project = Project.example()
-pub var stage = Stage.logs
+pub var stage = Stage.curve
 
 pub fn show(next: Stage) { @stage = next }
 
@@ -22,7 +23,9 @@ pub fn adjust(change: fn(edit Settings)) { change(edit @project.settings) }
 // None goes back to the estimate.
 pub fn set_offset(micros: Int?) { @project.own_offset = micros }
 
-pub fn choose(sweep: Sweep, is_accepted: Bool) { runs.choose(edit @project.choices, sweep, is_accepted) }
+pub fn choose(sweep: Sweep, is_accepted: Bool) {
+  runs.choose(edit @project.choices, sweep, is_accepted)
+}
 
 pub fn forget_choices() { @project.choices.clear() }
 

@@ -1,4 +1,5 @@
 // How numbers and verdicts are written wherever the page or an export shows them.
+import ./pipeline/curve { Average, Point }
 import ./pipeline/runs { Run }
 import ./pipeline/units
 
@@ -15,6 +16,12 @@ pub fn seconds(micros: Int, places: u8 = 1) -> Text {
   require places <= 15
 
   fixed(units.seconds(micros), places)
+}
+
+pub fn band(point: Point) -> Text { "{point.from.with_commas()}–{point.to.with_commas()}" }
+
+pub fn spread(average: Average) -> Text {
+  "{fixed(average.lowest, 1)} to {fixed(average.highest, 1)}"
 }
 
 pub fn verdict(run: Run) -> Text {

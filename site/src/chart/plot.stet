@@ -13,7 +13,7 @@ pub view Plot(
   labels: view(),
   ...div,
 ) {
-  live x_ticks = frame.x.ticks(10)
+  live x_ticks = frame.x.ticks(12)
   live y_ticks = if has_y_ticks { frame.y.ticks() } else { [] }
 
   <figure class="plot" aria-label={label}>

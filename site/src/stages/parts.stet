@@ -51,5 +51,7 @@ pub view OffsetWarning() {
 
 // A run's number, in the color that it has on every chart.
 pub view RunBadge(run: Run) {
-  <span class="run-badge hue-of-{run.number % 8}" class.rejected={not run.is_accepted}>"{run.number}"</span>
+  <span class="run-badge hue-of-{run.number % 8}" class.rejected={not run.is_accepted}>
+    "{run.number}"
+  </span>
 }

@@ -5,6 +5,7 @@ import ../obstacles { Obstacle }
 import ../session { Stage }
 import ../wording
 import ./clocks_panel { ClocksPanel }
+import ./curve_panel { CurvePanel }
 import ./logs_panel { LogsPanel }
 import ./pulses_panel { PulsesPanel }
 import ./runs_panel { RunsPanel }
@@ -38,6 +39,7 @@ pub view Stages() {
         :speed => <SpeedPanel/>
         :clocks => <ClocksPanel/>
         :runs => <RunsPanel/>
+        :curve => <CurvePanel/>
       }
     }
   </tabs.Panel>
@@ -63,6 +65,8 @@ fn status(stage: Stage) -> Text {
     :speed => "Up to {(analysis.fastest_rpm else 0).with_commas()} rpm"
     :clocks => "{wording.seconds(analysis.offset, 2)} s, {offset_origin()}"
     :runs => "{analysis.accepted.size} of {analysis.runs.size} accepted"
+    :curve => analysis.peaks.first().map(it => "Boom at {wording.whole(it.point.center())} rpm")
+      else "No boom"
   }
 }
 

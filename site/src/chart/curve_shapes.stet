@@ -1,0 +1,54 @@
+// The shapes of the averaged curve, which the page and the exported picture both draw.
+import ../pipeline/curve { Point }
+import ./axis
+import ./frame { Dot, Frame }
+
+// It reaches from the first band's start to the last one's end, with room for the peaks' labels.
+pub fn frame_for(points: [Point]) -> Frame {
+  levels = points.filter_map(point => point.average).flat_map(it => [it.lowest, it.highest])
+  Frame {
+    x: axis.spanning(points.flat_map(point => [F64(point.from), F64(point.to)])),
+    y: axis.around(levels, headroom: 0.16),
+  }
+}
+
+// A band's level is drawn at its center.
+pub fn mean(points: [Point]) -> List<Dot?> {
+  claim result.size == points.size
+  claim every index, dot in result { (dot is none) == (points[index].average is none) }
+
+  points.map(point => point.level().map(y => Dot { x: point.center(), y }))
+}
+
+pub fn one_run(points: [Point], number: Int) -> List<Dot?> {
+  points.map(point => {
+    run = try point.runs.first_where(it => it.run_number == number)
+    Dot { x: point.center(), y: try run.level }
+  })
+}
+
+pub fn spread(points: [Point]) -> List<(Dot, Dot)?> {
+  points.map(point => {
+    average = try point.average
+    (Dot { x: point.center(), y: average.lowest }, Dot { x: point.center(), y: average.highest })
+  })
+}
+
+// The bands that some of the accepted runs reached, but not all.
+pub fn partial(points: [Point]) -> List<Dot> {
+  mean(points.filter(point => point.run_count() < point.runs.size)).filter_map(dot => dot)
+}
+
+// Where each stretch of empty bands begins and ends.
+pub fn gaps(points: [Point]) -> List<(F64, F64)> {
+  var found = List<(F64, F64)>()
+  for point in points.filter(it => it.average is none) {
+    if found.last() is some((from, to)) and to == F64(point.from) {
+      found[found.size - 1] = (from, F64(point.to))
+    } else {
+      found.push((F64(point.from), F64(point.to)))
+    }
+  }
+
+  found
+}

@@ -1,0 +1,83 @@
+// Stage 6, which is the result.
+import ../analysis
+import ../session
+import ../wording
+import ./curve_chart { CurveChart }
+import ./parts { Heading, OffsetWarning, Slider, Warning }
+import ./run_table { RunSwitch }
+
+pub view CurvePanel() {
+  <Heading title={finding()}>{explanation()}</Heading>
+  <OffsetWarning/>
+  for run in analysis.accepted {
+    if run.verdict is not :comparable {
+      <Warning>
+        "Run {run.number} is in the average by your choice, though it isn't comparable: {wording.verdict(run).lower_ascii()}."
+      </Warning>
+    }
+  }
+
+  <div class="workspace">
+    if analysis.points.is_empty() {
+      <p class="blocked muted">"Tick a run to draw its curve."</p>
+    } else {
+      <CurveChart/>
+    }
+
+    <CurveControls/>
+  </div>
+}
+
+view CurveControls() {
+  live settings = session.project.settings
+  live gap_count = analysis.points.count(point => point.average is none)
+
+  <div class="controls">
+    <Slider
+      label="Band width"
+      shown="{@settings.band_width} rpm"
+      hint="{analysis.points.size.with_noun("band", "bands")}, {if @gap_count == 0 { "none" } else { @gap_count.with_commas() }} empty. Wider bands are smoother, but flatten a narrow boom."
+      min="10"
+      max="500"
+      step="5"
+      value={@settings.band_width}
+      on.input={session.adjust(it => it.band_width = value)}
+    />
+    <Slider
+      label="Least peak"
+      shown="{wording.fixed(@settings.least_prominence, 1)} dB"
+      hint="How far the curve has to fall on both sides of a peak."
+      min="0.5"
+      max="10"
+      step="0.5"
+      value={@settings.least_prominence}
+      on.input={session.adjust(it => it.least_prominence = value)}
+    />
+    <div class="run-switches" role="group" aria-labelledby="run-switches">
+      <span id="run-switches">"Runs in the average"</span>
+      for run in analysis.runs { <RunSwitch run={run}/> }
+    </div>
+  </div>
+}
+
+fn finding() -> Text {
+  if analysis.points.is_empty() { return "No run is accepted" }
+  boom = analysis.peaks.first() else return "No boom stands out"
+  "The cabin booms at {wording.whole(boom.point.center())} rpm"
+}
+
+fn explanation() -> Text {
+  if analysis.points.is_empty() {
+    return "The curve is the average of the runs that are ticked."
+  }
+
+  runs = analysis.accepted.size.with_noun("run", "runs")
+  boom = analysis.peaks.first() else {
+    least = wording.fixed(session.project.settings.least_prominence, 1)
+    return "In the average of {runs}, nothing rises {least} dB above its surroundings."
+  }
+
+  (level, prominence) = (wording.fixed(boom.level, 1), wording.fixed(boom.prominence, 1))
+  rank = if analysis.peaks.size > 1 { " No other peak stands out as far." } else { "" }
+  "The average of {runs} reaches {level} dB there, and stands {prominence} dB above its surroundings.{rank}"
+}
