@@ -331,6 +331,18 @@ html, body {
 .partial { color: var(--ink); stroke-width: 7 }
 .hollow { color: var(--well); stroke-width: 3.5 }
 .swatch.partial { width: 0.5rem; height: 0.5rem; border: 1.75px solid; border-radius: 50%; background: none }
+.disclosure { justify-self: start }
+
+.peaks header {
+  display: flex;
+  align-items: center;
+  justify-content: space-between;
+  gap: 1rem;
+
+  label { display: flex; align-items: center; gap: 0.5rem; color: var(--muted-foreground) }
+  select { width: 4.25rem }
+}
+
 .pointable { cursor: crosshair }
 
 .peak {

@@ -12,6 +12,8 @@ pub table LogKind | title: Str {
   pulses          | "Pulse log"
 }
 
+pub type Cylinders = Int where 1 <= it <= 16
+
 pub data Source { text: Text = "", unit: TimeUnit = :seconds }
 
 pub data Settings {
@@ -21,6 +23,7 @@ pub data Settings {
   tolerance: Tolerance = 25,
   band_width: Width = 50,
   least_prominence: LeastProminence = 2.0,
+  cylinders: Cylinders = 4,
 }
 
 pub data Project {

@@ -3,6 +3,7 @@ import ../analysis
 import ../session
 import ../wording
 import ./curve_chart { CurveChart }
+import ./curve_tables { BandTable, PeakTable }
 import ./parts { Heading, OffsetWarning, Slider, Warning }
 import ./run_table { RunSwitch }
 
@@ -26,6 +27,17 @@ pub view CurvePanel() {
 
     <CurveControls/>
   </div>
+  if not analysis.peaks.is_empty() { <PeakTable/> }
+  if not analysis.points.is_empty() { <AllBands/> }
+}
+
+view AllBands() {
+  var is_open = false
+
+  <button class="link disclosure" aria-expanded={@is_open} on.click={@is_open = not @is_open}>
+    if @is_open { "Hide the bands" } else { "Show all {analysis.points.size.with_noun("band", "bands")}" }
+  </button>
+  if @is_open { <BandTable/> }
 }
 
 view CurveControls() {
