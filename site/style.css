@@ -331,6 +331,15 @@ html, body {
 .partial { color: var(--ink); stroke-width: 7 }
 .hollow { color: var(--well); stroke-width: 3.5 }
 .swatch.partial { width: 0.5rem; height: 0.5rem; border: 1.75px solid; border-radius: 50%; background: none }
+.with-exports {
+  display: flex;
+  flex-wrap: wrap;
+  align-items: start;
+  gap: 0.75rem 2rem;
+
+  .finding { flex: 1 1 24rem }
+}
+
 .disclosure { justify-self: start }
 
 .peaks header {

@@ -38,6 +38,14 @@ pub live accepted = @runs.filter(run => run.is_accepted)
 pub live fit = clocks.fit_at(@trace, @noise_log.rows, @offset)
 pub live is_offset_doubtful = @own_offset is none and @fit < clocks.trusted_fit
 
+pub live offset_origin = if @own_offset is not none {
+  "set by hand"
+} else if @is_offset_doubtful {
+  "a guess"
+} else {
+  "estimated"
+}
+
 // Neither log can be read where it is, but both could be in the other's place.
 pub live are_logs_swapped = @noise_log.rows.is_empty()
   and @pulse_log.rows.is_empty()

@@ -44,6 +44,8 @@ pub fn Project.example() -> Project {
 
 pub fn Source.is_example(self) -> Bool { @text.starts_with(example.remark) }
 
+pub fn Project.uses_example(self) -> Bool { @noise.is_example() or @pulses.is_example() }
+
 pub fn Project.source(self, kind: LogKind) -> read Source {
   if kind is :noise { @noise } else { @pulses }
 }

@@ -1,5 +1,6 @@
 // The shapes of the averaged curve, which the page and the exported picture both draw.
 import ../pipeline/curve { Point }
+import ../pipeline/peaks { Peak }
 import ./axis
 import ./frame { Dot, Frame }
 
@@ -52,3 +53,6 @@ pub fn gaps(points: [Point]) -> List<(F64, F64)> {
 
   found
 }
+
+// Any more labels would cover the curve. The tables have every peak.
+pub fn labeled(peaks: [Peak]) -> [Peak] { peaks[..min(peaks.size, 5)] }

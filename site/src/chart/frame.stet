@@ -1,6 +1,7 @@
-// Turns data into SVG paths. A chart is drawn in a square, which the page stretches to fit.
+// Turns data into SVG paths.
 import ./axis { Axis }
 
+// On the page, a chart is drawn in a square of this size, which is stretched to fit.
 pub const side = 1000.0
 
 // Longer lines are thinned, since a screen couldn't show the difference.
@@ -8,12 +9,14 @@ const most_dots = 4000
 
 pub data Dot { x: F64, y: F64 }
 
-pub data Frame { x: Axis, y: Axis }
+pub data Frame { x: Axis, y: Axis, width: F64 = side, height: F64 = side }
 
-pub fn Frame.across(self, x: F64) -> F64 { (@x.share(x) * side).round_to(1) }
+pub fn Frame.across(self, x: F64) -> F64 { (@x.share(x) * @width).round_to(1) }
 
 // A spike is cut off a little outside the chart.
-pub fn Frame.down(self, y: F64) -> F64 { (side - @y.share(y).clamp(-0.1, 1.1) * side).round_to(1) }
+pub fn Frame.down(self, y: F64) -> F64 {
+  (@height - @y.share(y).clamp(-0.1, 1.1) * @height).round_to(1)
+}
 
 fn Frame.place(self, dot: Dot) -> Text { "{@across(dot.x)} {@down(dot.y)}" }
 
@@ -28,7 +31,9 @@ pub fn Frame.line(self, dots: [Dot?]) -> Text {
   path
 }
 
-pub fn Frame.upright(self, x: F64) -> Text { "M{@across(x)} 0V{side}" }
+pub fn Frame.upright(self, x: F64) -> Text { "M{@across(x)} 0V{@height}" }
+
+pub fn Frame.level(self, y: F64) -> Text { "M0 {@down(y)}H{@width}" }
 
 // Each is a line of no length, which a round cap turns into a dot that stretching can't distort.
 pub fn Frame.dots(self, dots: [Dot]) -> Text { thin(dots).map(dot => "M{@place(dot)}h0").join("") }

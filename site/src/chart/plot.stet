@@ -21,7 +21,7 @@ pub view Plot(
     <div class="area" ...>
       <svg viewBox="0 0 {side} {side}" preserveAspectRatio="none" aria-hidden="true">
         <path class="grid" d={@x_ticks.map(tick => frame.upright(tick.value)).join("")}/>
-        <path class="grid" d={@y_ticks.map(tick => "M0 {frame.down(tick.value)}H{side}").join("")}/>
+        <path class="grid" d={@y_ticks.map(tick => frame.level(tick.value)).join("")}/>
         children()
       </svg>
       <div

@@ -15,7 +15,9 @@ pub data Peak {
 
 // Each cylinder of a four-stroke engine fires on every second turn. That's usually what drives a
 // boom, so this is the frequency at which to look for the resonance.
-pub fn Peak.firing_hertz(self, cylinders: Int) -> F64 { @point.center() / 60.0 * F64(cylinders) / 2.0 }
+pub fn Peak.firing_hertz(self, cylinders: Int) -> F64 {
+  @point.center() / 60.0 * F64(cylinders) / 2.0
+}
 
 // The most prominent comes first. The search steps over gaps, so that one can't hide a boom.
 pub fn find_peaks(points: [Point], least_prominence: LeastProminence) -> List<Peak> {

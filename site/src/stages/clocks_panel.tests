@@ -63,7 +63,7 @@ test "an offset isn't carried over to another log" {
   go_to(tab, "clocks")
   expect headline(tab) == "The two clocks are taken to agree" and warnings(tab).size == 1
   tab.click("They share a clock")
-  expect warnings(tab).is_empty() and tab.is_visible("0.00 s, set by you")
+  expect warnings(tab).is_empty() and tab.is_visible("0.00 s, set by hand")
 }
 
 test "without a noise log there's nothing to align" {

@@ -6,9 +6,6 @@ import ../chart/plot { Key, Legend, Pin, Plot, Strip }
 import ../pipeline/curve { Point }
 import ../wording
 
-// Any more labels would cover the curve. The list below it has every peak.
-const most_labels = 5
-
 pub view CurveChart() {
   var pointed_rpm: F64? = none
   live frame = curve_shapes.frame_for(analysis.points)
@@ -45,7 +42,7 @@ pub view CurveChart() {
       <path class="partial" d={@partial}/>
       <path class="hollow" d={@partial}/>
       view labels() {
-        for rank, peak in analysis.peaks[..min(analysis.peaks.size, most_labels)] key rank {
+        for rank, peak in curve_shapes.labeled(analysis.peaks) key rank {
           <Pin
             class="peak"
             class.main={rank == 0}

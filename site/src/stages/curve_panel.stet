@@ -4,11 +4,15 @@ import ../session
 import ../wording
 import ./curve_chart { CurveChart }
 import ./curve_tables { BandTable, PeakTable }
+import ./export_buttons { ExportButtons }
 import ./parts { Heading, OffsetWarning, Slider, Warning }
 import ./run_table { RunSwitch }
 
 pub view CurvePanel() {
-  <Heading title={finding()}>{explanation()}</Heading>
+  <div class="with-exports">
+    <Heading title={finding()}>{explanation()}</Heading>
+    if not analysis.points.is_empty() { <ExportButtons title={finding()}/> }
+  </div>
   <OffsetWarning/>
   for run in analysis.accepted {
     if run.verdict is not :comparable {
@@ -35,7 +39,11 @@ view AllBands() {
   var is_open = false
 
   <button class="link disclosure" aria-expanded={@is_open} on.click={@is_open = not @is_open}>
-    if @is_open { "Hide the bands" } else { "Show all {analysis.points.size.with_noun("band", "bands")}" }
+    if @is_open {
+      "Hide the bands"
+    } else {
+      "Show all {analysis.points.size.with_noun("band", "bands")}"
+    }
   </button>
   if @is_open { <BandTable/> }
 }

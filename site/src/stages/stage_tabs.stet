@@ -63,16 +63,11 @@ fn status(stage: Stage) -> Text {
     :logs => logs_status()
     :pulses => "{analysis.mended.repairs.size.with_noun("fault", "faults")} found"
     :speed => "Up to {(analysis.fastest_rpm else 0).with_commas()} rpm"
-    :clocks => "{wording.seconds(analysis.offset, 2)} s, {offset_origin()}"
+    :clocks => "{wording.seconds(analysis.offset, 2)} s, {analysis.offset_origin}"
     :runs => "{analysis.accepted.size} of {analysis.runs.size} accepted"
     :curve => analysis.peaks.first().map(it => "Boom at {wording.whole(it.point.center())} rpm")
       else "No boom"
   }
-}
-
-fn offset_origin() -> Str {
-  if session.project.own_offset is not none { return "set by you" }
-  if analysis.is_offset_doubtful { "a guess" } else { "estimated" }
 }
 
 fn logs_status() -> Text {

@@ -1,0 +1,42 @@
+// The curve as a table for a spreadsheet, with a row for each band.
+import csv
+import ../pipeline/curve { Point }
+import ../pipeline/peaks { Peak }
+import ../wording
+
+const headings: List<Text> = [
+  "from_rpm", "to_rpm", "center_rpm", "level_db", "lowest_db", "highest_db", "std_dev_db", "runs",
+  "samples", "peak_rank", "peak_prominence_db",
+]
+
+// A gap keeps its row and has empty cells, so that a spreadsheet's chart breaks there too.
+pub fn write(points: [Point], peaks: [Peak], separator: csv.Separator) -> Text {
+  // Every cell is a number or one of our own headings, so none can run as a formula.
+  var writer = csv.Writer.for_programs(separator)
+  run_headings = points.first().map(it => it.runs.map(run => "run_{run.run_number}_db")) else []
+  writer.write_row(headings + run_headings)
+  for point in points { writer.write_row(cells(point, peaks)) }
+
+  writer.take_text()
+}
+
+fn cells(point: Point, peaks: [Peak]) -> List<Text> {
+  rank = peaks.find_where(peak => peak.point.from == point.from)
+  own: List<Text> = [
+    "{point.from}",
+    "{point.to}",
+    "{point.center()}",
+    decibels(point.level()),
+    decibels(point.average?.lowest),
+    decibels(point.average?.highest),
+    decibels(point.average?.deviation),
+    "{point.run_count()}",
+    "{point.sample_count()}",
+    rank.map(index => "{index + 1}") else "",
+    decibels(rank.map(index => peaks[index].prominence)),
+  ]
+
+  own + point.runs.map(run => decibels(run.level))
+}
+
+fn decibels(level: F64?) -> Text { level.map(known => wording.fixed(known, 2)) else "" }

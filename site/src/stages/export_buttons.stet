@@ -1,0 +1,57 @@
+// The three ways to take the curve away.
+import icons { Icon }
+import widgets/toasts
+import ../analysis
+import ../exports/picture
+import ../exports/sheet
+import ../session
+import ../wording
+
+pub view ExportButtons(title: Str) {
+  <div class="row">
+    <button class="ghost" on.click={copy_table()}>
+      <Icon name={icons.clipboard}/>"Copy table"
+    </button>
+    <button class="ghost" on.click={download_picture(title)}>
+      <Icon name={icons.image}/>"Save picture"
+    </button>
+    <button class="primary" on.click={download_sheet()}>
+      <Icon name={icons.download}/>"Export CSV"
+    </button>
+  </div>
+}
+
+// Tabs make a spreadsheet paste it into separate cells.
+action copy_table() {
+  skip if running
+
+  if await Clipboard.write(sheet.write(analysis.points, analysis.peaks, '\t')) {
+    toasts.show("The table is ready to paste into a spreadsheet.", kind: :success)
+  } else {
+    toasts.show("This browser wouldn't copy it. Export the CSV instead.", kind: :error)
+  }
+}
+
+fn download_sheet() {
+  text = sheet.write(analysis.points, analysis.peaks, ',')
+  Files.download(Files.from_bytes("noise-by-speed.csv", "text/csv", text))
+}
+
+fn download_picture(title: Str) {
+  text = picture.draw(analysis.points, analysis.peaks, title, caption())
+  Files.download(Files.from_bytes("noise-by-speed.svg", "image/svg+xml", text))
+}
+
+// Says how the curve was made, for a reader who can't see the page.
+fn caption() -> Text {
+  numbers = analysis.accepted.map(run => run.number)
+  odd = analysis.accepted.filter(run => run.verdict is not :comparable).map(run => run.number)
+  var sentences: List<Text> = [
+    "{if numbers.size == 1 { "Run" } else { "Runs" }} {wording.list(numbers)} of {analysis.runs.size}, in bands of {session.project.settings.band_width} rpm.",
+    "Clock offset {wording.seconds(analysis.offset, 2)} s, {analysis.offset_origin}.",
+  ]
+
+  if not odd.is_empty() { sentences.push("Not comparable: {wording.list(odd)}.") }
+  if session.project.uses_example() { sentences.push("Made-up example data.") }
+  sentences.join(" ")
+}
