@@ -60,6 +60,14 @@ html, body {
   svg { width: 1.5rem; height: 1.5rem }
 }
 
+.example-note {
+  display: flex;
+  flex-wrap: wrap;
+  align-items: center;
+  gap: 0.4rem 0.9rem;
+  color: var(--muted-foreground);
+}
+
 /* The row of stages */
 
 .stages {

@@ -1,5 +1,7 @@
 import icons { Icon }
 import widgets/toasts
+import ./session
+import ./stages/parts { Warning }
 import ./stages/stage_tabs { Stages }
 
 view Page() {
@@ -10,10 +12,39 @@ view Page() {
         <h1>"Engine Sweeps by Speed"</h1>
         <p>"Find the engine speed at which a cabin booms."</p>
       </hgroup>
+      <DriveButtons/>
     </header>
     <main>
+      <MixedLogsWarning/>
       <Stages/>
     </main>
     <toasts.ToastList/>
   </div>
+}
+
+view DriveButtons() {
+  live project = session.project
+
+  if @project.uses_example() and not @project.has_own_log() {
+    <div class="example-note">
+      "This is a made-up example drive."
+      <button class="primary" on.click={session.start_afresh()}>"Use my own logs"</button>
+    </div>
+  } else {
+    <div class="row">
+      <button class="ghost" on.click={session.load_example()}>"Load the example"</button>
+      <button disabled={not @project.has_own_log()} on.click={session.start_afresh()}>
+        "New drive"
+      </button>
+    </div>
+  }
+}
+
+view MixedLogsWarning() {
+  if session.project.uses_example() and session.project.has_own_log() {
+    kind = if session.project.noise.is_example() { "noise" } else { "pulse" }
+    <Warning>
+      "The {kind} log is still the made-up example's, so the results mean nothing yet."
+    </Warning>
+  }
 }

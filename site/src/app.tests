@@ -1,8 +1,51 @@
-import test_tabs { open_tab }
-import ./rig { headline }
+import test_tabs { css, open_tab }
+import ./rig { go_to, headline, open_curve, rig_noise, warnings }
 
 with test_tabs
 
-test "the page opens on the example's curve" {
-  expect headline(open_tab("/")) == "The cabin booms at 3,425 rpm"
+test "the page opens on the example's curve, and says that it's an example" {
+  tab = open_tab("/")
+  expect headline(tab) == "The cabin booms at 3,425 rpm"
+  expect tab.has_text(css(".masthead"), "This is a made-up example drive.")
+}
+
+test "each stage says what it has found" {
+  expect open_curve().texts(css(".stage small")) == [
+    "Both read",
+    "0 faults found",
+    "Up to 2,981 rpm",
+    "-5.00 s, set by hand",
+    "2 of 3 accepted",
+    "Boom at 2,100 rpm",
+  ]
+}
+
+test "the example makes way for the engineer's own logs" {
+  tab = open_tab("/")
+  tab.click("Use my own logs")
+  expect tab.value("Noise log") == ""
+    and tab.value("Pulse log") == ""
+    and not tab.is_visible("Undo")
+  expect tab.texts(css(".stage small")) == ["Both needed"] + List.filled(5, Text("Waiting"))
+  tab.click("Load the example")
+  expect headline(tab) == "The cabin booms at 3,425 rpm"
+}
+
+test "one log of her own beside one of the example's is pointed out" {
+  tab = open_tab("/")
+  go_to(tab, "logs")
+  tab.paste("Noise log", rig_noise())
+  go_to(tab, "curve")
+  expect warnings(tab)[0]
+    == "The pulse log is still the made-up example's, so the results mean nothing yet."
+}
+
+test "losing her logs can be undone, with her offset and her choices" {
+  tab = open_curve()
+  tab.click("Average run 1")
+  tab.click(each("New drive", "Load the example"))
+  expect not tab.is_visible("Boom at 2,100 rpm")
+  tab.click("Undo")
+  go_to(tab, "curve")
+  expect tab.has_text(css(".finding"), "The average of 1 run reaches 86.0 dB")
 }

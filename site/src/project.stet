@@ -46,6 +46,10 @@ pub fn Source.is_example(self) -> Bool { @text.starts_with(example.remark) }
 
 pub fn Project.uses_example(self) -> Bool { @noise.is_example() or @pulses.is_example() }
 
+pub fn Project.has_own_log(self) -> Bool {
+  [@noise, @pulses].any(source => not source.text.is_empty() and not source.is_example())
+}
+
 pub fn Project.source(self, kind: LogKind) -> read Source {
   if kind is :noise { @noise } else { @pulses }
 }

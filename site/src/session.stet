@@ -46,3 +46,21 @@ pub fn swap_logs() {
   set_source(:noise, pulses)
   set_source(:pulses, noise)
 }
+
+pub fn start_afresh() {
+  replace_project(Project { settings: @project.settings }, "The logs were cleared.")
+  @stage = :logs
+}
+
+pub fn load_example() {
+  replace_project(Project.example(), "Your logs were replaced by the example.")
+  @stage = :curve
+}
+
+// If this loses a log of the engineer's own, she's told, and can undo it.
+action replace_project(next: Project, notice: Text) {
+  restart if running
+
+  before = replace(edit @project, next)
+  if before.has_own_log() and await toasts.show_with_button(notice, "Undo") { @project = before }
+}
