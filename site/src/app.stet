@@ -16,6 +16,10 @@ view Page() {
     </header>
     <main>
       <MixedLogsWarning/>
+      if not session.is_saved and session.project.has_own_log() {
+        <Warning>"The browser can't store these logs, so a reload will lose them. Everything else still works."</Warning>
+      }
+
       <Stages/>
     </main>
     <toasts.ToastList/>

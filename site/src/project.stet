@@ -6,6 +6,7 @@ import ./pipeline/peaks { LeastProminence }
 import ./pipeline/runs { Choice, Tolerance }
 import ./pipeline/speed { PulsesPerTurn, WindowMillis }
 import ./pipeline/sweeps { LeastRise }
+import json { Json }
 
 pub table LogKind | title: Str {
   noise           | "Noise log"
@@ -34,6 +35,8 @@ pub data Project {
   own_offset: Int? = none,
   choices: List<Choice> = [],
 }
+
+pub Project is Json { is_saved = true }
 
 pub fn Project.example() -> Project {
   Project {

@@ -1,4 +1,5 @@
 // The page's state, and the ways to change it.
+import ./saving
 import widgets/toasts
 import ./pipeline/runs
 import ./pipeline/sweeps { Sweep }
@@ -13,8 +14,17 @@ pub table Stage | title: Str {
   curve         | "Curve"
 }
 
-pub var project = Project.example()
+pub var project = saving.load() else Project.example()
 pub var stage = Stage.curve
+pub var is_saved = true
+
+// The wait saves a slider's last value, and not each one on the way.
+task keep_saved {
+  restart on @project
+
+  await sleep(250ms)
+  @is_saved = saving.save(@project)
+}
 
 pub fn show(next: Stage) { @stage = next }
 

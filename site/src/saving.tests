@@ -1,0 +1,45 @@
+import test_tabs { css, open_tab, wait }
+import ./rig { go_to, headline, open_curve, rig_noise, warnings }
+
+with test_tabs
+
+test "the logs, the offset, the choices and the settings all outlast a reload" {
+  tab = open_curve()
+  tab.click("Average run 1")
+  wait(1s)
+  tab.reload()
+  expect headline(tab) == "The cabin booms at 2,100 rpm"
+  expect tab.has_text(css(".finding"), "The average of 1 run reaches 86.0 dB")
+}
+
+test "two tabs keep two drives" {
+  (own, other) = (open_curve(), open_tab("/"))
+  other.type("Band width", "100")
+  wait(1s)
+  own.reload()
+  other.reload()
+  expect headline(own) == "The cabin booms at 2,100 rpm"
+  expect headline(other) == "The cabin booms at 3,450 rpm"
+}
+
+test "logs that can't be kept still work, and older ones don't come back in their place" {
+  tab = open_curve()
+  wait(1s)
+  tab.set_storage_full(true)
+  go_to(tab, "logs")
+  tab.paste("Noise log", "# A second take\n{rig_noise()}")
+  wait(1s)
+  expect warnings(tab) == [
+    "The browser can't store these logs, so a reload will lose them. Everything else still works.",
+  ]
+  tab.reload()
+  expect tab.has_text(css(".masthead"), "made-up example")
+}
+
+test "a saved project that's damaged gives way to the example" {
+  tab = open_tab("/")
+  wait(1s)
+  tab.store(:session, key, each("\{", `{"settings":{"band_width":0}}`))
+  tab.reload()
+  expect headline(tab) == "The cabin booms at 3,425 rpm"
+}
