@@ -406,5 +406,5 @@ html, body {
 
   &.flipped div { right: 0.6rem; left: auto }
   p { margin: 0 }
-  .level { color: var(--ink); font-size: 1.1rem; font-weight: 700 }
+  p:nth-child(2) { color: var(--ink); font-size: 1.1rem; font-weight: 700 }
 }

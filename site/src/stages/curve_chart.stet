@@ -7,13 +7,24 @@ import ../pipeline/curve { Point }
 import ../wording
 
 pub view CurveChart() {
-  var pointed_rpm: F64? = none
+  // The position of the band that's being read out.
+  var pointed: Int? = none
+  live last = analysis.points.size - 1
   live frame = curve_shapes.frame_for(analysis.points)
   live gaps = curve_shapes.gaps(analysis.points)
   live partial = @frame.dots(curve_shapes.partial(analysis.points))
 
-  fn point_at(event: PointerEvent) { @pointed_rpm = @frame.x.value_at(event.x / event.width) }
+  fn point_at(event: PointerEvent) {
+    @pointed = (event.x / event.width * F64(analysis.points.size)).to_int_clamped(0, @last)
+  }
 
+  // The keys start from the main peak.
+  fn step(by: Int) {
+    boom = analysis.points.find_where(point => point.from == analysis.peaks.first()?.point.from)
+    @pointed = if @pointed is some(index) { (index + by).clamp(0, @last) } else { boom else 0 }
+  }
+
+  shown = analysis.points.get(@pointed else -1)
   <div class="charts result">
     <Plot
       frame={@frame}
@@ -21,9 +32,19 @@ pub view CurveChart() {
       x_title="Engine speed, rpm"
       y_title="Sound level, dB"
       class="pointable"
+      role="slider"
+      tabindex="0"
+      aria-label="Band to read out"
+      aria-valuemin="0"
+      aria-valuemax={@last}
+      aria-valuenow={@pointed else 0}
+      aria-valuetext={if shown is some(point) { readout(point).join(", ") } else { "Use the arrow keys" }}
       on.pointermove={point_at(event)}
       on.click={point_at(event)}
-      on.pointerleave={@pointed_rpm = none}
+      on.pointerleave={@pointed = none}
+      on.blur={@pointed = none}
+      on.keydown.left.prevent={step(-1)}
+      on.keydown.right.prevent={step(1)}
     >
       for i, gap in @gaps key i {
         <Strip class="unknown" frame={@frame} from={gap.0} to={gap.1}/>
@@ -53,10 +74,7 @@ pub view CurveChart() {
           </Pin>
         }
 
-        if @pointed_rpm is some(rpm)
-            and analysis.points.first_where(it => F64(it.from) <= rpm < F64(it.to)) is some(point) {
-          <Readout frame={@frame} point={point}/>
-        }
+        if shown is some(point) { <Readout frame={@frame} point={point}/> }
       }
     </Plot>
     <Legend>
@@ -78,16 +96,18 @@ view Readout(frame: Frame, point: Point) {
     at={Dot { x: point.center(), y: frame.y.high }}
   >
     <div>
-      <p>"{wording.band(point)} rpm"</p>
-      if point.average is some(average) {
-        <p class="level">"{wording.fixed(average.level, 1)} dB"</p>
-        <p>"Runs from {wording.spread(average)} dB"</p>
-        <p>
-          "{point.sample_count().with_noun("sample", "samples")} in {point.run_count().with_noun("run", "runs")}"
-        </p>
-      } else {
-        <p class="level">"No samples"</p>
-      }
+      for i, line in readout(point) key i { <p>{line}</p> }
     </div>
   </Pin>
+}
+
+fn readout(point: Point) -> List<Text> {
+  band = "{wording.band(point)} rpm"
+  average = point.average else return [band, "No samples"]
+  [
+    band,
+    "{wording.fixed(average.level, 1)} dB",
+    "Runs from {wording.spread(average)} dB",
+    "{point.sample_count().with_noun("sample", "samples")} in {point.run_count().with_noun("run", "runs")}",
+  ]
 }

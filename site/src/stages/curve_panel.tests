@@ -41,6 +41,16 @@ test "pointing at a band reads it out" {
   expect tab.count(css(".readout")) == 0
 }
 
+test "the arrow keys read out the bands, starting from the boom" {
+  tab = open_curve()
+  tab.press_in("Band to read out", "right")
+  expect tab.texts(css(".readout p"))[0] == "2,000–2,200 rpm"
+  for _ in 0..2 { tab.press("right") }
+  expect tab.attribute("Band to read out", "aria-valuetext") == "2,400–2,600 rpm, No samples"
+  for _ in 0..12 { tab.press("left") }
+  expect tab.texts(css(".readout p"))[0] == "1,000–1,200 rpm"
+}
+
 test "the finding follows the runs that are ticked" {
   tab = open_curve()
   expect headline(tab) == "The cabin booms at 2,100 rpm" and warnings(tab).is_empty()
