@@ -80,7 +80,9 @@ html, body {
 
   [role=tab] {
     position: relative;
-    display: block;
+    display: grid;
+    grid-template-columns: minmax(0, 1fr);
+    align-items: start;
     height: auto;
     margin: 0;
     padding: 0.55rem 0.7rem;
@@ -123,9 +125,24 @@ html, body {
   &.waiting b { color: var(--muted-foreground) }
 }
 
+.stage .thumbnail {
+  width: 100%;
+  height: 2.4rem;
+
+  path { stroke-width: 1.25 }
+  .sound, .logged { stroke-width: 0.6 }
+  .mean, .ramp { stroke-width: 1.75 }
+  .faded { opacity: 0.25 }
+}
+
+.waiting .thumbnail { border-radius: 4px; background: var(--well) }
+
 @media (width < 52rem) {
   .stages { grid-template-columns: repeat(3, minmax(0, 1fr)); gap: 0.5rem }
   .stages [role=tab] + [role=tab]::before { display: none }
+  .stages [role=tab] { padding: 0.45rem 0.5rem }
+  .stage small { font-size: 0.6875rem }
+  .stage .thumbnail { height: 1.6rem }
 }
 
 /* What the panels share */

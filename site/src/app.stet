@@ -17,7 +17,9 @@ view Page() {
     <main>
       <MixedLogsWarning/>
       if not session.is_saved and session.project.has_own_log() {
-        <Warning>"The browser can't store these logs, so a reload will lose them. Everything else still works."</Warning>
+        <Warning>
+          "The browser can't store these logs, so a reload will lose them. Everything else still works."
+        </Warning>
       }
 
       <Stages/>

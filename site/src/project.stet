@@ -1,4 +1,5 @@
 // Everything that the engineer has pasted or chosen. All the rest is worked out from this.
+import json { Json }
 import ./example
 import ./pipeline/bands { Width }
 import ./pipeline/logs { TimeUnit }
@@ -6,7 +7,6 @@ import ./pipeline/peaks { LeastProminence }
 import ./pipeline/runs { Choice, Tolerance }
 import ./pipeline/speed { PulsesPerTurn, WindowMillis }
 import ./pipeline/sweeps { LeastRise }
-import json { Json }
 
 pub table LogKind | title: Str {
   noise           | "Noise log"

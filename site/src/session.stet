@@ -1,6 +1,6 @@
 // The page's state, and the ways to change it.
-import ./saving
 import widgets/toasts
+import ./saving
 import ./pipeline/runs
 import ./pipeline/sweeps { Sweep }
 import ./project { LogKind, Project, Settings, Source }

@@ -2,7 +2,7 @@
 import ../pipeline/logs { Measurement }
 import ../pipeline/pulses { Pulse }
 import ../pipeline/speed { Reading }
-import ../pipeline/units { seconds }
+import ../pipeline/units { Time, seconds }
 import ./axis { Axis }
 import ./frame { Dot, Frame }
 
@@ -39,6 +39,17 @@ pub fn pulse_rate(pulses: [Pulse]) -> List<Dot?> {
   }
 
   dots
+}
+
+pub fn logged_rate(times: [Time]) -> List<Dot?> { pulse_rate(times.map(time => Pulse { time })) }
+
+// A frame for the mended rate that starts from zero, so a missed pulse's dip fits in it.
+pub fn pulse_frame(mended: [Dot?]) -> Frame {
+  fastest = mended.filter_map(dot => dot?.y).max() else 0.0
+  Frame {
+    x: axis.spanning(mended.filter_map(dot => dot?.x)),
+    y: axis.around([0.0, fastest], headroom: 0.25),
+  }
 }
 
 // The sound level against the tachometer's time.

@@ -13,7 +13,12 @@ const headings: List<Text> = [
 pub fn write(points: [Point], peaks: [Peak], separator: csv.Separator) -> Text {
   // Every cell is a number or one of our own headings, so none can run as a formula.
   var writer = csv.Writer.for_programs(separator)
-  run_headings = if points.first() is some(first) { first.runs.map(run => "run_{run.run_number}_db") } else { [] }
+  run_headings = if points.first() is some(first) {
+    first.runs.map(run => "run_{run.run_number}_db")
+  } else {
+    []
+  }
+
   writer.write_row(headings + run_headings)
   for point in points { writer.write_row(cells(point, peaks)) }
 

@@ -24,7 +24,8 @@ pub view CurveChart() {
     @pointed = if @pointed is some(index) { (index + by).clamp(0, @last) } else { boom else 0 }
   }
 
-  shown = analysis.points.get(@pointed else -1)
+  shown: read Point? = analysis.points.get(@pointed else -1)
+
   <div class="charts result">
     <Plot
       frame={@frame}
@@ -38,7 +39,9 @@ pub view CurveChart() {
       aria-valuemin="0"
       aria-valuemax={@last}
       aria-valuenow={@pointed else 0}
-      aria-valuetext={if shown is some(point) { readout(point).join(", ") } else { "Use the arrow keys" }}
+      aria-valuetext={
+        if shown is some(point) { readout(point).join(", ") } else { "Use the arrow keys" }
+      }
       on.pointermove={point_at(event)}
       on.click={point_at(event)}
       on.pointerleave={@pointed = none}

@@ -2,7 +2,6 @@
 import fields
 import extra/data_table
 import ../analysis
-import ../chart/frame { Dot, Frame }
 import ../chart/plot { Key, Legend, Plot }
 import ../chart/series
 import ../pipeline/pulses { Fault, Repair }
@@ -60,11 +59,8 @@ pub view PulsesPanel() {
 
 view Overview(chosen: Repair?) {
   live mended = series.pulse_rate(analysis.mended.pulses)
-  live logged = series.pulse_rate(analysis.pulse_log.rows.map(time => pulses.Pulse { time }))
-  live frame = series.frame_for(
-    @mended + [some(Dot { x: seconds(analysis.pulse_log.rows.first() else 0), y: 0.0 })],
-    headroom: 0.25,
-  )
+  live logged = series.logged_rate(analysis.pulse_log.rows)
+  live frame = series.pulse_frame(@mended)
 
   <div class="charts overview">
     <Plot

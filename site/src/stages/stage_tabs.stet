@@ -1,5 +1,6 @@
 // The row of stages, each with a few words about its result, and the chosen stage's panel.
 import widgets/tabs
+import ./thumbnails { Thumbnail }
 import ../analysis
 import ../obstacles { Obstacle }
 import ../session { Stage }
@@ -23,6 +24,7 @@ pub view Stages() {
     view label(stage) {
       <span class="stage stage-{stage.name}" class.waiting={blocking(stage) is not none}>
         <b><i>{Int(stage) + 1}</i>{stage.title}</b>
+        <Thumbnail stage={stage} is_waiting={blocking(stage) is not none}/>
         <small>
           {if blocking(stage) is none { status(stage) } else { "Waiting" }}
         </small>
