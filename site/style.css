@@ -351,7 +351,7 @@ html, body {
 
 .mean { color: var(--ink); stroke-width: 2.75 }
 .one-run { stroke-width: 1; opacity: 0.55 }
-.spread { color: color-mix(in srgb, var(--primary) 22%, transparent); fill: currentColor }
+.spread { color: color-mix(in srgb, var(--primary-text) 24%, transparent); fill: currentColor }
 .swatch.spread { height: 0.8rem }
 .partial { color: var(--ink); stroke-width: 7 }
 .hollow { color: var(--well); stroke-width: 3.5 }
@@ -363,6 +363,8 @@ html, body {
   gap: 0.75rem 2rem;
 
   .finding { flex: 1 1 24rem }
+
+  @media (width < 30rem) { button svg { display: none } }
 }
 
 .disclosure { justify-self: start }
@@ -414,6 +416,7 @@ html, body {
     bottom: 0.6rem;
     left: 0.6rem;
     width: max-content;
+    max-width: 38vw;
     padding: 0.5rem 0.7rem;
     border: 1px solid var(--rule);
     border-radius: var(--radius);

@@ -49,3 +49,19 @@ test "losing her logs can be undone, with her offset and her choices" {
   go_to(tab, "curve")
   expect tab.has_text(css(".finding"), "The average of 1 run reaches 86.0 dB")
 }
+
+test "every stage fits a phone" {
+  set_time_limit(180s)
+  tab = open_tab("/")
+  tab.resize(360, 740)
+  for stage in session.Stage.all {
+    go_to(tab, stage.name)
+    expect not tab.overflows_horizontally(css("html"))
+  }
+
+  for x in [130.0, 140.0] {
+    tab.point_at(css(".pointable"), x, 100.0)
+    box = tab.bounding_box(css(".readout div"))
+    expect box.x >= 0.0 and box.x + box.width <= 360.0
+  }
+}

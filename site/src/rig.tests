@@ -56,7 +56,7 @@ pub fn rig_noise() -> Text {
 
 pub fn open_with(noise: Str, pulses: Str) -> BrowserTab {
   tab = open_tab("/")
-  go_to(tab, "logs")
+  tab.click("Use my own logs")
   tab.paste("Noise log", noise)
   tab.paste("Pulse log", pulses)
   tab

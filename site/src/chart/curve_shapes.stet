@@ -54,5 +54,15 @@ pub fn gaps(points: [Point]) -> List<(F64, F64)> {
   found
 }
 
-// Any more labels would cover the curve. The tables have every peak.
-pub fn labeled(peaks: [Peak]) -> [Peak] { peaks[..min(peaks.size, 5)] }
+// The peaks that get a label, which are the five most prominent that have room for one. The tables
+// have them all.
+pub fn labeled(frame: Frame, peaks: [Peak]) -> List<Peak> {
+  var chosen = List<Peak>()
+  for peak in peaks {
+    place = frame.x.share(peak.point.center())
+    has_room = chosen.all(other => (frame.x.share(other.point.center()) - place).abs() > 0.14)
+    if has_room and chosen.size < 5 { chosen.push(peak) }
+  }
+
+  chosen
+}

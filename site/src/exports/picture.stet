@@ -19,7 +19,7 @@ pub fn draw(points: [Point], peaks: [Peak], title: Str, caption: Str) -> Text {
     {curve_shapes.gaps(points).map(((from, to)) => gap(frame, from, to))}
     {grid(frame)}
     {shapes(frame, points)}
-    {curve_shapes.labeled(peaks).map(peak => peak_label(frame, peak))}
+    {curve_shapes.labeled(frame, peaks).map(peak => peak_label(frame, peak))}
     </g>
     <text x="970" y="555" font-weight="bold" text-anchor="end">Engine speed, rpm</text>
     <text x="30" y="582">Line: energy average. Shading: quietest to loudest run.

@@ -68,7 +68,6 @@ test "an offset isn't carried over to another log" {
 
 test "without a noise log there's nothing to align" {
   tab = open_with("", rig_pulses())
-  tab.click("Clear noise log")
   go_to(tab, "clocks")
   expect headline(tab) == "There's no sound yet"
 }

@@ -66,7 +66,7 @@ pub view CurveChart() {
       <path class="partial" d={@partial}/>
       <path class="hollow" d={@partial}/>
       view labels() {
-        for rank, peak in curve_shapes.labeled(analysis.peaks) key rank {
+        for rank, peak in curve_shapes.labeled(@frame, analysis.peaks) key rank {
           <Pin
             class="peak"
             class.main={rank == 0}

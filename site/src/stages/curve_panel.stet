@@ -14,14 +14,6 @@ pub view CurvePanel() {
     if not analysis.points.is_empty() { <ExportButtons title={finding()}/> }
   </div>
   <OffsetWarning/>
-  for run in analysis.accepted {
-    if run.verdict is not :comparable {
-      <Warning>
-        "Run {run.number} is in the average by your choice, though it isn't comparable: {wording.verdict(run).lower_ascii()}."
-      </Warning>
-    }
-  }
-
   <div class="workspace">
     if analysis.points.is_empty() {
       <p class="blocked muted">"Tick a run to draw its curve."</p>
@@ -31,6 +23,16 @@ pub view CurvePanel() {
 
     <CurveControls/>
   </div>
+
+  // These come after the controls, so that ticking a run doesn't move its box.
+  for run in analysis.accepted {
+    if run.verdict is not :comparable {
+      <Warning>
+        "Run {run.number} is in the average by your choice, though it isn't comparable: {wording.verdict(run).lower_ascii()}."
+      </Warning>
+    }
+  }
+
   if not analysis.peaks.is_empty() { <PeakTable/> }
   if not analysis.points.is_empty() { <AllBands/> }
 }
@@ -98,6 +100,11 @@ fn explanation() -> Text {
   }
 
   (level, prominence) = (wording.fixed(boom.level, 1), wording.fixed(boom.prominence, 1))
-  rank = if analysis.peaks.size > 1 { " No other peak stands out as far." } else { "" }
+  rank = if analysis.peaks.size > 1 {
+    " It's the most prominent of {analysis.peaks.size} peaks."
+  } else {
+    ""
+  }
+
   "The average of {runs} reaches {level} dB there, and stands {prominence} dB above its surroundings.{rank}"
 }
