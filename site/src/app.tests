@@ -1,5 +1,5 @@
 import test_tabs { css, open_tab }
-import ./rig { go_to, headline, open_curve, rig_noise, warnings }
+import ./rig { go_to, headline, open_curve, open_with, rig_noise, warnings }
 
 with test_tabs
 
@@ -64,4 +64,29 @@ test "every stage fits a phone" {
     box = tab.bounding_box(css(".readout div"))
     expect box.x >= 0.0 and box.x + box.width <= 360.0
   }
+}
+
+test "Undo is withdrawn once a new log has been pasted" {
+  tab = open_curve()
+  tab.click("New drive")
+  expect tab.is_visible("Undo")
+  tab.paste("Noise log", "1,70\n2,71")
+  expect not tab.is_visible("Undo")
+}
+
+test "every stage copes with logs that are tiny, flat or far apart" {
+  set_time_limit(180s)
+  noise = each("5,70\n5,70", "-4000000000,-200\n4000000000,200")
+  pulses = each("1\n1", "0\n1\n2\n3", "-4000000000\n0\n4000000000")
+  tab = open_with(noise, pulses)
+  for stage in session.Stage.all {
+    go_to(tab, stage.name)
+    expect headline(tab) != ""
+  }
+}
+
+test "clicking about at random breaks nothing" {
+  set_time_limit(300s)
+  tab = open_curve()
+  tab.run_random_steps(60)
 }

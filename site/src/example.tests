@@ -1,4 +1,5 @@
 import ./pipeline/bands
+import ./pipeline/clocks
 import ./pipeline/curve
 import ./pipeline/logs
 import ./pipeline/peaks
@@ -27,4 +28,18 @@ test "the stages recover the speeds, runs and booms that the example was made fr
   points = bands.sort_into_bands(found, 50).map(curve.average_band)
   expect peaks.find_peaks(points, 2.0).map(peak => peak.point.center()).sorted()
     == booms.map(boom => boom.rpm)
+}
+
+// Cheap loggers write whole milliseconds, which at 6,000 rpm is a fifth of the gap between pulses.
+test "the boom is still found if the pulses are only timed to a millisecond" {
+  coarse = logs.read_pulses(pulse_log(), :seconds).rows.map(time => units.Time(time / 1000 * 1000))
+  trace = speed.measure(pulses.mend(coarse), pulses_per_turn, 200)
+  noise = logs.read_noise(noise_log(), :seconds).rows
+  offset = clocks.estimate(trace, noise)?.offset else panic("the logs can be aligned")
+  expect units.seconds(offset).is_near(meter_delay, 0.1)
+
+  found = runs.assess(trace, sweeps.cut(trace, 1000), noise, offset, 25, [])
+  expect found.filter(run => run.is_accepted).map(run => run.number) == [1, 2, 4, 5, 7]
+  points = bands.sort_into_bands(found, 50).map(curve.average_band)
+  expect peaks.find_peaks(points, 2.0)[0].point.center().is_near(3425.0, 50.0)
 }

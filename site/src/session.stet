@@ -40,6 +40,9 @@ pub fn choose(sweep: Sweep, is_accepted: Bool) {
 pub fn forget_choices() { @project.choices.clear() }
 
 pub fn set_source(kind: LogKind, source: Source) {
+  // An Undo that's still on offer would now throw this log away.
+  replace_project.stop()
+
   (had_offset, had_choices) = (@project.own_offset is not none, not @project.choices.is_empty())
   @project.set_source(kind, source)
   if had_offset and @project.own_offset is none {

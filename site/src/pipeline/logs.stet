@@ -36,7 +36,7 @@ fn read_rows<T>(text: Str, read_row: fn(Str) -> T?, time_of: fn(T) -> Time) -> L
     if line.is_empty() or line.starts_with("#") { continue }
 
     row = read_row(line) else {
-      is_heading = rows.is_empty() and not line[0].is_digit()
+      is_heading = rows.is_empty() and not begins_like_number(line)
       if not is_heading { flaws.unreadable_lines.push(index + 1) }
       continue
     }
@@ -49,6 +49,10 @@ fn read_rows<T>(text: Str, read_row: fn(Str) -> T?, time_of: fn(T) -> Time) -> L
   }
 
   Log { rows, flaws }
+}
+
+fn begins_like_number(line: Str) -> Bool {
+  line.bytes.first_where(byte => byte is not '"' | '-' | '+' | '.')?.is_digit() else false
 }
 
 const separators: List<Text> = [";", "\t", ",", " "]

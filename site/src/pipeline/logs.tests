@@ -31,6 +31,11 @@ test "lines that can't be read are skipped, and reported by number" {
   expect log.flaws.unreadable_lines == [3, 4, 5, 6, 7, 8]
 }
 
+test "a bad first line isn't taken for a heading, even with quotes or a sign" {
+  expect read_noise("\"t\",\"dB\"\n-0.5,OVER\n\"0\",\"70\",\"71\"", :seconds).flaws.unreadable_lines
+    == [2, 3]
+}
+
 test "a time with a decimal comma and no level isn't taken for two columns" {
   log = read_noise("0,05;71,5\n1,05\n1,1;72", :seconds)
   expect log.rows == two_rows and log.flaws.unreadable_lines == [2]
