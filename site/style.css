@@ -159,6 +159,17 @@ html, body {
   h3 { font-size: 1rem }
 }
 
+.panel-top {
+  display: flex;
+  flex-wrap: wrap;
+  align-items: start;
+  gap: 0.75rem 2rem;
+
+  .finding { flex: 1 1 24rem }
+
+  @media (width < 30rem) { button svg { display: none } }
+}
+
 .finding {
   h2 { font-size: clamp(1.3rem, 2.4vw, 1.75rem); letter-spacing: -0.02em }
   p { max-width: 56rem }
@@ -283,8 +294,8 @@ html, body {
 .logged { color: var(--boom); stroke-width: 1 }
 .cursor { color: var(--ink); stroke-width: 1; stroke-dasharray: 3 4 }
 .unknown { color: color-mix(in srgb, var(--faint) 30%, transparent); fill: currentColor }
-.swatch.cursor { height: 0; border-top: 1px dashed; background: none }
-.swatch.unknown { height: 0.8rem }
+.throttle { color: color-mix(in srgb, var(--primary-text) 30%, transparent); fill: currentColor }
+.swatch.unknown, .swatch.throttle { height: 0.8rem }
 
 .pulse { stroke-width: 3 }
 .before { color: var(--faint) }
@@ -356,17 +367,6 @@ html, body {
 .partial { color: var(--ink); stroke-width: 7 }
 .hollow { color: var(--well); stroke-width: 3.5 }
 .swatch.partial { width: 0.5rem; height: 0.5rem; border: 1.75px solid; border-radius: 50%; background: none }
-.with-exports {
-  display: flex;
-  flex-wrap: wrap;
-  align-items: start;
-  gap: 0.75rem 2rem;
-
-  .finding { flex: 1 1 24rem }
-
-  @media (width < 30rem) { button svg { display: none } }
-}
-
 .disclosure { justify-self: start }
 
 .peaks header {

@@ -3,7 +3,7 @@ import icons { Icon }
 import ../analysis
 import ../chart/axis { Axis }
 import ../chart/frame { Frame }
-import ../chart/plot { Key, Legend, Plot }
+import ../chart/plot { Key, Legend, Plot, Strip }
 import ../chart/series
 import ../pipeline/runs
 import ../pipeline/units { micros_per_second, seconds }
@@ -103,10 +103,6 @@ view Overlay(time_axis: Axis) {
   live noise = series.noise(analysis.noise_log.rows, @offset)
   live speed_frame = Frame { x: time_axis, y: series.frame_for(@speed).y }
   live noise_frame = Frame { x: time_axis, y: series.frame_for(@noise).y }
-  live edges = analysis.sweeps
-    .flat_map(sweep => [sweep.start().time, sweep.end().time])
-    .map(time => @speed_frame.upright(seconds(time)))
-    .join("")
 
   fn follow(event: PointerEvent) {
     if edit @drag is some(drag) and drag.pointer == event.id {
@@ -128,7 +124,7 @@ view Overlay(time_axis: Axis) {
       x_title=""
       y_title="Engine speed, rpm"
     >
-      <path class="cursor" d={@edges}/>
+      <ThrottleStrips frame={@speed_frame}/>
       <path class="speed" d={@speed_frame.line(@speed)}/>
     </Plot>
     <Plot
@@ -143,11 +139,35 @@ view Overlay(time_axis: Axis) {
       on.pointerup={finish(event)}
       on.pointercancel={@drag = none}
     >
-      <path class="cursor" d={@edges}/>
+      <ThrottleStrips frame={@speed_frame}/>
       <path class="sound" d={@noise_frame.line(series.within(@noise, time_axis))}/>
     </Plot>
-    <Legend><Key mark="cursor">"A run's start or end"</Key></Legend>
+    <Legend><Key mark="throttle">"A run begins or ends in here"</Key></Legend>
   </div>
+}
+
+// The readings only place a change of throttle to within a window or so. A line would invite the
+// engineer to line the sound up with it, more exactly than it deserves.
+view ThrottleStrips(frame: Frame) {
+  window = F64(session.project.settings.window) / 1000.0
+
+  for i, sweep in analysis.sweeps key i {
+    (start, end) = (seconds(sweep.start().time), seconds(sweep.end().time))
+    <Strip
+      class="throttle"
+      data-start={i + 1}
+      frame={frame}
+      from={start}
+      to={start + 1.5 * window}
+    />
+    <Strip
+      class="throttle"
+      data-end={i + 1}
+      frame={frame}
+      from={end - 0.5 * window}
+      to={end + window}
+    />
+  }
 }
 
 fn time_axis(close_on: Int) -> Axis {

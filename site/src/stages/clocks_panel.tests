@@ -1,5 +1,5 @@
 import test_tabs { BrowserTab, css, open_tab }
-import ../chart/reading { read_path }
+import ../chart/reading { read_path, read_strip }
 import ../rig { enter, go_to, headline, open_rig, open_with, rig_noise, rig_pulses, warnings }
 
 with test_tabs
@@ -36,6 +36,17 @@ test "the sound is drawn at its time plus the offset" {
   tab.type("Show", "1")
   expect first_lift_off(tab).is_near(13.025, 0.01)
   expect read_path(tab, "Engine speed against time", ".speed")[0].all(dot => 7.0 < dot.x < 17.0)
+}
+
+test "each shaded strip has the moment in it when the rig's throttle really moved" {
+  set_time_limit(120s)
+  tab = open_rig()
+  for (mark, truth) in [
+    ("start='1'", 2.0), ("end='1'", 12.0), ("start='3'", 29.0), ("end='3'", 33.0),
+  ] {
+    (from, to) = read_strip(tab, "Sound level against time", "[data-{mark}]")
+    expect from < truth < to and to - from < 0.32
+  }
 }
 
 test "a drag moves the sound as far as the pointer, unless Escape ends it" {

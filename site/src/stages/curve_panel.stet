@@ -9,7 +9,7 @@ import ./parts { Heading, OffsetWarning, Slider, Warning }
 import ./run_table { RunSwitch }
 
 pub view CurvePanel() {
-  <div class="with-exports">
+  <div class="panel-top">
     <Heading title={finding()}>{explanation()}</Heading>
     if not analysis.points.is_empty() { <ExportButtons title={finding()}/> }
   </div>

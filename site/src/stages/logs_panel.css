@@ -28,7 +28,7 @@ textarea {
   white-space: pre;
 }
 
-.summary { font-weight: 600 }
+.summary { margin: 0; font-weight: 600 }
 
 .log-settings {
   display: grid;

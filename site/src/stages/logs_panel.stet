@@ -14,9 +14,14 @@ const longest_editable = 200_000
 const excerpt_size = 5000
 
 pub view LogsPanel() {
-  <Heading title="Paste the two logs">
-    "Each paste replaces a log, and nothing leaves this browser. The clocks needn't agree, and headings, tabs, semicolons and decimal commas are all fine."
-  </Heading>
+  <div class="panel-top">
+    <Heading title="Paste the two logs">
+      "Their clocks needn't agree. Headings, tabs, semicolons and decimal commas are all fine, and nothing leaves this browser."
+    </Heading>
+    if analysis.obstacle is none {
+      <button class="primary" on.click={session.show(:curve)}>"See the curve"</button>
+    }
+  </div>
   if analysis.are_logs_swapped {
     <Warning>
       "Each log seems to be in the other's place. "
@@ -158,8 +163,11 @@ view FlawReport(text: Str, flaws: Flaws, shape: Str) {
 
   if skipped.first() is some(line) {
     <Warning>
-      "Skipped {skipped.size.with_noun("line that isn't", "lines that aren't")} just {shape}: "
-      "{wording.list(skipped, 5)}. Line {line.with_commas()} is “{quote(text, line)}”."
+      if skipped.size == 1 {
+        "Skipped line {line.with_commas()}, which isn't just {shape}: “{quote(text, line)}”."
+      } else {
+        "Skipped lines {wording.list(skipped, 5)}, which aren't just {shape}. The first is “{quote(text, line)}”."
+      }
     </Warning>
   }
 }

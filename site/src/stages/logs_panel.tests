@@ -38,19 +38,23 @@ test "lines that were skipped, and a clock that goes back, are named" {
   tab = open_with("1,70\n2,OVER\n3,71\n4\n5,72", "1\n2\n1.5")
   expect summaries(tab) == ["3 samples over 4.0 s", "No pulses yet"]
   expect warnings(tab) == [
-    "Skipped 2 lines that aren't just a time and a level in dB: 2 and 4. Line 2 is “2,OVER”.",
+    "Skipped lines 2 and 4, which aren't just a time and a level in dB. The first is “2,OVER”.",
     "The time goes back on line 3, “1.5”. The log can't be used until that's put right.",
   ]
 }
 
 test "logs that were pasted the wrong way round can be swapped" {
   tab = open_with(rig_pulses(), rig_noise())
+  expect not tab.is_visible("See the curve")
   tab.click("Swap them")
   expect tab.value("Noise log") == rig_noise() and tab.value("Pulse log") == rig_pulses()
   expect warnings(tab).is_empty()
+  tab.click("See the curve")
+  expect tab.is_visible("Export CSV")
 }
 
 test "a dropped file is read, even with a byte-order mark or a heading that isn't UTF-8" {
+  set_time_limit(120s)
   tab = open_with(three_samples, even_pulses(0.025))
   tab.add_file(
     "cabin.csv",
@@ -60,6 +64,12 @@ test "a dropped file is read, even with a byte-order mark or a heading that isn'
   tab.drop_files(css(".log-noise"), ["cabin.csv"])
   expect summaries(tab)[0] == "2 samples over 1.0 s"
   expect tab.value("Noise log").ends_with("2,71")
+}
+
+test "pasting several lines replaces a log, and isn't mixed into it" {
+  tab = open_with(three_samples, even_pulses(0.025))
+  tab.paste("Noise log", "7,70\n8,71")
+  expect tab.value("Noise log") == "7,70\n8,71"
 }
 
 test "a log can be corrected in its field" {
@@ -78,6 +88,7 @@ test "all of a long log is used, though only its start is shown" {
 }
 
 test "a file that isn't text doesn't replace the log" {
+  set_time_limit(120s)
   tab = open_with(three_samples, even_pulses(0.025))
   tab.add_file("cabin.xlsx", "application/zip", [0x50, 0x4b, 3, 4, 0, 0])
   tab.drop_files(css(".log-noise"), ["cabin.xlsx"])

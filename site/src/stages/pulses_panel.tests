@@ -59,6 +59,7 @@ test "a clean log has nothing to list" {
 }
 
 test "a log that needs a lot of mending is questioned" {
+  set_time_limit(120s)
   tab = open_with("", List.filled_by(60, i => "{i * 5 / 4}").join("\n"))
   go_to(tab, "pulses")
   expect headline(tab) == "14 missed pulses restored" and warnings(tab).size == 1

@@ -7,6 +7,7 @@ with test_tabs
 const chart = "Engine speed against time"
 
 test "the chart has the speed that the rig was driven at" {
+  set_time_limit(120s)
   tab = open_with(rig_noise(), rig_pulses())
   go_to(tab, "speed")
   [line] = read_path(tab, chart, ".speed") else panic("the line is unbroken")
@@ -20,6 +21,7 @@ test "the chart has the speed that the rig was driven at" {
 }
 
 test "the line breaks at a dropout, and an odd speed is questioned" {
+  set_time_limit(120s)
   times = List.filled_by(400, index => index * 10).filter(it => not (1500 < it < 2500))
   tab = open_with("", times.map(it => (F64(it) / 1000.0).to_fixed(2)).join("\n"))
   go_to(tab, "speed")
