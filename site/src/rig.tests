@@ -54,6 +54,14 @@ pub fn rig_noise() -> Text {
   text
 }
 
+// A level that depends on nothing but the speed, on the tachometer's own clock.
+pub fn speed_as_noise() -> Text {
+  List
+    .filled_by(340, tick => F64(tick) / 10.0)
+    .map(time => "{time},{(leg_at(time)?.1 else 0.0) / 50.0}")
+    .join("\n")
+}
+
 pub fn open_with(noise: Str, pulses: Str) -> BrowserTab {
   tab = open_tab("/")
   tab.click("Use my own logs")

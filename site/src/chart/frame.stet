@@ -31,7 +31,7 @@ pub fn Frame.line(self, dots: [Dot?]) -> Text {
   path
 }
 
-pub fn Frame.upright(self, x: F64) -> Text { "M{@across(x)} 0V{@height}" }
+pub fn Frame.upright(self, x: F64) -> Text { "M{@across(x)} 0L{@across(x)} {@height}" }
 
 pub fn Frame.level(self, y: F64) -> Text { "M0 {@down(y)}H{@width}" }
 

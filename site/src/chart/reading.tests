@@ -36,6 +36,18 @@ pub fn read_path(tab: BrowserTab, label: Str, mark: Str) -> List<List<Dot>> {
   }))
 }
 
+// The place that the pin which `mark` selects is pointing at.
+pub fn read_pin(tab: BrowserTab, label: Str, mark: Str) -> Dot {
+  chart = "figure[aria-label='{label}']"
+  (area, pin) = (tab.bounding_box(css("{chart} .area")), tab.bounding_box(css("{chart} {mark}")))
+  Dot {
+    x: read_scale(tab, chart, "x")
+      .value_at((pin.x + pin.width / 2.0 - area.x) / area.width * 1000.0),
+    y: read_scale(tab, chart, "y")
+      .value_at((pin.y + pin.height / 2.0 - area.y) / area.height * 1000.0),
+  }
+}
+
 // Where the strip that `mark` selects begins and ends.
 pub fn read_strip(tab: BrowserTab, label: Str, mark: Str) -> (F64, F64) {
   chart = "figure[aria-label='{label}']"

@@ -1,6 +1,8 @@
 import test_tabs { BrowserTab, css, open_tab }
 import ../chart/reading { read_path, read_strip }
-import ../rig { enter, go_to, headline, open_rig, open_with, rig_noise, rig_pulses, warnings }
+import ../rig {
+  enter, go_to, headline, open_rig, open_with, rig_noise, rig_pulses, speed_as_noise, warnings,
+}
 
 with test_tabs
 
@@ -64,6 +66,25 @@ test "a drag moves the sound as far as the pointer, unless Escape ends it" {
     tab.pointer_up()
     expect tab.value(field) == if is_canceled { "-5" } else { "-4" }
   }
+}
+
+test "a touch that the browser takes over leaves the offset as it was" {
+  set_time_limit(120s)
+  tab = open_rig()
+  tab.finger_down(css(".draggable"), 100.0, 50.0)
+  tab.finger_move(css(".draggable"), 200.0, 50.0)
+  expect first_lift_off(tab) > 13.0
+  tab.cancel_touch()
+  expect tab.value(field) == "-5" and first_lift_off(tab).is_near(12.025, 0.02)
+}
+
+test "the engine explains all of a level that follows it, but only at the right offset" {
+  tab = open_with(speed_as_noise(), rig_pulses())
+  go_to(tab, "clocks")
+  tab.click("They share a clock")
+  expect tab.texts(css("dd"))[0] == "100%"
+  enter(tab, field, "100")
+  expect tab.texts(css("dd"))[0] == "0%"
 }
 
 test "an offset isn't carried over to another log" {

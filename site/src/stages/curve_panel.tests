@@ -1,5 +1,5 @@
 import test_tabs { BrowserTab, css }
-import ../chart/reading { read_path, read_strip }
+import ../chart/reading { read_path, read_pin, read_strip }
 import ../rig { enter, go_to, headline, open_curve, warnings }
 
 with test_tabs
@@ -26,6 +26,8 @@ test "the chart has the average, its spread and its runs, and they all stop at t
   (from, to) = read_strip(tab, chart, ".unknown")
   expect from.is_near(2400.0, 1.0) and to.is_near(2600.0, 1.0)
   expect tab.texts(css(".peak")) == ["2,100"]
+  peak = read_pin(tab, chart, ".peak")
+  expect peak.x.is_near(2100.0, 3.0) and peak.y.is_near(83.96, 0.1)
 }
 
 test "pointing at a band reads it out" {

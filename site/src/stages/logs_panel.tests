@@ -43,6 +43,11 @@ test "lines that were skipped, and a clock that goes back, are named" {
   ]
 }
 
+test "the stage's tab counts the skipped lines, so they're seen from the other stages" {
+  tab = open_with("1,70\n2,OVER\n3,71", "1\n2\nlost\n3")
+  expect tab.texts(css(".stage-logs small")) == ["2 lines skipped"]
+}
+
 test "logs that were pasted the wrong way round can be swapped" {
   tab = open_with(rig_pulses(), rig_noise())
   expect not tab.is_visible("See the curve")

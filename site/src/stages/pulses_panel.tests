@@ -42,6 +42,7 @@ test "each repair is counted, listed and shown close up" {
   tab.click("1.003")
   expect close_up(tab, ".restored") == [] and close_up(tab, ".removed") == [0.0]
   expect close_up(tab, ".before").size == 12 and close_up(tab, ".kept").size == 11
+  expect read_path(tab, "Pulse rate against time", ".cursor")[0][0].x.is_near(1.003, 0.002)
   tab.click("1.600")
   (from, to) = read_strip(tab, "The repair close up", ".unknown")
   expect from.is_near(-200.0, 0.5) and to.is_near(0.0, 0.5)
