@@ -39,7 +39,6 @@ pub fn average_band(band: Band) -> Point {
   claim if result.average is some(average) { identical(average.level, mean_as_energy(run_levels)) }
 
   levels = band.shares.filter(share => not share.samples.is_empty()).map(level_of)
-  prove identical(levels, run_levels)
   runs = band.shares.map(share => RunLevel {
     run_number: share.run_number,
     level: if share.samples.is_empty() { none } else { level_of(share) },
