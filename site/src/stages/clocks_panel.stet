@@ -23,7 +23,8 @@ pub view ClocksPanel() {
   var close_on = 0
 
   <Heading title={finding(analysis.offset)}>
-    "The sound should jump where each run begins, and drop where it ends. If it doesn't, drag the lower chart sideways."
+    "The sound should jump where each run begins, and drop where it ends. If it doesn't, drag "
+    "the lower chart sideways."
   </Heading>
   <OffsetWarning/>
   <div class="workspace">

@@ -28,7 +28,8 @@ pub view CurvePanel() {
   for run in analysis.accepted {
     if run.verdict is not :comparable {
       <Warning>
-        "Run {run.number} is in the average by your choice, though it isn't comparable: {wording.verdict(run).lower_ascii()}."
+        "Run {run.number} is in the average by your choice, though it isn't comparable: "
+        "{wording.verdict(run).lower_ascii()}."
       </Warning>
     }
   }
@@ -52,13 +53,12 @@ view AllBands() {
 
 view CurveControls() {
   live settings = session.project.settings
-  live gap_count = analysis.points.count(point => point.average is none)
 
   <div class="controls">
     <Slider
       label="Band width"
       shown="{@settings.band_width} rpm"
-      hint="{analysis.points.size.with_noun("band", "bands")}, {if @gap_count == 0 { "none" } else { @gap_count.with_commas() }} empty. Wider bands are smoother, but flatten a narrow boom."
+      hint="{count_bands()}. Wider bands are smoother, but flatten a narrow boom."
       min="10"
       max="500"
       step="5"
@@ -80,6 +80,12 @@ view CurveControls() {
       for run in analysis.runs { <RunSwitch run={run}/> }
     </div>
   </div>
+}
+
+fn count_bands() -> Text {
+  gaps = analysis.points.count(point => point.average is none)
+  empty = if gaps == 0 { "none" } else { gaps.with_commas() }
+  "{analysis.points.size.with_noun("band", "bands")}, {empty} empty"
 }
 
 fn finding() -> Text {
@@ -106,5 +112,6 @@ fn explanation() -> Text {
     ""
   }
 
-  "The average of {runs} reaches {level} dB there, and stands {prominence} dB above its surroundings.{rank}"
+  "The average of {runs} reaches {level} dB there, and stands {prominence} dB above its "
+    + "surroundings.{rank}"
 }

@@ -69,6 +69,7 @@ test "the finding follows the runs that are ticked" {
 
   for run in 1..=3 { tab.click("Average run {run}") }
   expect headline(tab) == "No run is accepted"
+  expect tab.texts(css(".stage-curve small")) == ["No run accepted"]
   tab.click("Average run 1")
   expect explained(tab).starts_with("The average of 1 run reaches 80.0 dB")
 }

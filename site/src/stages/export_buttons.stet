@@ -46,8 +46,10 @@ fn download_picture(title: Str) {
 fn caption() -> Text {
   numbers = analysis.accepted.map(run => run.number)
   odd = analysis.accepted.filter(run => run.verdict is not :comparable).map(run => run.number)
+  noun = if numbers.size == 1 { "Run" } else { "Runs" }
+  width = session.project.settings.band_width
   var sentences: List<Text> = [
-    "{if numbers.size == 1 { "Run" } else { "Runs" }} {wording.list(numbers)} of {analysis.runs.size}, in bands of {session.project.settings.band_width} rpm.",
+    "{noun} {wording.list(numbers)} of {analysis.runs.size}, in bands of {width} rpm.",
     "Clock offset {wording.seconds(analysis.offset, 2)} s, {analysis.offset_origin}.",
   ]
 

@@ -16,7 +16,8 @@ const excerpt_size = 5000
 pub view LogsPanel() {
   <div class="panel-top">
     <Heading title="Paste the two logs">
-      "Their clocks needn't agree. Headings, tabs, semicolons and decimal commas are all fine, and nothing leaves this browser."
+      "Their clocks needn't agree. Headings, tabs, semicolons and decimal commas are all fine, "
+      "and nothing leaves this browser."
     </Heading>
     if analysis.obstacle is none {
       <button class="primary" on.click={session.show(:curve)}>"See the curve"</button>
@@ -166,7 +167,8 @@ view FlawReport(text: Str, flaws: Flaws, shape: Str) {
       if skipped.size == 1 {
         "Skipped line {line.with_commas()}, which isn't just {shape}: “{quote(text, line)}”."
       } else {
-        "Skipped lines {wording.list(skipped, 5)}, which aren't just {shape}. The first is “{quote(text, line)}”."
+        "Skipped lines {wording.list(skipped, 5)}, which aren't just {shape}. The first is "
+        "“{quote(text, line)}”."
       }
     </Warning>
   }

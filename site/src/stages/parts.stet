@@ -44,7 +44,8 @@ pub view Slider(label: Str, shown: Str, hint: Str, ...input) {
 pub view OffsetWarning() {
   if analysis.is_offset_doubtful {
     <Warning>
-      "The sound hardly follows the engine, so the offset between the clocks is only a guess. Check that the logs are of one drive, and enter the offset if you know it."
+      "The sound hardly follows the engine, so the offset between the clocks is only a guess. "
+      "Check that the logs are of one drive, and enter the offset if you know it."
     </Warning>
   }
 }

@@ -26,7 +26,8 @@ pub view PulsesPanel() {
   live table = data_table.table(@rows, row => "{row.index}", columns, is_paged: false)
 
   <Heading title={finding(@repairs)}>
-    "Each gap is compared with the twenty around it. A pulse that comes too soon is removed, and up to {pulses.most_missed} missed in a row are filled in. A longer silence is left unknown."
+    "Each gap is compared with the twenty around it. A pulse that comes too soon is removed, and "
+    "up to {pulses.most_missed} missed in a row are filled in. A longer silence is left unknown."
   </Heading>
   if @repairs.size * 10 > analysis.pulse_log.rows.size {
     <Warning>

@@ -13,11 +13,13 @@ pub view RunsPanel() {
   live settings = session.project.settings
 
   <Heading title={finding()}>
-    "Runs that hesitate, bend or climb at an unusual rate are left out, unless you tick them. No sample from a slowdown is ever used."
+    "Runs that hesitate, bend or climb at an unusual rate are left out, unless you tick them. No "
+    "sample from a slowdown is ever used."
   </Heading>
   if analysis.runs.is_empty() {
     <Warning>
-      "The speed never rises by {@settings.least_rise.with_commas()} rpm in one go. Lower the least rise, or raise the smoothing in the Speed stage if the line is jagged."
+      "The speed never rises by {@settings.least_rise.with_commas()} rpm in one go. Lower the "
+      "least rise, or raise the smoothing in the Speed stage if the line is jagged."
     </Warning>
   }
 

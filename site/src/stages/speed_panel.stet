@@ -15,11 +15,13 @@ pub view SpeedPanel() {
   fastest = analysis.fastest_rpm else return
 
   <Heading title="The engine ran from {slowest.with_commas()} to {fastest.with_commas()} rpm">
-    "Each reading times a whole number of turns, so uneven teeth cancel out. The line breaks where the pulses were lost."
+    "Each reading times a whole number of turns, so uneven teeth cancel out. The line breaks "
+    "where the pulses were lost."
   </Heading>
   if not (1500 <= fastest <= 16_000) {
     <Warning>
-      "That's an unusual top speed. Check the pulses per turn, and the unit of the pulse log's times."
+      "That's an unusual top speed. Check the pulses per turn, and the unit of the pulse log's "
+      "times."
     </Warning>
   }
 

@@ -67,9 +67,14 @@ fn status(stage: Stage) -> Text {
     :speed => "Up to {(analysis.fastest_rpm else 0).with_commas()} rpm"
     :clocks => "{wording.seconds(analysis.offset, 2)} s, {analysis.offset_origin}"
     :runs => "{analysis.accepted.size} of {analysis.runs.size} accepted"
-    :curve => analysis.peaks.first().map(it => "Boom at {wording.whole(it.point.center())} rpm")
-      else "No boom"
+    :curve => curve_status()
   }
+}
+
+fn curve_status() -> Text {
+  if analysis.accepted.is_empty() { return "No run accepted" }
+  boom = analysis.peaks.first() else return "No boom"
+  "Boom at {wording.whole(boom.point.center())} rpm"
 }
 
 fn logs_status() -> Text {
