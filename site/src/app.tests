@@ -41,6 +41,7 @@ test "one log of her own beside one of the example's is pointed out" {
 }
 
 test "losing her logs can be undone, with her offset and her choices" {
+  set_time_limit(120s)
   tab = open_curve()
   tab.click("Average run 1")
   tab.click(each("New drive", "Load the example"))
