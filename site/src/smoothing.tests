@@ -1,0 +1,128 @@
+// What moving the Smoothing slider may change, and what it may not.
+import test_tabs { BrowserTab, css, open_tab }
+import ./drives {
+  Drive, drive_a, drive_b, drive_c, like_a_cabin, loud_when_slowing, noise_text, pulse_text,
+  runs_at, smoothings,
+}
+import ./example
+import ./pipeline/logs
+import ./pipeline/pulses
+import ./rig { enter, go_to, headline, open_with }
+
+const hesitates = "Hesitates on the way up"
+
+fn open_drive(drive: Drive) -> BrowserTab {
+  tab = open_with(noise_text(drive.noise(0.0, loud_when_slowing)), pulse_text(drive.pulses()))
+  go_to(tab, "clocks")
+  tab.click("They share a clock")
+  tab
+}
+
+fn open_drive_c() -> BrowserTab {
+  open_with(
+    noise_text(drive_c().noise(2.5, like_a_cabin)),
+    pulse_text(drive_c().pulses(tick: 1000)),
+  )
+}
+
+fn smooth(tab: BrowserTab, window: Int) {
+  go_to(tab, "speed")
+  tab.type("Smoothing", "{window}")
+}
+
+fn verdicts(tab: BrowserTab) -> List<Text> {
+  go_to(tab, "runs")
+  tab.texts(css(".runs td:nth-child(2)"))
+}
+
+// The level of each band in the CSV, which is blank for a gap.
+fn exported_levels(tab: BrowserTab) -> List<Text> {
+  go_to(tab, "curve")
+  tab.click("Export CSV")
+  file = tab.downloads().last() else panic("there's a download")
+  file.text().lines()[1..].map(line => "{line.split(',').list()[3]}")
+}
+
+test "the example's third run hesitates and is unticked, at every smoothing" with test_tabs {
+  set_time_limit(120s)
+  tab = open_tab("/")
+  for window in smoothings {
+    smooth(tab, window)
+    expect verdicts(tab)[2] == hesitates and not tab.is_checked("Average run 3")
+  }
+}
+
+test "no run of the example has a sample from its lift-off, at any smoothing" {
+  mended = pulses.mend(logs.read_pulses(example.pulse_log(), :seconds).rows)
+  noise = logs.read_noise(example.noise_log(), :seconds).rows
+  for window in smoothings {
+    runs = runs_at(window, mended, noise, offset: 3_200_000)
+    expect not runs[2].samples.is_empty()
+    expect runs.flat_map(run => run.samples).count(it => 44_500_000 <= it.time <= 45_400_000) == 0
+  }
+}
+
+test "a run with the smallest clear slowdown isn't accepted, at any smoothing" with test_tabs {
+  set_time_limit(120s)
+  tab = open_drive(drive_a())
+  for window in smoothings {
+    smooth(tab, window)
+    expect verdicts(tab) == [hesitates]
+    go_to(tab, "curve")
+    expect headline(tab) == "No run is accepted"
+  }
+}
+
+test "ticking that run averages nothing from its slowdown, whenever it begins" with test_tabs {
+  set_time_limit(300s)
+  tab = open_drive(drive_a(idling: 3.0 + F64(each(0..10)) / 10.0))
+  go_to(tab, "curve")
+  tab.click("Average run 1")
+  for window in smoothings {
+    smooth(tab, window)
+    levels = exported_levels(tab).filter(level => level != "")
+    expect not levels.is_empty() and levels.all(level => level == "70.00")
+    expect headline(tab) == "No boom stands out"
+  }
+}
+
+test "a straight run is comparable and fills every band, at every smoothing" with test_tabs {
+  set_time_limit(120s)
+  tab = open_drive(drive_b())
+  for window in smoothings {
+    smooth(tab, window)
+    expect verdicts(tab) == ["Comparable"]
+    levels = exported_levels(tab)
+    expect not levels.is_empty() and levels.all(level => level == "70.00")
+  }
+}
+
+// At each smoothing, the milliseconds at which the first and the last sample were taken.
+const straight_run_ends: List<(Int, Int)> = [
+  (3125, 12875), (3175, 12775), (3175, 12625), (3275, 12475), (3425, 12475),
+  (3525, 12175), (3525, 12125), (3625, 12175), (3575, 11825), (3525, 11675),
+  (3875, 11675), (3975, 11825), (3675, 11575), (3975, 11025), (3525, 11075),
+  (3775, 11025), (4025, 10875), (4125, 11375), (4375, 11025), (3575, 10625),
+]
+
+test "a straight run loses only the margins at its ends" {
+  (mended, noise) = (pulses.mend(drive_b().pulses()), drive_b().noise(0.0, loud_when_slowing))
+  for index, (first, last) in straight_run_ends {
+    [run] = runs_at(smoothings[index], mended, noise) else panic("there's one run")
+    expect run.samples.map(sample => sample.time)
+      == noise.map(row => Int(row.time)).filter(time => first <= time / 1000 <= last)
+  }
+}
+
+test "raising the smoothing rescues a jagged log" with test_tabs {
+  set_time_limit(120s)
+  tab = open_drive_c()
+  go_to(tab, "clocks")
+  enter(tab, "Add to noise times, s", "2.5")
+  for window in [500, 1000] {
+    smooth(tab, window)
+    expect verdicts(tab) == ["Comparable", "Comparable", "Comparable"]
+    levels = exported_levels(tab)
+    expect not levels.is_empty() and not levels.has("")
+  }
+}
