@@ -1,0 +1,61 @@
+import random
+import ../drives { Drive, drive_a, drive_b, idle, logged }
+import ./units { seconds }
+
+fn found_in(times: [Time]) -> List<Slowdown> { find_slowdowns(pulses.mend(times), 2) }
+
+// Whether it takes in these seconds, with no more than 0.15 s to spare at each end.
+fn Slowdown.fits(self, from: F64, to: F64) -> Bool {
+  from - 0.15 <= seconds(@from) <= from and to <= seconds(@to) <= to + 0.15
+}
+
+test "a slowdown is found whole, with the climbs beside it" {
+  [lift_off, ending] = found_in(drive_a().pulses(tick: each(1, 100))) else panic("there are two")
+  expect lift_off.fits(7.5, 8.0) and lift_off.loss.is_near(85.0, 5.0)
+  expect lift_off.gain_before.is_near(1330.0, 30.0) and lift_off.gain_after.is_near(1360.0, 30.0)
+
+  // The idle could be the end of the fall, for all that the pulses show.
+  expect ending.fits(13.5, 19.45) and ending.gain_after < 5.0
+}
+
+test "a slowdown that the log begins or ends in is found" {
+  times = drive_b().pulses()
+  [begun] = found_in(times.filter(it => 14_000_000 < it < 16_000_000)) else panic("there's one")
+  expect begun.fits(14.02, 15.95) and begun.gain_before < 1.0 and begun.gain_after < 1.0
+}
+
+test "a dip that's much briefer or shallower is left to the smoothing" {
+  (duration, loss) = each((0.3, 150.0), (1.0, 40.0))
+  drive = Drive { legs: [(1.0, idle), (4.0, 3000.0), (duration, 3000.0 - loss), (4.0, 5000.0)] }
+  expect found_in(drive.pulses()).is_empty()
+}
+
+test "a dropout isn't a slowdown" {
+  times = drive_b().pulses().filter(it => it < 6_000_000 or 6_700_000 < it < 12_000_000)
+  expect found_in(times).is_empty()
+}
+
+type Jaggedness = whole_millis | even_millis | jitter | late_pulses | wobble
+
+test "a jagged climb has no slowdown in it" (jaggedness: Jaggedness, seed: u32) {
+  var rng = random.new(seed)
+  drive = Drive { legs: [(1.0 + rng.float(), idle), (10.0 + 30.0 * rng.float(), 6000.0)] }
+  hertz = 2.0 + 8.0 * rng.float()
+  var times = List<Time>()
+  for time in drive.pulse_seconds() {
+    times.push(match jaggedness {
+      :whole_millis => logged(time, 1000)
+      :even_millis => logged(time, 2000)
+      :jitter => logged(time + 0.002 * rng.float())
+      :late_pulses => logged(time + (if rng.chance(0.01) { 0.0012 } else { 0.0 }))
+      :wobble => logged(time + 0.001 * (6.283 * hertz * time).sin())
+    })
+  }
+
+  expect found_in(times).is_empty()
+}
+
+test "any log's slowdowns last half a second" (gaps: List<u16>, per_turn: PulsesPerTurn) {
+  times = List.filled_by(gaps.size, index => Time(gaps[..index].sum(gap => Int(gap) * 10)))
+  expect find_slowdowns(pulses.mend(times), per_turn).all(it => it.to - it.from >= 500_000)
+}
