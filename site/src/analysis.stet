@@ -8,6 +8,7 @@ import ./pipeline/logs
 import ./pipeline/peaks { find_peaks }
 import ./pipeline/pulses
 import ./pipeline/runs { assess }
+import ./pipeline/slowdowns { find_slowdowns }
 import ./pipeline/speed
 import ./pipeline/sweeps { cut }
 import ./session
@@ -27,10 +28,11 @@ pub live noise_log = logs.read_noise(@noise_source.text, @noise_source.unit)
 pub live pulse_log = logs.read_pulses(@pulse_source.text, @pulse_source.unit)
 pub live mended = pulses.mend(@pulse_log.rows)
 pub live trace = speed.measure(@mended, @pulses_per_turn, @window)
+live slowdowns = find_slowdowns(@mended, @pulses_per_turn)
 pub live estimate = clocks.estimate(@trace, @noise_log.rows)
 pub live offset = @own_offset else @estimate?.offset else 0
 pub live sweeps = cut(@trace, @least_rise)
-pub live runs = assess(@trace, @sweeps, @noise_log.rows, @offset, @tolerance, @choices)
+pub live runs = assess(@trace, @slowdowns, @sweeps, @noise_log.rows, @offset, @tolerance, @choices)
 pub live points = bands.sort_into_bands(@runs, @band_width).map(curve.average_band)
 pub live peaks = find_peaks(@points, @least_prominence)
 

@@ -2,6 +2,7 @@
 import ./pipeline/logs { Measurement }
 import ./pipeline/pulses { Mended }
 import ./pipeline/runs { Run }
+import ./pipeline/slowdowns { find_slowdowns }
 import ./pipeline/speed { PulsesPerTurn, WindowMillis }
 import ./pipeline/sweeps
 import ./pipeline/units { Time }
@@ -113,5 +114,13 @@ pub fn runs_at(
   per_turn: PulsesPerTurn = 2,
 ) -> List<Run> {
   trace = speed.measure(mended, per_turn, window)
-  runs.assess(trace, sweeps.cut(trace, 1000), noise, offset, 25, [])
+  runs.assess(
+    trace,
+    find_slowdowns(mended, per_turn),
+    sweeps.cut(trace, 1000),
+    noise,
+    offset,
+    25,
+    [],
+  )
 }

@@ -53,7 +53,7 @@ test "the example's third run hesitates and is unticked, at every smoothing" wit
 }
 
 test "no run of the example has a sample from its lift-off, at any smoothing" {
-  mended = pulses.mend(logs.read_pulses(example.pulse_log(), :seconds).rows)
+  mended = example.example_pulses()
   noise = logs.read_noise(example.noise_log(), :seconds).rows
   for window in smoothings {
     runs = runs_at(window, mended, noise, offset: 3_200_000)

@@ -1,5 +1,6 @@
 // Judges whether each sweep is comparable with the others, and applies the engineer's own choices.
 import ./logs { Measurement }
+import ./slowdowns { Slowdown }
 import ./speed { Trace }
 import ./sweeps { Sample, Sweep }
 import ./units { micros_per_second }
@@ -32,6 +33,7 @@ pub data Run {
 // A run counts if the engineer says so, or else if it's comparable. One with no sound never does.
 pub fn assess(
   trace: Trace,
+  slowdowns: [Slowdown],
   sweeps: [Sweep],
   noise: [Measurement],
   offset: Int,
@@ -42,12 +44,20 @@ pub fn assess(
   claim every index, run in result {
     run.number == index + 1
       and run.sweep == sweeps[index]
-      and identical(run.samples, sweeps[index].pick_samples(trace, noise, offset))
+      and identical(run.samples, sweeps[index].pick_samples(trace, slowdowns, noise, offset))
   }
 
   claim every run in result {
     is_wanted = choice_for(choices, run.sweep) else (run.verdict is :comparable)
     run.is_accepted == (is_wanted and not run.samples.is_empty())
+  }
+
+  // Whatever the trace shows and whatever she has chosen, no run has a sample from a clear
+  // slowdown.
+  claim every run in result {
+    every sample in run.samples {
+      every slowdown in slowdowns { sample.time < slowdown.from or sample.time > slowdown.to }
+    }
   }
 
   // Comparable runs all climb at nearly one rate.
@@ -58,7 +68,7 @@ pub fn assess(
       }
   }
 
-  picked = sweeps.map(sweep => sweep.pick_samples(trace, noise, offset))
+  picked = sweeps.map(sweep => sweep.pick_samples(trace, slowdowns, noise, offset))
   typical_rate = median_rate(sweeps, picked)
   var runs = List<Run>()
   for index, sweep in sweeps {

@@ -8,7 +8,7 @@ fn assessed(speeds: [Rpm], choices: [Choice] = [], logged_seconds: Size = 100) -
   trace = trace_of(speeds)
   noise =
     List.filled_by(logged_seconds, second => Measurement { time: second * 1_000_000, level: 70.0 })
-  assess(trace, sweeps.cut(trace, 1000), noise, 0, 25, choices)
+  assess(trace, [], sweeps.cut(trace, 1000), noise, 0, 25, choices)
 }
 
 fn verdicts(runs: [Run]) -> List<Verdict> { runs.map(run => run.verdict) }

@@ -1,5 +1,6 @@
 // Cuts the rising sweeps out of the speed trace, and picks the sound samples that belong to each.
 import ./logs { Measurement }
+import ./slowdowns { Slowdown }
 import ./speed { Reading, Trace }
 import ./units { Level, Rpm, Time, micros_per_second }
 
@@ -98,10 +99,20 @@ fn are_in_order(spans: [Span], reading_count: Size) -> Bool {
 }
 
 // `offset` is what to add to a time in the noise log to get the tachometer's time.
-pub fn Sweep.pick_samples(self, trace: Trace, noise: [Measurement], offset: Int) -> List<Sample> {
-  // Each measurement that was taken in this sweep while the speed was rising is kept, and no other.
-  spec kept =
-    noise.filter(row => @covers(row.time + offset) and speed.is_rising_at(trace, row.time + offset))
+pub fn Sweep.pick_samples(
+  self,
+  trace: Trace,
+  slowdowns: [Slowdown],
+  noise: [Measurement],
+  offset: Int,
+) -> List<Sample> {
+  // Each measurement that was taken in this sweep while the speed was rising is kept, unless it's
+  // in a clear slowdown. No other is kept.
+  spec kept = noise.filter(
+    row => @covers(row.time + offset)
+      and speed.is_rising_at(trace, row.time + offset)
+      and not slowdowns.any(slowdown => slowdown.covers(row.time + offset))
+  )
   claim result.map(sample => sample.time) == kept.map(row => row.time + offset)
   claim identical(result.map(sample => sample.level), kept.map(row => row.level))
   claim every sample in result { trace.rpm_at(sample.time) == sample.rpm }
@@ -116,10 +127,12 @@ pub fn Sweep.pick_samples(self, trace: Trace, noise: [Measurement], offset: Int)
     }
   }
 
+  near = slowdowns.filter(it => it.from < @end().time and it.to >= @start().time)
   var samples = List<Sample>()
   for row in noise {
     time = row.time + offset
-    if @covers(time) and trace.rising_rpm_at(time) is some(rpm) {
+    if not @covers(time) or near.any(slowdown => slowdown.covers(time)) { continue }
+    if trace.rising_rpm_at(time) is some(rpm) {
       samples.push(Sample { time, rpm, level: row.level })
     }
   }

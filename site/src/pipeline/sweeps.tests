@@ -33,10 +33,26 @@ test "samples in and around a dip are left out of the sweep that has it" {
   trace = trace_of([1000, 1200, 1400, 1600, 1800, 2000, 1900, 2100, 2300, 2500, 2700, 2900])
   noise = List.filled_by(12, second => Measurement { time: second * 1_000_000, level: F64(second) })
   [sweep] = cut(trace, 1000) else panic("there's one sweep")
-  expect sweep.pick_samples(trace, noise, 500_000) == [
+  expect sweep.pick_samples(trace, [], noise, 500_000) == [
     Sample { time: 2_500_000, rpm: 1500, level: 2.0 },
     Sample { time: 8_500_000, rpm: 2400, level: 8.0 },
   ]
+}
+
+test "samples in a clear slowdown are left out, though the trace rises all through it" {
+  trace = trace_of(List.filled_by(12, second => 1000 + 200 * second))
+  noise = List.filled_by(12, second => Measurement { time: second * 1_000_000, level: 70.0 })
+  slowdown = Slowdown {
+    from: 4_500_000,
+    to: 6_500_000,
+    loss: 90.0,
+    gain_before: 600.0,
+    gain_after: 600.0,
+  }
+
+  [sweep] = cut(trace, 1000) else panic("there's one sweep")
+  expect sweep.pick_samples(trace, [slowdown], noise, 500_000).map(sample => sample.time)
+    == [2_500_000, 3_500_000, 7_500_000, 8_500_000]
 }
 
 // The claims are about the measured speed. This is about the engine's real one, which the readings
@@ -54,6 +70,6 @@ test "no sample is kept after the real engine has begun to slow" (lift_off: u8, 
   trace = speed.measure(pulses.mend(logged), 2, 200)
   noise = List.filled_by(700, index => Measurement { time: index * 10_000, level: 70.0 })
   [sweep] = cut(trace, 1000) else panic("there's one sweep")
-  last = sweep.pick_samples(trace, noise, 0).last() else panic("it has samples")
+  last = sweep.pick_samples(trace, [], noise, 0).last() else panic("it has samples")
   expect top_time - 0.8 < units.seconds(last.time) <= top_time
 }
