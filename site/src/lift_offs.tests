@@ -2,6 +2,7 @@
 import random
 import ./drives { Drive, idle, logged, loud_when_slowing, runs_at, smoothings }
 import ./pipeline/pulses { Mended }
+import ./pipeline/runs { Verdict }
 import ./pipeline/speed { PulsesPerTurn }
 import ./pipeline/units { Time }
 
@@ -82,4 +83,31 @@ test "a run with a lift-off anywhere in it hesitates, at any smoothing" (seed: u
     runs = runs_at(window, mended, noise, per_turn: tachometer.per_turn)
     expect runs.map(run => (run.verdict, run.is_accepted)) == [(:hesitates, false)]
   }
+}
+
+// The verdicts that these legs get at each smoothing, if they're followed by a return to idle.
+fn verdicts_of(legs: [(F64, F64)], offset: Int = 0) -> List<List<Verdict>> {
+  drive = Drive { legs: legs + [(3.0, idle), (1.0, idle)] }
+  (mended, noise) = (pulses.mend(drive.pulses()), drive.noise(0.0, loud_when_slowing))
+  smoothings.map(window => runs_at(window, mended, noise, offset).map(run => run.verdict))
+}
+
+test "a deep or long dip still makes two runs" {
+  (seconds, bottom) = each((1.5, 3000.0), (3.5, 3850.0))
+  legs: List<(F64, F64)> = [(2.0, idle), (10.0, 4000.0), (seconds, bottom), (10.0, bottom + 3000.0)]
+  expect verdicts_of(legs).all(verdicts => verdicts == [:comparable, :comparable])
+}
+
+test "a dip as the clutch bites, or a blip on the way down, isn't a hesitation" {
+  legs: List<(F64, F64)> = each(
+    [(2.0, idle), (0.6, 850.0), (10.0, 5000.0)],
+    [(2.0, idle), (10.0, 5000.0), (1.0, 4750.0), (0.2, 4830.0)],
+  )
+  expect verdicts_of(legs).all(verdicts => verdicts == [:comparable])
+}
+
+test "a short run still hesitates when smoothing leaves it no samples, unless it has no sound" {
+  legs: List<(F64, F64)> = [(2.0, idle), (1.5, 3000.0), (0.5, 2900.0), (1.5, 5000.0)]
+  expect verdicts_of(legs).all(verdicts => verdicts == [:hesitates])
+  expect verdicts_of(legs, offset: 60_000_000).all(verdicts => verdicts == [:silent])
 }

@@ -60,6 +60,14 @@ pub fn assess(
     }
   }
 
+  // A run that has sound and is interrupted by a clear slowdown hesitates.
+  claim every run in result {
+    if noise.any(row => run.sweep.covers(row.time + offset))
+        and slowdowns.any(slowdown => run.sweep.is_interrupted_by(slowdown, sweeps)) {
+      run.verdict is :hesitates
+    }
+  }
+
   // Comparable runs all climb at nearly one rate.
   claim every run in result {
     run.typical_rate == result[0].typical_rate
@@ -69,11 +77,18 @@ pub fn assess(
   }
 
   picked = sweeps.map(sweep => sweep.pick_samples(trace, slowdowns, noise, offset))
-  typical_rate = median_rate(sweeps, picked)
+  flaws = List.filled_by(sweeps.size, index => {
+    sweep = sweeps[index]
+    has_logged_lift_off = slowdowns.any(slowdown => sweep.is_interrupted_by(slowdown, sweeps))
+      and noise.any(row => sweep.covers(row.time + offset))
+    find_flaw(sweep, picked[index], has_logged_lift_off)
+  })
+
+  typical_rate = median_rate(sweeps, flaws)
   var runs = List<Run>()
   for index, sweep in sweeps {
     samples = picked[index]
-    verdict = find_flaw(sweep, samples) else compare_rate(rate(sweep), typical_rate, tolerance)
+    verdict = flaws[index] else compare_rate(rate(sweep), typical_rate, tolerance)
     is_wanted = choice_for(choices, sweep) else (verdict is :comparable)
     is_accepted = is_wanted and not samples.is_empty()
     runs.push(Run { number: index + 1, sweep, samples, typical_rate, verdict, is_accepted })
@@ -92,10 +107,10 @@ pub fn rate(sweep: Sweep) -> Int {
 
 // The median rate of the runs that are sound in themselves. It's always a real run's rate, so at
 // least one of them is comparable. It's 0 if there's none.
-fn median_rate(sweeps: [Sweep], picked: [List<Sample>]) -> Int {
+fn median_rate(sweeps: [Sweep], flaws: [Verdict?]) -> Int {
   var rates = List<Int>()
   for index, sweep in sweeps {
-    if find_flaw(sweep, picked[index]) is none { rates.push(rate(sweep)) }
+    if flaws[index] is none { rates.push(rate(sweep)) }
   }
 
   if rates.is_empty() { 0 } else { rates.sorted()[(rates.size - 1) / 2] }
@@ -108,9 +123,11 @@ fn compare_rate(rate: Int, typical: Int, tolerance: Tolerance) -> Verdict {
 }
 
 // What's wrong with a run, whatever the others are like.
-fn find_flaw(sweep: Sweep, samples: [Sample]) -> Verdict? {
+fn find_flaw(sweep: Sweep, samples: [Sample], has_logged_lift_off: Bool) -> Verdict? {
   claim result is not some(:comparable)
 
+  // This comes first, since smoothing can leave a short run no samples beside its lift-off.
+  if has_logged_lift_off { return :hesitates }
   if samples.is_empty() { return :silent }
   if longest_stall(sweep) >= hesitation { return :hesitates }
   if bend(sweep) > most_bend { return :uneven }

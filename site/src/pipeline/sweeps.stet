@@ -15,6 +15,9 @@ const least_climb = 60
 const longest_pause = 2 * micros_per_second
 const deepest_dip = 300
 
+// At the most smoothing, a sweep can stop this far short of a slowdown that's near its end.
+const vaguest_end = micros_per_second
+
 // The readings from the foot of a sweep to its top.
 pub data Sweep { readings: List<Reading> } where readings.size >= 2
 
@@ -87,15 +90,40 @@ fn join_climbs(readings: [Reading], climbs: [Span]) -> List<Span> {
 
 fn carries_on(readings: [Reading], so_far: Span, climb: Span) -> Bool {
   (top, foot) = (readings[so_far.last], readings[climb.first])
-  foot.time - top.time <= longest_pause
-    and top.rpm - foot.rpm <= deepest_dip
-    and readings[climb.last].rpm > top.rpm
+  is_brief_dip(top, foot) and readings[climb.last].rpm > top.rpm
+}
+
+fn is_brief_dip(top: Reading, foot: Reading) -> Bool {
+  foot.time - top.time <= longest_pause and top.rpm - foot.rpm <= deepest_dip
 }
 
 fn are_in_order(spans: [Span], reading_count: Size) -> Bool {
   every later, span in spans {
     span.last < reading_count and every earlier in 0..later { spans[earlier].last < span.first }
   }
+}
+
+// Whether the engine climbs, slows down as given, and climbs on, all in this sweep. Smoothing can
+// cut off the lesser of the two climbs, so a brief dip also counts if it's just beside the sweep.
+pub fn Sweep.is_interrupted_by(self, slowdown: Slowdown, all: [Sweep]) -> Bool {
+  if slowdown.gain_before < F64(least_climb) { return false }
+  if @start().time < slowdown.from and slowdown.to < @end().time { return true }
+
+  @is_near(slowdown)
+    and slowdown.to - slowdown.from <= longest_pause
+    and slowdown.loss <= F64(deepest_dip)
+    and slowdown.gain_after > slowdown.loss
+    and not splits(slowdown, all)
+}
+
+// Whether the trace shows it as a dip that's deep or long, with a sweep on each side.
+fn splits(slowdown: Slowdown, sweeps: [Sweep]) -> Bool {
+  [before, after] = sweeps.filter(sweep => sweep.is_near(slowdown)) else return false
+  not is_brief_dip(before.end(), after.start())
+}
+
+fn Sweep.is_near(self, slowdown: Slowdown) -> Bool {
+  @start().time - vaguest_end <= slowdown.to and slowdown.from <= @end().time + vaguest_end
 }
 
 // `offset` is what to add to a time in the noise log to get the tachometer's time.
