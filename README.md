@@ -31,7 +31,7 @@ The page opens on a made-up drive. Press **Use my own logs**, and go through the
 | Rule | Proved | Only tested |
 |-|-|-|
 | Levels are averaged as energy, and each accepted run weighs the same. | A band's level is 10 log₁₀ of the mean of 10^(L/10), taken within each run, and then over one level for each run that has a sample there. | How accurate the floating-point result is, and the spread. |
-| Samples taken while slowing down never enter a sweep. | A sweep keeps just those of its samples at which the measured speed is known, and rises for two more readings on each side. Sweeps never overlap. | That the measured speed follows the real engine, and that every sweep is found. |
+| No sample from a clear slowdown is in any run, whatever the smoothing and whatever you tick. | No run has a sample from a slowdown that was found. A sweep keeps just those of its other samples at which the measured speed is known, and rises for two more readings on each side. Sweeps never overlap. | That every clear slowdown is found, from its start to its end. That the measured speed follows the real engine, and that every sweep is found. |
 | Each kept sample falls in exactly one band. | The bands are of one width, leave no holes and don't overlap. Every sample of an accepted run is in its own band, and nothing from a rejected run is in any. | |
 | Empty bands stay gaps. | A band has no level just when no accepted run has a sample in it, and then has no dot on the average's line. | That the lines break there, and that the tables and exports leave it blank. |
 | Only comparable runs are averaged, unless you say otherwise. | A run that has samples counts if you ticked it, or if it's comparable and you didn't untick it. Comparable runs' rates are all within the tolerance of one rate. | Measuring the rates, choosing their median, and spotting a run that hesitates or bends. |
@@ -43,8 +43,13 @@ the next, saving, and all that the page shows are only tested. The page tests re
 tables, charts and exports back, and compare them with a recording that's simple enough to work out
 by hand (site/src/rig.tests).
 
-A slowdown too brief to lower a reading can't be seen, and a wrong clock offset gives samples the
-wrong speed. No proof covers either.
+A **clear slowdown** is one in which the engine's speed falls for 0.5 s or more, and loses 100 rpm or
+more. These are found from the pulses, whatever the smoothing, so long as the pulses are sound or
+mended, and their times are logged to 0.1 ms or finer. Any other slowdown is left out where it lowers
+a reading, so smoothing can hide it. One that's nearly clear may be treated as clear.
+
+A wrong clock offset gives samples the wrong speed, and can move one out of a slowdown. No proof
+covers that.
 
 ## Choices that the brief left open
 
@@ -55,9 +60,13 @@ wrong speed. No proof covers either.
   whole number of the usual ones, is a dropout, and samples taken during it aren't used.
 - **Sweeps.** A sweep carries on through a pause of up to 2 s and a dip of up to 300 rpm. Because of
   the margin round a slowdown, about half a second is unused at each end, at the usual smoothing.
-- **Comparable** means that a run never goes 0.4 s without a new top speed, stays within 15% of a
-  straight climb, and climbs at within 25% of the median rate. You can change the last. You can also
-  tick a run that isn't comparable, and the curve and its picture then say so.
+  Up to about 0.1 s is unused on each side of a clear slowdown, at any smoothing.
+- **Comparable** means that a run never hesitates, stays within 15% of a straight climb, and climbs
+  at within 25% of the median rate. You can change the last. You can also tick a run that isn't
+  comparable, and the curve and its picture then say so.
+- **A run hesitates** if it goes 0.4 s without a new top speed. At every smoothing, it also does if it
+  climbs, has a clear slowdown and climbs on to a higher speed. Where a deep or long dip splits it
+  into two runs, each is judged by itself. A run that the meter missed has "No usable samples" instead.
 - **Bands** start at multiples of their width, and a sample on an edge goes in the band above. A band
   that only some runs reached is the average of those, and is drawn with a ring.
 - **The spread** goes from the quietest run to the loudest. The tables add the standard deviation.

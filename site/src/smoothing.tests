@@ -126,3 +126,14 @@ test "raising the smoothing rescues a jagged log" with test_tabs {
     expect not levels.is_empty() and not levels.has("")
   }
 }
+
+test "the Speed and Runs stages say which slowdowns smoothing can hide" with test_tabs {
+  tab = open_tab("/")
+  go_to(tab, "speed")
+  expect tab.has_text(css(".slider small"), "can then hide a slowdown of under 0.5 s or 100 rpm")
+  go_to(tab, "runs")
+  expect tab.has_text(
+    css(".finding p"),
+    "timed to 0.1 ms or finer, no sample is used from a slowdown that lasts 0.5 s and loses 100 rpm. Smoothing can hide a smaller one.",
+  )
+}

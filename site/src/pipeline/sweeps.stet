@@ -145,7 +145,7 @@ pub fn Sweep.pick_samples(
   claim identical(result.map(sample => sample.level), kept.map(row => row.level))
   claim every sample in result { trace.rpm_at(sample.time) == sample.rpm }
 
-  // Whatever "rising" is taken to mean, the engine wasn't slowing down, and its speed was known.
+  // Whatever "rising" is taken to mean, the measured speed was known, and wasn't falling.
   claim every sample in result {
     every step in 0..trace.readings.size - 1 {
       (before, after) = (trace.readings[step], trace.readings[step + 1])

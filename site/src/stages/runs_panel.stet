@@ -13,8 +13,9 @@ pub view RunsPanel() {
   live settings = session.project.settings
 
   <Heading title={finding()}>
-    "Runs that hesitate, bend or climb at an unusual rate are left out, unless you tick them. No "
-    "sample from a slowdown is ever used."
+    "Runs that hesitate, bend or climb at an unusual rate are left out, unless you tick them. "
+    "If the pulses are sound or mended, and timed to 0.1 ms or finer, no sample is used from a "
+    "slowdown that lasts 0.5 s and loses 100 rpm. Smoothing can hide a smaller one."
   </Heading>
   if analysis.runs.is_empty() {
     <Warning>

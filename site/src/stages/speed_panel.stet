@@ -39,7 +39,7 @@ pub view SpeedPanel() {
       <Slider
         label="Smoothing"
         shown="{wording.seconds(@window * 1000, 2)} s"
-        hint="The least time that a reading covers. Raise it if the line is jagged, since a wobble counts as slowing down."
+        hint="The least time that a reading covers. Raise it if the line is jagged, since a wobble counts as slowing down. It can then hide a slowdown of under 0.5 s or 100 rpm, or a larger one if pulses are lost or timed more coarsely than 0.1 ms."
         min="50"
         max="1000"
         step="50"
