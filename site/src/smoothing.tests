@@ -137,3 +137,37 @@ test "the Speed and Runs stages say which slowdowns smoothing can hide" with tes
     "timed to 0.1 ms or finer, no sample is used from a slowdown that lasts 0.5 s and loses 100 rpm. Smoothing can hide a smaller one.",
   )
 }
+
+// What the Clocks stage's tab says at each smoothing, such as "3.22 s, estimated".
+fn offsets(tab: BrowserTab) -> List<Text> {
+  smoothings.map(window => {
+    smooth(tab, window)
+    tab.texts(css(".stage-clocks small"))[0]
+  })
+}
+
+fn is_one_estimate(shown: [Text], lowest: F64, highest: F64) -> Bool {
+  seconds = shown[0].strip_suffix(" s, estimated")?.to_float() else return false
+  lowest <= seconds <= highest and shown.all(other => other == shown[0])
+}
+
+test "the example has one estimate, and its boom stays put, at every smoothing" with test_tabs {
+  set_time_limit(120s)
+  tab = open_tab("/")
+  expect is_one_estimate(offsets(tab), 3.1, 3.3)
+  for window in smoothings {
+    smooth(tab, window)
+    expect tab.texts(css(".stage-curve small"))[0] is "Boom at 3,375 rpm" | "Boom at 3,425 rpm"
+      | "Boom at 3,475 rpm"
+  }
+}
+
+test "a jagged log has one good estimate, at every smoothing" with test_tabs {
+  set_time_limit(120s)
+  expect is_one_estimate(offsets(open_drive_c()), 2.3, 2.7)
+}
+
+test "an offset that's set by hand stays as it was set, at every smoothing" with test_tabs {
+  set_time_limit(120s)
+  expect offsets(open_drive(drive_b())).all(shown => shown == "0.00 s, set by hand")
+}
