@@ -1,4 +1,5 @@
 // What moving the Smoothing slider may change, and what it may not.
+import random
 import test_tabs { BrowserTab, css, open_tab }
 import ./drives {
   Drive, drive_a, drive_b, drive_c, like_a_cabin, loud_when_slowing, noise_text, pulse_text,
@@ -7,7 +8,7 @@ import ./drives {
 import ./example
 import ./pipeline/logs
 import ./pipeline/pulses
-import ./rig { enter, go_to, headline, open_with }
+import ./rig { enter, go_to, headline, open_with, warnings }
 
 const hesitates = "Hesitates on the way up"
 
@@ -170,4 +171,35 @@ test "a jagged log has one good estimate, at every smoothing" with test_tabs {
 test "an offset that's set by hand stays as it was set, at every smoothing" with test_tabs {
   set_time_limit(120s)
   expect offsets(open_drive(drive_b())).all(shown => shown == "0.00 s, set by hand")
+}
+
+// All that the Clocks stage says about the offset.
+fn clock_findings(tab: BrowserTab) -> List<Text> {
+  go_to(tab, "clocks")
+  tab.texts(css(".stage-clocks small, h2, .presets button"))
+    + warnings(tab)
+    + tab.texts(css("dd"))[..1]
+}
+
+// With 5 dB of scatter, the fit is close to the line between an estimate and a guess.
+test "moving the smoothing changes nothing about any drive's clocks" (seed: u32) with test_tabs {
+  set_time_limit(300s)
+  var rng = random.new(seed)
+  drive = Drive {
+    legs: [
+      (3.0, drives.idle),
+      (5.0 + 15.0 * rng.float(), 5000.0),
+      (3.0, drives.idle),
+      (2.0, drives.idle),
+    ],
+  }
+
+  (scatter, tick) = ([0.0, 5.0, 20.0][rng.below(3)], [1, 100, 1000][rng.below(3)])
+  noise = drive.noise(2.0 * rng.float(), state => like_a_cabin(state) + scatter * rng.normal())
+  tab = open_with(noise_text(noise), pulse_text(drive.pulses(tick)))
+  usual = clock_findings(tab)
+  for window in [50, smoothings[rng.below(smoothings.size)], 1000] {
+    smooth(tab, window)
+    expect clock_findings(tab) == usual
+  }
 }
