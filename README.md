@@ -58,6 +58,10 @@ covers that.
   Pasting several lines replaces a log.
 - **Pulses.** Up to four missed in a row are restored. A longer silence, or a gap that isn't near a
   whole number of the usual ones, is a dropout, and samples taken during it aren't used.
+- **The clock offset** is only an estimate, unless you set it, and Smoothing never moves it. The same
+  logs, units and pulses per turn always give the same estimate, and the same word on whether it's a
+  guess. The page smooths the speed for this by itself, by 0.2 s, or up to 1 s if that explains the
+  sound better, as it does on a jagged log.
 - **Sweeps.** A sweep carries on through a pause of up to 2 s and a dip of up to 300 rpm. Because of
   the margin round a slowdown, about half a second is unused at each end, at the usual smoothing.
   Up to about 0.1 s is unused on each side of a clear slowdown, at any smoothing.

@@ -29,7 +29,7 @@ pub live pulse_log = logs.read_pulses(@pulse_source.text, @pulse_source.unit)
 pub live mended = pulses.mend(@pulse_log.rows)
 pub live trace = speed.measure(@mended, @pulses_per_turn, @window)
 live slowdowns = find_slowdowns(@mended, @pulses_per_turn)
-pub live estimate = clocks.estimate(@trace, @noise_log.rows)
+pub live estimate = clocks.estimate(@mended, @pulses_per_turn, @noise_log.rows)
 pub live offset = @own_offset else @estimate?.offset else 0
 pub live sweeps = cut(@trace, @least_rise)
 pub live runs = assess(@trace, @slowdowns, @sweeps, @noise_log.rows, @offset, @tolerance, @choices)
@@ -37,7 +37,7 @@ pub live points = bands.sort_into_bands(@runs, @band_width).map(curve.average_ba
 pub live peaks = find_peaks(@points, @least_prominence)
 
 pub live accepted = @runs.filter(run => run.is_accepted)
-pub live fit = clocks.fit_at(@trace, @noise_log.rows, @offset)
+pub live fit = @estimate?.fit_at(@noise_log.rows, @offset) else 0.0
 pub live is_offset_doubtful = @own_offset is none and @fit < clocks.trusted_fit
 
 pub live offset_origin = if @own_offset is not none {

@@ -14,11 +14,10 @@ pub fn example_pulses() -> pulses.Mended {
   pulses.mend(logs.read_pulses(pulse_log(), :seconds).rows)
 }
 
-pub fn example_trace() -> speed.Trace { speed.measure(example_pulses(), pulses_per_turn, 200) }
-
 test "the stages recover the speeds, runs and booms that the example was made from" {
-  trace = example_trace()
-  slowdowns = find_slowdowns(example_pulses(), pulses_per_turn)
+  mended = example_pulses()
+  trace = speed.measure(mended, pulses_per_turn, 200)
+  slowdowns = find_slowdowns(mended, pulses_per_turn)
   noise = logs.read_noise(noise_log(), :seconds).rows
   found = runs.assess(trace, slowdowns, sweeps.cut(trace, 1000), noise, 3_200_000, 25, [])
   expect found.map(run => run.verdict)
@@ -41,7 +40,8 @@ test "the boom is still found if the pulses are only timed to a millisecond" {
   trace = speed.measure(mended, pulses_per_turn, 200)
   slowdowns = find_slowdowns(mended, pulses_per_turn)
   noise = logs.read_noise(noise_log(), :seconds).rows
-  offset = clocks.estimate(trace, noise)?.offset else panic("the logs can be aligned")
+  offset =
+    clocks.estimate(mended, pulses_per_turn, noise)?.offset else panic("the logs can be aligned")
   expect units.seconds(offset).is_near(meter_delay, 0.1)
 
   found = runs.assess(trace, slowdowns, sweeps.cut(trace, 1000), noise, offset, 25, [])

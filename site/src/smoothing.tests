@@ -182,9 +182,9 @@ fn clock_findings(tab: BrowserTab) -> List<Text> {
 }
 
 // With 5 dB of scatter, the fit is close to the line between an estimate and a guess.
-test "moving the smoothing changes nothing about any drive's clocks" (seed: u32) with test_tabs {
+test "moving the smoothing changes nothing about any drive's clocks" with test_tabs {
   set_time_limit(300s)
-  var rng = random.new(seed)
+  var rng = random.new(each(0..20))
   drive = Drive {
     legs: [
       (3.0, drives.idle),

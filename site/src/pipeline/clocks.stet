@@ -3,18 +3,27 @@
 // where those two explain the sound best. The sudden changes of throttle are what pin it down.
 import ./fitting { Sums }
 import ./logs { Measurement }
-import ./speed { Reading, Trace }
+import ./pulses { Mended }
+import ./speed { PulsesPerTurn, Reading, Trace, WindowMillis }
 import ./units { micros_per_second }
 
 // `offset` is what to add to a time in the noise log to get the tachometer's time. `fit` is the
 // share of the level's variation that the engine then explains, from 0 to 1.
-pub data Alignment { offset: Int, fit: F64 }
+pub type Alignment { pub readonly offset: Int, pub readonly fit: F64, engine: Engine }
 
 // Below this, an estimate is little better than a guess.
 pub const trusted_fit = 0.6
 
 // An estimate is rounded to this, which is finer than it can be trusted.
 const finest_step = micros_per_second / 100
+
+// The speed is measured here, so that the engineer's smoothing can't move the offset. A long window
+// blurs the changes of throttle, but on a jagged log a short one hides them.
+const usual_window: WindowMillis = 200
+const longer_windows: List<WindowMillis> = [300, 400, 500, 600, 700, 800, 900, 1000]
+
+// A longer window has to explain this share of what a shorter one left unexplained.
+const least_improvement = 0.01
 
 // These keep the search quick however long the logs are.
 const coarse_rows = 400
@@ -28,10 +37,24 @@ const full_pull = 200.0
 data Engine { trace: Trace, pulls: List<F64> }
 
 // It's none if the logs are too short or too flat to say anything.
-pub fn estimate(trace: Trace, noise: [Measurement]) -> Alignment? {
-  earliest = (try trace.readings.first()).time - (try noise.last()).time
-  latest = (try trace.readings.last()).time - (try noise.first()).time
-  engine = Engine(trace)
+pub fn estimate(mended: Mended, per_turn: PulsesPerTurn, noise: [Measurement]) -> Alignment? {
+  var best = try search(Engine(speed.measure(mended, per_turn, usual_window)), noise)
+  rows = thin(noise, fine_rows)
+  for window in longer_windows {
+    engine = Engine(speed.measure(mended, per_turn, window))
+    to_beat = best.fit + least_improvement * (1.0 - best.fit)
+
+    // A search is slow, so it's only made if this window already does better where the logs lie.
+    if compare(engine, rows, best.offset).fit() <= to_beat { continue }
+    if search(engine, noise) is some(found) and found.fit > to_beat { best = found }
+  }
+
+  best
+}
+
+fn search(engine: Engine, noise: [Measurement]) -> Alignment? {
+  earliest = (try engine.trace.readings.first()).time - (try noise.last()).time
+  latest = (try engine.trace.readings.last()).time - (try noise.first()).time
   var step = max((latest - earliest) / most_tries, micros_per_second / 4)
   var offset = best_offset(engine, thin(noise, coarse_rows), earliest, latest, step)
 
@@ -44,12 +67,12 @@ pub fn estimate(trace: Trace, noise: [Measurement]) -> Alignment? {
 
   rounded = (offset + finest_step / 2).floor_div(finest_step) * finest_step
   fit = compare(engine, rows, rounded).fit()
-  if fit > 0.0 { Alignment { offset: rounded, fit } } else { none }
+  if fit > 0.0 { Alignment { offset: rounded, fit, engine } } else { none }
 }
 
-// The share of the level's variation that the engine explains, where the logs overlap.
-pub fn fit_at(trace: Trace, noise: [Measurement], offset: Int) -> F64 {
-  compare(Engine(trace), thin(noise, fine_rows), offset).fit()
+// What the fit would be at any offset, where the logs then overlap.
+pub fn Alignment.fit_at(self, noise: [Measurement], offset: Int) -> F64 {
+  compare(@engine, thin(noise, fine_rows), offset).fit()
 }
 
 // A fit counts for as much as the logs overlap. Otherwise the last run of one log would match the

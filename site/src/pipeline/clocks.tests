@@ -1,5 +1,6 @@
 import random
-import ../example { example_trace }
+import ../drives { Drive, idle, like_a_cabin, logged }
+import ../example { example_pulses }
 import ./speed { trace_of }
 
 // The example's noise between two of its own seconds, on a clock that reads `ahead` more.
@@ -11,7 +12,8 @@ fn noise_between(from: Int, to: Int, ahead: Int = 0) -> List<Measurement> {
 
 // How many seconds the estimate is from the truth.
 fn error(noise: [Measurement], ahead: Int = 0) -> F64 {
-  found = estimate(example_trace(), noise) else panic("the example can be aligned")
+  found = estimate(example_pulses(), example.pulses_per_turn, noise)
+    else panic("the example can be aligned")
   expect found.fit > trusted_fit
   (units.seconds(found.offset + ahead) - example.meter_delay).abs()
 }
@@ -27,19 +29,32 @@ test "a noise log that has only some of the runs is matched with those runs" {
   expect error(noise_between(from, to)) <= 0.1
 }
 
+// At the usual window alone, the slowest of these are out by more than 0.7 s.
+test "a jagged log's clocks are matched to a fifth of a second" {
+  run: List<(F64, F64)> = [(each(10.0, 20.0, 40.0, 60.0), 5500.0), (4.0, idle), (2.0, idle)]
+  drive = Drive { legs: [(3.0, idle)] + run + run + run }
+  (tick, wobble) = each((1000, 0.0), (1, 0.0012))
+  times = drive.pulse_seconds().map(time => logged(time + wobble * (14.0 * time).sin(), tick))
+  found = estimate(pulses.mend(times), 2, drive.noise(2.5, like_a_cabin))
+    else panic("they can be aligned")
+  expect units.seconds(found.offset).is_near(2.5, 0.2) and found.fit > trusted_fit
+}
+
 test "sound that has nothing to do with the engine isn't trusted" {
   var rng = random.new(1)
   noise = noise_between(0, 200).map(row => Measurement { ..row, level: 60.0 + 20.0 * rng.float() })
-  expect (estimate(example_trace(), noise)?.fit else 0.0) < 0.05
+  expect (estimate(example_pulses(), example.pulses_per_turn, noise)?.fit else 0.0) < 0.05
 }
 
 test "there's no estimate from a level that never changes, or from nothing" {
   flat = List.filled_by(50, index => Measurement { time: index * 100_000, level: 71.3 })
-  expect estimate(trace_of([1000, 2000, 3000, 2000]), flat) is none
-  expect estimate(trace_of([]), flat) is none and estimate(trace_of([1000, 2000]), []) is none
+  expect search(Engine(trace_of([1000, 2000, 3000, 2000])), flat) is none
+  expect estimate(example_pulses(), 2, flat) is none and estimate(pulses.mend([]), 2, flat) is none
+  expect search(Engine(trace_of([])), flat) is none
+    and search(Engine(trace_of([1000, 2000])), []) is none
 }
 
 test "any logs give a fit from 0 to 1" (speeds: List<units.Rpm>, noise: List<Measurement>) {
-  fit = estimate(trace_of(speeds), noise.sorted_by(row => row.time))?.fit else 0.0
+  fit = search(Engine(trace_of(speeds)), noise.sorted_by(row => row.time))?.fit else 0.0
   expect 0.0 <= fit <= 1.0 + 1e-6
 }
