@@ -34,7 +34,7 @@ The page opens on a made-up drive. Press **Use my own logs**, and go through the
 | No sample from a clear slowdown is in any run, whatever the smoothing and whatever you tick. | No run has a sample from a slowdown that was found. A sweep keeps just those of its other samples at which the measured speed is known, and rises for two more readings on each side. Sweeps never overlap. | That every clear slowdown is found, from its start to its end. That the measured speed follows the real engine, and that every sweep is found. |
 | Each kept sample falls in exactly one band. | The bands are of one width, leave no holes and don't overlap. Every sample of an accepted run is in its own band, and nothing from a rejected run is in any. | |
 | Empty bands stay gaps. | A band has no level just when no accepted run has a sample in it, and then has no dot on the average's line. | That the lines break there, and that the tables and exports leave it blank. |
-| Only comparable runs are averaged, unless you say otherwise. | A run that has samples counts if you ticked it, or if it's comparable and you didn't untick it. Comparable runs' rates are all within the tolerance of one rate. | Measuring the rates, choosing their median, and spotting a run that hesitates or bends. |
+| Only comparable runs are averaged, unless you say otherwise. | A run that has samples counts if you ticked it, or if it's comparable and you didn't untick it. Comparable runs' rates are all within the tolerance of one rate. A run with sound that's found to be interrupted by a slowdown hesitates. | Measuring the rates, choosing their median, and spotting a run that's interrupted, stalls or bends. |
 | Mending hides nothing. | Mended pulses are in strict order, each is at a logged time or is marked as restored, and the list of repairs accounts for the number removed and added. | That the right pulses are removed and restored. |
 
 The proofs are about the functions in site/src/pipeline/ and site/src/chart/, and about calls that

@@ -62,7 +62,7 @@ pub fn assess(
 
   // A run that has sound and is interrupted by a clear slowdown hesitates.
   claim every run in result {
-    if noise.any(row => run.sweep.covers(row.time + offset))
+    if noise.any(row => run.sweep.start().time <= row.time + offset < run.sweep.end().time)
         and slowdowns.any(slowdown => run.sweep.is_interrupted_by(slowdown, sweeps)) {
       run.verdict is :hesitates
     }

@@ -155,6 +155,11 @@ pub fn Sweep.pick_samples(
     }
   }
 
+  // Whatever the trace shows, none is from a clear slowdown.
+  claim every sample in result {
+    every slowdown in slowdowns { sample.time < slowdown.from or sample.time > slowdown.to }
+  }
+
   near = slowdowns.filter(it => it.from < @end().time and it.to >= @start().time)
   var samples = List<Sample>()
   for row in noise {
