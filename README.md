@@ -78,7 +78,7 @@ covers that.
   Its speed is its band's center. A peak is looked for across gaps, and one beside a gap says so.
 - **A changed log** drops an offset that you set, and a changed pulse log drops your choice of runs.
 - **Your work** outlasts a reload, but not the tab. If the logs are too large for the browser to
-  keep, the page says so. A log of 700,000 pulses took about two seconds to go through.
+  keep, the page says so. A log of 700,000 pulses takes two or three seconds to go through.
 
 ## The code
 

@@ -38,27 +38,34 @@ data Engine { trace: Trace, pulls: List<F64> }
 
 // It's none if the logs are too short or too flat to say anything.
 pub fn estimate(mended: Mended, per_turn: PulsesPerTurn, noise: [Measurement]) -> Alignment? {
-  var best = try search(Engine(speed.measure(mended, per_turn, usual_window)), noise)
+  usual = try search(Engine(speed.measure(mended, per_turn, usual_window)), noise)
   rows = thin(noise, fine_rows)
+  var best = usual
   for window in longer_windows {
     engine = Engine(speed.measure(mended, per_turn, window))
     to_beat = best.fit + least_improvement * (1.0 - best.fit)
 
-    // A search is slow, so it's only made if this window already does better where the logs lie.
+    // Refining takes time, so it's only done if this window already does better where the logs lie.
     if compare(engine, rows, best.offset).fit() <= to_beat { continue }
-    if search(engine, noise) is some(found) and found.fit > to_beat { best = found }
+    found = refine(engine, rows, best.offset, micros_per_second) else continue
+    if found.fit > to_beat { best = found }
   }
 
-  best
+  // On a jagged log, the first search may even have matched the wrong runs.
+  if best.fit > usual.fit { search(best.engine, noise) else best } else { usual }
 }
 
 fn search(engine: Engine, noise: [Measurement]) -> Alignment? {
   earliest = (try engine.trace.readings.first()).time - (try noise.last()).time
   latest = (try engine.trace.readings.last()).time - (try noise.first()).time
-  var step = max((latest - earliest) / most_tries, micros_per_second / 4)
-  var offset = best_offset(engine, thin(noise, coarse_rows), earliest, latest, step)
+  step = max((latest - earliest) / most_tries, micros_per_second / 4)
+  rough = best_offset(engine, thin(noise, coarse_rows), earliest, latest, step)
+  refine(engine, thin(noise, fine_rows), rough, step)
+}
 
-  rows = thin(noise, fine_rows)
+// Homes in on the best offset that's within about two steps of a rough one.
+fn refine(engine: Engine, rows: [Measurement], rough: Int, rough_step: Int) -> Alignment? {
+  var offset = rough, step = rough_step
   while step > finest_step {
     reach = 2 * step
     step = max(step / 5, finest_step)
