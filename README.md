@@ -64,7 +64,8 @@ covers that.
   sound better, as it does on a jagged log.
 - **Sweeps.** A sweep carries on through a pause of up to 2 s and a dip of up to 300 rpm. Because of
   the margin round a slowdown, about half a second is unused at each end, at the usual smoothing.
-  Up to about 0.1 s is unused on each side of a clear slowdown, at any smoothing.
+  At any smoothing, about 0.1 s is unused on each side of a clear slowdown, and more if the speed
+  hardly changes there.
 - **Comparable** means that a run never hesitates, stays within 15% of a straight climb, and climbs
   at within 25% of the median rate. You can change the last. You can also tick a run that isn't
   comparable, and the curve and its picture then say so.

@@ -27,7 +27,7 @@ const reach = 3 * micros_per_second
 const least_ripples = 24.0
 
 pub data Slowdown {
-  // The whole of the real slowdown lies between these two, with about 0.1 s to spare.
+  // The whole of the real slowdown lies between these two, usually with about 0.1 s to spare.
   from: Time,
   to: Time,
   // In rpm: how far the speed fell, and how far it rose in the seconds before and after.
