@@ -11,6 +11,7 @@ import ./pipeline/runs { assess }
 import ./pipeline/slowdowns { find_slowdowns }
 import ./pipeline/speed
 import ./pipeline/sweeps { cut }
+import ./pipeline/units { Offset }
 import ./session
 
 live noise_source = session.project.noise
@@ -30,7 +31,7 @@ pub live mended = pulses.mend(@pulse_log.rows)
 pub live trace = speed.measure(@mended, @pulses_per_turn, @window)
 live slowdowns = find_slowdowns(@mended, @pulses_per_turn)
 pub live estimate = clocks.estimate(@mended, @pulses_per_turn, @noise_log.rows)
-pub live offset = @own_offset else @estimate?.offset else 0
+pub live offset: Offset = @own_offset else @estimate?.offset else 0
 pub live sweeps = cut(@trace, @least_rise)
 pub live runs = assess(@trace, @slowdowns, @sweeps, @noise_log.rows, @offset, @tolerance, @choices)
 pub live points = bands.sort_into_bands(@runs, @band_width).map(curve.average_band)

@@ -5,7 +5,7 @@ import ./pipeline/runs { Run }
 import ./pipeline/slowdowns { find_slowdowns }
 import ./pipeline/speed { PulsesPerTurn, WindowMillis }
 import ./pipeline/sweeps
-import ./pipeline/units { Time }
+import ./pipeline/units { Offset, Time }
 
 // Each position of the Smoothing slider.
 pub const smoothings: List<WindowMillis> = List.filled_by(20, index => 50 + 50 * index)
@@ -110,7 +110,7 @@ pub fn runs_at(
   window: WindowMillis,
   mended: Mended,
   noise: [Measurement],
-  offset: Int = 0,
+  offset: Offset = 0,
   per_turn: PulsesPerTurn = 2,
 ) -> List<Run> {
   trace = speed.measure(mended, per_turn, window)

@@ -4,7 +4,7 @@ import ./drives { Drive, idle, logged, loud_when_slowing, runs_at, smoothings }
 import ./pipeline/pulses { Mended }
 import ./pipeline/runs { Verdict }
 import ./pipeline/speed { PulsesPerTurn }
-import ./pipeline/units { Time }
+import ./pipeline/units { Offset, Time }
 
 // How a tachometer writes its log. `tick` is in microseconds.
 data Tachometer { per_turn: PulsesPerTurn, tick: Int, has_uneven_teeth: Bool, fault_chance: F64 }
@@ -86,7 +86,7 @@ test "a run with a lift-off anywhere in it hesitates, at any smoothing" (seed: u
 }
 
 // The verdicts that these legs get at each smoothing, if they're followed by a return to idle.
-fn verdicts_of(legs: [(F64, F64)], offset: Int = 0) -> List<List<Verdict>> {
+fn verdicts_of(legs: [(F64, F64)], offset: Offset = 0) -> List<List<Verdict>> {
   drive = Drive { legs: legs + [(3.0, idle), (1.0, idle)] }
   (mended, noise) = (pulses.mend(drive.pulses()), drive.noise(0.0, loud_when_slowing))
   smoothings.map(window => runs_at(window, mended, noise, offset).map(run => run.verdict))

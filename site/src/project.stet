@@ -7,6 +7,7 @@ import ./pipeline/peaks { LeastProminence }
 import ./pipeline/runs { Choice, Tolerance }
 import ./pipeline/speed { PulsesPerTurn, WindowMillis }
 import ./pipeline/sweeps { LeastRise }
+import ./pipeline/units { Offset }
 
 pub table LogKind | title: Str {
   noise           | "Noise log"
@@ -32,11 +33,32 @@ pub data Project {
   pulses: Source = Source {},
   settings: Settings = Settings {},
   // In microseconds. It's none while the page's estimate is used.
+  own_offset: Offset? = none,
+  choices: List<Choice> = [],
+}
+
+pub Project is Json {
+  is_saved = true
+  version = 2
+
+  // An offset that's out of range gives way to the estimate, so that the logs aren't lost with it.
+  fn upgrade(take old: ProjectV1) -> Project {
+    ProjectV1 { noise, pulses, settings, own_offset, choices } = take old
+    offset = if own_offset is some(micros) { Offset.of(micros) } else { none }
+    Project { noise, pulses, settings, own_offset: offset, choices }
+  }
+}
+
+// A project as it was saved while the offset had no limit.
+data ProjectV1 {
+  noise: Source = Source {},
+  pulses: Source = Source {},
+  settings: Settings = Settings {},
   own_offset: Int? = none,
   choices: List<Choice> = [],
 }
 
-pub Project is Json { is_saved = true }
+pub ProjectV1 is Json
 
 pub fn Project.example() -> Project {
   Project {

@@ -1,5 +1,5 @@
 import test_tabs { css, open_tab, wait }
-import ./rig { go_to, headline, open_curve, rig_noise, warnings }
+import ./rig { go_to, headline, open_curve, rig_noise, rig_pulses, warnings }
 
 with test_tabs
 
@@ -42,4 +42,18 @@ test "a saved project that's damaged gives way to the example" {
   tab.store(:session, key, each("\{", `{"settings":{"band_width":0}}`))
   tab.reload()
   expect headline(tab) == "The cabin booms at 3,425 rpm"
+}
+
+test "a project that was saved while the offset had no limit keeps its logs and its choices" {
+  (micros, origin) = each((-5_000_000, "-5.00 s, set by hand"), (Int.max_value(), "a guess"))
+  (noise, pulses) = (json.encode(rig_noise()), json.encode(rig_pulses()))
+  tab = open_tab("/")
+  wait(1s)
+  tab.store(:session, key, """
+    \{"noise": \{"text": {noise}}, "pulses": \{"text": {pulses}}, "own_offset": {micros},
+      "settings": \{"band_width": 200}, "choices": [\{"time": 7000000, "is_accepted": false}]}
+    """)
+  tab.reload()
+  expect tab.texts(css(".stage-clocks small"))[0].ends_with(origin)
+  expect tab.is_visible("1 of 3 accepted") and tab.value("Band width") == "200"
 }

@@ -3,6 +3,7 @@ import widgets/toasts
 import ./saving
 import ./pipeline/runs
 import ./pipeline/sweeps { Sweep }
+import ./pipeline/units { Offset }
 import ./project { LogKind, Project, Settings, Source }
 
 pub table Stage | title: Str {
@@ -31,7 +32,7 @@ pub fn show(next: Stage) { @stage = next }
 pub fn adjust(change: fn(edit Settings)) { change(edit @project.settings) }
 
 // None goes back to the estimate.
-pub fn set_offset(micros: Int?) { @project.own_offset = micros }
+pub fn set_offset(offset: Offset?) { @project.own_offset = offset }
 
 pub fn choose(sweep: Sweep, is_accepted: Bool) {
   runs.choose(edit @project.choices, sweep, is_accepted)

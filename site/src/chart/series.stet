@@ -2,7 +2,7 @@
 import ../pipeline/logs { Measurement }
 import ../pipeline/pulses { Pulse }
 import ../pipeline/speed { Reading }
-import ../pipeline/units { Time, seconds }
+import ../pipeline/units { Offset, Time, seconds }
 import ./axis { Axis }
 import ./frame { Dot, Frame }
 
@@ -53,7 +53,7 @@ pub fn pulse_frame(mended: [Dot?]) -> Frame {
 }
 
 // The sound level against the tachometer's time.
-pub fn noise(rows: [Measurement], offset: Int) -> List<Dot?> {
+pub fn noise(rows: [Measurement], offset: Offset) -> List<Dot?> {
   rows.map(row => some(Dot { x: seconds(row.time + offset), y: row.level }))
 }
 

@@ -5,11 +5,10 @@ import ./fitting { Sums }
 import ./logs { Measurement }
 import ./pulses { Mended }
 import ./speed { PulsesPerTurn, Reading, Trace, WindowMillis }
-import ./units { micros_per_second }
+import ./units { Offset, micros_per_second }
 
-// `offset` is what to add to a time in the noise log to get the tachometer's time. `fit` is the
-// share of the level's variation that the engine then explains, from 0 to 1.
-pub type Alignment { pub readonly offset: Int, pub readonly fit: F64, engine: Engine }
+// `fit` is the share of the level's variation that the engine explains at `offset`, from 0 to 1.
+pub type Alignment { pub readonly offset: Offset, pub readonly fit: F64, engine: Engine }
 
 // Below this, an estimate is little better than a guess.
 pub const trusted_fit = 0.6
@@ -72,13 +71,13 @@ fn refine(engine: Engine, rows: [Measurement], rough: Int, rough_step: Int) -> A
     offset = best_offset(engine, rows, offset - reach, offset + reach, step)
   }
 
-  rounded = (offset + finest_step / 2).floor_div(finest_step) * finest_step
+  rounded = try Offset.of((offset + finest_step / 2).floor_div(finest_step) * finest_step)
   fit = compare(engine, rows, rounded).fit()
   if fit > 0.0 { Alignment { offset: rounded, fit, engine } } else { none }
 }
 
 // What the fit would be at any offset, where the logs then overlap.
-pub fn Alignment.fit_at(self, noise: [Measurement], offset: Int) -> F64 {
+pub fn Alignment.fit_at(self, noise: [Measurement], offset: Offset) -> F64 {
   compare(@engine, thin(noise, fine_rows), offset).fit()
 }
 

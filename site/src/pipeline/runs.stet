@@ -3,7 +3,7 @@ import ./logs { Measurement }
 import ./slowdowns { Slowdown }
 import ./speed { Trace }
 import ./sweeps { Sample, Sweep }
-import ./units { micros_per_second }
+import ./units { Offset, micros_per_second }
 
 // How far a run's rate may be from the typical one, in percent.
 pub type Tolerance = Int where 5 <= it <= 100
@@ -36,7 +36,7 @@ pub fn assess(
   slowdowns: [Slowdown],
   sweeps: [Sweep],
   noise: [Measurement],
-  offset: Int,
+  offset: Offset,
   tolerance: Tolerance,
   choices: [Choice],
 ) -> List<Run> {

@@ -2,7 +2,7 @@
 import ./logs { Measurement }
 import ./slowdowns { Slowdown }
 import ./speed { Reading, Trace }
-import ./units { Level, Rpm, Time, micros_per_second }
+import ./units { Level, Offset, Rpm, Time, micros_per_second }
 
 pub type LeastRise = Int where 100 <= it <= 5000
 
@@ -126,14 +126,15 @@ fn Sweep.is_near(self, slowdown: Slowdown) -> Bool {
   @start().time - vaguest_end <= slowdown.to and slowdown.from <= @end().time + vaguest_end
 }
 
-// `offset` is what to add to a time in the noise log to get the tachometer's time.
 pub fn Sweep.pick_samples(
   self,
   trace: Trace,
   slowdowns: [Slowdown],
   noise: [Measurement],
-  offset: Int,
+  offset: Offset,
 ) -> List<Sample> {
+  claim never panics
+
   // Each measurement that was taken in this sweep while the speed was rising is kept, unless it's
   // in a clear slowdown. No other is kept.
   spec kept = noise.filter(

@@ -6,7 +6,7 @@ import ../chart/frame { Frame }
 import ../chart/plot { Key, Legend, Plot, Strip }
 import ../chart/series
 import ../pipeline/runs
-import ../pipeline/units { micros_per_second, seconds }
+import ../pipeline/units { Offset, micros_per_second, seconds, shifted }
 import ../session
 import ../wording
 import ./parts { Heading, OffsetWarning }
@@ -56,27 +56,24 @@ pub view ClocksPanel() {
 }
 
 view OffsetControls() {
-  live offset = OffsetSeconds.of(seconds(analysis.offset)) else 0.0
+  live offset: OffsetSeconds = OffsetSeconds(seconds(analysis.offset))
 
   <div class="nudged">
     <label>
       "Add to noise times, s"
-      <input
-        value={@offset}
-        on.change={session.set_offset((value * F64(micros_per_second)).round().to_int_clamped())}
-      />
+      <input value={@offset} on.change={session.set_offset(in_micros(value))}/>
     </label>
     <button
       class="icon"
       aria-label="0.05 s earlier"
-      on.click={session.set_offset(analysis.offset - nudge)}
+      on.click={session.set_offset(shifted(analysis.offset, -nudge))}
     >
       <Icon name={icons.chevron_left}/>
     </button>
     <button
       class="icon"
       aria-label="0.05 s later"
-      on.click={session.set_offset(analysis.offset + nudge)}
+      on.click={session.set_offset(shifted(analysis.offset, nudge))}
     >
       <Icon name={icons.chevron_right}/>
     </button>
@@ -94,13 +91,17 @@ view OffsetControls() {
   </div>
 }
 
+fn in_micros(offset: OffsetSeconds) -> Offset {
+  Offset((offset * F64(micros_per_second)).round().to_int_clamped())
+}
+
 // A drag that's under way. It only changes the offset when it ends.
 data Drag { pointer: Int, start_x: F64, micros: Int = 0 }
 
 view Overlay(time_axis: Axis) {
   var drag: Drag? = none
   live speed = series.within(series.speed(analysis.trace.readings), time_axis)
-  live offset = analysis.offset + (@drag?.micros else 0)
+  live offset = shifted(analysis.offset, @drag?.micros else 0)
   live noise = series.noise(analysis.noise_log.rows, @offset)
   live speed_frame = Frame { x: time_axis, y: series.frame_for(@speed).y }
   live noise_frame = Frame { x: time_axis, y: series.frame_for(@noise).y }
@@ -180,7 +181,7 @@ fn time_axis(close_on: Int) -> Axis {
   axis.spanning(analysis.trace.readings.map(reading => seconds(reading.time)))
 }
 
-fn finding(offset: Int) -> Text {
+fn finding(offset: Offset) -> Text {
   if offset == 0 { return "The two clocks are taken to agree" }
   side = if offset > 0 { "behind" } else { "ahead of" }
   "The sound meter's clock is {wording.seconds(offset.abs(), 2)} s {side} the tachometer's"

@@ -29,6 +29,27 @@ test "the example's offset is estimated, and can be overruled and brought back" 
   expect tab.value(field) == "3.22"
 }
 
+test "an offset that no two logs could have is refused, and the one before it stays" {
+  tab = open_rig()
+  enter(tab, field, each("1e30", "-1e30", "9e12", "8000000000.01"))
+  expect tab.screen().contains("{field}: This isn't valid.")
+  expect headline(tab) == "The sound meter's clock is 5.00 s ahead of the tachometer's"
+  expect tab.is_visible("2 of 3 accepted")
+}
+
+test "the largest offset is accepted, and a nudge can't pass it" {
+  (typed, outward, inward, nudged) = each(
+    ("8000000000", "0.05 s later", "0.05 s earlier", "7999999999.95"),
+    ("-8000000000", "0.05 s earlier", "0.05 s later", "-7999999999.95"),
+  )
+  tab = open_rig()
+  enter(tab, field, typed)
+  tab.click(outward)
+  expect tab.is_visible("{typed}.00 s, set by hand")
+  tab.click(inward)
+  expect tab.value(field) == nudged
+}
+
 test "the sound is drawn at its time plus the offset" {
   set_time_limit(120s)
   tab = open_rig()
