@@ -41,8 +41,15 @@ fn Tachometer.record(self, drive: Drive, edit rng: random.Rng) -> Mended {
 }
 
 // A run that gains `before` rpm, has a lift-off, and ends `beyond` rpm above where that began.
-fn draw_run(edit rng: random.Rng, before: F64, seconds: F64, loss: F64, beyond: F64) -> Drive {
-  rate = pick(edit rng, [300.0, 450.0, 800.0, 1500.0])
+fn draw_run(
+  edit rng: random.Rng,
+  before: F64,
+  seconds: F64,
+  loss: F64,
+  beyond: F64,
+  rates: [F64] = [300.0, 450.0, 800.0, 1500.0],
+) -> Drive {
+  rate = pick(edit rng, rates)
   early_share = pick(edit rng, [0.2, 0.5, 0.5, 0.8])
   top = idle + before
   Drive {
@@ -72,7 +79,7 @@ test "no sample from a clear slowdown of any shape is in a run, at any smoothing
   }
 }
 
-test "a run with a lift-off anywhere in it hesitates, at any smoothing" (seed: u32) {
+fn check_lift_off(seed: u32) {
   var rng = random.new(seed)
   (seconds, loss) = (pick(edit rng, [0.5, 0.5, 0.9]), pick(edit rng, [100.0, 100.0, 170.0]))
   before = pick(edit rng, [200.0, 400.0, 2000.0, 3800.0, 3950.0])
@@ -81,15 +88,77 @@ test "a run with a lift-off anywhere in it hesitates, at any smoothing" (seed: u
   (mended, noise) = (tachometer.record(drive, edit rng), drive.noise(0.0, loud_when_slowing))
   for window in smoothings {
     runs = runs_at(window, mended, noise, per_turn: tachometer.per_turn)
-    expect runs.map(run => (run.verdict, run.is_accepted)) == [(:hesitates, false)]
+    expect runs.all(run => run.verdict is :hesitates and not run.is_accepted)
+
+    // A pulse that's restored between uneven teeth is a little out of place. At the least
+    // smoothing that makes a wobble, which splits the run if it comes just after the dip.
+    may_split = window == 50 and tachometer.has_uneven_teeth and not mended.repairs.is_empty()
+    expect runs.size == 1 or (may_split and runs.size == 2)
+  }
+}
+
+test "a run with a lift-off anywhere in it hesitates, at any smoothing" (seed: u32) {
+  check_lift_off(seed)
+}
+
+test "both halves hesitate when a restored pulse splits the run" { check_lift_off(25_607) }
+
+// Smoothing can break a slow run into pieces, or leave none of them large enough to be a run.
+test "no piece of a slow run with a lift-off is accepted, at any smoothing" (seed: u32) {
+  set_time_limit(120s)
+  var rng = random.new(seed)
+  (seconds, loss) = (pick(edit rng, [0.5, 0.8, 1.2]), pick(edit rng, [100.0, 200.0, 280.0]))
+  (before, beyond) =
+    pick(edit rng, [(100.0, 1400.0), (350.0, 1200.0), (1400.0, 100.0), (1400.0, 1400.0)])
+  drive = draw_run(edit rng, before, seconds, loss, beyond, rates: [30.0, 50.0, 80.0, 150.0, 250.0])
+  tachometer = draw_tachometer(edit rng)
+  (mended, noise) = (tachometer.record(drive, edit rng), drive.noise(0.0, loud_when_slowing))
+  for window in smoothings {
+    runs = runs_at(window, mended, noise, per_turn: tachometer.per_turn)
+    expect runs.all(run => run.verdict is :hesitates and not run.is_accepted)
+    expect runs.all(run => run.samples.all(sample => sample.level == 70.0))
+    expect window < 500 or not runs.is_empty()
   }
 }
 
 // The verdicts that these legs get at each smoothing, if they're followed by a return to idle.
-fn verdicts_of(legs: [(F64, F64)], offset: Offset = 0) -> List<List<Verdict>> {
+fn verdicts_of(legs: [(F64, F64)], offset: Offset = 0, tick: Int = 1) -> List<List<Verdict>> {
   drive = Drive { legs: legs + [(3.0, idle), (1.0, idle)] }
-  (mended, noise) = (pulses.mend(drive.pulses()), drive.noise(0.0, loud_when_slowing))
+  (mended, noise) = (pulses.mend(drive.pulses(tick)), drive.noise(0.0, loud_when_slowing))
   smoothings.map(window => runs_at(window, mended, noise, offset).map(run => run.verdict))
+}
+
+test "a slow run hesitates, even where smoothing makes it start after its dip" {
+  legs: List<(F64, F64)> = [(3.0, idle), (4.375, 1350.0), (0.5, 1070.0), (26.625, 3200.0)]
+  expect verdicts_of(legs).all(verdicts => verdicts == [:hesitates])
+}
+
+test "a brief dip hesitates, even where smoothing draws it out and makes two runs" {
+  found = verdicts_of([(3.0, idle), (18.75, 2500.0), (0.5, 2220.0), (22.25, 4000.0)])
+  expect found[19].size == 2
+  expect found.all(verdicts => verdicts is [:hesitates] | [:hesitates, :hesitates])
+}
+
+test "a piece of a jagged climb hesitates, though it ends long before the dip" {
+  legs: List<(F64, F64)> = [(3.0, idle), (18.75, 2500.0), (0.5, 2400.0), (20.0, 4000.0)]
+  expect verdicts_of(legs, tick: 100).all(verdicts => verdicts == [:hesitates])
+}
+
+test "a lift-off doesn't taint the run across a gear change or a cruise from it" {
+  // `apart` counts the smoothings that leave two runs. More than that joins them into one.
+  (seconds, drop, apart) =
+    each((0.3, 400.0, 3), (0.3, 1200.0, 20), (1.0, 800.0, 20), (2.5, 0.0, 4), (3.5, 0.0, 17))
+  sound_first: List<(F64, F64)> = [
+    (2.0, idle), (6.0, 3400.0), (seconds, 3400.0 - drop),
+    (4.0, 5000.0 - drop), (0.5, 4900.0 - drop), (4.0, 6500.0 - drop),
+  ]
+  sound_last: List<(F64, F64)> = [
+    (2.0, idle), (4.0, 2600.0), (0.5, 2500.0), (4.0, 4100.0),
+    (seconds, 4100.0 - drop), (6.0, 6500.0 - drop),
+  ]
+
+  for verdicts in verdicts_of(sound_first)[..apart] { expect verdicts == [:comparable, :hesitates] }
+  for verdicts in verdicts_of(sound_last)[..apart] { expect verdicts == [:hesitates, :comparable] }
 }
 
 test "a deep or long dip still makes two runs" {

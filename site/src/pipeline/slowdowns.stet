@@ -23,6 +23,11 @@ const least_rebound = 12.0
 // How far a slowdown's surroundings reach on each side.
 const reach = 3 * micros_per_second
 
+// The climb beside a slowdown goes on while it gains this many rpm in this long. That's the slowest
+// climb and the longest pause that a sweep can have.
+const least_progress = 40.0
+const patience = 2 * micros_per_second
+
 // Bad timing alone can make a fall, but hardly ever one of this many times the ripple.
 const least_ripples = 24.0
 
@@ -30,7 +35,11 @@ pub data Slowdown {
   // The whole of the real slowdown lies between these two, usually with about 0.1 s to spare.
   from: Time,
   to: Time,
-  // In rpm: how far the speed fell, and how far it rose in the seconds before and after.
+  // When the climb that led up to it began, and when the one that followed it ended.
+  climb_from: Time,
+  climb_to: Time,
+  // In rpm: how far the speed fell, and how far it rose before and after. Each rise takes in the
+  // nearest seconds, and the whole of that climb.
   loss: F64,
   gain_before: F64,
   gain_after: F64,
@@ -119,13 +128,33 @@ fn as_slowdown(fall: Fall, glimpses: [Glimpse], speeds: [F64]) -> Slowdown? {
   to = glimpses[find_edge(speeds, fall.bottom, 1, doubt)].to
   if to - from < shortest_slowdown { return none }
 
+  foot = follow_climb(glimpses, speeds, fall.top, -1)
+  summit = follow_climb(glimpses, speeds, fall.bottom, 1)
   Slowdown {
     from,
     to,
+    climb_from: glimpses[foot].from,
+    climb_to: glimpses[summit].to,
     loss: top - bottom,
-    gain_before: top - (speeds[earliest..fall.top].min() else top),
-    gain_after: (speeds[fall.bottom..latest].max() else bottom) - bottom,
+    gain_before: top - (speeds[min(earliest, foot)..fall.top].min() else top),
+    gain_after: (speeds[fall.bottom..max(latest, summit + 1)].max() else bottom) - bottom,
   }
+}
+
+// Walks back down a climb or on up it, until the speed stalls or turns, and returns the position
+// of its far end.
+fn follow_climb(glimpses: [Glimpse], speeds: [F64], start: Size, direction: Int) -> Size {
+  var far_end: Int = start, milestone: Int = start, index: Int = start + direction
+  while 0 <= index < speeds.size {
+    gain = F64(direction) * (speeds[index] - speeds[far_end])
+    has_stalled = (glimpses[index].from - glimpses[milestone].from).abs() > patience
+    if has_stalled or gain <= -least_loss { break }
+    if gain > 0.0 { far_end = index }
+    if (speeds[far_end] - speeds[milestone]).abs() >= least_progress { milestone = far_end }
+    index += direction
+  }
+
+  Size(far_end)
 }
 
 // Walks away from a fall's top or bottom until the speed has surely changed, and returns the

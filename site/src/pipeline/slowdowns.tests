@@ -12,7 +12,9 @@ fn Slowdown.fits(self, from: F64, to: F64) -> Bool {
 test "a slowdown is found whole, with the climbs beside it" {
   [lift_off, ending] = found_in(drive_a().pulses(tick: each(1, 100))) else panic("there are two")
   expect lift_off.fits(7.5, 8.0) and lift_off.loss.is_near(85.0, 5.0)
-  expect lift_off.gain_before.is_near(1330.0, 30.0) and lift_off.gain_after.is_near(1360.0, 30.0)
+  expect lift_off.gain_before.is_near(2000.0, 30.0) and lift_off.gain_after.is_near(2480.0, 30.0)
+  expect 1.0 <= seconds(lift_off.climb_from) <= 3.0
+    and seconds(lift_off.climb_to).is_near(13.5, 0.1)
 
   // The idle could be the end of the fall, for all that the pulses show.
   expect ending.fits(13.5, 19.45) and ending.gain_after < 5.0

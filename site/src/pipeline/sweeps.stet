@@ -90,11 +90,9 @@ fn join_climbs(readings: [Reading], climbs: [Span]) -> List<Span> {
 
 fn carries_on(readings: [Reading], so_far: Span, climb: Span) -> Bool {
   (top, foot) = (readings[so_far.last], readings[climb.first])
-  is_brief_dip(top, foot) and readings[climb.last].rpm > top.rpm
-}
-
-fn is_brief_dip(top: Reading, foot: Reading) -> Bool {
-  foot.time - top.time <= longest_pause and top.rpm - foot.rpm <= deepest_dip
+  foot.time - top.time <= longest_pause
+    and top.rpm - foot.rpm <= deepest_dip
+    and readings[climb.last].rpm > top.rpm
 }
 
 fn are_in_order(spans: [Span], reading_count: Size) -> Bool {
@@ -104,22 +102,25 @@ fn are_in_order(spans: [Span], reading_count: Size) -> Bool {
 }
 
 // Whether the engine climbs, slows down as given, and climbs on, all in this sweep. Smoothing can
-// cut off the lesser of the two climbs, so a brief dip also counts if it's just beside the sweep.
+// cut off either climb, or break it into pieces, so a brief dip also counts if the sweep is beside
+// it, or is a piece of one of its climbs.
 pub fn Sweep.is_interrupted_by(self, slowdown: Slowdown, all: [Sweep]) -> Bool {
   if slowdown.gain_before < F64(least_climb) { return false }
   if @start().time < slowdown.from and slowdown.to < @end().time { return true }
 
-  @is_near(slowdown)
+  middle = @start().time + @duration() / 2
+  (@is_near(slowdown) or slowdown.climb_from <= middle <= slowdown.climb_to)
     and slowdown.to - slowdown.from <= longest_pause
     and slowdown.loss <= F64(deepest_dip)
     and slowdown.gain_after > slowdown.loss
     and not splits(slowdown, all)
 }
 
-// Whether the trace shows it as a dip that's deep or long, with a sweep on each side.
+// Whether the trace shows it as a deep dip, with a sweep on each side. Smoothing can make a dip
+// look longer than it was, but never deeper, so the trace has no say about its length.
 fn splits(slowdown: Slowdown, sweeps: [Sweep]) -> Bool {
   [before, after] = sweeps.filter(sweep => sweep.is_near(slowdown)) else return false
-  not is_brief_dip(before.end(), after.start())
+  before.end().rpm - after.start().rpm > deepest_dip
 }
 
 fn Sweep.is_near(self, slowdown: Slowdown) -> Bool {

@@ -45,6 +45,8 @@ test "samples in a clear slowdown are left out, though the trace rises all throu
   slowdown = Slowdown {
     from: 4_500_000,
     to: 6_500_000,
+    climb_from: 0,
+    climb_to: 11_000_000,
     loss: 90.0,
     gain_before: 600.0,
     gain_after: 600.0,
