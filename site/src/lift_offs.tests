@@ -103,6 +103,10 @@ test "a run with a lift-off anywhere in it hesitates, at any smoothing" (seed: u
 
 test "both halves hesitate when a restored pulse splits the run" { check_lift_off(25_607) }
 
+test "a missed pulse at the top of a slow engine's lift-off doesn't hide it" {
+  check_lift_off(1_008_242_287)
+}
+
 // Smoothing can break a slow run into pieces, or leave none of them large enough to be a run.
 test "no piece of a slow run with a lift-off is accepted, at any smoothing" (seed: u32) {
   set_time_limit(120s)

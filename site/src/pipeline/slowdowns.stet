@@ -17,6 +17,11 @@ const glimpse_error = 0.001
 // Glimpses overlap, and begin at least this far apart.
 const stride = micros_per_second / 100
 
+// Under this speed, pulses can come so slowly that a glimpse's neighbors begin further off than
+// this. They then can't tell bad timing from a real change of speed.
+const low_rpm = 1800.0
+const farthest_neighbor = micros_per_second / 20
+
 // A fall goes on through a rise of this many rpm.
 const least_rebound = 12.0
 
@@ -87,9 +92,10 @@ fn take_glimpses(mended: Mended, per_turn: PulsesPerTurn) -> List<Glimpse> {
 // The median of each glimpse's speed and its neighbors', which one mistimed pulse doesn't move.
 fn without_spikes(glimpses: [Glimpse]) -> List<F64> {
   List.filled_by(glimpses.size, index => {
-    before = glimpses[max(index - 1, 0)].rpm
-    after = glimpses[min(index + 1, glimpses.size - 1)].rpm
-    glimpses[index].rpm.clamp(min(before, after), max(before, after))
+    here = glimpses[index]
+    (before, after) = (glimpses[max(index - 1, 0)], glimpses[min(index + 1, glimpses.size - 1)])
+    if are_sparse(before, here, after) { return here.rpm }
+    here.rpm.clamp(min(before.rpm, after.rpm), max(before.rpm, after.rpm))
   })
 }
 
@@ -177,11 +183,16 @@ fn ripple_of(glimpses: [Glimpse]) -> F64 {
   var total = 0.0
   for index in 1..glimpses.size - 1 {
     (before, here, after) = (glimpses[index - 1], glimpses[index], glimpses[index + 1])
+    if are_sparse(before, here, after) { continue }
     share = F64(here.middle() - before.middle()) / F64(after.middle() - before.middle())
     total += (here.rpm - before.rpm - share * (after.rpm - before.rpm)).abs()
   }
 
   total / F64(glimpses.size)
+}
+
+fn are_sparse(before: Glimpse, here: Glimpse, after: Glimpse) -> Bool {
+  here.rpm < low_rpm and max(here.from - before.from, after.from - here.from) > farthest_neighbor
 }
 
 fn Glimpse.middle(self) -> Int { (@from + @to) / 2 }

@@ -26,6 +26,26 @@ test "a slowdown that the log begins or ends in is found" {
   expect begun.fits(14.02, 15.95) and begun.gain_before < 1.0 and begun.gain_after < 1.0
 }
 
+// There are only about ten pulses in the slowdown, and a restored one ends no glimpse.
+test "the least clear slowdown is found at a low speed, whichever pulse near it was missed" {
+  (top, rate, early_share) =
+    (each(1100.0, 1300.0, 1600.0), each(800.0, 1500.0, 3000.0), each(0.2, 0.8))
+  for phase in 0..8 {
+    idling = 1.0 + F64(phase) * 0.0075
+    begins = idling + (top - idle) / rate
+    legs: List<(F64, F64)> = [
+      (idling, idle), ((top - idle) / rate, top),
+      (0.25, top - 100.0 * early_share), (0.25, top - 100.0),
+      (2000.0 / rate, top + 1900.0),
+    ]
+    times = Drive { legs }.pulse_seconds(per_turn: 1).map(time => logged(time, 100))
+    for missed in times.filter(time => begins - 0.3 < seconds(time) < begins + 0.8) {
+      found = find_slowdowns(pulses.mend(times.filter(time => time != missed)), 1)
+      expect found.any(it => seconds(it.from) <= begins and begins + 0.5 <= seconds(it.to))
+    }
+  }
+}
+
 test "a dip that's much briefer or shallower is left to the smoothing" {
   (duration, loss) = each((0.3, 150.0), (1.0, 40.0))
   drive = Drive { legs: [(1.0, idle), (4.0, 3000.0), (duration, 3000.0 - loss), (4.0, 5000.0)] }
