@@ -1,5 +1,5 @@
 // Stage 3 turns pulses into engine speed, and says when that was surely rising.
-import ./pulses { Mended }
+import ./pulses { Mended, Pulse }
 import ./units { Rpm, Time, micros_per_second }
 
 pub type PulsesPerTurn = Int where 1 <= it <= 3600, "Enter a whole number from 1 to 3,600."
@@ -25,9 +25,36 @@ pub type Trace { pub readonly readings: List<Reading> }
 
 // Each window is a whole number of turns, so that unevenly spaced teeth cancel out.
 pub fn measure(mended: Mended, per_turn: PulsesPerTurn, window: WindowMillis) -> Trace {
+  // Each reading is the mean speed from one pulse to another.
+  claim every reading in result.readings { is_measured(reading, mended.pulses, per_turn, window) }
+
+  // No line is drawn across a dropout.
+  claim every index in 1..result.readings.size {
+    (before, after) = (result.readings[index - 1], result.readings[index])
+    after.follows_gap or every pulse in mended.pulses {
+      not (pulse.follows_dropout and before.time < pulse.time <= after.time)
+    }
+  }
+
   pulses = mended.pulses
   var readings = List<Reading>(), start = 0, follows_gap = false
   for index, pulse in pulses {
+    invariant 0 <= start <= index and (start < index or index == 0)
+    invariant every reading in readings { reading.time < pulses[start].time }
+    invariant every later in 0..readings.size {
+      every earlier in 0..later { readings[earlier].time < readings[later].time }
+    }
+
+    invariant every reading in readings { is_measured(reading, pulses, per_turn, window) }
+    invariant follows_gap or readings.is_empty() or every at in 0..index {
+      not pulses[at].follows_dropout or pulses[at].time <= readings[readings.size - 1].time
+    }
+
+    invariant every between in start + 1..index { not pulses[between].follows_dropout }
+    invariant every between in start + 1..index {
+      (between - start) % per_turn != 0 or pulses[between].time - pulses[start].time < window * 1000
+    }
+
     if pulse.follows_dropout {
       (start, follows_gap) = (index, true)
       continue
@@ -39,7 +66,9 @@ pub fn measure(mended: Mended, per_turn: PulsesPerTurn, window: WindowMillis) ->
 
     rpm = Rpm.of((count / per_turn * 60 * micros_per_second + span / 2) / span)
     if rpm is some(known) {
-      readings.push(Reading { time: pulses[start].time + span / 2, rpm: known, follows_gap })
+      reading = Reading { time: pulses[start].time + span / 2, rpm: known, follows_gap }
+      prove is_mean_speed(reading, pulses, start, index, per_turn, window)
+      readings.push(reading)
     }
 
     (start, follows_gap) = (index, rpm is none)
@@ -61,6 +90,16 @@ pub fn Trace.step_at(self, time: Int) -> Size? {
 
 // The speed at `time`, unless it's unknown.
 pub fn Trace.rpm_at(self, time: Int) -> Rpm? {
+  claim (result is not none) == any step in 0..@readings.size - 1 {
+    is_on_step(self, step, time) and not @readings[step + 1].follows_gap
+  }
+
+  claim every step in 0..@readings.size - 1 {
+    if is_on_step(self, step, time) and result is some(rpm) {
+      is_on_line(@readings[step], @readings[step + 1], time, rpm)
+    }
+  }
+
   step = try @step_at(time)
   (from, to) = (@readings[step], @readings[step + 1])
   if to.follows_gap { return none }
@@ -85,14 +124,51 @@ pub fn Trace.rising_rpm_at(self, time: Int) -> Rpm? {
 fn interpolate(from: Reading, to: Reading, time: Int) -> Rpm {
   require from.time <= time < to.time
   claim min(from.rpm, to.rpm) <= result <= max(from.rpm, to.rpm)
+  claim is_on_line(from, to, time, result)
 
   Rpm(from.rpm + i128(to.rpm - from.rpm) * (time - from.time) / (to.time - from.time))
+}
+
+spec fn is_measured(reading: Reading, pulses: [Pulse], per_turn: Int, window: Int) -> Bool {
+  any last in 0..pulses.size {
+    any first in 0..last {
+      is_mean_speed(reading, pulses, first, last, per_turn, window)
+    }
+  }
+}
+
+// Between those two pulses are no dropout, and the fewest whole turns that take as long as the
+// window. The reading is in their middle, and is their turns a minute to the nearest whole rpm.
+spec fn is_mean_speed(
+  reading: Reading,
+  pulses: [Pulse],
+  first: Int,
+  last: Int,
+  per_turn: Int,
+  window: Int,
+) -> Bool {
+  require 0 <= first < last < pulses.size, per_turn > 0
+
+  (from, to) = (pulses[first].time, pulses[last].time)
+  turns = (last - first) / per_turn
+  last - first == turns * per_turn
+    and every index in first + 1..last + 1 { not pulses[index].follows_dropout }
+    and to - from >= window * 1000
+    and pulses[max(last - per_turn, first)].time - from < window * 1000
+    and (2 * reading.time - from - to).abs() <= 1
+    and 2 * (reading.rpm * (to - from) - turns * 60_000_000).abs() <= to - from
 }
 
 pub spec fn is_on_step(trace: Trace, step: Int, time: Int) -> Bool {
   require 0 <= step < trace.readings.size - 1
 
   trace.readings[step].time <= time < trace.readings[step + 1].time
+}
+
+// It's within 1 rpm of the straight line between two readings.
+spec fn is_on_line(from: Reading, to: Reading, time: Int, rpm: Int) -> Bool {
+  span = to.time - from.time
+  (rpm * span - from.rpm * (to.time - time) - to.rpm * (time - from.time)).abs() < span
 }
 
 pub spec fn rises(trace: Trace, step: Int) -> Bool {

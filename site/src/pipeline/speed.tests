@@ -1,3 +1,6 @@
+import random
+import ../drives { Drive, idle, smoothings }
+
 fn measured(logged: [Time], per_turn: PulsesPerTurn = 1) -> Trace {
   measure(pulses.mend(logged), per_turn, 100)
 }
@@ -38,6 +41,31 @@ test "no window reaches across a dropout, and the speed there is unknown" {
 
 expect measured([]).readings.is_empty()
 expect measured(List.filled_by(2000, index => index * 100)).readings.is_empty()
+
+// The claims say that each reading is right. This says that none is left out.
+test "the readings follow a real climb from end to end, at every smoothing" (seed: u32) {
+  var rng = random.new(seed)
+  (duration, top) = (5.0 + 10.0 * rng.float(), 2000.0 + 6000.0 * rng.float())
+  per_turn = PulsesPerTurn(1 + rng.below(6))
+  mended = pulses.mend(
+    Drive { legs: [(duration, top)] }.pulse_seconds(per_turn).map(time => drives.logged(time))
+  )
+  for window in smoothings {
+    readings = measure(mended, per_turn, window).readings
+
+    // A window can run over by one turn, which takes 60 ms at idle.
+    longest = F64(window + 60) / 1000.0
+    var previous = -longest / 2.0
+    for reading in readings {
+      time = units.seconds(reading.time)
+      expect F64(reading.rpm).is_near(idle + (top - idle) * time / duration, 0.7)
+      expect time - previous <= longest and not reading.follows_gap
+      previous = time
+    }
+
+    expect duration - previous <= 1.5 * longest
+  }
+}
 
 test "the speed between two readings is on the line between them" {
   trace = trace_of([1000, 2000, 1600])
