@@ -16,6 +16,8 @@ pub fn sort_into_bands(runs: [Run], width: Width) -> List<Band> {
     band.from == result[0].from + index * width and band.to == band.from + width
   }
 
+  claim if result.first() is some(band) { band.from % width == 0 }
+
   // Each sample of an accepted run belongs in a band. No two bands overlap, so it's in only one.
   claim every run in runs {
     every sample in run.samples {

@@ -38,6 +38,20 @@ pub fn average_band(band: Band) -> Point {
     .map(share => mean_as_energy(share.samples.map(sample => F64(sample.level))))
   claim if result.average is some(average) { identical(average.level, mean_as_energy(run_levels)) }
 
+  // Each run's own level is the energy mean of its own samples, and is blank if it has none.
+  claim result.runs.size == band.shares.size
+  claim every index, run in result.runs {
+    share = band.shares[index]
+    run.run_number == share.run_number
+      and run.sample_count == share.samples.size
+      and (run.level is none) == share.samples.is_empty()
+      and if run.level is some(level) {
+        identical(level, mean_as_energy(share.samples.map(sample => F64(sample.level))))
+      }
+  }
+
+  claim if result.average is some(average) { is_spread_of(average, run_levels) }
+
   levels = band.shares.filter(share => not share.samples.is_empty()).map(level_of)
   runs = band.shares.map(share => RunLevel {
     run_number: share.run_number,
@@ -57,6 +71,7 @@ fn level_of(share: Share) -> F64 {
 fn average_of(levels: [F64]) -> Average? {
   claim (result is none) == levels.is_empty()
   claim if result is some(average) { identical(average.level, mean_as_energy(levels)) }
+  claim if result is some(average) { is_spread_of(average, levels) }
 
   Average {
     lowest: try levels.min(),
@@ -77,6 +92,15 @@ fn standard_deviation(levels: [F64]) -> F64? {
   if levels.size < 2 { return none }
   mean = levels.sum() / F64(levels.size)
   (levels.sum(level => (level - mean).powi(2)) / F64(levels.size - 1)).sqrt()
+}
+
+// The lowest and the highest are each some run's level, and no run is outside them. There's a
+// deviation just if there are two runs or more.
+spec fn is_spread_of(average: Average, levels: [F64]) -> Bool {
+  levels.any(level => identical(level, average.lowest))
+    and levels.any(level => identical(level, average.highest))
+    and not levels.any(level => level < average.lowest or level > average.highest)
+    and (average.deviation is none) == (levels.size < 2)
 }
 
 // The acoustician's definition: 10 log₁₀ of the mean of 10^(L/10).
