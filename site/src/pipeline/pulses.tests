@@ -1,3 +1,5 @@
+import ../drives { Drive, idle }
+
 // Sixty pulses, 10 ms apart.
 fn steady() -> List<Time> { List.filled_by(60, index => index * 10_000) }
 
@@ -6,6 +8,25 @@ fn with_extra(extra: Time) -> List<Time> { (steady() + [extra]).sorted() }
 fn without(from: Time, to: Time) -> List<Time> { steady().filter(time => not (from <= time <= to)) }
 
 fn times(mended: Mended) -> List<Time> { mended.pulses.map(pulse => pulse.time) }
+
+// For tests of later stages, which shouldn't depend on mending.
+pub fn unmended(logged: [Time]) -> Mended {
+  Mended { pulses: logged.map(time => Pulse { time }), repairs: [] }
+}
+
+// At one pulse to a turn, the gaps can change faster than the claim about steady logs allows.
+test "a real drive's pulses are left alone, however hard it pulls" (per_turn: u8, pull: u8) {
+  drive = Drive { legs: [(1.0, idle), (0.7 + F64(pull) / 20.0, 5000.0), (1.0, idle), (1.0, idle)] }
+  logged = drive.pulse_seconds(1 + Int(per_turn) % 6).map(time => drives.logged(time, 100))
+  expect mend(logged) == unmended(logged)
+}
+
+// The first gap has only later ones to be compared with, and they're already a third shorter.
+test "a log that begins in a hard climb can lose its first gap, but no pulse" {
+  logged = Drive { legs: [(5.5, 8000.0)] }.pulse_seconds(1).map(time => drives.logged(time))
+  expect mend(logged).repairs == [Repair { fault: :dropout, from: logged[0], to: logged[1] }]
+  expect times(mend(logged)) == logged
+}
 
 test "a clean log is left alone" {
   mended = mend(steady())

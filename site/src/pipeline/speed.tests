@@ -47,7 +47,7 @@ test "the readings follow a real climb from end to end, at every smoothing" (see
   var rng = random.new(seed)
   (duration, top) = (5.0 + 10.0 * rng.float(), 2000.0 + 6000.0 * rng.float())
   per_turn = PulsesPerTurn(1 + rng.below(6))
-  mended = pulses.mend(
+  mended = pulses.unmended(
     Drive { legs: [(duration, top)] }.pulse_seconds(per_turn).map(time => drives.logged(time))
   )
   for window in smoothings {
