@@ -38,15 +38,40 @@ pub fn Sweep.duration(self) -> Int { @end().time - @start().time }
 pub fn Sweep.covers(self, time: Int) -> Bool { @start().time <= time < @end().time }
 
 pub fn cut(trace: Trace, least_rise: LeastRise) -> List<Sweep> {
+  claim never panics
   claim every sweep in result { sweep.rise() >= least_rise }
+  claim every sweep in result {
+    every reading in sweep.readings { trace.readings.has(reading) }
+  }
+
+  // A steady climb that gains the least rise is wholly inside a sweep. It can carry on from a
+  // smaller one across a dip, and then has to make up for that dip too.
+  claim every last in 0..trace.readings.size {
+    every first in 0..last {
+      (foot, top) = (trace.readings[first], trace.readings[last])
+      if climbs_steadily(trace.readings, first, last) and top.rpm - foot.rpm >= least_rise + 240 {
+        any sweep in result {
+          sweep.start().time <= foot.time and top.time <= sweep.end().time
+        }
+      }
+    }
+  }
 
   // Sweeps never overlap, so no sample can be in two of them.
   claim every later in 0..result.size {
     every earlier in 0..later { result[earlier].end().time <= result[later].start().time }
   }
 
+  spans = join_climbs(trace.readings, find_climbs(trace.readings))
   var sweeps = List<Sweep>()
-  for span in join_climbs(trace.readings, find_climbs(trace.readings)) {
+  for done, span in spans {
+    invariant every earlier in spans[..done] {
+      (foot, top) = (trace.readings[earlier.first], trace.readings[earlier.last])
+      if top.rpm - foot.rpm >= least_rise {
+        any sweep in sweeps { sweep.start() == foot and sweep.end() == top }
+      }
+    }
+
     sweep = Sweep { readings: trace.readings[span.first..span.last + 1] }
     if sweep.rise() >= least_rise { sweeps.push(sweep) }
   }
@@ -55,10 +80,39 @@ pub fn cut(trace: Trace, least_rise: LeastRise) -> List<Sweep> {
 }
 
 fn find_climbs(readings: [Reading]) -> List<Span> {
+  proved require every step in 1..readings.size { readings[step - 1].time < readings[step].time }
   claim are_in_order(result, readings.size)
+  claim every climb in result { gain(readings, climb.first, climb.last) >= 60 }
+  claim every to in 0..readings.size {
+    every from in 0..to {
+      if climbs_steadily(readings, from, to) and gain(readings, from, to) >= 60 {
+        any climb in result { takes_in(readings, climb, from, to, 0) }
+      }
+    }
+  }
 
   var climbs = List<Span>(), first = 0
   for last in 0..readings.size {
+    invariant 0 <= first <= last
+    invariant every step in first..last {
+      step + 1 < readings.size and is_climbing(readings[step], readings[step + 1])
+    }
+
+    invariant first == 0
+      or first == readings.size
+      or not is_climbing(readings[first - 1], readings[first])
+    invariant every to in first..min(last + 1, readings.size) {
+      every from in first..to + 1 { readings[from].rpm <= readings[to].rpm }
+    }
+
+    invariant every to in 0..first {
+      every from in 0..to {
+        if climbs_steadily(readings, from, to) and gain(readings, from, to) >= 60 {
+          any climb in climbs { takes_in(readings, climb, from, to, 0) }
+        }
+      }
+    }
+
     if last + 1 < readings.size and is_climbing(readings[last], readings[last + 1]) { continue }
     if readings[last].rpm - readings[first].rpm >= least_climb { climbs.push(Span { first, last }) }
     first = last + 1
@@ -68,16 +122,25 @@ fn find_climbs(readings: [Reading]) -> List<Span> {
 }
 
 fn is_climbing(from: Reading, to: Reading) -> Bool {
-  least_gain = F64(least_rpm_per_second) * units.seconds(to.time - from.time)
-  not to.follows_gap and F64(to.rpm - from.rpm) >= least_gain
+  not to.follows_gap
+    and (to.rpm - from.rpm) * micros_per_second >= least_rpm_per_second * (to.time - from.time)
 }
 
 fn join_climbs(readings: [Reading], climbs: [Span]) -> List<Span> {
   require are_in_order(climbs, readings.size)
+  proved require every climb in climbs { gain(readings, climb.first, climb.last) >= 60 }
   claim are_in_order(result, readings.size)
+  claim every climb in climbs {
+    any span in result { takes_in(readings, span, climb.first, climb.last, 240) }
+  }
 
   var joined = List<Span>()
-  for climb in climbs {
+  for done, climb in climbs {
+    invariant every span in joined { gain(readings, span.first, span.last) >= 60 }
+    invariant every earlier in climbs[..done] {
+      any span in joined { takes_in(readings, span, earlier.first, earlier.last, 240) }
+    }
+
     if joined.last() is some(so_far) and carries_on(readings, so_far, climb) {
       joined[joined.size - 1] = Span { first: so_far.first, last: climb.last }
     } else {
@@ -173,4 +236,27 @@ pub fn Sweep.pick_samples(
   }
 
   samples
+}
+
+// From each reading to the next, the speed is known and gains at least 20 rpm a second.
+spec fn climbs_steadily(readings: [Reading], first: Int, last: Int) -> Bool {
+  require 0 <= first <= last < readings.size
+
+  every step in first..last {
+    (from, to) = (readings[step], readings[step + 1])
+    not to.follows_gap and (to.rpm - from.rpm) * 1_000_000 >= 20 * (to.time - from.time)
+  }
+}
+
+spec fn gain(readings: [Reading], first: Int, last: Int) -> Int {
+  require 0 <= first <= last < readings.size
+
+  readings[last].rpm - readings[first].rpm
+}
+
+// The span has those readings in it, and gains as much as they do, less at most `shortfall`.
+spec fn takes_in(readings: [Reading], span: Span, first: Int, last: Int, shortfall: Int) -> Bool {
+  span.first <= first <= last <= span.last < readings.size
+    and readings[span.first].rpm <= readings[first].rpm + shortfall
+    and readings[span.last].rpm >= readings[last].rpm
 }

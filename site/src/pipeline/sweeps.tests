@@ -22,6 +22,17 @@ test "a hesitation doesn't end a sweep, but a gear change or a long cruise does"
   expect cut_seconds([1000, 2000, 2000, 2000, 2000, 3000]) == [(0, 1), (4, 5)]
 }
 
+test "a sweep's rise counts from before its dip, so a climb after one may need 240 rpm more" {
+  expect cut_seconds([1000, 1060, 760, 1999]) == []
+    and cut_seconds([1000, 1060, 760, 2000]) == [(0, 3)]
+}
+
+test "a climb gains at least 20 rpm a second, and at least 60 rpm" {
+  expect cut_seconds([1000, 1020, 2000]) == [(0, 2)] and cut_seconds([981, 1000, 2000]) == [(1, 2)]
+  expect cut_seconds([1000, 2000, 2000, 2060]) == [(0, 3)]
+  expect cut_seconds([1000, 2000, 2000, 2059]) == [(0, 1)]
+}
+
 test "a sweep carries on through a short dropout" {
   expect cut_seconds([1000, 2000, 0, 3000, 4000]) == [(0, 4)]
   expect cut_seconds([1000, 2000, 0, 0, 3000, 4000]) == [(0, 1), (4, 5)]
