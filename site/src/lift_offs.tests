@@ -125,6 +125,25 @@ test "no piece of a slow run with a lift-off is accepted, at any smoothing" (see
   }
 }
 
+// A slow climb that's timed to 0.1 ms is jagged at less than the usual smoothing.
+test "runs with no lift-off are all found and accepted, from the usual smoothing up" (seed: u32) {
+  var rng = random.new(seed)
+  rate = pick(edit rng, [80.0, 150.0, 300.0, 450.0])
+  var legs: List<(F64, F64)> = [(2.0 + rng.float(), idle)]
+  for _ in 0..3 {
+    rise = 4000.0 + 1000.0 * rng.float()
+    legs.extend([(rise / rate / (0.95 + 0.1 * rng.float()), idle + rise), (3.0, idle), (2.0, idle)])
+  }
+
+  (drive, tachometer) = (Drive { legs }, draw_tachometer(edit rng))
+  (mended, noise) = (tachometer.record(drive, edit rng), drive.noise(0.0, loud_when_slowing))
+  for window in smoothings.filter(it => it >= 200) {
+    runs = runs_at(window, mended, noise, per_turn: tachometer.per_turn)
+    expect runs.map(run => (run.verdict, run.is_accepted))
+      == List.filled(3, (Verdict.comparable, true))
+  }
+}
+
 // The verdicts that these legs get at each smoothing, if they're followed by a return to idle.
 fn verdicts_of(legs: [(F64, F64)], offset: Offset = 0, tick: Int = 1) -> List<List<Verdict>> {
   drive = Drive { legs: legs + [(3.0, idle), (1.0, idle)] }

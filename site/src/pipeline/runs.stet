@@ -2,7 +2,7 @@
 import ./logs { Measurement }
 import ./slowdowns { Slowdown }
 import ./speed { Trace }
-import ./sweeps { Sample, Sweep }
+import ./sweeps { Sample, Sweep, may_interrupt }
 import ./units { Offset, micros_per_second }
 
 // How far a run's rate may be from the typical one, in percent.
@@ -76,6 +76,19 @@ pub fn assess(
       }
   }
 
+  // A sound run that climbs at nearly that rate is comparable.
+  claim every run in result {
+    if is_sound(run, slowdowns)
+        and (rate(run.sweep) - run.typical_rate).abs() * 100 <= run.typical_rate * tolerance {
+      run.verdict is :comparable
+    }
+  }
+
+  // However far apart their rates are, sound runs are never all turned down.
+  claim if result.size > 0 and every run in result { is_sound(run, slowdowns) } {
+    any run in result { run.verdict is :comparable }
+  }
+
   picked = sweeps.map(sweep => sweep.pick_samples(trace, slowdowns, noise, offset))
   flaws = List.filled_by(sweeps.size, index => {
     sweep = sweeps[index]
@@ -100,6 +113,8 @@ pub fn assess(
 // How fast a sweep climbs, in rpm a second. Its two end readings take in some of the idle and the
 // slowdown, so they're left out if there are enough others.
 pub fn rate(sweep: Sweep) -> Int {
+  claim if always_rises(sweep) { result >= 0 }
+
   trimmed = if sweep.readings.size >= 8 { 1 } else { 0 }
   (from, to) = (sweep.readings[trimmed], sweep.readings[sweep.readings.size - 1 - trimmed])
   (F64(to.rpm - from.rpm) / units.seconds(to.time - from.time)).round().to_int_clamped()
@@ -108,6 +123,11 @@ pub fn rate(sweep: Sweep) -> Int {
 // The median rate of the runs that are sound in themselves. It's always a real run's rate, so at
 // least one of them is comparable. It's 0 if there's none.
 fn median_rate(sweeps: [Sweep], flaws: [Verdict?]) -> Int {
+  require flaws.size == sweeps.size
+  claim if flaws.any(flaw => flaw is none) {
+    any index, sweep in sweeps { flaws[index] is none and rate(sweep) == result }
+  }
+
   var rates = List<Int>()
   for index, sweep in sweeps {
     if flaws[index] is none { rates.push(rate(sweep)) }
@@ -125,6 +145,12 @@ fn compare_rate(rate: Int, typical: Int, tolerance: Tolerance) -> Verdict {
 // What's wrong with a run, whatever the others are like.
 fn find_flaw(sweep: Sweep, samples: [Sample], has_logged_lift_off: Bool) -> Verdict? {
   claim result is not some(:comparable)
+  claim if not has_logged_lift_off
+      and not samples.is_empty()
+      and always_rises(sweep)
+      and is_straight(sweep) {
+    result is none
+  }
 
   // This comes first, since smoothing can leave a short run no samples beside its lift-off.
   if has_logged_lift_off { return :hesitates }
@@ -135,6 +161,8 @@ fn find_flaw(sweep: Sweep, samples: [Sample], has_logged_lift_off: Bool) -> Verd
 }
 
 fn longest_stall(sweep: Sweep) -> Int {
+  claim if always_rises(sweep) { result == 0 }
+
   var top = sweep.start(), longest = 0
   for reading in sweep.readings {
     if reading.rpm > top.rpm {
@@ -149,6 +177,8 @@ fn longest_stall(sweep: Sweep) -> Int {
 
 // The farthest that a sweep strays from a straight climb, as a share of its rise.
 pub fn bend(sweep: Sweep) -> F64 {
+  claim if is_straight(sweep) { result <= 0.15 }
+
   start = sweep.start()
   var farthest = 0.0
   for reading in sweep.readings {
@@ -168,6 +198,38 @@ pub fn choice_for(choices: [Choice], sweep: Sweep) -> Bool? {
 pub fn choose(edit choices: List<Choice>, sweep: Sweep, is_accepted: Bool) {
   claim if sweep.duration() > 0 { choice_for(choices, sweep) == is_accepted }
 
+  // No other run is ticked or unticked with it.
+  claim every other: Sweep {
+    is_apart = other.end().time <= sweep.start().time or sweep.end().time <= other.start().time
+    if is_apart and sweep.duration() > 0 {
+      choice_for(choices, other) == choice_for(old choices, other)
+    }
+  }
+
   choices.retain(choice => not sweep.covers(choice.time))
   choices.push(Choice { time: sweep.start().time + sweep.duration() / 2, is_accepted })
+}
+
+// It has sound, climbs at every reading and in a straight line, and has no lift-off in or by it.
+spec fn is_sound(run: Run, slowdowns: [Slowdown]) -> Bool {
+  not run.samples.is_empty()
+    and always_rises(run.sweep)
+    and is_straight(run.sweep)
+    and every slowdown in slowdowns { not may_interrupt(run.sweep, slowdown) }
+}
+
+spec fn always_rises(sweep: Sweep) -> Bool {
+  every later, after in sweep.readings {
+    every before in sweep.readings[..later] { before.time < after.time and before.rpm < after.rpm }
+  }
+}
+
+// At each reading, the share of the rise that's done is within 15% of the share of the time.
+spec fn is_straight(sweep: Sweep) -> Bool {
+  (start, end) = (sweep.start(), sweep.end())
+  every reading in sweep.readings {
+    risen = F64(reading.rpm - start.rpm) / F64(end.rpm - start.rpm)
+    elapsed = F64(reading.time - start.time) / F64(end.time - start.time)
+    (risen - elapsed).abs() <= 0.15
+  }
 }

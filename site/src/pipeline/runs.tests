@@ -1,4 +1,4 @@
-import ./speed { trace_of }
+import ./speed { Reading, trace_of }
 import ./units { Rpm }
 
 // The speeds of a straight climb from 1,000 rpm that lasts ten seconds.
@@ -29,6 +29,32 @@ test "flawed runs are left out, and have no say in the typical rate" {
   runs = assessed(hesitant + bent + climb(800))
   expect verdicts(runs) == [:hesitates, :uneven, :comparable] and accepted(runs) == [3]
   expect bend(runs[1].sweep) == 0.375
+}
+
+test "the typical rate is the median, or the slower of the middle two" (first: u8, more: List<u8>) {
+  rates = ([first] + more[..min(more.size, 7)]).map(it => 100 + Int(it) * 3)
+  typical = assessed(rates.flat_map(rate => climb(rate)))[0].typical_rate
+  expect rates.has(typical)
+  expect 2 * rates.count(rate => rate < typical) < rates.size
+  expect 2 * rates.count(rate => rate > typical) <= rates.size
+}
+
+// What's wrong with a run that has these speeds at these milliseconds.
+fn flaw_of(speeds: [(Int, Int)]) -> Verdict? {
+  readings = speeds.map(((millis, rpm)) => Reading { time: millis * 1000, rpm })
+  find_flaw(Sweep { readings }, [Sample { time: 0, rpm: 1000, level: 70.0 }], false)
+}
+
+test "a run hesitates once it has gone 0.4 s without a new top speed" {
+  expect flaw_of([(0, 1000), (5000, 3000), (5200, 2990), (5399, 3000), (10_000, 5000)]) is none
+  expect flaw_of([(0, 1000), (5000, 3000), (5200, 2990), (5400, 3000), (10_000, 5000)])
+    == :hesitates
+}
+
+test "a run is uneven once it's over 15% from a straight climb, on either side" {
+  side = each(-1, 1)
+  expect flaw_of([(0, 1000), (5000, 3000 + side * 599), (10_000, 5000)]) is none
+  expect flaw_of([(0, 1000), (5000, 3000 + side * 601), (10_000, 5000)]) == :uneven
 }
 
 test "of two runs that are far apart, the slower is kept" {

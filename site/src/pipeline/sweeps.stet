@@ -58,9 +58,7 @@ pub fn cut(trace: Trace, least_rise: LeastRise) -> List<Sweep> {
   }
 
   // Sweeps never overlap, so no sample can be in two of them.
-  claim every later in 0..result.size {
-    every earlier in 0..later { result[earlier].end().time <= result[later].start().time }
-  }
+  claim are_apart(result)
 
   spans = join_climbs(trace.readings, find_climbs(trace.readings))
   var sweeps = List<Sweep>()
@@ -168,7 +166,27 @@ fn are_in_order(spans: [Span], reading_count: Size) -> Bool {
 // cut off either climb, or break it into pieces, so a brief dip also counts if the sweep is beside
 // it, or is a piece of one of its climbs.
 pub fn Sweep.is_interrupted_by(self, slowdown: Slowdown, all: [Sweep]) -> Bool {
-  if slowdown.gain_before < F64(least_climb) { return false }
+  claim if has_inside(self, slowdown) { result }
+
+  // A brief dip counts wherever smoothing has put the sweep's ends, unless the trace shows it as a
+  // drop of over 300 rpm from one sweep to another.
+  spec is_deep = any before in all {
+    any after in all {
+      is_beside(before, slowdown)
+        and is_beside(after, slowdown)
+        and before.end().time <= after.start().time
+        and before.end().rpm - after.start().rpm > 300
+    }
+  }
+
+  claim if are_apart(all) and is_beside(self, slowdown) and is_brief_dip(slowdown) and not is_deep {
+    result
+  }
+
+  // Nothing else does, such as the slowdown that ends a run.
+  claim if result { may_interrupt(self, slowdown) }
+
+  if not (slowdown.gain_before >= F64(least_climb)) { return false }
   if @start().time < slowdown.from and slowdown.to < @end().time { return true }
 
   middle = @start().time + @duration() / 2
@@ -236,6 +254,38 @@ pub fn Sweep.pick_samples(
   }
 
   samples
+}
+
+spec fn are_apart(sweeps: [Sweep]) -> Bool {
+  every later in 0..sweeps.size {
+    every earlier in 0..later { sweeps[earlier].end().time <= sweeps[later].start().time }
+  }
+}
+
+// The engine climbed, and then slowed down between the sweep's ends.
+pub spec fn has_inside(sweep: Sweep, slowdown: Slowdown) -> Bool {
+  slowdown.gain_before >= 60.0
+    and sweep.start().time < slowdown.from
+    and slowdown.to < sweep.end().time
+}
+
+// The engine climbed, lost up to 300 rpm in up to 2 s, and climbed on to a higher speed.
+spec fn is_brief_dip(slowdown: Slowdown) -> Bool {
+  slowdown.gain_before >= 60.0
+    and slowdown.to - slowdown.from <= 2_000_000
+    and slowdown.loss <= 300.0
+    and slowdown.gain_after > slowdown.loss
+}
+
+// The sweep comes within a second of the slowdown, or its middle is in a climb on either side.
+spec fn is_beside(sweep: Sweep, slowdown: Slowdown) -> Bool {
+  (start, end) = (sweep.start().time, sweep.end().time)
+  (start <= slowdown.to + 1_000_000 and slowdown.from - 1_000_000 <= end)
+    or slowdown.climb_from <= start + (end - start) / 2 <= slowdown.climb_to
+}
+
+pub spec fn may_interrupt(sweep: Sweep, slowdown: Slowdown) -> Bool {
+  has_inside(sweep, slowdown) or (is_brief_dip(slowdown) and is_beside(sweep, slowdown))
 }
 
 // From each reading to the next, the speed is known and gains at least 20 rpm a second.
