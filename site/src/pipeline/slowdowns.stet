@@ -1,6 +1,6 @@
 // Finds the clear slowdowns, in which the speed falls for 0.5 s or more and loses 100 rpm or more.
 // Smoothing can hide one from the trace, so this goes by the pulses, and takes no setting for it.
-import ./pulses { Mended }
+import ./pulses { Mended, Pulse }
 import ./speed { PulsesPerTurn }
 import ./units { Time, micros_per_second }
 
@@ -59,17 +59,69 @@ data Fall { top: Size, bottom: Size }
 pub fn Slowdown.covers(self, time: Int) -> Bool { @from <= time <= @to }
 
 pub fn find_slowdowns(mended: Mended, per_turn: PulsesPerTurn) -> List<Slowdown> {
+  // Each begins at least half a second before it ends, and loses at least 50 rpm.
+  claim every slowdown in result {
+    slowdown.from + 500_000 <= slowdown.to and slowdown.loss >= 50.0
+  }
+
+  // Wherever the glimpses fall for half a second and lose 50 rpm, a slowdown covers all of that,
+  // unless the log is so jagged there that the fall could be ripple.
+  spec seen = take_glimpses(mended, per_turn)
+  spec rpms = without_spikes(seen)
+  claim every last in 0..seen.size {
+    every first in 0..last {
+      if falls_steadily(rpms, first, last) and seen[last].to - seen[first].from >= 500_000 {
+        result.any(it => it.from <= seen[first].from and seen[last].to <= it.to)
+          or find_falls(rpms)
+            .any(it => it.top <= first and last <= it.bottom and could_be_ripple(it, seen, rpms))
+      }
+    }
+  }
+
   glimpses = take_glimpses(mended, per_turn)
   speeds = without_spikes(glimpses)
-  find_falls(speeds).filter_map(fall => as_slowdown(fall, glimpses, speeds))
+  falls = find_falls(speeds)
+  found = falls.filter_map(fall => as_slowdown(fall, glimpses, speeds))
+  prove every fall in falls {
+    (begins, ends) = (glimpses[fall.top].from, glimpses[fall.bottom].to)
+    ends - begins < 500_000
+      or could_be_ripple(fall, glimpses, speeds)
+      or found.any(it => it.from <= begins and ends <= it.to)
+  }
+
+  prove every fall in falls {
+    every last in fall.top..fall.bottom + 1 {
+      glimpses[fall.top].from <= glimpses[last].from
+        and glimpses[last].to <= glimpses[fall.bottom].to
+    }
+  }
+
+  found
 }
 
 // No glimpse reaches across a dropout, or begins or ends at a restored pulse, whose time is a
 // guess.
 fn take_glimpses(mended: Mended, per_turn: PulsesPerTurn) -> List<Glimpse> {
+  claim are_in_order(result)
+  claim every glimpse in result {
+    any last in 0..mended.pulses.size {
+      any first in 0..last { is_mean_speed(glimpse, mended.pulses, first, last, per_turn) }
+    }
+  }
+
   pulses = mended.pulses
   var glimpses = List<Glimpse>(), first = 0
   for last, end in pulses {
+    invariant 0 <= first <= last
+    invariant every index in first + 1..last { not pulses[index].follows_dropout }
+    invariant are_in_order(glimpses)
+    invariant every glimpse in glimpses { glimpse.to <= pulses[last - 1].time }
+    invariant every glimpse in glimpses {
+      any to in 0..pulses.size {
+        any from in 0..to { is_mean_speed(glimpse, pulses, from, to, per_turn) }
+      }
+    }
+
     if end.follows_dropout { first = last }
 
     // This leaves the fewest whole turns that last long enough, once there are that many.
@@ -83,7 +135,9 @@ fn take_glimpses(mended: Mended, per_turn: PulsesPerTurn) -> List<Glimpse> {
     if span < glimpse_length or start.is_restored or end.is_restored { continue }
     if glimpses.last() is some(previous) and start.time - previous.from < stride { continue }
     rpm = F64(turns) * 60.0 / units.seconds(span)
-    glimpses.push(Glimpse { from: start.time, to: end.time, rpm })
+    glimpse = Glimpse { from: start.time, to: end.time, rpm }
+    prove is_mean_speed(glimpse, pulses, last - turns * per_turn, last, per_turn)
+    glimpses.push(glimpse)
   }
 
   glimpses
@@ -91,6 +145,15 @@ fn take_glimpses(mended: Mended, per_turn: PulsesPerTurn) -> List<Glimpse> {
 
 // The median of each glimpse's speed and its neighbors', which one mistimed pulse doesn't move.
 fn without_spikes(glimpses: [Glimpse]) -> List<F64> {
+  claim result.size == glimpses.size
+
+  // It leaves a steady fall as it is.
+  claim every index in 1..glimpses.size - 1 {
+    if glimpses[index - 1].rpm > glimpses[index].rpm > glimpses[index + 1].rpm {
+      result[index] == glimpses[index].rpm
+    }
+  }
+
   List.filled_by(glimpses.size, index => {
     here = glimpses[index]
     (before, after) = (glimpses[max(index - 1, 0)], glimpses[min(index + 1, glimpses.size - 1)])
@@ -101,11 +164,60 @@ fn without_spikes(glimpses: [Glimpse]) -> List<F64> {
 
 // A fall lasts until the speed rebounds, or the log ends.
 fn find_falls(speeds: [F64]) -> List<Fall> {
+  claim every fall in result { is_fall(fall, speeds) }
+  claim every last in 0..speeds.size {
+    every first in 0..last {
+      if falls_steadily(speeds, first, last) {
+        result.any(it => it.top <= first and last <= it.bottom)
+      }
+    }
+  }
+
   var falls = List<Fall>(), top = 0, bottom = 0
   for index, rpm in speeds {
+    invariant 0 <= top <= bottom <= index
+    invariant top == 0 or top == speeds.size or not (speeds[top] < speeds[top - 1])
+    invariant if are_plausible(speeds) {
+      every at in top..min(index + 1, speeds.size) { speeds[at] <= speeds[top] }
+    }
+
+    invariant if are_plausible(speeds) {
+      every at in top..index { speeds[bottom] <= speeds[at] }
+    }
+
+    invariant if are_plausible(speeds) {
+      every at in bottom..min(index + 1, speeds.size) { speeds[at] - speeds[bottom] < 49.0 }
+    }
+
+    invariant every last in 0..top {
+      every first in 0..last {
+        if falls_steadily(speeds, first, last) {
+          falls.any(it => it.top <= first and last <= it.bottom)
+        }
+      }
+    }
+
     if rpm < speeds[bottom] { bottom = index }
     next = speeds.get(index + 1)
+    if next is some(it) and it < rpm { continue }
     if next is some(it) and it <= speeds[top] and it - speeds[bottom] < rebound(it) { continue }
+    prove every last in top..index + 1 {
+      every first in 0..last {
+        if falls_steadily(speeds, first, last) {
+          top <= first and last <= bottom and speeds[top] - speeds[bottom] >= 50.0
+        }
+      }
+    } by {
+      prove top <= first
+      prove speeds[bottom] <= speeds[last] and speeds[first] <= speeds[top]
+      prove speeds[first] - speeds[bottom] >= 50.0
+      prove speeds[top] - speeds[bottom] >= 50.0
+      prove first < bottom
+      prove if bottom < last {
+        speeds[bottom + 1] < speeds[bottom] and speeds[bottom] <= speeds[bottom + 1]
+      }
+    }
+
     if speeds[top] - speeds[bottom] >= least_loss { falls.push(Fall { top, bottom }) }
     (top, bottom) = (index + 1, index + 1)
   }
@@ -114,16 +226,28 @@ fn find_falls(speeds: [F64]) -> List<Fall> {
 }
 
 // The least change of speed that can't be put down to the timing.
-fn rebound(rpm: F64) -> F64 { max(3.0 * glimpse_error * rpm, least_rebound) }
+fn rebound(rpm: F64) -> F64 {
+  claim if 0.0 <= rpm <= 16_000.0 { result < 49.0 }
+
+  max(3.0 * glimpse_error * rpm, least_rebound)
+}
 
 // The most ripple in a sound log. It comes from rounding to 0.1 ms, and from the throttle's moves.
 fn sound_ripple(rpm: F64) -> F64 { max(0.6 * glimpse_error * rpm, 4.0) }
 
 // It's none if the fall is too brief, or could be nothing but a jagged log.
 fn as_slowdown(fall: Fall, glimpses: [Glimpse], speeds: [F64]) -> Slowdown? {
+  proved require speeds.size == glimpses.size and are_in_order(glimpses) and is_fall(fall, speeds)
+  spec begins = glimpses[fall.top].from
+  spec ends = glimpses[fall.bottom].to
+  claim if result is some(it) {
+    it.from <= begins and ends <= it.to and it.from + 500_000 <= it.to and it.loss >= 50.0
+  } else {
+    ends - begins < 500_000 or could_be_ripple(fall, glimpses, speeds)
+  }
+
   (top, bottom) = (speeds[fall.top], speeds[fall.bottom])
-  earliest = glimpses.partition_point(it => it.from < glimpses[fall.top].from - reach)
-  latest = glimpses.partition_point(it => it.to <= glimpses[fall.bottom].to + reach)
+  (earliest, latest) = surroundings(fall, glimpses)
   ripple = ripple_of(glimpses[earliest..latest])
 
   if top - bottom < least_ripples * (ripple - sound_ripple(top)) { return none }
@@ -147,6 +271,15 @@ fn as_slowdown(fall: Fall, glimpses: [Glimpse], speeds: [F64]) -> Slowdown? {
   }
 }
 
+// The positions of the glimpses that are within reach of a fall.
+fn surroundings(fall: Fall, glimpses: [Glimpse]) -> (Size, Size) {
+  require fall.top <= fall.bottom < glimpses.size
+  claim never panics
+
+  earliest = glimpses.partition_point(it => it.from < glimpses[fall.top].from - reach)
+  (earliest, glimpses.partition_point(it => it.to <= glimpses[fall.bottom].to + reach))
+}
+
 // Walks back down a climb or on up it, until the speed stalls or turns, and returns the position
 // of its far end.
 fn follow_climb(glimpses: [Glimpse], speeds: [F64], start: Size, direction: Int) -> Size {
@@ -166,6 +299,9 @@ fn follow_climb(glimpses: [Glimpse], speeds: [F64], start: Size, direction: Int)
 // Walks away from a fall's top or bottom until the speed has surely changed, and returns the
 // position just past the last speed that was within `doubt` of it.
 fn find_edge(speeds: [F64], start: Size, direction: Int, doubt: F64) -> Size {
+  require start < speeds.size, direction is -1 | 1
+  claim result < speeds.size and (if direction < 0 { result <= start } else { result >= start })
+
   var edge: Int = start, index: Int = start
   while 0 <= index + direction < speeds.size {
     change = (speeds[index] - speeds[start]).abs()
@@ -196,3 +332,59 @@ fn are_sparse(before: Glimpse, here: Glimpse, after: Glimpse) -> Bool {
 }
 
 fn Glimpse.middle(self) -> Int { (@from + @to) / 2 }
+
+// It lasts 0.1 s or more, and times whole turns between two logged pulses, with no dropout.
+spec fn is_mean_speed(
+  glimpse: Glimpse,
+  pulses: [Pulse],
+  first: Int,
+  last: Int,
+  per_turn: Int,
+) -> Bool {
+  require 0 <= first < last < pulses.size, per_turn > 0
+
+  (start, end, turns) = (pulses[first], pulses[last], (last - first) / per_turn)
+  last - first == turns * per_turn
+    and not start.is_restored
+    and not end.is_restored
+    and every index in first + 1..last + 1 { not pulses[index].follows_dropout }
+    and glimpse.from == start.time
+    and glimpse.to == end.time
+    and end.time - start.time >= 100_000
+    and identical(glimpse.rpm, F64(turns) * 60.0 / (F64(end.time - start.time) / 1e6))
+}
+
+spec fn are_in_order(glimpses: [Glimpse]) -> Bool {
+  every later, after in glimpses {
+    every before in glimpses[..later] { before.from < after.from and before.to < after.to }
+  }
+}
+
+spec fn is_fall(fall: Fall, speeds: [F64]) -> Bool {
+  fall.top <= fall.bottom < speeds.size and speeds[fall.top] - speeds[fall.bottom] >= 50.0
+}
+
+// Any faster, and the timing alone could account for 50 rpm.
+spec fn are_plausible(speeds: [F64]) -> Bool {
+  every rpm in speeds { 0.0 <= rpm <= 16_000.0 }
+}
+
+// Each speed is lower than the one before, and they lose 50 rpm in all.
+spec fn falls_steadily(speeds: [F64], first: Int, last: Int) -> Bool {
+  require 0 <= first < last < speeds.size
+
+  are_plausible(speeds)
+    and speeds[first] - speeds[last] >= 50.0
+    and every index in first..last { speeds[index + 1] < speeds[index] }
+}
+
+// The ripple round it is more than a sound log has, by over a 24th of what the fall loses.
+spec fn could_be_ripple(fall: Fall, glimpses: [Glimpse], speeds: [F64]) -> Bool {
+  opaque
+
+  if not (fall.top <= fall.bottom < speeds.size == glimpses.size) { return false }
+  (top, (earliest, latest)) = (speeds[fall.top], surroundings(fall, glimpses))
+  earliest <= latest <= glimpses.size
+    and top - speeds[fall.bottom]
+      < 24.0 * (ripple_of(glimpses[earliest..latest]) - sound_ripple(top))
+}
