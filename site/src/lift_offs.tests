@@ -190,6 +190,12 @@ test "a deep or long dip still makes two runs" {
   expect verdicts_of(legs).all(verdicts => verdicts == [:comparable, :comparable])
 }
 
+test "the most smoothing forgives a dip of 40 rpm in 0.5 s, but not one of 60 rpm" {
+  (loss, verdict) = each((40.0, Verdict.comparable), (60.0, Verdict.hesitates))
+  legs: List<(F64, F64)> = [(2.0, idle), (10.0, 3000.0), (0.5, 3000.0 - loss), (10.0, 5000.0)]
+  expect verdicts_of(legs)[19] == [verdict]
+}
+
 test "a dip as the clutch bites, or a blip on the way down, isn't a hesitation" {
   legs: List<(F64, F64)> = each(
     [(2.0, idle), (0.6, 850.0), (10.0, 5000.0)],

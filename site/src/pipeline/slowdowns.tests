@@ -52,6 +52,38 @@ test "a dip that's much briefer or shallower is left to the smoothing" {
   expect found_in(drive.pulses()).is_empty()
 }
 
+// The slowdowns in a climb that has one dip, somewhere between 1,500 and 7,000 rpm.
+fn found_in_dip(seed: u32, rate: F64, duration: F64, loss: F64) -> List<Slowdown> {
+  var rng = random.new(seed)
+  (top, per_turn, tick) =
+    (1500.0 + 5500.0 * rng.float(), PulsesPerTurn(1 + rng.below(6)), [1, 100][rng.below(2)])
+  legs: List<(F64, F64)> = [
+    (3.0, top - 300.0), (300.0 / rate, top),
+    (duration, top - loss), (300.0 / rate, top - loss + 300.0),
+  ]
+  times = Drive { legs }.pulse_seconds(per_turn).map(time => logged(time, tick))
+  find_slowdowns(pulses.mend(times), per_turn)
+}
+
+// These two hold the limits that README.md gives for a slowdown that's nearly clear.
+test "a dip of 40 rpm is never taken for a clear slowdown, however long it lasts" (seed: u32) {
+  (rate, duration) = (each(30.0, 300.0, 1500.0), each(0.1, 0.5, 4.0))
+  expect found_in_dip(seed, rate, duration, 40.0).is_empty()
+}
+
+test "nor is a dip of 0.1 s, in a climb of 500 rpm/s or more" (seed: u32) {
+  (rate, loss) = (each(500.0, 1500.0), each(60.0, 100.0, 200.0))
+  expect found_in_dip(seed, rate, 0.1, loss).is_empty()
+}
+
+test "in a slower climb, the timing can blur a dip of 0.1 s into one of half a second" {
+  expect found_in_dip(714_826_918, 300.0, 0.1, 200.0).size == 1
+}
+
+test "the least clear slowdown is found in any climb" (seed: u32) {
+  expect found_in_dip(seed, each(30.0, 300.0, 3000.0), 0.5, 100.0).size == 1
+}
+
 test "a dropout isn't a slowdown" {
   times = drive_b().pulses().filter(it => it < 6_000_000 or 6_700_000 < it < 12_000_000)
   expect found_in(times).is_empty()
