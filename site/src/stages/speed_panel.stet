@@ -7,6 +7,11 @@ import ../wording
 import ./parts { Heading, PulsesPerTurnField, Slider, Warning }
 
 pub view SpeedPanel() {
+  // Moving Smoothing never sets the clock offset, or drops one that was set.
+  claim session.set_offset never called
+    and session.set_source never called
+    and session.replace_project never called
+
   live dots = series.speed(analysis.trace.readings)
   live frame = series.frame_for(@dots)
   live window = session.project.settings.window
