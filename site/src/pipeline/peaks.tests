@@ -39,3 +39,27 @@ test "a gap isn't a valley, and a peak beside one says so" {
       .map(peak => (peak.level, peak.is_beside_gap))
     == [(70.0, true), (66.0, false)]
 }
+
+// How far a band stands out, from the definition: on each side, the most that the curve falls
+// without first getting higher. Of two bands that tie, the slower counts as higher.
+fn plain_prominence(levels: [Int], at: Int) -> Int {
+  var before = 0, after = 0
+  for other, level in levels {
+    if level == 0 { continue }
+    if other < at and levels[other..at].all(it => it < levels[at]) {
+      before = max(before, levels[at] - level)
+    }
+
+    if other > at and levels[at..other].all(it => it <= levels[at]) {
+      after = max(after, levels[at] - level)
+    }
+  }
+
+  min(before, after)
+}
+
+test "any curve's peaks are those of the definition, in order" (steps: List<u8>) {
+  levels = steps.map(step => if step % 8 == 7 { 0 } else { 60 + Int(step % 8) })
+  all = List.filled_by(levels.size, at => (at * 100, F64(plain_prominence(levels, at))))
+  expect peaks_of(levels) == all.filter(it => it.1 >= 2.0).sorted_by(it => -it.1)
+}
