@@ -58,7 +58,10 @@ fn plain_prominence(levels: [Int], at: Int) -> Int {
   min(before, after)
 }
 
-test "any curve's peaks are those of the definition, in order" (steps: List<u8>) {
+// The definition is slow, so the curves are short.
+type Steps = List<u8> where it.size <= 60
+
+test "any curve's peaks are those of the definition, in order" (steps: Steps) {
   levels = steps.map(step => if step % 8 == 7 { 0 } else { 60 + Int(step % 8) })
   all = List.filled_by(levels.size, at => (at * 100, F64(plain_prominence(levels, at))))
   expect peaks_of(levels) == all.filter(it => it.1 >= 2.0).sorted_by(it => -it.1)
