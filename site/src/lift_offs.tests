@@ -169,8 +169,14 @@ test "a piece of a jagged climb hesitates, though it ends long before the dip" {
 
 test "a lift-off doesn't taint the run across a gear change or a cruise from it" {
   // `apart` counts the smoothings that leave two runs. More than that joins them into one.
-  (seconds, drop, apart) =
-    each((0.3, 400.0, 3), (0.3, 1200.0, 20), (1.0, 800.0, 20), (2.5, 0.0, 4), (3.5, 0.0, 17))
+  (seconds, drop, apart) = each(
+    (0.3, 400.0, 3),
+    (0.3, 1200.0, 20),
+    (1.0, 800.0, 20),
+    (2.5, 0.0, 4),
+    (3.5, 0.0, 17),
+    (6.0, -60.0, 20),
+  )
   sound_first: List<(F64, F64)> = [
     (2.0, idle), (6.0, 3400.0), (seconds, 3400.0 - drop),
     (4.0, 5000.0 - drop), (0.5, 4900.0 - drop), (4.0, 6500.0 - drop),
@@ -188,6 +194,12 @@ test "a deep or long dip still makes two runs" {
   (seconds, bottom) = each((1.5, 3000.0), (3.5, 3850.0))
   legs: List<(F64, F64)> = [(2.0, idle), (10.0, 4000.0), (seconds, bottom), (10.0, bottom + 3000.0)]
   expect verdicts_of(legs).all(verdicts => verdicts == [:comparable, :comparable])
+}
+
+// The glimpses round this dip off to under 300 rpm, but the least smoothing shows that it's deeper.
+test "a dip that the trace shows to be over 300 rpm leaves two runs, each judged by itself" {
+  legs: List<(F64, F64)> = [(2.0, idle), (3.0, 4000.0), (0.5, 3665.0), (3.0, 6700.0)]
+  expect verdicts_of(legs)[0] == [:comparable, :comparable]
 }
 
 test "the most smoothing forgives a dip of 40 rpm in 0.5 s, but not one of 60 rpm" {

@@ -50,6 +50,7 @@ test "a clock that goes back spoils the log, but a repeated time doesn't" {
   expect read_pulses("1\n2\n2\n3", :seconds).rows.size == 4
   expect read_pulses("1\n2\n\n1.5\n3", :seconds)
     == Log { rows: [], flaws: Flaws { backward_line: 4 } }
+  expect read_pulses("1.000001\n1", :seconds).flaws.backward_line == 2
 }
 
 test "whatever is written in order reads back" (rows: List<(u16, u8)>) {

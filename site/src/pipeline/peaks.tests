@@ -38,6 +38,7 @@ test "a gap isn't a valley, and a peak beside one says so" {
   expect find_peaks(points_of([60, 0, 70, 62, 66, 61]), 2.0)
       .map(peak => (peak.level, peak.is_beside_gap))
     == [(70.0, true), (66.0, false)]
+  expect find_peaks(points_of([60, 70, 0, 62]), 2.0).map(peak => peak.is_beside_gap) == [true]
 }
 
 // How far a band stands out, from the definition: on each side, the most that the curve falls

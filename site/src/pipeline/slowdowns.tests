@@ -46,6 +46,42 @@ test "the least clear slowdown is found at a low speed, whichever pulse near it 
   }
 }
 
+test "a sudden throttle isn't taken for ripple when the pulses come slowly" (phase: u8) {
+  legs: List<(F64, F64)> = [
+    (1.0 + F64(phase) / 3000.0, 600.0),
+    (1.0, 600.0),
+    (0.1, 800.0),
+    (0.5, 700.0),
+    (0.2, 1300.0),
+    (1.0, 1300.0),
+  ]
+  times = Drive { legs }.pulse_seconds(per_turn: 1).map(time => logged(time))
+  expect find_slowdowns(pulses.mend(times.filter(time => time > 1_200_000)), 1).size == 1
+}
+
+test "a fall goes on through a rise of a few rpm" {
+  legs: List<(F64, F64)> = [
+    (1.0, idle),
+    (2.0, 1500.0),
+    (0.5, 1460.0),
+    (0.5, 1470.0),
+    (0.5, 1420.0),
+    (2.0, 2000.0),
+  ]
+  [found] = found_in(Drive { legs }.pulses()) else panic("there's one")
+  expect found.fits(3.0, 4.5)
+}
+
+// Near the top, the jitter is more than the gap between pulses, so the log is full of dropouts.
+test "the holes that dropouts leave between glimpses don't hide a log's ripple" {
+  for seed in 0..200 {
+    var rng = random.new(seed)
+    drive = Drive { legs: [(1.0 + rng.float(), idle), (10.0 + 30.0 * rng.float(), 6000.0)] }
+    times = drive.pulse_seconds(per_turn: 6).map(time => logged(time + 0.002 * rng.float()))
+    expect find_slowdowns(pulses.mend(times.sorted()), 6).is_empty()
+  }
+}
+
 test "a dip that's much briefer or shallower is left to the smoothing" {
   (duration, loss) = each((0.3, 150.0), (1.0, 40.0))
   drive = Drive { legs: [(1.0, idle), (4.0, 3000.0), (duration, 3000.0 - loss), (4.0, 5000.0)] }
