@@ -30,23 +30,41 @@ The page opens on a made-up drive. Press **Use my own logs**, and go through the
 
 | Rule | Proved | Only tested |
 |-|-|-|
-| Levels are averaged as energy, and each accepted run weighs the same. | A band's level is 10 log₁₀ of the mean of 10^(L/10), taken within each run, and then over one level for each run that has a sample there. | How accurate the floating-point result is, and the spread. |
-| No sample from a clear slowdown is in any run, whatever the smoothing and whatever you tick. | No run has a sample from a slowdown that was found. A sweep keeps just those of its other samples at which the measured speed is known, and rises for two more readings on each side. Sweeps never overlap. | That every clear slowdown is found, from its start to its end. That the measured speed follows the real engine, and that every sweep is found. |
-| Each kept sample falls in exactly one band. | The bands are of one width, leave no holes and don't overlap. Every sample of an accepted run is in its own band, and nothing from a rejected run is in any. | |
+| Levels are averaged as energy, and each accepted run weighs the same. | A run's level in a band is 10 log₁₀ of the mean of 10^(L/10) over its own samples. The band's level is the same mean of one level for each run that has a sample there, and its lowest and highest are the least and the greatest of those. | How accurate the floating-point result is, and the standard deviation. |
+| No sample from a clear slowdown is in any run, whatever the smoothing and whatever you tick. | No run has a sample from a slowdown that was found. A sweep keeps just those of its other samples at which the measured speed is known, and rises for two more readings on each side. | That the real engine's slowdowns are all found, as in the next row. |
+| Every clear slowdown is found. | Each glimpse (see below) is the true mean speed over whole turns. Wherever the glimpses fall one after another for 0.5 s and lose 50 rpm, a slowdown covers all of that, unless the log is jagged there or ever passes 16,000 rpm. Each slowdown begins at least 0.5 s before it ends, and is measured to lose at least 50 rpm. | That glimpses are taken all through the log, that a real clear slowdown shows in them from its start to its end, and that a sound log isn't judged to be jagged. |
+| The speed follows the pulses. | Each reading is the mean speed, to the nearest rpm, over the fewest whole turns that fill the smoothing. A sample's speed is within 1 rpm of the line between two readings, and no line crosses a dropout. | That the readings leave out no part of the log, and so follow the real engine. |
+| Every rising sweep is cut out. | Wherever the readings climb at 20 rpm/s or more at every step, and gain 240 rpm more than the least rise, one sweep has all of them. Each sweep gains the least rise, and sweeps never overlap. | Climbs that gain less than that, and where a sweep ends or carries on through a dip. |
+| Each kept sample falls in exactly one band. | The bands are of one width, start at multiples of it, leave no holes and don't overlap. Every sample of an accepted run is in its own band, and nothing from a rejected run is in any. | |
 | Empty bands stay gaps. | A band has no level just when no accepted run has a sample in it, and then has no dot on the average's line. | That the lines break there, and that the tables and exports leave it blank. |
-| Only comparable runs are averaged, unless you say otherwise. | A run that has samples counts if you ticked it, or if it's comparable and you didn't untick it. Comparable runs' rates are all within the tolerance of one rate. A run with sound that's found to be interrupted by a slowdown hesitates. | Measuring the rates, choosing their median, and spotting a run that's interrupted, stalls or bends. |
-| Mending hides nothing. | Mended pulses are in strict order, each is at a logged time or is marked as restored, and the list of repairs accounts for the number removed and added. | That the right pulses are removed and restored. |
+| Only comparable runs are averaged, unless you say otherwise. | A run that has samples counts if you ticked it, or if it's comparable and you didn't untick it. Ticking one run changes no choice about another. Comparable runs' rates are all within the tolerance of one rate. | Measuring the rates, choosing their median, and spotting a run that stalls or bends. |
+| A run with a lift-off hesitates. | A run with sound hesitates if a slowdown that was found follows a climb and lies inside the run. It also does if that's a brief dip beside the run, which the engine climbs on past, unless it shows as a drop of over 300 rpm between two runs. | Measuring the dip and the climbs on each side of it. |
+| A sound run is comparable. | A run is comparable if it has samples, rises at every reading, stays within 15% of a straight climb, has no such slowdown, and is within the tolerance. If all runs are as sound as that, then whatever their rates, at least one is comparable. | That a real, even drive gives such runs. |
+| Mending hides nothing, and leaves a sound log alone. | Mended pulses are in strict order, each is at a logged time or is marked as restored, and the list of repairs accounts for the number removed and added. A log comes through unchanged if no gap is over 30% longer than any of the eleven on each side of it. | That the right pulses are removed and restored, that dropouts are marked, and that a log which changes faster than that is left alone. |
+| Moving Smoothing never moves the clock offset. | Nothing in the Speed stage calls any of the functions that set or drop an offset of your own. This proof rests on Stet's experimental model of a page. | That the estimate is the same at every smoothing. It isn't given the smoothing, and page tests read it back at every position of the slider. |
+| No offset that you enter breaks the page. | Picking a run's samples never panics, at any offset of up to 8,000,000,000 s either way, and a nudge or a drag stays in that range. | That the field refuses a larger one, and that the charts cope. |
 
-The proofs are about the functions in site/src/pipeline/ and site/src/chart/, and about calls that
-return. Reading the logs, estimating the offset, finding the peaks, passing each stage's result to
-the next, saving, and all that the page shows are only tested. The page tests read the figures,
-tables, charts and exports back, and compare them with a recording that's simple enough to work out
-by hand (site/src/rig.tests).
+The proofs are about single functions, and about calls that return. Reading the logs, estimating the
+offset, finding the peaks, passing each stage's result to the next, saving, and all that the page
+shows are only tested. The limits on numbers, such as an offset's, are checked at run time wherever
+they aren't proved. The page tests read the figures, tables, charts and exports back, and compare
+them with a recording that's simple enough to work out by hand (site/src/rig.tests).
 
 A **clear slowdown** is one in which the engine's speed falls for 0.5 s or more, and loses 100 rpm or
 more. These are found from the pulses, whatever the smoothing, so long as the pulses are sound or
-mended, and their times are logged to 0.1 ms or finer. Any other slowdown is left out where it lowers
-a reading, so smoothing can hide it. One that's nearly clear may be treated as clear.
+mended, and their times are logged to 0.1 ms or finer. The search goes by *glimpses*, which are mean
+speeds over about 0.1 s, with lone spikes taken out. It has one known miss. With one or two pulses to
+a turn, the smallest clear slowdown can be lost if it goes below 1,000 rpm, has climbs of 1,500 rpm/s
+or more beside it, and has a missed pulse in or beside it.
+
+Any other slowdown is left out where it lowers a reading, so smoothing can hide it. One that's
+**nearly clear** may be treated as clear, at any smoothing. That stops at these two limits, which are
+tested from 1,500 to 7,000 rpm, with times to 0.1 ms or finer:
+
+- A dip that loses 40 rpm or less is never treated as clear, however long it lasts. One that loses
+  60 rpm in 0.5 s often is.
+- Nor is a dip of 0.1 s or less, in a climb of 500 rpm/s or more. In a slower climb its ends are
+  vaguer, so even the briefest dip may be, if it loses more than 40 rpm.
 
 A wrong clock offset gives samples the wrong speed, and can move one out of a slowdown. No proof
 covers that.
@@ -57,21 +75,27 @@ covers that.
   such as one with an extra column, is skipped and reported. A log whose time goes back isn't used.
   Pasting several lines replaces a log.
 - **Pulses.** Up to four missed in a row are restored. A longer silence, or a gap that isn't near a
-  whole number of the usual ones, is a dropout, and samples taken during it aren't used.
+  whole number of the usual ones, is a dropout, and samples taken during it aren't used. The first
+  gap of a log that begins in a hard climb can pass for one.
 - **The clock offset** is only an estimate, unless you set it, and Smoothing never moves it. The same
   logs, units and pulses per turn always give the same estimate, and the same word on whether it's a
   guess. The page smooths the speed for this by itself, by 0.2 s, or up to 1 s if that explains the
-  sound better, as it does on a jagged log.
-- **Sweeps.** A sweep carries on through a pause of up to 2 s and a dip of up to 300 rpm. Because of
-  the margin round a slowdown, about half a second is unused at each end, at the usual smoothing.
-  At any smoothing, about 0.1 s is unused on each side of a clear slowdown, and more if the speed
-  hardly changes there.
+  sound better, as it does on a jagged log. You can set up to 8,000,000,000 s either way, which is
+  as far apart as two logs' times can be.
+- **Sweeps.** A sweep carries on through a pause of up to 2 s and a dip of up to 300 rpm, if its
+  next climb gets past the earlier top. Its rise counts from its first reading. Because of the margin
+  round a slowdown, about half a second is unused at each end, at the usual smoothing. At any
+  smoothing, about 0.1 s is unused on each side of a clear slowdown, and more if the speed hardly
+  changes there.
 - **Comparable** means that a run never hesitates, stays within 15% of a straight climb, and climbs
   at within 25% of the median rate. You can change the last. You can also tick a run that isn't
   comparable, and the curve and its picture then say so.
 - **A run hesitates** if it goes 0.4 s without a new top speed. At every smoothing, it also does if it
-  climbs, has a clear slowdown and climbs on to a higher speed. Where a deep or long dip splits it
-  into two runs, each is judged by itself. A run that the meter missed has "No usable samples" instead.
+  climbs, has a clear slowdown and climbs on to a higher speed. If smoothing breaks such a run into
+  pieces, they all hesitate. That's tested for climbs of 30 rpm/s or more that end 100 rpm or
+  more past their earlier top, and dips of up to 280 rpm and 1.2 s. Where a dip that measures over
+  300 rpm or 2 s splits a run, each part is judged by itself, and in a very slow climb a dip can
+  measure most of a second too long. A run that the meter missed has "No usable samples" instead.
 - **Bands** start at multiples of their width, and a sample on an edge goes in the band above. A band
   that only some runs reached is the average of those, and is drawn with a ring.
 - **The spread** goes from the quietest run to the loudest. The tables add the standard deviation.
