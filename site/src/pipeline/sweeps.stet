@@ -63,6 +63,11 @@ pub fn cut(trace: Trace, least_rise: LeastRise) -> List<Sweep> {
   spans = join_climbs(trace.readings, find_climbs(trace.readings))
   var sweeps = List<Sweep>()
   for done, span in spans {
+    invariant are_apart(sweeps)
+    invariant every sweep in sweeps {
+      done > 0 and sweep.end().time <= trace.readings[spans[done - 1].last].time
+    }
+
     invariant every earlier in spans[..done] {
       (foot, top) = (trace.readings[earlier.first], trace.readings[earlier.last])
       if top.rpm - foot.rpm >= least_rise {
