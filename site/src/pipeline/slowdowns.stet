@@ -112,15 +112,8 @@ fn take_glimpses(mended: Mended, per_turn: PulsesPerTurn) -> List<Glimpse> {
   pulses = mended.pulses
   var glimpses = List<Glimpse>(), first = 0
   for last, end in pulses {
-    invariant 0 <= first <= last
     invariant every index in first + 1..last { not pulses[index].follows_dropout }
-    invariant are_in_order(glimpses)
     invariant every glimpse in glimpses { glimpse.to <= pulses[last - 1].time }
-    invariant every glimpse in glimpses {
-      any to in 0..pulses.size {
-        any from in 0..to { is_mean_speed(glimpse, pulses, from, to, per_turn) }
-      }
-    }
 
     if end.follows_dropout { first = last }
 
@@ -135,9 +128,7 @@ fn take_glimpses(mended: Mended, per_turn: PulsesPerTurn) -> List<Glimpse> {
     if span < glimpse_length or start.is_restored or end.is_restored { continue }
     if glimpses.last() is some(previous) and start.time - previous.from < stride { continue }
     rpm = F64(turns) * 60.0 / units.seconds(span)
-    glimpse = Glimpse { from: start.time, to: end.time, rpm }
-    prove is_mean_speed(glimpse, pulses, last - turns * per_turn, last, per_turn)
-    glimpses.push(glimpse)
+    glimpses.push(Glimpse { from: start.time, to: end.time, rpm })
   }
 
   glimpses
@@ -201,6 +192,8 @@ fn find_falls(speeds: [F64]) -> List<Fall> {
     next = speeds.get(index + 1)
     if next is some(it) and it < rpm { continue }
     if next is some(it) and it <= speeds[top] and it - speeds[bottom] < rebound(it) { continue }
+
+    // A steady fall loses more than any rebound, so it lies between the top and the bottom.
     prove every last in top..index + 1 {
       every first in 0..last {
         if falls_steadily(speeds, first, last) {

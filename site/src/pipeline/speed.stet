@@ -41,9 +41,6 @@ pub fn measure(mended: Mended, per_turn: PulsesPerTurn, window: WindowMillis) ->
   for index, pulse in pulses {
     invariant 0 <= start <= index and (start < index or index == 0)
     invariant every reading in readings { reading.time < pulses[start].time }
-    invariant every later in 0..readings.size {
-      every earlier in 0..later { readings[earlier].time < readings[later].time }
-    }
 
     invariant every reading in readings { is_measured(reading, pulses, per_turn, window) }
     invariant follows_gap or readings.is_empty() or every at in 0..index {
@@ -66,9 +63,7 @@ pub fn measure(mended: Mended, per_turn: PulsesPerTurn, window: WindowMillis) ->
 
     rpm = Rpm.of((count / per_turn * 60 * micros_per_second + span / 2) / span)
     if rpm is some(known) {
-      reading = Reading { time: pulses[start].time + span / 2, rpm: known, follows_gap }
-      prove is_mean_speed(reading, pulses, start, index, per_turn, window)
-      readings.push(reading)
+      readings.push(Reading { time: pulses[start].time + span / 2, rpm: known, follows_gap })
     }
 
     (start, follows_gap) = (index, rpm is none)

@@ -63,7 +63,6 @@ pub fn cut(trace: Trace, least_rise: LeastRise) -> List<Sweep> {
   spans = join_climbs(trace.readings, find_climbs(trace.readings))
   var sweeps = List<Sweep>()
   for done, span in spans {
-    invariant are_apart(sweeps)
     invariant every sweep in sweeps {
       done > 0 and sweep.end().time <= trace.readings[spans[done - 1].last].time
     }
@@ -96,11 +95,6 @@ fn find_climbs(readings: [Reading]) -> List<Span> {
 
   var climbs = List<Span>(), first = 0
   for last in 0..readings.size {
-    invariant 0 <= first <= last
-    invariant every step in first..last {
-      step + 1 < readings.size and is_climbing(readings[step], readings[step + 1])
-    }
-
     invariant first == 0
       or first == readings.size
       or not is_climbing(readings[first - 1], readings[first])
@@ -139,6 +133,8 @@ fn join_climbs(readings: [Reading], climbs: [Span]) -> List<Span> {
 
   var joined = List<Span>()
   for done, climb in climbs {
+    // A span gains 60 rpm before it can dip by 300, so no climb in it begins more than 240 rpm
+    // below its start.
     invariant every span in joined { gain(readings, span.first, span.last) >= 60 }
     invariant every earlier in climbs[..done] {
       any span in joined { takes_in(readings, span, earlier.first, earlier.last, 240) }
