@@ -54,6 +54,20 @@ test "there's no estimate from a level that never changes, or from nothing" {
     and search(Engine(trace_of([1000, 2000])), []) is none
 }
 
+test "levels that are too small to square explain nothing" {
+  noise = [
+    Measurement { time: 0, level: 0.0 },
+    Measurement { time: 15_218, level: -1.2773620772300821e-160 },
+  ]
+  expect search(Engine(trace_of([2032, 1, 1])), noise) is none
+}
+
+test "rounding doesn't take a perfect fit past 1" {
+  noise =
+    [(0, 0.0), (4157, -1.0), (495_001, 0.0)].map(((time, level)) => Measurement { time, level })
+  expect search(Engine(trace_of([44_588, 16, 4, 14])), noise)?.fit == 1.0
+}
+
 test "any logs give a fit from 0 to 1" (speeds: List<units.Rpm>, noise: List<Measurement>) {
   fit = search(Engine(trace_of(speeds)), noise.sorted_by(row => row.time))?.fit else 0.0
   expect 0.0 <= fit <= 1.0 + 1e-6

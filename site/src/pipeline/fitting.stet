@@ -39,15 +39,22 @@ pub fn Sums.fit(self) -> F64 {
   shared = @correlation(@rpm_pull, @rpm * @pull, rpm * pull)
 
   do_both_help = with_rpm > shared * with_pull and with_pull > shared * with_rpm
-  if not do_both_help or shared.abs() > 0.999 { return max(max(with_rpm, with_pull), 0.0).powi(2) }
-  (with_rpm.powi(2) + with_pull.powi(2) - 2.0 * with_rpm * with_pull * shared)
-    / (1.0 - shared.powi(2))
+  explained = if not do_both_help or shared.abs() > 0.999 {
+    max(max(with_rpm, with_pull), 0.0).powi(2)
+  } else {
+    (with_rpm.powi(2) + with_pull.powi(2) - 2.0 * with_rpm * with_pull * shared)
+      / (1.0 - shared.powi(2))
+  }
+
+  // Rounding can take a perfect fit of a few rows past 1.
+  min(explained, 1.0)
 }
 
-// The root of the squared distances from the mean. It's 0 if they're only rounding errors.
+// The root of the squared distances from the mean. It's 0 if they're only rounding errors, or so
+// small that squaring them loses digits.
 fn Sums.spread(self, sum_of_squares: F64, sum: F64) -> F64 {
   squares = sum_of_squares - sum * sum / @count
-  if squares > 1e-9 * sum_of_squares { squares.sqrt() } else { 0.0 }
+  if squares > max(1e-9 * sum_of_squares, 1e-100) { squares.sqrt() } else { 0.0 }
 }
 
 fn Sums.correlation(self, sum_of_products: F64, product_of_sums: F64, spreads: F64) -> F64 {
