@@ -39,7 +39,7 @@ The page opens on a made-up drive. Press **Use my own logs**, and go through the
 | Empty bands stay gaps. | A band has no level just when no accepted run has a sample in it, and then has no dot on the average's line. | That the lines break there, and that the tables and exports leave it blank. |
 | Only comparable runs are averaged, unless you say otherwise. | A run that has samples counts if you ticked it, or if it's comparable and you didn't untick it. Ticking one run changes no choice about another. Comparable runs' rates are all within the tolerance of one rate. | Measuring the rates, choosing their median, and spotting a run that stalls or bends. |
 | A run with a lift-off hesitates. | A run with sound hesitates if a slowdown that was found follows a climb and lies inside the run. It also does if that's a brief dip beside the run, which the engine climbs on past, unless it shows as a drop of over 300 rpm between two runs. | Measuring the dip and the climbs on each side of it. |
-| A sound run is comparable. | A run is comparable if it has samples, rises at every reading, stays within 15% of a straight climb, has no such slowdown, and is within the tolerance. If all runs are as sound as that, then whatever their rates, at least one is comparable. | That a real, even drive gives such runs. |
+| A sound run is comparable. | A run is comparable if it has samples, rises at every reading, stays within 15% of a straight climb, has no slowdown inside it and no brief dip beside it, and is within the tolerance. If all runs are as sound as that, then whatever their rates, at least one is comparable. | That a real, even drive gives such runs. |
 | Mending hides nothing, and leaves a sound log alone. | Mended pulses are in strict order, each is at a logged time or is marked as restored, and the list of repairs accounts for the number removed and added. A log comes through unchanged if no gap is over 30% longer than any of the eleven on each side of it. | That the right pulses are removed and restored, that dropouts are marked, and that a log which changes faster than that is left alone. |
 | Moving Smoothing never moves the clock offset. | Nothing in the Speed stage calls any of the functions that set or drop an offset of your own. This proof rests on Stet's experimental model of a page. | That the estimate is the same at every smoothing. It isn't given the smoothing, and page tests read it back at every position of the slider. |
 | No offset that you enter breaks the page. | Picking a run's samples never panics, at any offset of up to 8,000,000,000 s either way, and a nudge or a drag stays in that range. | That the field refuses a larger one, and that the charts cope. |
