@@ -40,3 +40,21 @@ test "with too few pulses, the stage says where to go" {
   go_to(tab, "speed")
   expect headline(tab) == "There are no pulses yet"
 }
+
+// The rig's pulses, with 0.3 s lost from every second.
+fn choppy_pulses() -> Text {
+  rig_pulses()
+    .lines()
+    .filter(line => not (line.cut('.').1?.first_bytes(1) is "7" | "8" | "9"))
+    .join("\n")
+}
+
+test "smoothing that leaves no speed can be lowered again" {
+  set_time_limit(120s)
+  tab = open_with(rig_noise(), choppy_pulses())
+  go_to(tab, "speed")
+  tab.type("Smoothing", "800")
+  expect headline(tab) == "These pulses give no speed"
+  tab.type("Smoothing", "200")
+  expect headline(tab).starts_with("The engine ran from 1,000 to")
+}
