@@ -1,5 +1,7 @@
 import test_tabs { css, open_tab }
-import ./rig { go_to, headline, open_curve, open_with, rig_noise, warnings }
+import ./rig {
+  choppy_pulses, go_to, headline, open_curve, open_with, rig_noise, rig_pulses, warnings,
+}
 
 with test_tabs
 
@@ -83,6 +85,23 @@ test "every stage copes with logs that are tiny, flat or far apart" {
   for stage in session.Stage.all {
     go_to(tab, stage.name)
     expect headline(tab) != ""
+  }
+}
+
+test "any slider can be moved to either end and back, whatever that leaves to show" {
+  set_time_limit(180s)
+  brief = rig_pulses().lines()[..50].join("\n")
+  tab = open_with(rig_noise(), each(rig_pulses(), choppy_pulses(), brief))
+  for stage in session.Stage.all {
+    go_to(tab, stage.name)
+    for slider in tab.texts(css(".slider > span")) {
+      (usual, findings) = (tab.value(slider), tab.texts(css(".stage small")))
+      for end in ["min", "max"] {
+        tab.type(slider, tab.attribute(slider, end) else panic("a slider has two ends"))
+        tab.type(slider, usual)
+        expect tab.texts(css(".stage small")) == findings
+      }
+    }
   }
 }
 

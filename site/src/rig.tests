@@ -41,6 +41,14 @@ pub fn rig_pulses() -> Text {
   text
 }
 
+// The rig's pulses, with 0.3 s lost from every second.
+pub fn choppy_pulses() -> Text {
+  rig_pulses()
+    .lines()
+    .filter(line => not (line.cut('.').1?.first_bytes(1) is "7" | "8" | "9"))
+    .join("\n")
+}
+
 pub fn rig_noise() -> Text {
   var text = ""
   for tick in 0..700 {

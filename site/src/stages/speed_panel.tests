@@ -1,6 +1,6 @@
 import test_tabs { css }
 import ../chart/reading { read_path }
-import ../rig { enter, go_to, headline, open_with, rig_noise, rig_pulses, warnings }
+import ../rig { choppy_pulses, enter, go_to, headline, open_with, rig_noise, rig_pulses, warnings }
 
 with test_tabs
 
@@ -39,14 +39,6 @@ test "with too few pulses, the stage says where to go" {
   tab.click("Clear pulse log")
   go_to(tab, "speed")
   expect headline(tab) == "There are no pulses yet"
-}
-
-// The rig's pulses, with 0.3 s lost from every second.
-fn choppy_pulses() -> Text {
-  rig_pulses()
-    .lines()
-    .filter(line => not (line.cut('.').1?.first_bytes(1) is "7" | "8" | "9"))
-    .join("\n")
 }
 
 test "smoothing that leaves no speed can be lowered again" {
