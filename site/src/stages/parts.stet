@@ -1,6 +1,7 @@
 // The pieces that the stages' panels have in common.
 import icons { Icon }
 import ../analysis
+import ../obstacles { Obstacle }
 import ../pipeline/runs { Run }
 import ../session
 
@@ -16,6 +17,14 @@ pub view Warning(children: view()) {
   <div class="caution" role="status">
     <Icon name={icons.triangle_alert}/>
     <div>children()</div>
+  </div>
+}
+
+pub view Blocked(obstacle: Obstacle) {
+  <div class="blocked">
+    <h2>{obstacle.title}</h2>
+    <p>{obstacle.advice}</p>
+    <button on.click={session.show(obstacle.remedy)}>"Go to {obstacle.remedy.title}"</button>
   </div>
 }
 

@@ -4,7 +4,7 @@ import ../chart/plot { Plot }
 import ../chart/series
 import ../session
 import ../wording
-import ./parts { Heading, PulsesPerTurnField, Slider, Warning }
+import ./parts { Blocked, Heading, PulsesPerTurnField, Slider, Warning }
 
 pub view SpeedPanel() {
   // Moving Smoothing never sets the clock offset, or drops one that was set.
@@ -15,30 +15,23 @@ pub view SpeedPanel() {
   live dots = series.speed(analysis.trace.readings)
   live frame = series.frame_for(@dots)
   live window = session.project.settings.window
+  live has_speed = analysis.obstacle != :no_speed
 
-  slowest = analysis.slowest_rpm else return
-  fastest = analysis.fastest_rpm else return
-
-  <Heading title="The engine ran from {slowest.with_commas()} to {fastest.with_commas()} rpm">
-    "Each reading times a whole number of turns, so uneven teeth cancel out. The line breaks "
-    "where the pulses were lost."
-  </Heading>
-  if not (1500 <= fastest <= 16_000) {
-    <Warning>
-      "That's an unusual top speed. Check the pulses per turn, and the unit of the pulse log's "
-      "times."
-    </Warning>
-  }
-
+  if @has_speed { <Finding/> }
   <div class="workspace">
-    <Plot
-      frame={@frame}
-      label="Engine speed against time"
-      x_title="Tachometer time, s"
-      y_title="Engine speed, rpm"
-    >
-      <path class="speed" d={@frame.line(@dots)}/>
-    </Plot>
+    if @has_speed {
+      <Plot
+        frame={@frame}
+        label="Engine speed against time"
+        x_title="Tachometer time, s"
+        y_title="Engine speed, rpm"
+      >
+        <path class="speed" d={@frame.line(@dots)}/>
+      </Plot>
+    } else {
+      <Blocked obstacle={:no_speed}/>
+    }
+
     <div class="controls">
       <PulsesPerTurnField/>
       <Slider
@@ -53,4 +46,20 @@ pub view SpeedPanel() {
       />
     </div>
   </div>
+}
+
+view Finding() {
+  slowest = analysis.slowest_rpm else return
+  fastest = analysis.fastest_rpm else return
+
+  <Heading title="The engine ran from {slowest.with_commas()} to {fastest.with_commas()} rpm">
+    "Each reading times a whole number of turns, so uneven teeth cancel out. The line breaks "
+    "where the pulses were lost."
+  </Heading>
+  if not (1500 <= fastest <= 16_000) {
+    <Warning>
+      "That's an unusual top speed. Check the pulses per turn, and the unit of the pulse log's "
+      "times."
+    </Warning>
+  }
 }

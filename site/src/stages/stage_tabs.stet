@@ -8,6 +8,7 @@ import ../wording
 import ./clocks_panel { ClocksPanel }
 import ./curve_panel { CurvePanel }
 import ./logs_panel { LogsPanel }
+import ./parts { Blocked }
 import ./pulses_panel { PulsesPanel }
 import ./runs_panel { RunsPanel }
 import ./speed_panel { SpeedPanel }
@@ -47,14 +48,6 @@ pub view Stages() {
   </tabs.Panel>
 }
 
-view Blocked(obstacle: Obstacle) {
-  <div class="blocked">
-    <h2>{obstacle.title}</h2>
-    <p>{obstacle.advice}</p>
-    <button on.click={session.show(obstacle.remedy)}>"Go to {obstacle.remedy.title}"</button>
-  </div>
-}
-
 fn blocking(stage: Stage) -> Obstacle? {
   obstacle = try analysis.obstacle
   if Int(stage) >= Int(obstacle.blocks) { obstacle } else { none }
@@ -64,7 +57,7 @@ fn status(stage: Stage) -> Text {
   match stage {
     :logs => logs_status()
     :pulses => "{analysis.mended.repairs.size.with_noun("fault", "faults")} found"
-    :speed => "Up to {(analysis.fastest_rpm else 0).with_commas()} rpm"
+    :speed => analysis.fastest_rpm.map(rpm => "Up to {rpm.with_commas()} rpm") else "No speed"
     :clocks => "{wording.seconds(analysis.offset, 2)} s, {analysis.offset_origin}"
     :runs => "{analysis.accepted.size} of {analysis.runs.size} accepted"
     :curve => curve_status()
