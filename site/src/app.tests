@@ -53,6 +53,22 @@ test "losing her logs can be undone, with her offset and her choices" {
   expect tab.has_text(css(".finding"), "The average of 1 run reaches 86.0 dB")
 }
 
+test "Undo is still on offer if she tries to get her logs back by Use my own logs" {
+  tab = open_curve()
+  tab.click("Load the example")
+  tab.click("Use my own logs")
+  tab.click("Undo")
+  expect tab.is_visible("Boom at 2,100 rpm")
+}
+
+test "clearing one log can be undone" {
+  tab = open_curve()
+  go_to(tab, "logs")
+  tab.click("Clear pulse log")
+  tab.click("Undo")
+  expect tab.is_visible("Boom at 2,100 rpm")
+}
+
 test "every stage fits a phone" {
   set_time_limit(180s)
   tab = open_tab("/")
