@@ -1,4 +1,5 @@
-import test_tabs { css, open_tab }
+import test_tabs { BrowserTab, css, open_tab }
+import ./project { LogKind }
 import ./rig {
   choppy_pulses, go_to, headline, open_curve, open_with, rig_noise, rig_pulses, warnings,
 }
@@ -67,6 +68,41 @@ test "clearing one log can be undone" {
   tab.click("Clear pulse log")
   tab.click("Undo")
   expect tab.is_visible("Boom at 2,100 rpm")
+}
+
+// Each control that throws away a log of her own, or the offset and the choices that go with it.
+type Loss = new_drive | example | clear | paste | open | unit
+
+fn lose(tab: BrowserTab, loss: Loss, kind: LogKind) {
+  box = ".log-{kind.name}"
+  match loss {
+    :new_drive => tab.click("New drive")
+    :example => tab.click("Load the example")
+    :clear => tab.click("Clear {kind.title.lower_ascii()}")
+    :paste => tab.paste(kind.title, "1\n2")
+    :open => {
+      tab.add_file("other.csv", "text/csv", "1\n2")
+      tab.type(css("{box} input[type=file]"), "other.csv")
+    }
+    :unit => tab.type(css("{box} select"), "milliseconds")
+  }
+}
+
+test "however she loses her work, Undo brings all of it back" {
+  set_time_limit(180s)
+  (loss, kind) = (each(Loss.all), each(LogKind.all))
+  tab = open_curve()
+  tab.click("Average run 1")
+  findings = tab.texts(css(".stage small"))
+  go_to(tab, "logs")
+  lose(tab, loss, kind)
+  expect tab.texts(css(".stage small")) != findings
+
+  // Going between the example and an empty page loses nothing more, so the offer stands.
+  if loss is :new_drive { tab.click("Load the example") }
+  if loss is :new_drive | :example { tab.click("Use my own logs") }
+  tab.click("Undo")
+  expect tab.texts(css(".stage small")) == findings
 }
 
 test "every stage fits a phone" {
