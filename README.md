@@ -102,6 +102,9 @@ covers that.
 - **The boom** is the peak that stands out most from its surroundings, which may not be the loudest.
   Its speed is its band's center. A peak is looked for across gaps, and one beside a gap says so.
 - **A changed log** drops an offset that you set, and a changed pulse log drops your choice of runs.
+- **Undo** is offered for ten seconds when a log of yours is cleared, replaced or given another unit,
+  or until you enter a new one. Typing in a log has only the field's own undo, which doesn't bring
+  back an offset or a choice of runs.
 - **Your work** outlasts a reload, but not the tab. If the logs are too large for the browser to
   keep, the page says so. A log of 700,000 pulses takes two or three seconds to go through.
 
@@ -118,4 +121,4 @@ The page uses Stet's look, tabs, toasts, uploads, icons and data_table. It leave
   lines. They're plain text areas instead.
 - **zoomable** would enlarge a chart's labels with its lines, so stages have close-up views instead.
 - **tooltips** belong to an element, and the curve's readout follows the pointer within one.
-- **dialog** isn't needed, since replacing your logs with the example or a new drive offers Undo.
+- **dialog** isn't needed, since whatever replaces your logs offers Undo.

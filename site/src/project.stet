@@ -69,11 +69,11 @@ pub fn Project.example() -> Project {
 
 pub fn Source.is_example(self) -> Bool { @text.starts_with(example.remark) }
 
+pub fn Source.is_own(self) -> Bool { not @text.is_empty() and not @is_example() }
+
 pub fn Project.uses_example(self) -> Bool { @noise.is_example() or @pulses.is_example() }
 
-pub fn Project.has_own_log(self) -> Bool {
-  [@noise, @pulses].any(source => not source.text.is_empty() and not source.is_example())
-}
+pub fn Project.has_own_log(self) -> Bool { @noise.is_own() or @pulses.is_own() }
 
 pub fn Project.source(self, kind: LogKind) -> read Source {
   if kind is :noise { @noise } else { @pulses }

@@ -40,9 +40,19 @@ pub fn choose(sweep: Sweep, is_accepted: Bool) {
 
 pub fn forget_choices() { @project.choices.clear() }
 
+// For a change to the whole of a log, which the field's own undo can't take back.
+pub fn replace_source(kind: LogKind, source: Source) {
+  before = copy @project
+  if before.source(kind) == source { return }
+  set_source(kind, source)
+  if before.source(kind).is_own() {
+    offer_undo(before, "The {kind.title.lower_ascii()} was changed.")
+  }
+}
+
 pub fn set_source(kind: LogKind, source: Source) {
   // An Undo that's still on offer would now throw this log away.
-  replace_project.stop()
+  if source.is_own() { offer_undo.stop() }
 
   (had_offset, had_choices) = (@project.own_offset is not none, not @project.choices.is_empty())
   @project.set_source(kind, source)
@@ -72,9 +82,13 @@ pub fn load_example() {
 }
 
 // If this loses a log of the engineer's own, she's told, and can undo it.
-action replace_project(next: Project, notice: Text) {
+fn replace_project(next: Project, notice: Text) {
+  before = replace(edit @project, next)
+  if before.has_own_log() { offer_undo(before, notice) }
+}
+
+action offer_undo(before: Project, notice: Text) {
   restart if running
 
-  before = replace(edit @project, next)
-  if before.has_own_log() and await toasts.show_with_button(notice, "Undo") { @project = before }
+  if await toasts.show_with_button(notice, "Undo") { @project = before }
 }

@@ -70,8 +70,8 @@ view LogBox(kind: LogKind, shape: Str, sample: Str, summary: Str, flaws: Flaws) 
 
   live is_long = @source.text.size > longest_editable
 
-  fn set_text(text: Str) {
-    session.set_source(kind, Source { text, unit: @source.unit })
+  fn replace_text(text: Str) {
+    session.replace_source(kind, Source { text, unit: @source.unit })
   }
 
   // Several lines are a new log, which mustn't be mixed into the old one.
@@ -81,7 +81,7 @@ view LogBox(kind: LogKind, shape: Str, sample: Str, summary: Str, flaws: Flaws) 
 
     // A spreadsheet copies a picture of its cells too, which the drop zone would take for a file.
     event.stop_propagation()
-    set_text(event.text)
+    replace_text(event.text)
   }
 
   action open(files: List<File>) {
@@ -89,7 +89,7 @@ view LogBox(kind: LogKind, shape: Str, sample: Str, summary: Str, flaws: Flaws) 
 
     file = files.first() else return
     if await Files.read_bytes(file) is some(bytes) and not bytes.has(0) {
-      set_text(bytes.utf8_lossy().replace("\u{feff}", ""))
+      replace_text(bytes.utf8_lossy().replace("\u{feff}", ""))
     } else {
       toasts.show(
         "{Files.name(file)} isn't plain text. Save it as CSV, and try again.",
@@ -112,7 +112,7 @@ view LogBox(kind: LogKind, shape: Str, sample: Str, summary: Str, flaws: Flaws) 
         class="small ghost"
         aria-label="Clear {kind.title.lower_ascii()}"
         disabled={@source.text.is_empty()}
-        on.click={set_text("")}
+        on.click={replace_text("")}
       >
         "Clear"
       </button>
@@ -124,7 +124,7 @@ view LogBox(kind: LogKind, shape: Str, sample: Str, summary: Str, flaws: Flaws) 
       wrap="off"
       readonly={@is_long}
       value={if @is_long { "{@source.text.first_bytes(excerpt_size)}…" } else { @source.text }}
-      on.input={set_text(value)}
+      on.input={session.set_source(kind, Source { text: value, unit: @source.unit })}
       on.paste={paste(event)}
     ></textarea>
     <p class="summary">{summary}</p>
@@ -140,7 +140,7 @@ view LogBox(kind: LogKind, shape: Str, sample: Str, summary: Str, flaws: Flaws) 
         "Times are in"
         <select
           value={@source.unit}
-          on.change={session.set_source(kind, Source { text: @source.text, unit: value })}
+          on.change={session.replace_source(kind, Source { text: @source.text, unit: value })}
         >
           for unit in TimeUnit.all {
             <option value={unit.name}>{unit.name}</option>

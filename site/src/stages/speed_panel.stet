@@ -11,6 +11,7 @@ pub view SpeedPanel() {
   claim session.set_offset never called
     and session.set_source never called
     and session.replace_project never called
+    and session.offer_undo never called
 
   live dots = series.speed(analysis.trace.readings)
   live frame = series.frame_for(@dots)
