@@ -128,6 +128,17 @@ test "raising the smoothing rescues a jagged log" with test_tabs {
   }
 }
 
+test "a run that she unticked stays out when smoothing splits it at a dropout" with test_tabs {
+  set_time_limit(120s)
+  heard = drive_b().pulses().filter(time => not (7_200_000 < time < 8_700_000))
+  tab = open_with(noise_text(drive_b().noise(0.0, like_a_cabin)), pulse_text(heard))
+  expect verdicts(tab) == ["Comparable"]
+  tab.click("Average run 1")
+  smooth(tab, 600)
+  expect verdicts(tab) == ["Comparable", "Comparable"]
+  expect headline(tab) == "Averaging 0 of 2 runs"
+}
+
 test "the Speed and Runs stages say which slowdowns smoothing can hide" with test_tabs {
   tab = open_tab("/")
   go_to(tab, "speed")
