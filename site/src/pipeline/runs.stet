@@ -198,6 +198,15 @@ pub fn choice_for(choices: [Choice], sweep: Sweep) -> Bool? {
 pub fn choose(edit choices: List<Choice>, sweep: Sweep, is_accepted: Bool) {
   claim if sweep.duration() > 0 { choice_for(choices, sweep) == is_accepted }
 
+  // However a new setting cuts the drive, a run that she unticked is left out. That goes for each
+  // piece of it, and for a longer run that takes it in.
+  claim every other: Sweep {
+    is_same_run = sweep.covers(other.middle()) or other.covers(sweep.middle())
+    if not is_accepted and is_same_run and sweep.duration() > 0 and other.duration() > 0 {
+      choice_for(choices, other) == false
+    }
+  }
+
   // No other run is ticked or unticked with it.
   claim every other: Sweep {
     is_apart = other.end().time <= sweep.start().time or sweep.end().time <= other.start().time
@@ -207,7 +216,7 @@ pub fn choose(edit choices: List<Choice>, sweep: Sweep, is_accepted: Bool) {
   }
 
   choices.retain(choice => not sweep.covers(choice.time))
-  choices.push(Choice { time: sweep.start().time + sweep.duration() / 2, is_accepted })
+  choices.push(Choice { time: sweep.middle(), is_accepted })
 }
 
 // It has sound, climbs at every reading and in a straight line, and has no lift-off in or by it.

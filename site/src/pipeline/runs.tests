@@ -77,4 +77,35 @@ test "the engineer can overrule a verdict either way, and change her mind" {
   expect accepted(assessed(speeds, choices)) == [1, 2, 3] and choices.size == 2
 }
 
+fn sweep_over(from: Int, to: Int) -> Sweep {
+  Sweep { readings: [Reading { time: from, rpm: 1000 }, Reading { time: to, rpm: 5000 }] }
+}
+
+test "pieces that are joined into one run are left out if she unticked any" (
+  ticks: List<(u8, Bool)>,
+) {
+  var choices = List<Choice>(), latest = Map<Int, Bool>()
+  for (place, is_accepted) in ticks {
+    piece = Int(place) % 4
+    choose(edit choices, sweep_over(piece * 100, piece * 100 + 90), is_accepted)
+    latest[piece] = is_accepted
+  }
+
+  expect choice_for(choices, sweep_over(0, 400))
+    == if ticks.is_empty() { none } else { some(latest.all((_, is_accepted) => is_accepted)) }
+}
+
+test "each piece of a run has her choice about the whole, until she chooses for it" (
+  whole: Bool,
+  first: Bool,
+) {
+  var choices = List<Choice>()
+  (early, late, next) = (sweep_over(0, 600), sweep_over(700, 1000), sweep_over(990, 2000))
+  choose(edit choices, sweep_over(5, 1001), whole)
+  expect choice_for(choices, early) == whole and choice_for(choices, late) == whole
+  choose(edit choices, early, first)
+  expect choice_for(choices, early) == first and choice_for(choices, late) == whole
+  expect choice_for(choices, next) is none
+}
+
 expect assessed([]).is_empty()

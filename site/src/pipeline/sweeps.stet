@@ -35,6 +35,8 @@ pub fn Sweep.rise(self) -> Int { @end().rpm - @start().rpm }
 
 pub fn Sweep.duration(self) -> Int { @end().time - @start().time }
 
+pub fn Sweep.middle(self) -> Int { @start().time + @duration() / 2 }
+
 pub fn Sweep.covers(self, time: Int) -> Bool { @start().time <= time < @end().time }
 
 pub fn cut(trace: Trace, least_rise: LeastRise) -> List<Sweep> {
@@ -190,8 +192,7 @@ pub fn Sweep.is_interrupted_by(self, slowdown: Slowdown, all: [Sweep]) -> Bool {
   if not (slowdown.gain_before >= F64(least_climb)) { return false }
   if @start().time < slowdown.from and slowdown.to < @end().time { return true }
 
-  middle = @start().time + @duration() / 2
-  (@is_near(slowdown) or slowdown.climb_from <= middle <= slowdown.climb_to)
+  (@is_near(slowdown) or slowdown.climb_from <= @middle() <= slowdown.climb_to)
     and slowdown.to - slowdown.from <= longest_pause
     and slowdown.loss <= F64(deepest_dip)
     and slowdown.gain_after > slowdown.loss
