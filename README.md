@@ -37,7 +37,7 @@ The page opens on a made-up drive. Press **Use my own logs**, and go through the
 | Every rising sweep is cut out. | Wherever the readings climb at 20 rpm/s or more at every step, and gain 240 rpm more than the least rise, one sweep has all of them. Each sweep gains the least rise, and sweeps never overlap. | Climbs that gain less than that, and where a sweep ends or carries on through a dip. |
 | Each kept sample falls in exactly one band. | The bands are of one width, start at multiples of it, leave no holes and don't overlap. Every sample of an accepted run is in its own band, and nothing from a rejected run is in any. | |
 | Empty bands stay gaps. | A band has no level just when no accepted run has a sample in it, and then has no dot on the average's line. | That the lines break there, and that the tables and exports leave it blank. |
-| Only comparable runs are averaged, unless you say otherwise. | A run that has samples counts if you ticked it, or if it's comparable and you didn't untick it. Ticking one run changes no choice about another. Comparable runs' rates are all within the tolerance of one rate. | Measuring the rates, choosing their median, and spotting a run that stalls or bends. |
+| Only comparable runs are averaged, unless you say otherwise. | A run that has samples counts if you ticked it, or if it's comparable and you didn't untick it. Ticking one run changes no choice about another. Once you untick a run, so is each piece that a new setting splits it into, and any longer run that takes it in. Comparable runs' rates are all within the tolerance of one rate. | Measuring the rates, choosing their median, and spotting a run that stalls or bends. |
 | A run with a lift-off hesitates. | A run with sound hesitates if a slowdown that was found follows a climb and lies inside the run. It also does if that's a brief dip beside the run, which the engine climbs on past, unless it shows as a drop of over 300 rpm between two runs. | Measuring the dip and the climbs on each side of it. |
 | A sound run is comparable. | A run is comparable if it has samples, rises at every reading, stays within 15% of a straight climb, has no slowdown inside it and no brief dip beside it, and is within the tolerance. If all runs are as sound as that, then whatever their rates, at least one is comparable. | That a real, even drive gives such runs. |
 | Mending hides nothing, and leaves a sound log alone. | Mended pulses are in strict order, each is at a logged time or is marked as restored, and the list of repairs accounts for the number removed and added. A log comes through unchanged if no gap is over 30% longer than any of the eleven on each side of it. | That the right pulses are removed and restored, that dropouts are marked, and that a log which changes faster than that is left alone. |
@@ -96,6 +96,8 @@ covers that.
   more past their earlier top, and dips of up to 280 rpm and 1.2 s. Where a dip that measures over
   300 rpm or 2 s splits a run, each part is judged by itself, and in a very slow climb a dip can
   measure most of a second too long. A run that the meter missed has "No usable samples" instead.
+- **Your choice of runs** goes with a stretch of the drive. If a setting splits a run, each piece keeps
+  the choice. If it joins runs, and you unticked any of them, the whole is unticked.
 - **Bands** start at multiples of their width, and a sample on an edge goes in the band above. A band
   that only some runs reached is the average of those, and is drawn with a ring.
 - **The spread** goes from the quietest run to the loudest. The tables add the standard deviation.

@@ -16,9 +16,10 @@ const most_bend = 0.15
 
 pub type Verdict = comparable | silent | hesitates | uneven | too_fast | too_slow
 
-// A choice belongs to whichever sweep covers its time. So it stays with its run when a new setting
-// moves that run's ends or changes its number.
-pub data Choice { time: Int, is_accepted: Bool }
+// A choice is about a stretch of the drive, which has `time` in its middle. So it stays with its
+// run when a new setting moves that run's ends, splits it or changes its number. A choice that was
+// saved without a duration is about that moment alone.
+pub data Choice { time: Int, is_accepted: Bool, duration: Int = 0 }
 
 pub data Run {
   key number: Int,
@@ -190,8 +191,24 @@ pub fn bend(sweep: Sweep) -> F64 {
   farthest
 }
 
+fn Choice.start(self) -> Int { @time - @duration / 2 }
+
+fn Choice.covers(self, time: Int) -> Bool {
+  time == @time or @start() <= time < @start() + @duration
+}
+
+// A sweep goes by the latest choice at its own middle, and at the middle of each stretch that it
+// takes in. Its ends don't count, since they can overlap a neighbor's. If those choices differ,
+// it's left out.
 pub fn choice_for(choices: [Choice], sweep: Sweep) -> Bool? {
-  choices.last_where(choice => sweep.covers(choice.time))?.is_accepted
+  [false, true].first_where(
+    answer => choice_at(choices, sweep.middle()) == answer
+      or choices.any(it => sweep.covers(it.time) and choice_at(choices, it.time) == answer)
+  )
+}
+
+fn choice_at(choices: [Choice], time: Int) -> Bool? {
+  choices.last_where(choice => choice.covers(time))?.is_accepted
 }
 
 // Records a choice about one sweep, in place of any earlier one.
@@ -210,13 +227,17 @@ pub fn choose(edit choices: List<Choice>, sweep: Sweep, is_accepted: Bool) {
   // No other run is ticked or unticked with it.
   claim every other: Sweep {
     is_apart = other.end().time <= sweep.start().time or sweep.end().time <= other.start().time
-    if is_apart and sweep.duration() > 0 {
+    if is_apart and sweep.duration() > 0 and other.duration() > 0 {
       choice_for(choices, other) == choice_for(old choices, other)
     }
   }
 
-  choices.retain(choice => not sweep.covers(choice.time))
-  choices.push(Choice { time: sweep.middle(), is_accepted })
+  made = Choice { time: sweep.middle(), is_accepted, duration: sweep.duration() }
+  choices.retain(choice => choice.time != made.time or choice.duration != made.duration)
+  choices.push(made)
+  prove every time: Int {
+    made.covers(time) or choice_at(choices, time) == choice_at(old choices, time)
+  }
 }
 
 // It has sound, climbs at every reading and in a straight line, and has no lift-off in or by it.
