@@ -21,6 +21,11 @@ test "a real drive's pulses are left alone, however hard it pulls" (per_turn: u8
   expect mend(logged) == unmended(logged)
 }
 
+test "a sound log of a 60-tooth wheel, timed to 0.1 ms, is left alone" {
+  logged = drives.drive_b().pulse_seconds(60).map(time => drives.logged(time, 100))
+  expect mend(logged).repairs.size == 0
+}
+
 // The first gap has only later ones to be compared with, and they're already a third shorter.
 test "a log that begins in a hard climb can lose its first gap, but no pulse" {
   logged = Drive { legs: [(5.5, 8000.0)] }.pulse_seconds(1).map(time => drives.logged(time))
