@@ -26,6 +26,18 @@ test "a sound log of a 60-tooth wheel, timed to 0.1 ms, is left alone" {
   expect mend(logged).repairs.size == 0
 }
 
+test "rounding alone is never mended, while each pulse has a time of its own" (
+  teeth: u16,
+  top: u8,
+) {
+  tick = each(1000, 500, 100, 50, 10)
+  top_rpm = 3000 + 20 * Int(top)
+  per_turn = 1 + Int(teeth) % min(60_000_000 / (top_rpm * tick), 3600)
+  drive = Drive { legs: [(1.0, idle), (2.5, F64(top_rpm)), (2.0, idle), (1.0, idle)] }
+  logged = drive.pulse_seconds(per_turn).map(time => drives.logged(time, tick))
+  expect mend(logged).repairs.size == 0
+}
+
 // The first gap has only later ones to be compared with, and they're already a third shorter.
 test "a log that begins in a hard climb can lose its first gap, but no pulse" {
   logged = Drive { legs: [(5.5, 8000.0)] }.pulse_seconds(1).map(time => drives.logged(time))
