@@ -76,7 +76,10 @@ covers that.
   Pasting several lines replaces a log.
 - **Pulses.** Up to four missed in a row are restored. A longer silence, or a gap that isn't near a
   whole number of the usual ones, is a dropout, and samples taken during it aren't used. The first
-  gap of a log that begins in a hard climb can pass for one.
+  or last few gaps of a log can pass for dropouts, if the speed changes fast there. If times
+  are rounded to ticks of up to 1 ms, rounding alone is never taken for a fault. But once pulses come
+  within about four ticks of each other, a missed one may be a dropout or go unseen, and pulses that
+  come faster than the ticks can't be counted. So time a 60-2 wheel to 0.01 ms.
 - **The clock offset** is only an estimate, unless you set it, and Smoothing never moves it. The same
   logs, units and pulses per turn always give the same estimate, and the same word on whether it's a
   guess. The page smooths the speed for this by itself, by 0.2 s, or up to 1 s if that explains the

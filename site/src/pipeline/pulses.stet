@@ -11,6 +11,10 @@ pub const most_missed = 4
 // How far a gap may be from a whole number of beats.
 const tolerance_percent = 30
 
+// The steps that a logger may round its times to, in microseconds. If the gaps only share a longer
+// one, that's more likely to come from a steady engine than from the logger.
+const ticks = [1000, 500, 250, 200, 125, 100, 50, 40, 25, 20, 10, 5, 4, 2]
+
 pub data Pulse {
   time: Time,
   is_restored: Bool = false,
@@ -51,7 +55,7 @@ pub fn mend(logged: [Time]) -> Mended {
     result.repairs.is_empty() and result.pulses == logged.map(time => Pulse { time })
   }
 
-  beats = local_beats(logged)
+  (beats, tick) = (local_beats(logged), find_tick(logged))
   var pulses = List<Pulse>(), repairs = List<Repair>()
   for index, time in logged {
     invariant if is_steady(logged) {
@@ -63,7 +67,7 @@ pub fn mend(logged: [Time]) -> Mended {
       continue
     }
 
-    fault = find_fault(from, time, logged.get(index + 1), beats[index])
+    fault = find_fault(from, time, logged.get(index + 1), beats[index], tick)
     prove if is_steady(logged) {
       from == logged[index - 1] and fits_beat(logged, index, beats[index]) and fault is none
     }
@@ -79,7 +83,7 @@ pub fn mend(logged: [Time]) -> Mended {
 }
 
 // What's wrong with the pulse at `time`, if anything, given the last good one.
-fn find_fault(last: Time, time: Time, next: Time?, beat: Int) -> Fault? {
+fn find_fault(last: Time, time: Time, next: Time?, beat: Int, tick: Int) -> Fault? {
   claim if is_like(time - last, beat) and (next is not some(rival) or is_like(rival - time, beat)) {
     result is none
   }
@@ -88,7 +92,9 @@ fn find_fault(last: Time, time: Time, next: Time?, beat: Int) -> Fault? {
   if gap <= 0 { return :doubled }
   if beat <= 0 { return :dropout }
 
+  // If the pulses come quickly, rounding alone can do more than the tolerance allows.
   slack = beat * tolerance_percent / 100
+  if slack < tick and (gap - beat).abs() <= tick { return none }
   if gap < beat - slack { return :doubled }
 
   // A stray pulse just ahead of the real one would otherwise take its place.
@@ -98,6 +104,11 @@ fn find_fault(last: Time, time: Time, next: Time?, beat: Int) -> Fault? {
 
   if error > slack or beats > most_missed + 1 { return :dropout }
   if beats > 1 { :missed(beats - 1) } else { none }
+}
+
+// How finely the log is timed.
+fn find_tick(logged: [Time]) -> Int {
+  ticks.first_where(tick => logged.all(time => (time - logged[0]) % tick == 0)) else 1
 }
 
 fn spread_evenly(from: Time, to: Time, count: Int) -> List<Pulse> {
