@@ -82,6 +82,10 @@ test "a log in which every pulse is written twice is halved" {
   expect times(mend(steady().flat_map(time => [time, time]))) == steady()
 }
 
+test "a log in which every pulse bounces is halved" {
+  expect times(mend(steady().flat_map(time => [time, time + 300]))) == steady()
+}
+
 expect mend([]).pulses.is_empty()
 expect times(mend([5, 5, 5])) == [5]
 expect times(mend([-units.latest_time, 0, units.latest_time])).size == 3
