@@ -1,3 +1,4 @@
+import random
 import ../drives { Drive, idle }
 
 // Sixty pulses, 10 ms apart.
@@ -84,6 +85,23 @@ test "a log in which every pulse is written twice is halved" {
 
 test "a log in which every pulse bounces is halved" {
   expect times(mend(steady().flat_map(time => [time, time + 300]))) == steady()
+}
+
+test "bounces are removed, however many pulses in a row have one" (seed: u32) {
+  var rng = random.new(seed)
+  truth = drives.drive_b().pulse_seconds(2 + rng.below(4)).map(time => drives.logged(time))
+  (first, count) = (rng.below(truth.size) * rng.below(2), [3, 30, truth.size][rng.below(3)])
+  (chance, latest) = ([0.5, 0.9, 1.0][rng.below(3)], [0.02, 0.19][rng.below(2)])
+  var logged = List<Time>()
+  for index, time in truth {
+    logged.push(time)
+    if first <= index < min(first + count, truth.size - 1) and rng.chance(chance) {
+      lag = F64(truth[index + 1] - time) * latest * (0.5 + 0.5 * rng.float())
+      logged.push(time + lag.to_int_clamped())
+    }
+  }
+
+  expect mend(logged).pulses == unmended(truth).pulses
 }
 
 expect mend([]).pulses.is_empty()
