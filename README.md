@@ -74,7 +74,8 @@ covers that.
 - **Logs.** Headings and lines that start with `#` are ignored. Any other line that can't be read,
   such as one with an extra column, is skipped and reported. A log whose time goes back isn't used.
   Pasting several lines replaces a log.
-- **Pulses.** Up to four missed in a row are restored. A longer silence, or a gap that isn't near a
+- **Pulses.** A pulse that comes too soon is removed. If nearly every pulse is doubled, that only
+  goes for a bounce in the first fifth of the gap, and later ones count as uneven teeth. Up to four missed in a row are restored. A longer silence, or a gap that isn't near a
   whole number of the usual ones, is a dropout, and samples taken during it aren't used. The first
   or last few gaps of a log can pass for dropouts, if the speed changes fast there. If times
   are rounded to ticks of up to 1 ms, rounding alone is never taken for a fault. But once pulses come

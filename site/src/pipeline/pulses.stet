@@ -158,10 +158,21 @@ fn local_beats(logged: [Time]) -> List<Int> {
   beats
 }
 
-// A pulse that's logged twice at one time says nothing about the beat, so it has no gap.
+// A pulse that's logged twice says nothing about the beat, so it has no gap. If it had, then on a
+// sensor that always bounces, half of the gaps would be bounces, and would pass for the usual one.
 fn gap_before(logged: [Time], index: Int) -> Int? {
-  if not (0 < index < logged.size) or logged[index] == logged[index - 1] { return none }
+  if not (0 < index < logged.size) or is_bounce(logged, index) { return none }
   logged[index] - logged[index - 1]
+}
+
+// It comes with the pulse before it, or within a quarter of the gap on each side of those two.
+fn is_bounce(logged: [Time], index: Int) -> Bool {
+  require 0 < index < logged.size
+
+  gap = logged[index] - logged[index - 1]
+  gap == 0
+    or (1 < index < logged.size - 1
+      and 4 * gap <= min(logged[index - 1] - logged[index - 2], logged[index + 1] - logged[index]))
 }
 
 fn add_gap(edit sorted_gaps: List<Int>, gap: Int?) {
@@ -206,7 +217,7 @@ spec fn gaps_between(logged: [Time], from: Int, to: Int) -> [Int] {
 }
 
 spec fn gap_at(logged: [Time], index: Int) -> Int? {
-  if 0 < index < logged.size and logged[index] != logged[index - 1] {
+  if 0 < index < logged.size and not is_bounce(logged, index) {
     logged[index] - logged[index - 1]
   } else {
     none

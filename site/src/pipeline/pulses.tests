@@ -101,7 +101,13 @@ test "bounces are removed, however many pulses in a row have one" (seed: u32) {
     }
   }
 
-  expect mend(logged).pulses == unmended(truth).pulses
+  // Of a pulse and its bounce, the one that's nearer the beat is kept, since a stray can come
+  // first.
+  mended = mend(logged)
+  expect mended.pulses.size == truth.size and mended.repairs.all(it => it.fault is :doubled)
+  for index, time in times(mended) {
+    expect truth[index] <= time and truth.get(index + 1).map(next => time < next) != false
+  }
 }
 
 expect mend([]).pulses.is_empty()
