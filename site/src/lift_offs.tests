@@ -107,6 +107,39 @@ test "a missed pulse at the top of a slow engine's lift-off doesn't hide it" {
   check_lift_off(1_008_242_287)
 }
 
+// The smallest clear slowdown, from `top`, which loses `early_loss` in its first half.
+data LowDip { top: F64, rate: F64, early_loss: F64, idling: F64, per_turn: PulsesPerTurn }
+
+// The smoothings at which a sample from it is kept, if `missed` pulses in a row are lost, from
+// `delay` seconds after it begins.
+fn LowDip.leaks(self, missed: Size, delay: F64) -> List<Int> {
+  foot = @top - 200.0
+  drive = Drive {
+    legs: [
+      (2.0, foot), (@idling, foot), (200.0 / @rate, @top),
+      (0.25, @top - @early_loss), (0.25, @top - 100.0),
+      (3000.0 / @rate, @top + 2900.0), (2.0, @top + 2900.0),
+    ],
+  }
+
+  var times = drive.pulse_seconds(@per_turn).filter(time => time > 2.0)
+  first = times.partition_point(time => time < 2.0 + @idling + 200.0 / @rate + delay)
+  times.remove_range(first, first + missed)
+  mended = pulses.mend(times.map(time => logged(time, 100)))
+  noise = drive.noise(0.0, loud_when_slowing)
+  smoothings
+    .filter(
+      window => runs_at(window, mended, noise, per_turn: @per_turn)
+        .any(run => run.samples.any(sample => sample.level > 70.0))
+    )
+    .map(window => Int(window))
+}
+
+test "four missed pulses at the top of a lift-off don't let its samples in" {
+  dip = LowDip { top: 2000.0, rate: 800.0, early_loss: 80.0, idling: 3.0, per_turn: 1 }
+  expect dip.leaks(4, 0.0) == []
+}
+
 // Smoothing can break a slow run into pieces, or leave none of them large enough to be a run.
 test "no piece of a slow run with a lift-off is accepted, at any smoothing" (seed: u32) {
   set_time_limit(120s)
