@@ -107,8 +107,9 @@ test "a missed pulse at the top of a slow engine's lift-off doesn't hide it" {
   check_lift_off(1_008_242_287)
 }
 
-// The smallest clear slowdown, from `top`, which loses `early_loss` in its first half.
-data LowDip { top: F64, rate: F64, early_loss: F64, idling: F64, per_turn: PulsesPerTurn }
+// The smallest clear slowdown, from `top`, which loses `early_loss` in its first half. It lies
+// between climbs at the two `rates`.
+data LowDip { top: F64, rates: (F64, F64), early_loss: F64, idling: F64, per_turn: PulsesPerTurn }
 
 // The smoothings at which a sample from it is kept, if `missed` pulses in a row are lost, from
 // `delay` seconds after it begins.
@@ -116,14 +117,14 @@ fn LowDip.leaks(self, missed: Size, delay: F64) -> List<Int> {
   foot = @top - 200.0
   drive = Drive {
     legs: [
-      (2.0, foot), (@idling, foot), (200.0 / @rate, @top),
+      (2.0, foot), (@idling, foot), (200.0 / @rates.0, @top),
       (0.25, @top - @early_loss), (0.25, @top - 100.0),
-      (3000.0 / @rate, @top + 2900.0), (2.0, @top + 2900.0),
+      (3000.0 / @rates.1, @top + 2900.0), (2.0, @top + 2900.0),
     ],
   }
 
   var times = drive.pulse_seconds(@per_turn).filter(time => time > 2.0)
-  first = times.partition_point(time => time < 2.0 + @idling + 200.0 / @rate + delay)
+  first = times.partition_point(time => time < 2.0 + @idling + 200.0 / @rates.0 + delay)
   times.remove_range(first, first + missed)
   mended = pulses.mend(times.map(time => logged(time, 100)))
   noise = drive.noise(0.0, loud_when_slowing)
@@ -136,8 +137,22 @@ fn LowDip.leaks(self, missed: Size, delay: F64) -> List<Int> {
 }
 
 test "four missed pulses at the top of a lift-off don't let its samples in" {
-  dip = LowDip { top: 2000.0, rate: 800.0, early_loss: 80.0, idling: 3.0, per_turn: 1 }
+  dip = LowDip { top: 2000.0, rates: (800.0, 800.0), early_loss: 80.0, idling: 3.0, per_turn: 1 }
   expect dip.leaks(4, 0.0) == []
+}
+
+test "no sample is kept from a slow engine's lift-off, whichever pulses are missed" (seed: u32) {
+  var rng = random.new(seed)
+  rates = [100.0, 300.0, 800.0, 1500.0, 3000.0]
+  dip = LowDip {
+    top: 550.0 + pick(edit rng, [600.0, 3000.0]) * rng.float(),
+    rates: (pick(edit rng, rates), pick(edit rng, rates)),
+    early_loss: pick(edit rng, [20.0, 50.0, 80.0]),
+    idling: 2.0 + rng.float(),
+    per_turn: PulsesPerTurn(1 + rng.below(3)),
+  }
+
+  for missed in 0..=pulses.most_missed { expect dip.leaks(missed, 1.1 * rng.float() - 0.4) == [] }
 }
 
 // Smoothing can break a slow run into pieces, or leave none of them large enough to be a run.
