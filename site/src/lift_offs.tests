@@ -141,6 +141,12 @@ test "four missed pulses at the top of a lift-off don't let its samples in" {
   expect dip.leaks(4, 0.0) == []
 }
 
+test "nor do glimpses round off a lift-off at 620 rpm, where two turns take 0.2 s" {
+  idling = 2.0 + F64(each(0..10)) / 100.0
+  dip = LowDip { top: 620.0, rates: (1500.0, 3000.0), early_loss: 80.0, idling, per_turn: 1 }
+  expect dip.leaks(0, 0.0) == []
+}
+
 test "no sample is kept from a slow engine's lift-off, whichever pulses are missed" (seed: u32) {
   var rng = random.new(seed)
   rates = [100.0, 300.0, 800.0, 1500.0, 3000.0]

@@ -14,6 +14,9 @@ const least_loss = 50.0
 const glimpse_length = micros_per_second / 10
 const glimpse_error = 0.001
 
+// One turn that takes this long is a glimpse by itself, since two would round off too much.
+const slow_turn = 75_000
+
 // Glimpses overlap, and begin at least this far apart.
 const stride = micros_per_second / 100
 
@@ -122,10 +125,11 @@ fn take_glimpses(mended: Mended, per_turn: PulsesPerTurn) -> List<Glimpse> {
       first += 1
     }
 
-    turns = (last - first) / per_turn
+    is_slow = first + per_turn <= last and end.time - pulses[last - per_turn].time >= slow_turn
+    turns = if is_slow { 1 } else { (last - first) / per_turn }
     start = pulses[last - turns * per_turn]
     span = end.time - start.time
-    if span < glimpse_length or start.is_restored or end.is_restored { continue }
+    if (span < glimpse_length and not is_slow) or start.is_restored or end.is_restored { continue }
     if glimpses.last() is some(previous) and start.time - previous.from < stride { continue }
     rpm = F64(turns) * 60.0 / units.seconds(span)
     glimpses.push(Glimpse { from: start.time, to: end.time, rpm })
@@ -326,7 +330,8 @@ fn are_sparse(before: Glimpse, here: Glimpse, after: Glimpse) -> Bool {
 
 fn Glimpse.middle(self) -> Int { (@from + @to) / 2 }
 
-// It lasts 0.1 s or more, and times whole turns between two logged pulses, with no dropout.
+// It lasts 0.1 s or more, or 0.075 s if it's one turn. It times whole turns between two logged
+// pulses, with no dropout.
 spec fn is_mean_speed(
   glimpse: Glimpse,
   pulses: [Pulse],
@@ -343,7 +348,7 @@ spec fn is_mean_speed(
     and every index in first + 1..last + 1 { not pulses[index].follows_dropout }
     and glimpse.from == start.time
     and glimpse.to == end.time
-    and end.time - start.time >= 100_000
+    and end.time - start.time >= (if turns == 1 { 75_000 } else { 100_000 })
     and identical(glimpse.rpm, F64(turns) * 60.0 / (F64(end.time - start.time) / 1e6))
 }
 

@@ -9,6 +9,11 @@ pub type WindowMillis = Int where 50 <= it <= 1000
 // rising if this many steps on each side of it rise too.
 const margin = 2
 
+// Restored pulses give the mean speed over a hole, but not its shape. A hole this long can hide
+// enough of a clear slowdown for the rest to go unseen, and that rest may be this far away.
+const longest_safe_hole = micros_per_second / 10
+const blind_reach = micros_per_second / 2
+
 // The mean speed over a window, which has `time` in its middle.
 pub data Reading {
   time: Time,
@@ -17,8 +22,14 @@ pub data Reading {
   follows_gap: Bool = false,
 }
 
+// A stretch in which the engine may have slowed down, whatever the readings show.
+pub data BlindSpot { from: Int, to: Int }
+
 // Step `i` of a trace is the straight line from reading `i` to the next.
-pub type Trace { pub readonly readings: List<Reading> }
+pub type Trace {
+  pub readonly readings: List<Reading>,
+  pub readonly blind_spots: List<BlindSpot> = [],
+}
   claim every later in 0..@readings.size {
     every earlier in 0..later { @readings[earlier].time < @readings[later].time }
   }
@@ -34,6 +45,13 @@ pub fn measure(mended: Mended, per_turn: PulsesPerTurn, window: WindowMillis) ->
     after.follows_gap or every pulse in mended.pulses {
       not (pulse.follows_dropout and before.time < pulse.time <= after.time)
     }
+  }
+
+  // Where missed pulses leave 0.1 s untimed, that and half a second on each side are a blind spot.
+  // Nothing else is.
+  spec holes = mended.repairs.filter(it => it.fault is :missed(_) and it.to - it.from >= 100_000)
+  claim result.blind_spots.size == holes.size and every index, spot in result.blind_spots {
+    spot.from == holes[index].from - 500_000 and spot.to == holes[index].to + 500_000
   }
 
   pulses = mended.pulses
@@ -69,7 +87,10 @@ pub fn measure(mended: Mended, per_turn: PulsesPerTurn, window: WindowMillis) ->
     (start, follows_gap) = (index, rpm is none)
   }
 
-  Trace { readings }
+  blind_spots = mended.repairs
+    .filter(it => it.fault is :missed(_) and it.to - it.from >= longest_safe_hole)
+    .map(it => BlindSpot { from: it.from - blind_reach, to: it.to + blind_reach })
+  Trace { readings, blind_spots }
 }
 
 // The step that `time` is on, whether or not that's a gap.
@@ -106,6 +127,7 @@ pub fn Trace.rising_rpm_at(self, time: Int) -> Rpm? {
   claim (result is not none) == is_rising_at(self, time)
   claim if result is not none { result == @rpm_at(time) }
 
+  if @blind_spots.any(spot => spot.from <= time <= spot.to) { return none }
   step = try @step_at(time)
   if step < margin or step + margin + 1 >= @readings.size { return none }
   for near in step - margin..step + margin + 1 {
@@ -172,9 +194,11 @@ pub spec fn rises(trace: Trace, step: Int) -> Bool {
     and trace.readings[step].rpm < trace.readings[step + 1].rpm
 }
 
-// The speed rises over the step that `time` is on, and over two more on each side.
+// The speed rises over the step that `time` is on, and over two more on each side, and it isn't in
+// a blind spot.
 pub spec fn is_rising_at(trace: Trace, time: Int) -> Bool {
-  any step in 0..trace.readings.size - 1 {
-    is_on_step(trace, step, time) and every near in step - 2..step + 3 { rises(trace, near) }
-  }
+  not trace.blind_spots.any(spot => spot.from <= time <= spot.to)
+    and any step in 0..trace.readings.size - 1 {
+      is_on_step(trace, step, time) and every near in step - 2..step + 3 { rises(trace, near) }
+    }
 }

@@ -67,6 +67,13 @@ test "the readings follow a real climb from end to end, at every smoothing" (see
   }
 }
 
+test "missed pulses leave a blind spot only if they leave 0.1 s untimed" {
+  logged: List<Time> = List.filled_by(100, index => index * 25_000)
+  expect measured(logged[..40] + logged[42..]).blind_spots == []
+  expect measured(logged[..40] + logged[43..]).blind_spots
+    == [BlindSpot { from: 475_000, to: 1_575_000 }]
+}
+
 test "the speed between two readings is on the line between them" {
   trace = trace_of([1000, 2000, 1600])
   expect trace.rpm_at(250_000) == 1250 and trace.rpm_at(1_500_000) == 1800
