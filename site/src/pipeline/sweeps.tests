@@ -22,9 +22,9 @@ test "a hesitation doesn't end a sweep, but a gear change or a long cruise does"
   expect cut_seconds([1000, 2000, 2000, 2000, 2000, 3000]) == [(0, 1), (4, 5)]
 }
 
-test "a sweep's rise counts from before its dip, so a climb after one may need 240 rpm more" {
-  expect cut_seconds([1000, 1060, 760, 1999]) == []
-    and cut_seconds([1000, 1060, 760, 2000]) == [(0, 3)]
+test "a climb that gains the least rise is a sweep, even after a blip and a dip" {
+  expect cut_seconds([1000, 1060, 760, 1759]) == []
+    and cut_seconds([1000, 1060, 760, 1760]) == [(0, 3)]
 }
 
 test "a climb gains at least 20 rpm a second, and at least 60 rpm" {
