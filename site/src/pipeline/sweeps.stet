@@ -46,12 +46,11 @@ pub fn cut(trace: Trace, least_rise: LeastRise) -> List<Sweep> {
     every reading in sweep.readings { trace.readings.has(reading) }
   }
 
-  // A steady climb that gains the least rise is wholly inside a sweep. It can carry on from a
-  // smaller one across a dip, and then has to make up for that dip too.
+  // A steady climb that gains the least rise is wholly inside a sweep, whatever came before it.
   claim every last in 0..trace.readings.size {
     every first in 0..last {
       (foot, top) = (trace.readings[first], trace.readings[last])
-      if climbs_steadily(trace.readings, first, last) and top.rpm - foot.rpm >= least_rise + 240 {
+      if climbs_steadily(trace.readings, first, last) and top.rpm - foot.rpm >= least_rise {
         any sweep in result {
           sweep.start().time <= foot.time and top.time <= sweep.end().time
         }
