@@ -34,7 +34,7 @@ The page opens on a made-up drive. Press **Use my own logs**, and go through the
 | No sample from a clear slowdown is in any run, whatever the smoothing and whatever you tick. | No run has a sample from a slowdown that was found. A sweep keeps just those of its other samples at which the measured speed is known, and rises for two more readings on each side, outside any blind spot (see below). | That the real engine's slowdowns are all found, as in the next row, or else are in a blind spot. |
 | Every clear slowdown is found, unless missed pulses hide it. | Each glimpse (see below) is the true mean speed over whole turns. Wherever the glimpses fall one after another for 0.5 s and lose 50 rpm, a slowdown covers all of that, unless the log is jagged there or ever passes 16,000 rpm. Each slowdown begins at least 0.5 s before it ends, and is measured to lose at least 50 rpm. | That glimpses are taken all through the log, that a real clear slowdown shows in them from its start to its end, and that a sound log isn't judged to be jagged. |
 | The speed follows the pulses. | Each reading is the mean speed, to the nearest rpm, over the fewest whole turns that fill the smoothing. A sample's speed is within 1 rpm of the line between two readings, and no line crosses a dropout. | That the readings leave out no part of the log, and so follow the real engine. |
-| Every rising sweep is cut out. | Wherever the readings climb at 20 rpm/s or more at every step, and gain 240 rpm more than the least rise, one sweep has all of them. Each sweep gains the least rise, and sweeps never overlap. | Climbs that gain less than that, and where a sweep ends or carries on through a dip. |
+| Every rising sweep is cut out. | Wherever the readings climb at 20 rpm/s or more at every step, and gain the least rise, one sweep has all of them. Each sweep ends that far above its lowest reading, and sweeps never overlap. | Where a sweep ends or carries on through a dip. |
 | Each kept sample falls in exactly one band. | The bands are of one width, start at multiples of it, leave no holes and don't overlap. Every sample of an accepted run is in its own band, and nothing from a rejected run is in any. | |
 | Empty bands stay gaps. | A band has no level just when no accepted run has a sample in it, and then has no dot on the average's line. | That the lines break there, and that the tables and exports leave it blank. |
 | Only comparable runs are averaged, unless you say otherwise. | A run that has samples counts if you ticked it, or if it's comparable and you didn't untick it. Ticking one run changes no choice about another. Once you untick a run, so is each piece that a new setting splits it into, and any longer run that takes it in. Comparable runs' rates are all within the tolerance of one rate. | Measuring the rates, choosing their median, and spotting a run that stalls or bends. |
@@ -91,7 +91,7 @@ covers that.
   sound better, as it does on a jagged log. You can set up to 8,000,000,000 s either way, which is
   as far apart as two logs' times can be.
 - **Sweeps.** A sweep carries on through a pause of up to 2 s and a dip of up to 300 rpm, if its
-  next climb gets past the earlier top. Its rise counts from its first reading. Because of the margin
+  next climb gets past the earlier top. Its rise counts from its lowest reading. Because of the margin
   round a slowdown, about half a second is unused at each end, at the usual smoothing. At any
   smoothing, about 0.1 s is unused on each side of a clear slowdown, and more if the speed hardly
   changes there.

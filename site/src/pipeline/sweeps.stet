@@ -41,7 +41,11 @@ pub fn Sweep.covers(self, time: Int) -> Bool { @start().time <= time < @end().ti
 
 pub fn cut(trace: Trace, least_rise: LeastRise) -> List<Sweep> {
   claim never panics
-  claim every sweep in result { sweep.rise() >= least_rise }
+  claim every sweep in result {
+    sweep.rise() >= 60
+      and any reading in sweep.readings { sweep.end().rpm - reading.rpm >= least_rise }
+  }
+
   claim every sweep in result {
     every reading in sweep.readings { trace.readings.has(reading) }
   }
@@ -70,13 +74,17 @@ pub fn cut(trace: Trace, least_rise: LeastRise) -> List<Sweep> {
 
     invariant every earlier in spans[..done] {
       (foot, top) = (trace.readings[earlier.first], trace.readings[earlier.last])
-      if top.rpm - foot.rpm >= least_rise {
+      if any at in earlier.first..earlier.last + 1 {
+        gain(trace.readings, at, earlier.last) >= least_rise
+      } {
         any sweep in sweeps { sweep.start() == foot and sweep.end() == top }
       }
     }
 
     sweep = Sweep { readings: trace.readings[span.first..span.last + 1] }
-    if sweep.rise() >= least_rise { sweeps.push(sweep) }
+
+    // A dip can go below the sweep's start, and the rise then counts from there.
+    if sweep.readings.any(it => sweep.end().rpm - it.rpm >= least_rise) { sweeps.push(sweep) }
   }
 
   sweeps
@@ -89,7 +97,7 @@ fn find_climbs(readings: [Reading]) -> List<Span> {
   claim every to in 0..readings.size {
     every from in 0..to {
       if climbs_steadily(readings, from, to) and gain(readings, from, to) >= 60 {
-        any climb in result { takes_in(readings, climb, from, to, 0) }
+        any climb in result { takes_in(readings, climb, from, to) }
       }
     }
   }
@@ -106,7 +114,7 @@ fn find_climbs(readings: [Reading]) -> List<Span> {
     invariant every to in 0..first {
       every from in 0..to {
         if climbs_steadily(readings, from, to) and gain(readings, from, to) >= 60 {
-          any climb in climbs { takes_in(readings, climb, from, to, 0) }
+          any climb in climbs { takes_in(readings, climb, from, to) }
         }
       }
     }
@@ -128,17 +136,16 @@ fn join_climbs(readings: [Reading], climbs: [Span]) -> List<Span> {
   require are_in_order(climbs, readings.size)
   proved require every climb in climbs { gain(readings, climb.first, climb.last) >= 60 }
   claim are_in_order(result, readings.size)
+  claim every span in result { gain(readings, span.first, span.last) >= 60 }
   claim every climb in climbs {
-    any span in result { takes_in(readings, span, climb.first, climb.last, 240) }
+    any span in result { takes_in(readings, span, climb.first, climb.last) }
   }
 
   var joined = List<Span>()
   for done, climb in climbs {
-    // A span gains 60 rpm before it can dip by 300, so no climb in it begins more than 240 rpm
-    // below its start.
     invariant every span in joined { gain(readings, span.first, span.last) >= 60 }
     invariant every earlier in climbs[..done] {
-      any span in joined { takes_in(readings, span, earlier.first, earlier.last, 240) }
+      any span in joined { takes_in(readings, span, earlier.first, earlier.last) }
     }
 
     if joined.last() is some(so_far) and carries_on(readings, so_far, climb) {
@@ -305,9 +312,8 @@ spec fn gain(readings: [Reading], first: Int, last: Int) -> Int {
   readings[last].rpm - readings[first].rpm
 }
 
-// The span has those readings in it, and gains as much as they do, less at most `shortfall`.
-spec fn takes_in(readings: [Reading], span: Span, first: Int, last: Int, shortfall: Int) -> Bool {
+// The span has those readings in it, and ends at least as high as they do.
+spec fn takes_in(readings: [Reading], span: Span, first: Int, last: Int) -> Bool {
   span.first <= first <= last <= span.last < readings.size
-    and readings[span.first].rpm <= readings[first].rpm + shortfall
     and readings[span.last].rpm >= readings[last].rpm
 }
