@@ -87,6 +87,14 @@ pub fn Project.set_source(edit self, kind: LogKind, source: Source) {
     @own_offset is none and (kind is :noise or @choices.is_empty())
   }
 
+  // Nothing else of hers is lost.
+  claim identical(@settings, old @settings)
+  claim if kind is :noise {
+    @pulses == old @pulses and @choices == old @choices
+  } else {
+    @noise == old @noise
+  }
+
   if @source(kind) == source { return }
   @own_offset = none
   match kind {

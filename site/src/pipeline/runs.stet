@@ -201,6 +201,15 @@ fn Choice.covers(self, time: Int) -> Bool {
 // takes in. Its ends don't count, since they can overlap a neighbor's. If those choices differ,
 // it's left out.
 pub fn choice_for(choices: [Choice], sweep: Sweep) -> Bool? {
+  // No choice is made for her. Any answer is one that she gave, about that part of the drive.
+  claim if result is some(answer) {
+    any choice in choices {
+      choice.is_accepted == answer
+        and (choice.covers(sweep.middle())
+          or any other in choices { sweep.covers(other.time) and choice.covers(other.time) })
+    }
+  }
+
   [false, true].first_where(
     answer => choice_at(choices, sweep.middle()) == answer
       or choices.any(it => sweep.covers(it.time) and choice_at(choices, it.time) == answer)
