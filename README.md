@@ -13,6 +13,20 @@ made-up recordings.
     stet prove          # proves the claims
     stet release        # writes the site to site/dist
 
+## Open questions
+
+1. **Should the offset have to be confirmed before a boom is named?** It's only called a guess when
+   the sound hardly follows the engine. If the meter logs only during the climbs, or the throttle
+   makes little difference to the level, the sound follows well at the wrong offset too. It's then
+   "estimated", and can be seconds out, which moves the boom by hundreds of rpm or more. For now, let
+   the meter run from idle to idle, and check the Clocks stage.
+2. **Should a run with a blind spot start out unticked?** It stays comparable, without those samples.
+   Unticking it would catch a hidden lift-off, and lose sound runs from a tachometer with one pulse.
+3. **How long is a long dip?** The climbs on each side of one that measures over 2 s are judged
+   separately. That can be a real dip of 1.5 s at 30 rpm/s, or of 1.8 s at 300 rpm/s.
+4. **Should pulses per turn allow halves?** A three-cylinder engine's ignition gives 1.5, which the
+   field refuses.
+
 ## Using it
 
 The page opens on a made-up drive. Press **Use my own logs**, and go through the stages.
@@ -37,10 +51,10 @@ The page opens on a made-up drive. Press **Use my own logs**, and go through the
 | Every rising sweep is cut out. | Wherever the readings climb at 20 rpm/s or more at every step, and gain the least rise, one sweep has all of them. Each sweep ends that far above its lowest reading, and sweeps never overlap. | Where a sweep ends or carries on through a dip. |
 | Each kept sample falls in exactly one band. | The bands are of one width, start at multiples of it, leave no holes and don't overlap. Every sample of an accepted run is in its own band, and nothing from a rejected run is in any. | |
 | Empty bands stay gaps. | A band has no level just when no accepted run has a sample in it, and then has no dot on the average's line. | That the lines break there, and that the tables and exports leave it blank. |
-| Only comparable runs are averaged, unless you say otherwise. | A run that has samples counts if you ticked it, or if it's comparable and you didn't untick it. Ticking one run changes no choice about another. Once you untick a run, so is each piece that a new setting splits it into, and any longer run that takes it in. Comparable runs' rates are all within the tolerance of one rate. | Measuring the rates, choosing their median, and spotting a run that stalls or bends. |
+| Only comparable runs are averaged, unless you say otherwise. | A run that has samples counts if you ticked it, or if it's comparable and you didn't untick it. Ticking one run changes no choice about another. When you untick a run, that goes for each piece that a new setting could split it into, and for any longer run that takes it in. Comparable runs' rates are all within the tolerance of one rate. | Measuring the rates, choosing their median, and spotting a run that stalls or bends. |
 | A run with a lift-off hesitates. | A run with sound hesitates if a slowdown that was found follows a climb and lies inside the run. It also does if that's a brief dip beside the run, which the engine climbs on past, unless it shows as a drop of over 300 rpm between two runs. | Measuring the dip and the climbs on each side of it. |
 | A sound run is comparable. | A run is comparable if it has samples, rises at every reading, stays within 15% of a straight climb, has no slowdown inside it and no brief dip beside it, and is within the tolerance. If all runs are as sound as that, then whatever their rates, at least one is comparable. | That a real, even drive gives such runs. |
-| Mending hides nothing, and leaves a sound log alone. | Mended pulses are in strict order, each is at a logged time or is marked as restored, and the list of repairs accounts for the number removed and added. A log comes through unchanged if no gap is over 30% longer than any of the eleven on each side of it. | That the right pulses are removed and restored, that dropouts are marked, and that a log which changes faster than that is left alone. |
+| Mending hides nothing, and leaves a sound log alone. | Mended pulses are in strict order, each is at a logged time or is marked as restored, and the list of repairs accounts for the number removed and added. A log comes through unchanged if no gap is over 30% longer than any of the eleven on each side of it. | That the right pulses are removed and restored, that dropouts are marked, and that a log which changes faster than that, or is coarsely rounded, is left alone. |
 | Moving Smoothing never moves the clock offset. | Nothing in the Speed stage calls any of the functions that set or drop an offset of your own. This proof rests on Stet's experimental model of a page. | That the estimate is the same at every smoothing. It isn't given the smoothing, and page tests read it back at every position of the slider. |
 | No offset that you enter breaks the page. | Picking a run's samples never panics, at any offset of up to 8,000,000,000 s either way, and a nudge or a drag stays in that range. | That the field refuses a larger one, and that the charts cope. |
 
@@ -78,13 +92,15 @@ covers that.
 - **Logs.** Headings and lines that start with `#` are ignored. Any other line that can't be read,
   such as one with an extra column, is skipped and reported. A log whose time goes back isn't used.
   Pasting several lines replaces a log.
-- **Pulses.** A pulse that comes too soon is removed. If nearly every pulse is doubled, that only
-  goes for a bounce in the first fifth of the gap, and later ones count as uneven teeth. Up to four missed in a row are restored. A longer silence, or a gap that isn't near a
-  whole number of the usual ones, is a dropout, and samples taken during it aren't used. The first
-  or last few gaps of a log can pass for dropouts, if the speed changes fast there. If times
-  are rounded to ticks of up to 1 ms, rounding alone is never taken for a fault. But once pulses come
-  within about four ticks of each other, a missed one may be a dropout or go unseen, and pulses that
-  come faster than the ticks can't be counted. So time a 60-2 wheel to 0.01 ms.
+- **Pulses.** One that comes too soon is removed. If nearly every pulse is doubled, that only goes for
+  a bounce in the first fifth of the gap, and later ones count as uneven teeth. Up to four missed in
+  a row are restored. A longer silence, or a gap that isn't near a whole number of the usual ones, is
+  a dropout, and samples taken during it aren't used. The first few gaps of a log can pass for
+  dropouts, if the speed changes fast there.
+- **Rounded times** aren't taken for faults, if the logger's tick is a round one of up to 1 ms. But
+  once pulses come within about four ticks of each other, a missed one may be a dropout or go unseen,
+  and pulses that come faster than the ticks can't be counted. Runs then end early or have holes, so
+  time a 60-2 wheel to 0.01 ms.
 - **The clock offset** is only an estimate, unless you set it, and Smoothing never moves it. The same
   logs, units and pulses per turn always give the same estimate, and the same word on whether it's a
   guess. The page smooths the speed for this by itself, by 0.2 s, or up to 1 s if that explains the
@@ -112,9 +128,9 @@ covers that.
 - **The boom** is the peak that stands out most from its surroundings, which may not be the loudest.
   Its speed is its band's center. A peak is looked for across gaps, and one beside a gap says so.
 - **A changed log** drops an offset that you set, and a changed pulse log drops your choice of runs.
-- **Undo** is offered for ten seconds when a log of yours is cleared, replaced or given another unit,
-  or until you enter a new one. Typing in a log has only the field's own undo, which doesn't bring
-  back an offset or a choice of runs.
+- **Undo** is offered when a log of yours is cleared, replaced or given another unit. It lasts ten
+  seconds, or until you enter another log. Typing in a log has only the field's own undo, which
+  doesn't bring back an offset or a choice of runs.
 - **Your work** outlasts a reload, but not the tab. If the logs are too large for the browser to
   keep, the page says so. A log of 700,000 pulses takes two or three seconds to go through.
 
