@@ -20,19 +20,14 @@ made-up recordings.
    makes little difference to the level, the sound follows well at the wrong offset too. It's then
    "estimated", and can be seconds out, which moves the boom by hundreds of rpm or more. For now, let
    the meter run from idle to idle, and check the Clocks stage.
-2. **Should a run with a blind spot start out unticked?** It stays comparable, without those samples.
-   Unticking it would catch a hidden lift-off, and lose sound runs from a tachometer with one pulse.
-3. **How long is a long dip?** The climbs on each side of one that measures over 2 s are judged
-   separately. That can be a real dip of 1.5 s at 30 rpm/s, or of 1.8 s at 300 rpm/s.
-4. **Should pulses per turn allow halves?** A three-cylinder engine's ignition gives 1.5, which the
-   field refuses.
 
 ## Using it
 
 The page opens on a made-up drive. Press **Use my own logs**, and go through the stages.
 
 1. **Logs.** Paste, drop or open both. The noise log has a time and a level in dB on each line, and
-   the pulse log has the time of one pulse. Set the pulses per turn.
+   the pulse log has the time of one pulse. Set the pulses per turn, from 0.5 to 3,600 in steps of
+   0.5. An ignition pickup gives 1.5 on three cylinders, and 0.5 on one plug lead.
 2. **Pulses.** See each missed or doubled pulse that was mended.
 3. **Speed.** Check that the speeds are believable, and raise the smoothing if the line is jagged.
 4. **Clocks.** The offset between the loggers is estimated from the logs. Check it, since every
@@ -72,8 +67,12 @@ speeds over about 0.1 s, with lone spikes taken out.
 Missed pulses that leave 0.1 s or more untimed can hide a small clear slowdown, even once they're
 restored. With one pulse to a turn, that takes one of them below 1,200 rpm, or four below 3,000. So
 that hole and half a second on each side are a **blind spot**, from which no sample is used. The run
-isn't said to hesitate for it, so one with a hidden lift-off can be comparable. All this is tested
-down to 450 rpm.
+keeps its verdict and its tick, so one with a hidden lift-off can be comparable. The Runs stage names
+each run that a blind spot overlaps.
+
+All this is tested down to 450 rpm. With a half in the pulses per turn, it takes two turns for a pulse
+to come at the same angle again. Readings and glimpses then span pairs of turns, and clear slowdowns
+are only sure to be found from 900 rpm up.
 
 Any other slowdown is left out where it lowers a reading, so smoothing can hide it. One that's
 **nearly clear** may be treated as clear, at any smoothing. That stops at these two limits, which are
@@ -117,9 +116,11 @@ covers that.
 - **A run hesitates** if it goes 0.4 s without a new top speed. At every smoothing, it also does if it
   climbs, has a clear slowdown and climbs on to a higher speed. If smoothing breaks such a run into
   pieces, they all hesitate. That's tested for climbs of 30 rpm/s or more that end 100 rpm or
-  more past their earlier top, and dips of up to 280 rpm and 1.2 s. Where a dip that measures over
-  300 rpm or 2 s splits a run, each part is judged by itself, and in a very slow climb a dip can
-  measure most of a second too long. A run that the meter missed has "No usable samples" instead.
+  more past their earlier top, and dips of up to 280 rpm and 1.2 s. A run that the meter missed has
+  "No usable samples" instead.
+- **Long dips.** Where a dip that measures over 300 rpm or 2 s splits a run, each part is judged by
+  itself, and can be comparable. A dip measures longer than it was, so that can be a real one of 1.5 s
+  in a climb of 30 rpm/s, or of 1.8 s at 300 rpm/s.
 - **Your choice of runs** goes with a stretch of the drive. If a setting splits a run, each piece keeps
   the choice. If it joins runs, and you unticked any of them, the whole is unticked.
 - **Bands** start at multiples of their width, and a sample on an edge goes in the band above. A band
