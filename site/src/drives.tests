@@ -36,6 +36,12 @@ pub fn drive_c() -> Drive {
   Drive { legs: [(3.0, idle)] + run + run + run }
 }
 
+// Three runs of 10 s, for a cabin that booms.
+pub fn drive_d() -> Drive {
+  run: List<(F64, F64)> = [(10.0, 5500.0), (4.0, idle), (2.0, idle)]
+  Drive { legs: [(3.0, idle)] + run + run + run }
+}
+
 // It's none once the drive is over.
 pub fn Drive.state_at(self, time: F64) -> State? {
   var start = 0.0, from_rpm = idle
@@ -95,6 +101,12 @@ pub fn loud_when_slowing(state: State) -> F64 {
 
 pub fn like_a_cabin(state: State) -> F64 {
   55.0 + 0.0035 * state.rpm + (if state.rpm_per_second > 0.0 { 5.0 } else { 0.0 })
+}
+
+// It booms at 1,825 rpm while climbing, and is logged to 0.1 dB.
+pub fn booming(state: State) -> F64 {
+  boom = max(10.0 - (state.rpm - 1825.0).abs() / 20.0, 0.0)
+  (like_a_cabin(state) + (if state.rpm_per_second > 0.0 { boom } else { 0.0 })).round_to(1)
 }
 
 pub fn pulse_text(times: [Time]) -> Text { times.map(written).join("\n") }

@@ -105,3 +105,13 @@ pub fn go_to(tab: BrowserTab, stage: Str) { tab.click(css("[role=tab]:has(.stage
 pub fn headline(tab: BrowserTab) -> Text { tab.texts(css("h2")).join("") }
 
 pub fn warnings(tab: BrowserTab) -> List<Text> { tab.texts(css(".caution")) }
+
+// What a stage's tab says.
+pub fn status(tab: BrowserTab, stage: Str) -> Text { tab.texts(css(".stage-{stage} small"))[0] }
+
+// The file that one of the Curve stage's buttons saves.
+pub fn exported(tab: BrowserTab, button: Str) -> Text {
+  go_to(tab, "curve")
+  tab.click(button)
+  (tab.downloads().last() else panic("there's a download")).text()
+}
