@@ -1,12 +1,16 @@
 // The logs can't always settle the clock offset, so the engineer has to check the estimate.
-import test_tabs { BrowserTab }
-import ./drives { booming, drive_d, noise_text, pulse_text }
+import random
+import test_tabs { BrowserTab, css, wait }
+import ./drives { Drive, booming, drive_d, idle, noise_text, pulse_text }
 import ./pipeline/units { seconds }
+import ./project { LogKind }
 import ./rig { enter, exported, go_to, headline, open_with, status, warnings }
 
 with test_tabs
 
 const unchecked = "The clock offset hasn't been checked"
+const line_up = "The clocks line up"
+const field = "Add to noise times, s"
 
 // Whether the Curve stage warns of the offset, and whether its picture does.
 fn owns_up(tab: BrowserTab) -> (Bool, Bool) {
@@ -26,11 +30,94 @@ test "a boom that rests on a wrong estimate comes with a warning, until the offs
   expect warnings(tab)[0].contains("up to 45 rpm")
 
   tab.click("Check the clocks")
-  enter(tab, "Add to noise times, s", "2.5")
+  enter(tab, field, "2.5")
   expect owns_up(tab) == (false, false) and status(tab, "clocks") == "2.50 s, set by hand"
   expect headline(tab) == "The cabin booms at 1,825 rpm"
 
   go_to(tab, "clocks")
   tab.click("Use the estimate, 1.19 s")
   expect owns_up(tab) == (true, true)
+}
+
+type Step = check | nudge | use_estimate | log | unit | per_turn | same_per_turn | smooth | reload
+
+// Takes a step, and returns what the offset then rests on. That's blank if it's only the page's
+// own estimate.
+fn take_step(tab: BrowserTab, step: Step, before: Str, edit rng: random.Rng) -> Text {
+  kind = LogKind.all[rng.below(2)]
+  match step {
+    :check => {
+      go_to(tab, "clocks")
+      if before == "set by hand" {
+        expect tab.is_disabled(line_up)
+        return before
+      }
+
+      offset = tab.value(field)
+      tab.click(line_up)
+      expect tab.value(field) == offset
+      "checked"
+    }
+    :nudge => {
+      go_to(tab, "clocks")
+      tab.click("0.05 s later")
+      "set by hand"
+    }
+    :use_estimate => {
+      go_to(tab, "clocks")
+      tab.click(css(".presets button:first-child"))
+      if before == "checked" { before } else { "" }
+    }
+    :log => {
+      go_to(tab, "logs")
+      tab.paste(kind.title, "# Another take\n{tab.value(kind.title)}")
+      ""
+    }
+    :unit => {
+      go_to(tab, "logs")
+      for unit in ["milliseconds", "seconds"] { tab.type(css(".log-{kind.name} select"), unit) }
+      ""
+    }
+    :per_turn => {
+      go_to(tab, ["logs", "speed"][rng.below(2)])
+      enter(tab, "Pulses per turn", if tab.value("Pulses per turn") == "2" { "1" } else { "2" })
+      if before == "set by hand" { before } else { "" }
+    }
+    :same_per_turn => {
+      go_to(tab, "speed")
+      enter(tab, "Pulses per turn", "0{tab.value("Pulses per turn")}")
+      before
+    }
+    :smooth => {
+      go_to(tab, "speed")
+      tab.type("Smoothing", "{100 + 50 * rng.below(5)}")
+      before
+    }
+    :reload => {
+      wait(1s)
+      tab.reload()
+      before
+    }
+  }
+}
+
+// With 20 dB of scatter, the estimate is a guess.
+test "whatever she does, the curve and its picture warn just while nobody vouches for the offset" {
+  set_time_limit(300s)
+  var rng = random.new(each(0..8))
+  scatter = [0.0, 20.0][rng.below(2)]
+  drive = Drive { legs: [(2.0, idle), (4.0, 3000.0), (2.0, idle), (1.0, idle)] }
+  noise = drive.noise(rng.float(), state => booming(state) + scatter * rng.normal())
+  tab = open_with(noise_text(noise), pulse_text(drive.pulses()))
+  expect owns_up(tab) == (true, true)
+
+  // Each step comes after a check, a nudge or a new log.
+  steps = Step.all.flat_map(step => [[Step.check, :check, :nudge, :log][rng.below(4)], step])
+  var backing = ""
+  for step in steps {
+    backing = take_step(tab, step, backing, edit rng)
+    expect owns_up(tab) == (backing == "", backing == "")
+    expect status(tab, "clocks").ends_with(backing)
+    expect backing == "" or not tab.screen().contains("guess")
+  }
 }
