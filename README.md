@@ -13,14 +13,6 @@ made-up recordings.
     stet prove          # proves the claims
     stet release        # writes the site to site/dist
 
-## Open questions
-
-1. **Should the offset have to be confirmed before a boom is named?** It's only called a guess when
-   the sound hardly follows the engine. If the meter logs only during the climbs, or the throttle
-   makes little difference to the level, the sound follows well at the wrong offset too. It's then
-   "estimated", and can be seconds out, which moves the boom by hundreds of rpm or more. For now, let
-   the meter run from idle to idle, and check the Clocks stage.
-
 ## Using it
 
 The page opens on a made-up drive. Press **Use my own logs**, and go through the stages.
@@ -31,7 +23,8 @@ The page opens on a made-up drive. Press **Use my own logs**, and go through the
 2. **Pulses.** See each missed or doubled pulse that was mended.
 3. **Speed.** Check that the speeds are believable, and raise the smoothing if the line is jagged.
 4. **Clocks.** The offset between the loggers is estimated from the logs. Check it, since every
-   peak moves with it. You can type it, nudge it or drag the sound into place.
+   peak moves with it. Press **The clocks line up** if it's right, or else type it, nudge it or drag
+   the sound into place.
 5. **Runs.** Runs that aren't comparable start out unticked. Tick or untick any.
 6. **Curve.** Choose the band width. Export a CSV, copy the table, or save an SVG picture.
 
@@ -51,6 +44,7 @@ The page opens on a made-up drive. Press **Use my own logs**, and go through the
 | A sound run is comparable. | A run is comparable if it has samples, rises at every reading, stays within 15% of a straight climb, has no slowdown inside it and no brief dip beside it, and is within the tolerance. If all runs are as sound as that, then whatever their rates, at least one is comparable. | That a real, even drive gives such runs. |
 | Mending hides nothing, and leaves a sound log alone. | Mended pulses are in strict order, each is at a logged time or is marked as restored, and the list of repairs accounts for the number removed and added. A log comes through unchanged if no gap is over 30% longer than any of the eleven on each side of it. | That the right pulses are removed and restored, that dropouts are marked, and that a log which changes faster than that, or is coarsely rounded, is left alone. |
 | Moving Smoothing never moves the clock offset. | Nothing in the Speed stage calls any of the functions that set or drop an offset of your own. This proof rests on Stet's experimental model of a page. | That the estimate is the same at every smoothing. It isn't given the smoothing, and page tests read it back at every position of the slider. |
+| A check never moves the offset, and never carries over. | Checking changes nothing else that you've entered. Changing a log, its unit or the pulses per turn withdraws the check, and so does going back to the estimate. No other setting does. | That the page makes every change through those functions, and that the Curve stage and its picture warn just while a check is needed. |
 | No offset that you enter breaks the page. | Picking a run's samples never panics, at any offset of up to 8,000,000,000 s either way, and a nudge or a drag stays in that range. | That the field refuses a larger one, and that the charts cope. |
 
 The proofs are about single functions, and about calls that return. Reading the logs, estimating the
@@ -105,6 +99,14 @@ covers that.
   guess. The page smooths the speed for this by itself, by 0.2 s, or up to 1 s if that explains the
   sound better, as it does on a jagged log. You can set up to 8,000,000,000 s either way, which is
   as far apart as two logs' times can be.
+- **The estimate can be wrong.** It's only called a guess when the sound hardly follows the engine.
+  If the meter logs only during the climbs, or the throttle makes little difference to the level, the
+  sound follows well at the wrong offset too. It's then "estimated", and can be seconds out, which
+  moves the boom by hundreds of rpm or more. So let the meter run from idle to idle.
+- **Checking the offset.** Until you check the estimate or set an offset by hand, the Curve stage warns
+  and the picture says "not checked". The boom is still named, and the CSV and the copied table say
+  nothing of it. A check also ends the warning about a guess. It's withdrawn if you change a log, its
+  unit or the pulses per turn, or leave the estimate and go back to it. The example comes checked.
 - **Sweeps.** A sweep carries on through a pause of up to 2 s and a dip of up to 300 rpm, if its
   next climb gets past the earlier top. Its rise counts from its lowest reading. Because of the margin
   round a slowdown, about half a second is unused at each end, at the usual smoothing. At any
@@ -128,7 +130,7 @@ covers that.
 - **The spread** goes from the quietest run to the loudest. The tables add the standard deviation.
 - **The boom** is the peak that stands out most from its surroundings, which may not be the loudest.
   Its speed is its band's center. A peak is looked for across gaps, and one beside a gap says so.
-- **A changed log** drops an offset that you set, and a changed pulse log drops your choice of runs.
+- **A changed log** drops your offset or your check, and a changed pulse log drops your choice of runs.
 - **Undo** is offered when a log of yours is cleared, replaced or given another unit. It lasts ten
   seconds, or until you enter another log. Typing in a log has only the field's own undo, which
   doesn't bring back an offset or a choice of runs.

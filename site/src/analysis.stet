@@ -7,7 +7,7 @@ import ./pipeline/curve
 import ./pipeline/logs
 import ./pipeline/peaks { find_peaks }
 import ./pipeline/pulses
-import ./pipeline/runs { assess }
+import ./pipeline/runs { assess, rate }
 import ./pipeline/slowdowns { find_slowdowns }
 import ./pipeline/speed
 import ./pipeline/sweeps { cut }
@@ -39,10 +39,16 @@ pub live peaks = find_peaks(@points, @least_prominence)
 
 pub live accepted = @runs.filter(run => run.is_accepted)
 pub live fit = @estimate?.fit_at(@noise_log.rows, @offset) else 0.0
-pub live is_offset_doubtful = @own_offset is none and @fit < clocks.trusted_fit
+pub live is_offset_unchecked = session.project.needs_check()
+pub live is_offset_doubtful = @is_offset_unchecked and @fit < clocks.trusted_fit
+
+// How many rpm an error of 0.1 s in the offset moves the quickest run's samples.
+pub live offset_shift = @sweeps.map(rate).max().map(quickest => F64(quickest) / 10.0)
 
 pub live offset_origin = if @own_offset is not none {
   "set by hand"
+} else if not @is_offset_unchecked {
+  "checked"
 } else if @is_offset_doubtful {
   "a guess"
 } else {

@@ -1,6 +1,6 @@
 // The logs can't always settle the clock offset, so the engineer has to check the estimate.
 import random
-import test_tabs { BrowserTab, css, wait }
+import test_tabs { BrowserTab, css, open_tab, wait }
 import ./drives { Drive, booming, drive_d, idle, noise_text, pulse_text }
 import ./pipeline/units { seconds }
 import ./project { LogKind }
@@ -37,6 +37,51 @@ test "a boom that rests on a wrong estimate comes with a warning, until the offs
   go_to(tab, "clocks")
   tab.click("Use the estimate, 1.19 s")
   expect owns_up(tab) == (true, true)
+}
+
+test "a check keeps the offset, and lasts until the pulses per turn change" {
+  set_time_limit(120s)
+  tab = open_with(noise_text(drive_d().noise(2.5, booming)), pulse_text(drive_d().pulses()))
+  expect status(tab, "clocks") == "2.43 s, estimated" and owns_up(tab) == (true, true)
+  sheet = exported(tab, "Export CSV")
+  tab.click("Check the clocks")
+  tab.click(line_up)
+  expect status(tab, "clocks") == "2.43 s, checked"
+  expect exported(tab, "Save picture").contains("2.43 s, checked")
+  expect owns_up(tab) == (false, false) and warnings(tab).is_empty()
+  expect exported(tab, "Export CSV") == sheet
+
+  tab.type("Band width", "100")
+  tab.click("Average run 2")
+  go_to(tab, "speed")
+  tab.type("Smoothing", "500")
+  wait(1s)
+  tab.reload()
+  expect status(tab, "clocks") == "2.43 s, checked" and status(tab, "runs") == "2 of 3 accepted"
+
+  go_to(tab, "speed")
+  for count in ["4", "2"] { enter(tab, "Pulses per turn", count) }
+  expect status(tab, "clocks") == "2.43 s, estimated" and owns_up(tab) == (true, true)
+}
+
+test "the example comes checked, and logs that are pasted over it don't" {
+  set_time_limit(120s)
+  tab = open_tab("/")
+  for _ in 0..2 {
+    expect status(tab, "clocks") == "3.22 s, checked" and warnings(tab).is_empty()
+    expect headline(tab) == "The cabin booms at 3,425 rpm"
+    go_to(tab, "logs")
+    tab.paste("Noise log", noise_text(drive_d().noise(2.5, booming)))
+    tab.paste("Pulse log", pulse_text(drive_d().pulses()))
+    expect status(tab, "clocks") == "2.43 s, estimated" and owns_up(tab) == (true, true)
+    tab.click("Load the example")
+  }
+}
+
+test "a curve that has no samples warns of an unchecked offset too" {
+  tab = open_with("100,70\n101,70", pulse_text(drive_d().pulses()))
+  go_to(tab, "curve")
+  expect headline(tab) == "No sound falls within a sweep" and tab.screen().contains(unchecked)
 }
 
 type Step = check | nudge | use_estimate | log | unit | per_turn | same_per_turn | smooth | reload

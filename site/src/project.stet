@@ -34,6 +34,8 @@ pub data Project {
   settings: Settings = Settings {},
   // In microseconds. It's none while the page's estimate is used.
   own_offset: Offset? = none,
+  // She has seen that the clocks line up at the estimate, for these logs and pulses per turn.
+  is_estimate_checked: Bool = false,
   choices: List<Choice> = [],
 }
 
@@ -64,6 +66,7 @@ pub fn Project.example() -> Project {
   Project {
     noise: Source { text: example.noise_log() },
     pulses: Source { text: example.pulse_log() },
+    is_estimate_checked: true,
   }
 }
 
@@ -79,12 +82,47 @@ pub fn Project.source(self, kind: LogKind) -> read Source {
   if kind is :noise { @noise } else { @pulses }
 }
 
-// An offset describes one pair of logs, and a choice describes a run in one pulse log. Neither may
-// be carried over to another recording, where it would quietly give a wrong curve.
+// The logs can't always settle the offset, so an estimate may be far out however well it fits.
+pub fn Project.needs_check(self) -> Bool { @own_offset is none and not @is_estimate_checked }
+
+pub fn Project.check_offset(edit self) {
+  claim not @needs_check()
+
+  // It changes nothing else, so it can't move the offset.
+  claim identical(self, Project { ..old self, is_estimate_checked: @is_estimate_checked })
+
+  @is_estimate_checked = true
+}
+
+// None goes back to the estimate.
+pub fn Project.set_offset(edit self, offset: Offset?) {
+  claim @own_offset == offset
+  claim @needs_check()
+    == (offset is none and (old @own_offset is not none or (old self).needs_check()))
+
+  if @own_offset == offset { return }
+  (@own_offset, @is_estimate_checked) = (offset, false)
+}
+
+// Of the settings, only the pulses per turn can move the estimate.
+pub fn Project.set_settings(edit self, settings: Settings) {
+  spec is_same = settings.pulses_per_turn == old @settings.pulses_per_turn
+  claim identical(self, Project {
+    ..old self,
+    settings,
+    is_estimate_checked: is_same and old @is_estimate_checked,
+  })
+
+  if settings.pulses_per_turn != @settings.pulses_per_turn { @is_estimate_checked = false }
+  @settings = settings
+}
+
+// An offset or a check describes one pair of logs, and a choice describes a run in one pulse log.
+// None may be carried over to another recording, where it would quietly give a wrong curve.
 pub fn Project.set_source(edit self, kind: LogKind, source: Source) {
   claim @source(kind) == source
   claim if (old self).source(kind) != source {
-    @own_offset is none and (kind is :noise or @choices.is_empty())
+    @needs_check() and (kind is :noise or @choices.is_empty())
   }
 
   // Nothing else of hers is lost.
@@ -96,7 +134,7 @@ pub fn Project.set_source(edit self, kind: LogKind, source: Source) {
   }
 
   if @source(kind) == source { return }
-  @own_offset = none
+  (@own_offset, @is_estimate_checked) = (none, false)
   match kind {
     :noise => @noise = source
     :pulses => (@pulses, @choices) = (source, [])

@@ -3,7 +3,7 @@
 // The engine idles at 1,000 rpm, and climbs to 3,000 three times, in 10, 9 and 4 seconds. The runs
 // measure 70, 76 and 90 dB, and 10 dB more from 2,000 to 2,200 rpm. Nothing is logged from 2,400
 // to 2,600 rpm. Slowing down is 120 dB, so one such sample would show in any average.
-import test_tabs { BrowserTab, css, open_tab }
+import test_tabs { BrowserTab, css, open_tab, wait }
 
 // The sound meter was started this many seconds before the tachometer.
 const meter_lead = 5.0
@@ -112,6 +112,10 @@ pub fn status(tab: BrowserTab, stage: Str) -> Text { tab.texts(css(".stage-{stag
 // The file that one of the Curve stage's buttons saves.
 pub fn exported(tab: BrowserTab, button: Str) -> Text {
   go_to(tab, "curve")
+
+  // The browser drops a download that comes too soon after ten others.
+  wait(2s)
+  earlier = tab.downloads().size
   tab.click(button)
-  (tab.downloads().last() else panic("there's a download")).text()
+  tab.downloads()[earlier].text()
 }

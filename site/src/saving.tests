@@ -1,5 +1,6 @@
 import test_tabs { css, open_tab, wait }
-import ./rig { go_to, headline, open_curve, rig_noise, rig_pulses, warnings }
+import ./example
+import ./rig { go_to, headline, open_curve, rig_noise, rig_pulses, status, warnings }
 
 with test_tabs
 
@@ -56,4 +57,16 @@ test "a project that was saved while the offset had no limit keeps its logs and 
   tab.reload()
   expect tab.texts(css(".stage-clocks small"))[0].ends_with(origin)
   expect tab.is_visible("1 of 3 accepted") and tab.value("Band width") == "200"
+}
+
+test "an estimate that was saved before there were checks is unchecked" {
+  (noise, pulses) = (json.encode(example.noise_log()), json.encode(example.pulse_log()))
+  tab = open_tab("/")
+  wait(1s)
+  tab.store(:session, key, """
+    \{"stet_version": 2, "noise": \{"text": {noise}}, "pulses": \{"text": {pulses}}}
+    """)
+  tab.reload()
+  expect status(tab, "clocks") == "3.22 s, estimated"
+  expect warnings(tab)[0].starts_with("The clock offset hasn't been checked")
 }

@@ -29,10 +29,16 @@ task keep_saved {
 
 pub fn show(next: Stage) { @stage = next }
 
-pub fn adjust(change: fn(edit Settings)) { change(edit @project.settings) }
+pub fn adjust(change: fn(edit Settings)) {
+  var settings = copy @project.settings
+  change(edit settings)
+  @project.set_settings(settings)
+}
 
 // None goes back to the estimate.
-pub fn set_offset(offset: Offset?) { @project.own_offset = offset }
+pub fn set_offset(offset: Offset?) { @project.set_offset(offset) }
+
+pub fn check_offset() { @project.check_offset() }
 
 pub fn choose(sweep: Sweep, is_accepted: Bool) {
   runs.choose(edit @project.choices, sweep, is_accepted)

@@ -158,15 +158,15 @@ fn offsets(tab: BrowserTab) -> List<Text> {
   })
 }
 
-fn is_one_estimate(shown: [Text], lowest: F64, highest: F64) -> Bool {
-  seconds = shown[0].strip_suffix(" s, estimated")?.to_float() else return false
+fn is_one_estimate(shown: [Text], origin: Str, lowest: F64, highest: F64) -> Bool {
+  seconds = shown[0].strip_suffix(" s, {origin}")?.to_float() else return false
   lowest <= seconds <= highest and shown.all(other => other == shown[0])
 }
 
 test "the example has one estimate, and its boom stays put, at every smoothing" with test_tabs {
   set_time_limit(120s)
   tab = open_tab("/")
-  expect is_one_estimate(offsets(tab), 3.1, 3.3)
+  expect is_one_estimate(offsets(tab), "checked", 3.1, 3.3)
   for window in smoothings {
     smooth(tab, window)
     expect tab.texts(css(".stage-curve small"))[0] is "Boom at 3,375 rpm" | "Boom at 3,425 rpm"
@@ -176,7 +176,7 @@ test "the example has one estimate, and its boom stays put, at every smoothing" 
 
 test "a jagged log has one good estimate, at every smoothing" with test_tabs {
   set_time_limit(120s)
-  expect is_one_estimate(offsets(open_drive_c()), 2.3, 2.7)
+  expect is_one_estimate(offsets(open_drive_c()), "estimated", 2.3, 2.7)
 }
 
 test "an offset that's set by hand stays as it was set, at every smoothing" with test_tabs {

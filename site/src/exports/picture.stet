@@ -6,7 +6,7 @@ import ../pipeline/curve { Point }
 import ../pipeline/peaks { Peak }
 import ../wording
 
-pub fn draw(points: [Point], peaks: [Peak], title: Str, caption: Str) -> Text {
+pub fn draw(points: [Point], peaks: [Peak], title: Str, caption: Str, cautions: Str) -> Text {
   frame = Frame { ..curve_shapes.frame_for(points), width: 900.0, height: 400.0 }
   picture: Html = """
     <svg xmlns="http://www.w3.org/2000/svg" width="1000" height="600" viewBox="0 0 1000 600"
@@ -15,6 +15,7 @@ pub fn draw(points: [Point], peaks: [Peak], title: Str, caption: Str) -> Text {
     <text x="30" y="42" font-size="24" font-weight="bold" fill="#12202c">{title}</text>
     <text x="30" y="66">{caption}</text>
     <text x="30" y="100" font-weight="bold">Sound level, dB</text>
+    <text x="970" y="100" font-weight="bold" text-anchor="end" fill="#b91c1c">{cautions}</text>
     <g transform="translate(70 112)">
     {curve_shapes.gaps(points).map(((from, to)) => gap(frame, from, to))}
     {grid(frame)}

@@ -5,7 +5,6 @@ import ../chart/axis { Axis }
 import ../chart/frame { Frame }
 import ../chart/plot { Key, Legend, Plot, Strip }
 import ../chart/series
-import ../pipeline/runs
 import ../pipeline/units { Offset, micros_per_second, seconds, shifted }
 import ../session
 import ../wording
@@ -24,7 +23,7 @@ pub view ClocksPanel() {
 
   <Heading title={finding(analysis.offset)}>
     "The sound should jump where each run begins, and drop where it ends. If it doesn't, drag "
-    "the lower chart sideways."
+    "the lower chart sideways. If it does, say that the clocks line up."
   </Heading>
   <OffsetWarning/>
   <div class="workspace">
@@ -44,10 +43,10 @@ pub view ClocksPanel() {
         <div>
           <dt>"Sound explained by the engine"</dt><dd>"{wording.whole(analysis.fit * 100.0)}%"</dd>
         </div>
-        if analysis.sweeps.map(runs.rate).max() is some(rate) {
+        if analysis.offset_shift is some(shift) {
           <div>
             <dt>"Shift per 0.1 s of error"</dt>
-            <dd>"up to {wording.whole(F64(rate) / 10.0)} rpm"</dd>
+            <dd>"up to {wording.whole(shift)} rpm"</dd>
           </div>
         }
       </dl>
@@ -87,6 +86,14 @@ view OffsetControls() {
 
     <button aria-pressed={session.project.own_offset == 0} on.click={session.set_offset(0)}>
       "They share a clock"
+    </button>
+    <button
+      class.primary={analysis.is_offset_unchecked}
+      disabled={session.project.own_offset is not none}
+      aria-pressed={session.project.is_estimate_checked}
+      on.click={session.check_offset()}
+    >
+      "The clocks line up"
     </button>
   </div>
 }

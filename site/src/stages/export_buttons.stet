@@ -38,7 +38,7 @@ fn download_sheet() {
 }
 
 fn download_picture(title: Str) {
-  text = picture.draw(analysis.points, analysis.peaks, title, caption())
+  text = picture.draw(analysis.points, analysis.peaks, title, caption(), cautions())
   Files.download(Files.from_bytes("noise-by-speed.svg", "image/svg+xml", text))
 }
 
@@ -56,4 +56,9 @@ fn caption() -> Text {
   if not odd.is_empty() { sentences.push("Not comparable: {wording.list(odd)}.") }
   if session.project.uses_example() { sentences.push("Made-up example data.") }
   sentences.join(" ")
+}
+
+// Why the curve may be wrong.
+fn cautions() -> Text {
+  if analysis.is_offset_unchecked { "The clock offset was not checked." } else { "" }
 }

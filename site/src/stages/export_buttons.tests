@@ -46,5 +46,5 @@ test "a picture owns up to example data, and to a run that isn't comparable" {
   tab = open_tab("/")
   tab.click("Average run 6")
   tab.click("Save picture")
-  expect tab.downloads()[0].text().contains("estimated. Not comparable: 6. Made-up example data.<")
+  expect tab.downloads()[0].text().contains("checked. Not comparable: 6. Made-up example data.<")
 }

@@ -4,6 +4,7 @@ import ../analysis
 import ../obstacles { Obstacle }
 import ../pipeline/runs { Run }
 import ../session
+import ../wording
 
 // A panel's heading, which gives the stage's finding, and a line about how it got there.
 pub view Heading(title: Str, children: view()) {
@@ -55,6 +56,19 @@ pub view OffsetWarning() {
     <Warning>
       "The sound hardly follows the engine, so the offset between the clocks is only a guess. "
       "Check that the logs are of one drive, and enter the offset if you know it."
+    </Warning>
+  }
+}
+
+pub view UncheckedWarning() {
+  if analysis.is_offset_unchecked {
+    <Warning>
+      "The clock offset hasn't been checked, and an estimate can be seconds out. "
+      if analysis.offset_shift is some(shift) {
+        "Each 0.1 s of error shifts the curve by up to {wording.whole(shift)} rpm. "
+      }
+
+      <button class="link" on.click={session.show(:clocks)}>"Check the clocks"</button>
     </Warning>
   }
 }

@@ -8,7 +8,7 @@ import ../wording
 import ./clocks_panel { ClocksPanel }
 import ./curve_panel { CurvePanel }
 import ./logs_panel { LogsPanel }
-import ./parts { Blocked }
+import ./parts { Blocked, UncheckedWarning }
 import ./pulses_panel { PulsesPanel }
 import ./runs_panel { RunsPanel }
 import ./speed_panel { SpeedPanel }
@@ -34,6 +34,8 @@ pub view Stages() {
   </tabs.Tabs>
   <tabs.Panel id="stages" class="panel">
     if blocking(session.stage) is some(obstacle) {
+      // That there's no curve can be the offset's doing too.
+      if obstacle is :no_samples { <UncheckedWarning/> }
       <Blocked obstacle={obstacle}/>
     } else {
       match session.stage {
