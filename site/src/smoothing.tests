@@ -8,7 +8,7 @@ import ./drives {
 import ./example
 import ./pipeline/logs
 import ./pipeline/pulses
-import ./rig { enter, go_to, headline, open_with, warnings }
+import ./rig { enter, exported, go_to, headline, open_with, warnings }
 
 const hesitates = "Hesitates on the way up"
 
@@ -38,10 +38,7 @@ fn verdicts(tab: BrowserTab) -> List<Text> {
 
 // The level of each band in the CSV, which is blank for a gap.
 fn exported_levels(tab: BrowserTab) -> List<Text> {
-  go_to(tab, "curve")
-  tab.click("Export CSV")
-  file = tab.downloads().last() else panic("there's a download")
-  file.text().lines()[1..].map(line => "{line.split(',').list()[3]}")
+  exported(tab, "Export CSV").lines()[1..].map(line => "{line.split(',').list()[3]}")
 }
 
 test "the example's third run hesitates and is unticked, at every smoothing" with test_tabs {
