@@ -4,6 +4,9 @@
 // measure 70, 76 and 90 dB, and 10 dB more from 2,000 to 2,200 rpm. Nothing is logged from 2,400
 // to 2,600 rpm. Slowing down is 120 dB, so one such sample would show in any average.
 import test_tabs { BrowserTab, css, open_tab, wait }
+import ./drives { booming, drive_d, noise_text, pulse_text }
+import ./pipeline/speed { PulsesPerTurn }
+import ./pipeline/units { Time }
 
 // The sound meter was started this many seconds before the tachometer.
 const meter_lead = 5.0
@@ -91,6 +94,16 @@ pub fn open_curve() -> BrowserTab {
   tab = open_rig()
   go_to(tab, "curve")
   tab.type("Band width", "200")
+  tab
+}
+
+// Opens the sound of drive D beside these pulses, with the true offset set by hand.
+pub fn open_drive_d(pulses: [Time], per_turn: PulsesPerTurn = 2) -> BrowserTab {
+  tab = open_with(noise_text(drive_d().noise(2.5, booming)), "")
+  enter(tab, "Pulses per turn", "{per_turn}")
+  tab.paste("Pulse log", pulse_text(pulses))
+  go_to(tab, "clocks")
+  enter(tab, "Add to noise times, s", "2.5")
   tab
 }
 
