@@ -46,3 +46,16 @@ test "one that's timed finely enough isn't, and gives the boom" {
   tab = open_drive_d(wheel.record(drive_d()), wheel.teeth)
   expect cautions(tab) == [false, false, false] and status(tab, "curve") == "Boom at 1,825 rpm"
 }
+
+// The margin at the top of a run is about 200 rpm.
+test "with any wheel and any clock, the curve reaches the top or its stage says why it may not" {
+  set_time_limit(300s)
+  (teeth, missing) = each((2, 0), (6, 0), (12, 1), (24, 0), (36, 1), (60, 2))
+  wheel = Wheel { teeth, missing, tick: each(50, 200, 500, 2000) }
+  first_run = Drive { legs: drive_d().legs[..3] }
+  tab = open_drive_d(wheel.record(first_run), teeth)
+  go_to(tab, "curve")
+  if warnings(tab).any(warning => warning.contains(caution)) { return }
+  top_band = exported(tab, "Export CSV").lines().last()?.cut(',').0.to_int() else 0
+  expect top_band >= 5200 and status(tab, "curve") == "Boom at 1,825 rpm"
+}
