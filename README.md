@@ -94,6 +94,9 @@ covers that.
   once pulses come within about four ticks of each other, a missed one may be a dropout or go unseen,
   and pulses that come faster than the ticks can't be counted. Runs then end early or have holes, so
   time a 60-2 wheel to 0.01 ms.
+- **Runs that may be cut short.** If a pulse log has more than ten dropouts, or more than ten pulses
+  that repeat the time before them, the Pulses and Curve stages and the picture say that it may have
+  cut runs short. With ten or fewer of each they don't, though even one dropout can end a run early.
 - **The clock offset** is only an estimate, unless you set it, and Smoothing never moves it. The same
   logs, units and pulses per turn always give the same estimate, and the same word on whether it's a
   guess. The page smooths the speed for this by itself, by 0.2 s, or up to 1 s if that explains the

@@ -5,6 +5,7 @@ import ./pipeline/bands
 import ./pipeline/clocks
 import ./pipeline/curve
 import ./pipeline/logs
+import ./pipeline/losses { count_losses }
 import ./pipeline/peaks { find_peaks }
 import ./pipeline/pulses
 import ./pipeline/runs { assess, rate }
@@ -28,6 +29,7 @@ live least_prominence = session.project.settings.least_prominence
 pub live noise_log = logs.read_noise(@noise_source.text, @noise_source.unit)
 pub live pulse_log = logs.read_pulses(@pulse_source.text, @pulse_source.unit)
 pub live mended = pulses.mend(@pulse_log.rows)
+pub live losses = count_losses(@pulse_log.rows, @mended.repairs)
 pub live trace = speed.measure(@mended, @pulses_per_turn, @window)
 live slowdowns = find_slowdowns(@mended, @pulses_per_turn)
 pub live estimate = clocks.estimate(@mended, @pulses_per_turn, @noise_log.rows)

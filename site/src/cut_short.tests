@@ -47,6 +47,39 @@ test "one that's timed finely enough isn't, and gives the boom" {
   expect cautions(tab) == [false, false, false] and status(tab, "curve") == "Boom at 1,825 rpm"
 }
 
+// Drive D's pulses, with some written twice, and a silence of six pulses after some others.
+fn with_losses(dropouts: Int, repeats: Int) -> List<Time> {
+  var times = List<Time>()
+  for index, time in drive_d().pulses() {
+    (stretch, place) = (index / 400, index % 400)
+    if not (stretch < dropouts and 100 <= place < 106) { times.push(time) }
+    if stretch < repeats and place == 300 { times.push(time) }
+  }
+
+  times
+}
+
+test "ten dropouts and ten repeated times pass without a warning" {
+  set_time_limit(120s)
+  tab = open_drive_d(with_losses(each(0, 10), 10))
+  expect cautions(tab) == [false, false, false]
+}
+
+test "eleven of either don't, and both stages give the count" {
+  set_time_limit(120s)
+  (dropouts, repeats, count) = each(
+    (11, 0, "11 dropouts"),
+    (0, 11, "11 pulses that repeat the time before them"),
+    (1, 12, "1 dropout and 12 pulses that repeat the time before them"),
+  )
+  tab = open_drive_d(with_losses(dropouts, repeats))
+  expect cautions(tab) == [true, true, true]
+  for stage in ["pulses", "curve"] {
+    go_to(tab, stage)
+    expect warnings(tab) == ["{caution}. It has {count}. Check the sensor, or log finer times."]
+  }
+}
+
 // The margin at the top of a run is about 200 rpm.
 test "with any wheel and any clock, the curve reaches the top or its stage says why it may not" {
   set_time_limit(300s)

@@ -1,5 +1,6 @@
 // How numbers and verdicts are written wherever the page or an export shows them.
 import ./pipeline/curve { Average, Point }
+import ./pipeline/losses { Losses }
 import ./pipeline/runs { Run }
 import ./pipeline/units
 
@@ -37,6 +38,17 @@ pub fn verdict(run: Run) -> Text {
 
 fn percent_off(run: Run) -> Text {
   whole((F64(runs.rate(run.sweep)) / F64(run.typical_rate) - 1.0).abs() * 100.0)
+}
+
+pub const cut_short = "The pulse log may have cut runs short."
+
+pub fn losses(found: Losses) -> Text {
+  counts = [
+    (found.dropouts, "dropout", "dropouts"),
+    (found.repeats, "pulse that repeats the time before it", "pulses that repeat the time before them"),
+  ]
+
+  counts.filter(it => it.0 > 0).map(((count, one, many)) => count.with_noun(one, many)).join(" and ")
 }
 
 // Lists a few numbers in a sentence, and counts the rest.

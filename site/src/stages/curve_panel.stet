@@ -5,7 +5,7 @@ import ../wording
 import ./curve_chart { CurveChart }
 import ./curve_tables { BandTable, PeakTable }
 import ./export_buttons { ExportButtons }
-import ./parts { Heading, OffsetWarning, Slider, UncheckedWarning, Warning }
+import ./parts { CutShortWarning, Heading, OffsetWarning, Slider, UncheckedWarning, Warning }
 import ./run_table { RunSwitch }
 
 pub view CurvePanel() {
@@ -13,6 +13,7 @@ pub view CurvePanel() {
     <Heading title={finding()}>{explanation()}</Heading>
     if not analysis.points.is_empty() { <ExportButtons title={finding()}/> }
   </div>
+  <CutShortWarning/>
   <UncheckedWarning/>
   <OffsetWarning/>
   <div class="workspace">

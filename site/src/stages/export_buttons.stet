@@ -60,5 +60,8 @@ fn caption() -> Text {
 
 // Why the curve may be wrong.
 fn cautions() -> Text {
-  if analysis.is_offset_unchecked { "The clock offset was not checked." } else { "" }
+  var sentences = List<Text>()
+  if analysis.losses.may_cut_runs() { sentences.push(wording.cut_short) }
+  if analysis.is_offset_unchecked { sentences.push("The clock offset was not checked.") }
+  sentences.join(" ")
 }

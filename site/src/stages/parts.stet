@@ -73,6 +73,15 @@ pub view UncheckedWarning() {
   }
 }
 
+pub view CutShortWarning() {
+  if analysis.losses.may_cut_runs() {
+    <Warning>
+      "{wording.cut_short} It has {wording.losses(analysis.losses)}. Check the sensor, or log "
+      "finer times."
+    </Warning>
+  }
+}
+
 // A run's number, in the color that it has on every chart.
 pub view RunBadge(run: Run) {
   <span class="run-badge hue-of-{run.number % 8}" class.rejected={not run.is_accepted}>

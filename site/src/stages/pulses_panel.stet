@@ -7,7 +7,7 @@ import ../chart/series
 import ../pipeline/pulses { Fault, Repair }
 import ../pipeline/units { seconds }
 import ../wording
-import ./parts { Heading, Warning }
+import ./parts { CutShortWarning, Heading, Warning }
 import ./repair_view { RepairCloseUp }
 
 data RepairRow { index: Int, time: F64, fault: Text, remedy: Text }
@@ -29,6 +29,7 @@ pub view PulsesPanel() {
     "Each gap is compared with the twenty around it. A pulse that comes too soon is removed, and "
     "up to {pulses.most_missed} missed in a row are filled in. A longer silence is left unknown."
   </Heading>
+  <CutShortWarning/>
   if @repairs.size * 10 > analysis.pulse_log.rows.size {
     <Warning>
       "More than one pulse in ten needed mending, so check the speed in the next stage with care."

@@ -8,7 +8,7 @@ import ../wording
 import ./clocks_panel { ClocksPanel }
 import ./curve_panel { CurvePanel }
 import ./logs_panel { LogsPanel }
-import ./parts { Blocked, UncheckedWarning }
+import ./parts { Blocked, CutShortWarning, UncheckedWarning }
 import ./pulses_panel { PulsesPanel }
 import ./runs_panel { RunsPanel }
 import ./speed_panel { SpeedPanel }
@@ -34,7 +34,8 @@ pub view Stages() {
   </tabs.Tabs>
   <tabs.Panel id="stages" class="panel">
     if blocking(session.stage) is some(obstacle) {
-      // That there's no curve can be the offset's doing too.
+      // That there's no curve can be the pulse log's doing too, or the offset's.
+      if session.stage is :curve { <CutShortWarning/> }
       if obstacle is :no_samples { <UncheckedWarning/> }
       <Blocked obstacle={obstacle}/>
     } else {
