@@ -1,8 +1,8 @@
 // Typing in a log drops the work that went with it, so it has to be possible to undo.
-import test_tabs { BrowserTab }
+import test_tabs { BrowserTab, css, wait }
 import ./drives { drive_d }
 import ./project { LogKind }
-import ./rig { go_to, open_drive_d, status }
+import ./rig { go_to, open_drive_d, open_with, rig_pulses, speed_as_noise, status }
 
 with test_tabs
 
@@ -34,4 +34,39 @@ test "a line that's typed in a log can be undone, with the offset and the choice
   tab.click("Undo")
   expect tab.value(kind.title) == log
   expect status(tab, "clocks") == "2.50 s, set by hand" and status(tab, "runs") == "2 of 3 accepted"
+}
+
+// The two logs, and what each stage has made of them.
+fn everything(tab: BrowserTab) -> List<Text> {
+  go_to(tab, "logs")
+  LogKind.all.map(kind => tab.value(kind.title)) + tab.texts(css(".stage small"))
+}
+
+fn open_with_work(clocks_button: Str, has_choice: Bool) -> BrowserTab {
+  tab = open_with(speed_as_noise(), rig_pulses())
+  go_to(tab, "clocks")
+  if clocks_button != "" { tab.click(clocks_button) }
+  go_to(tab, "runs")
+  if has_choice { tab.click("Average run 1") }
+  tab
+}
+
+test "whatever work typing drops, and in whichever logs, Undo brings all of it back" {
+  set_time_limit(300s)
+  tab = open_with_work(each("", "They share a clock", "The clocks line up"), each(false, true))
+  kinds = [each(LogKind.all), each(LogKind.all)]
+  var before_loss: List<Text>? = none
+  for kind in kinds {
+    before = everything(tab)
+
+    // A blank line changes no result, unless work is dropped with it.
+    type_on(tab, kind, "\n\n")
+    if before_loss is none and everything(tab)[2..] != before[2..] { before_loss = before }
+    expect tab.is_visible("Undo") == (before_loss is not none)
+    wait(4s)
+  }
+
+  expected = before_loss else return
+  tab.click("Undo")
+  expect everything(tab) == expected and not tab.is_visible("Undo")
 }
