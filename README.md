@@ -135,8 +135,11 @@ covers that.
   Its speed is its band's center. A peak is looked for across gaps, and one beside a gap says so.
 - **A changed log** drops your offset or your check, and a changed pulse log drops your choice of runs.
 - **Undo** is offered when a log of yours is cleared, replaced or given another unit. It lasts ten
-  seconds, or until you enter another log. Typing in a log has only the field's own undo, which
-  doesn't bring back an offset or a choice of runs.
+  seconds, or until you enter another log.
+- **Typing in a log** offers Undo when a keystroke drops an offset, a check or a choice. It lasts ten
+  seconds even if you type on, unless you replace a log. It brings those back with both logs as they
+  were before that keystroke, and keeps your settings, so a check only returns for the same pulses per
+  turn. If you do new work meanwhile and type over that, Undo brings back the new work.
 - **Your work** outlasts a reload, but not the tab. If the logs are too large for the browser to
   keep, the page says so. A log of 700,000 pulses takes two or three seconds to go through.
 

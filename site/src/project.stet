@@ -117,6 +117,11 @@ pub fn Project.set_settings(edit self, settings: Settings) {
   @settings = settings
 }
 
+// Whether a change to this log would drop an offset, a check or a choice.
+pub fn Project.has_work_on(self, kind: LogKind) -> Bool {
+  not @needs_check() or (kind is :pulses and not @choices.is_empty())
+}
+
 // An offset or a check describes one pair of logs, and a choice describes a run in one pulse log.
 // None may be carried over to another recording, where it would quietly give a wrong curve.
 pub fn Project.set_source(edit self, kind: LogKind, source: Source) {
@@ -133,10 +138,25 @@ pub fn Project.set_source(edit self, kind: LogKind, source: Source) {
     @noise == old @noise
   }
 
+  claim (old self).has_work_on(kind)
+    or identical(self, Project { ..old self, noise: @noise, pulses: @pulses })
+
   if @source(kind) == source { return }
   (@own_offset, @is_estimate_checked) = (none, false)
   match kind {
     :noise => @noise = source
     :pulses => (@pulses, @choices) = (source, [])
   }
+}
+
+// Both logs go back together, since an offset is only right for the pair. The settings stay.
+pub fn Project.undo_typing(edit self, before: Project) {
+  claim @noise == before.noise and @pulses == before.pulses
+  claim @own_offset == before.own_offset and @choices == before.choices
+  claim identical(@settings, old @settings)
+  claim @is_estimate_checked
+    == (before.is_estimate_checked and @settings.pulses_per_turn == before.settings.pulses_per_turn)
+
+  settings = replace(edit self, before).settings
+  @set_settings(settings)
 }

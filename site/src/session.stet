@@ -19,6 +19,9 @@ pub var project = saving.load() else Project.example()
 pub var stage = Stage.curve
 pub var is_saved = true
 
+// What offer_typing_undo would bring back, while it's running.
+var before_typing = Project {}
+
 // The wait saves a slider's last value, and not each one on the way.
 task keep_saved {
   restart on @project
@@ -50,20 +53,40 @@ pub fn forget_choices() { @project.choices.clear() }
 pub fn replace_source(kind: LogKind, source: Source) {
   before = copy @project
   if before.source(kind) == source { return }
+  offer_typing_undo.stop()
   set_source(kind, source)
   if before.source(kind).is_own() {
     offer_undo(before, "The {kind.title.lower_ascii()} was changed.")
   }
 }
 
-pub fn set_source(kind: LogKind, source: Source) {
+// For a keystroke. The field's own undo brings back the text, but not the work that went with it.
+pub fn type_in(kind: LogKind, source: Source) {
+  if @project.has_work_on(kind) and @project.source(kind) != source {
+    // If she has just lost the offset by typing in the noise log, one Undo brings back both.
+    is_sequel = offer_typing_undo.running
+      and @project.needs_check()
+      and @before_typing.pulses == @project.pulses
+    if is_sequel { @before_typing.choices = @project.choices } else { @before_typing = @project }
+    offer_typing_undo(kind)
+  }
+
+  set_source(kind, source)
+}
+
+fn set_source(kind: LogKind, source: Source) {
   // An Undo that's still on offer would now throw this log away.
   if source.is_own() { offer_undo.stop() }
 
   (had_offset, had_choices) = (@project.own_offset is not none, not @project.choices.is_empty())
+  had_check = @project.is_estimate_checked
   @project.set_source(kind, source)
   if had_offset and @project.own_offset is none {
     toasts.show("The log has changed, so the clock offset is estimated again.")
+  }
+
+  if had_check and @project.needs_check() {
+    toasts.show("The log has changed, so the clock offset needs checking again.")
   }
 
   if had_choices and @project.choices.is_empty() {
@@ -72,6 +95,7 @@ pub fn set_source(kind: LogKind, source: Source) {
 }
 
 pub fn swap_logs() {
+  offer_typing_undo.stop()
   (noise, pulses) = (copy @project.noise, copy @project.pulses)
   set_source(:noise, pulses)
   set_source(:pulses, noise)
@@ -89,6 +113,7 @@ pub fn load_example() {
 
 // If this loses a log of the engineer's own, she's told, and can undo it.
 fn replace_project(next: Project, notice: Text) {
+  offer_typing_undo.stop()
   before = replace(edit @project, next)
   if before.has_own_log() { offer_undo(before, notice) }
 }
@@ -96,5 +121,16 @@ fn replace_project(next: Project, notice: Text) {
 action offer_undo(before: Project, notice: Text) {
   restart if running
 
-  if await toasts.show_with_button(notice, "Undo") { @project = before }
+  if await toasts.show_with_button(notice, "Undo") {
+    offer_typing_undo.stop()
+    @project = before
+  }
+}
+
+action offer_typing_undo(kind: LogKind) {
+  restart if running
+
+  if await toasts.show_with_button("You typed in the {kind.title.lower_ascii()}.", "Undo") {
+    @project.undo_typing(@before_typing)
+  }
 }

@@ -1,8 +1,8 @@
 // Typing in a log drops the work that went with it, so it has to be possible to undo.
-import test_tabs { BrowserTab, css, wait }
+import test_tabs { BrowserTab, css, open_tab, wait }
 import ./drives { drive_d }
 import ./project { LogKind }
-import ./rig { go_to, open_drive_d, open_with, rig_pulses, speed_as_noise, status }
+import ./rig { enter, go_to, open_drive_d, open_with, rig_pulses, speed_as_noise, status }
 
 with test_tabs
 
@@ -69,4 +69,57 @@ test "whatever work typing drops, and in whichever logs, Undo brings all of it b
   expected = before_loss else return
   tab.click("Undo")
   expect everything(tab) == expected and not tab.is_visible("Undo")
+}
+
+test "the offer lasts ten seconds from the keystroke that dropped her work, as she types on" {
+  tab = open_with_work("They share a clock", false)
+  for _ in 0..3 {
+    type_on(tab, :pulses, "#")
+    wait(3s)
+  }
+
+  wait(900ms)
+  expect tab.is_visible("Undo")
+  wait(1s)
+  expect not tab.is_visible("Undo")
+}
+
+test "Undo keeps later settings, and brings back no check for other pulses per turn" {
+  (per_turn, origin) = each(("2", "checked"), ("1", "estimated"))
+  tab = open_with_work("The clocks line up", false)
+  type_on(tab, :noise, "\n")
+  enter(tab, "Pulses per turn", per_turn)
+  go_to(tab, "speed")
+  tab.type("Smoothing", "400")
+  tab.click("Undo")
+  expect status(tab, "clocks").ends_with(origin)
+  expect tab.value("Pulses per turn") == per_turn and tab.value("Smoothing") == "400"
+}
+
+test "if typing drops a newer offset, that's the one that comes back" {
+  tab = open_with_work("They share a clock", false)
+  type_on(tab, :noise, "\n")
+  go_to(tab, "clocks")
+  enter(tab, "Add to noise times, s", "0.25")
+  before = everything(tab)
+  type_on(tab, :pulses, "\n")
+  tab.click("Undo")
+  expect everything(tab) == before and status(tab, "clocks") == "0.25 s, set by hand"
+}
+
+test "a log that's pasted after typing has the only Undo" {
+  tab = open_with_work("They share a clock", false)
+  type_on(tab, :noise, "\n")
+  before = everything(tab)
+  tab.paste("Pulse log", "1\n2")
+  tab.click("Undo")
+  expect everything(tab) == before and not tab.is_visible("Undo")
+}
+
+test "typing in the example offers its check back" {
+  tab = open_tab("/")
+  type_on(tab, :noise, "\n")
+  expect tab.is_visible("The log has changed, so the clock offset needs checking again.")
+  tab.click("Undo")
+  expect status(tab, "clocks") == "3.22 s, checked"
 }

@@ -124,7 +124,7 @@ view LogBox(kind: LogKind, shape: Str, sample: Str, summary: Str, flaws: Flaws) 
       wrap="off"
       readonly={@is_long}
       value={if @is_long { "{@source.text.first_bytes(excerpt_size)}…" } else { @source.text }}
-      on.input={session.set_source(kind, Source { text: value, unit: @source.unit })}
+      on.input={session.type_in(kind, Source { text: value, unit: @source.unit })}
       on.paste={paste(event)}
     ></textarea>
     <p class="summary">{summary}</p>
