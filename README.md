@@ -34,8 +34,8 @@ The page opens on a made-up drive. Press **Use my own logs**, and go through the
 |-|-|-|
 | Levels are averaged as energy, and each accepted run weighs the same. | A run's level in a band is 10 log₁₀ of the mean of 10^(L/10) over its own samples. The band's level is the same mean of one level for each run that has a sample there, and its lowest and highest are the least and the greatest of those. | How accurate the floating-point result is, and the standard deviation. |
 | No sample from a clear slowdown is in any run, whatever the smoothing and whatever you tick. | No run has a sample from a slowdown that was found. A sweep keeps just those of its other samples at which the measured speed is known, and rises for two more readings on each side, outside any blind spot (see below). | That the real engine's slowdowns are all found, as in the next row, or else are in a blind spot. |
-| Every clear slowdown is found, unless missed pulses hide it. | Each glimpse (see below) is the true mean speed over whole turns. Wherever the glimpses fall one after another for 0.5 s and lose 50 rpm, a slowdown covers all of that, unless the log is jagged there or ever passes 16,000 rpm. Each slowdown begins at least 0.5 s before it ends, and is measured to lose at least 50 rpm. | That glimpses are taken all through the log, that a real clear slowdown shows in them from its start to its end, and that a sound log isn't judged to be jagged. |
-| The speed follows the pulses. | Each reading is the mean speed, to the nearest rpm, over the fewest whole turns that fill the smoothing. A sample's speed is within 1 rpm of the line between two readings, and no line crosses a dropout. | That the readings leave out no part of the log, and so follow the real engine. |
+| Every clear slowdown is found, unless missed pulses hide it. | Each glimpse (see below) is the true mean speed over whole turns. Wherever the glimpses fall one after another for 0.5 s and lose 50 rpm, a slowdown covers all of that, unless the log is jagged there or ever passes 16,000 rpm. Each slowdown begins at least 0.5 s before it ends, and is measured to lose at least 50 rpm, or 42 if it goes under 600 rpm (1,200 with a half). | That glimpses are taken all through the log, that a real clear slowdown shows in them from its start to its end, and that a sound log isn't judged to be jagged. |
+| The speed follows the pulses. | Each reading is the mean speed, to the nearest rpm, over the fewest whole turns that fill the smoothing, or pairs of turns with a half. A sample's speed is within 1 rpm of the line between two readings, and no line crosses a dropout. | That the readings leave out no part of the log, and so follow the real engine. |
 | Every rising sweep is cut out. | Wherever the readings climb at 20 rpm/s or more at every step, and gain the least rise, one sweep has all of them. Each sweep ends that far above its lowest reading, and sweeps never overlap. | Where a sweep ends or carries on through a dip. |
 | Each kept sample falls in exactly one band. | The bands are of one width, start at multiples of it, leave no holes and don't overlap. Every sample of an accepted run is in its own band, and nothing from a rejected run is in any. | |
 | Empty bands stay gaps. | A band has no level just when no accepted run has a sample in it, and then has no dot on the average's line. | That the lines break there, and that the tables and exports leave it blank. |
@@ -56,10 +56,11 @@ them with a recording that's simple enough to work out by hand (site/src/rig.tes
 A **clear slowdown** is one in which the engine's speed falls for 0.5 s or more, and loses 100 rpm or
 more. These are found from the pulses, whatever the smoothing, so long as the pulses are sound or
 mended, and their times are logged to 0.1 ms or finer. The search goes by *glimpses*, which are mean
-speeds over about 0.1 s, with lone spikes taken out.
+speeds over about 0.1 s, or as little as 0.06 s at low speeds, with lone spikes taken out.
 
 Missed pulses that leave 0.1 s or more untimed can hide a small clear slowdown, even once they're
-restored. With one pulse to a turn, that takes one of them below 1,200 rpm, or four below 3,000. So
+restored. With one pulse to a turn, that takes one of them below 1,200 rpm, or four below 3,000. With 0.5 to
+a turn, those speeds double. So
 that hole and half a second on each side are a **blind spot**, from which no sample is used. The run
 keeps its verdict and its tick, so one with a hidden lift-off can be comparable. The Runs stage names
 each run that a blind spot overlaps.
@@ -89,7 +90,8 @@ covers that.
   a bounce in the first fifth of the gap, and later ones count as uneven teeth. Up to four missed in
   a row are restored. A longer silence, or a gap that isn't near a whole number of the usual ones, is
   a dropout, and samples taken during it aren't used. The first few gaps of a log can pass for
-  dropouts, if the speed changes fast there.
+  dropouts, if the speed changes fast there. With few pulses to a turn, so can a sharp change at a low
+  speed, or its pulses can pass for doubles.
 - **Rounded times** aren't taken for faults, if the logger's tick is a round one of up to 1 ms. But
   once pulses come within about four ticks of each other, a missed one may be a dropout or go unseen,
   and pulses that come faster than the ticks can't be counted. Runs then end early or have holes, so

@@ -1,6 +1,7 @@
 // A pulse log that's too coarse or too patchy ends runs early, and the page has to say so.
 import test_tabs { BrowserTab }
 import ./drives { Drive, drive_d, logged }
+import ./pipeline/speed { PulsesPerTurn }
 import ./pipeline/units { Time }
 import ./rig { exported, go_to, open_drive_d, status, warnings }
 
@@ -13,7 +14,7 @@ data Wheel { teeth: Int, missing: Int = 0, tick: Int }
 
 fn Wheel.record(self, drive: Drive) -> List<Time> {
   var times = List<Time>()
-  for index, time in drive.pulse_seconds(@teeth) {
+  for index, time in drive.pulse_seconds(PulsesPerTurn(@teeth)) {
     if index % @teeth < @teeth - @missing { times.push(logged(time, @tick)) }
   }
 
@@ -33,7 +34,8 @@ fn cautions(tab: BrowserTab) -> List<Bool> {
 test "a wheel that's timed too coarsely for its teeth is warned of" {
   set_time_limit(180s)
   wheel = each(Wheel { teeth: 60, missing: 2, tick: 100 }, Wheel { teeth: 12, tick: 1000 })
-  expect cautions(open_drive_d(wheel.record(drive_d()), wheel.teeth)) == [true, true, true]
+  expect cautions(open_drive_d(wheel.record(drive_d()), PulsesPerTurn(wheel.teeth)))
+    == [true, true, true]
 }
 
 test "one that's timed finely enough isn't, and gives the boom" {
@@ -43,7 +45,7 @@ test "one that's timed finely enough isn't, and gives the boom" {
     Wheel { teeth: 60, tick: 100 },
     Wheel { teeth: 4, tick: 1000 },
   )
-  tab = open_drive_d(wheel.record(drive_d()), wheel.teeth)
+  tab = open_drive_d(wheel.record(drive_d()), PulsesPerTurn(wheel.teeth))
   expect cautions(tab) == [false, false, false] and status(tab, "curve") == "Boom at 1,825 rpm"
 }
 
@@ -86,7 +88,7 @@ test "with any wheel and any clock, the curve reaches the top or its stage says 
   (teeth, missing) = each((2, 0), (6, 0), (12, 1), (24, 0), (36, 1), (60, 2))
   wheel = Wheel { teeth, missing, tick: each(50, 200, 500, 2000) }
   first_run = Drive { legs: drive_d().legs[..3] }
-  tab = open_drive_d(wheel.record(first_run), teeth)
+  tab = open_drive_d(wheel.record(first_run), PulsesPerTurn(teeth))
   go_to(tab, "curve")
   if warnings(tab).any(warning => warning.contains(caution)) { return }
   top_band = exported(tab, "Export CSV").lines().last()?.cut(',').0.to_int() else 0

@@ -1,11 +1,12 @@
 // Makes up a test drive, so that the page has something to show and the tests have a recording
 // whose truth is known. It has all the troubles that the stages are there to deal with.
 import random
+import ./pipeline/speed { PulsesPerTurn }
 
 // Both logs begin with this, so the page can tell if either is still in use.
 pub const remark = "# A made-up example"
 
-pub const pulses_per_turn = 2
+pub const pulses_per_turn: PulsesPerTurn = 2
 
 // The sound meter was started this many seconds after the tachometer.
 pub const meter_delay = 3.2

@@ -3,7 +3,7 @@ import random
 import ./drives { Drive, idle, logged, loud_when_slowing, runs_at, smoothings }
 import ./pipeline/pulses { Mended }
 import ./pipeline/runs { Verdict }
-import ./pipeline/speed { PulsesPerTurn }
+import ./pipeline/speed { PulsesPerTurn, cycle_of }
 import ./pipeline/units { Offset, Time }
 
 // How a tachometer writes its log. `tick` is in microseconds.
@@ -13,7 +13,7 @@ fn pick<T: Copy>(edit rng: random.Rng, choices: [T]) -> T { choices[rng.below(ch
 
 fn draw_tachometer(edit rng: random.Rng) -> Tachometer {
   Tachometer {
-    per_turn: PulsesPerTurn(pick(edit rng, [1, 2, 3, 6])),
+    per_turn: pick<PulsesPerTurn>(edit rng, [0.5, 1, 1.5, 2, 2.5, 3, 6]),
     tick: pick(edit rng, [1, 100]),
     has_uneven_teeth: rng.chance(0.5),
     fault_chance: pick(edit rng, [0.0, 0.005]),
@@ -26,8 +26,13 @@ fn Tachometer.record(self, drive: Drive, edit rng: random.Rng) -> Mended {
   var times = List<Time>(), last_fault = 0
   for index in 0..exact.size - 1 {
     gap = exact[index + 1] - exact[index]
-    time =
-      exact[index] + (if @has_uneven_teeth and index % @per_turn == 1 { gap / 20.0 } else { 0.0 })
+    time = exact[index]
+      + (if @has_uneven_teeth and index % cycle_of(@per_turn).pulses == 1 {
+        gap / 20.0
+      } else {
+        0.0
+      })
+
     is_faulty = index > last_fault + 20 and rng.chance(@fault_chance)
     if is_faulty { last_fault = index }
     if is_faulty and rng.chance(0.5) { continue }
@@ -156,6 +161,20 @@ test "no sample is kept from a slow engine's lift-off, whichever pulses are miss
     early_loss: pick(edit rng, [20.0, 50.0, 80.0]),
     idling: 2.0 + rng.float(),
     per_turn: PulsesPerTurn(1 + rng.below(3)),
+  }
+
+  for missed in 0..=pulses.most_missed { expect dip.leaks(missed, 1.1 * rng.float() - 0.4) == [] }
+}
+
+test "nor with a half, from 900 rpm up" (seed: u32) {
+  var rng = random.new(seed)
+  rates = [100.0, 300.0, 800.0, 1500.0, 3000.0]
+  dip = LowDip {
+    top: 900.0 + pick(edit rng, [400.0, 3000.0]) * rng.float(),
+    rates: (pick(edit rng, rates), pick(edit rng, rates)),
+    early_loss: pick(edit rng, [20.0, 50.0, 80.0]),
+    idling: 2.0 + rng.float(),
+    per_turn: pick<PulsesPerTurn>(edit rng, [0.5, 0.5, 1.5, 2.5]),
   }
 
   for missed in 0..=pulses.most_missed { expect dip.leaks(missed, 1.1 * rng.float() - 0.4) == [] }

@@ -28,6 +28,37 @@ pub data Settings {
   cylinders: Cylinders = 4,
 }
 
+pub Settings is Json {
+  version = 2
+
+  fn upgrade(take old: SettingsV1) -> Settings {
+    Settings {
+      pulses_per_turn: PulsesPerTurn(old.pulses_per_turn),
+      window: old.window,
+      least_rise: old.least_rise,
+      tolerance: old.tolerance,
+      band_width: old.band_width,
+      least_prominence: old.least_prominence,
+      cylinders: old.cylinders,
+    }
+  }
+}
+
+// The settings as they were saved while the pulses per turn had to be whole.
+data SettingsV1 {
+  pulses_per_turn: WholePulsesPerTurn = 2,
+  window: WindowMillis = 200,
+  least_rise: LeastRise = 1000,
+  tolerance: Tolerance = 25,
+  band_width: Width = 50,
+  least_prominence: LeastProminence = 2.0,
+  cylinders: Cylinders = 4,
+}
+
+type WholePulsesPerTurn = Int where 1 <= it <= 3600
+
+pub SettingsV1 is Json
+
 pub data Project {
   noise: Source = Source {},
   pulses: Source = Source {},

@@ -70,3 +70,27 @@ test "an estimate that was saved before there were checks is unchecked" {
   expect status(tab, "clocks") == "3.22 s, estimated"
   expect warnings(tab)[0].starts_with("The clock offset hasn't been checked")
 }
+
+test "settings that were saved while the pulses per turn were whole are unchanged" {
+  (version, count) = (each("", `"stet_version": 2,`), each("1", "3", "3600"))
+  tab = open_tab("/")
+  wait(1s)
+  tab.store(:session, key, """
+    \{{version} "settings": \{"pulses_per_turn": {count}, "window": 350, "least_rise": 700,
+      "tolerance": 40, "band_width": 200, "least_prominence": 3.5, "cylinders": 6}}
+    """)
+  tab.reload()
+  go_to(tab, "logs")
+  expect tab.value("Pulses per turn") == count
+  wait(1s)
+  saved = json.decode_saved<Project>(tab.stored(:session, key) else "")
+  expect saved.settings == project.Settings {
+    pulses_per_turn: saved.settings.pulses_per_turn,
+    window: 350,
+    least_rise: 700,
+    tolerance: 40,
+    band_width: 200,
+    least_prominence: 3.5,
+    cylinders: 6,
+  }
+}

@@ -45,10 +45,17 @@ pub const cut_short = "The pulse log may have cut runs short."
 pub fn losses(found: Losses) -> Text {
   counts = [
     (found.dropouts, "dropout", "dropouts"),
-    (found.repeats, "pulse that repeats the time before it", "pulses that repeat the time before them"),
+    (
+      found.repeats,
+      "pulse that repeats the time before it",
+      "pulses that repeat the time before them",
+    ),
   ]
 
-  counts.filter(it => it.0 > 0).map(((count, one, many)) => count.with_noun(one, many)).join(" and ")
+  counts
+    .filter(it => it.0 > 0)
+    .map(((count, one, many)) => count.with_noun(one, many))
+    .join(" and ")
 }
 
 // Lists a few numbers in a sentence, and counts the rest.

@@ -1,5 +1,6 @@
 import random
 import ../drives { Drive, idle }
+import ./speed { PulsesPerTurn }
 
 // Sixty pulses, 10 ms apart.
 fn steady() -> List<Time> { List.filled_by(60, index => index * 10_000) }
@@ -18,7 +19,8 @@ pub fn unmended(logged: [Time]) -> Mended {
 // At one pulse to a turn, the gaps can change faster than the claim about steady logs allows.
 test "a real drive's pulses are left alone, however hard it pulls" (per_turn: u8, pull: u8) {
   drive = Drive { legs: [(1.0, idle), (0.7 + F64(pull) / 20.0, 5000.0), (1.0, idle), (1.0, idle)] }
-  logged = drive.pulse_seconds(1 + Int(per_turn) % 6).map(time => drives.logged(time, 100))
+  logged =
+    drive.pulse_seconds(PulsesPerTurn(1 + Int(per_turn) % 6)).map(time => drives.logged(time, 100))
   expect mend(logged) == unmended(logged)
 }
 
@@ -35,7 +37,7 @@ test "rounding alone is never mended, while each pulse has a time of its own" (
   top_rpm = 3000 + 20 * Int(top)
   per_turn = 1 + Int(teeth) % min(60_000_000 / (top_rpm * tick), 3600)
   drive = Drive { legs: [(1.0, idle), (2.5, F64(top_rpm)), (2.0, idle), (1.0, idle)] }
-  logged = drive.pulse_seconds(per_turn).map(time => drives.logged(time, tick))
+  logged = drive.pulse_seconds(PulsesPerTurn(per_turn)).map(time => drives.logged(time, tick))
   expect mend(logged).repairs.size == 0
 }
 
@@ -89,7 +91,8 @@ test "a log in which every pulse bounces is halved" {
 
 test "bounces are removed, however many pulses in a row have one" (seed: u32) {
   var rng = random.new(seed)
-  truth = drives.drive_b().pulse_seconds(2 + rng.below(4)).map(time => drives.logged(time))
+  truth =
+    drives.drive_b().pulse_seconds(PulsesPerTurn(2 + rng.below(4))).map(time => drives.logged(time))
   (first, count) = (rng.below(truth.size) * rng.below(2), [3, 30, truth.size][rng.below(3)])
   (chance, latest) = ([0.5, 0.9, 1.0][rng.below(3)], [0.02, 0.19][rng.below(2)])
   var logged = List<Time>()

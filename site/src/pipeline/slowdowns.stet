@@ -1,7 +1,7 @@
 // Finds the clear slowdowns, in which the speed falls for 0.5 s or more and loses 100 rpm or more.
 // Smoothing can hide one from the trace, so this goes by the pulses, and takes no setting for it.
 import ./pulses { Mended, Pulse }
-import ./speed { PulsesPerTurn }
+import ./speed { Cycle, PulsesPerTurn, cycle_of }
 import ./units { Time, micros_per_second }
 
 const shortest_slowdown = micros_per_second / 2
@@ -10,19 +10,23 @@ const shortest_slowdown = micros_per_second / 2
 // has to show.
 const least_loss = 50.0
 
+// Under this many cycles a minute, one takes over 0.1 s, and a glimpse rounds off more.
+const slow_pace = 600.0
+const least_slow_loss = 42.0
+
 // Times that are logged to 0.1 ms can put a glimpse of this length out by a thousandth.
 const glimpse_length = micros_per_second / 10
 const glimpse_error = 0.001
 
-// One turn that takes this long is a glimpse by itself, since two would round off too much.
-const slow_turn = 75_000
+// At a low speed a glimpse may be as brief as this, since the same share of it is fewer rpm.
+const briefest_glimpse = 60_000
 
 // Glimpses overlap, and begin at least this far apart.
 const stride = micros_per_second / 100
 
-// Under this speed, pulses can come so slowly that a glimpse's neighbors begin further off than
-// this. They then can't tell bad timing from a real change of speed.
-const low_rpm = 1800.0
+// Under this many cycles a minute, pulses can come so slowly that a glimpse's neighbors begin
+// further off than this. They then can't tell bad timing from a real change of speed.
+const low_pace = 1800.0
 const farthest_neighbor = micros_per_second / 20
 
 // A fall goes on through a rise of this many rpm.
@@ -53,8 +57,8 @@ pub data Slowdown {
   gain_after: F64,
 }
 
-// The mean speed over a few whole turns.
-data Glimpse { from: Time, to: Time, rpm: F64 }
+// The mean speed over a few whole turns. Its `pace` is that speed in cycles a minute.
+data Glimpse { from: Time, to: Time, rpm: F64, pace: F64 }
 
 // The positions of the glimpses at which a fall begins and ends.
 data Fall { top: Size, bottom: Size }
@@ -62,28 +66,30 @@ data Fall { top: Size, bottom: Size }
 pub fn Slowdown.covers(self, time: Int) -> Bool { @from <= time <= @to }
 
 pub fn find_slowdowns(mended: Mended, per_turn: PulsesPerTurn) -> List<Slowdown> {
-  // Each begins at least half a second before it ends, and loses at least 50 rpm.
+  spec seen = take_glimpses(mended, cycle_of(per_turn))
+  spec rpms = without_spikes(seen)
+
+  // Each begins at least half a second before it ends, and loses at least 50 rpm, or 42 rpm if it
+  // goes under 600 cycles a minute.
   claim every slowdown in result {
-    slowdown.from + 500_000 <= slowdown.to and slowdown.loss >= 50.0
+    slowdown.from + 500_000 <= slowdown.to and loses_enough(slowdown, seen)
   }
 
   // Wherever the glimpses fall for half a second and lose 50 rpm, a slowdown covers all of that,
   // unless the log is so jagged there that the fall could be ripple.
-  spec seen = take_glimpses(mended, per_turn)
-  spec rpms = without_spikes(seen)
   claim every last in 0..seen.size {
     every first in 0..last {
       if falls_steadily(rpms, first, last) and seen[last].to - seen[first].from >= 500_000 {
         result.any(it => it.from <= seen[first].from and seen[last].to <= it.to)
-          or find_falls(rpms)
+          or find_falls(seen, rpms)
             .any(it => it.top <= first and last <= it.bottom and could_be_ripple(it, seen, rpms))
       }
     }
   }
 
-  glimpses = take_glimpses(mended, per_turn)
+  glimpses = take_glimpses(mended, cycle_of(per_turn))
   speeds = without_spikes(glimpses)
-  falls = find_falls(speeds)
+  falls = find_falls(glimpses, speeds)
   found = falls.filter_map(fall => as_slowdown(fall, glimpses, speeds))
   prove every fall in falls {
     (begins, ends) = (glimpses[fall.top].from, glimpses[fall.bottom].to)
@@ -104,11 +110,11 @@ pub fn find_slowdowns(mended: Mended, per_turn: PulsesPerTurn) -> List<Slowdown>
 
 // No glimpse reaches across a dropout, or begins or ends at a restored pulse, whose time is a
 // guess.
-fn take_glimpses(mended: Mended, per_turn: PulsesPerTurn) -> List<Glimpse> {
+fn take_glimpses(mended: Mended, cycle: Cycle) -> List<Glimpse> {
   claim are_in_order(result)
   claim every glimpse in result {
     any last in 0..mended.pulses.size {
-      any first in 0..last { is_mean_speed(glimpse, mended.pulses, first, last, per_turn) }
+      any first in 0..last { is_mean_speed(glimpse, mended.pulses, first, last, cycle) }
     }
   }
 
@@ -121,21 +127,34 @@ fn take_glimpses(mended: Mended, per_turn: PulsesPerTurn) -> List<Glimpse> {
     if end.follows_dropout { first = last }
 
     // This leaves the fewest whole turns that last long enough, once there are that many.
-    while first + per_turn < last and end.time - pulses[first + per_turn].time >= glimpse_length {
+    while first + cycle.pulses < last
+        and end.time - pulses[first + cycle.pulses].time >= glimpse_length {
       first += 1
     }
 
-    is_slow = first + per_turn <= last and end.time - pulses[last - per_turn].time >= slow_turn
-    turns = if is_slow { 1 } else { (last - first) / per_turn }
-    start = pulses[last - turns * per_turn]
+    available = (last - first) / cycle.pulses
+    if available == 0 { continue }
+    fewer = slow_cycles(cycle.turns, end.time - pulses[last - cycle.pulses].time)
+    cycles = min(fewer else available, available)
+    start = pulses[last - cycles * cycle.pulses]
     span = end.time - start.time
-    if (span < glimpse_length and not is_slow) or start.is_restored or end.is_restored { continue }
+    shortest = if fewer is none { glimpse_length } else { briefest_glimpse }
+    if span < shortest or start.is_restored or end.is_restored { continue }
     if glimpses.last() is some(previous) and start.time - previous.from < stride { continue }
-    rpm = F64(turns) * 60.0 / units.seconds(span)
-    glimpses.push(Glimpse { from: start.time, to: end.time, rpm })
+    rpm = F64(cycles * cycle.turns) * 60.0 / units.seconds(span)
+    glimpses.push(Glimpse { from: start.time, to: end.time, rpm, pace: rpm / F64(cycle.turns) })
   }
 
   glimpses
+}
+
+// How many cycles make a glimpse, if one takes so long that more would round off too much. With a
+// half, glimpses are twice as far apart at any speed, so they're cut short sooner.
+table slow_cycles(turns: Int, micros: Int) -> Int? {
+  _ | 75_000.. => 1
+  2 | 60_000.. => 1
+  2 | 40_000.. => 2
+  _ | _        => none
 }
 
 // The median of each glimpse's speed and its neighbors', which one mistimed pulse doesn't move.
@@ -158,8 +177,9 @@ fn without_spikes(glimpses: [Glimpse]) -> List<F64> {
 }
 
 // A fall lasts until the speed rebounds, or the log ends.
-fn find_falls(speeds: [F64]) -> List<Fall> {
-  claim every fall in result { is_fall(fall, speeds) }
+fn find_falls(glimpses: [Glimpse], speeds: [F64]) -> List<Fall> {
+  require speeds.size == glimpses.size
+  claim every fall in result { is_fall(fall, glimpses, speeds) }
   claim every last in 0..speeds.size {
     every first in 0..last {
       if falls_steadily(speeds, first, last) {
@@ -215,7 +235,8 @@ fn find_falls(speeds: [F64]) -> List<Fall> {
       }
     }
 
-    if speeds[top] - speeds[bottom] >= least_loss { falls.push(Fall { top, bottom }) }
+    least = if glimpses[bottom].pace < slow_pace { least_slow_loss } else { least_loss }
+    if speeds[top] - speeds[bottom] >= least { falls.push(Fall { top, bottom }) }
     (top, bottom) = (index + 1, index + 1)
   }
 
@@ -234,11 +255,16 @@ fn sound_ripple(rpm: F64) -> F64 { max(0.6 * glimpse_error * rpm, 4.0) }
 
 // It's none if the fall is too brief, or could be nothing but a jagged log.
 fn as_slowdown(fall: Fall, glimpses: [Glimpse], speeds: [F64]) -> Slowdown? {
-  proved require speeds.size == glimpses.size and are_in_order(glimpses) and is_fall(fall, speeds)
+  proved require speeds.size == glimpses.size
+    and are_in_order(glimpses)
+    and is_fall(fall, glimpses, speeds)
   spec begins = glimpses[fall.top].from
   spec ends = glimpses[fall.bottom].to
   claim if result is some(it) {
-    it.from <= begins and ends <= it.to and it.from + 500_000 <= it.to and it.loss >= 50.0
+    it.from <= begins
+      and ends <= it.to
+      and it.from + 500_000 <= it.to
+      and loses_enough(it, glimpses)
   } else {
     ends - begins < 500_000 or could_be_ripple(fall, glimpses, speeds)
   }
@@ -325,31 +351,43 @@ fn ripple_of(glimpses: [Glimpse]) -> F64 {
 }
 
 fn are_sparse(before: Glimpse, here: Glimpse, after: Glimpse) -> Bool {
-  here.rpm < low_rpm and max(here.from - before.from, after.from - here.from) > farthest_neighbor
+  here.pace < low_pace and max(here.from - before.from, after.from - here.from) > farthest_neighbor
 }
 
 fn Glimpse.middle(self) -> Int { (@from + @to) / 2 }
 
-// It lasts 0.1 s or more, or 0.075 s if it's one turn. It times whole turns between two logged
-// pulses, with no dropout.
+// It lasts 0.1 s or more, or 0.075 s if it's one turn, or 0.06 s if it's up to two cycles with a
+// half. It times whole turns between two logged pulses, with no dropout.
 spec fn is_mean_speed(
   glimpse: Glimpse,
   pulses: [Pulse],
   first: Int,
   last: Int,
-  per_turn: Int,
+  cycle: Cycle,
 ) -> Bool {
-  require 0 <= first < last < pulses.size, per_turn > 0
+  require 0 <= first < last < pulses.size
 
-  (start, end, turns) = (pulses[first], pulses[last], (last - first) / per_turn)
-  last - first == turns * per_turn
+  (start, end, cycles) = (pulses[first], pulses[last], (last - first) / cycle.pulses)
+  least_length = if cycle.turns == 2 and cycles <= 2 {
+    60_000
+  } else if cycles == 1 {
+    75_000
+  } else {
+    100_000
+  }
+
+  last - first == cycles * cycle.pulses
     and not start.is_restored
     and not end.is_restored
     and every index in first + 1..last + 1 { not pulses[index].follows_dropout }
     and glimpse.from == start.time
     and glimpse.to == end.time
-    and end.time - start.time >= (if turns == 1 { 75_000 } else { 100_000 })
-    and identical(glimpse.rpm, F64(turns) * 60.0 / (F64(end.time - start.time) / 1e6))
+    and end.time - start.time >= least_length
+    and identical(glimpse.pace, glimpse.rpm / F64(cycle.turns))
+    and identical(
+      glimpse.rpm,
+      F64(cycles * cycle.turns) * 60.0 / (F64(end.time - start.time) / 1e6),
+    )
 }
 
 spec fn are_in_order(glimpses: [Glimpse]) -> Bool {
@@ -358,8 +396,17 @@ spec fn are_in_order(glimpses: [Glimpse]) -> Bool {
   }
 }
 
-spec fn is_fall(fall: Fall, speeds: [F64]) -> Bool {
-  fall.top <= fall.bottom < speeds.size and speeds[fall.top] - speeds[fall.bottom] >= 50.0
+spec fn is_fall(fall: Fall, glimpses: [Glimpse], speeds: [F64]) -> Bool {
+  fall.top <= fall.bottom < speeds.size == glimpses.size
+    and speeds[fall.top] - speeds[fall.bottom]
+      >= (if glimpses[fall.bottom].pace < 600.0 { 42.0 } else { 50.0 })
+}
+
+spec fn loses_enough(slowdown: Slowdown, glimpses: [Glimpse]) -> Bool {
+  slowdown.loss >= 50.0
+    or (slowdown.loss >= 42.0 and any glimpse in glimpses {
+      glimpse.pace < 600.0 and glimpse.to <= slowdown.to and slowdown.from <= glimpse.from
+    })
 }
 
 // Any faster, and the timing alone could account for 50 rpm.

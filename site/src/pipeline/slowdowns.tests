@@ -46,6 +46,23 @@ test "the least clear slowdown is found at a low speed, whichever pulse near it 
   }
 }
 
+// Under 1,200 rpm these glimpses round off over half of it, and up to 2,400 they don't overlap.
+test "the least clear slowdown is found from 900 rpm up, with a pulse every other turn" {
+  (top, early_share) = (each(900.0, 1020.0, 1250.0, 2000.0, 2495.0), each(0.2, 0.5, 0.8))
+  for phase in 0..40 {
+    idling = 4.0 + F64(phase) * 0.004
+    legs: List<(F64, F64)> = [
+      (2.0, top - 150.0), (idling, top - 150.0), (0.05, top),
+      (0.25, top - 100.0 * early_share), (0.25, top - 100.0),
+      (0.5, top + 1400.0), (2.0, top + 1400.0),
+    ]
+    times = Drive { legs }.pulse_seconds(per_turn: 0.5).filter(time => time > 2.0)
+    [found] = find_slowdowns(pulses.mend(times.map(time => logged(time, 100))), 0.5)
+      else panic("there's one")
+    expect seconds(found.from) <= idling + 2.05 and idling + 2.55 <= seconds(found.to)
+  }
+}
+
 test "a sudden throttle isn't taken for ripple when the pulses come slowly" (phase: u8) {
   legs: List<(F64, F64)> = [
     (1.0 + F64(phase) / 3000.0, 600.0),
@@ -91,8 +108,11 @@ test "a dip that's much briefer or shallower is left to the smoothing" {
 // The slowdowns in a climb that has one dip, somewhere between 1,500 and 7,000 rpm.
 fn found_in_dip(seed: u32, rate: F64, duration: F64, loss: F64) -> List<Slowdown> {
   var rng = random.new(seed)
-  (top, per_turn, tick) =
-    (1500.0 + 5500.0 * rng.float(), PulsesPerTurn(1 + rng.below(6)), [1, 100][rng.below(2)])
+  (top, per_turn, tick) = (
+    1500.0 + 5500.0 * rng.float(),
+    PulsesPerTurn.units(5 + 5 * rng.below(12)),
+    [1, 100][rng.below(2)],
+  )
   legs: List<(F64, F64)> = [
     (3.0, top - 300.0), (300.0 / rate, top),
     (duration, top - loss), (300.0 / rate, top - loss + 300.0),
@@ -110,6 +130,10 @@ test "a dip of 40 rpm is never taken for a clear slowdown, however long it lasts
 test "nor is a dip of 0.1 s, in a climb of 500 rpm/s or more" (seed: u32) {
   (rate, loss) = (each(500.0, 1500.0), each(60.0, 100.0, 200.0))
   expect found_in_dip(seed, rate, 0.1, loss).is_empty()
+}
+
+test "nor with a pulse every other turn, where glimpses are far apart" {
+  expect found_in_dip(100, 500.0, 0.1, 200.0).is_empty()
 }
 
 test "in a slower climb, the timing can blur a dip of 0.1 s into one of half a second" {

@@ -2,7 +2,7 @@
 import ./pulses { Mended, Pulse }
 import ./units { Rpm, Time, micros_per_second }
 
-pub type PulsesPerTurn = Int where 1 <= it <= 3600, "Enter a whole number from 1 to 3,600."
+pub type PulsesPerTurn = Decimal(1) where 0.5 <= it <= 3600 and it.units % 5 == 0
 pub type WindowMillis = Int where 50 <= it <= 1000
 
 // A reading is a mean over its window, so it hears of a slowdown late. A moment only counts as
@@ -13,6 +13,9 @@ const margin = 2
 // enough of a clear slowdown for the rest to go unseen, and that rest may be this far away.
 const longest_safe_hole = micros_per_second / 10
 const blind_reach = micros_per_second / 2
+
+// The fewest pulses that make whole turns. That's one turn, or two if there's a half.
+pub data Cycle { pulses: Int, turns: Int } where 1 <= pulses <= 7200 and 1 <= turns <= 2
 
 // The mean speed over a window, which has `time` in its middle.
 pub data Reading {
@@ -34,10 +37,20 @@ pub type Trace {
     every earlier in 0..later { @readings[earlier].time < @readings[later].time }
   }
 
+pub fn cycle_of(per_turn: PulsesPerTurn) -> Cycle {
+  claim result.pulses * 10 == per_turn.units * result.turns
+  claim result.turns == 1 or per_turn.units % 10 != 0
+
+  turns = if per_turn.units % 10 == 0 { 1 } else { 2 }
+  Cycle { pulses: per_turn.units * turns / 10, turns }
+}
+
 // Each window is a whole number of turns, so that unevenly spaced teeth cancel out.
 pub fn measure(mended: Mended, per_turn: PulsesPerTurn, window: WindowMillis) -> Trace {
   // Each reading is the mean speed from one pulse to another.
-  claim every reading in result.readings { is_measured(reading, mended.pulses, per_turn, window) }
+  claim every reading in result.readings {
+    is_measured(reading, mended.pulses, cycle_of(per_turn), window)
+  }
 
   // No line is drawn across a dropout.
   claim every index in 1..result.readings.size {
@@ -54,20 +67,21 @@ pub fn measure(mended: Mended, per_turn: PulsesPerTurn, window: WindowMillis) ->
     spot.from == holes[index].from - 500_000 and spot.to == holes[index].to + 500_000
   }
 
-  pulses = mended.pulses
+  (pulses, cycle) = (mended.pulses, cycle_of(per_turn))
   var readings = List<Reading>(), start = 0, follows_gap = false
   for index, pulse in pulses {
     invariant 0 <= start <= index and (start < index or index == 0)
     invariant every reading in readings { reading.time < pulses[start].time }
 
-    invariant every reading in readings { is_measured(reading, pulses, per_turn, window) }
+    invariant every reading in readings { is_measured(reading, pulses, cycle, window) }
     invariant follows_gap or readings.is_empty() or every at in 0..index {
       not pulses[at].follows_dropout or pulses[at].time <= readings[readings.size - 1].time
     }
 
     invariant every between in start + 1..index { not pulses[between].follows_dropout }
     invariant every between in start + 1..index {
-      (between - start) % per_turn != 0 or pulses[between].time - pulses[start].time < window * 1000
+      (between - start) % cycle.pulses != 0
+        or pulses[between].time - pulses[start].time < window * 1000
     }
 
     if pulse.follows_dropout {
@@ -77,9 +91,10 @@ pub fn measure(mended: Mended, per_turn: PulsesPerTurn, window: WindowMillis) ->
 
     count = index - start
     span = pulse.time - pulses[start].time
-    if count % per_turn != 0 or span < window * 1000 { continue }
+    if count % cycle.pulses != 0 or span < window * 1000 { continue }
 
-    rpm = Rpm.of((count / per_turn * 60 * micros_per_second + span / 2) / span)
+    turns = count / cycle.pulses * cycle.turns
+    rpm = Rpm.of((turns * 60 * micros_per_second + span / 2) / span)
     if rpm is some(known) {
       readings.push(Reading { time: pulses[start].time + span / 2, rpm: known, follows_gap })
     }
@@ -146,11 +161,9 @@ fn interpolate(from: Reading, to: Reading, time: Int) -> Rpm {
   Rpm(from.rpm + i128(to.rpm - from.rpm) * (time - from.time) / (to.time - from.time))
 }
 
-spec fn is_measured(reading: Reading, pulses: [Pulse], per_turn: Int, window: Int) -> Bool {
+spec fn is_measured(reading: Reading, pulses: [Pulse], cycle: Cycle, window: Int) -> Bool {
   any last in 0..pulses.size {
-    any first in 0..last {
-      is_mean_speed(reading, pulses, first, last, per_turn, window)
-    }
+    any first in 0..last { is_mean_speed(reading, pulses, first, last, cycle, window) }
   }
 }
 
@@ -161,19 +174,19 @@ spec fn is_mean_speed(
   pulses: [Pulse],
   first: Int,
   last: Int,
-  per_turn: Int,
+  cycle: Cycle,
   window: Int,
 ) -> Bool {
-  require 0 <= first < last < pulses.size, per_turn > 0
+  require 0 <= first < last < pulses.size
 
   (from, to) = (pulses[first].time, pulses[last].time)
-  turns = (last - first) / per_turn
-  last - first == turns * per_turn
+  cycles = (last - first) / cycle.pulses
+  last - first == cycles * cycle.pulses
     and every index in first + 1..last + 1 { not pulses[index].follows_dropout }
     and to - from >= window * 1000
-    and pulses[max(last - per_turn, first)].time - from < window * 1000
+    and pulses[max(last - cycle.pulses, first)].time - from < window * 1000
     and (2 * reading.time - from - to).abs() <= 1
-    and 2 * (reading.rpm * (to - from) - turns * 60_000_000).abs() <= to - from
+    and 2 * (reading.rpm * (to - from) - cycles * cycle.turns * 60_000_000).abs() <= to - from
 }
 
 pub spec fn is_on_step(trace: Trace, step: Int, time: Int) -> Bool {

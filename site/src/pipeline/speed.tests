@@ -31,6 +31,12 @@ test "unevenly spaced teeth don't ripple the speed" {
   expect readings.size == 13 and readings.all(reading => reading.rpm == 2857)
 }
 
+test "with a half, a reading spans pairs of turns, so uneven pulses still cancel out" {
+  logged: List<Time> = List.filled_by(200, index => index * 7000 + [0, 600, -300][index % 3])
+  readings = measured(logged, per_turn: 1.5).readings
+  expect readings.size == 13 and readings.all(reading => reading.rpm == 5714)
+}
+
 test "no window reaches across a dropout, and the speed there is unknown" {
   logged: List<Time> = List.filled_by(100, index => index * 10_000)
   trace = measured(logged.filter(time => not (250_000 < time < 600_000)))
@@ -46,15 +52,15 @@ expect measured(List.filled_by(2000, index => index * 100)).readings.is_empty()
 test "the readings follow a real climb from end to end, at every smoothing" (seed: u32) {
   var rng = random.new(seed)
   (duration, top) = (5.0 + 10.0 * rng.float(), 2000.0 + 6000.0 * rng.float())
-  per_turn = PulsesPerTurn(1 + rng.below(6))
+  per_turn = PulsesPerTurn.units(5 + 5 * rng.below(12))
   mended = pulses.unmended(
     Drive { legs: [(duration, top)] }.pulse_seconds(per_turn).map(time => drives.logged(time))
   )
   for window in smoothings {
     readings = measure(mended, per_turn, window).readings
 
-    // A window can run over by one turn, which takes 60 ms at idle.
-    longest = F64(window + 60) / 1000.0
+    // A window can run over by one cycle, and a turn takes 60 ms at idle.
+    longest = F64(window + 60 * cycle_of(per_turn).turns) / 1000.0
     var previous = -longest / 2.0
     for reading in readings {
       time = units.seconds(reading.time)

@@ -24,7 +24,7 @@ test "each log is summed up as it's pasted" {
 
 test "a number of pulses that makes no sense changes nothing" {
   tab = open_with(three_samples, even_pulses(0.025))
-  enter(tab, "Pulses per turn", each("0", "1.5", "", "many"))
+  enter(tab, "Pulses per turn", each("0", "1.25", "3600.5", "", "many"))
   expect summaries(tab)[1] == "21 pulses over 0.5 s, from 1,200 to 1,200 rpm"
 }
 

@@ -3,8 +3,12 @@ import icons { Icon }
 import ../analysis
 import ../obstacles { Obstacle }
 import ../pipeline/runs { Run }
+import ../pipeline/speed { PulsesPerTurn }
 import ../session
 import ../wording
+
+// The pulses per turn as they're typed. A Decimal would show 2 as "2.0".
+type Halves = F64 where 0.5 <= it <= 3600.0 and it % 0.5 == 0.0
 
 // A panel's heading, which gives the stage's finding, and a line about how it got there.
 pub view Heading(title: Str, children: view()) {
@@ -30,15 +34,22 @@ pub view Blocked(obstacle: Obstacle) {
 }
 
 pub view PulsesPerTurnField() {
+  live count: Halves = Halves(F64(session.project.settings.pulses_per_turn))
+
   <label>
     "Pulses per turn"
     <input
-      inputmode="numeric"
-      value={session.project.settings.pulses_per_turn}
-      on.change={session.adjust(it => it.pulses_per_turn = value)}
+      inputmode="decimal"
+      aria-label="Pulses per turn"
+      aria-describedby="pulses-per-turn-range"
+      value={@count}
+      on.change={session.adjust(it => it.pulses_per_turn = exactly(value))}
     />
+    <small id="pulses-per-turn-range">"0.5 to 3,600, in steps of 0.5"</small>
   </label>
 }
+
+fn exactly(count: Halves) -> PulsesPerTurn { PulsesPerTurn.units((count * 10.0).to_int_clamped()) }
 
 // A slider with its value written beside its name. Other attributes go to the input.
 pub view Slider(label: Str, shown: Str, hint: Str, ...input) {
