@@ -39,6 +39,17 @@ pub fn Sweep.middle(self) -> Int { @start().time + @duration() / 2 }
 
 pub fn Sweep.covers(self, time: Int) -> Bool { @start().time <= time < @end().time }
 
+pub fn Sweep.has_blind_spot(self, trace: Trace) -> Bool {
+  claim result == any spot in trace.blind_spots {
+    any time: Int { @covers(time) and spot.from <= time <= spot.to }
+  }
+
+  trace.blind_spots.any(spot => {
+    earliest = max(spot.from, @start().time)
+    earliest <= spot.to and earliest < @end().time
+  })
+}
+
 pub fn cut(trace: Trace, least_rise: LeastRise) -> List<Sweep> {
   claim never panics
   claim every sweep in result {

@@ -6,6 +6,7 @@ import ../chart/series
 import ../pipeline/runs { Run }
 import ../pipeline/units { seconds }
 import ../session
+import ../wording
 import ./parts { Heading, RunBadge, Slider, Warning }
 import ./run_table { RunTable }
 
@@ -24,6 +25,7 @@ pub view RunsPanel() {
     </Warning>
   }
 
+  <BlindSpotWarning/>
   <div class="workspace">
     <div class="side-by-side">
       <Timeline/>
@@ -56,6 +58,23 @@ pub view RunsPanel() {
     </div>
   </div>
   if not analysis.runs.is_empty() { <RunTable/> }
+}
+
+view BlindSpotWarning() {
+  live numbers =
+    analysis.runs.filter(run => run.sweep.has_blind_spot(analysis.trace)).map(run => run.number)
+
+  if not @numbers.is_empty() {
+    <Warning>
+      if @numbers.size == 1 {
+        "Run {@numbers[0]} has a blind spot. "
+      } else {
+        "Runs {wording.list(@numbers, most: @numbers.size)} each have a blind spot. "
+      }
+
+      "Missed pulses could hide a lift-off there."
+    </Warning>
+  }
 }
 
 // The whole drive, with each sample that was kept marked on it.

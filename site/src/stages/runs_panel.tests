@@ -1,6 +1,9 @@
 import test_tabs { BrowserTab, css, open_tab }
 import ../chart/reading { read_path }
-import ../rig { enter, go_to, headline, open_rig, rig_noise, rig_pulses, warnings }
+import ../drives { Drive, drive_d, idle, logged }
+import ../rig {
+  enter, go_to, headline, open_drive_d, open_rig, rig_noise, rig_pulses, status, warnings,
+}
 
 with test_tabs
 
@@ -100,4 +103,44 @@ test "the example's hesitant run is named" {
   tab = open_tab("/")
   go_to(tab, "runs")
   expect column(tab, 2)[2] == "Hesitates on the way up"
+}
+
+// The Runs stage, with one pulse to a turn, less the first four after each of these seconds.
+fn open_with_holes(drive: Drive, holes: [F64]) -> BrowserTab {
+  var times = drive.pulse_seconds(1)
+  for hole in holes {
+    first = times.partition_point(time => time <= hole)
+    times.remove_range(first, first + 4)
+  }
+
+  tab = open_drive_d(times.map(time => logged(time)), 1)
+  go_to(tab, "runs")
+  tab
+}
+
+const could_hide = "Missed pulses could hide a lift-off there."
+
+test "a run with a blind spot is named, and keeps its verdict and its tick" {
+  set_time_limit(120s)
+  tab = open_with_holes(drive_d(), [21.2])
+  expect warnings(tab) == ["Run 2 has a blind spot. {could_hide}"]
+  expect column(tab, 2) == ["Comparable", "Comparable", "Comparable"] and ticked(tab) == [1, 2, 3]
+  expect status(tab, "curve") == "Boom at 1,825 rpm"
+}
+
+// The second run begins at 19 s, and a blind spot ends half a second after its hole.
+test "a blind spot names a run only if it reaches it" {
+  set_time_limit(120s)
+  expect warnings(open_with_holes(drive_d(), [])).is_empty()
+  expect warnings(open_with_holes(drive_d(), [17.6])).is_empty()
+  expect warnings(open_with_holes(drive_d(), [18.4])) == ["Run 2 has a blind spot. {could_hide}"]
+}
+
+test "every run with a blind spot is named once, however many there are" {
+  set_time_limit(120s)
+  run: List<(F64, F64)> = [(2.0, idle), (4.0, 2600.0), (2.0, idle)]
+  drive = Drive { legs: List.filled(14, run).flat_map(legs => legs) }
+  holes = List.filled_by(13, index => 8.0 * F64(index) + 3.0) + [100.5]
+  expect warnings(open_with_holes(drive, holes))
+    == ["Runs 1, 2, 3, 4, 5, 6, 7, 8, 9, 10, 11, 12 and 13 each have a blind spot. {could_hide}"]
 }
