@@ -112,9 +112,16 @@ test "a missed pulse at the top of a slow engine's lift-off doesn't hide it" {
   check_lift_off(1_008_242_287)
 }
 
-// The smallest clear slowdown, from `top`, which loses `early_loss` in its first half. It lies
-// between climbs at the two `rates`.
-data LowDip { top: F64, rates: (F64, F64), early_loss: F64, idling: F64, per_turn: PulsesPerTurn }
+// A slowdown of 100 rpm from `top`, which loses `early_loss` in its first half. It lies between
+// climbs at the two `rates`.
+data LowDip {
+  top: F64,
+  rates: (F64, F64),
+  early_loss: F64,
+  idling: F64,
+  per_turn: PulsesPerTurn,
+  seconds: F64 = 0.5,
+}
 
 // The smoothings at which a sample from it is kept, if `missed` pulses in a row are lost, from
 // `delay` seconds after it begins.
@@ -123,7 +130,7 @@ fn LowDip.leaks(self, missed: Size, delay: F64) -> List<Int> {
   drive = Drive {
     legs: [
       (2.0, foot), (@idling, foot), (200.0 / @rates.0, @top),
-      (0.25, @top - @early_loss), (0.25, @top - 100.0),
+      (@seconds / 2.0, @top - @early_loss), (@seconds / 2.0, @top - 100.0),
       (3000.0 / @rates.1, @top + 2900.0), (2.0, @top + 2900.0),
     ],
   }
@@ -149,6 +156,33 @@ test "four missed pulses at the top of a lift-off don't let its samples in" {
 test "nor do glimpses round off a lift-off at 620 rpm, where two turns take 0.2 s" {
   idling = 2.0 + F64(each(0..10)) / 100.0
   dip = LowDip { top: 620.0, rates: (1500.0, 3000.0), early_loss: 80.0, idling, per_turn: 1 }
+  expect dip.leaks(0, 0.0) == []
+}
+
+test "a longer lift-off's samples stay out where it trails on past a blind spot" {
+  idling = 2.0 + F64(each(0..10)) / 10.0
+  dip = LowDip {
+    top: 1250.0,
+    rates: (3000.0, 300.0),
+    early_loss: 80.0,
+    idling,
+    per_turn: 1,
+    seconds: 0.8,
+  }
+
+  expect dip.leaks(4, 0.04) == []
+}
+
+test "and where its end is so shallow that rounding hides the bottom" {
+  dip = LowDip {
+    top: 1900.0,
+    rates: (800.0, 100.0),
+    early_loss: 95.0,
+    idling: 2.38,
+    per_turn: 0.5,
+    seconds: 0.8,
+  }
+
   expect dip.leaks(0, 0.0) == []
 }
 
