@@ -214,6 +214,24 @@ test "nor with a half, from 900 rpm up" (seed: u32) {
   for missed in 0..=pulses.most_missed { expect dip.leaks(missed, 1.1 * rng.float() - 0.4) == [] }
 }
 
+test "nor from a longer lift-off, however lopsided, with a hole at its steep end" (seed: u32) {
+  var rng = random.new(seed)
+  rates = [100.0, 300.0, 800.0, 1500.0, 3000.0]
+  dip = LowDip {
+    top: 1000.0 + pick(edit rng, [400.0, 3000.0]) * rng.float(),
+    rates: (pick(edit rng, rates), pick(edit rng, rates)),
+    early_loss: pick(edit rng, [5.0, 20.0, 80.0, 95.0]),
+    idling: 2.0 + rng.float(),
+    per_turn: pick<PulsesPerTurn>(edit rng, [0.5, 0.5, 1, 1.5, 2]),
+    seconds: pick(edit rng, [0.8, 0.8, 1.2, 2.0]),
+  }
+
+  steep_from = if dip.early_loss > 50.0 { 0.0 } else { dip.seconds / 2.0 }
+  for missed in 0..=pulses.most_missed {
+    expect dip.leaks(missed, steep_from + dip.seconds / 2.0 * rng.float() - 0.1) == []
+  }
+}
+
 // Smoothing can break a slow run into pieces, or leave none of them large enough to be a run.
 test "no piece of a slow run with a lift-off is accepted, at any smoothing" (seed: u32) {
   set_time_limit(120s)
