@@ -107,7 +107,7 @@ fn find_fault(last: Time, time: Time, next: Time?, beat: Int, tick: Int) -> Faul
 }
 
 // How finely the log is timed.
-fn find_tick(logged: [Time]) -> Int {
+pub fn find_tick(logged: [Time]) -> Int {
   ticks.first_where(tick => logged.all(time => (time - logged[0]) % tick == 0)) else 1
 }
 

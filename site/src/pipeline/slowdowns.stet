@@ -1,7 +1,7 @@
 // Finds the clear slowdowns, in which the speed falls for 0.5 s or more and loses 100 rpm or more.
 // Smoothing can hide one from the trace, so this goes by the pulses, and takes no setting for it.
-import ./pulses { Mended, Pulse }
-import ./speed { Cycle, PulsesPerTurn, cycle_of }
+import ./pulses { Mended, Pulse, Repair, find_tick }
+import ./speed { BlindSpot, Cycle, PulsesPerTurn, cycle_of }
 import ./units { Time, micros_per_second }
 
 const shortest_slowdown = micros_per_second / 2
@@ -17,6 +17,7 @@ const least_slow_loss = 42.0
 // Times that are logged to 0.1 ms can put a glimpse of this length out by a thousandth.
 const glimpse_length = micros_per_second / 10
 const glimpse_error = 0.001
+const coarsest_tick = 100
 
 // At a low speed a glimpse may be as brief as this, since the same share of it is fewer rpm.
 const briefest_glimpse = 60_000
@@ -106,6 +107,22 @@ pub fn find_slowdowns(mended: Mended, per_turn: PulsesPerTurn) -> List<Slowdown>
   }
 
   found
+}
+
+// A hole can hide so much of a slowdown that the rest isn't found, however far that trails on. So
+// this gives the stretch around each hole in which the speed isn't seen to rise.
+pub fn find_trails(mended: Mended, cycle: Cycle, holes: [Repair]) -> List<BlindSpot> {
+  if holes.is_empty() { return [] }
+  glimpses = take_glimpses(mended, cycle)
+  speeds = without_spikes(glimpses)
+  holes.map(hole => {
+    var (from, to) = (hole.from, hole.to)
+    before = glimpses.partition_point(it => it.to <= hole.from)
+    after = glimpses.partition_point(it => it.from < hole.to)
+    if before > 0 { from = glimpses[follow_fall(glimpses, speeds, before - 1, -1)].from }
+    if after < glimpses.size { to = glimpses[follow_fall(glimpses, speeds, after, 1)].to }
+    BlindSpot { from, to }
+  })
 }
 
 // No glimpse reaches across a dropout, or begins or ends at a restored pulse, whose time is a
@@ -250,6 +267,9 @@ fn rebound(rpm: F64) -> F64 {
   max(3.0 * glimpse_error * rpm, least_rebound)
 }
 
+// How far apart two glimpses of one speed can be, if times are rounded to `tick`.
+fn rounding(rpm: F64, tick: Int) -> F64 { 2.0 * rpm * F64(tick) / F64(glimpse_length) }
+
 // The most ripple in a sound log. It comes from rounding to 0.1 ms, and from the throttle's moves.
 fn sound_ripple(rpm: F64) -> F64 { max(0.6 * glimpse_error * rpm, 4.0) }
 
@@ -275,8 +295,10 @@ fn as_slowdown(fall: Fall, glimpses: [Glimpse], speeds: [F64]) -> Slowdown? {
 
   if top - bottom < least_ripples * (ripple - sound_ripple(top)) { return none }
 
-  // Any glimpse that's this near the top or the bottom could be the real one.
-  doubt = min(10.0 * ripple, 2.0 * glimpse_error * top)
+  // Any glimpse that's this near the top or the bottom could be the real one. Rounding can drift
+  // too slowly to show as ripple.
+  tick = find_tick(glimpses[fall.top..fall.bottom + 1].map(it => it.to))
+  doubt = min(max(10.0 * ripple, rounding(top, tick)), rounding(top, coarsest_tick))
   from = glimpses[find_edge(speeds, fall.top, -1, doubt)].from
   to = glimpses[find_edge(speeds, fall.bottom, 1, doubt)].to
   if to - from < shortest_slowdown { return none }
@@ -317,6 +339,20 @@ fn follow_climb(glimpses: [Glimpse], speeds: [F64], start: Size, direction: Int)
   }
 
   Size(far_end)
+}
+
+// Walks back up a fall or on down it, until the speed rebounds or it's out of reach, and returns
+// the position of its edge. A fall that's any longer lowers a reading at every smoothing.
+fn follow_fall(glimpses: [Glimpse], speeds: [F64], start: Size, direction: Int) -> Size {
+  var far_end: Int = start, index: Int = start + direction
+  while 0 <= index < speeds.size and (glimpses[index].from - glimpses[start].from).abs() <= reach {
+    loss = F64(direction) * (speeds[far_end] - speeds[index])
+    if loss <= -rebound(speeds[far_end]) { break }
+    if loss > 0.0 { far_end = index }
+    index += direction
+  }
+
+  find_edge(speeds, Size(far_end), direction, rounding(speeds[far_end], coarsest_tick))
 }
 
 // Walks away from a fall's top or bottom until the speed has surely changed, and returns the

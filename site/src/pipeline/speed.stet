@@ -1,5 +1,6 @@
 // Stage 3 turns pulses into engine speed, and says when that was surely rising.
 import ./pulses { Mended, Pulse }
+import ./slowdowns { find_trails }
 import ./units { Rpm, Time, micros_per_second }
 
 pub type PulsesPerTurn = Decimal(1) where 0.5 <= it <= 3600 and it.units % 5 == 0
@@ -32,6 +33,8 @@ pub data BlindSpot { from: Int, to: Int }
 pub type Trace {
   pub readonly readings: List<Reading>,
   pub readonly blind_spots: List<BlindSpot> = [],
+  // Where a slowdown that began or ended in a blind spot may have gone on.
+  pub readonly trails: List<BlindSpot> = [],
 }
   claim every later in 0..@readings.size {
     every earlier in 0..later { @readings[earlier].time < @readings[later].time }
@@ -102,10 +105,11 @@ pub fn measure(mended: Mended, per_turn: PulsesPerTurn, window: WindowMillis) ->
     (start, follows_gap) = (index, rpm is none)
   }
 
-  blind_spots = mended.repairs
-    .filter(it => it.fault is :missed(_) and it.to - it.from >= longest_safe_hole)
-    .map(it => BlindSpot { from: it.from - blind_reach, to: it.to + blind_reach })
-  Trace { readings, blind_spots }
+  long_holes =
+    mended.repairs.filter(it => it.fault is :missed(_) and it.to - it.from >= longest_safe_hole)
+  blind_spots =
+    long_holes.map(it => BlindSpot { from: it.from - blind_reach, to: it.to + blind_reach })
+  Trace { readings, blind_spots, trails: find_trails(mended, cycle, long_holes) }
 }
 
 // The step that `time` is on, whether or not that's a gap.
@@ -143,6 +147,7 @@ pub fn Trace.rising_rpm_at(self, time: Int) -> Rpm? {
   claim if result is not none { result == @rpm_at(time) }
 
   if @blind_spots.any(spot => spot.from <= time <= spot.to) { return none }
+  if @trails.any(trail => trail.from <= time <= trail.to) { return none }
   step = try @step_at(time)
   if step < margin or step + margin + 1 >= @readings.size { return none }
   for near in step - margin..step + margin + 1 {
@@ -208,9 +213,10 @@ pub spec fn rises(trace: Trace, step: Int) -> Bool {
 }
 
 // The speed rises over the step that `time` is on, and over two more on each side, and it isn't in
-// a blind spot.
+// a blind spot or its trail.
 pub spec fn is_rising_at(trace: Trace, time: Int) -> Bool {
   not trace.blind_spots.any(spot => spot.from <= time <= spot.to)
+    and not trace.trails.any(trail => trail.from <= time <= trail.to)
     and any step in 0..trace.readings.size - 1 {
       is_on_step(trace, step, time) and every near in step - 2..step + 3 { rises(trace, near) }
     }
