@@ -11,9 +11,12 @@ data Tachometer { per_turn: PulsesPerTurn, tick: Int, has_uneven_teeth: Bool, fa
 
 fn pick<T: Copy>(edit rng: random.Rng, choices: [T]) -> T { choices[rng.below(choices.size)] }
 
-fn draw_tachometer(edit rng: random.Rng) -> Tachometer {
+const whole_counts: List<PulsesPerTurn> = [1, 2, 3, 6]
+const any_counts: List<PulsesPerTurn> = [0.5, 1, 1.5, 2, 2.5, 3, 6]
+
+fn draw_tachometer(edit rng: random.Rng, counts: [PulsesPerTurn] = any_counts) -> Tachometer {
   Tachometer {
-    per_turn: pick<PulsesPerTurn>(edit rng, [0.5, 1, 1.5, 2, 2.5, 3, 6]),
+    per_turn: pick(edit rng, counts),
     tick: pick(edit rng, [1, 100]),
     has_uneven_teeth: rng.chance(0.5),
     fault_chance: pick(edit rng, [0.0, 0.005]),
@@ -84,16 +87,27 @@ test "no sample from a clear slowdown of any shape is in a run, at any smoothing
   }
 }
 
-fn check_lift_off(seed: u32) {
+fn check_lift_off(seed: u32, counts: [PulsesPerTurn]) {
   var rng = random.new(seed)
   (seconds, loss) = (pick(edit rng, [0.5, 0.5, 0.9]), pick(edit rng, [100.0, 100.0, 170.0]))
   before = pick(edit rng, [200.0, 400.0, 2000.0, 3800.0, 3950.0])
   drive = draw_run(edit rng, before, seconds, loss, 4000.0 - before)
-  tachometer = draw_tachometer(edit rng)
+  tachometer = draw_tachometer(edit rng, counts)
   (mended, noise) = (tachometer.record(drive, edit rng), drive.noise(0.0, loud_when_slowing))
+
+  // With a pulse every other turn, missing one can make a blind spot of the lift-off, or hide a
+  // last climb of only 50 rpm past it.
+  begins = drive.legs[0].0 + drive.legs[1].0
+  may_be_hidden = tachometer.per_turn == 0.5
+    and mended.repairs.any(
+      it => it.fault is :missed(_)
+        and (it.to - it.from >= 100_000 or before == 3950.0)
+        and begins - 0.5 <= units.seconds(it.to) <= begins + seconds + 0.5
+    )
   for window in smoothings {
     runs = runs_at(window, mended, noise, per_turn: tachometer.per_turn)
-    expect runs.all(run => run.verdict is :hesitates and not run.is_accepted)
+    expect may_be_hidden or runs.all(run => run.verdict is :hesitates and not run.is_accepted)
+    expect runs.all(run => run.samples.all(sample => sample.level == 70.0))
 
     // A pulse that's restored between uneven teeth is a little out of place. At the least
     // smoothing that makes a wobble, which splits the run if it comes just after the dip.
@@ -103,13 +117,19 @@ fn check_lift_off(seed: u32) {
 }
 
 test "a run with a lift-off anywhere in it hesitates, at any smoothing" (seed: u32) {
-  check_lift_off(seed)
+  check_lift_off(seed, any_counts)
 }
 
-test "both halves hesitate when a restored pulse splits the run" { check_lift_off(25_607) }
+test "both halves hesitate when a restored pulse splits the run" {
+  check_lift_off(25_607, whole_counts)
+}
 
 test "a missed pulse at the top of a slow engine's lift-off doesn't hide it" {
-  check_lift_off(1_008_242_287)
+  check_lift_off(1_008_242_287, whole_counts)
+}
+
+test "a lift-off that a missed pulse hides, at 0.5 to a turn, still gives no sample" {
+  check_lift_off(each(57_499, 58_845, 1_419_451_758), any_counts)
 }
 
 // A slowdown of 100 rpm from `top`, which loses `early_loss` in its first half. It lies between

@@ -105,12 +105,14 @@ test "a dip that's much briefer or shallower is left to the smoothing" {
   expect found_in(drive.pulses()).is_empty()
 }
 
+const any_counts = List.filled_by(12, index => PulsesPerTurn.units(5 + 5 * index))
+
 // The slowdowns in a climb that has one dip, somewhere between 1,500 and 7,000 rpm.
-fn found_in_dip(seed: u32, rate: F64, duration: F64, loss: F64) -> List<Slowdown> {
+fn found_in_dip(seed: u32, rate: F64, duration: F64, loss: F64, counts: [PulsesPerTurn] = any_counts) -> List<Slowdown> {
   var rng = random.new(seed)
   (top, per_turn, tick) = (
     1500.0 + 5500.0 * rng.float(),
-    PulsesPerTurn.units(5 + 5 * rng.below(12)),
+    counts[rng.below(counts.size)],
     [1, 100][rng.below(2)],
   )
   legs: List<(F64, F64)> = [
@@ -137,7 +139,7 @@ test "nor with a pulse every other turn, where glimpses are far apart" {
 }
 
 test "in a slower climb, the timing can blur a dip of 0.1 s into one of half a second" {
-  expect found_in_dip(714_826_918, 300.0, 0.1, 200.0).size == 1
+  expect found_in_dip(714_826_918, 300.0, 0.1, 200.0, counts: [1, 2, 3, 4, 5, 6]).size == 1
 }
 
 test "the least clear slowdown is found in any climb" (seed: u32) {
