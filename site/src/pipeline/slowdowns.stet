@@ -110,17 +110,19 @@ pub fn find_slowdowns(mended: Mended, per_turn: PulsesPerTurn) -> List<Slowdown>
 }
 
 // A hole can hide so much of a slowdown that the rest isn't found, however far that trails on. So
-// this gives the stretch around each hole in which the speed isn't seen to rise.
+// this gives the stretch around each hole in which the speed isn't seen to rise. A fall that goes
+// on out of reach lowers a reading at every smoothing.
 pub fn find_trails(mended: Mended, cycle: Cycle, holes: [Repair]) -> List<BlindSpot> {
   if holes.is_empty() { return [] }
   glimpses = take_glimpses(mended, cycle)
   speeds = without_spikes(glimpses)
   holes.map(hole => {
-    var (from, to) = (hole.from, hole.to)
+    earliest = glimpses.partition_point(it => it.to <= hole.from - reach)
     before = glimpses.partition_point(it => it.to <= hole.from)
     after = glimpses.partition_point(it => it.from < hole.to)
-    if before > 0 { from = glimpses[follow_fall(glimpses, speeds, before - 1, -1)].from }
-    if after < glimpses.size { to = glimpses[follow_fall(glimpses, speeds, after, 1)].to }
+    latest = glimpses.partition_point(it => it.from < hole.to + reach)
+    from = follow_fall(speeds[earliest..before], -1).map(at => glimpses[earliest + at].from) else hole.from
+    to = follow_fall(speeds[after..latest], 1).map(at => glimpses[after + at].to) else hole.to
     BlindSpot { from, to }
   })
 }
@@ -341,11 +343,13 @@ fn follow_climb(glimpses: [Glimpse], speeds: [F64], start: Size, direction: Int)
   Size(far_end)
 }
 
-// Walks back up a fall or on down it, until the speed rebounds or it's out of reach, and returns
-// the position of its edge. A fall that's any longer lowers a reading at every smoothing.
-fn follow_fall(glimpses: [Glimpse], speeds: [F64], start: Size, direction: Int) -> Size {
-  var far_end: Int = start, index: Int = start + direction
-  while 0 <= index < speeds.size and (glimpses[index].from - glimpses[start].from).abs() <= reach {
+// Walks back up a fall from the last speed, or on down it from the first, until the speed rebounds.
+// It returns the position of the fall's edge, or none if there are no speeds.
+fn follow_fall(speeds: [F64], direction: Int) -> Size? {
+  if speeds.is_empty() { return none }
+  var far_end: Int = if direction < 0 { speeds.size - 1 } else { 0 }
+  var index = far_end + direction
+  while 0 <= index < speeds.size {
     loss = F64(direction) * (speeds[far_end] - speeds[index])
     if loss <= -rebound(speeds[far_end]) { break }
     if loss > 0.0 { far_end = index }
