@@ -33,7 +33,7 @@ The page opens on a made-up drive. Press **Use my own logs**, and go through the
 | Rule | Proved | Only tested |
 |-|-|-|
 | Levels are averaged as energy, and each accepted run weighs the same. | A run's level in a band is 10 log₁₀ of the mean of 10^(L/10) over its own samples. The band's level is the same mean of one level for each run that has a sample there, and its lowest and highest are the least and the greatest of those. | How accurate the floating-point result is, and the standard deviation. |
-| No sample from a clear slowdown is in any run, whatever the smoothing and whatever you tick. | No run has a sample from a slowdown that was found. A sweep keeps just those of its other samples at which the measured speed is known, and rises for two more readings on each side, outside any blind spot (see below) or fall that was found beside one. | That the real engine's slowdowns are all found, as in the next row, or else are in a blind spot or in such a fall. |
+| No sample from a clear slowdown is in any run, whatever the smoothing and whatever you tick. | No run has a sample from a slowdown that was found. A sweep keeps just those of its other samples at which the measured speed is known, and rises for two more readings on each side, outside any blind spot (see below) or fall that was found beside one. | That the real engine's slowdowns are all found, as in the next row, or else are in a blind spot or in such a fall. Finding where those falls end. |
 | Every clear slowdown is found, unless missed pulses hide it. | Each glimpse (see below) is the true mean speed over whole turns. Wherever the glimpses fall one after another for 0.5 s and lose 50 rpm, a slowdown covers all of that, unless the log is jagged there or ever passes 16,000 rpm. Each slowdown begins at least 0.5 s before it ends, and is measured to lose at least 50 rpm, or 42 if it goes under 600 rpm (1,200 with a half). | That glimpses are taken all through the log, that a real clear slowdown shows in them from its start to its end, and that a sound log isn't judged to be jagged. |
 | The speed follows the pulses. | Each reading is the mean speed, to the nearest rpm, over the fewest whole turns that fill the smoothing, or pairs of turns with a half. A sample's speed is within 1 rpm of the line between two readings, and no line crosses a dropout. | That the readings leave out no part of the log, and so follow the real engine. |
 | Every rising sweep is cut out. | Wherever the readings climb at 20 rpm/s or more at every step, and gain the least rise, one sweep has all of them. Each sweep ends that far above its lowest reading, and sweeps never overlap. | Where a sweep ends or carries on through a dip. |
@@ -48,8 +48,8 @@ The page opens on a made-up drive. Press **Use my own logs**, and go through the
 | No offset that you enter breaks the page. | Picking a run's samples never panics, at any offset of up to 8,000,000,000 s either way, and a nudge or a drag stays in that range. | That the field refuses a larger one, and that the charts cope. |
 
 The proofs are about single functions, and about calls that return. Reading the logs, estimating the
-offset, finding the peaks, passing each stage's result to the next, saving, and all that the page
-shows are only tested. The limits on numbers, such as an offset's, are checked at run time wherever
+offset, finding the peaks, passing each stage's result to the next, saving, offering Undo, and all
+that the page shows are only tested. The limits on numbers, such as an offset's, are checked at run time wherever
 they aren't proved. The page tests read the figures, tables, charts and exports back, and compare
 them with a recording that's simple enough to work out by hand (site/src/rig.tests).
 
@@ -59,18 +59,17 @@ mended, and their times are logged to 0.1 ms or finer. The search goes by *glimp
 speeds over about 0.1 s, or as little as 0.06 s at low speeds, with lone spikes taken out.
 
 Missed pulses that leave 0.1 s or more untimed can hide a small clear slowdown, even once they're
-restored. With one pulse to a turn, that takes one of them below 1,200 rpm, or four below 3,000. With 0.5 to
-a turn, those speeds double. So
-that hole and half a second on each side are a **blind spot**, from which no sample is used. Nor is
-one from any fall of the speed that leads into the hole or out of it, however small. The run
-keeps its verdict and its tick, so one with a hidden lift-off can be comparable. The Runs stage names
-each run that a blind spot overlaps.
+restored. With one pulse to a turn, that takes one of them below 1,200 rpm, or four below 3,000, and
+with 0.5 those speeds double. So that hole and half a second on each side are a **blind spot**, from
+which no sample is used. Nor is one from any fall of the speed that leads into the hole or out of it,
+for up to 3 s. The run keeps its verdict and its tick, so one with a hidden lift-off can be
+comparable. The Runs stage names each run that a blind spot overlaps.
 
 All this is tested down to 450 rpm. With a half in the pulses per turn, it takes two turns for a pulse
 to come at the same angle again. Readings and glimpses then span pairs of turns, and clear slowdowns
-are only sure to be found from 900 rpm up. Large random draws still show rare misses of the very
-smallest slowdowns: a few in 100,000 near 12,000 rpm with times to 0.1 ms, and about one in 10,000
-that have a hole of just under 0.1 s in them.
+are only sure to be found from 900 rpm up. Two rare misses of the very smallest clear slowdown are
+known, each in under one of 10,000 drawn drives. One is near 12,300 rpm, with one pulse to a turn
+timed to 0.1 ms. The other has 0.5 to a turn, and a hole of just under 0.1 s in its steepest part.
 
 Any other slowdown is left out where it lowers a reading, so smoothing can hide it. One that's
 **nearly clear** may be treated as clear, at any smoothing. That stops at these two limits, which are

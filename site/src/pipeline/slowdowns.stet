@@ -121,7 +121,8 @@ pub fn find_trails(mended: Mended, cycle: Cycle, holes: [Repair]) -> List<BlindS
     before = glimpses.partition_point(it => it.to <= hole.from)
     after = glimpses.partition_point(it => it.from < hole.to)
     latest = glimpses.partition_point(it => it.from < hole.to + reach)
-    from = follow_fall(speeds[earliest..before], -1).map(at => glimpses[earliest + at].from) else hole.from
+    from = follow_fall(speeds[earliest..before], -1).map(at => glimpses[earliest + at].from)
+      else hole.from
     to = follow_fall(speeds[after..latest], 1).map(at => glimpses[after + at].to) else hole.to
     BlindSpot { from, to }
   })

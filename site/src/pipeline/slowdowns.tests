@@ -108,13 +108,16 @@ test "a dip that's much briefer or shallower is left to the smoothing" {
 const any_counts = List.filled_by(12, index => PulsesPerTurn.units(5 + 5 * index))
 
 // The slowdowns in a climb that has one dip, somewhere between 1,500 and 7,000 rpm.
-fn found_in_dip(seed: u32, rate: F64, duration: F64, loss: F64, counts: [PulsesPerTurn] = any_counts) -> List<Slowdown> {
+fn found_in_dip(
+  seed: u32,
+  rate: F64,
+  duration: F64,
+  loss: F64,
+  counts: [PulsesPerTurn] = any_counts,
+) -> List<Slowdown> {
   var rng = random.new(seed)
-  (top, per_turn, tick) = (
-    1500.0 + 5500.0 * rng.float(),
-    counts[rng.below(counts.size)],
-    [1, 100][rng.below(2)],
-  )
+  (top, per_turn, tick) =
+    (1500.0 + 5500.0 * rng.float(), counts[rng.below(counts.size)], [1, 100][rng.below(2)])
   legs: List<(F64, F64)> = [
     (3.0, top - 300.0), (300.0 / rate, top),
     (duration, top - loss), (300.0 / rate, top - loss + 300.0),

@@ -70,6 +70,9 @@ pub fn measure(mended: Mended, per_turn: PulsesPerTurn, window: WindowMillis) ->
     spot.from == holes[index].from - 500_000 and spot.to == holes[index].to + 500_000
   }
 
+  // A log with no such hole loses no sample to a trail.
+  claim result.trails.size == holes.size
+
   (pulses, cycle) = (mended.pulses, cycle_of(per_turn))
   var readings = List<Reading>(), start = 0, follows_gap = false
   for index, pulse in pulses {

@@ -12,6 +12,7 @@ pub view SpeedPanel() {
     and session.set_source never called
     and session.replace_project never called
     and session.offer_undo never called
+    and session.offer_typing_undo never called
 
   live dots = series.speed(analysis.trace.readings)
   live frame = series.frame_for(@dots)
