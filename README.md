@@ -17,16 +17,18 @@ made-up recordings.
 
 The page opens on a made-up drive. Press **Use my own logs**, and go through the stages.
 
-1. **Logs.** Paste, drop or open both. The noise log has a time and a level in dB on each line, and
-   the pulse log has the time of one pulse. Set the pulses per turn, from 0.5 to 3,600 in steps of
-   0.5. An ignition pickup gives 1.5 on three cylinders, and 0.5 on one plug lead.
+1. **Logs.** Paste, drop or open both. The noise log has a time and a level in dB on each line, or
+   up to eight levels under a heading that names the microphones. The pulse log has the time of one
+   pulse. Set the pulses per turn, from 0.5 to 3,600 in steps of 0.5. An ignition pickup gives 1.5
+   on three cylinders, and 0.5 on one plug lead.
 2. **Pulses.** See each missed or doubled pulse that was mended.
 3. **Speed.** Check that the speeds are believable, and raise the smoothing if the line is jagged.
 4. **Clocks.** The offset between the loggers is estimated from the logs. Check it, since every
    peak moves with it. Press **The clocks line up** if it's right, or else type it, nudge it or drag
    the sound into place.
 5. **Runs.** Runs that aren't comparable start out unticked. Tick or untick any.
-6. **Curve.** Choose the band width. Export a CSV, copy the table, or save an SVG picture.
+6. **Curve.** Choose the band width, and with several microphones, which to tick and to show. Export
+   a CSV, copy the table, or save an SVG picture.
 
 ## The rules that it keeps
 
@@ -62,8 +64,8 @@ Missed pulses that leave 0.1 s or more untimed can hide a small clear slowdown, 
 restored. With one pulse to a turn, that takes one of them below 1,200 rpm, or four below 3,000, and
 with 0.5 those speeds double. So that hole and half a second on each side are a **blind spot**, from
 which no sample is used. Nor is one from any fall of the speed that leads into the hole or out of it,
-for up to 3 s. The run keeps its verdict and its tick, so one with a hidden lift-off can be
-comparable. The Runs stage names each run that a blind spot overlaps.
+for about 3 s, and never more than 3.3 s. The run keeps its verdict and its tick, so one with a hidden
+lift-off can be comparable. The Runs stage names each run that a blind spot overlaps.
 
 All this is tested down to 450 rpm. With a half in the pulses per turn, it takes two turns for a pulse
 to come at the same angle again. Readings and glimpses then span pairs of turns, and clear slowdowns
@@ -82,6 +84,35 @@ tested from 1,500 to 7,000 rpm, with times to 0.1 ms or finer:
 
 A wrong clock offset gives samples the wrong speed, and can move one out of a slowdown. No proof
 covers that.
+
+## Several microphones
+
+- **The log** may have two to eight levels after each time. Its last heading names them, and must have
+  as many columns as its first line of numbers, which is the first with a time and a level. Otherwise
+  it's read as one microphone's, and the warning suggests a heading. More than eight are refused.
+- **Columns.** A last column that's blank both in the heading and in that line is only a trailing
+  separator. A named one is a microphone, even if it never has a level. A line with the wrong number
+  of columns is skipped and reported. A cell that's empty or isn't a level costs only its microphone
+  a sample, and Logs counts those. Spaces can't mark an empty cell.
+- **Names.** A blank or repeated one becomes "Mic 2", by position, or "Mic 2 (2)" if an earlier column
+  is called that. They're only ever text: in the CSV and the copied table, one that could run as a
+  formula gets a `'` before it.
+- **Clocks and runs** are shared. The estimate and the charts against time use the energy mean of the
+  levels that each line has, ticked or not, and a run's samples are the lines that have any level.
+- **Each microphone's curve** is what its column alone gives, with the same offset and accepted runs.
+  An accepted run that it missed altogether keeps its column in the CSV, which is then blank.
+- **The cabin average** takes a run's level in a band to be the energy mean of the ticked microphones'
+  levels there, each weighing the same. If one has no sample there, that run is left out of that band.
+  Whatever is shown, the Curve stage names each microphone that lacks a run which another has.
+- **Ticks.** Each microphone starts ticked, and the last can't be unticked. An unticked one is left out
+  of the Curve stage and its exports, and the picture names it.
+- **Show** has "All microphones", "Cabin average" and each ticked microphone. The first overlays them,
+  without their spreads, and lists the ticked microphones' peaks. Peaks that stand out equally, to a
+  millionth of a dB, go in the order of their columns. The others give one curve, as for one
+  microphone. Unticking the one that's shown goes back to all.
+- **The headline** names the first peak shown, and where it is.
+- **Ticks and Show** outlast a reload, and changing the noise log or its unit resets them. Typing that
+  drops a tick offers Undo, which brings back Show too.
 
 ## Choices that the brief left open
 
