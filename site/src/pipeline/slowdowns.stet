@@ -36,6 +36,10 @@ const least_rebound = 12.0
 // How far a slowdown's surroundings reach on each side.
 const reach = 3 * micros_per_second
 
+// A trail ends with a whole glimpse, which takes it past that reach. From 450 rpm up that's by less
+// than 0.3 s, but a crawling shaft's glimpse can be of any length.
+const longest_trail = reach + 300_000
+
 // The climb beside a slowdown goes on while it gains this many rpm in this long. That's the slowest
 // climb and the longest pause that a sweep can have.
 const least_progress = 40.0
@@ -113,6 +117,10 @@ pub fn find_slowdowns(mended: Mended, per_turn: PulsesPerTurn) -> List<Slowdown>
 // this gives the stretch around each hole in which the speed isn't seen to rise. A fall that goes
 // on out of reach lowers a reading at every smoothing.
 pub fn find_trails(mended: Mended, cycle: Cycle, holes: [Repair]) -> List<BlindSpot> {
+  claim result.size == holes.size and every index, trail in result {
+    holes[index].from - 3_300_000 <= trail.from and trail.to <= holes[index].to + 3_300_000
+  }
+
   if holes.is_empty() { return [] }
   glimpses = take_glimpses(mended, cycle)
   speeds = without_spikes(glimpses)
@@ -124,7 +132,7 @@ pub fn find_trails(mended: Mended, cycle: Cycle, holes: [Repair]) -> List<BlindS
     from = follow_fall(speeds[earliest..before], -1).map(at => glimpses[earliest + at].from)
       else hole.from
     to = follow_fall(speeds[after..latest], 1).map(at => glimpses[after + at].to) else hole.to
-    BlindSpot { from, to }
+    BlindSpot { from: max(from, hole.from - longest_trail), to: min(to, hole.to + longest_trail) }
   })
 }
 

@@ -70,8 +70,17 @@ pub fn measure(mended: Mended, per_turn: PulsesPerTurn, window: WindowMillis) ->
     spot.from == holes[index].from - 500_000 and spot.to == holes[index].to + 500_000
   }
 
-  // A log with no such hole loses no sample to a trail.
-  claim result.trails.size == holes.size
+  // Only such a hole has a trail, and that reaches no more than 3.3 s from it.
+  claim result.trails.size == holes.size and every index, trail in result.trails {
+    holes[index].from - 3_300_000 <= trail.from and trail.to <= holes[index].to + 3_300_000
+  }
+
+  // So any further from the holes, the readings alone say whether the speed is rising.
+  claim every time: Int {
+    if is_far_from_holes(mended, time) {
+      is_rising_at(result, time) == readings_rise_at(result, time)
+    }
+  }
 
   (pulses, cycle) = (mended.pulses, cycle_of(per_turn))
   var readings = List<Reading>(), start = 0, follows_gap = false
@@ -215,12 +224,25 @@ pub spec fn rises(trace: Trace, step: Int) -> Bool {
     and trace.readings[step].rpm < trace.readings[step + 1].rpm
 }
 
-// The speed rises over the step that `time` is on, and over two more on each side, and it isn't in
-// a blind spot or its trail.
+// The speed rises over the step that `time` is on, and over two more on each side.
+pub spec fn readings_rise_at(trace: Trace, time: Int) -> Bool {
+  any step in 0..trace.readings.size - 1 {
+    is_on_step(trace, step, time) and every near in step - 2..step + 3 { rises(trace, near) }
+  }
+}
+
+// The readings rise, and it isn't in a blind spot or its trail.
 pub spec fn is_rising_at(trace: Trace, time: Int) -> Bool {
   not trace.blind_spots.any(spot => spot.from <= time <= spot.to)
     and not trace.trails.any(trail => trail.from <= time <= trail.to)
-    and any step in 0..trace.readings.size - 1 {
-      is_on_step(trace, step, time) and every near in step - 2..step + 3 { rises(trace, near) }
+    and readings_rise_at(trace, time)
+}
+
+// It's over 3.3 s from wherever missed pulses leave 0.1 s untimed.
+pub spec fn is_far_from_holes(mended: Mended, time: Int) -> Bool {
+  every repair in mended.repairs {
+    if repair.fault is :missed(_) and repair.to - repair.from >= 100_000 {
+      time < repair.from - 3_300_000 or time > repair.to + 3_300_000
     }
+  }
 }

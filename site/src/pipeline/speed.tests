@@ -80,6 +80,14 @@ test "missed pulses leave a blind spot only if they leave 0.1 s untimed" {
     == [BlindSpot { from: 475_000, to: 1_575_000 }]
 }
 
+// At a steady speed nothing ends a trail, so it goes as far as it can.
+test "a hole's trail reaches about 3 s, however slowly the shaft turns" {
+  (gap, reach) = each((125_000, 3_000_000), (130_000, 3_120_000), (2_500_000, 3_300_000))
+  logged: List<Time> = List.filled_by(100, index => index * gap)
+  expect measured(logged[..50] + logged[51..]).trails
+    == [BlindSpot { from: logged[49] - reach, to: logged[51] + reach }]
+}
+
 test "the speed between two readings is on the line between them" {
   trace = trace_of([1000, 2000, 1600])
   expect trace.rpm_at(250_000) == 1250 and trace.rpm_at(1_500_000) == 1800

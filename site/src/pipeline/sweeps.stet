@@ -1,7 +1,8 @@
 // Cuts the rising sweeps out of the speed trace, and picks the sound samples that belong to each.
 import ./logs { Measurement }
+import ./pulses { Mended }
 import ./slowdowns { Slowdown }
-import ./speed { Reading, Trace }
+import ./speed { PulsesPerTurn, Reading, Trace, WindowMillis }
 import ./units { Level, Offset, Rpm, Time, micros_per_second }
 
 pub type LeastRise = Int where 100 <= it <= 5000
@@ -273,6 +274,28 @@ pub fn Sweep.pick_samples(
   }
 
   samples
+}
+
+// A hole in the pulses costs no sample that's over 3.3 s from it.
+pub proof fn keeps_samples_far_from_holes(
+  mended: Mended,
+  per_turn: PulsesPerTurn,
+  window: WindowMillis,
+  sweep: Sweep,
+  slowdowns: [Slowdown],
+  noise: [Measurement],
+  offset: Offset,
+) {
+  spec trace = speed.measure(mended, per_turn, window)
+  claim every row in noise {
+    time = row.time + offset
+    if sweep.covers(time)
+        and speed.is_far_from_holes(mended, time)
+        and speed.readings_rise_at(trace, time)
+        and not slowdowns.any(slowdown => slowdown.covers(time)) {
+      sweep.pick_samples(trace, slowdowns, noise, offset).any(sample => sample.time == time)
+    }
+  }
 }
 
 spec fn are_apart(sweeps: [Sweep]) -> Bool {
