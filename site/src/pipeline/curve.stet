@@ -81,7 +81,7 @@ fn average_of(levels: [F64]) -> Average? {
   }
 }
 
-fn energy_mean(levels: [F64]) -> F64 {
+pub fn energy_mean(levels: [F64]) -> F64 {
   claim identical(result, mean_as_energy(levels))
 
   energy = levels.sum(level => 10.0.pow(level / 10.0))
