@@ -30,6 +30,9 @@ textarea {
 
 .summary { margin: 0; font-weight: 600 }
 
+.microphones { margin: 0; padding-inline-start: 1.25rem; overflow-wrap: anywhere }
+.microphones li { margin: 0 }
+
 .log-settings {
   display: grid;
   grid-template-columns: repeat(2, minmax(0, 11rem));

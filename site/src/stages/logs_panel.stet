@@ -17,7 +17,8 @@ pub view LogsPanel() {
   <div class="panel-top">
     <Heading title="Paste the two logs">
       "Their clocks needn't agree. Headings, tabs, semicolons and decimal commas are all fine, "
-      "and nothing leaves this browser."
+      "and nothing leaves this browser. For several microphones, give each a column, and name "
+      "them in a heading."
     </Heading>
     if analysis.obstacle is none {
       <button class="primary" on.click={session.show(:curve)}>"See the curve"</button>
@@ -33,7 +34,7 @@ pub view LogsPanel() {
   <div class="log-pair">
     <LogBox
       kind={:noise}
-      shape="a time and a level in dB"
+      shape={@noise_shape}
       sample="0.00, 61.8"
       summary={@noise_summary}
       flaws={analysis.noise_log.flaws}
@@ -46,6 +47,11 @@ pub view LogsPanel() {
       flaws={analysis.pulse_log.flaws}
     />
   </div>
+}
+
+live noise_shape = {
+  count = analysis.noise_log.microphones.size
+  if count == 0 { "a time and a level in dB" } else { "a time and {count} levels in dB" }
 }
 
 live noise_summary =
@@ -128,6 +134,7 @@ view LogBox(kind: LogKind, shape: Str, sample: Str, summary: Str, flaws: Flaws) 
       on.paste={paste(event)}
     ></textarea>
     <p class="summary">{summary}</p>
+    if kind is :noise and not analysis.noise_log.microphones.is_empty() { <MicrophoneList/> }
     if @is_long {
       <p class="muted">
         "This log is too long to edit here, so only its start is shown. All of it is used."
@@ -152,7 +159,25 @@ view LogBox(kind: LogKind, shape: Str, sample: Str, summary: Str, flaws: Flaws) 
   </uploads.DropZone>
 }
 
+view MicrophoneList() {
+  <ul class="microphones" aria-label="Microphones">
+    for i, microphone in analysis.noise_log.microphones key i {
+      <li>
+        <b>{microphone.name}</b>
+        ": {microphone.missing.with_noun("cell", "cells")} empty or not a level"
+      </li>
+    }
+  </ul>
+}
+
 view FlawReport(text: Str, flaws: Flaws, shape: Str) {
+  if flaws.too_many is some(count) {
+    <Warning>
+      "This log has {count} microphones, and eight is the most. It can't be used until some "
+      "columns are taken out."
+    </Warning>
+  }
+
   if flaws.backward_line is some(line) {
     <Warning>
       "The time goes back on line {line.with_commas()}, “{quote(text, line)}”. "
@@ -169,6 +194,11 @@ view FlawReport(text: Str, flaws: Flaws, shape: Str) {
       } else {
         "Skipped lines {wording.list(skipped, 5)}, which aren't just {shape}. The first is "
         "“{quote(text, line)}”."
+      }
+
+      if flaws.lacks_heading {
+        " For two to eight microphones, add a heading that has as many columns as the first line "
+        "of numbers, such as “time,Driver,Rear”."
       }
     </Warning>
   }

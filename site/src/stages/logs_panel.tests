@@ -1,5 +1,6 @@
 import test_tabs { BrowserTab, css }
-import ../rig { enter, open_with, rig_noise, rig_pulses, warnings }
+import ../drive_m { noise_m, noise_with, open_m, patchy_noise, pulses_m }
+import ../rig { enter, go_to, headline, open_with, rig_noise, rig_pulses, status, warnings }
 
 with test_tabs
 
@@ -99,4 +100,41 @@ test "a file that isn't text doesn't replace the log" {
   tab.drop_files(css(".log-noise"), ["cabin.xlsx"])
   expect tab.is_visible("cabin.xlsx isn't plain text. Save it as CSV, and try again.")
   expect tab.value("Noise log") == three_samples
+}
+
+test "the microphones are listed, each with its count of cells that aren't a level" {
+  tab = open_m(patchy_noise())
+  go_to(tab, "logs")
+  expect tab.texts(css(".microphones li")) == [
+    "Driver: 0 cells empty or not a level",
+    "Front: 0 cells empty or not a level",
+    "Rear: 31 cells empty or not a level",
+  ]
+  expect warnings(tab).is_empty() and status(tab, "logs") == "Both read"
+  expect summaries(tab)[0] == "970 samples over 48.5 s" and status(tab, "runs") == "3 of 3 accepted"
+  tab.paste("Noise log", "time,level,\n0.025,70,\n0.075,70,")
+  expect tab.count(css(".microphones")) == 0 and summaries(tab)[0] == "2 samples over 0.1 s"
+}
+
+test "several levels with no heading give no curve, and the warning suggests one" {
+  tab = open_with(noise_m(""), pulses_m())
+  expect warnings(tab)[0].ends_with(
+    "The first is “0.025,60.0,60.0,60.0”. For two to eight microphones, add a heading that has as many columns as the first line of numbers, such as “time,Driver,Rear”."
+  )
+  go_to(tab, "curve")
+  expect headline(tab) == "There's no sound yet"
+}
+
+test "a line with a fourth level is skipped, and reported by its number" {
+  noise = noise_with(drive_m.heading, it => if it.line == 2 { it.cells + ["61"] } else { it.cells })
+  expect warnings(open_with(noise, pulses_m()))
+    == ["Skipped line 4, which isn't just a time and 3 levels in dB: “0.125,60.0,60.0,60.0,61”."]
+}
+
+test "a log of nine microphones is refused" {
+  tab = open_with(noise_with("time,a,b,c,d,e,f,g,h,i", it => it.cells.repeat(3)), pulses_m())
+  expect warnings(tab) == [
+    "This log has 9 microphones, and eight is the most. It can't be used until some columns are taken out.",
+  ]
+  expect status(tab, "logs") == "Noise needed" and status(tab, "curve") == "Waiting"
 }

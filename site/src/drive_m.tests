@@ -1,0 +1,65 @@
+// Drive M is drive D heard at three seats. The meter was started 2.5 s after the tachometer.
+//
+// In runs 1 and 3, Driver has 70 dB, but 78 from 4,100 to 4,200 rpm. Front has 72. Rear has 74, but
+// 86 from 2,300 to 2,400 rpm. Run 2 is 3 dB louder. All have 60 dB at idle, and 120 while slowing.
+import test_tabs { BrowserTab }
+import ./drives { Drive, State, drive_d, pulse_text }
+import ./rig { enter, go_to, open_with }
+
+pub const heading = "time,Driver,Front,Rear"
+
+// One line of the log. `run` is 0 unless the engine is climbing.
+pub data Moment { line: Int, run: Int, rpm: F64, cells: List<Text> }
+
+fn levels(state: State, run: Int) -> List<Int> {
+  if state.rpm_per_second < 0.0 { return [120, 120, 120] }
+  if run == 0 { return [60, 60, 60] }
+  driver = if 4100.0 <= state.rpm < 4200.0 { 78 } else { 70 }
+  rear = if 2300.0 <= state.rpm < 2400.0 { 86 } else { 74 }
+  [driver, 72, rear].map(level => if run == 2 { level + 3 } else { level })
+}
+
+// The noise log, with whichever cells `write` makes of each line's three.
+pub fn noise_with(
+  first_line: Str,
+  write: fn(Moment) -> List<Text>,
+  drive: Drive = drive_d(),
+  per_second: F64 = 20.0,
+) -> Text {
+  var text = "{first_line}\n", line = 0
+  loop {
+    time = 0.025 + F64(line) / per_second
+    state = drive.state_at(time + 2.5) else return text
+    run = if state.rpm_per_second > 0.0 { ((time - 0.5) / 16.0).to_int_clamped() + 1 } else { 0 }
+    cells = levels(state, run).map(level => "{level}.0")
+    text.add("{time.to_fixed(3)},{write(Moment { line, run, rpm: state.rpm, cells }).join(",")}\n")
+    line += 1
+  }
+}
+
+pub fn noise_m(first_line: Str = heading) -> Text { noise_with(first_line, it => it.cells) }
+
+// Rear's cell is replaced wherever `change` gives another.
+pub fn noise_with_rear(change: fn(Moment) -> Text?) -> Text {
+  noise_with(heading, it => it.cells[..2] + [change(it) else it.cells[2]])
+}
+
+// Rear is empty from 2,800 to 3,000 rpm in every climb, and overloads from 3,200 to 3,300 in run 2.
+pub fn patchy_noise() -> Text {
+  noise_with_rear(it => {
+    if it.run > 0 and 2800.0 <= it.rpm < 3000.0 { return "" }
+    if it.run == 2 and 3200.0 <= it.rpm < 3300.0 { "OVL" } else { none }
+  })
+}
+
+pub fn pulses_m() -> Text { pulse_text(drive_d().pulses()) }
+
+// The curve in bands of 100 rpm, with the true offset set by hand.
+pub fn open_m(noise: Str = noise_m()) -> BrowserTab {
+  tab = open_with(noise, pulses_m())
+  go_to(tab, "clocks")
+  enter(tab, "Add to noise times, s", "2.5")
+  go_to(tab, "curve")
+  tab.type("Band width", "100")
+  tab
+}
