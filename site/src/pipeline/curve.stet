@@ -68,7 +68,7 @@ fn level_of(share: Share) -> F64 {
   energy_mean(share.samples.map(sample => F64(sample.level)))
 }
 
-fn average_of(levels: [F64]) -> Average? {
+pub fn average_of(levels: [F64]) -> Average? {
   claim (result is none) == levels.is_empty()
   claim if result is some(average) { identical(average.level, mean_as_energy(levels)) }
   claim if result is some(average) { is_spread_of(average, levels) }
@@ -96,7 +96,7 @@ fn standard_deviation(levels: [F64]) -> F64? {
 
 // The lowest and the highest are each some run's level, and no run is outside them. There's a
 // deviation just if there are two runs or more.
-spec fn is_spread_of(average: Average, levels: [F64]) -> Bool {
+pub spec fn is_spread_of(average: Average, levels: [F64]) -> Bool {
   levels.any(level => identical(level, average.lowest))
     and levels.any(level => identical(level, average.highest))
     and not levels.any(level => level < average.lowest or level > average.highest)
