@@ -2,18 +2,22 @@
 // by a live value of its own, so that a change only runs the stages that come after it.
 import ./obstacles { Obstacle }
 import ./pipeline/bands
+import ./pipeline/cabin
 import ./pipeline/clocks
-import ./pipeline/curve
+import ./pipeline/curve { Point }
 import ./pipeline/logs
 import ./pipeline/losses { count_losses }
-import ./pipeline/peaks { find_peaks }
+import ./pipeline/peaks { Peak, find_peaks }
 import ./pipeline/pulses
-import ./pipeline/runs { assess, rate }
+import ./pipeline/runs { Run, assess, heard_by, rate }
 import ./pipeline/slowdowns { find_slowdowns }
 import ./pipeline/speed
 import ./pipeline/sweeps { cut }
 import ./pipeline/units { Offset }
 import ./session
+
+// One of several microphones, with its curve.
+pub data Seat { key column: Int, name: Text, points: List<Point>, peaks: List<Peak> }
 
 live noise_source = session.project.noise
 live pulse_source = session.project.pulses
@@ -25,6 +29,8 @@ live tolerance = session.project.settings.tolerance
 live choices = session.project.choices
 live band_width = session.project.settings.band_width
 live least_prominence = session.project.settings.least_prominence
+live unticked = session.project.selection.unticked
+pub live showing = session.project.selection.showing
 
 pub live noise_log = logs.read_noise(@noise_source.text, @noise_source.unit)
 pub live pulse_log = logs.read_pulses(@pulse_source.text, @pulse_source.unit)
@@ -36,10 +42,36 @@ pub live estimate = clocks.estimate(@mended, @pulses_per_turn, @noise_log.rows)
 pub live offset: Offset = @own_offset else @estimate?.offset else 0
 pub live sweeps = cut(@trace, @least_rise)
 pub live runs = assess(@trace, @slowdowns, @sweeps, @noise_log.rows, @offset, @tolerance, @choices)
-pub live points = bands.sort_into_bands(@runs, @band_width).map(curve.average_band)
-pub live peaks = find_peaks(@points, @least_prominence)
-
 pub live accepted = @runs.filter(run => run.is_accepted)
+
+// A log of one microphone has no seats.
+live heard = @noise_log.microphones.map(it => heard_by(@runs, @trace, @slowdowns, it.rows, @offset))
+
+pub live every_seat = List.filled_by(@heard.size, column => {
+  own = curve_of(@heard[column])
+  name = @noise_log.microphones[column].name
+  Seat { column, name, peaks: find_peaks(own, @least_prominence), points: own }
+})
+
+// Only the ticked ones, as in all that follows.
+pub live seats = @every_seat.filter(seat => not @unticked.has(seat.column))
+
+pub live cabin_bands =
+  cabin.overlay(@seats.map(seat => seat.points), @accepted.map(run => run.number), @band_width)
+
+pub live seat_peaks = cabin.rank_peaks(@seats.map(seat => seat.peaks))
+pub live shown_seat = @seats.first_where(seat => @showing == :microphone(seat.column))
+pub live is_overlaid = not @every_seat.is_empty() and @showing is :all
+
+// The curve that's shown. With all the microphones, that's the cabin average, under their peaks.
+pub live points = find_points()
+
+pub live peaks = if @is_overlaid {
+  @seat_peaks.map(it => it.peak)
+} else {
+  find_peaks(@points, @least_prominence)
+}
+
 pub live fit = @estimate?.fit_at(@noise_log.rows, @offset) else 0.0
 pub live is_offset_unchecked = session.project.needs_check()
 pub live is_offset_doubtful = @is_offset_unchecked and @fit < clocks.trusted_fit
@@ -68,6 +100,19 @@ pub live fastest_rpm = @trace.readings.map(reading => Int(reading.rpm)).max()
 
 // The first thing that stands between the logs and a curve.
 pub live obstacle = find_obstacle()
+
+fn curve_of(sampled: [Run]) -> List<Point> {
+  bands.sort_into_bands(sampled, @band_width).map(curve.average_band)
+}
+
+fn find_points() -> List<Point> {
+  if @every_seat.is_empty() { return curve_of(@runs) }
+  match @showing {
+    :all => @cabin_bands.map(band => band.average)
+    :cabin => cabin.average_curve(@cabin_bands)
+    :microphone(_) => @shown_seat?.points else []
+  }
+}
 
 fn find_obstacle() -> Obstacle? {
   if @pulse_log.rows.is_empty() { return :no_pulses }

@@ -8,6 +8,7 @@ import ./pipeline/runs { Choice, Tolerance }
 import ./pipeline/speed { PulsesPerTurn, WindowMillis }
 import ./pipeline/sweeps { LeastRise }
 import ./pipeline/units { Offset }
+import ./selection { Selection, Showing }
 
 pub table LogKind | title: Str {
   noise           | "Noise log"
@@ -68,6 +69,7 @@ pub data Project {
   // She has seen that the clocks line up at the estimate, for these logs and pulses per turn.
   is_estimate_checked: Bool = false,
   choices: List<Choice> = [],
+  selection: Selection = Selection {},
 }
 
 pub Project is Json {
@@ -148,17 +150,38 @@ pub fn Project.set_settings(edit self, settings: Settings) {
   @settings = settings
 }
 
-// Whether a change to this log would drop an offset, a check or a choice.
-pub fn Project.has_work_on(self, kind: LogKind) -> Bool {
-  not @needs_check() or (kind is :pulses and not @choices.is_empty())
+// `count` is how many microphones the noise log has.
+pub fn Project.tick_microphone(edit self, column: Int, is_ticked: Bool, count: Size) {
+  // It can't touch the offset, its check or her choice of runs, and nor can Show.
+  claim identical(self, Project { ..old self, selection: @selection })
+
+  @selection.tick(column, is_ticked, count)
 }
 
-// An offset or a check describes one pair of logs, and a choice describes a run in one pulse log.
-// None may be carried over to another recording, where it would quietly give a wrong curve.
+pub fn Project.show(edit self, showing: Showing) {
+  claim identical(self, Project { ..old self, selection: @selection })
+
+  @selection.show(showing)
+}
+
+// Whether a change to this log would drop an offset, a check, or a choice of runs or microphones.
+pub fn Project.has_work_on(self, kind: LogKind) -> Bool {
+  has_choice = if kind is :noise {
+    not @selection.unticked.is_empty()
+  } else {
+    not @choices.is_empty()
+  }
+
+  has_choice or not @needs_check()
+}
+
+// An offset or a check describes one pair of logs, a choice describes a run in one pulse log, and
+// the selection describes the columns of one noise log. None may be carried over to another
+// recording, where it would quietly give a wrong curve.
 pub fn Project.set_source(edit self, kind: LogKind, source: Source) {
   claim @source(kind) == source
   claim if (old self).source(kind) != source {
-    @needs_check() and (kind is :noise or @choices.is_empty())
+    @needs_check() and if kind is :noise { @selection == Selection {} } else { @choices.is_empty() }
   }
 
   // Nothing else of hers is lost.
@@ -166,16 +189,20 @@ pub fn Project.set_source(edit self, kind: LogKind, source: Source) {
   claim if kind is :noise {
     @pulses == old @pulses and @choices == old @choices
   } else {
-    @noise == old @noise
+    @noise == old @noise and @selection == old @selection
   }
 
-  claim (old self).has_work_on(kind)
-    or identical(self, Project { ..old self, noise: @noise, pulses: @pulses })
+  claim (old self).has_work_on(kind) or identical(self, Project {
+    ..old self,
+    noise: @noise,
+    pulses: @pulses,
+    selection: Selection { ..old @selection, showing: @selection.showing },
+  })
 
   if @source(kind) == source { return }
   (@own_offset, @is_estimate_checked) = (none, false)
   match kind {
-    :noise => @noise = source
+    :noise => (@noise, @selection) = (source, Selection {})
     :pulses => (@pulses, @choices) = (source, [])
   }
 }
@@ -184,6 +211,7 @@ pub fn Project.set_source(edit self, kind: LogKind, source: Source) {
 pub fn Project.undo_typing(edit self, before: Project) {
   claim @noise == before.noise and @pulses == before.pulses
   claim @own_offset == before.own_offset and @choices == before.choices
+  claim @selection == before.selection
   claim identical(@settings, old @settings)
   claim @is_estimate_checked
     == (before.is_estimate_checked and @settings.pulses_per_turn == before.settings.pulses_per_turn)

@@ -5,6 +5,7 @@ import ./pipeline/runs
 import ./pipeline/sweeps { Sweep }
 import ./pipeline/units { Offset }
 import ./project { LogKind, Project, Settings, Source }
+import ./selection { Showing }
 
 pub table Stage | title: Str {
   logs          | "Logs"
@@ -49,6 +50,12 @@ pub fn choose(sweep: Sweep, is_accepted: Bool) {
 
 pub fn forget_choices() { @project.choices.clear() }
 
+pub fn tick_microphone(column: Int, is_ticked: Bool, count: Size) {
+  @project.tick_microphone(column, is_ticked, count)
+}
+
+pub fn show_curve(showing: Showing) { @project.show(showing) }
+
 // For a change to the whole of a log, which the field's own undo can't take back.
 pub fn replace_source(kind: LogKind, source: Source) {
   before = copy @project
@@ -63,11 +70,18 @@ pub fn replace_source(kind: LogKind, source: Source) {
 // For a keystroke. The field's own undo brings back the text, but not the work that went with it.
 pub fn type_in(kind: LogKind, source: Source) {
   if @project.has_work_on(kind) and @project.source(kind) != source {
-    // If she has just lost the offset by typing in the noise log, one Undo brings back both.
+    // If she has just lost the offset by typing in the other log, one Undo brings back both.
     is_sequel = offer_typing_undo.running
       and @project.needs_check()
-      and @before_typing.pulses == @project.pulses
-    if is_sequel { @before_typing.choices = @project.choices } else { @before_typing = @project }
+      and @before_typing.source(kind) == @project.source(kind)
+    if not is_sequel {
+      @before_typing = @project
+    } else if kind is :noise {
+      @before_typing.selection = @project.selection
+    } else {
+      @before_typing.choices = @project.choices
+    }
+
     offer_typing_undo(kind)
   }
 
@@ -80,6 +94,7 @@ fn set_source(kind: LogKind, source: Source) {
 
   (had_offset, had_choices) = (@project.own_offset is not none, not @project.choices.is_empty())
   had_check = @project.is_estimate_checked
+  had_unticked = not @project.selection.unticked.is_empty()
   @project.set_source(kind, source)
   if had_offset and @project.own_offset is none {
     toasts.show("The log has changed, so the clock offset is estimated again.")
@@ -91,6 +106,10 @@ fn set_source(kind: LogKind, source: Source) {
 
   if had_choices and @project.choices.is_empty() {
     toasts.show("The pulse log has changed, so its runs are judged afresh.")
+  }
+
+  if had_unticked and @project.selection.unticked.is_empty() {
+    toasts.show("The noise log has changed, so every microphone is ticked again.")
   }
 }
 

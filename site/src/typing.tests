@@ -7,7 +7,7 @@ import ./rig { enter, go_to, open_drive_d, open_with, rig_pulses, speed_as_noise
 with test_tabs
 
 // Types in a log, a key at a time.
-fn type_on(tab: BrowserTab, kind: LogKind, keys: Str) {
+pub fn type_on(tab: BrowserTab, kind: LogKind, keys: Str) {
   go_to(tab, "logs")
   tab.focus(kind.title)
   for key in keys.chars {

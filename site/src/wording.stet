@@ -62,6 +62,10 @@ pub fn losses(found: Losses) -> Text {
 pub fn list(numbers: [Int], most: Size = 12) -> Text {
   var words = numbers[..min(numbers.size, most)].map(number => number.with_commas())
   if numbers.size > most { words.push("{(numbers.size - most).with_commas()} more") }
+  join_with_and(words)
+}
+
+pub fn join_with_and(take words: List<Text>) -> Text {
   last = words.pop() else return ""
   if words.is_empty() { last } else { "{words.join(", ")} and {last}" }
 }

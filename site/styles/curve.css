@@ -68,3 +68,17 @@
   p { margin: 0 }
   p:nth-child(2) { color: var(--ink); font-size: 1.1rem; font-weight: 700 }
 }
+
+/* Several microphones. A name can be of any length. */
+
+.microphone-switches {
+  display: flex;
+  flex-wrap: wrap;
+  gap: 0.55rem 1rem;
+
+  > span { flex-basis: 100% }
+  label { display: inline-flex; align-items: center; gap: 0.4rem; cursor: pointer }
+  input { flex: none; margin: 0 }
+}
+
+.microphone-switches, .finding, .caution { overflow-wrap: anywhere }

@@ -12,7 +12,8 @@ pub fn match_heading(heading: Str, line: Str, separator: csv.Separator) -> Layou
   if count < 2 or titles.size < count or cells.size < count { return none }
 
   // Tabs that only line up one microphone's levels make no columns of their own.
-  is_padded = separator == '\t' and max(used_size(titles[..count - 1]), used_size(cells[..count - 1])) == 1
+  is_padded =
+    separator == '\t' and max(used_size(titles[..count - 1]), used_size(cells[..count - 1])) == 1
   first = if is_padded { count - 1 } else { 1 }
   Layout { separator, names: titles[first..count].map(as_name), spare: cells.size - count }
 }
@@ -25,7 +26,9 @@ pub fn Layout.cells(self, line: Str) -> List<Text>? {
   (count, used) = (@names.size + 1, used_size(found))
 
   // A line may gain or lose a trailing separator, unless that could be taken for an empty cell.
-  is_right = if used == count { found.size <= count + max(@spare, 1) } else {
+  is_right = if used == count {
+    found.size <= count + max(@spare, 1)
+  } else {
     used < count and found.size == count + @spare
   }
 

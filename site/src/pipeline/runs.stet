@@ -111,6 +111,22 @@ pub fn assess(
   runs
 }
 
+// The same runs, with just the samples that one microphone's column gives.
+pub fn heard_by(
+  runs: [Run],
+  trace: Trace,
+  slowdowns: [Slowdown],
+  column: [Measurement],
+  offset: Offset,
+) -> List<Run> {
+  claim result.size == runs.size and every index, run in runs {
+    samples = run.sweep.pick_samples(trace, slowdowns, column, offset)
+    identical(result[index], Run { ..run, samples })
+  }
+
+  runs.map(run => Run { ..run, samples: run.sweep.pick_samples(trace, slowdowns, column, offset) })
+}
+
 // How fast a sweep climbs, in rpm a second. Its two end readings take in some of the idle and the
 // slowdown, so they're left out if there are enough others.
 pub fn rate(sweep: Sweep) -> Int {

@@ -5,6 +5,7 @@ import ../wording
 import ./curve_chart { CurveChart }
 import ./curve_tables { BandTable, PeakTable }
 import ./export_buttons { ExportButtons }
+import ./microphone_controls { LostRunsWarning, MicrophoneControls }
 import ./parts { CutShortWarning, Heading, OffsetWarning, Slider, UncheckedWarning, Warning }
 import ./run_table { RunSwitch }
 
@@ -17,8 +18,10 @@ pub view CurvePanel() {
   <UncheckedWarning/>
   <OffsetWarning/>
   <div class="workspace">
-    if analysis.points.is_empty() {
+    if analysis.accepted.is_empty() {
       <p class="blocked muted">"Tick a run to draw its curve."</p>
+    } else if analysis.points.is_empty() {
+      <p class="blocked muted">"Tick other microphones or runs, or change what's shown."</p>
     } else {
       <CurveChart/>
     }
@@ -36,6 +39,7 @@ pub view CurvePanel() {
     }
   }
 
+  <LostRunsWarning/>
   if not analysis.peaks.is_empty() { <PeakTable/> }
   if not analysis.points.is_empty() { <AllBands/> }
 }
@@ -57,6 +61,7 @@ view CurveControls() {
   live settings = session.project.settings
 
   <div class="controls">
+    if not analysis.every_seat.is_empty() { <MicrophoneControls/> }
     <Slider
       label="Band width"
       shown="{@settings.band_width} rpm"
@@ -91,9 +96,23 @@ fn count_bands() -> Text {
 }
 
 fn finding() -> Text {
-  if analysis.points.is_empty() { return "No run is accepted" }
-  boom = analysis.peaks.first() else return "No boom stands out"
-  "The cabin booms at {wording.whole(boom.point.center())} rpm"
+  if analysis.accepted.is_empty() { return "No run is accepted" }
+  if analysis.points.is_empty() {
+    return "There are no samples {place() else "at the ticked microphones"}"
+  }
+
+  boom = analysis.peaks.first() else return "No boom stands out{place().map(it => " {it}") else ""}"
+  "The cabin booms at {wording.whole(boom.point.center())} rpm{place().map(it => ", {it}") else ""}"
+}
+
+// Where the finding is, if there are several microphones. With all shown, that's where the boom is.
+fn place() -> Text? {
+  if analysis.is_overlaid {
+    return "at {analysis.seats[(try analysis.seat_peaks.first()).seat].name}"
+  }
+
+  if analysis.showing is :cabin { return "in the cabin average" }
+  "at {(try analysis.shown_seat).name}"
 }
 
 fn explanation() -> Text {
@@ -104,7 +123,8 @@ fn explanation() -> Text {
   runs = analysis.accepted.size.with_noun("run", "runs")
   boom = analysis.peaks.first() else {
     least = wording.fixed(session.project.settings.least_prominence, 1)
-    return "In the average of {runs}, nothing rises {least} dB above its surroundings."
+    anywhere = if analysis.is_overlaid { " at any ticked microphone" } else { "" }
+    return "In the average of {runs}, nothing rises {least} dB above its surroundings{anywhere}."
   }
 
   (level, prominence) = (wording.fixed(boom.level, 1), wording.fixed(boom.prominence, 1))

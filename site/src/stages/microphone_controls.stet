@@ -1,0 +1,63 @@
+// What the Curve stage adds for a log of several microphones.
+import ../analysis
+import ../pipeline/cabin { costs_a_run }
+import ../selection { Showing }
+import ../session
+import ../wording
+import ./parts { Warning }
+
+pub view MicrophoneControls() {
+  live count = analysis.every_seat.size
+  live selection = session.project.selection
+  live choices: List<Showing> =
+    [Showing.all, :cabin] + analysis.every_seat.map(seat => Showing.microphone(seat.column))
+
+  <label>
+    "Show"
+    <select
+      aria-label="Show"
+      value={@choices.find(analysis.showing) else 0}
+      on.change={session.show_curve(@choices[value])}
+    >
+      <option value="0">"All microphones"</option>
+      <option value="1">"Cabin average"</option>
+      for seat in analysis.seats { <option value={seat.column + 2}>{seat.name}</option> }
+    </select>
+  </label>
+  <div class="microphone-switches" role="group" aria-labelledby="microphone-switches">
+    <span id="microphone-switches">"Microphones"</span>
+    for seat in analysis.every_seat {
+      <label>
+        <input
+          type="checkbox"
+          checked={@selection.is_ticked(seat.column)}
+          disabled={
+            not @selection.can_untick(seat.column, @count) and @selection.is_ticked(seat.column)
+          }
+          on.change={session.tick_microphone(seat.column, checked, @count)}
+        />
+        <span>{seat.name}</span>
+      </label>
+    }
+  </div>
+}
+
+pub view LostRunsWarning() {
+  live names = find_costly()
+
+  if not @names.is_empty() {
+    <Warning>
+      "{wording.join_with_and(@names)} cost the cabin average runs in some bands. A run only "
+      "counts there if every ticked microphone has a sample of it."
+    </Warning>
+  }
+}
+
+fn find_costly() -> List<Text> {
+  var names = List<Text>()
+  for index, seat in analysis.seats {
+    if costs_a_run(analysis.cabin_bands, index) { names.push(seat.name) }
+  }
+
+  names
+}
