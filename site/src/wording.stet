@@ -21,6 +21,8 @@ pub fn seconds(micros: Int, places: u8 = 1) -> Text {
 
 pub fn band(point: Point) -> Text { "{point.from.with_commas()}–{point.to.with_commas()}" }
 
+pub fn level_or_gap(level: F64?) -> Text { level.map(known => fixed(known, 1)) else "Gap" }
+
 pub fn spread(average: Average) -> Text {
   "{fixed(average.lowest, 1)} to {fixed(average.highest, 1)}"
 }

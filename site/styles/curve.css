@@ -82,3 +82,13 @@
 }
 
 .microphone-switches, .finding, .caution { overflow-wrap: anywhere }
+.seat { stroke-width: 2 }
+.seat-ring { stroke-width: 7 }
+
+.readout.overlaid {
+  div { line-height: 1.25; overflow-wrap: anywhere; white-space: normal }
+  p { color: var(--ink); font-size: inherit; font-weight: 400 }
+  p:first-child { font-weight: 700 }
+}
+
+.by-seat th, .by-seat th * { white-space: normal }

@@ -1,4 +1,5 @@
 // The shapes of the averaged curve, which the page and the exported picture both draw.
+import ../pipeline/cabin { CabinBand }
 import ../pipeline/curve { Point }
 import ../pipeline/peaks { Peak }
 import ./axis
@@ -9,6 +10,15 @@ pub fn frame_for(points: [Point]) -> Frame {
   levels = points.filter_map(point => point.average).flat_map(it => [it.lowest, it.highest])
   Frame {
     x: axis.spanning(points.flat_map(point => [F64(point.from), F64(point.to)])),
+    y: axis.around(levels, headroom: 0.16),
+  }
+}
+
+// Curves that are laid over each other are drawn without their spreads.
+pub fn frame_for_overlay(bands: [CabinBand]) -> Frame {
+  levels = bands.flat_map(band => band.levels().filter_map(level => level))
+  Frame {
+    x: axis.spanning(bands.flat_map(band => [F64(band.average.from), F64(band.average.to)])),
     y: axis.around(levels, headroom: 0.16),
   }
 }
@@ -54,13 +64,19 @@ pub fn gaps(points: [Point]) -> List<(F64, F64)> {
   found
 }
 
+// The stretches in which no microphone has a sample.
+pub fn overlay_gaps(bands: [CabinBand]) -> List<(F64, F64)> {
+  gaps(bands.filter(band => band.is_empty()).map(band => band.average))
+}
+
 // The peaks that get a label, which are the five most prominent that have room for one. The tables
-// have them all.
-pub fn labeled(frame: Frame, peaks: [Peak]) -> List<Peak> {
+// have them all. Several microphones' peaks are often of one height, and so need more room.
+pub fn labeled(frame: Frame, peaks: [Peak], is_overlaid: Bool = false) -> List<Peak> {
+  room = if is_overlaid { 0.22 } else { 0.14 }
   var chosen = List<Peak>()
   for peak in peaks {
     place = frame.x.share(peak.point.center())
-    has_room = chosen.all(other => (frame.x.share(other.point.center()) - place).abs() > 0.14)
+    has_room = chosen.all(other => (frame.x.share(other.point.center()) - place).abs() > room)
     if has_room and chosen.size < 5 { chosen.push(peak) }
   }
 

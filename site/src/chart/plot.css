@@ -44,7 +44,8 @@ svg {
   font-size: 0.8125rem;
   list-style: none;
 
-  li { display: flex; align-items: center; gap: 0.4rem; margin: 0 }
+  li { display: flex; align-items: center; gap: 0.4rem; margin: 0; overflow-wrap: anywhere }
+  .stroke { position: static; flex: none; width: 40px; height: 4px }
 }
 
 /* Where there's room, a legend shares the line of the axis's title. */

@@ -1,6 +1,7 @@
 // The chart that every stage draws in. Its shapes are SVG that's stretched to fit, and its words
 // are HTML that's placed by percentages, so they stay readable at any width.
 import ./frame { Dot, Frame, side }
+import ./pens { Pen }
 
 // `children` are SVG shapes, and `labels` are Pins. Other attributes go to the plotting area.
 pub view Plot(
@@ -67,6 +68,11 @@ pub view Strip(frame: Frame, from: F64, to: F64, ...rect) {
   />
 }
 
+// Gives its paths a Pen's color. The dashes are left to each.
+pub view Inked(pen: Pen, children: view(), ...g) {
+  <g style.color="light-dark({pen.color}, {pen.on_dark})" ...>children()</g>
+}
+
 // Says what a Plot's marks mean. Each child is a Key.
 pub view Legend(children: view()) {
   <ul class="legend">children()</ul>
@@ -74,4 +80,13 @@ pub view Legend(children: view()) {
 
 pub view Key(mark: Literal, children: view()) {
   <li><i class="swatch {mark}"></i>children()</li>
+}
+
+pub view PenKey(pen: Pen, children: view()) {
+  <li>
+    <svg class="stroke" viewBox="0 0 40 4" preserveAspectRatio="none" aria-hidden="true">
+      <Inked pen={pen}><path class="seat" d="M1 2H39" stroke-dasharray={pen.dashes}/></Inked>
+    </svg>
+    children()
+  </li>
 }

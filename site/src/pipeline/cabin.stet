@@ -9,6 +9,13 @@ pub data CabinBand { average: Point, seats: List<Point> }
 // A peak of the curve that has this position among those that were laid over each other.
 pub data SeatPeak { seat: Size, peak: Peak }
 
+// The cabin average's level, and then each seat's.
+pub fn CabinBand.levels(self) -> List<F64?> {
+  [@average.level()] + @seats.map(point => point.level())
+}
+
+pub fn CabinBand.is_empty(self) -> Bool { @seats.all(point => point.average is none) }
+
 // It has every band that any curve reached. Each curve is of the runs that have these numbers.
 pub fn overlay(curves: [List<Point>], run_numbers: [Int], width: Width) -> List<CabinBand> {
   require every points in curves {

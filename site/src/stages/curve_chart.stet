@@ -1,8 +1,9 @@
-// The averaged curve, with its spread, its runs and its peaks.
+// The averaged curve, with its spread, its runs and its peaks, or else every ticked microphone's.
 import ../analysis
 import ../chart/curve_shapes
 import ../chart/frame { Dot, Frame }
-import ../chart/plot { Key, Legend, Pin, Plot, Strip }
+import ../chart/pens { pen_for }
+import ../chart/plot { Inked, Key, Legend, PenKey, Pin, Plot, Strip }
 import ../pipeline/curve { Point }
 import ../wording
 
@@ -10,9 +11,22 @@ pub view CurveChart() {
   // The position of the band that's being read out.
   var pointed: Int? = none
   live last = analysis.points.size - 1
-  live frame = curve_shapes.frame_for(analysis.points)
-  live gaps = curve_shapes.gaps(analysis.points)
+  live frame = if analysis.is_overlaid {
+    curve_shapes.frame_for_overlay(analysis.cabin_bands)
+  } else {
+    curve_shapes.frame_for(analysis.points)
+  }
+
+  live gaps = if analysis.is_overlaid {
+    curve_shapes.overlay_gaps(analysis.cabin_bands)
+  } else {
+    curve_shapes.gaps(analysis.points)
+  }
+
   live partial = @frame.dots(curve_shapes.partial(analysis.points))
+  live has_rings = not @partial.is_empty()
+    or (analysis.is_overlaid
+      and analysis.seats.any(seat => not curve_shapes.partial(seat.points).is_empty()))
 
   fn point_at(event: PointerEvent) {
     @pointed = (event.x / event.width * F64(analysis.points.size)).to_int_clamped(0, @last)
@@ -53,20 +67,14 @@ pub view CurveChart() {
         <Strip class="unknown" frame={@frame} from={gap.0} to={gap.1}/>
       }
 
-      <path class="spread" d={@frame.ribbon(curve_shapes.spread(analysis.points))}/>
-      for run in analysis.accepted {
-        <path
-          class="one-run hue-of-{run.number % 8}"
-          data-run={run.number}
-          d={@frame.line(curve_shapes.one_run(analysis.points, run.number))}
-        />
-      }
-
+      if not analysis.is_overlaid { <RunLines frame={@frame}/> }
       <path class="mean" d={@frame.line(curve_shapes.mean(analysis.points))}/>
       <path class="partial" d={@partial}/>
       <path class="hollow" d={@partial}/>
+      if analysis.is_overlaid { <SeatLines frame={@frame}/> }
       view labels() {
-        for rank, peak in curve_shapes.labeled(@frame, analysis.peaks) key rank {
+        for rank, peak in curve_shapes.labeled(@frame, analysis.peaks, analysis.is_overlaid)
+            key rank {
           <Pin
             class="peak"
             class.main={rank == 0}
@@ -81,12 +89,45 @@ pub view CurveChart() {
       }
     </Plot>
     <Legend>
-      <Key mark="mean">"Energy average"</Key>
-      <Key mark="spread">"Quietest to loudest run"</Key>
-      if not @partial.is_empty() { <Key mark="partial">"Not all runs"</Key> }
+      if analysis.is_overlaid {
+        <Key mark="mean">"Cabin average"</Key>
+        for seat in analysis.seats { <PenKey pen={pen_for(seat.column)}>{seat.name}</PenKey> }
+      } else {
+        <Key mark="mean">"Energy average"</Key>
+        <Key mark="spread">"Quietest to loudest run"</Key>
+      }
+
+      if @has_rings { <Key mark="partial">"Not all runs"</Key> }
       if not @gaps.is_empty() { <Key mark="unknown">"No samples"</Key> }
     </Legend>
   </div>
+}
+
+view RunLines(frame: Frame) {
+  <path class="spread" d={frame.ribbon(curve_shapes.spread(analysis.points))}/>
+  for run in analysis.accepted {
+    <path
+      class="one-run hue-of-{run.number % 8}"
+      data-run={run.number}
+      d={frame.line(curve_shapes.one_run(analysis.points, run.number))}
+    />
+  }
+}
+
+view SeatLines(frame: Frame) {
+  for seat in analysis.seats {
+    (pen, rings) = (pen_for(seat.column), frame.dots(curve_shapes.partial(seat.points)))
+    <Inked pen={pen}>
+      <path
+        class="seat"
+        data-column={seat.column}
+        stroke-dasharray={pen.dashes}
+        d={frame.line(curve_shapes.mean(seat.points))}
+      />
+      <path class="seat-ring" d={rings}/>
+      <path class="hollow" d={rings}/>
+    </Inked>
+  }
 }
 
 view Readout(frame: Frame, point: Point) {
@@ -95,6 +136,7 @@ view Readout(frame: Frame, point: Point) {
   <Pin
     class="readout"
     class.flipped={is_on_right}
+    class.overlaid={analysis.is_overlaid}
     frame={frame}
     at={Dot { x: point.center(), y: frame.y.high }}
   >
@@ -106,6 +148,7 @@ view Readout(frame: Frame, point: Point) {
 
 fn readout(point: Point) -> List<Text> {
   band = "{wording.band(point)} rpm"
+  if analysis.is_overlaid { return [band] + levels_at(point) }
   average = point.average else return [band, "No samples"]
   [
     band,
@@ -113,4 +156,13 @@ fn readout(point: Point) -> List<Text> {
     "Runs from {wording.spread(average)} dB",
     "{point.sample_count().with_noun("sample", "samples")} in {point.run_count().with_noun("run", "runs")}",
   ]
+}
+
+fn levels_at(point: Point) -> List<Text> {
+  band = analysis.cabin_bands.first_where(it => it.average.from == point.from) else return []
+  (names, levels) = ([Text("Cabin average")] + analysis.seats.map(seat => seat.name), band.levels())
+  List.filled_by(names.size, index => {
+    level = levels[index] else return "{names[index]}: no samples"
+    "{names[index]}: {wording.fixed(level, 1)} dB"
+  })
 }

@@ -3,9 +3,10 @@ import ../analysis
 import ../session
 import ../wording
 import ./curve_chart { CurveChart }
-import ./curve_tables { BandTable, PeakTable }
+import ./curve_tables { BandTable, Peaks }
 import ./export_buttons { ExportButtons }
 import ./microphone_controls { LostRunsWarning, MicrophoneControls }
+import ./overlay_tables { SeatBandTable }
 import ./parts { CutShortWarning, Heading, OffsetWarning, Slider, UncheckedWarning, Warning }
 import ./run_table { RunSwitch }
 
@@ -40,7 +41,7 @@ pub view CurvePanel() {
   }
 
   <LostRunsWarning/>
-  if not analysis.peaks.is_empty() { <PeakTable/> }
+  if not analysis.peaks.is_empty() { <Peaks/> }
   if not analysis.points.is_empty() { <AllBands/> }
 }
 
@@ -54,7 +55,7 @@ view AllBands() {
       "Show all {analysis.points.size.with_noun("band", "bands")}"
     }
   </button>
-  if @is_open { <BandTable/> }
+  if @is_open and analysis.is_overlaid { <SeatBandTable/> } else if @is_open { <BandTable/> }
 }
 
 view CurveControls() {
@@ -90,7 +91,12 @@ view CurveControls() {
 }
 
 fn count_bands() -> Text {
-  gaps = analysis.points.count(point => point.average is none)
+  gaps = if analysis.is_overlaid {
+    analysis.cabin_bands.count(band => band.is_empty())
+  } else {
+    analysis.points.count(point => point.average is none)
+  }
+
   empty = if gaps == 0 { "none" } else { gaps.with_commas() }
   "{analysis.points.size.with_noun("band", "bands")}, {empty} empty"
 }

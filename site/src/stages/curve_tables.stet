@@ -6,6 +6,8 @@ import ../pipeline/curve { Point }
 import ../pipeline/peaks { Peak }
 import ../session
 import ../wording
+import ./overlay_tables { SeatPeakTable }
+import ./parts { PeakSpeed }
 
 data PeakRow {
   rpm: F64,
@@ -28,10 +30,8 @@ const peak_columns = [
   data_table.column("hertz", "Firing frequency, Hz"),
 ]
 
-pub view PeakTable() {
+pub view Peaks() {
   live cylinders = session.project.settings.cylinders
-  live rows = analysis.peaks.map(peak => describe_peak(peak, @cylinders))
-  live table = data_table.table(@rows, row => "{row.rpm}", peak_columns)
 
   <section class="peaks">
     <header>
@@ -47,22 +47,30 @@ pub view PeakTable() {
         </select>
       </label>
     </header>
-    <data_table.Table table={@table} label="Peaks">
-      view cell(row, field) {
-        match field {
-          "rpm" => {
-            if row.is_beside_gap { <span class="badge warning">"Beside a gap"</span> " " }
-            <b>{wording.whole(row.rpm)}</b>
-          }
-          "level" => "{wording.fixed(row.level, 1)}"
-          "prominence" => "{wording.fixed(row.prominence, 1)}"
-          "hertz" => "{wording.whole(row.hertz)}"
-          else => "{@table.cell_text(row, field)}"
-        }
-      }
-    </data_table.Table>
-    if @table.page_count > 1 { <data_table.Footer table={@table}/> }
+    if analysis.is_overlaid {
+      <SeatPeakTable cylinders={@cylinders}/>
+    } else {
+      <PeakTable cylinders={@cylinders}/>
+    }
   </section>
+}
+
+view PeakTable(cylinders: Int) {
+  live rows = analysis.peaks.map(peak => describe_peak(peak, cylinders))
+  live table = data_table.table(@rows, row => "{row.rpm}", peak_columns)
+
+  <data_table.Table table={@table} label="Peaks">
+    view cell(row, field) {
+      match field {
+        "rpm" => <PeakSpeed rpm={row.rpm} is_beside_gap={row.is_beside_gap}/>
+        "level" => "{wording.fixed(row.level, 1)}"
+        "prominence" => "{wording.fixed(row.prominence, 1)}"
+        "hertz" => "{wording.whole(row.hertz)}"
+        else => "{@table.cell_text(row, field)}"
+      }
+    }
+  </data_table.Table>
+  if @table.page_count > 1 { <data_table.Footer table={@table}/> }
 }
 
 fn describe_peak(peak: Peak, cylinders: Int) -> PeakRow {
@@ -106,7 +114,7 @@ pub view BandTable() {
     view cell(row, field) {
       match field {
         "from" => "{row.band}"
-        "level" => "{row.level.map(level => wording.fixed(level, 1)) else "Gap"}"
+        "level" => "{wording.level_or_gap(row.level)}"
         "deviation" => "{row.deviation.map(deviation => wording.fixed(deviation, 2)) else ""}"
         else => "{@table.cell_text(row, field)}"
       }

@@ -1,0 +1,97 @@
+// All the microphones at once, on drive M.
+import test_tabs { BrowserTab, css }
+import ./chart/reading { read_path, read_pin, read_strip }
+import ./drive_m { noise_m, noise_with, noise_with_rear, open_m, patchy_noise }
+import ./rig { go_to, headline }
+
+with test_tabs
+
+const chart = "Sound level against engine speed"
+
+// A line's level at a band's center, to a tenth of a dB.
+fn drawn_at(tab: BrowserTab, mark: Str, rpm: F64) -> Text {
+  dots = read_path(tab, chart, mark).flatten()
+  dots.first_where(dot => dot.x.is_near(rpm, 5.0))?.y.to_fixed(1) else "gap"
+}
+
+fn row(tab: BrowserTab, table: Str, number: Int) -> List<Text> {
+  tab.texts(css("{table} tbody tr:nth-child({number}) td"))
+}
+
+test "the chart overlays the cabin average and each ticked microphone, and breaks at their gaps" {
+  set_time_limit(120s)
+  tab = open_m(patchy_noise())
+  marks: List<Text> = [".mean", "[data-column='0']", "[data-column='1']", "[data-column='2']"]
+  expect marks.map(mark => drawn_at(tab, mark, 3250.0)) == ["72.3", "71.2", "73.2", "74.0"]
+  expect marks.map(mark => drawn_at(tab, mark, 2850.0)) == ["gap", "71.2", "73.2", "gap"]
+  expect tab.texts(css(".legend li"))
+    == ["Cabin average", "Driver", "Front", "Rear", "Not all runs"]
+  expect tab.count(css(".one-run, path.spread, rect.unknown")) == 0
+  expect tab.texts(css(".peak")) == ["2,350", "4,150"]
+  expect read_pin(tab, chart, ".peak.main").y.is_near(87.24, 0.1)
+
+  dashes = tab.attribute(css("[data-column='2']"), "stroke-dasharray")
+  tab.click("Front")
+  expect tab.count(css("[data-column='1']")) == 0 and tab.texts(css(".legend li"))[2] == "Rear"
+  expect tab.attribute(css("[data-column='2']"), "stroke-dasharray") == dashes
+}
+
+test "only a stretch that no ticked microphone has is gray" {
+  set_time_limit(120s)
+  tab = open_m(patchy_noise())
+  expect tab.has_text(css(".controls"), "43 bands, none empty.")
+  for name in ["Driver", "Front"] { tab.click(name) }
+  (from, to) = read_strip(tab, chart, ".unknown")
+  expect from.is_near(2800.0, 3.0) and to.is_near(3000.0, 3.0)
+  expect tab.has_text(css(".controls"), "43 bands, 2 empty.")
+}
+
+test "the readout gives each level" {
+  tab = open_m(patchy_noise())
+  tab.press_in("Band to read out", "right")
+  expect tab.texts(css(".readout p")) == [
+    "2,300–2,400 rpm",
+    "Cabin average: 82.7 dB",
+    "Driver: 71.2 dB",
+    "Front: 73.2 dB",
+    "Rear: 87.2 dB",
+  ]
+  for _ in 0..5 { tab.press("right") }
+  expect tab.attribute("Band to read out", "aria-valuetext")
+    == "2,800–2,900 rpm, Cabin average: no samples, Driver: 71.2 dB, Front: 73.2 dB, Rear: no samples"
+}
+
+test "the peak table has every ticked microphone's peaks, with all their levels" {
+  tab = open_m()
+  expect tab.texts(css(".peaks th"))[3..6] == ["Driver, dB", "Front, dB", "Rear, dB"]
+  expect tab.count(css(".peaks tbody tr")) == 2
+  expect row(tab, ".peaks", 1) == ["Rear", "2,350", "12.0", "71.2", "73.2", "87.2", "78"]
+  expect row(tab, ".peaks", 2) == ["Driver", "4,150", "8.0", "79.2", "73.2", "75.2", "138"]
+  tab.click("Driver")
+  expect tab.texts(css(".peaks td")) == ["Rear", "2,350", "12.0", "73.2", "87.2", "78"]
+  tab.type("Show", "Rear")
+  expect tab.texts(css(".peaks td")) == ["2,350", "87.2", "12.0", "86.0 to 89.0", "3 of 3", "78"]
+}
+
+test "the band table has each level, or a gap" {
+  tab = open_m(patchy_noise())
+  tab.click("Show all 43 bands")
+  expect row(tab, ".bands", 18) == ["2,800–2,900", "Gap", "71.2", "73.2", "Gap"]
+  expect row(tab, ".bands", 22) == ["3,200–3,300", "72.3", "71.2", "73.2", "74.0"]
+  tab.click("Front")
+  expect row(tab, ".bands", 22) == ["3,200–3,300", "72.4", "71.2", "74.0"]
+}
+
+test "of two microphones that boom alike, the earlier is named" {
+  tab = open_m(noise_with("time,Rear,Front,Rear", it => [it.cells[2], it.cells[1], it.cells[2]]))
+  expect headline(tab) == "The cabin booms at 2,350 rpm, at Rear"
+  expect tab.texts(css(".peaks td:first-child")) == ["Rear", "Mic 3"]
+}
+
+test "names are shown as they're written" {
+  tab = open_m(noise_m("time,=1+1,,<b>Rear</b>"))
+  expect headline(tab) == "The cabin booms at 2,350 rpm, at <b>Rear</b>"
+  expect tab.texts(css(".legend li"))[1..4] == ["=1+1", "Mic 2", "<b>Rear</b>"]
+  go_to(tab, "logs")
+  expect tab.texts(css(".microphones b")) == ["=1+1", "Mic 2", "<b>Rear</b>"]
+}
