@@ -1,12 +1,15 @@
 // The curve as a table for a spreadsheet, with a row for each band.
 import csv
+import ../pipeline/cabin { CabinBand }
 import ../pipeline/curve { Point }
 import ../pipeline/peaks { Peak }
 import ../wording
 
-const headings: List<Text> = [
-  "from_rpm", "to_rpm", "center_rpm", "level_db", "lowest_db", "highest_db", "std_dev_db", "runs",
-  "samples", "peak_rank", "peak_prominence_db",
+const band_headings: List<Text> = ["from_rpm", "to_rpm", "center_rpm"]
+
+const headings: List<Text> = band_headings + [
+  "level_db", "lowest_db", "highest_db", "std_dev_db", "runs", "samples", "peak_rank",
+  "peak_prominence_db",
 ]
 
 // A gap keeps its row and has empty cells, so that a spreadsheet's chart breaks there too.
@@ -25,12 +28,21 @@ pub fn write(points: [Point], peaks: [Peak], separator: csv.Separator) -> Text {
   writer.take_text()
 }
 
+// The cabin average, beside the level at each of the microphones that have these names.
+pub fn write_overlay(bands: [CabinBand], names: [Text], separator: csv.Separator) -> Text {
+  // The names come from the log, so they mustn't run as formulas.
+  var writer = csv.Writer.for_people(separator)
+  writer.write_row(band_headings + ["cabin_db"] + names.map(name => "{name}_db"))
+  for band in bands { writer.write_row(band_cells(band.average) + band.levels().map(decibels)) }
+
+  writer.take_text()
+}
+
+fn band_cells(point: Point) -> List<Text> { ["{point.from}", "{point.to}", "{point.center()}"] }
+
 fn cells(point: Point, peaks: [Peak]) -> List<Text> {
   rank = peaks.find_where(peak => peak.point.from == point.from)
   own: List<Text> = [
-    "{point.from}",
-    "{point.to}",
-    "{point.center()}",
     decibels(point.level()),
     decibels(point.average?.lowest),
     decibels(point.average?.highest),
@@ -41,7 +53,7 @@ fn cells(point: Point, peaks: [Peak]) -> List<Text> {
     decibels(rank.map(index => peaks[index].prominence)),
   ]
 
-  own + point.runs.map(run => decibels(run.level))
+  band_cells(point) + own + point.runs.map(run => decibels(run.level))
 }
 
 fn decibels(level: F64?) -> Text { level.map(known => wording.fixed(known, 2)) else "" }

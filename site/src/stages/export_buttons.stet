@@ -1,4 +1,5 @@
 // The three ways to take the curve away.
+import csv
 import icons { Icon }
 import widgets/toasts
 import ../analysis
@@ -25,7 +26,7 @@ pub view ExportButtons(title: Str) {
 action copy_table() {
   skip if running
 
-  if await Clipboard.write(sheet.write(analysis.points, analysis.peaks, '\t')) {
+  if await Clipboard.write(write_sheet('\t')) {
     toasts.show("The table is ready to paste into a spreadsheet.", kind: :success)
   } else {
     toasts.show("This browser wouldn't copy it. Export the CSV instead.", kind: :error)
@@ -33,8 +34,16 @@ action copy_table() {
 }
 
 fn download_sheet() {
-  text = sheet.write(analysis.points, analysis.peaks, ',')
+  text = write_sheet(',')
   Files.download(Files.from_bytes("noise-by-speed.csv", "text/csv", text))
+}
+
+fn write_sheet(separator: csv.Separator) -> Text {
+  if not analysis.is_overlaid {
+    return sheet.write(analysis.points, analysis.peaks, separator)
+  }
+
+  sheet.write_overlay(analysis.cabin_bands, analysis.seats.map(seat => seat.name), separator)
 }
 
 fn download_picture(title: Str) {

@@ -1,5 +1,6 @@
-import test_tabs { open_tab }
-import ../rig { open_curve }
+import test_tabs { BrowserTab, css, open_tab }
+import ../drive_m { noise_m, noise_with, noise_with_rear, open_m, patchy_noise }
+import ../rig { exported, go_to, open_curve }
 
 with test_tabs
 
@@ -47,4 +48,73 @@ test "a picture owns up to example data, and to a run that isn't comparable" {
   tab.click("Average run 6")
   tab.click("Save picture")
   expect tab.downloads()[0].text().contains("checked. Not comparable: 6. Made-up example data.<")
+}
+
+// The CSV's levels in the band that has this center.
+fn levels_at(tab: BrowserTab, center: Int) -> Text {
+  (_, rest) = exported(tab, "Export CSV").cut_text("\n{center - 50},{center + 50},{center},")
+  rest?.cut('\r').0 else "no such band"
+}
+
+test "with all microphones shown, the CSV has the cabin average and each one's level" {
+  tab = open_m()
+  expect exported(tab, "Export CSV")
+    .starts_with("from_rpm,to_rpm,center_rpm,cabin_db,Driver_db,Front_db,Rear_db\r\n")
+  expect levels_at(tab, 2350) == "82.75,71.24,73.24,87.24"
+  expect levels_at(tab, 3250) == "73.55,71.24,73.24,75.24"
+  tab.click("Average run 2")
+  expect levels_at(tab, 2350) == "81.50,70.00,72.00,86.00"
+  tab.click("Copy table")
+  expect tab.copied() == exported(tab, "Export CSV").replace(",", "\t")
+}
+
+test "gaps are blank, and an unticked microphone is in neither the columns nor the average" {
+  tab = open_m(patchy_noise())
+  for center in [2850, 2950] { expect levels_at(tab, center) == ",71.24,73.24," }
+  expect levels_at(tab, 3250) == "72.30,71.24,73.24,74.00"
+  tab.click("Rear")
+  expect exported(tab, "Export CSV").contains("cabin_db,Driver_db,Front_db\r\n")
+  for center in [2850, 2950, 3250] { expect levels_at(tab, center) == "72.36,71.24,73.24" }
+}
+
+test "a microphone that logs half as often weighs the same" {
+  tab = open_m(noise_with_rear(it => if it.line % 2 == 0 { "" } else { none }))
+  expect levels_at(tab, 2350).starts_with("82.75,") and levels_at(tab, 3250).starts_with("73.55,")
+}
+
+test "a run that one microphone missed still counts for the others" {
+  tab = open_m(noise_with_rear(it => if it.run == 2 { "" } else { none }))
+  expect levels_at(tab, 2350) == "81.50,71.24,73.24,86.00"
+  go_to(tab, "runs")
+  expect tab.texts(css(".runs .status"))[1] == "Comparable" and tab.is_checked("Average run 2")
+}
+
+test "the rows span every band that any ticked microphone reached" {
+  noise = noise_with("t,Low,High", it => {
+    if it.rpm < 3000.0 { [it.cells[0], ""] } else { ["", it.cells[1]] }
+  })
+
+  tab = open_m(noise)
+
+  // Only run 2 keeps a sample as fast as the last band.
+  expect levels_at(tab, 1150) == ",71.24," and levels_at(tab, 5350) == ",,75.00"
+  tab.click("Low")
+  expect levels_at(tab, 2950) == "no such band" and levels_at(tab, 3050) == "73.24,73.24"
+}
+
+test "tabs, or semicolons and decimal commas, give the same CSV" {
+  set_time_limit(120s)
+  (separator, mark) = each(("\t", "."), (";", ","))
+  noise = each(noise_m(), patchy_noise())
+  expect exported(open_m(noise.replace(",", separator).replace(".", mark)), "Export CSV")
+    == exported(open_m(noise), "Export CSV")
+}
+
+test "no name can run as a formula" {
+  tab = open_m(noise_m("time,=1+1,,<b>Rear</b>"))
+  tab.click("Copy table")
+  for (text, separator) in [(exported(tab, "Export CSV"), ','), (tab.copied() else "", '\t')] {
+    expect csv.rows(text, csv.Separator(separator))[0][4..]
+      == ["'=1+1_db", "Mic 2_db", "<b>Rear</b>_db"]
+  }
 }
