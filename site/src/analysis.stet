@@ -2,12 +2,12 @@
 // by a live value of its own, so that a change only runs the stages that come after it.
 import ./obstacles { Obstacle }
 import ./pipeline/bands
-import ./pipeline/cabin
+import ./pipeline/cabin { Seat }
 import ./pipeline/clocks
 import ./pipeline/curve { Point }
 import ./pipeline/logs
 import ./pipeline/losses { count_losses }
-import ./pipeline/peaks { Peak, find_peaks }
+import ./pipeline/peaks { find_peaks }
 import ./pipeline/pulses
 import ./pipeline/runs { Run, assess, heard_by, rate }
 import ./pipeline/slowdowns { find_slowdowns }
@@ -15,9 +15,6 @@ import ./pipeline/speed
 import ./pipeline/sweeps { cut }
 import ./pipeline/units { Offset }
 import ./session
-
-// One of several microphones, with its curve.
-pub data Seat { key column: Int, name: Text, points: List<Point>, peaks: List<Peak> }
 
 live noise_source = session.project.noise
 live pulse_source = session.project.pulses

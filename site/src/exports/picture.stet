@@ -2,33 +2,97 @@
 import markup
 import ../chart/curve_shapes
 import ../chart/frame { Frame }
+import ../chart/pens { Pen, pen_for }
+import ../pipeline/cabin { CabinBand, Seat }
 import ../pipeline/curve { Point }
 import ../pipeline/peaks { Peak }
 import ../wording
 
-pub fn draw(points: [Point], peaks: [Peak], title: Str, caption: Str, cautions: Str) -> Text {
+const ink = "#12202c"
+
+// The room between the margins.
+const full_width = 940.0
+
+// `left_out` names the microphones that aren't ticked.
+pub data Words { title: Text, caption: Text, cautions: Text, left_out: List<Text> }
+
+// One entry in the legend. `stroke` is a piece of its line, if it has one.
+data Key { stroke: Html = "", label: Text }
+
+pub fn draw(points: [Point], peaks: [Peak], words: Words) -> Text {
   frame = Frame { ..curve_shapes.frame_for(points), width: 900.0, height: 400.0 }
-  picture: Html = """
-    <svg xmlns="http://www.w3.org/2000/svg" width="1000" height="600" viewBox="0 0 1000 600"
-      font-family="sans-serif" font-size="13" fill="#475569">
-    <rect width="1000" height="600" fill="white"/>
-    <text x="30" y="42" font-size="24" font-weight="bold" fill="#12202c">{title}</text>
-    <text x="30" y="66">{caption}</text>
-    <text x="30" y="100" font-weight="bold">Sound level, dB</text>
-    <text x="970" y="100" font-weight="bold" text-anchor="end" fill="#b91c1c">{cautions}</text>
-    <g transform="translate(70 112)">
+  chart: Html = """
     {curve_shapes.gaps(points).map(((from, to)) => gap(frame, from, to))}
     {grid(frame)}
     {shapes(frame, points)}
     {curve_shapes.labeled(frame, peaks).map(peak => peak_label(frame, peak))}
+    """
+  lay_out(chart, words, "Line: energy average. Shading: quietest to loudest run.", [])
+}
+
+pub fn draw_overlay(bands: [CabinBand], seats: [Seat], peaks: [Peak], words: Words) -> Text {
+  frame = Frame { ..curve_shapes.frame_for_overlay(bands), width: 900.0, height: 400.0 }
+  average = bands.map(band => band.average)
+  labeled = curve_shapes.labeled(frame, peaks, is_overlaid: true)
+
+  // A peak's label can lie over a louder microphone's line, so it has a white edge.
+  chart: Html = """
+    {curve_shapes.overlay_gaps(bands).map(((from, to)) => gap(frame, from, to))}
+    {grid(frame)}
+    <g fill="none" stroke-linecap="round" stroke-linejoin="round">
+    {cabin_line(frame.line(curve_shapes.mean(average)))}
+    {rings(frame, average, ink)}
+    {seats.map(seat => seat_line(frame.line(curve_shapes.mean(seat.points)), pen_for(seat.column)))}
+    {seats.map(seat => rings(frame, seat.points, pen_for(seat.column).color))}
+    </g>
+    <g stroke="white" stroke-width="4" stroke-linejoin="round" paint-order="stroke">
+    {labeled.map(peak => peak_label(frame, peak))}
+    </g>
+    """
+  keys = [Key { stroke: cabin_line("M0 0h40"), label: "Cabin average" }]
+    + seats.map(seat => Key { stroke: seat_line("M0 0h40", pen_for(seat.column)), label: seat.name })
+  lay_out(chart, words, "Lines: energy averages.", keys)
+}
+
+// The legend goes below the rest, in as many columns as its longest label allows.
+fn lay_out(chart: Html, words: Words, marks: Str, lines: [Key]) -> Text {
+  keys = lines + words.left_out.map(name => Key { label: "{name} is left out." })
+  widest = keys.map(key => 13.0 * ems(key.label)).max() else 0.0
+  columns = (full_width / (widest + 70.0)).to_int_clamped(1, 5)
+  legend = List.filled_by(keys.size, index => legend_key(keys[index], index, columns))
+  height = if keys.is_empty() { 600 } else { 606 + 22 * keys.size.ceil_div(columns) }
+  picture: Html = """
+    <svg xmlns="http://www.w3.org/2000/svg" width="1000" height="{height}" viewBox="0 0 1000 {height}"
+      font-family="sans-serif" font-size="13" fill="#475569">
+    <rect width="1000" height="{height}" fill="white"/>
+    <text x="30" y="42" font-size="{fitted(words.title, 24.0, full_width)}" font-weight="bold" fill="#12202c">{words.title}</text>
+    <text x="30" y="66">{words.caption}</text>
+    <text x="30" y="100" font-weight="bold">Sound level, dB</text>
+    <text x="970" y="100" font-weight="bold" text-anchor="end" fill="#b91c1c">{words.cautions}</text>
+    <g transform="translate(70 112)">
+    {chart}
     </g>
     <text x="970" y="555" font-weight="bold" text-anchor="end">Engine speed, rpm</text>
-    <text x="30" y="582">Line: energy average. Shading: quietest to loudest run.
-      Rings: not all runs. Gray: no samples.</text>
+    <text x="30" y="582">{marks}
+      Rings: not all runs. Gray: no samples.</text>{legend}
     </svg>
     """
   picture.text()
 }
+
+fn legend_key(key: Key, index: Int, columns: Int) -> Html {
+  (x, y) = (30 + index % columns * (940 / columns), 606 + index / columns * 22)
+  """
+    <g transform="translate({x} {y})" stroke-linecap="round">{key.stroke}
+    <text x="48" y="4" font-size="{fitted(key.label, 13.0, full_width - 48.0)}">{key.label}</text></g>
+    """
+}
+
+// The usual size of font, unless a long name needs a smaller one.
+fn fitted(text: Str, usual: F64, width: F64) -> F64 { min(usual, (width / ems(text)).round_to(1)) }
+
+// A generous guess at a text's width, since the reader's font isn't known.
+fn ems(text: Str) -> F64 { text.char_list().sum(char => if char is ' '..='@' | 'a'..='z' { 0.7 } else { 1.0 }) }
 
 fn gap(frame: Frame, from: F64, to: F64) -> Html {
   (x, width) = (frame.across(from), frame.across(to) - frame.across(from))
@@ -55,15 +119,27 @@ fn grid(frame: Frame) -> List<Html> {
 }
 
 fn shapes(frame: Frame, points: [Point]) -> Html {
-  partial = frame.dots(curve_shapes.partial(points))
   """
     <g fill="none" stroke-linecap="round" stroke-linejoin="round">
     <path id="spread" d="{frame.ribbon(curve_shapes.spread(points))}" fill="#cae0e7" stroke="#cae0e7"/>
     <path id="mean" d="{frame.line(curve_shapes.mean(points))}" stroke="#12202c" stroke-width="2.5"/>
-    <path d="{partial}" stroke="#12202c" stroke-width="7"/>
-    <path d="{partial}" stroke="white" stroke-width="3.5"/>
+    {rings(frame, points, ink)}
     </g>
     """
+}
+
+fn rings(frame: Frame, points: [Point], color: Str) -> Html {
+  partial = frame.dots(curve_shapes.partial(points))
+  """
+    <path d="{partial}" stroke="{color}" stroke-width="7"/>
+    <path d="{partial}" stroke="white" stroke-width="3.5"/>
+    """
+}
+
+fn cabin_line(path: Str) -> Html { "<path d='{path}' stroke='{ink}' stroke-width='3'/>" }
+
+fn seat_line(path: Str, pen: Pen) -> Html {
+  "<path d='{path}' stroke='{pen.color}' stroke-width='2' stroke-dasharray='{pen.dashes}'/>"
 }
 
 fn peak_label(frame: Frame, peak: Peak) -> Html {

@@ -3,6 +3,9 @@ import ./bands { Width }
 import ./curve { Point, RunLevel, average_of, energy_mean, is_spread_of, mean_as_energy }
 import ./peaks { Peak }
 
+// One of several microphones, with its curve.
+pub data Seat { key column: Int, name: Text, points: List<Point>, peaks: List<Peak> }
+
 // One band of the cabin average, and the same band of each curve that it's made from.
 pub data CabinBand { average: Point, seats: List<Point> }
 

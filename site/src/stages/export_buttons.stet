@@ -3,7 +3,7 @@ import csv
 import icons { Icon }
 import widgets/toasts
 import ../analysis
-import ../exports/picture
+import ../exports/picture { Words }
 import ../exports/sheet
 import ../session
 import ../wording
@@ -47,7 +47,21 @@ fn write_sheet(separator: csv.Separator) -> Text {
 }
 
 fn download_picture(title: Str) {
-  text = picture.draw(analysis.points, analysis.peaks, title, caption(), cautions())
+  unticked =
+    analysis.every_seat.filter(seat => not session.project.selection.is_ticked(seat.column))
+  words = Words {
+    title,
+    caption: caption(),
+    cautions: cautions(),
+    left_out: unticked.map(it => it.name),
+  }
+
+  text = if analysis.is_overlaid {
+    picture.draw_overlay(analysis.cabin_bands, analysis.seats, analysis.peaks, words)
+  } else {
+    picture.draw(analysis.points, analysis.peaks, words)
+  }
+
   Files.download(Files.from_bytes("noise-by-speed.svg", "image/svg+xml", text))
 }
 

@@ -1,6 +1,8 @@
+import codec
+import sha256
 import test_tabs { BrowserTab, css, open_tab }
-import ../drive_m { noise_m, noise_with, noise_with_rear, open_m, patchy_noise }
-import ../rig { exported, go_to, open_curve }
+import ../drive_m { noise_m, noise_with, noise_with_rear, open_m, patchy_noise, pulses_m }
+import ../rig { exported, go_to, open_curve, open_with, warnings }
 
 with test_tabs
 
@@ -117,4 +119,56 @@ test "no name can run as a formula" {
     expect csv.rows(text, csv.Separator(separator))[0][4..]
       == ["'=1+1_db", "Mic 2_db", "<b>Rear</b>_db"]
   }
+}
+
+test "the example's exports are what they were before there could be several microphones" {
+  tab = open_tab("/")
+  expect codec.hex(sha256.sha256(exported(tab, "Export CSV"))).starts_with("435d29b9085b70c4")
+  expect codec.hex(sha256.sha256(exported(tab, "Save picture"))).starts_with("80b5db6ac971b0ab")
+}
+
+test "the picture overlays the ticked microphones, with a legend, and names any that's left out" {
+  tab = open_m(patchy_noise())
+  all = exported(tab, "Save picture")
+  for words in [
+    "The cabin booms at 2,350 rpm, at Rear",
+    "2,350 rpm, 87.2 dB",
+    "4,150 rpm, 79.2 dB",
+  ] {
+    expect all.contains(">{words}<")
+  }
+
+  expect ["Cabin average", "Driver", "Front", "Rear"].all(name => all.contains(">{name}<"))
+  expect all.count("stroke-dasharray") == 6 and not all.contains("left out")
+
+  // Rear's line is in two pieces, and its key is a third.
+  rear = all.split_text("<path ").filter(path => path.contains("stroke='#dc2626' stroke-width='2'"))
+  expect rear.map(path => path.cut_text("stroke").0.count("M")) == [2, 1]
+
+  tab.click("Rear")
+  two = exported(tab, "Save picture")
+  expect two.contains(">The cabin booms at 4,150 rpm, at Driver<")
+    and two.contains(">Rear is left out.<")
+  expect two.count("stroke-dasharray") == 4 and not two.contains(">Rear<")
+
+  tab.type("Show", "Front")
+  one = exported(tab, "Save picture")
+  expect one.contains(">No boom stands out at Front<") and one.contains(">Rear is left out.<")
+  expect one.contains("id=\"spread\"") and one.count("stroke-dasharray") == 0
+}
+
+test "whatever is shown, the page and the picture warn that the offset hasn't been checked" {
+  tab = open_with(noise_m(), pulses_m())
+  go_to(tab, "curve")
+  for choice in ["All microphones", "Cabin average", "Driver", "Front", "Rear"] {
+    tab.type("Show", choice)
+    expect warnings(tab)[0].starts_with("The clock offset hasn't been checked")
+    expect exported(tab, "Save picture").contains(">The clock offset was not checked.<")
+  }
+}
+
+test "a name is only text in the picture" {
+  picture = exported(open_m(noise_m("time,=1+1,,<b>Rear</b>")), "Save picture")
+  expect ["=1+1", "Mic 2", "&lt;b&gt;Rear&lt;/b&gt;"].all(name => picture.contains(">{name}<"))
+  expect picture.contains("rpm, at &lt;b&gt;Rear&lt;/b&gt;<") and not picture.contains("<b>")
 }
