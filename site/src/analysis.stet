@@ -44,10 +44,13 @@ pub live accepted = @runs.filter(run => run.is_accepted)
 // A log of one microphone has no seats.
 live heard = @noise_log.microphones.map(it => heard_by(@runs, @trace, @slowdowns, it.rows, @offset))
 
-pub live every_seat = List.filled_by(@heard.size, column => {
-  own = curve_of(@heard[column])
-  name = @noise_log.microphones[column].name
-  Seat { column, name, peaks: find_peaks(own, @least_prominence), points: own }
+live curves = @heard.map(sampled => curve_of(sampled))
+
+pub live every_seat = List.filled_by(@curves.size, column => Seat {
+  column,
+  name: @noise_log.microphones[column].name,
+  points: @curves[column],
+  peaks: find_peaks(@curves[column], @least_prominence),
 })
 
 // Only the ticked ones, as in all that follows.

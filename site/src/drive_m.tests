@@ -52,6 +52,19 @@ pub fn patchy_noise() -> Text {
   })
 }
 
+pub const eight_seats =
+  "time,Driver,Front passenger,Rear left,Rear middle,Rear right,Third row left,Third row right,Boot"
+
+// Each seat is a decibel louder than the last, and booms 400 rpm later and a decibel more.
+pub fn eight_levels(moment: Moment) -> List<Text> {
+  List.filled_by(8, seat => {
+    if moment.run == 0 { return moment.cells[0] }
+    from = 1600.0 + 400.0 * F64(seat)
+    boom = if from <= moment.rpm < from + 100.0 { 5 + seat } else { 0 }
+    "{70 + seat + boom}.0"
+  })
+}
+
 pub fn pulses_m() -> Text { pulse_text(drive_d().pulses()) }
 
 // The curve in bands of 100 rpm, with the true offset set by hand.

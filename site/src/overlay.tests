@@ -1,8 +1,10 @@
 // All the microphones at once, on drive M.
 import test_tabs { BrowserTab, css }
+import ./chart/pens { Pen }
 import ./chart/reading { read_path, read_pin, read_strip }
-import ./drive_m { noise_m, noise_with, noise_with_rear, open_m, patchy_noise }
-import ./rig { go_to, headline }
+import ./drive_m { eight_levels, eight_seats, noise_m, noise_with, open_m, patchy_noise }
+import ./drives { Drive, drive_d, pulse_text }
+import ./rig { enter, go_to, headline, open_with, status }
 
 with test_tabs
 
@@ -94,4 +96,42 @@ test "names are shown as they're written" {
   expect tab.texts(css(".legend li"))[1..4] == ["=1+1", "Mic 2", "<b>Rear</b>"]
   go_to(tab, "logs")
   expect tab.texts(css(".microphones b")) == ["=1+1", "Mic 2", "<b>Rear</b>"]
+}
+
+test "75 runs of eight microphones, logged 50 times a second, give their curves" {
+  set_time_limit(300s)
+  drive = Drive { legs: drive_d().legs[..1] + drive_d().legs[1..4].repeat(75) }
+  tab = open_with(noise_with(eight_seats, eight_levels, drive, 50.0), pulse_text(drive.pulses()))
+  go_to(tab, "clocks")
+  enter(tab, "Add to noise times, s", "2.5")
+  go_to(tab, "curve")
+  tab.type("Band width", "100")
+  expect status(tab, "runs") == "75 of 75 accepted"
+  expect headline(tab) == "The cabin booms at 4,450 rpm, at Boot"
+  expect tab.count(css(".area path.seat")) == 8 and tab.count(css(".peaks tbody tr")) == 8
+}
+
+test "eight microphones each have their own pen, and fit a phone" {
+  set_time_limit(180s)
+  heading = each(eight_seats, eight_seats.replace("Boot", "Boot_".repeat(12)))
+  tab = open_m(noise_with(heading, eight_levels))
+  pens =
+    List.filled_by(8, column => tab.attribute(css("[data-column='{column}']"), "stroke-dasharray"))
+  expect Set.of(pens).size == 8 and Set.of(Pen.all.map(pen => Text(pen.color))).size == 8
+
+  tab.resize(360, 740)
+  tab.click("Show all 43 bands")
+  expect not tab.overflows_horizontally(css("html"))
+  for table in [".peaks table", ".bands table"] {
+    expect not tab.overflows_horizontally(css(table))
+  }
+
+  for x in [5.0, 130.0, 140.0, 260.0] {
+    tab.point_at(css(".pointable"), x, 100.0)
+    (box, area) = (tab.bounding_box(css(".readout div")), tab.bounding_box(css(".pointable")))
+    expect box.x >= 0.0 and box.x + box.width <= 360.0 and box.y >= area.y
+  }
+
+  go_to(tab, "logs")
+  expect not tab.overflows_horizontally(css("html"))
 }

@@ -89,6 +89,12 @@
   div { line-height: 1.25; overflow-wrap: anywhere; white-space: normal }
   p { color: var(--ink); font-size: inherit; font-weight: 400 }
   p:first-child { font-weight: 700 }
+
+  @media (width < 40rem) { div { padding: 0.35rem; font-size: 0.6875rem } }
 }
 
-.by-seat th, .by-seat th * { white-space: normal }
+.by-seat {
+  th { padding-block: 0.6rem 0.3rem; vertical-align: bottom }
+  th, th * { white-space: normal }
+  th button { text-align: inherit }
+}

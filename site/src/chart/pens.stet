@@ -9,7 +9,7 @@ pub table Pen | color: Literal | on_dark: Literal | dashes: Literal {
   amber       | "#ca8a04"      | "#facc15"        | "18 5"
   cyan        | "#0891b2"      | "#22d3ee"        | "3 5"
   pink        | "#ec4899"      | "#f9a8d4"        | "9 4 0.5 4 0.5 4"
-  brown       | "#78350f"      | "#d6b08c"        | "5 4 5 10"
+  brown       | "#78350f"      | "#d6b08c"        | "16 5 4 5"
 }
 
 // A microphone keeps its pen when others are unticked.

@@ -49,8 +49,11 @@ pub fn draw_overlay(bands: [CabinBand], seats: [Seat], peaks: [Peak], words: Wor
     {labeled.map(peak => peak_label(frame, peak))}
     </g>
     """
-  keys = [Key { stroke: cabin_line("M0 0h40"), label: "Cabin average" }]
-    + seats.map(seat => Key { stroke: seat_line("M0 0h40", pen_for(seat.column)), label: seat.name })
+  keys = [Key { stroke: cabin_line("M0 0h40"), label: "Cabin average" }] + seats.map(seat => Key {
+    stroke: seat_line("M0 0h40", pen_for(seat.column)),
+    label: seat.name,
+  })
+
   lay_out(chart, words, "Lines: energy averages.", keys)
 }
 
@@ -92,7 +95,9 @@ fn legend_key(key: Key, index: Int, columns: Int) -> Html {
 fn fitted(text: Str, usual: F64, width: F64) -> F64 { min(usual, (width / ems(text)).round_to(1)) }
 
 // A generous guess at a text's width, since the reader's font isn't known.
-fn ems(text: Str) -> F64 { text.char_list().sum(char => if char is ' '..='@' | 'a'..='z' { 0.7 } else { 1.0 }) }
+fn ems(text: Str) -> F64 {
+  text.char_list().sum(char => if char is ' '..='@' | 'a'..='z' { 0.7 } else { 1.0 })
+}
 
 fn gap(frame: Frame, from: F64, to: F64) -> Html {
   (x, width) = (frame.across(from), frame.across(to) - frame.across(from))

@@ -33,7 +33,9 @@ pub fn write_overlay(bands: [CabinBand], names: [Text], separator: csv.Separator
   // The names come from the log, so they mustn't run as formulas.
   var writer = csv.Writer.for_people(separator)
   writer.write_row(band_headings + ["cabin_db"] + names.map(name => "{name}_db"))
-  for band in bands { writer.write_row(band_cells(band.average) + band.levels().map(decibels)) }
+  for band in bands {
+    writer.write_row(band_cells(band.average) + band.levels().map(decibels))
+  }
 
   writer.take_text()
 }
