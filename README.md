@@ -35,7 +35,7 @@ The page opens on a made-up drive. Press **Use my own logs**, and go through the
 | Rule | Proved | Only tested |
 |-|-|-|
 | Levels are averaged as energy, and each accepted run weighs the same. | A run's level in a band is 10 log₁₀ of the mean of 10^(L/10) over its own samples. The band's level is the same mean of one level for each run that has a sample there, and its lowest and highest are the least and the greatest of those. | How accurate the floating-point result is, and the standard deviation. |
-| No sample from a clear slowdown is in any run, whatever the smoothing and whatever you tick. | No run has a sample from a slowdown that was found. A sweep keeps just those of its other samples at which the measured speed is known, and rises for two more readings on each side, outside any blind spot (see below) or fall that was found beside one. | That the real engine's slowdowns are all found, as in the next row, or else are in a blind spot or in such a fall. Finding where those falls end. |
+| No sample from a clear slowdown is in any run, whatever the smoothing and whatever you tick. | No run has a sample from a slowdown that was found. A sweep keeps just those of its other samples at which the measured speed is known, and rises for two more readings on each side, outside any blind spot (see below) or fall that was found beside one. Those cost no sample that's over 3.3 s from a hole in the pulses. | That the real engine's slowdowns are all found, as in the next row, or else are in a blind spot or in such a fall. Finding where those falls end, within that limit. |
 | Every clear slowdown is found, unless missed pulses hide it. | Each glimpse (see below) is the true mean speed over whole turns. Wherever the glimpses fall one after another for 0.5 s and lose 50 rpm, a slowdown covers all of that, unless the log is jagged there or ever passes 16,000 rpm. Each slowdown begins at least 0.5 s before it ends, and is measured to lose at least 50 rpm, or 42 if it goes under 600 rpm (1,200 with a half). | That glimpses are taken all through the log, that a real clear slowdown shows in them from its start to its end, and that a sound log isn't judged to be jagged. |
 | The speed follows the pulses. | Each reading is the mean speed, to the nearest rpm, over the fewest whole turns that fill the smoothing, or pairs of turns with a half. A sample's speed is within 1 rpm of the line between two readings, and no line crosses a dropout. | That the readings leave out no part of the log, and so follow the real engine. |
 | Every rising sweep is cut out. | Wherever the readings climb at 20 rpm/s or more at every step, and gain the least rise, one sweep has all of them. Each sweep ends that far above its lowest reading, and sweeps never overlap. | Where a sweep ends or carries on through a dip. |
@@ -47,13 +47,17 @@ The page opens on a made-up drive. Press **Use my own logs**, and go through the
 | Mending hides nothing, and leaves a sound log alone. | Mended pulses are in strict order, each is at a logged time or is marked as restored, and the list of repairs accounts for the number removed and added. A log comes through unchanged if no gap is over 30% longer than any of the eleven on each side of it. | That the right pulses are removed and restored, that dropouts are marked, and that a log which changes faster than that, or is coarsely rounded, is left alone. |
 | Moving Smoothing never moves the clock offset. | Nothing in the Speed stage calls any of the functions that set or drop an offset of your own. This proof rests on Stet's experimental model of a page. | That the estimate is the same at every smoothing. It isn't given the smoothing, and page tests read it back at every position of the slider. |
 | A check never moves the offset, and never carries over. | Checking changes nothing else that you've entered. Changing a log, its unit or the pulses per turn withdraws the check, and so does going back to the estimate. No other setting does. | That the page makes every change through those functions, and that the Curve stage and its picture warn just while a check is needed. |
+| A microphone's levels, spread and peaks are what its column alone gives. | Its runs are the shared ones, with the same verdicts and ticks, and with just the samples that its column would give alone. Laying the curves over each other changes none of their bands, and leaves none out. | That each column is read as it would be alone, and that the page makes a curve and peaks from those runs as it does for one microphone. |
+| In the cabin average, a run counts in a band with every ticked microphone, weighed equally, or not at all. | A run has a level there just when each microphone that's averaged has one. That level is the energy mean of theirs, and its count of samples is the sum of theirs. The band's level is the energy mean of one level for each such run, and its lowest and highest are the least and the greatest of those. | That the microphones which are averaged are the ticked ones, naming those that cost it a run, and the order of the peaks. |
+| Microphone ticks and Show never change the offset, its check, or a run's verdict or tick. | Ticking a microphone or choosing what to show changes nothing else that you've entered. Their controls call none of the functions that set an offset, a check, a setting or a choice of runs, by Stet's experimental model of a page. Unticking never leaves no microphone ticked, or an unticked one shown. | That the estimate and the verdicts are worked out without them. |
 | No offset that you enter breaks the page. | Picking a run's samples never panics, at any offset of up to 8,000,000,000 s either way, and a nudge or a drag stays in that range. | That the field refuses a larger one, and that the charts cope. |
 
 The proofs are about single functions, and about calls that return. Reading the logs, estimating the
 offset, finding the peaks, passing each stage's result to the next, saving, offering Undo, and all
 that the page shows are only tested. The limits on numbers, such as an offset's, are checked at run time wherever
 they aren't proved. The page tests read the figures, tables, charts and exports back, and compare
-them with a recording that's simple enough to work out by hand (site/src/rig.tests).
+them with a recording that's simple enough to work out by hand (site/src/rig.tests), and another that
+has three microphones (site/src/drive_m.tests).
 
 A **clear slowdown** is one in which the engine's speed falls for 0.5 s or more, and loses 100 rpm or
 more. These are found from the pulses, whatever the smoothing, so long as the pulses are sound or
@@ -91,9 +95,10 @@ covers that.
   as many columns as its first line of numbers, which is the first with a time and a level. Otherwise
   it's read as one microphone's, and the warning suggests a heading. More than eight are refused.
 - **Columns.** A last column that's blank both in the heading and in that line is only a trailing
-  separator. A named one is a microphone, even if it never has a level. A line with the wrong number
-  of columns is skipped and reported. A cell that's empty or isn't a level costs only its microphone
-  a sample, and Logs counts those. Spaces can't mark an empty cell.
+  separator, and tabs that just line up one level make no columns. A named column is a microphone, even
+  if it never has a level. A line with the wrong number of columns is skipped and reported. A cell that's empty or
+  isn't a level costs only its microphone a sample, and Logs counts those. Spaces can't mark an empty
+  cell.
 - **Names.** A blank or repeated one becomes "Mic 2", by position, or "Mic 2 (2)" if an earlier column
   is called that. They're only ever text: in the CSV and the copied table, one that could run as a
   formula gets a `'` before it.
@@ -168,7 +173,8 @@ covers that.
 - **The spread** goes from the quietest run to the loudest. The tables add the standard deviation.
 - **The boom** is the peak that stands out most from its surroundings, which may not be the loudest.
   Its speed is its band's center. A peak is looked for across gaps, and one beside a gap says so.
-- **A changed log** drops your offset or your check, and a changed pulse log drops your choice of runs.
+- **A changed log** drops your offset or your check. A changed pulse log also drops your choice of runs,
+  and a changed noise log your choice of microphones.
 - **Undo** is offered when a log of yours is cleared, replaced or given another unit. It lasts ten
   seconds, or until you enter another log.
 - **Typing in a log** offers Undo when a keystroke drops an offset, a check or a choice. It lasts ten
@@ -176,13 +182,14 @@ covers that.
   were before that keystroke, and keeps your settings, so a check only returns for the same pulses per
   turn. If you do new work meanwhile and type over that, Undo brings back the new work.
 - **Your work** outlasts a reload, but not the tab. If the logs are too large for the browser to
-  keep, the page says so. A log of 700,000 pulses takes two or three seconds to go through.
+  keep, the page says so. A log of 700,000 pulses takes two or three seconds to go through, and 75
+  runs of eight microphones, logged 50 times a second, take about one.
 
 ## The code
 
 - site/src/pipeline/ has the stages as plain functions, with their claims.
-- project.stet is all that the person has entered, session.stet holds it, and analysis.stet runs the
-  pipeline on it.
+- project.stet is all that the person has entered, with the microphones' ticks in selection.stet.
+  session.stet holds it, and analysis.stet runs the pipeline on it.
 - stages/ has the views, chart/ the drawing, and exports/ the two file formats.
 
 The page uses Stet's look, tabs, toasts, uploads, icons and data_table. It leaves these parts:
@@ -191,4 +198,6 @@ The page uses Stet's look, tabs, toasts, uploads, icons and data_table. It leave
   lines. They're plain text areas instead.
 - **zoomable** would enlarge a chart's labels with its lines, so stages have close-up views instead.
 - **tooltips** belong to an element, and the curve's readout follows the pointer within one.
+- **combobox's MultiSelect** picks by typing, and hides what isn't picked. There are eight microphones
+  at most, so they have plain boxes to tick, as the runs do.
 - **dialog** isn't needed, since whatever replaces your logs offers Undo.

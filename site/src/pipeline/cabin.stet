@@ -52,6 +52,8 @@ pub fn overlay(curves: [List<Point>], run_numbers: [Int], width: Width) -> List<
 
   starts = curves.flat_map(points => points.map(point => point.from))
   (first, last) = (starts.min() else return [], starts.max() else return [])
+  prove first % width == 0 and last % width == 0
+  prove first + (last - first) / width * width == last
   List.filled_by((last - first) / width + 1, index => {
     blank = gap(first + index * width, width, run_numbers)
     seats = curves.map(points => points.first_where(point => point.from == blank.from) else blank)
@@ -95,6 +97,7 @@ fn average_run(run_number: Int, seats: [Point], at: Size) -> RunLevel {
 
 // The cabin average as a curve of its own, which goes from its slowest sample to its fastest.
 pub fn average_curve(bands: [CabinBand]) -> List<Point> {
+  claim every point in result { bands.any(band => identical(point, band.average)) }
   claim every band in bands {
     band.average.average is none or result.any(point => identical(point, band.average))
   }
@@ -113,6 +116,11 @@ pub fn costs_a_run(bands: [CabinBand], seat: Size) -> Bool {
 
 // The most prominent comes first, and of those that tie, the earlier seat's.
 pub fn rank_peaks(seats: [List<Peak>]) -> List<SeatPeak> {
+  claim result.size == seats.sum(peaks => peaks.size)
+  claim every it in result {
+    it.seat < seats.size and seats[it.seat].any(peak => identical(peak, it.peak))
+  }
+
   var ranked = List<SeatPeak>()
   for seat, peaks in seats { ranked.append(peaks.map(peak => SeatPeak { seat, peak })) }
 

@@ -7,6 +7,15 @@ import ../wording
 import ./parts { Warning }
 
 pub view MicrophoneControls() {
+  // Ticks and Show never set or drop the clock offset, its check or a choice of runs.
+  claim session.set_offset never called
+    and session.check_offset never called
+    and session.choose never called
+    and session.forget_choices never called
+    and session.adjust never called
+    and session.set_source never called
+    and session.replace_project never called
+
   live count = analysis.every_seat.size
   live selection = session.project.selection
   live choices: List<Showing> =
