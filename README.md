@@ -94,6 +94,7 @@ covers that.
 - **The log** may have two to eight levels after each time. Its last heading names them, and must have
   as many columns as its first line of numbers, which is the first with a time and a level. Otherwise
   it's read as one microphone's, and the warning suggests a heading. More than eight are refused.
+  A lone line of numbers above one microphone's heading is only a preamble, and is skipped.
 - **Columns.** A last column that's blank both in the heading and in that line is only a trailing
   separator, and tabs that just line up one level make no columns. A named column is a microphone, even
   if it never has a level. A line with the wrong number of columns is skipped and reported. A cell that's empty or

@@ -80,17 +80,24 @@ fn mean_of(line: Line) -> Measurement? {
 
 // It's none unless the last heading has as many columns as the first line of numbers.
 fn find_layout(text: Str, unit: TimeUnit) -> Layout? {
-  var heading = ""
+  var heading = "", first: Layout? = none
   for line in text.lines() {
     if is_ignored(line) { continue }
     if separator_after_time(line, unit) is some(separator) and count_levels(line, separator) > 0 {
-      return match_heading(heading, line, separator)
-    }
+      layout = match_heading(heading, line, separator)
 
-    if not begins_like_number(line.trim()) { heading = line }
+      // A lone line of numbers above one microphone's heading is only the meter's preamble.
+      if first is not none {
+        return if layout?.names.size == 1 { layout } else { first }
+      }
+
+      (heading, first) = ("", try layout)
+    } else if not begins_like_number(line.trim()) {
+      heading = line
+    }
   }
 
-  none
+  first
 }
 
 // A comma comes last, since it may be a decimal mark. But one that has a space beside it isn't.

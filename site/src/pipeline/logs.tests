@@ -112,6 +112,12 @@ test "a log of one microphone stays one, whatever its heading and its trailing s
   expect read_noise(text, :seconds) == NoiseLog { rows: two_rows, flaws: Flaws {} }
 }
 
+test "a line of numbers in one microphone's preamble is skipped, and names no microphones" {
+  expect read_noise("Serial,Rate,Range\n2250,20,130\ntime,level\n0.05,71.5\n1.1,72", :seconds)
+    == NoiseLog { rows: two_rows, flaws: Flaws { unreadable_lines: [2] } }
+  expect heard("t,A,B\n0,70,71\n,1,2\n1,72,73") == ["A: 70 72 less 0", "B: 71 73 less 0"]
+}
+
 test "a cell that isn't a level costs only its microphone, even on the first line" {
   text = "t,A,B,C\n0,,,\n1,70,71,\n2,,OVL,72\n3,201,NaN,73".replace(",", each(",", ";", "\t"))
   expect heard(text) == ["A: 70 less 3", "B: 71 less 3", "C: 72 73 less 2"]
