@@ -30,6 +30,7 @@ pub fn overlay(curves: [List<Point>], run_numbers: [Int], width: Width) -> List<
       and band.average.to == band.average.from + width
   }
 
+  claim if result.first() is some(band) { band.average.from % width == 0 }
   claim every points in curves {
     every point in points {
       result.size > 0
