@@ -97,9 +97,9 @@ covers that.
   A lone line of numbers above one microphone's heading is only a preamble, and is skipped.
 - **Columns.** A last column that's blank both in the heading and in that line is only a trailing
   separator, and tabs that just line up one level make no columns. A named column is a microphone, even
-  if it never has a level. A line with the wrong number of columns is skipped and reported. A cell that's empty or
-  isn't a level costs only its microphone a sample, and Logs counts those. Spaces can't mark an empty
-  cell.
+  if it never has a level. A line with the wrong number of columns is skipped and reported. A cell
+  that's empty or isn't a level costs only its microphone a sample, and Logs counts those. Spaces can't
+  mark an empty cell.
 - **Names.** A blank or repeated one becomes "Mic 2", by position, or "Mic 2 (2)" if an earlier column
   is called that. They're only ever text: in the CSV and the copied table, one that could run as a
   formula gets a `'` before it.
