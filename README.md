@@ -28,7 +28,8 @@ The page opens on a made-up drive. Press **Use my own logs**, and go through the
    the sound into place.
 5. **Runs.** Runs that aren't comparable start out unticked. Tick or untick any.
 6. **Curve.** Choose the band width, and with several microphones, which to tick and to show. Export
-   a CSV, copy the table, or save an SVG picture.
+   a CSV, copy the table, or save an SVG picture. Press **Keep as before** to compare the next drive
+   with this one.
 
 ## The rules that it keeps
 
@@ -119,6 +120,28 @@ covers that.
 - **The headline** names the first peak shown, and where it is.
 - **Ticks and Show** outlast a reload, and changing the noise log or its unit resets them. Typing that
   drops a tick offers Undo, which brings back Show too.
+
+## A curve kept as "before"
+
+- **Keep as before** keeps the curve that's shown, or the cabin average for "All microphones". It's off,
+  and says why, until that curve has a level and the offset is checked or set by hand.
+- **There's one at a time.** Replacing it or pressing **Forget before** offers Undo, for ten seconds or
+  until you keep another. Keeping the very same curve again does nothing.
+- **It stands apart from the drive.** Nothing that you do to the logs, the offset, the runs or the
+  microphones changes it, and nor does their Undo, New drive or the example. Keeping or forgetting it
+  changes nothing of the drive's.
+- **It follows Band width,** since it's the samples that are kept. So both curves are always in the
+  same bands.
+- **The chart and the picture** draw it as one wide gray line, which breaks at its gaps, and stretch
+  both axes to take it in. The readout gives its level, even in a band that only it reaches.
+- **The CSV and the copied table** keep their rows, and end with before_db and change_db. The change is
+  now minus before, worked out before rounding, and is blank where either is a gap.
+- **Where it boomed before** is its most prominent peak, at the current Band width and Least peak. The
+  stage and the picture say what has changed in that band, or that there are no samples there now.
+- **If it was kept from the example,** the stage and the picture say that it's made up. No other
+  warning is kept with it.
+- **It outlasts a reload, but not the tab.** It shares the browser's room with the logs. If they don't
+  both fit, the one that was stored first stays, and the page says which a reload would lose.
 
 ## Choices that the brief left open
 
