@@ -46,21 +46,29 @@ pub fn sort_into_bands(runs: [Run], width: Width) -> List<Band> {
   }
 
   accepted = runs.filter(run => run.is_accepted)
-  (slowest, fastest) = speed_range(accepted) else return []
+  split_into_bands(
+    accepted.map(run => Share { run_number: run.number, samples: run.samples }),
+    width,
+  )
+}
+
+// The same, given just the samples of each run that counts.
+pub fn split_into_bands(runs: [Share], width: Width) -> List<Band> {
+  (slowest, fastest) = speed_range(runs) else return []
   from = slowest / width * width
   count = (fastest - from) / width + 1
-  dealt = accepted.map(run => deal(run.samples, from, width, count))
+  dealt = runs.map(run => deal(run.samples, from, width, count))
   List.filled_by(count, band => Band {
     from: from + band * width,
     to: from + band * width + width,
-    shares: List.filled_by(accepted.size, run => Share {
-      run_number: accepted[run].number,
+    shares: List.filled_by(runs.size, run => Share {
+      run_number: runs[run].run_number,
       samples: dealt[run][band],
     }),
   })
 }
 
-fn speed_range(runs: [Run]) -> (Size, Size)? {
+fn speed_range(runs: [Share]) -> (Size, Size)? {
   claim every run in runs {
     every sample in run.samples { result is some((low, high)) and low <= sample.rpm <= high }
   }

@@ -1,0 +1,75 @@
+// A curve that's kept from one drive, to compare later drives with. It holds the samples, so that
+// it can be put in bands of any width.
+import json { Json }
+import ./bands { Share, Width, split_into_bands }
+import ./cabin
+import ./curve { Point, average_band }
+import ./peaks { LeastProminence, find_peaks }
+import ./runs { Run }
+import ./sweeps { Sample }
+import ./units { Level, Rpm }
+
+// Whose curve it is. A log of one microphone gives it no name.
+pub type Subject = only_microphone | microphone(name: Text) | cabin
+
+// One microphone's samples of each accepted run. They're bare pairs, to take little room in
+// storage.
+pub type Recording = List<List<(Rpm, Level)>>
+
+// Only a cabin average has several recordings, and they're of the same runs.
+pub data Before { subject: Subject, recordings: List<Recording>, is_example: Bool }
+  where recordings.size > 0 and recordings.all(it => it.size == recordings[0].size)
+
+pub Before is Json { is_saved = true }
+
+pub fn record(runs: [Run]) -> Recording {
+  runs.filter(run => run.is_accepted).map(run => run.samples.map(it => (it.rpm, it.level)))
+}
+
+pub fn Before.name(self) -> Text {
+  match @subject {
+    :only_microphone => "Before"
+    :microphone(name) => "Before, {name}"
+    :cabin => "Before, cabin average"
+  }
+}
+
+// Its runs are numbered from 1, whatever numbers they had in their drive.
+pub fn Before.curve(self, width: Width) -> List<Point> {
+  if @subject is not :cabin { return curve_of(@recordings[0], width) }
+  curves = @recordings.map(recording => curve_of(recording, width))
+  numbers = List.filled_by(@recordings[0].size, index => index + 1)
+  cabin.average_curve(cabin.overlay(curves, numbers, width))
+}
+
+// No band depends on when a sample was taken.
+fn curve_of(recording: Recording, width: Width) -> List<Point> {
+  shares = List.filled_by(recording.size, index => Share {
+    run_number: index + 1,
+    samples: recording[index].map(((rpm, level)) => Sample { time: 0, rpm, level }),
+  })
+
+  split_into_bands(shares, width).map(average_band)
+}
+
+// The level that a curve has in the same band as this point.
+pub fn level_beside(points: [Point], point: Point) -> F64? {
+  (try points.first_where(it => it.from == point.from)).level()
+}
+
+// Now minus before, so a fix that works gives less than zero.
+pub fn change(now: Point, before: [Point]) -> F64? {
+  (try now.level()) - (try level_beside(before, now))
+}
+
+// The speed of the kept curve's boom. There's no change if that band is now a gap.
+pub data OldBoom { rpm: F64, change: F64? }
+
+pub fn find_old_boom(now: [Point], before: [Point], least: LeastProminence) -> OldBoom? {
+  boom = (try find_peaks(before, least).first()).point
+  same = now.find_where(point => point.from == boom.from)
+  OldBoom {
+    rpm: boom.center(),
+    change: if same is some(at) { change(now[at], before) } else { none },
+  }
+}
