@@ -1,7 +1,9 @@
 // The pipeline, with a live value for each stage's result. Each input is picked out of the project
 // by a live value of its own, so that a change only runs the stages that come after it.
+import ./keeping
 import ./obstacles { Obstacle }
 import ./pipeline/bands
+import ./pipeline/before { Before, find_old_boom, record }
 import ./pipeline/cabin { Seat }
 import ./pipeline/clocks
 import ./pipeline/curve { Point }
@@ -72,6 +74,11 @@ pub live peaks = if @is_overlaid {
   find_peaks(@points, @least_prominence)
 }
 
+// The kept curve, in the same bands. It has none if nothing is kept.
+pub live before_points = keeping.kept?.curve(@band_width) else []
+
+pub live old_boom = find_old_boom(@points, @before_points, @least_prominence)
+
 pub live fit = @estimate?.fit_at(@noise_log.rows, @offset) else 0.0
 pub live is_offset_unchecked = session.project.needs_check()
 pub live is_offset_doubtful = @is_offset_unchecked and @fit < clocks.trusted_fit
@@ -100,6 +107,21 @@ pub live fastest_rpm = @trace.readings.map(reading => Int(reading.rpm)).max()
 
 // The first thing that stands between the logs and a curve.
 pub live obstacle = find_obstacle()
+
+// The curve that `points` has, in the form in which it's kept.
+pub fn as_before() -> Before {
+  is_example = session.project.uses_example()
+  if @every_seat.is_empty() {
+    return Before { subject: :only_microphone, recordings: [record(@runs)], is_example }
+  }
+
+  if @shown_seat is some(seat) {
+    recording = record(@heard[seat.column])
+    return Before { subject: :microphone(seat.name), recordings: [recording], is_example }
+  }
+
+  Before { subject: :cabin, recordings: @seats.map(seat => record(@heard[seat.column])), is_example }
+}
 
 fn curve_of(sampled: [Run]) -> List<Point> {
   bands.sort_into_bands(sampled, @band_width).map(curve.average_band)

@@ -1,5 +1,6 @@
 import icons { Icon }
 import widgets/toasts
+import ./keeping
 import ./session
 import ./stages/parts { Warning }
 import ./stages/stage_tabs { Stages }
@@ -20,6 +21,10 @@ view Page() {
         <Warning>
           "The browser can't store these logs, so a reload will lose them. Everything else still works."
         </Warning>
+      }
+
+      if not keeping.is_saved and keeping.kept is not none {
+        <Warning>"The browser can't store the curve that's kept as before, so a reload will lose it."</Warning>
       }
 
       <Stages/>

@@ -44,6 +44,14 @@ pub fn noise_with_rear(change: fn(Moment) -> Text?) -> Text {
   noise_with(heading, it => it.cells[..2] + [change(it) else it.cells[2]])
 }
 
+// Drive N is the same, but Rear's boom is 8 dB quieter.
+pub fn cells_n(moment: Moment) -> List<Text> {
+  if moment.run == 0 or not (2300.0 <= moment.rpm < 2400.0) { return moment.cells }
+  moment.cells[..2] + [if moment.run == 2 { "81.0" } else { "78.0" }]
+}
+
+pub fn noise_n() -> Text { noise_with(heading, cells_n) }
+
 // Rear is empty from 2,800 to 3,000 rpm in every climb, and overloads from 3,200 to 3,300 in run 2.
 pub fn patchy_noise() -> Text {
   noise_with_rear(it => {
@@ -70,9 +78,22 @@ pub fn pulses_m() -> Text { pulse_text(drive_d().pulses()) }
 // The curve in bands of 100 rpm, with the true offset set by hand.
 pub fn open_m(noise: Str = noise_m()) -> BrowserTab {
   tab = open_with(noise, pulses_m())
-  go_to(tab, "clocks")
-  enter(tab, "Add to noise times, s", "2.5")
-  go_to(tab, "curve")
+  set_offset(tab)
   tab.type("Band width", "100")
   tab
+}
+
+// Pastes another drive's logs, and sets the true offset.
+pub fn enter_drive(tab: BrowserTab, noise: Str) {
+  go_to(tab, "logs")
+  tab.paste("Noise log", noise)
+  tab.paste("Pulse log", pulses_m())
+  set_offset(tab)
+}
+
+// Ends on the Curve stage.
+pub fn set_offset(tab: BrowserTab, seconds: Str = "2.5") {
+  go_to(tab, "clocks")
+  enter(tab, "Add to noise times, s", seconds)
+  go_to(tab, "curve")
 }

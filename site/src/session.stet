@@ -1,5 +1,6 @@
 // The page's state, and the ways to change it.
 import widgets/toasts
+import ./keeping
 import ./saving
 import ./pipeline/runs
 import ./pipeline/sweeps { Sweep }
@@ -23,12 +24,14 @@ pub var is_saved = true
 // What offer_typing_undo would bring back, while it's running.
 var before_typing = Project {}
 
-// The wait saves a slider's last value, and not each one on the way.
+// The wait saves a slider's last value, and not each one on the way. The kept curve shares the
+// browser's room with the project, so a change to either can make room for the other.
 task keep_saved {
-  restart on @project
+  restart on @project, keeping.kept
 
   await sleep(250ms)
   @is_saved = saving.save(@project)
+  keeping.save_again()
 }
 
 pub fn show(next: Stage) { @stage = next }

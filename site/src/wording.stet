@@ -1,4 +1,5 @@
 // How numbers and verdicts are written wherever the page or an export shows them.
+import ./pipeline/before { OldBoom }
 import ./pipeline/curve { Average, Point }
 import ./pipeline/losses { Losses }
 import ./pipeline/runs { Run }
@@ -42,6 +43,14 @@ fn percent_off(run: Run) -> Text {
   whole((F64(runs.rate(run.sweep)) / F64(run.typical_rate) - 1.0).abs() * 100.0)
 }
 
+pub fn old_boom(boom: OldBoom) -> Text {
+  place = "At {whole(boom.rpm)} rpm, where it boomed before"
+  change = boom.change else return "{place}, there are now no samples to compare."
+  amount = fixed(change.abs(), 1)
+  if amount == "0.0" { return "{place}, it's now the same." }
+  "{place}, it's now {amount} dB {if change < 0.0 { "quieter" } else { "louder" }}."
+}
+
 pub const cut_short = "The pulse log may have cut runs short."
 
 pub fn losses(found: Losses) -> Text {
@@ -73,6 +82,11 @@ pub fn join_with_and(take words: List<Text>) -> Text {
 }
 
 expect whole(3424.5) == "3,425" and fixed(-0.04, 1) == "0.0" and seconds(-3_256_000, 2) == "-3.26"
+
+expect [-0.051, -0.049, 0.049, 0.051].map(change => old_boom(OldBoom { rpm: 2350.0, change }))
+  == ["0.1 dB quieter", "the same", "the same", "0.1 dB louder"].map(
+    it => "At 2,350 rpm, where it boomed before, it's now {it}."
+  )
 
 expect list([4]) == "4"
   and list([1, 2, 4]) == "1, 2 and 4"

@@ -98,3 +98,17 @@
   th, th * { white-space: normal }
   th button { text-align: inherit }
 }
+
+/* The curve that's kept as "before" */
+
+.old-boom { margin: -0.75rem 0 0; font-weight: 600 }
+
+.keeping {
+  display: grid;
+  gap: 0.4rem;
+  padding-top: 1rem;
+  border-top: 1px solid var(--rule);
+
+  .row { gap: 0.25rem }
+  small { color: var(--muted-foreground); overflow-wrap: anywhere }
+}

@@ -2,6 +2,7 @@
 import ../analysis
 import ../session
 import ../wording
+import ./before_controls { BeforeControls }
 import ./curve_chart { CurveChart }
 import ./curve_tables { BandTable, Peaks }
 import ./export_buttons { ExportButtons }
@@ -15,6 +16,10 @@ pub view CurvePanel() {
     <Heading title={finding()}>{explanation()}</Heading>
     if not analysis.points.is_empty() { <ExportButtons title={finding()}/> }
   </div>
+  if not analysis.points.is_empty() and analysis.old_boom is some(boom) {
+    <p class="old-boom">{wording.old_boom(boom)}</p>
+  }
+
   <CutShortWarning/>
   <UncheckedWarning/>
   <OffsetWarning/>
@@ -87,6 +92,7 @@ view CurveControls() {
       <span id="run-switches">"Runs in the average"</span>
       for run in analysis.runs { <RunSwitch run={run}/> }
     </div>
+    <BeforeControls/>
   </div>
 }
 

@@ -5,6 +5,7 @@ import ../analysis
 import ../obstacles { Obstacle }
 import ../session { Stage }
 import ../wording
+import ./before_controls { BeforeControls }
 import ./clocks_panel { ClocksPanel }
 import ./curve_panel { CurvePanel }
 import ./logs_panel { LogsPanel }
@@ -38,6 +39,7 @@ pub view Stages() {
       if session.stage is :curve { <CutShortWarning/> }
       if obstacle is :no_samples { <UncheckedWarning/> }
       <Blocked obstacle={obstacle}/>
+      if session.stage is :curve { <BeforeControls/> }
     } else {
       match session.stage {
         :logs => <LogsPanel/>

@@ -1,0 +1,50 @@
+// Keeps the curve as "before", or forgets it.
+import ../analysis
+import ../keeping
+
+pub view BeforeControls() {
+  live refusal = find_refusal()
+
+  <div class="keeping" role="group" aria-label="Before">
+    <div class="row">
+      <button
+        id="keep"
+        aria-describedby="keep-hint"
+        disabled={@refusal is not none}
+        on.click={keeping.keep(analysis.as_before())}
+      >
+        "Keep as before"
+      </button>
+      if keeping.kept is not none {
+        <button class="ghost" on.click={keeping.forget(); Window.focus("keep")}>
+          "Forget before"
+        </button>
+      }
+    </div>
+    <small id="keep-hint">{@refusal else offer()}</small>
+    if keeping.kept is some(kept) {
+      <small>
+        "“{kept.name()}” is kept."
+        if kept.is_example { " It's from the made-up example." }
+      </small>
+    }
+  </div>
+}
+
+fn find_refusal() -> Text? {
+  if analysis.points.all(point => point.average is none) {
+    is_cabin = analysis.is_overlaid and not analysis.points.is_empty()
+    return "There's no {if is_cabin { "cabin average" } else { "curve" }} to keep yet."
+  }
+
+  if analysis.is_offset_unchecked {
+    return "Check the clock offset or set it by hand first, since a kept curve can't be moved."
+  }
+
+  none
+}
+
+fn offer() -> Text {
+  what = if analysis.is_overlaid { "the cabin average" } else { "this curve" }
+  "Keeps {what}, to compare your next drive with."
+}
