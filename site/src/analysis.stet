@@ -74,7 +74,8 @@ pub live peaks = if @is_overlaid {
   find_peaks(@points, @least_prominence)
 }
 
-// The kept curve, in the same bands. It has none if nothing is kept.
+// The kept curve, in the same bands. A kept cabin average can have none, if they're too narrow for
+// its microphones to share one.
 pub live before_points = keeping.kept?.curve(@band_width) else []
 
 pub live old_boom = find_old_boom(@points, @before_points, @least_prominence)

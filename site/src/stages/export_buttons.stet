@@ -5,6 +5,8 @@ import widgets/toasts
 import ../analysis
 import ../exports/picture { Words }
 import ../exports/sheet
+import ../keeping
+import ../pipeline/curve { Point }
 import ../session
 import ../wording
 
@@ -39,11 +41,12 @@ fn download_sheet() {
 }
 
 fn write_sheet(separator: csv.Separator) -> Text {
+  kept: [Point]? = if keeping.kept is none { none } else { analysis.before_points }
   if not analysis.is_overlaid {
-    return sheet.write(analysis.points, analysis.peaks, separator)
+    return sheet.write(analysis.points, analysis.peaks, kept, separator)
   }
 
-  sheet.write_overlay(analysis.cabin_bands, analysis.seats.map(seat => seat.name), separator)
+  sheet.write_overlay(analysis.cabin_bands, analysis.seats.map(seat => seat.name), kept, separator)
 }
 
 fn download_picture(title: Str) {

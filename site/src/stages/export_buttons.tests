@@ -114,10 +114,12 @@ test "tabs, or semicolons and decimal commas, give the same CSV" {
 
 test "no name can run as a formula" {
   tab = open_m(noise_m("time,=1+1,,<b>Rear</b>"))
+  kept: List<Text> = each([], ["before_db", "change_db"])
+  if not kept.is_empty() { tab.click("Keep as before") }
   tab.click("Copy table")
   for (text, separator) in [(exported(tab, "Export CSV"), ','), (tab.copied() else "", '\t')] {
     expect csv.rows(text, csv.Separator(separator))[0][4..]
-      == ["'=1+1_db", "Mic 2_db", "<b>Rear</b>_db"]
+      == [Text("'=1+1_db"), "Mic 2_db", "<b>Rear</b>_db"] + kept
   }
 }
 
@@ -171,4 +173,10 @@ test "a name is only text in the picture" {
   picture = exported(open_m(noise_m("time,=1+1,,<b>Rear</b>")), "Save picture")
   expect ["=1+1", "Mic 2", "&lt;b&gt;Rear&lt;/b&gt;"].all(name => picture.contains(">{name}<"))
   expect picture.contains("rpm, at &lt;b&gt;Rear&lt;/b&gt;<") and not picture.contains("<b>")
+}
+
+test "with nothing kept, a row of levels below zero is written as it always was" {
+  tab = open_m(noise_with("time,A,B", _ => ["-20", "-20"]))
+  row = ["2300", "2400", "2350", "-20.00", "-20.00", "-20.00"].map(cell => "\"{cell}\"").join(",")
+  expect exported(tab, "Export CSV").contains("\n{row}\r")
 }

@@ -1,0 +1,178 @@
+// The kept curve beside the current one, on drives M and N.
+import csv
+import test_tabs { BrowserTab, css, open_tab, wait }
+import ./drive_m {
+  cells_n, enter_drive, noise_m, noise_n, noise_with, open_m, patchy_noise, set_offset,
+}
+import ./keeping { at_2350, keep_shown, verdict }
+import ./rig { exported, go_to, headline }
+
+with test_tabs
+
+// The CSV's rows, without its heading.
+fn rows(tab: BrowserTab) -> List<List<Text>> { csv.rows(exported(tab, "Export CSV"), ',')[1..] }
+
+// The level, before_db and change_db in the band that has this center.
+fn compared_at(tab: BrowserTab, center: Int) -> Text {
+  row = rows(tab).first_where(it => it[2] == "{center}") else return "no such band"
+  "{row[3]},{row[row.size - 2]},{row[row.size - 1]}"
+}
+
+// Each row's center and before_db.
+fn before_column(tab: BrowserTab) -> List<(Text, Text)> {
+  rows(tab).map(row => (row[2], row[row.size - 2]))
+}
+
+test "the CSV keeps its rows and its cells, and ends with the level before and the change" {
+  set_time_limit(120s)
+  tab = open_m(patchy_noise())
+  tab.type("Show", each("All microphones", "Cabin average", "Rear"))
+  plain = csv.rows(exported(tab, "Export CSV"), ',')
+  tab.click("Keep as before")
+  expect csv.rows(exported(tab, "Export CSV"), ',') == plain.map(
+    row => row + match row[3][..] {
+      "level_db" | "cabin_db" => [Text("before_db"), "change_db"]
+      "" => [Text(""), ""]
+      else => [row[3], "0.00"]
+    }
+  )
+}
+
+test "a damper that takes 8 dB off Rear's boom shows in that band alone" {
+  set_time_limit(120s)
+  tab = open_m()
+  keep_shown(tab, "Rear")
+  expect rows(tab).all(row => row.last() == "0.00")
+  tab.click("New drive")
+  enter_drive(tab, noise_n())
+  tab.type("Show", "Rear")
+  expect compared_at(tab, 2350) == "79.24,87.24,-8.00"
+    and compared_at(tab, 3250) == "75.24,75.24,0.00"
+  expect rows(tab).count(row => row.last() != "0.00") == 1
+}
+
+// The levels round to a difference of 6.79.
+test "with all microphones shown, the cabin averages are compared before they're rounded" {
+  set_time_limit(120s)
+  tab = open_m()
+  tab.click("Keep as before")
+  go_to(tab, "logs")
+  tab.paste("Noise log", noise_n())
+  set_offset(tab)
+  sheet = exported(tab, "Export CSV")
+  expect sheet.starts_with(
+    "from_rpm,to_rpm,center_rpm,cabin_db,Driver_db,Front_db,Rear_db,before_db,change_db\r\n"
+  )
+  expect sheet.contains("\n2300,2400,2350,75.96,71.24,73.24,79.24,82.75,-6.78\r")
+  tab.click("Copy table")
+  expect tab.copied() == sheet.replace(",", "\t")
+  expect headline(tab) == "The cabin booms at 4,150 rpm, at Driver"
+  expect verdict(tab) == at_2350("6.8 dB quieter")
+}
+
+test "runs, microphones and the offset change only the current curve" {
+  set_time_limit(120s)
+  tab = open_m()
+  keep_shown(tab, "Rear")
+  kept = before_column(tab)
+  tab.click("Average run 2")
+  expect compared_at(tab, 2350) == "86.00,87.24,-1.24"
+  tab.click("Average run 2")
+  tab.click("Rear")
+  tab.type("Show", "Driver")
+  expect compared_at(tab, 2350) == "71.24,87.24,-16.00" and before_column(tab) == kept
+  set_offset(tab, "2.6")
+  expect before_column(tab).has(("2350", "87.24"))
+  expect before_column(tab).all(cell => cell.1 == "" or kept.has(cell))
+}
+
+test "one microphone can be compared with another" {
+  tab = open_m()
+  keep_shown(tab, "Front")
+  tab.type("Show", "Rear")
+  expect compared_at(tab, 2350) == "87.24,73.24,14.00"
+}
+
+test "at another Band width, the kept curve is what its own drive gives there" {
+  set_time_limit(180s)
+  (choice, width) = (each("Cabin average", "Rear"), each("35", "500"))
+  tab = open_m(patchy_noise())
+  tab.type("Show", choice)
+  tab.type("Band width", width)
+  own = rows(tab).map(row => (row[2], row[3]))
+  tab.type("Band width", "100")
+  tab.click("Keep as before")
+  enter_drive(tab, noise_n())
+  tab.type("Band width", width)
+  expect before_column(tab) == own
+}
+
+test "a band that only the kept curve reaches adds no row, and one that it lacks is blank" {
+  set_time_limit(120s)
+  tab = open_m(split_noise())
+  keep_shown(tab, "Low")
+  tab.type("Show", "High")
+  expect compared_at(tab, 2350) == "no such band" and compared_at(tab, 3250) == "73.24,,"
+}
+
+// Low hears the speeds under 3,000 rpm, and High the rest.
+fn split_noise() -> Text {
+  noise_with("t,Low,High", it => {
+    if it.rpm < 3000.0 { [it.cells[2], ""] } else { ["", it.cells[1]] }
+  })
+}
+
+// Two microphones that take turns are 22 rpm apart.
+test "a kept cabin average that has no level in narrow bands still has its columns" {
+  tab = open_m(noise_with("t,Odd,Even", it => if it.line % 2 == 0 {
+    ["", "70"]
+  } else {
+    ["70", ""]
+  }))
+
+  tab.click("Keep as before")
+  tab.type("Band width", "10")
+  expect exported(tab, "Export CSV").contains(",before_db,change_db\r")
+  expect before_column(tab).all(cell => cell.1 == "")
+}
+
+test "it outlasts New drive and a reload, and forgetting it gives the exports that there were" {
+  set_time_limit(180s)
+  rear = noise_with("time,Rear", it => cells_n(it)[2..])
+  plain = open_m(rear)
+  (sheet, picture) = (exported(plain, "Export CSV"), exported(plain, "Save picture"))
+  tab = open_m()
+  keep_shown(tab, "Rear")
+  tab.click("New drive")
+  wait(1s)
+  tab.reload()
+  enter_drive(tab, rear)
+  expect compared_at(tab, 2350) == "79.24,87.24,-8.00"
+  tab.click("Forget before")
+  expect exported(tab, "Export CSV") == sheet and exported(tab, "Save picture") == picture
+  tab.click("Undo")
+  expect compared_at(tab, 2350) == "79.24,87.24,-8.00"
+}
+
+test "keeping, replacing and forgetting change nothing of the current drive" {
+  set_time_limit(180s)
+  tab = open_m(patchy_noise())
+  for box in ["Front", "Average run 3"] { tab.click(box) }
+  seen = drive_seen(tab)
+  tab.click("Keep as before")
+  expect drive_seen(tab) == seen
+  keep_shown(tab, "Rear")
+  tab.type("Show", "All microphones")
+  expect drive_seen(tab) == seen
+  tab.click("Forget before")
+  expect drive_seen(tab) == seen
+  tab.click("Undo")
+  expect drive_seen(tab) == seen
+}
+
+// Its levels, its findings, its peaks, and all that's saved of it.
+fn drive_seen(tab: BrowserTab) -> List<Text> {
+  rows(tab).flat_map(row => row[..6])
+    + tab.texts(css(".stage small, .finding, .peaks td"))
+    + [tab.stored(:session, "project") else panic("it's saved")]
+}
