@@ -3,7 +3,7 @@
 import ./keeping
 import ./obstacles { Obstacle }
 import ./pipeline/bands
-import ./pipeline/before { Before, find_old_boom, record }
+import ./pipeline/before { Before, find_old_boom, record, widen }
 import ./pipeline/cabin { Seat }
 import ./pipeline/clocks
 import ./pipeline/curve { Point }
@@ -78,6 +78,8 @@ pub live peaks = if @is_overlaid {
 // its microphones to share one.
 pub live before_points = keeping.kept?.curve(@band_width) else []
 
+pub live before_name = keeping.kept?.name()
+pub live charted_points = widen(@points, @before_points, @band_width)
 pub live old_boom = find_old_boom(@points, @before_points, @least_prominence)
 
 pub live fit = @estimate?.fit_at(@noise_log.rows, @offset) else 0.0

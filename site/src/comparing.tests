@@ -2,12 +2,17 @@
 import csv
 import test_tabs { BrowserTab, css, open_tab, wait }
 import ./drive_m {
-  cells_n, enter_drive, noise_m, noise_n, noise_with, open_m, patchy_noise, set_offset,
+  cells_n, eight_levels, eight_loud_levels, eight_seats, enter_drive, noise_m, noise_n, noise_with,
+  open_m, patchy_noise, set_offset,
 }
+import ./chart/reading { read_path }
 import ./keeping { at_2350, keep_shown, verdict }
+import ./overlay { drawn_at }
 import ./rig { exported, go_to, headline }
 
 with test_tabs
+
+const chart = "Sound level against engine speed"
 
 // The CSV's rows, without its heading.
 fn rows(tab: BrowserTab) -> List<List<Text>> { csv.rows(exported(tab, "Export CSV"), ',')[1..] }
@@ -17,6 +22,8 @@ fn compared_at(tab: BrowserTab, center: Int) -> Text {
   row = rows(tab).first_where(it => it[2] == "{center}") else return "no such band"
   "{row[3]},{row[row.size - 2]},{row[row.size - 1]}"
 }
+
+fn legend(tab: BrowserTab) -> List<Text> { tab.texts(css(".legend li")) }
 
 // Each row's center and before_db.
 fn before_column(tab: BrowserTab) -> List<(Text, Text)> {
@@ -147,6 +154,7 @@ test "it outlasts New drive and a reload, and forgetting it gives the exports th
   wait(1s)
   tab.reload()
   enter_drive(tab, rear)
+  expect legend(tab).has("Before, Rear")
   expect compared_at(tab, 2350) == "79.24,87.24,-8.00"
   tab.click("Forget before")
   expect exported(tab, "Export CSV") == sheet and exported(tab, "Save picture") == picture
@@ -175,4 +183,82 @@ fn drive_seen(tab: BrowserTab) -> List<Text> {
   rows(tab).flat_map(row => row[..6])
     + tab.texts(css(".stage small, .finding, .peaks td"))
     + [tab.stored(:session, "project") else panic("it's saved")]
+}
+
+test "the legend names the kept curve" {
+  set_time_limit(120s)
+  example = open_tab("/")
+  expect example.count(css(".earlier")) == 0
+  example.click("Keep as before")
+  expect legend(example) == ["Energy average", "Quietest to loudest run", "Before", "Not all runs"]
+  tab = open_m()
+  tab.click("Keep as before")
+  expect legend(tab)[..5] == ["Cabin average", "Driver", "Front", "Rear", "Before, cabin average"]
+  keep_shown(tab, "Front")
+  keep_shown(tab, "Rear")
+  expect legend(tab)[2] == "Before, Rear"
+  tab.click("Undo")
+  expect legend(tab)[2] == "Before, Front"
+}
+
+test "the chart adds one line, which breaks at its gaps, has no peak label and is read out" {
+  set_time_limit(120s)
+  tab = open_m(patchy_noise())
+  keep_shown(tab, "Rear")
+  tab.type("Show", "Driver")
+  expect [2350.0, 2850.0, 3250.0].map(rpm => drawn_at(tab, ".earlier", rpm))
+    == ["87.2", "gap", "74.0"]
+  expect read_path(tab, chart, ".earlier").size == 2 and tab.count(css("path.spread")) == 1
+  expect tab.texts(css(".peak")) == ["4,150"]
+  tab.press_in("Band to read out", "right")
+  expect tab.texts(css(".readout p"))[..2] == ["4,100–4,200 rpm", "79.2 dB"]
+  expect tab.texts(css(".readout p"))[4..] == ["Before, Rear: 75.2 dB"]
+  for _ in 0..13 { tab.press("left") }
+  tab.type("Show", "All microphones")
+  tab.press_in("Band to read out", "right")
+  expect tab.texts(css(".readout p"))[4..] == ["Rear: 87.2 dB", "Before, Rear: 87.2 dB"]
+  for _ in 0..5 { tab.press("right") }
+  expect tab.texts(css(".readout p")).last() == "Before, Rear: no samples"
+}
+
+test "the chart and its readout take in the speeds that only the kept curve reaches" {
+  set_time_limit(120s)
+  (kept, other, band, first_line, level) = each(
+    ("Low", "High", 12.5, "2,300–2,400 rpm", "87.2"),
+    ("High", "Low", 31.5, "4,200–4,300 rpm", "73.2"),
+  )
+  tab = open_m(split_noise())
+  keep_shown(tab, kept)
+  if each(false, true) { tab.type("Show", other) } else { tab.click(kept) }
+  expect drawn_at(tab, ".earlier", 1100.0 + band * 100.0) == level
+  tab.point_at(css(".pointable"), band / 43.0 * tab.bounding_box(css(".pointable")).width, 100.0)
+  expect tab.texts(css(".readout p")) == [first_line, "No samples", "Before, {kept}: {level} dB"]
+}
+
+fn are_apart(tab: BrowserTab, upper: Str, lower: Str) -> Bool {
+  above = tab.bounding_box(css(upper))
+  above.y + above.height <= tab.bounding_box(css(lower)).y
+}
+
+test "a kept curve that's 20 dB above eight microphones isn't cut off, and fits a phone" {
+  set_time_limit(240s)
+  name = each("Boot", "Boot_".repeat(12))
+  heading = eight_seats.replace("Boot", name)
+  tab = open_m(noise_with(heading, eight_loud_levels))
+  keep_shown(tab, name)
+  enter_drive(tab, noise_with(heading, eight_levels))
+  expect drawn_at(tab, ".earlier", 4450.0) == "128.0" and tab.count(css(".area path.seat")) == 8
+  tab.resize(360, 740)
+  for choice in ["All microphones", "Driver"] {
+    tab.type("Show", choice)
+    expect not tab.overflows_horizontally(css("html"))
+    expect are_apart(tab, ".panel-top", ".old-boom") and are_apart(tab, ".old-boom", ".plot")
+    expect are_apart(tab, ".plot", ".legend") and are_apart(tab, ".legend", ".controls")
+    for x in [5.0, 130.0, 140.0, 260.0] {
+      tab.point_at(css(".pointable"), x, 100.0)
+      (box, area) = (tab.bounding_box(css(".readout div")), tab.bounding_box(css(".pointable")))
+      expect box.x >= 0.0 and box.x + box.width <= 360.0 and box.y >= area.y
+      expect tab.bounding_box(css("path.earlier")).y > area.y
+    }
+  }
 }

@@ -11,7 +11,7 @@ with test_tabs
 const chart = "Sound level against engine speed"
 
 // A line's level at a band's center, to a tenth of a dB.
-fn drawn_at(tab: BrowserTab, mark: Str, rpm: F64) -> Text {
+pub fn drawn_at(tab: BrowserTab, mark: Str, rpm: F64) -> Text {
   dots = read_path(tab, chart, mark).flatten()
   dots.first_where(dot => dot.x.is_near(rpm, 5.0))?.y.to_fixed(1) else "gap"
 }

@@ -62,6 +62,8 @@
     border-radius: var(--radius);
     background: var(--surface);
     box-shadow: 0 4px 14px rgb(0 0 0 / 0.12);
+    overflow-wrap: anywhere;
+    white-space: normal;
   }
 
   &.flipped div { right: 0.6rem; left: auto }
@@ -86,7 +88,7 @@
 .seat-ring { stroke-width: 7 }
 
 .readout.overlaid {
-  div { line-height: 1.25; overflow-wrap: anywhere; white-space: normal }
+  div { line-height: 1.25 }
   p { color: var(--ink); font-size: inherit; font-weight: 400 }
   p:first-child { font-weight: 700 }
 
@@ -100,6 +102,10 @@
 }
 
 /* The curve that's kept as "before" */
+
+/* It's the widest line, so it shows under a curve that hasn't changed, and on paper. */
+.earlier { color: light-dark(#8c8c8c, #808080); stroke-width: 5.5 }
+.swatch.earlier { flex: none; height: 5.5px }
 
 .old-boom { margin: -0.75rem 0 0; font-weight: 600 }
 

@@ -6,20 +6,22 @@ import ./axis
 import ./frame { Dot, Frame }
 
 // It reaches from the first band's start to the last one's end, with room for the peaks' labels.
-pub fn frame_for(points: [Point]) -> Frame {
+// It takes in the curve that's kept as "before" too.
+pub fn frame_for(points: [Point], before: [Point] = []) -> Frame {
   levels = points.filter_map(point => point.average).flat_map(it => [it.lowest, it.highest])
-  Frame {
-    x: axis.spanning(points.flat_map(point => [F64(point.from), F64(point.to)])),
-    y: axis.around(levels, headroom: 0.16),
-  }
+  frame_around(points, levels, before)
 }
 
 // Curves that are laid over each other are drawn without their spreads.
-pub fn frame_for_overlay(bands: [CabinBand]) -> Frame {
+pub fn frame_for_overlay(bands: [CabinBand], before: [Point] = []) -> Frame {
   levels = bands.flat_map(band => band.levels().filter_map(level => level))
+  frame_around(bands.map(band => band.average), levels, before)
+}
+
+fn frame_around(points: [Point], levels: [F64], before: [Point]) -> Frame {
   Frame {
-    x: axis.spanning(bands.flat_map(band => [F64(band.average.from), F64(band.average.to)])),
-    y: axis.around(levels, headroom: 0.16),
+    x: axis.spanning((points + before).flat_map(point => [F64(point.from), F64(point.to)])),
+    y: axis.around(levels + before.filter_map(point => point.level()), headroom: 0.16),
   }
 }
 

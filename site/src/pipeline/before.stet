@@ -52,6 +52,16 @@ fn curve_of(recording: Recording, width: Width) -> List<Point> {
   split_into_bands(shares, width).map(average_band)
 }
 
+// The current curve, with gaps added at its ends until it has every band of the kept one too.
+pub fn widen(now: [Point], before: [Point], width: Width) -> List<Point> {
+  (first, last) = (now.first() else return [], now.last() else return [])
+  below = max(first.from - (before.first()?.from else first.from), 0) / width
+  above = max((before.last()?.from else last.from) - last.from, 0) / width
+  List.filled_by(below, index => cabin.gap(first.from - (below - index) * width, width, []))
+    + now
+    + List.filled_by(above, index => cabin.gap(last.to + index * width, width, []))
+}
+
 // The level that a curve has in the same band as this point.
 pub fn level_beside(points: [Point], point: Point) -> F64? {
   (try points.first_where(it => it.from == point.from)).level()

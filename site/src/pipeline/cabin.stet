@@ -66,7 +66,7 @@ fn has_runs(point: Point, numbers: [Int]) -> Bool {
   point.runs.size == numbers.size and every at, run in point.runs { run.run_number == numbers[at] }
 }
 
-fn gap(from: Int, width: Width, run_numbers: [Int]) -> Point {
+pub fn gap(from: Int, width: Width, run_numbers: [Int]) -> Point {
   runs = run_numbers.map(run_number => RunLevel { run_number, level: none, sample_count: 0 })
   Point { from, to: from + width, runs, average: none }
 }

@@ -4,17 +4,18 @@ import ../chart/curve_shapes
 import ../chart/frame { Dot, Frame }
 import ../chart/pens { pen_for }
 import ../chart/plot { Inked, Key, Legend, PenKey, Pin, Plot, Strip }
+import ../pipeline/before { level_beside }
 import ../pipeline/curve { Point }
 import ../wording
 
 pub view CurveChart() {
   // The position of the band that's being read out.
   var pointed: Int? = none
-  live last = analysis.points.size - 1
+  live last = analysis.charted_points.size - 1
   live frame = if analysis.is_overlaid {
-    curve_shapes.frame_for_overlay(analysis.cabin_bands)
+    curve_shapes.frame_for_overlay(analysis.cabin_bands, analysis.before_points)
   } else {
-    curve_shapes.frame_for(analysis.points)
+    curve_shapes.frame_for(analysis.points, analysis.before_points)
   }
 
   live gaps = if analysis.is_overlaid {
@@ -29,16 +30,16 @@ pub view CurveChart() {
       and analysis.seats.any(seat => not curve_shapes.partial(seat.points).is_empty()))
 
   fn point_at(event: PointerEvent) {
-    @pointed = (event.x / event.width * F64(analysis.points.size)).to_int_clamped(0, @last)
+    @pointed = (event.x / event.width * F64(analysis.charted_points.size)).to_int_clamped(0, @last)
   }
 
   // The keys start from the main peak.
   fn step(by: Int) {
-    boom = analysis.points.find_where(point => point.from == analysis.peaks.first()?.point.from)
+    boom = analysis.charted_points.find_where(point => point.from == analysis.peaks.first()?.point.from)
     @pointed = if @pointed is some(index) { (index + by).clamp(0, @last) } else { boom else 0 }
   }
 
-  shown: read Point? = analysis.points.get(@pointed else -1)
+  shown: read Point? = analysis.charted_points.get(@pointed else -1)
 
   <div class="charts result">
     <Plot
@@ -68,6 +69,10 @@ pub view CurveChart() {
       }
 
       if not analysis.is_overlaid { <RunLines frame={@frame}/> }
+      if analysis.before_name is not none {
+        <path class="earlier" d={@frame.line(curve_shapes.mean(analysis.before_points))}/>
+      }
+
       <path class="mean" d={@frame.line(curve_shapes.mean(analysis.points))}/>
       <path class="partial" d={@partial}/>
       <path class="hollow" d={@partial}/>
@@ -97,6 +102,7 @@ pub view CurveChart() {
         <Key mark="spread">"Quietest to loudest run"</Key>
       }
 
+      if analysis.before_name is some(name) { <Key mark="earlier">{name}</Key> }
       if @has_rings { <Key mark="partial">"Not all runs"</Key> }
       if not @gaps.is_empty() { <Key mark="unknown">"No samples"</Key> }
     </Legend>
@@ -147,6 +153,11 @@ view Readout(frame: Frame, point: Point) {
 }
 
 fn readout(point: Point) -> List<Text> {
+  name = analysis.before_name else return read_current(point)
+  read_current(point) + [named_level(name, level_beside(analysis.before_points, point))]
+}
+
+fn read_current(point: Point) -> List<Text> {
   band = "{wording.band(point)} rpm"
   if analysis.is_overlaid { return [band] + levels_at(point) }
   average = point.average else return [band, "No samples"]
@@ -159,10 +170,12 @@ fn readout(point: Point) -> List<Text> {
 }
 
 fn levels_at(point: Point) -> List<Text> {
-  band = analysis.cabin_bands.first_where(it => it.average.from == point.from) else return []
+  band = analysis.cabin_bands.first_where(it => it.average.from == point.from) else return ["No samples"]
   (names, levels) = ([Text("Cabin average")] + analysis.seats.map(seat => seat.name), band.levels())
-  List.filled_by(names.size, index => {
-    level = levels[index] else return "{names[index]}: no samples"
-    "{names[index]}: {wording.fixed(level, 1)} dB"
-  })
+  List.filled_by(names.size, index => named_level(names[index], levels[index]))
+}
+
+fn named_level(name: Str, level: F64?) -> Text {
+  known = level else return "{name}: no samples"
+  "{name}: {wording.fixed(known, 1)} dB"
 }
