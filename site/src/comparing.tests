@@ -1,5 +1,6 @@
 // The kept curve beside the current one, on drives M and N.
 import csv
+import markup
 import test_tabs { BrowserTab, css, open_tab, wait }
 import ./drive_m {
   cells_n, eight_levels, eight_loud_levels, eight_seats, enter_drive, noise_m, noise_n, noise_with,
@@ -8,7 +9,7 @@ import ./drive_m {
 import ./chart/reading { read_path }
 import ./keeping { at_2350, keep_shown, verdict }
 import ./overlay { drawn_at }
-import ./rig { exported, go_to, headline }
+import ./rig { exported, go_to, headline, open_curve }
 
 with test_tabs
 
@@ -24,6 +25,11 @@ fn compared_at(tab: BrowserTab, center: Int) -> Text {
 }
 
 fn legend(tab: BrowserTab) -> List<Text> { tab.texts(css(".legend li")) }
+
+fn in_svg(words: Str) -> Text {
+  escaped: Html = "{words}"
+  escaped.text()
+}
 
 // Each row's center and before_db.
 fn before_column(tab: BrowserTab) -> List<(Text, Text)> {
@@ -56,6 +62,7 @@ test "a damper that takes 8 dB off Rear's boom shows in that band alone" {
   expect compared_at(tab, 2350) == "79.24,87.24,-8.00"
     and compared_at(tab, 3250) == "75.24,75.24,0.00"
   expect rows(tab).count(row => row.last() != "0.00") == 1
+  expect exported(tab, "Save picture").contains(">{in_svg(at_2350("8.0 dB quieter"))}<")
 }
 
 // The levels round to a difference of 6.79.
@@ -261,4 +268,55 @@ test "a kept curve that's 20 dB above eight microphones isn't cut off, and fits 
       expect tab.bounding_box(css("path.earlier")).y > area.y
     }
   }
+}
+
+// The gray paths of a picture, which are the kept curve's line and its key.
+fn gray_paths(picture: Str) -> List<Text> {
+  picture.split_text("<path d='").filter_map(piece => {
+    (path, rest) = piece.cut_text("' stroke='#8c8c8c'")
+    if rest is none { none } else { Text(path) }
+  })
+}
+
+// Run 2 has 76 dB and 86 at its boom, and run 1 is 6 dB quieter. So the axis goes from 69.04 to
+// 88.56 over 400 pixels, which puts 76 dB at 257.4 and 86 dB at 52.5. A band is 90 pixels wide.
+test "the picture adds the kept curve as one gray line, with no peak label" {
+  tab = open_curve()
+  tab.click("Average run 1")
+  tab.click("Keep as before")
+  for run in 1..=2 { tab.click("Average run {run}") }
+  picture = exported(tab, "Save picture")
+  [line, _] = gray_paths(picture) else panic("there's a line and a key")
+  expect line.ends_with("L405 257.4L495 52.5L585 257.4M765 257.4L855 257.4")
+  expect picture.contains(">Before<") and picture.count("<circle") == 1
+  expect picture.contains(">2,100 rpm, 80.0 dB<") and not picture.contains("example")
+  expect picture.contains(in_svg("At 2,100 rpm, where it boomed before, it's now 6.0 dB quieter."))
+}
+
+test "the picture has room for a kept curve that's 20 dB above eight microphones" {
+  set_time_limit(120s)
+  tab = open_m(noise_with(eight_seats.replace("Boot", "<b>Boot"), eight_loud_levels))
+  keep_shown(tab, "<b>Boot")
+  enter_drive(tab, noise_with(eight_seats, eight_levels))
+  picture = exported(tab, "Save picture")
+  expect picture.contains(">Before, &lt;b&gt;Boot<") and picture.count("stroke-dasharray") == 16
+  [line, _] = gray_paths(picture) else panic("there's a line and a key")
+
+  // The axis goes from 66.52 to 137.28, which puts 116 dB at 120.3 and 128 dB at 52.5.
+  heights = line.split('L').list().map(place => Text(place.cut(' ').1 else ""))
+  expect heights.size == 43 and heights.filter(height => height != "120.3") == ["52.5"]
+}
+
+test "the picture names no old boom if there was none, and owns up to a made-up before" {
+  set_time_limit(120s)
+  tab = open_tab("/")
+  tab.click("Keep as before")
+  tab.click("Use my own logs")
+  enter_drive(tab, noise_m())
+  made_up = exported(tab, "Save picture")
+  expect made_up.contains(" Before is made-up example data.<") and made_up.contains("boomed before")
+  keep_shown(tab, "Front")
+  flat = exported(tab, "Save picture")
+  expect flat.contains(">Before, Front<") and not flat.contains("boomed before")
+  expect not flat.contains("example")
 }

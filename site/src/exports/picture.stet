@@ -16,75 +16,93 @@ const full_width = 940.0
 // `left_out` names the microphones that aren't ticked.
 pub data Words { title: Text, caption: Text, cautions: Text, left_out: List<Text> }
 
+// The curve that's kept as "before". `finding` says what has changed where it boomed, if it did.
+pub data Kept { name: Text, points: List<Point>, finding: Text? }
+
 // One entry in the legend. `stroke` is a piece of its line, if it has one.
 data Key { stroke: Html = "", label: Text }
 
-pub fn draw(points: [Point], peaks: [Peak], words: Words) -> Text {
-  frame = Frame { ..curve_shapes.frame_for(points), width: 900.0, height: 400.0 }
+pub fn draw(points: [Point], peaks: [Peak], kept: Kept?, words: Words) -> Text {
+  frame = Frame { ..curve_shapes.frame_for(points, kept?.points else []), width: 900.0, height: 400.0 }
+  labels = curve_shapes.labeled(frame, peaks).map(peak => peak_label(frame, peak))
   chart: Html = """
     {curve_shapes.gaps(points).map(((from, to)) => gap(frame, from, to))}
     {grid(frame)}
-    {shapes(frame, points)}
-    {curve_shapes.labeled(frame, peaks).map(peak => peak_label(frame, peak))}
+    {shapes(frame, points, kept)}
+    {if kept is none { labels } else { [edged(labels)] }}
     """
-  lay_out(chart, words, "Line: energy average. Shading: quietest to loudest run.", [])
+  lay_out(chart, words, kept, "Line: energy average. Shading: quietest to loudest run.", [])
 }
 
-pub fn draw_overlay(bands: [CabinBand], seats: [Seat], peaks: [Peak], words: Words) -> Text {
-  frame = Frame { ..curve_shapes.frame_for_overlay(bands), width: 900.0, height: 400.0 }
+pub fn draw_overlay(bands: [CabinBand], seats: [Seat], peaks: [Peak], kept: Kept?, words: Words) -> Text {
+  frame = Frame { ..curve_shapes.frame_for_overlay(bands, kept?.points else []), width: 900.0, height: 400.0 }
   average = bands.map(band => band.average)
   labeled = curve_shapes.labeled(frame, peaks, is_overlaid: true)
-
-  // A peak's label can lie over a louder microphone's line, so it has a white edge.
   chart: Html = """
     {curve_shapes.overlay_gaps(bands).map(((from, to)) => gap(frame, from, to))}
     {grid(frame)}
     <g fill="none" stroke-linecap="round" stroke-linejoin="round">
-    {cabin_line(frame.line(curve_shapes.mean(average)))}
+    {draw_kept(frame, kept)}{cabin_line(frame.line(curve_shapes.mean(average)))}
     {rings(frame, average, ink)}
     {seats.map(seat => seat_line(frame.line(curve_shapes.mean(seat.points)), pen_for(seat.column)))}
     {seats.map(seat => rings(frame, seat.points, pen_for(seat.column).color))}
     </g>
-    <g stroke="white" stroke-width="4" stroke-linejoin="round" paint-order="stroke">
-    {labeled.map(peak => peak_label(frame, peak))}
-    </g>
+    {edged(labeled.map(peak => peak_label(frame, peak)))}
     """
   keys = [Key { stroke: cabin_line("M0 0h40"), label: "Cabin average" }] + seats.map(seat => Key {
     stroke: seat_line("M0 0h40", pen_for(seat.column)),
     label: seat.name,
   })
 
-  lay_out(chart, words, "Lines: energy averages.", keys)
+  lay_out(chart, words, kept, "Lines: energy averages.", keys)
+}
+
+// A peak's label can lie over a louder curve's line, so it has a white edge.
+fn edged(labels: [Html]) -> Html {
+  """
+    <g stroke="white" stroke-width="4" stroke-linejoin="round" paint-order="stroke">
+    {labels}
+    </g>
+    """
 }
 
 // The legend goes below the rest, in as many columns as its longest label allows.
-fn lay_out(chart: Html, words: Words, marks: Str, lines: [Key]) -> Text {
-  keys = lines + words.left_out.map(name => Key { label: "{name} is left out." })
+fn lay_out(chart: Html, words: Words, kept: Kept?, marks: Str, lines: [Key]) -> Text {
+  var keys: List<Key> = lines
+  if kept is some(before) { keys.push(Key { stroke: kept_line("M0 0h40"), label: before.name }) }
+  keys.append(words.left_out.map(name => Key { label: "{name} is left out." }))
+
+  // A finding goes under the title, and moves all the rest down.
+  finding: Html = if kept?.finding is some(sentence) {
+    "<text x='30' y='67' font-size='16' font-weight='bold' fill='{ink}'>{sentence}</text>"
+  } else { "" }
+
+  drop = if kept?.finding is none { 0 } else { 24 }
   widest = keys.map(key => 13.0 * ems(key.label)).max() else 0.0
   columns = (full_width / (widest + 70.0)).to_int_clamped(1, 5)
-  legend = List.filled_by(keys.size, index => legend_key(keys[index], index, columns))
-  height = if keys.is_empty() { 600 } else { 606 + 22 * keys.size.ceil_div(columns) }
+  legend = List.filled_by(keys.size, index => legend_key(keys[index], index, columns, 606 + drop))
+  height = if keys.is_empty() { 600 } else { 606 + drop + 22 * keys.size.ceil_div(columns) }
   picture: Html = """
     <svg xmlns="http://www.w3.org/2000/svg" width="1000" height="{height}" viewBox="0 0 1000 {height}"
       font-family="sans-serif" font-size="13" fill="#475569">
     <rect width="1000" height="{height}" fill="white"/>
-    <text x="30" y="42" font-size="{fitted(words.title, 24.0, full_width)}" font-weight="bold" fill="#12202c">{words.title}</text>
-    <text x="30" y="66">{words.caption}</text>
-    <text x="30" y="100" font-weight="bold">Sound level, dB</text>
-    <text x="970" y="100" font-weight="bold" text-anchor="end" fill="#b91c1c">{words.cautions}</text>
-    <g transform="translate(70 112)">
+    <text x="30" y="42" font-size="{fitted(words.title, 24.0, full_width)}" font-weight="bold" fill="#12202c">{words.title}</text>{finding}
+    <text x="30" y="{66 + drop}">{words.caption}</text>
+    <text x="30" y="{100 + drop}" font-weight="bold">Sound level, dB</text>
+    <text x="970" y="{100 + drop}" font-weight="bold" text-anchor="end" fill="#b91c1c">{words.cautions}</text>
+    <g transform="translate(70 {112 + drop})">
     {chart}
     </g>
-    <text x="970" y="555" font-weight="bold" text-anchor="end">Engine speed, rpm</text>
-    <text x="30" y="582">{marks}
-      Rings: not all runs. Gray: no samples.</text>{legend}
+    <text x="970" y="{555 + drop}" font-weight="bold" text-anchor="end">Engine speed, rpm</text>
+    <text x="30" y="{582 + drop}">{marks}
+      Rings: not all runs. {if kept is none { "Gray" } else { "Gray strips" }}: no samples.</text>{legend}
     </svg>
     """
   picture.text()
 }
 
-fn legend_key(key: Key, index: Int, columns: Int) -> Html {
-  (x, y) = (30 + index % columns * (940 / columns), 606 + index / columns * 22)
+fn legend_key(key: Key, index: Int, columns: Int, top: Int) -> Html {
+  (x, y) = (30 + index % columns * (940 / columns), top + index / columns * 22)
   """
     <g transform="translate({x} {y})" stroke-linecap="round">{key.stroke}
     <text x="48" y="4" font-size="{fitted(key.label, 13.0, full_width - 48.0)}">{key.label}</text></g>
@@ -123,11 +141,11 @@ fn grid(frame: Frame) -> List<Html> {
   marks
 }
 
-fn shapes(frame: Frame, points: [Point]) -> Html {
+fn shapes(frame: Frame, points: [Point], kept: Kept?) -> Html {
   """
     <g fill="none" stroke-linecap="round" stroke-linejoin="round">
     <path id="spread" d="{frame.ribbon(curve_shapes.spread(points))}" fill="#cae0e7" stroke="#cae0e7"/>
-    <path id="mean" d="{frame.line(curve_shapes.mean(points))}" stroke="#12202c" stroke-width="2.5"/>
+    {draw_kept(frame, kept)}<path id="mean" d="{frame.line(curve_shapes.mean(points))}" stroke="#12202c" stroke-width="2.5"/>
     {rings(frame, points, ink)}
     </g>
     """
@@ -140,6 +158,14 @@ fn rings(frame: Frame, points: [Point], color: Str) -> Html {
     <path d="{partial}" stroke="white" stroke-width="3.5"/>
     """
 }
+
+fn draw_kept(frame: Frame, kept: Kept?) -> Html {
+  before = kept else return ""
+  kept_line(frame.line(curve_shapes.mean(before.points)))
+}
+
+// It's the widest line, so it shows under a curve that hasn't changed, and on paper.
+fn kept_line(path: Str) -> Html { "<path d='{path}' stroke='#8c8c8c' stroke-width='5.5'/>" }
 
 fn cabin_line(path: Str) -> Html { "<path d='{path}' stroke='{ink}' stroke-width='3'/>" }
 

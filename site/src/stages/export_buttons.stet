@@ -3,7 +3,7 @@ import csv
 import icons { Icon }
 import widgets/toasts
 import ../analysis
-import ../exports/picture { Words }
+import ../exports/picture { Kept, Words }
 import ../exports/sheet
 import ../keeping
 import ../pipeline/curve { Point }
@@ -59,10 +59,16 @@ fn download_picture(title: Str) {
     left_out: unticked.map(it => it.name),
   }
 
+  kept = analysis.before_name.map(name => Kept {
+    name,
+    points: analysis.before_points,
+    finding: analysis.old_boom.map(wording.old_boom),
+  })
+
   text = if analysis.is_overlaid {
-    picture.draw_overlay(analysis.cabin_bands, analysis.seats, analysis.peaks, words)
+    picture.draw_overlay(analysis.cabin_bands, analysis.seats, analysis.peaks, kept, words)
   } else {
-    picture.draw(analysis.points, analysis.peaks, words)
+    picture.draw(analysis.points, analysis.peaks, kept, words)
   }
 
   Files.download(Files.from_bytes("noise-by-speed.svg", "image/svg+xml", text))
@@ -80,7 +86,12 @@ fn caption() -> Text {
   ]
 
   if not odd.is_empty() { sentences.push("Not comparable: {wording.list(odd)}.") }
-  if session.project.uses_example() { sentences.push("Made-up example data.") }
+  if session.project.uses_example() {
+    sentences.push("Made-up example data.")
+  } else if keeping.kept is some(kept) and kept.is_example {
+    sentences.push("Before is made-up example data.")
+  }
+
   sentences.join(" ")
 }
 
