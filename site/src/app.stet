@@ -20,6 +20,7 @@ view Page() {
       if not session.is_saved and session.project.has_own_log() {
         <Warning>
           "The browser can't store these logs, so a reload will lose them. Everything else still works."
+          if keeping.kept is not none and keeping.is_saved { " Forget before may make room for them." }
         </Warning>
       }
 

@@ -260,7 +260,8 @@ test "a kept curve that's 20 dB above eight microphones isn't cut off, and fits 
     tab.type("Show", choice)
     expect not tab.overflows_horizontally(css("html"))
     expect are_apart(tab, ".panel-top", ".old-boom") and are_apart(tab, ".old-boom", ".plot")
-    expect are_apart(tab, ".plot", ".legend") and are_apart(tab, ".legend", ".controls")
+    expect are_apart(tab, ".plot", ".legend") and are_apart(tab, ".legend", ".keeping")
+    expect are_apart(tab, ".keeping", ".controls")
     for x in [5.0, 130.0, 140.0, 260.0] {
       tab.point_at(css(".pointable"), x, 100.0)
       (box, area) = (tab.bounding_box(css(".readout div")), tab.bounding_box(css(".pointable")))

@@ -1,6 +1,10 @@
 // Keeping and forgetting a curve, on drives M and N.
 import test_tabs { BrowserTab, css, open_tab, wait }
-import ./drive_m { enter_drive, noise_m, noise_n, noise_with_rear, open_m, pulses_m, set_offset }
+import ./drive_m {
+  eight_levels, eight_seats, enter_drive, noise_with, noise_m, noise_n, noise_with_rear, open_m,
+  pulses_m, set_offset,
+}
+import ./drives { Drive, drive_d, pulse_text }
 import ./rig { go_to, headline, open_with, status, warnings }
 import ./typing { type_on }
 
@@ -181,4 +185,39 @@ test "a saved one that's damaged is dropped, and the drive still opens" {
   tab.store(:session, "before", "\{")
   tab.reload()
   expect headline(tab) == "The cabin booms at 2,350 rpm, at Rear" and kept_hint(tab) == ""
+}
+
+// Chromium has room for the logs or their cabin average, but not for both.
+test "with 75 runs of eight microphones, whichever was stored first outlasts a reload" {
+  set_time_limit(400s)
+  drive = Drive { legs: drive_d().legs[..1] + drive_d().legs[1..4].repeat(75) }
+  (noise, pulses) = (noise_with(eight_seats, eight_levels, drive, 50.0), pulse_text(drive.pulses()))
+  tab = open_with(noise, pulses)
+  set_offset(tab)
+  tab.type("Band width", "100")
+  wait(1s)
+  tab.click("Keep as before")
+  wait(1s)
+
+  // Asking about the layout moves this test to Chromium.
+  expect not tab.overflows_horizontally(css("html"))
+  expect verdict(tab) == "At 4,450 rpm, where it boomed before, it's now the same."
+  expect warnings(tab)
+    == ["The browser can't store the curve that's kept as before, so a reload will lose it."]
+  expect tab.stored(:session, "project") is not none
+
+  tab.click("New drive")
+  wait(1s)
+  tab.click("Undo")
+  wait(1s)
+  [warning] = warnings(tab) else panic("there's one warning")
+  expect warning.starts_with("The browser can't store these logs")
+    and warning.ends_with("Forget before may make room for them.")
+  expect tab.stored(:session, "before") is not none
+
+  go_to(tab, "curve")
+  tab.click("Forget before")
+  wait(1s)
+  tab.reload()
+  expect headline(tab) == "The cabin booms at 4,450 rpm, at Boot"
 }

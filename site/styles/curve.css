@@ -107,13 +107,14 @@
 .earlier { color: light-dark(#8c8c8c, #808080); stroke-width: 5.5 }
 .swatch.earlier { flex: none; height: 5.5px }
 
-.old-boom { margin: -0.75rem 0 0; font-weight: 600 }
+.old-boom { margin: -0.5rem 0 0; font-weight: 600 }
 
 .keeping {
-  display: grid;
-  gap: 0.4rem;
-  padding-top: 1rem;
-  border-top: 1px solid var(--rule);
+  display: flex;
+  flex-wrap: wrap;
+  align-items: center;
+  gap: 0.4rem 0.75rem;
+  margin-top: 0.5rem;
 
   .row { gap: 0.25rem }
   small { color: var(--muted-foreground); overflow-wrap: anywhere }

@@ -24,14 +24,17 @@ pub view CurvePanel() {
   <UncheckedWarning/>
   <OffsetWarning/>
   <div class="workspace">
-    if analysis.accepted.is_empty() {
-      <p class="blocked muted">"Tick a run to draw its curve."</p>
-    } else if analysis.points.is_empty() {
-      <p class="blocked muted">"Tick other microphones or runs, or change what's shown."</p>
-    } else {
-      <CurveChart/>
-    }
+    <div class="charts">
+      if analysis.accepted.is_empty() {
+        <p class="blocked muted">"Tick a run to draw its curve."</p>
+      } else if analysis.points.is_empty() {
+        <p class="blocked muted">"Tick other microphones or runs, or change what's shown."</p>
+      } else {
+        <CurveChart/>
+      }
 
+      <BeforeControls/>
+    </div>
     <CurveControls/>
   </div>
 
@@ -92,7 +95,6 @@ view CurveControls() {
       <span id="run-switches">"Runs in the average"</span>
       for run in analysis.runs { <RunSwitch run={run}/> }
     </div>
-    <BeforeControls/>
   </div>
 }
 
