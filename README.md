@@ -51,6 +51,8 @@ The page opens on a made-up drive. Press **Use my own logs**, and go through the
 | A microphone's levels, spread and peaks are what its column alone gives. | Its runs are the shared ones, with the same verdicts and ticks, and with just the samples that its column would give alone. Laying the curves over each other changes none of their bands, and leaves none out. | That each column is read as it would be alone, and that the page makes a curve and peaks from those runs as it does for one microphone. |
 | In the cabin average, a run counts in a band with every ticked microphone, weighed equally, or not at all. | A run has a level there just when each microphone that's averaged has one. That level is the energy mean of theirs, and its count of samples is the sum of theirs. The band's level is the energy mean of one level for each such run, and its lowest and highest are the least and the greatest of those. | That the microphones which are averaged are the ticked ones, naming those that cost it a run, and the order of the peaks. |
 | Microphone ticks and Show never change the offset, its check, or a run's verdict or tick. | Ticking a microphone or choosing what to show changes nothing else that you've entered. Their controls call none of the functions that set an offset, a check, a setting or a choice of runs, by Stet's experimental model of a page. Unticking never leaves no microphone ticked, or an unticked one shown. | That the estimate and the verdicts are worked out without them. |
+| Nothing that you do to the drive changes the kept curve, and keeping or forgetting one changes nothing of the drive's. | Only **Keep as before**, **Forget before** and their Undo call the function that sets the kept curve. They call none of those that set a log, a setting, an offset, a check, a choice of runs, a tick or Show. The compiler checks both, by Stet's experimental model of a page. | That those are all the ways to change either, that the drive's levels and peaks are worked out without the kept curve, and that it comes back after a reload. |
+| The kept curve is compared band for band, at any Band width. | What's kept of a microphone is the speed and level of every sample of each accepted run, and nothing else. Its bands are of the width that's asked for, and start at multiples of it. Each kept sample has a band, where its run's level is the energy mean of that run's kept samples. A change is now minus before in bands that start at the same speed, and is missing only where either has no level. | That the right microphones are kept, that their average is exactly the curve that was shown, finding the old boom, and when **Keep as before** is off. |
 | No offset that you enter breaks the page. | Picking a run's samples never panics, at any offset of up to 8,000,000,000 s either way, and a nudge or a drag stays in that range. | That the field refuses a larger one, and that the charts cope. |
 
 The proofs are about single functions, and about calls that return. Reading the logs, estimating the
@@ -141,7 +143,8 @@ covers that.
 - **If it was kept from the example,** the stage and the picture say that it's made up. No other
   warning is kept with it.
 - **It outlasts a reload, but not the tab.** It shares the browser's room with the logs. If they don't
-  both fit, the one that was stored first stays, and the page says which a reload would lose.
+  both fit, the one that was stored first stays, and the page says which a reload would lose. Chromium
+  has room for 75 runs of eight microphones, or for their cabin average, but not for both.
 
 ## Choices that the brief left open
 
@@ -214,6 +217,7 @@ covers that.
 - site/src/pipeline/ has the stages as plain functions, with their claims.
 - project.stet is all that the person has entered, with the microphones' ticks in selection.stet.
   session.stet holds it, and analysis.stet runs the pipeline on it.
+- keeping.stet holds the curve that's kept as "before", apart from the project.
 - stages/ has the views, chart/ the drawing, and exports/ the two file formats.
 
 The page uses Stet's look, tabs, toasts, uploads, icons and data_table. It leaves these parts:
@@ -224,4 +228,4 @@ The page uses Stet's look, tabs, toasts, uploads, icons and data_table. It leave
 - **tooltips** belong to an element, and the curve's readout follows the pointer within one.
 - **combobox's MultiSelect** picks by typing, and hides what isn't picked. There are eight microphones
   at most, so they have plain boxes to tick, as the runs do.
-- **dialog** isn't needed, since whatever replaces your logs offers Undo.
+- **dialog** isn't needed, since whatever replaces your logs or the kept curve offers Undo.

@@ -123,7 +123,11 @@ pub fn as_before() -> Before {
     return Before { subject: :microphone(seat.name), recordings: [recording], is_example }
   }
 
-  Before { subject: :cabin, recordings: @seats.map(seat => record(@heard[seat.column])), is_example }
+  Before {
+    subject: :cabin,
+    recordings: @seats.map(seat => record(@heard[seat.column])),
+    is_example,
+  }
 }
 
 fn curve_of(sampled: [Run]) -> List<Point> {

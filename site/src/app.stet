@@ -2,8 +2,12 @@ import icons { Icon }
 import widgets/toasts
 import ./keeping
 import ./session
+import ./stages/before_controls { BeforeControls }
 import ./stages/parts { Warning }
 import ./stages/stage_tabs { Stages }
+
+// Nothing on the page changes the kept curve, but for its own two buttons and their Undo.
+claim never uses keeping.set_kept except [BeforeControls]
 
 view Page() {
   <div class="bench">
@@ -20,12 +24,16 @@ view Page() {
       if not session.is_saved and session.project.has_own_log() {
         <Warning>
           "The browser can't store these logs, so a reload will lose them. Everything else still works."
-          if keeping.kept is not none and keeping.is_saved { " Forget before may make room for them." }
+          if keeping.kept is not none and keeping.is_saved {
+            " Forget before may make room for them."
+          }
         </Warning>
       }
 
       if not keeping.is_saved and keeping.kept is not none {
-        <Warning>"The browser can't store the curve that's kept as before, so a reload will lose it."</Warning>
+        <Warning>
+          "The browser can't store the curve that's kept as before, so a reload will lose it."
+        </Warning>
       }
 
       <Stages/>

@@ -75,7 +75,8 @@ pub fn eight_levels(moment: Moment) -> List<Text> {
 
 // The same, but 20 dB above the loudest of them.
 pub fn eight_loud_levels(moment: Moment) -> List<Text> {
-  eight_levels(moment).map(cell => if moment.run == 0 { cell } else { "{(cell.to_float() else 0.0) + 39.0}" })
+  eight_levels(moment)
+    .map(cell => if moment.run == 0 { cell } else { "{(cell.to_float() else 0.0) + 39.0}" })
 }
 
 pub fn pulses_m() -> Text { pulse_text(drive_d().pulses()) }

@@ -23,7 +23,12 @@ pub data Kept { name: Text, points: List<Point>, finding: Text? }
 data Key { stroke: Html = "", label: Text }
 
 pub fn draw(points: [Point], peaks: [Peak], kept: Kept?, words: Words) -> Text {
-  frame = Frame { ..curve_shapes.frame_for(points, kept?.points else []), width: 900.0, height: 400.0 }
+  frame = Frame {
+    ..curve_shapes.frame_for(points, kept?.points else []),
+    width: 900.0,
+    height: 400.0,
+  }
+
   labels = curve_shapes.labeled(frame, peaks).map(peak => peak_label(frame, peak))
   chart: Html = """
     {curve_shapes.gaps(points).map(((from, to)) => gap(frame, from, to))}
@@ -34,8 +39,19 @@ pub fn draw(points: [Point], peaks: [Peak], kept: Kept?, words: Words) -> Text {
   lay_out(chart, words, kept, "Line: energy average. Shading: quietest to loudest run.", [])
 }
 
-pub fn draw_overlay(bands: [CabinBand], seats: [Seat], peaks: [Peak], kept: Kept?, words: Words) -> Text {
-  frame = Frame { ..curve_shapes.frame_for_overlay(bands, kept?.points else []), width: 900.0, height: 400.0 }
+pub fn draw_overlay(
+  bands: [CabinBand],
+  seats: [Seat],
+  peaks: [Peak],
+  kept: Kept?,
+  words: Words,
+) -> Text {
+  frame = Frame {
+    ..curve_shapes.frame_for_overlay(bands, kept?.points else []),
+    width: 900.0,
+    height: 400.0,
+  }
+
   average = bands.map(band => band.average)
   labeled = curve_shapes.labeled(frame, peaks, is_overlaid: true)
   chart: Html = """
@@ -69,13 +85,18 @@ fn edged(labels: [Html]) -> Html {
 // The legend goes below the rest, in as many columns as its longest label allows.
 fn lay_out(chart: Html, words: Words, kept: Kept?, marks: Str, lines: [Key]) -> Text {
   var keys: List<Key> = lines
-  if kept is some(before) { keys.push(Key { stroke: kept_line("M0 0h40"), label: before.name }) }
+  if kept is some(before) {
+    keys.push(Key { stroke: kept_line("M0 0h40"), label: before.name })
+  }
+
   keys.append(words.left_out.map(name => Key { label: "{name} is left out." }))
 
   // A finding goes under the title, and moves all the rest down.
   finding: Html = if kept?.finding is some(sentence) {
     "<text x='30' y='67' font-size='16' font-weight='bold' fill='{ink}'>{sentence}</text>"
-  } else { "" }
+  } else {
+    ""
+  }
 
   drop = if kept?.finding is none { 0 } else { 24 }
   widest = keys.map(key => 13.0 * ems(key.label)).max() else 0.0

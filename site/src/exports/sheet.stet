@@ -25,22 +25,33 @@ pub fn write(points: [Point], peaks: [Peak], kept: [Point]?, separator: csv.Sepa
   }
 
   writer.write_row(headings + run_headings + before_headings(kept))
-  for point in points { writer.write_row(cells(point, peaks) + before_cells(point, kept)) }
+  for point in points {
+    writer.write_row(cells(point, peaks) + before_cells(point, kept))
+  }
 
   writer.take_text()
 }
 
 // The cabin average, beside the level at each of the microphones that have these names.
-pub fn write_overlay(bands: [CabinBand], names: [Text], kept: [Point]?, separator: csv.Separator) -> Text {
+pub fn write_overlay(
+  bands: [CabinBand],
+  names: [Text],
+  kept: [Point]?,
+  separator: csv.Separator,
+) -> Text {
   // The names come from the log, so they mustn't run as formulas.
   var writer = csv.Writer.for_people(separator)
-  writer.write_row(band_headings + ["cabin_db"] + names.map(name => "{name}_db") + before_headings(kept))
+  writer.write_row(
+    band_headings + ["cabin_db"] + names.map(name => "{name}_db") + before_headings(kept)
+  )
   heading = writer.take_text()
 
   // That writer quotes any row that has a minus sign, and a change is to be a plain number.
   if kept is not none { writer = csv.Writer.for_programs(separator) }
   for band in bands {
-    writer.write_row(band_cells(band.average) + band.levels().map(decibels) + before_cells(band.average, kept))
+    writer.write_row(
+      band_cells(band.average) + band.levels().map(decibels) + before_cells(band.average, kept)
+    )
   }
 
   heading + writer.take_text()

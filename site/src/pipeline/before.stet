@@ -3,7 +3,7 @@
 import json { Json }
 import ./bands { Share, Width, split_into_bands }
 import ./cabin
-import ./curve { Point, average_band }
+import ./curve { Point, average_band, mean_as_energy }
 import ./peaks { LeastProminence, find_peaks }
 import ./runs { Run }
 import ./sweeps { Sample }
@@ -23,6 +23,12 @@ pub data Before { subject: Subject, recordings: List<Recording>, is_example: Boo
 pub Before is Json { is_saved = true }
 
 pub fn record(runs: [Run]) -> Recording {
+  // It has every sample of each accepted run, and nothing else.
+  spec counted = runs.filter(run => run.is_accepted)
+  claim result.size == counted.size and every index, run in counted {
+    identical(result[index], run.samples.map(it => (it.rpm, it.level)))
+  }
+
   runs.filter(run => run.is_accepted).map(run => run.samples.map(it => (it.rpm, it.level)))
 }
 
@@ -36,6 +42,9 @@ pub fn Before.name(self) -> Text {
 
 // Its runs are numbered from 1, whatever numbers they had in their drive.
 pub fn Before.curve(self, width: Width) -> List<Point> {
+  // Its bands are those that any curve of this width has.
+  claim every point in result { point.from % width == 0 and point.to == point.from + width }
+
   if @subject is not :cabin { return curve_of(@recordings[0], width) }
   curves = @recordings.map(recording => curve_of(recording, width))
   numbers = List.filled_by(@recordings[0].size, index => index + 1)
@@ -43,13 +52,41 @@ pub fn Before.curve(self, width: Width) -> List<Point> {
 }
 
 // No band depends on when a sample was taken.
+fn as_sample(pair: (Rpm, Level)) -> Sample { Sample { time: 0, rpm: pair.0, level: pair.1 } }
+
 fn curve_of(recording: Recording, width: Width) -> List<Point> {
+  // Every kept sample has a band.
+  claim every run in recording {
+    every sample in run { result.any(point => point.from <= sample.0 < point.to) }
+  }
+
+  // Each run's level there is the energy mean of its own kept samples.
+  claim every point in result {
+    point.runs.size == recording.size and every index, run in point.runs {
+      own = recording[index].map(as_sample).filter(it => point.from <= it.rpm < point.to)
+      (run.level is none) == own.is_empty()
+        and if run.level is some(level) {
+          identical(level, mean_as_energy(own.map(it => F64(it.level))))
+        }
+    }
+  }
+
   shares = List.filled_by(recording.size, index => Share {
     run_number: index + 1,
-    samples: recording[index].map(((rpm, level)) => Sample { time: 0, rpm, level }),
+    samples: recording[index].map(as_sample),
   })
 
-  split_into_bands(shares, width).map(average_band)
+  split = split_into_bands(shares, width)
+  points = split.map(average_band)
+  prove every index, run in recording {
+    every at, sample in run {
+      shares[index].samples[at].rpm == sample.0
+        and points.get((sample.0 - split[0].from) / width) is some(point)
+        and point.from <= sample.0 < point.to
+    }
+  }
+
+  points
 }
 
 // The current curve, with gaps added at its ends until it has every band of the kept one too.
@@ -69,6 +106,22 @@ pub fn level_beside(points: [Point], point: Point) -> F64? {
 
 // Now minus before, so a fix that works gives less than zero.
 pub fn change(now: Point, before: [Point]) -> F64? {
+  claim if result is some(difference) {
+    any earlier in before {
+      earlier.from == now.from
+        and now.level() is some(level)
+        and earlier.level() is some(was)
+        and identical(difference, level - was)
+    }
+  }
+
+  // It's only missing where one of the curves has no level.
+  claim if result is none {
+    now.average is none
+      or before.all(earlier => earlier.from != now.from)
+      or before.any(earlier => earlier.from == now.from and earlier.average is none)
+  }
+
   (try now.level()) - (try level_beside(before, now))
 }
 

@@ -1,8 +1,20 @@
 // Keeps the curve as "before", or forgets it.
 import ../analysis
 import ../keeping
+import ../session
 
 pub view BeforeControls() {
+  // Keeping, forgetting and their Undo call nothing that changes the current drive.
+  claim never uses session.adjust
+  claim never uses session.set_offset
+  claim never uses session.check_offset
+  claim never uses session.choose
+  claim never uses session.forget_choices
+  claim never uses session.tick_microphone
+  claim never uses session.show_curve
+  claim never uses session.set_source
+  claim never uses session.replace_project
+
   live refusal = find_refusal()
 
   <div class="keeping" role="group" aria-label="Before">
@@ -16,7 +28,13 @@ pub view BeforeControls() {
         "Keep as before"
       </button>
       if keeping.kept is not none {
-        <button class="ghost" on.click={keeping.forget(); Window.focus("keep")}>
+        <button
+          class="ghost"
+          on.click={
+            keeping.forget()
+            Window.focus("keep")
+          }
+        >
           "Forget before"
         </button>
       }

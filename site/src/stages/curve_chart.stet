@@ -35,7 +35,8 @@ pub view CurveChart() {
 
   // The keys start from the main peak.
   fn step(by: Int) {
-    boom = analysis.charted_points.find_where(point => point.from == analysis.peaks.first()?.point.from)
+    boom =
+      analysis.charted_points.find_where(point => point.from == analysis.peaks.first()?.point.from)
     @pointed = if @pointed is some(index) { (index + by).clamp(0, @last) } else { boom else 0 }
   }
 
@@ -170,7 +171,8 @@ fn read_current(point: Point) -> List<Text> {
 }
 
 fn levels_at(point: Point) -> List<Text> {
-  band = analysis.cabin_bands.first_where(it => it.average.from == point.from) else return ["No samples"]
+  band =
+    analysis.cabin_bands.first_where(it => it.average.from == point.from) else return ["No samples"]
   (names, levels) = ([Text("Cabin average")] + analysis.seats.map(seat => seat.name), band.levels())
   List.filled_by(names.size, index => named_level(names[index], levels[index]))
 }
