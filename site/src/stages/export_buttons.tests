@@ -180,3 +180,16 @@ test "with nothing kept, a row of levels below zero is written as it always was"
   row = ["2300", "2400", "2350", "-20.00", "-20.00", "-20.00"].map(cell => "\"{cell}\"").join(",")
   expect exported(tab, "Export CSV").contains("\n{row}\r")
 }
+
+test "with nothing kept, drive M's exports are what they were before a curve could be kept" {
+  set_time_limit(120s)
+  tab = open_m(patchy_noise())
+  tab.click("Front")
+  var files = ""
+  for choice in ["All microphones", "Cabin average", "Rear"] {
+    tab.type("Show", choice)
+    files.add(exported(tab, "Export CSV") + exported(tab, "Save picture"))
+  }
+
+  expect codec.hex(sha256.sha256(files)).starts_with("57354351fda661fc")
+}
