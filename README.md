@@ -33,34 +33,64 @@ The page opens on a made-up drive. Press **Use my own logs**, and go through the
 
 ## The rules that it keeps
 
+A **sample** is one level from the noise log. A **reading** is the engine's mean speed over the
+Smoothing time, and a **glimpse** is a briefer one, used only to find slowdowns. A **sweep** is one
+climb of the speed, and with its samples it's a **run**. A **dropout** is a stretch of the pulse log
+that couldn't be mended. Clear slowdowns and blind spots are explained below the tables.
+
+Three limits apply to every proof:
+
+- **Each proof is about one step.** Reading the logs, estimating the offset, finding the peaks, passing
+  each step's result to the next, saving, offering Undo, and all that the page shows are only tested.
+- **The speeds are those of the mended pulses.** No proof says that they're the real engine's. Mending
+  fills in a wheel's missing teeth, so count those in the pulses per turn: 60 for a 60-2 wheel. Any
+  other number moves the boom, and the page may not warn you.
+- **A proof doesn't rule out a crash,** unless it says so. The limits on numbers, such as an offset's,
+  are checked at run time wherever they aren't proved.
+
+The page tests read the figures, tables, charts and exports back, and compare them with a recording
+that's simple enough to work out by hand (site/src/rig.tests), and another that has three microphones
+(site/src/drive_m.tests).
+
+### From pulses to runs
+
 | Rule | Proved | Only tested |
 |-|-|-|
-| Levels are averaged as energy, and each accepted run weighs the same. | A run's level in a band is 10 log₁₀ of the mean of 10^(L/10) over its own samples. The band's level is the same mean of one level for each run that has a sample there, and its lowest and highest are the least and the greatest of those. | How accurate the floating-point result is, and the standard deviation. |
-| No sample from a clear slowdown is in any run, whatever the smoothing and whatever you tick. | No run has a sample from a slowdown that was found. A sweep keeps just those of its other samples at which the measured speed is known, and rises for two more readings on each side, outside any blind spot (see below) or fall that was found beside one. Those cost no sample that's over 3.3 s from a hole in the pulses. | That the real engine's slowdowns are all found, as in the next row, or else are in a blind spot or in such a fall. Finding where those falls end, within that limit. |
-| Every clear slowdown is found, unless missed pulses hide it. | Each glimpse (see below) is the true mean speed over whole turns. Wherever the glimpses fall one after another for 0.5 s and lose 50 rpm, a slowdown covers all of that, unless the log is jagged there or ever passes 16,000 rpm. Each slowdown begins at least 0.5 s before it ends, and is measured to lose at least 50 rpm, or 42 if it goes under 600 rpm (1,200 with a half). | That glimpses are taken all through the log, that a real clear slowdown shows in them from its start to its end, and that a sound log isn't judged to be jagged. |
-| The speed follows the pulses. | Each reading is the mean speed, to the nearest rpm, over the fewest whole turns that fill the smoothing, or pairs of turns with a half. A sample's speed is within 1 rpm of the line between two readings, and no line crosses a dropout. | That the readings leave out no part of the log, and so follow the real engine. |
-| Every rising sweep is cut out. | Wherever the readings climb at 20 rpm/s or more at every step, and gain the least rise, one sweep has all of them. Each sweep ends that far above its lowest reading, and sweeps never overlap. | Where a sweep ends or carries on through a dip. |
-| Each kept sample falls in exactly one band. | The bands are of one width, start at multiples of it, leave no holes and don't overlap. Every sample of an accepted run is in its own band, and nothing from a rejected run is in any. | |
-| Empty bands stay gaps. | A band has no level just when no accepted run has a sample in it, and then has no dot on the average's line. | That the lines break there, and that the tables and exports leave it blank. |
-| Only comparable runs are averaged, unless you say otherwise. | A run that has samples counts if you ticked it, or if it's comparable and you didn't untick it. Ticking one run changes no choice about another. When you untick a run, that goes for each piece that a new setting could split it into, and for any longer run that takes it in. Comparable runs' rates are all within the tolerance of one rate. | Measuring the rates, choosing their median, and spotting a run that stalls or bends. |
-| A run with a lift-off hesitates. | A run with sound hesitates if a slowdown that was found follows a climb and lies inside the run. It also does if that's a brief dip beside the run, which the engine climbs on past, unless it shows as a drop of over 300 rpm between two runs. | Measuring the dip and the climbs on each side of it. |
-| A sound run is comparable. | A run is comparable if it has samples, rises at every reading, stays within 15% of a straight climb, has no slowdown inside it and no brief dip beside it, and is within the tolerance. If all runs are as sound as that, then whatever their rates, at least one is comparable. | That a real, even drive gives such runs. |
-| Mending hides nothing, and leaves a sound log alone. | Mended pulses are in strict order, each is at a logged time or is marked as restored, and the list of repairs accounts for the number removed and added. A log comes through unchanged if no gap is over 30% longer than any of the eleven on each side of it. | That the right pulses are removed and restored, that dropouts are marked, and that a log which changes faster than that, or is coarsely rounded, is left alone. |
-| Moving Smoothing never moves the clock offset. | Nothing in the Speed stage calls any of the functions that set or drop an offset of your own. This proof rests on Stet's experimental model of a page. | That the estimate is the same at every smoothing. It isn't given the smoothing, and page tests read it back at every position of the slider. |
-| A check never moves the offset, and never carries over. | Checking changes nothing else that you've entered. Changing a log, its unit or the pulses per turn withdraws the check, and so does going back to the estimate. No other setting does. | That the page makes every change through those functions, and that the Curve stage and its picture warn just while a check is needed. |
-| A microphone's levels, spread and peaks are what its column alone gives. | Its runs are the shared ones, with the same verdicts and ticks, and with just the samples that its column would give alone. Laying the curves over each other changes none of their bands, and leaves none out. | That each column is read as it would be alone, and that the page makes a curve and peaks from those runs as it does for one microphone. |
-| In the cabin average, a run counts in a band with every ticked microphone, weighed equally, or not at all. | A run has a level there just when each microphone that's averaged has one. That level is the energy mean of theirs, and its count of samples is the sum of theirs. The band's level is the energy mean of one level for each such run, and its lowest and highest are the least and the greatest of those. | That the microphones which are averaged are the ticked ones, naming those that cost it a run, and the order of the peaks. |
-| Microphone ticks and Show never change the offset, its check, or a run's verdict or tick. | Ticking a microphone or choosing what to show changes nothing else that you've entered. Their controls call none of the functions that set an offset, a check, a setting or a choice of runs, by Stet's experimental model of a page. Unticking never leaves no microphone ticked, or an unticked one shown. | That the estimate and the verdicts are worked out without them. |
-| Nothing that you do to the drive changes the kept curve, and keeping or forgetting one changes nothing of the drive's. | Only **Keep as before**, **Forget before** and their Undo call the function that sets the kept curve. They call none of those that set a log, a setting, an offset, a check, a choice of runs, a tick or Show. The compiler checks both, by Stet's experimental model of a page. | That those are all the ways to change either, that the drive's levels and peaks are worked out without the kept curve, and that it comes back after a reload. |
-| The kept curve is compared band for band, at any Band width. | What's kept of a microphone is the speed and level of every sample of each accepted run, and nothing else. Its bands are of the width that's asked for, and start at multiples of it. Each kept sample has a band, where its run's level is the energy mean of that run's kept samples. A change is now minus before in bands that start at the same speed, and is missing only where either has no level. | That the right microphones are kept, that their average is exactly the curve that was shown, finding the old boom, and when **Keep as before** is off. |
-| No offset that you enter breaks the page. | Picking a run's samples never panics, at any offset of up to 8,000,000,000 s either way, and a nudge or a drag stays in that range. | That the field refuses a larger one, and that the charts cope. |
+| Mending hides nothing, and leaves a sound log alone. | Mended pulses are in strict order, and each is at a logged time or is marked as restored. The list of repairs accounts for the number removed and added. A log comes through unchanged if no gap is over 30% longer than any of the eleven on each side of it. | That the right pulses are removed and restored, and that dropouts are marked. A sound log whose gaps differ by more, as with coarse times or very uneven teeth, isn't always left alone. |
+| The speed follows the pulses. | Each reading is the mean speed, to the nearest rpm, over the fewest whole turns that fill the Smoothing time (pairs of turns, if the pulses per turn has a half). A sample's speed is within 1 rpm of the line between two readings, and no such line crosses a dropout. | That the readings leave out no part of the log. |
+| Every rising sweep is cut out. | If the readings keep climbing at 20 rpm/s or more, and gain the Least rise, they're all in one sweep. Each sweep ends at least that far above its lowest reading, and sweeps never overlap. | Where a sweep ends, and when it carries on through a dip. |
+| Every clear slowdown is found, unless missed pulses hide it. | Each glimpse is the mean speed over whole turns. If the glimpses keep falling for 0.5 s and lose 50 rpm, all of that is found as a slowdown, unless the log is jagged there or ever passes 16,000 rpm. Each one found spans at least 0.5 s, and is measured to lose at least 50 rpm, or 42 at the lowest speeds. | That glimpses are taken all through the log, that a real clear slowdown shows in them from start to end, and that a sound log isn't taken for a jagged one. |
+| No sample from a clear slowdown is in any run, whatever the smoothing and whatever you tick. | No run has a sample from a slowdown that was found. Any other sample in a sweep is kept if, and only if, the readings rise there and for two more on each side. The exception is near a blind spot, which costs no sample that's over 3.3 s from the missed pulses. | That every real slowdown is found, as in the row above, or else is left out with a blind spot. |
+| A run with a lift-off hesitates. | A run that has sound is marked as hesitating if a slowdown is found inside it, after a climb. So is a run beside a brief dip that the engine climbs on past, unless that shows as a drop of over 300 rpm between two runs. | Finding and measuring the dip. A blind spot or a dropout can hide one, and its run can then be comparable. |
+| A sound run is comparable. | A run is comparable if it has samples, rises at every reading, stays within 15% of a straight climb, has no slowdown inside it or brief dip beside it, and is within the Rate tolerance. If every run meets all but the last of those, at least one is comparable. | That a real, even drive gives such runs. |
+| Only comparable runs are averaged, unless you say otherwise. | A run that has samples counts if you ticked it, or if it's comparable and you didn't untick it. Ticking one run changes no choice about another. An unticked run stays out if a new setting splits it, or joins it to another. Comparable runs' rates are all within the Rate tolerance of one rate. | Measuring the rates, choosing their median as that one rate, and spotting a run that stalls or bends. |
 
-The proofs are about single functions, and about calls that return. Reading the logs, estimating the
-offset, finding the peaks, passing each stage's result to the next, saving, offering Undo, and all
-that the page shows are only tested. The limits on numbers, such as an offset's, are checked at run time wherever
-they aren't proved. The page tests read the figures, tables, charts and exports back, and compare
-them with a recording that's simple enough to work out by hand (site/src/rig.tests), and another that
-has three microphones (site/src/drive_m.tests).
+### From runs to curves
+
+| Rule | Proved | Only tested |
+|-|-|-|
+| Each kept sample falls in exactly one band. | The bands are of one width, start at multiples of it, leave no holes and don't overlap. Every sample of an accepted run is in the band for its speed, and nothing from a rejected run is in any. | |
+| Levels are averaged as energy, and each accepted run weighs the same. | A run's level in a band is the energy mean of its samples there: 10 log₁₀ of the mean of 10^(L/10). The band's level is the energy mean of those runs' levels, each counted once. Its spread goes from the least of them to the greatest. | How accurate the floating-point result is, and the standard deviation. |
+| Empty bands stay gaps. | A microphone's band has no level if, and only if, no accepted run has a sample in it. The average's line then has no dot there. | That the lines break there, and that the tables and exports leave it blank. |
+| A microphone's levels, spread and peaks are what its column alone gives. | Each microphone has the shared runs, verdicts and ticks, and its samples are picked from its own column as if that were alone. Laying the curves over each other changes none of their bands, and leaves none out. | That each column is read as it would be alone, and that the page makes its curve and peaks as it does for one microphone. |
+| In the cabin average, a run counts in a band with every ticked microphone, weighed equally, or not at all. | A run has a level in a band if, and only if, each microphone that's averaged has one there. That level is the energy mean of theirs, and its count of samples is their sum. The runs then give the band's level and spread, as for one microphone. | That the microphones which are averaged are the ticked ones, and naming those that cost it a run. |
+| The kept curve is compared band for band, at any Band width. | What's kept of a microphone is the speed and level of every sample of each accepted run, and nothing else. The kept curve's bands have the width that's asked for, and start at multiples of it. A change is now minus before, in bands that start at the same speed, and is missing only where either has no level. | That the kept curve has the levels of the curve that was shown, at any width. Also finding the old boom and its change, and when **Keep as before** is off. |
+
+### What the controls leave alone
+
+The proofs here are about the functions that change what you've entered, and about which controls
+call them. Those about controls rest on Stet's experimental model of a page. It's only tested that
+the page changes nothing in any other way.
+
+| Rule | Proved | Only tested |
+|-|-|-|
+| Moving Smoothing never moves the clock offset. | Nothing in the Speed stage calls a function that sets or drops an offset of your own. | That the estimate is the same at every smoothing. Page tests read it back at every position of the slider. |
+| A check never moves the offset, and never carries over. | Checking changes nothing else that you've entered. Changing a log, its unit or the pulses per turn withdraws the check, and so does going back to the estimate. No other setting does. | That the Curve stage and its picture warn while a check is needed, and only then. |
+| Microphone ticks and Show never change the offset, its check, or a run's verdict or tick. | They change nothing else that you've entered. Their controls call no function that sets an offset, a check, a setting or a choice of runs. Unticking always leaves one microphone ticked, and never leaves an unticked one shown. | That the estimate and the verdicts are worked out without them. |
+| Nothing that you do to the drive changes the kept curve, and keeping or forgetting one changes nothing of the drive's. | Only **Keep as before**, **Forget before** and their Undo call the function that sets the kept curve. They call none that sets a log, a setting, an offset, a check, a choice of runs, a microphone's tick or Show. | That the drive's levels and peaks are worked out without the kept curve, and that it comes back after a reload. |
+| No offset that you enter breaks the page. | Picking a run's samples never crashes, at any offset of up to 8,000,000,000 s either way. A nudge or a drag stays in that range. | That the field refuses a larger one, and that the rest of the page copes. |
+
+### Clear slowdowns and blind spots
 
 A **clear slowdown** is one in which the engine's speed falls for 0.5 s or more, and loses 100 rpm or
 more. These are found from the pulses, whatever the smoothing, so long as the pulses are sound or
