@@ -132,3 +132,9 @@ pub fn exported(tab: BrowserTab, button: Str) -> Text {
   tab.click(button)
   tab.downloads()[earlier].text()
 }
+
+// The picture's lines of text, one after another, so that it doesn't matter where they break.
+pub fn picture_words(tab: BrowserTab) -> Text {
+  pieces = exported(tab, "Save picture").split_text("</text>")
+  pieces.filter_map(piece => piece.cut_last('>').1?.replace("&#39;", "'")).join(" ")
+}
