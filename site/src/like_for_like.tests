@@ -1,4 +1,5 @@
 // A change in level only says what a fix did if both curves are of the same microphones.
+import random
 import test_tabs { BrowserTab, wait }
 import ./drive_m { cells_n, enter_drive, noise_m, noise_with, open_m }
 import ./keeping { at_2350, keep_shown, verdict }
@@ -46,4 +47,40 @@ test "a kept cabin average is only judged against one of the same microphones, i
   expect_alike(tab, at_2350("the same"))
   enter_drive(tab, noise_with("time,Rear,Driver,Front", it => cells_n(it)[2..] + it.cells[..2]))
   expect_alike(tab, at_2350("6.8 dB quieter"))
+}
+
+const seats: List<Text> = ["Driver", "Front", "Rear"]
+
+// Enters drive M with some of its columns in any order, and draws its ticks and Show. It returns
+// the names of the microphones in the curve that's then compared.
+fn show_some(tab: BrowserTab, edit rng: random.Rng) -> List<Text> {
+  columns = rng.sample([0, 1, 2], rng.between(2, 3))
+  names = columns.map(column => seats[column])
+  tab.click("New drive")
+  enter_drive(tab, noise_with("t,{names.join(",")}", it => columns.map(column => it.cells[column])))
+  ticked = names[..rng.between(1, names.size)]
+  for name in names[ticked.size..] { tab.click(name) }
+  choice = rng.choice(["All microphones", "Cabin average", ticked[0]]) else panic("it has three")
+  tab.type("Show", choice)
+  if seats.has(choice) { [choice] } else { ticked }
+}
+
+test "whatever is kept and shown of one drive, it's either the same or not like for like" {
+  set_time_limit(240s)
+  var rng = random.new(each(0..4))
+  tab = open_m()
+  before = show_some(tab, edit rng)
+  tab.click("Keep as before")
+  for _ in 0..5 {
+    now = show_some(tab, edit rng)
+    is_alike = now.sorted() == before.sorted()
+
+    // Front alone has no boom.
+    has_boom = before != ["Front"]
+    for words in [tab.screen(), picture_words(tab)] {
+      expect not words.contains("quieter") and not words.contains("louder")
+      expect words.contains("it's now the same") == (is_alike and has_boom)
+      expect words.contains("like for like") == not is_alike
+    }
+  }
 }
