@@ -75,6 +75,7 @@ that's simple enough to work out by hand (site/src/rig.tests), and another that 
 | A microphone's levels, spread and peaks are what its column alone gives. | Each microphone has the shared runs, verdicts and ticks, and its samples are picked from its own column as if that were alone. Laying the curves over each other changes none of their bands, and leaves none out. | That each column is read as it would be alone, and that the page makes its curve and peaks as it does for one microphone. |
 | In the cabin average, a run counts in a band with every ticked microphone, weighed equally, or not at all. | A run has a level in a band if, and only if, each microphone that's averaged has one there. That level is the energy mean of theirs, and its count of samples is their sum. The runs then give the band's level and spread, as for one microphone. | That the microphones which are averaged are the ticked ones, and naming those that cost it a run. |
 | The kept curve is compared band for band, at any Band width. | What's kept of a microphone is the speed and level of every sample of each accepted run, and nothing else. The kept curve's bands have the width that's asked for, and start at multiples of it. A change is now minus before, in bands that start at the same speed, and is missing only where either has no level. | That the kept curve has the levels of the curve that was shown, at any width. Also finding the old boom and its change, and when **Keep as before** is off. |
+| Unlike microphones are never called quieter, louder or the same. | Given each side's microphones, the comparison is like for like if, and only if, they have the same names in any order, or are as many where a side has no names. Otherwise it has no old boom and no change, but only those two lists. | Working out which microphones each curve is of, and what the stage and the picture then say. |
 
 ### What the controls leave alone
 
@@ -170,6 +171,11 @@ covers that.
   now minus before, worked out before rounding, and is blank where either is a gap.
 - **Where it boomed before** is its most prominent peak, at the current Band width and Least peak. The
   stage and the picture say what has changed in that band, or that there are no samples there now.
+- **Like for like.** That's only said if the kept curve and the one it's compared with are of the same
+  microphones. Otherwise the stage and the picture warn, and name those on each side, even if the kept
+  curve has no boom. The gray line and change_db stay. Names must match exactly, in any order, and a
+  cabin average of one microphone is that microphone. A log's only microphone matches any single one,
+  and a cabin average that an older page saved without names matches any of as many.
 - **If it was kept from the example,** the stage and the picture say that it's made up. No other
   warning is kept with it.
 - **It outlasts a reload, but not the tab.** It shares the browser's room with the logs. If they don't

@@ -3,7 +3,7 @@
 import ./keeping
 import ./obstacles { Obstacle }
 import ./pipeline/bands
-import ./pipeline/before { Before, find_old_boom, record, widen }
+import ./pipeline/before { Before, Compared, Microphones, compare, record, widen }
 import ./pipeline/cabin { Seat }
 import ./pipeline/clocks
 import ./pipeline/curve { Point }
@@ -80,7 +80,12 @@ pub live before_points = keeping.kept?.curve(@band_width) else []
 
 pub live before_name = keeping.kept?.name()
 pub live charted_points = widen(@points, @before_points, @band_width)
-pub live old_boom = find_old_boom(@points, @before_points, @least_prominence)
+
+pub live comparison = keeping.kept.map(kept => compare(
+  Compared { microphones: shown_microphones(), points: @points },
+  Compared { microphones: kept.microphones(), points: @before_points },
+  @least_prominence,
+))
 
 pub live fit = @estimate?.fit_at(@noise_log.rows, @offset) else 0.0
 pub live is_offset_unchecked = session.project.needs_check()
@@ -127,7 +132,14 @@ pub fn as_before() -> Before {
     subject: :cabin,
     recordings: @seats.map(seat => record(@heard[seat.column])),
     is_example,
+    cabin_names: @seats.map(seat => seat.name),
   }
+}
+
+// Those that `points` is of.
+fn shown_microphones() -> Microphones {
+  if @every_seat.is_empty() { return :unnamed(1) }
+  :named(if @shown_seat is some(seat) { [seat.name] } else { @seats.map(seat => seat.name) })
 }
 
 fn curve_of(sampled: [Run]) -> List<Point> {

@@ -256,10 +256,11 @@ test "a kept curve that's 20 dB above eight microphones isn't cut off, and fits 
   enter_drive(tab, noise_with(heading, eight_levels))
   expect drawn_at(tab, ".earlier", 4450.0) == "128.0" and tab.count(css(".area path.seat")) == 8
   tab.resize(360, 740)
-  for choice in ["All microphones", "Driver"] {
+  for choice in ["All microphones", "Driver", name] {
     tab.type("Show", choice)
+    finding = if choice == name { ".old-boom" } else { ".caution" }
     expect not tab.overflows_horizontally(css("html"))
-    expect are_apart(tab, ".panel-top", ".old-boom") and are_apart(tab, ".old-boom", ".plot")
+    expect are_apart(tab, ".panel-top", finding) and are_apart(tab, finding, ".plot")
     expect are_apart(tab, ".plot", ".legend") and are_apart(tab, ".legend", ".keeping")
     expect are_apart(tab, ".keeping", ".controls")
     for x in [5.0, 130.0, 140.0, 260.0] {
@@ -314,6 +315,7 @@ test "the picture names no old boom if there was none, and owns up to a made-up 
   tab.click("Keep as before")
   tab.click("Use my own logs")
   enter_drive(tab, noise_m())
+  tab.type("Show", "Rear")
   made_up = exported(tab, "Save picture")
   expect made_up.contains(" Before is made-up example data.<") and made_up.contains("boomed before")
   keep_shown(tab, "Front")

@@ -1,7 +1,7 @@
 // A change in level only says what a fix did if both curves are of the same microphones.
 import random
-import test_tabs { BrowserTab, wait }
-import ./drive_m { cells_n, enter_drive, noise_m, noise_with, open_m }
+import test_tabs { BrowserTab, css, wait }
+import ./drive_m { cells_n, eight_levels, eight_seats, enter_drive, noise_m, noise_with, open_m }
 import ./keeping { at_2350, keep_shown, verdict }
 import ./rig { exported, picture_words, warnings }
 
@@ -47,6 +47,73 @@ test "a kept cabin average is only judged against one of the same microphones, i
   expect_alike(tab, at_2350("the same"))
   enter_drive(tab, noise_with("time,Rear,Driver,Front", it => cells_n(it)[2..] + it.cells[..2]))
   expect_alike(tab, at_2350("6.8 dB quieter"))
+}
+
+test "the warning needs no old boom, and a cabin average of one microphone is that microphone" {
+  set_time_limit(120s)
+  tab = open_m()
+  keep_shown(tab, "Front")
+  tab.type("Show", "Driver")
+  expect_unlike(tab, "Front", "Driver")
+  for name in ["Driver", "Front"] { tab.click(name) }
+  keep_shown(tab, "Cabin average")
+  tab.click("Front")
+  expect_unlike(tab, "Rear", "Front and Rear")
+  tab.type("Show", "Rear")
+  expect_alike(tab, at_2350("the same"))
+}
+
+test "a log's only microphone matches any single one, and no average of several" {
+  set_time_limit(120s)
+  only = noise_with("time,Boot", it => it.cells[2..])
+  tab = open_m(only)
+  tab.click("Keep as before")
+  enter_drive(tab, noise_m())
+  expect_unlike(tab, "a single microphone", "Driver, Front and Rear")
+  tab.type("Show", "Rear")
+  expect_alike(tab, at_2350("the same"))
+  keep_shown(tab, "Cabin average")
+  enter_drive(tab, only)
+  expect_unlike(tab, "Driver, Front and Rear", "a single microphone")
+}
+
+test "a cabin average that was saved without its names goes by their count" {
+  set_time_limit(120s)
+  tab = open_m(noise_m("time,A,B,C"))
+  wait(1s)
+  samples = "[[[2250,70],[2350,80],[2450,70]]]"
+  tab.store(
+    :session,
+    "before",
+    """
+      \{"subject": "cabin", "recordings": [{samples}, {samples}], "is_example": false}
+      """,
+  )
+  tab.reload()
+  expect_unlike(tab, "2 unnamed microphones", "A, B and C")
+  tab.click("C")
+  expect_alike(tab, at_2350("7.6 dB quieter"))
+}
+
+// A bold letter of the widest common font takes 0.65 of its size, on average.
+test "with eight microphones kept and seven ticked, the picture has room for the whole warning" {
+  set_time_limit(120s)
+  last = each("Boot", "Boot_".repeat(40))
+  tab = open_m(noise_with(eight_seats.replace("Boot", last), eight_levels))
+  tab.click("Keep as before")
+  tab.click("Driver")
+  others = "Front passenger, Rear left, Rear middle, Rear right, Third row left, Third row right"
+  expect_unlike(tab, "Driver, {others} and {last}", "{others} and {last}")
+  lines = exported(tab, "Save picture").split_text("<text x='30' ")[1..]
+  expect lines.size > 3
+  for line in lines {
+    size = line.cut_text("font-size='").1?.cut('\'').0.to_float() else panic("it has a size")
+    words = line.cut('>').1?.cut('<').0.replace("&#39;", "'") else panic("it has words")
+    expect 30.0 + 0.65 * size * F64(words.size) < 1000.0
+  }
+
+  tab.resize(360, 740)
+  expect not tab.overflows_horizontally(css("html"))
 }
 
 const seats: List<Text> = ["Driver", "Front", "Rear"]

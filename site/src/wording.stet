@@ -1,5 +1,5 @@
 // How numbers and verdicts are written wherever the page or an export shows them.
-import ./pipeline/before { OldBoom }
+import ./pipeline/before { Microphones, OldBoom }
 import ./pipeline/curve { Average, Point }
 import ./pipeline/losses { Losses }
 import ./pipeline/runs { Run }
@@ -49,6 +49,22 @@ pub fn old_boom(boom: OldBoom) -> Text {
   amount = fixed(change.abs(), 1)
   if amount == "0.0" { return "{place}, it's now the same." }
   "{place}, it's now {amount} dB {if change < 0.0 { "quieter" } else { "louder" }}."
+}
+
+pub fn unlike(before: Microphones, now: Microphones) -> List<Text> {
+  [
+    "This isn't like for like, since the microphones differ.",
+    "Before: {microphones(before)}.",
+    "Now: {microphones(now)}.",
+  ]
+}
+
+fn microphones(heard: Microphones) -> Text {
+  match heard {
+    :named(names) => join_with_and(names)
+    :unnamed(1) => "a single microphone"
+    :unnamed(count) => "{count} unnamed microphones"
+  }
 }
 
 pub const cut_short = "The pulse log may have cut runs short."

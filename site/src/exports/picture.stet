@@ -13,8 +13,15 @@ const ink = "#12202c"
 // The room between the margins.
 const full_width = 940.0
 
-// `left_out` names the microphones that aren't ticked.
-pub data Words { title: Text, caption: Text, cautions: Text, left_out: List<Text> }
+// The cautions share a line, and each of the warnings begins one. `left_out` names the microphones
+// that aren't ticked.
+pub data Words {
+  title: Text,
+  caption: Text,
+  cautions: Text,
+  warnings: List<Text>,
+  left_out: List<Text>,
+}
 
 // The curve that's kept as "before". `finding` says what has changed where it boomed, if it did.
 pub data Kept { name: Text, points: List<Point>, finding: Text? }
@@ -91,23 +98,26 @@ fn lay_out(chart: Html, words: Words, kept: Kept?, marks: Str, lines: [Key]) -> 
 
   keys.append(words.left_out.map(name => Key { label: "{name} is left out." }))
 
-  // A finding goes under the title, and moves all the rest down.
+  // A finding and any warnings go under the title, and move all the rest down.
   finding: Html = if kept?.finding is some(sentence) {
     "<text x='30' y='67' font-size='16' font-weight='bold' fill='{ink}'>{sentence}</text>"
   } else {
     ""
   }
 
-  drop = if kept?.finding is none { 0 } else { 24 }
+  top = if kept?.finding is none { 0 } else { 24 }
+  wrapped = words.warnings.flat_map(sentence => wrap(sentence))
+  warnings = List.filled_by(wrapped.size, index => warning(wrapped[index], 66 + top + 20 * index))
+  drop = top + 20 * wrapped.size
   widest = keys.map(key => 13.0 * ems(key.label)).max() else 0.0
   columns = (full_width / (widest + 70.0)).to_int_clamped(1, 5)
   legend = List.filled_by(keys.size, index => legend_key(keys[index], index, columns, 606 + drop))
-  height = if keys.is_empty() { 600 } else { 606 + drop + 22 * keys.size.ceil_div(columns) }
+  height = if keys.is_empty() { 600 + drop } else { 606 + drop + 22 * keys.size.ceil_div(columns) }
   picture: Html = """
     <svg xmlns="http://www.w3.org/2000/svg" width="1000" height="{height}" viewBox="0 0 1000 {height}"
       font-family="sans-serif" font-size="13" fill="#475569">
     <rect width="1000" height="{height}" fill="white"/>
-    <text x="30" y="42" font-size="{fitted(words.title, 24.0, full_width)}" font-weight="bold" fill="#12202c">{words.title}</text>{finding}
+    <text x="30" y="42" font-size="{fitted(words.title, 24.0, full_width)}" font-weight="bold" fill="#12202c">{words.title}</text>{finding}{warnings}
     <text x="30" y="{66 + drop}">{words.caption}</text>
     <text x="30" y="{100 + drop}" font-weight="bold">Sound level, dB</text>
     <text x="970" y="{100 + drop}" font-weight="bold" text-anchor="end" fill="#b91c1c">{words.cautions}</text>
@@ -120,6 +130,28 @@ fn lay_out(chart: Html, words: Words, kept: Kept?, marks: Str, lines: [Key]) -> 
     </svg>
     """
   picture.text()
+}
+
+fn warning(line: Str, y: Int) -> Html {
+  size = fitted(line, 13.0, full_width)
+  "<text x='30' y='{y}' font-size='{size}' font-weight='bold' fill='#b91c1c'>{line}</text>"
+}
+
+// It only breaks after a comma, to keep each microphone's name on one line.
+fn wrap(sentence: Str) -> List<Text> {
+  var lines = List<Text>(), line = ""
+  for index, piece in sentence.split_text(", ") {
+    if index == 0 {
+      line = piece
+    } else if 13.0 * ems("{line}, {piece},") <= full_width {
+      line.add(", {piece}")
+    } else {
+      lines.push("{line},")
+      line = piece
+    }
+  }
+
+  lines + [line]
 }
 
 fn legend_key(key: Key, index: Int, columns: Int, top: Int) -> Html {

@@ -16,11 +16,19 @@ pub type Subject = only_microphone | microphone(name: Text) | cabin
 // storage.
 pub type Recording = List<List<(Rpm, Level)>>
 
-// Only a cabin average has several recordings, and they're of the same runs.
-pub data Before { subject: Subject, recordings: List<Recording>, is_example: Bool }
-  where recordings.size > 0 and recordings.all(it => it.size == recordings[0].size)
+// Only a cabin average has several recordings, and they're of the same runs. `cabin_names` says
+// whose they are, unless it was saved by an older page.
+pub data Before {
+  subject: Subject,
+  recordings: List<Recording>,
+  is_example: Bool,
+  cabin_names: List<Text> = [],
+} where recordings.size > 0 and recordings.all(it => it.size == recordings[0].size)
 
 pub Before is Json { is_saved = true }
+
+// Those that a curve is of. A cabin average of one is no different from that microphone.
+pub type Microphones = named(names: List<Text>) | unnamed(count: Size)
 
 pub fn record(runs: [Run]) -> Recording {
   // It has every sample of each accepted run, and nothing else.
@@ -37,6 +45,21 @@ pub fn Before.name(self) -> Text {
     :only_microphone => "Before"
     :microphone(name) => "Before, {name}"
     :cabin => "Before, cabin average"
+  }
+}
+
+pub fn Before.microphones(self) -> Microphones {
+  match @subject {
+    :microphone(name) => :named([name])
+    :cabin if not @cabin_names.is_empty() => :named(@cabin_names)
+    else => :unnamed(@recordings.size)
+  }
+}
+
+fn Microphones.count(self) -> Size {
+  match self {
+    :named(names) => names.size
+    :unnamed(count) => count
   }
 }
 
@@ -128,7 +151,40 @@ pub fn change(now: Point, before: [Point]) -> F64? {
 // The speed of the kept curve's boom. There's no change if that band is now a gap.
 pub data OldBoom { rpm: F64, change: F64? }
 
-pub fn find_old_boom(now: [Point], before: [Point], least: LeastProminence) -> OldBoom? {
+// Between unlike microphones, a change would pass for what a fix did, so none is given.
+pub type Comparison = alike(boom: OldBoom?) | unlike(before: Microphones, now: Microphones)
+
+pub data Compared { microphones: Microphones, points: List<Point> }
+
+pub fn compare(now: Compared, before: Compared, least: LeastProminence) -> Comparison {
+  // Names count in any order. If either side has none, only their number does.
+  claim (result is :alike(_)) == match (before.microphones, now.microphones) {
+    (:named(earlier), :named(later)) => is_permutation(earlier, later)
+    (:named(names), :unnamed(count)) | (:unnamed(count), :named(names)) => names.size == count
+    (:unnamed(earlier), :unnamed(later)) => earlier == later
+  }
+
+  // No change is ever given if a microphone is named on one side and missing from the other.
+  claim if before.microphones is :named(earlier) and now.microphones is :named(later) {
+    result is :unlike(_, _)
+      or (earlier.all(name => later.has(name)) and later.all(name => earlier.has(name)))
+  }
+
+  claim if result is :unlike(earlier, later) {
+    earlier == before.microphones and later == now.microphones
+  }
+
+  is_alike = if before.microphones is :named(earlier) and now.microphones is :named(later) {
+    earlier.sorted() == later.sorted()
+  } else {
+    before.microphones.count() == now.microphones.count()
+  }
+
+  if not is_alike { return :unlike(before.microphones, now.microphones) }
+  :alike(find_old_boom(now.points, before.points, least))
+}
+
+fn find_old_boom(now: [Point], before: [Point], least: LeastProminence) -> OldBoom? {
   boom = (try find_peaks(before, least).first()).point
   same = now.find_where(point => point.from == boom.from)
   OldBoom {

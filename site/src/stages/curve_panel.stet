@@ -16,10 +16,7 @@ pub view CurvePanel() {
     <Heading title={finding()}>{explanation()}</Heading>
     if not analysis.points.is_empty() { <ExportButtons title={finding()}/> }
   </div>
-  if not analysis.points.is_empty() and analysis.old_boom is some(boom) {
-    <p class="old-boom">{wording.old_boom(boom)}</p>
-  }
-
+  if not analysis.points.is_empty() { <Comparison/> }
   <CutShortWarning/>
   <UncheckedWarning/>
   <OffsetWarning/>
@@ -51,6 +48,14 @@ pub view CurvePanel() {
   <LostRunsWarning/>
   if not analysis.peaks.is_empty() { <Peaks/> }
   if not analysis.points.is_empty() { <AllBands/> }
+}
+
+view Comparison() {
+  if analysis.comparison is some(:alike(some(boom))) {
+    <p class="old-boom">{wording.old_boom(boom)}</p>
+  } else if analysis.comparison is some(:unlike(before, now)) {
+    <Warning>{wording.unlike(before, now).join(" ")}</Warning>
+  }
 }
 
 view AllBands() {

@@ -56,13 +56,18 @@ fn download_picture(title: Str) {
     title,
     caption: caption(),
     cautions: cautions(),
+    warnings: long_warnings(),
     left_out: unticked.map(it => it.name),
   }
 
   kept = analysis.before_name.map(name => Kept {
     name,
     points: analysis.before_points,
-    finding: analysis.old_boom.map(wording.old_boom),
+    finding: if analysis.comparison is some(:alike(boom)) {
+      boom.map(wording.old_boom)
+    } else {
+      none
+    },
   })
 
   text = if analysis.is_overlaid {
@@ -101,4 +106,9 @@ fn cautions() -> Text {
   if analysis.losses.may_cut_runs() { sentences.push(wording.cut_short) }
   if analysis.is_offset_unchecked { sentences.push("The clock offset was not checked.") }
   sentences.join(" ")
+}
+
+// Why the finding may mislead, at more length than the cautions have room for.
+fn long_warnings() -> List<Text> {
+  if analysis.comparison is some(:unlike(before, now)) { wording.unlike(before, now) } else { [] }
 }
