@@ -84,6 +84,16 @@ pub fn Drive.pulses(self, tick: Int = 1) -> List<Time> {
   @pulse_seconds().map(time => logged(time, tick))
 }
 
+// Leaves out every other pulse, while the sensor is failing.
+pub fn thinned(times: [Time], is_failing: fn(Time) -> Bool) -> List<Time> {
+  var heard = List<Time>()
+  for index, time in times {
+    if index % 2 == 0 or not is_failing(time) { heard.push(time) }
+  }
+
+  heard
+}
+
 // The meter is started `delay` seconds after the tachometer.
 pub fn Drive.noise(self, delay: F64, level: fn(State) -> F64) -> List<Measurement> {
   var rows = List<Measurement>()

@@ -1,0 +1,51 @@
+// Mending follows the usual gap, so a fault that lasts passes for another speed. The page can't
+// know which speed is right, and has to say so.
+import test_tabs { BrowserTab }
+import ./drive_m { noise_m, set_offset }
+import ./drives { drive_d, pulse_text, smoothings, thinned }
+import ./pipeline/units { seconds }
+import ./rig { go_to, headline, open_drive_d, open_with, picture_words, status, warnings }
+
+with test_tabs
+
+const caution = "Pulses may be missed or doubled."
+
+// What the Pulses stage, the Curve stage and the picture each say.
+pub fn pulse_warnings(tab: BrowserTab) -> List<Text> {
+  shown = ["pulses", "curve"].map(stage => {
+    go_to(tab, stage)
+    warnings(tab).join(" ")
+  })
+
+  shown + [picture_words(tab)]
+}
+
+fn expect_jumps(tab: BrowserTab, count: Int, first: Str) {
+  for words in pulse_warnings(tab) {
+    expect words.contains("{caution} The log has {count} jumps in speed, the first at {first}")
+  }
+
+  go_to(tab, "pulses")
+  expect headline(tab).starts_with("{count} jumps in speed left unexplained")
+}
+
+test "every other pulse missed from 3,000 rpm up is warned of, at every smoothing" {
+  set_time_limit(180s)
+  pulses =
+    thinned(drive_d().pulses(), time => (drive_d().state_at(seconds(time))?.rpm else 0.0) >= 3000.0)
+  tab = open_with(noise_m(), pulse_text(pulses))
+  set_offset(tab)
+  for window in smoothings {
+    go_to(tab, "speed")
+    tab.type("Smoothing", "{window}")
+    expect_jumps(tab, 6, "7.4 s.")
+  }
+
+  expect status(tab, "pulses") == "6 faults found"
+}
+
+test "half a second of that is two jumps, and leaves the boom where it was" {
+  tab = open_drive_d(thinned(drive_d().pulses(), time => 8.0 <= seconds(time) <= 8.5))
+  expect_jumps(tab, 2, "8.0 s.")
+  expect status(tab, "curve") == "Boom at 1,825 rpm"
+}
