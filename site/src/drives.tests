@@ -94,6 +94,19 @@ pub fn thinned(times: [Time], is_failing: fn(Time) -> Bool) -> List<Time> {
   heard
 }
 
+// Adds a pulse this share of the way to the next, while the sensor is failing.
+pub fn echoed(times: [Time], share: F64, is_failing: fn(Time) -> Bool) -> List<Time> {
+  var heard = List<Time>()
+  for index, time in times {
+    heard.push(time)
+    if is_failing(time) and times.get(index + 1) is some(next) {
+      heard.push(time + (F64(next - time) * share).to_int_clamped())
+    }
+  }
+
+  heard
+}
+
 // The meter is started `delay` seconds after the tachometer.
 pub fn Drive.noise(self, delay: F64, level: fn(State) -> F64) -> List<Measurement> {
   var rows = List<Measurement>()

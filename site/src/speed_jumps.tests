@@ -1,8 +1,10 @@
 // Mending follows the usual gap, so a fault that lasts passes for another speed. The page can't
 // know which speed is right, and has to say so.
+import random
 import test_tabs { BrowserTab }
 import ./drive_m { noise_m, set_offset }
-import ./drives { drive_d, pulse_text, smoothings, thinned }
+import ./drives { Drive, drive_d, echoed, logged, pulse_text, smoothings, thinned }
+import ./pipeline/speed { PulsesPerTurn }
 import ./pipeline/units { seconds }
 import ./rig { go_to, headline, open_drive_d, open_with, picture_words, status, warnings }
 
@@ -48,4 +50,28 @@ test "half a second of that is two jumps, and leaves the boom where it was" {
   tab = open_drive_d(thinned(drive_d().pulses(), time => 8.0 <= seconds(time) <= 8.5))
   expect_jumps(tab, 2, "8.0 s.")
   expect status(tab, "curve") == "Boom at 1,825 rpm"
+}
+
+type Sensor = sound | missing | doubling
+
+// A double that comes in the first fifth of the gap is a bounce, and is mended.
+test "whatever the sensor, and wherever it starts to fail, it's warned of just if it does" {
+  set_time_limit(240s)
+  (sensor, per_turn) = (each(Sensor.all), each<PulsesPerTurn>(0.5, 1, 2.5, 12))
+  var rng = random.new(Int(sensor) * 1000 + per_turn.units)
+  drive = Drive { legs: drive_d().legs[..4] }
+  (from, share) = (2000.0 + 2500.0 * rng.float(), 0.3 + 0.4 * rng.float())
+  truth = drive.pulse_seconds(per_turn).map(time => logged(time))
+  failing = truth.filter(time => (drive.state_at(seconds(time))?.rpm else 0.0) >= from)
+  (first, last) = (failing[0], failing[failing.size - 1])
+  pulses = match sensor {
+    :sound => truth
+    :missing => thinned(truth, time => first <= time <= last)
+    :doubling => echoed(truth, share, time => first <= time <= last)
+  }
+
+  tab = open_drive_d(pulses, per_turn)
+  for words in pulse_warnings(tab) { expect words.contains(caution) == (sensor != :sound) }
+  go_to(tab, "pulses")
+  expect (headline(tab) == "No pulse needed mending") == (sensor == :sound)
 }
