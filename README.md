@@ -57,6 +57,7 @@ that's simple enough to work out by hand (site/src/rig.tests), and another that 
 | Rule | Proved | Only tested |
 |-|-|-|
 | Mending hides nothing, and leaves a sound log alone. | Mended pulses are in strict order, and each is at a logged time or is marked as restored. The list of repairs accounts for the number removed and added. A log comes through unchanged if no gap is over 30% longer than any of the eleven on each side of it. | That the right pulses are removed and restored, and that dropouts are marked. A sound log whose gaps differ by more, as with coarse times or very uneven teeth, isn't always left alone. |
+| A speed that suddenly halves or doubles is warned of, and a sound log isn't. | A log that needed no mending has no jump, if no gap is half as long again as the next or the last. Nor has it if that holds of the same tooth's gaps, from one turn (or pair of turns) to the next. Ten even gaps, and then ten of half or twice their length, always pass the first of a jump's two tests, if the shorter are over two ticks long. | That a real fault passes both tests and is warned of, and that a real gear change is gradual enough. |
 | The speed follows the pulses. | Each reading is the mean speed, to the nearest rpm, over the fewest whole turns that fill the Smoothing time (pairs of turns, if the pulses per turn has a half). A sample's speed is within 1 rpm of the line between two readings, and no such line crosses a dropout. | That the readings leave out no part of the log. |
 | Every rising sweep is cut out. | If the readings keep climbing at 20 rpm/s or more, and gain the Least rise, they're all in one sweep. Each sweep ends at least that far above its lowest reading, and sweeps never overlap. | Where a sweep ends, and when it carries on through a dip. |
 | Every clear slowdown is found, unless missed pulses hide it. | Each glimpse is the mean speed over whole turns. If the glimpses keep falling for 0.5 s and lose 50 rpm, all of that is found as a slowdown, unless the log is jagged there or ever passes 16,000 rpm. Each one found spans at least 0.5 s, and is measured to lose at least 50 rpm, or 42 at the lowest speeds. | That glimpses are taken all through the log, that a real clear slowdown shows in them from start to end, and that a sound log isn't taken for a jagged one. |
@@ -122,6 +123,32 @@ tested from 1,500 to 7,000 rpm, with times to 0.1 ms or finer:
 
 A wrong clock offset gives samples the wrong speed, and can move one out of a slowdown. No proof
 covers that.
+
+### Jumps in speed
+
+Mending follows the usual gap, so a sensor that goes on missing every other pulse, or doubling each
+one, passes for an engine at another speed. The page doesn't guess which speed is right. The Pulses and
+Curve stages and the picture say that pulses may be missed or doubled, and give the number of **jumps**
+and the time of the first. The Pulses stage's headline and tab count them too. Smoothing plays no part.
+A jump passes two tests:
+
+1. **The mended pulses leap from one settled speed to another,** which is 1.7 times as fast or as slow,
+   or more. A speed is settled if for ten pulses it changes by under 15% from each to the next, taken
+   over pairs of gaps. The two may be up to 0.5 s apart, with no dropout of over 0.1 s between. Mending
+   can blur a leap, so the far end of the faster ten counts too, if that's within the 0.5 s.
+2. **No engine could have done it.** A logged gap there is 1.5 times as long or as short as the one
+   before it, and one is against the same tooth's a turn earlier. Or else the two speeds were mended
+   differently, as when a bounce comes too late to be removed.
+
+So these aren't found: a fault that lasts the whole log, one that begins or ends in a longer dropout or
+in the first turn, and one where the teeth are so uneven, or the pulses so few, that the speed never
+settles. A fault of ten pulses or fewer is usually mended instead. In about one of 8,000 drawn faults,
+all with uneven teeth, mending turns one end into two smaller steps, and only the other end is counted.
+
+Gear changes of 0.15 s or more, from 2,500 rpm up, are tested not to be jumps, even if they halve the
+speed. One that's over within two or three pulses can't be told from a fault. Teeth so uneven that
+mending mistakes them for faults can give jumps too, since the mended speed is then really wrong. So can
+a log with few pulses to a turn that lacks many of them, where the engine slows down sharply.
 
 ## Several microphones
 

@@ -7,6 +7,7 @@ import ./pipeline/before { Before, Compared, Microphones, compare, record, widen
 import ./pipeline/cabin { Seat }
 import ./pipeline/clocks
 import ./pipeline/curve { Point }
+import ./pipeline/jumps { find_jumps }
 import ./pipeline/logs
 import ./pipeline/losses { count_losses }
 import ./pipeline/peaks { find_peaks }
@@ -35,6 +36,7 @@ pub live noise_log = logs.read_noise(@noise_source.text, @noise_source.unit)
 pub live pulse_log = logs.read_pulses(@pulse_source.text, @pulse_source.unit)
 pub live mended = pulses.mend(@pulse_log.rows)
 pub live losses = count_losses(@pulse_log.rows, @mended.repairs)
+pub live jumps = find_jumps(@pulse_log.rows, @mended, speed.cycle_of(@pulses_per_turn))
 pub live trace = speed.measure(@mended, @pulses_per_turn, @window)
 live slowdowns = find_slowdowns(@mended, @pulses_per_turn)
 pub live estimate = clocks.estimate(@mended, @pulses_per_turn, @noise_log.rows)

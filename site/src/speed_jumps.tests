@@ -1,7 +1,7 @@
 // Mending follows the usual gap, so a fault that lasts passes for another speed. The page can't
 // know which speed is right, and has to say so.
 import random
-import test_tabs { BrowserTab }
+import test_tabs { BrowserTab, open_tab }
 import ./drive_m { noise_m, set_offset }
 import ./drives { Drive, drive_d, echoed, logged, pulse_text, smoothings, thinned }
 import ./pipeline/speed { PulsesPerTurn }
@@ -52,6 +52,27 @@ test "half a second of that is two jumps, and leaves the boom where it was" {
   expect status(tab, "curve") == "Boom at 1,825 rpm"
 }
 
+test "a fault that lasts to the end is one jump, and is warned of even if there's no curve" {
+  tab = open_with("", pulse_text(thinned(drive_d().pulses(), time => seconds(time) >= 45.0)))
+  for stage in ["pulses", "curve"] {
+    go_to(tab, stage)
+    expect warnings(tab)[0].starts_with("{caution} The log has 1 jump in speed, at 45.0 s.")
+  }
+}
+
+test "the example, a sound log, one that bounces and a gear change have no warning" {
+  set_time_limit(120s)
+  gears = Drive { legs: [(4.0, 5500.0), (0.3, 3000.0), (6.0, 5500.0)] }
+  tab = match each(0..4) {
+    0 => open_tab("/")
+    1 => open_drive_d(drive_d().pulses())
+    2 => open_drive_d(drive_d().pulses().flat_map(time => [time, time + 300]))
+    else => open_drive_d(gears.pulses())
+  }
+
+  for words in pulse_warnings(tab) { expect not words.contains(caution) }
+}
+
 type Sensor = sound | missing | doubling
 
 // A double that comes in the first fifth of the gap is a bounce, and is mended.
@@ -71,6 +92,10 @@ test "whatever the sensor, and wherever it starts to fail, it's warned of just i
   }
 
   tab = open_drive_d(pulses, per_turn)
+
+  // A fault can leave no run comparable, and there's no picture without one.
+  go_to(tab, "curve")
+  if headline(tab) == "No run is accepted" { tab.click("Average run 1") }
   for words in pulse_warnings(tab) { expect words.contains(caution) == (sensor != :sound) }
   go_to(tab, "pulses")
   expect (headline(tab) == "No pulse needed mending") == (sensor == :sound)

@@ -3,7 +3,7 @@ import ./pipeline/before { Microphones, OldBoom }
 import ./pipeline/curve { Average, Point }
 import ./pipeline/losses { Losses }
 import ./pipeline/runs { Run }
-import ./pipeline/units
+import ./pipeline/units { Time }
 
 pub fn whole(number: F64) -> Text { number.round().to_int_clamped().with_commas() }
 
@@ -83,6 +83,19 @@ pub fn losses(found: Losses) -> Text {
     .filter(it => it.0 > 0)
     .map(((count, one, many)) => count.with_noun(one, many))
     .join(" and ")
+}
+
+pub fn jumps(times: [Time]) -> List<Text> {
+  first = times.first() else return []
+  count = if times.size == 1 { "1 jump in speed," } else {
+    "{times.size.with_commas()} jumps in speed, the first"
+  }
+
+  [
+    "Pulses may be missed or doubled.",
+    "The log has {count} at {seconds(first)} s.",
+    "No engine halves or doubles its speed so suddenly, so check the sensor.",
+  ]
 }
 
 // Lists a few numbers in a sentence, and counts the rest.

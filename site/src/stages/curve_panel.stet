@@ -8,7 +8,7 @@ import ./curve_tables { BandTable, Peaks }
 import ./export_buttons { ExportButtons }
 import ./microphone_controls { LostRunsWarning, MicrophoneControls }
 import ./overlay_tables { SeatBandTable }
-import ./parts { CutShortWarning, Heading, OffsetWarning, Slider, UncheckedWarning, Warning }
+import ./parts { Heading, OffsetWarning, PulseWarnings, Slider, UncheckedWarning, Warning }
 import ./run_table { RunSwitch }
 
 pub view CurvePanel() {
@@ -17,7 +17,7 @@ pub view CurvePanel() {
     if not analysis.points.is_empty() { <ExportButtons title={finding()}/> }
   </div>
   if not analysis.points.is_empty() { <Comparison/> }
-  <CutShortWarning/>
+  <PulseWarnings/>
   <UncheckedWarning/>
   <OffsetWarning/>
   <div class="workspace">

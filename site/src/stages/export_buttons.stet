@@ -110,5 +110,10 @@ fn cautions() -> Text {
 
 // Why the finding may mislead, at more length than the cautions have room for.
 fn long_warnings() -> List<Text> {
-  if analysis.comparison is some(:unlike(before, now)) { wording.unlike(before, now) } else { [] }
+  var sentences = wording.jumps(analysis.jumps)
+  if analysis.comparison is some(:unlike(before, now)) {
+    sentences.append(wording.unlike(before, now))
+  }
+
+  sentences
 }

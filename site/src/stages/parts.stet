@@ -84,7 +84,9 @@ pub view UncheckedWarning() {
   }
 }
 
-pub view CutShortWarning() {
+// Why the pulse log may give a wrong curve.
+pub view PulseWarnings() {
+  if not analysis.jumps.is_empty() { <Warning>{wording.jumps(analysis.jumps).join(" ")}</Warning> }
   if analysis.losses.may_cut_runs() {
     <Warning>
       "{wording.cut_short} It has {wording.losses(analysis.losses)}. Check the sensor, or log "

@@ -7,7 +7,7 @@ import ../chart/series
 import ../pipeline/pulses { Fault, Repair }
 import ../pipeline/units { seconds }
 import ../wording
-import ./parts { CutShortWarning, Heading, Warning }
+import ./parts { Heading, PulseWarnings, Warning }
 import ./repair_view { RepairCloseUp }
 
 data RepairRow { index: Int, time: F64, fault: Text, remedy: Text }
@@ -25,11 +25,11 @@ pub view PulsesPanel() {
   live rows = List.filled_by(@repairs.size, index => describe(index, @repairs[index]))
   live table = data_table.table(@rows, row => "{row.index}", columns, is_paged: false)
 
-  <Heading title={finding(@repairs)}>
+  <Heading title={finding(@repairs, analysis.jumps.size)}>
     "Each gap is compared with the twenty around it. A pulse that comes too soon is removed, and "
     "up to {pulses.most_missed} missed in a row are filled in. A longer silence is left unknown."
   </Heading>
-  <CutShortWarning/>
+  <PulseWarnings/>
   if @repairs.size * 10 > analysis.pulse_log.rows.size {
     <Warning>
       "More than one pulse in ten needed mending, so check the speed in the next stage with care."
@@ -84,8 +84,9 @@ view Overview(chosen: Repair?) {
   </div>
 }
 
-fn finding(repairs: [Repair]) -> Text {
+fn finding(repairs: [Repair], jumps: Int) -> Text {
   counts = [
+    (jumps, "jump in speed left unexplained", "jumps in speed left unexplained"),
     (repairs.sum(repair => repair.restored()), "missed pulse restored", "missed pulses restored"),
     (repairs.sum(repair => repair.removed()), "double removed", "doubles removed"),
     (repairs.count(repair => repair.fault is :dropout), "dropout left open", "dropouts left open"),

@@ -9,7 +9,7 @@ import ./before_controls { BeforeControls }
 import ./clocks_panel { ClocksPanel }
 import ./curve_panel { CurvePanel }
 import ./logs_panel { LogsPanel }
-import ./parts { Blocked, CutShortWarning, UncheckedWarning }
+import ./parts { Blocked, PulseWarnings, UncheckedWarning }
 import ./pulses_panel { PulsesPanel }
 import ./runs_panel { RunsPanel }
 import ./speed_panel { SpeedPanel }
@@ -36,7 +36,7 @@ pub view Stages() {
   <tabs.Panel id="stages" class="panel">
     if blocking(session.stage) is some(obstacle) {
       // That there's no curve can be the pulse log's doing too, or the offset's.
-      if session.stage is :curve { <CutShortWarning/> }
+      if session.stage is :curve { <PulseWarnings/> }
       if obstacle is :no_samples { <UncheckedWarning/> }
       <Blocked obstacle={obstacle}/>
       if session.stage is :curve { <BeforeControls/> }
@@ -61,12 +61,17 @@ fn blocking(stage: Stage) -> Obstacle? {
 fn status(stage: Stage) -> Text {
   match stage {
     :logs => logs_status()
-    :pulses => "{analysis.mended.repairs.size.with_noun("fault", "faults")} found"
+    :pulses => pulses_status()
     :speed => analysis.fastest_rpm.map(rpm => "Up to {rpm.with_commas()} rpm") else "No speed"
     :clocks => "{wording.seconds(analysis.offset, 2)} s, {analysis.offset_origin}"
     :runs => "{analysis.accepted.size} of {analysis.runs.size} accepted"
     :curve => curve_status()
   }
+}
+
+fn pulses_status() -> Text {
+  faults = analysis.mended.repairs.size + analysis.jumps.size
+  "{faults.with_noun("fault", "faults")} found"
 }
 
 fn curve_status() -> Text {
