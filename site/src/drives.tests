@@ -84,6 +84,16 @@ pub fn Drive.pulses(self, tick: Int = 1) -> List<Time> {
   @pulse_seconds().map(time => logged(time, tick))
 }
 
+// A wheel has this many even places, and gives a pulse at each one that has a tooth.
+pub fn Drive.wheel_pulses(self, places: Int, has_tooth: fn(Int) -> Bool) -> List<Time> {
+  var times = List<Time>()
+  for index, time in @pulse_seconds(PulsesPerTurn(places)) {
+    if has_tooth(index % places) { times.push(logged(time)) }
+  }
+
+  times
+}
+
 // Leaves out every other pulse, while the sensor is failing.
 pub fn thinned(times: [Time], is_failing: fn(Time) -> Bool) -> List<Time> {
   var heard = List<Time>()
