@@ -1,8 +1,9 @@
 // Mending fills in a wheel's missing teeth and removes an extra one, so the pulses that it gives
 // in a turn aren't the number to enter.
+import random
 import test_tabs
-import ./drives { drive_d }
-import ./rig { enter, go_to, open_drive_d, status }
+import ./drives { Drive, drive_d }
+import ./rig { enter, go_to, open_drive_d, status, warnings }
 import ./pipeline/speed { PulsesPerTurn }
 import ./speed_jumps { pulse_warnings }
 
@@ -32,4 +33,32 @@ test "a wheel that's entered by the pulses that it gives is warned of, with the 
   enter(tab, field, "{right}")
   for words in pulse_warnings(tab) { expect not words.contains(caution) }
   expect status(tab, "curve") == "Boom at 1,825 rpm"
+}
+
+type Wheel = even | one_gap | two_gaps | extra_tooth
+
+test "whatever the wheel, counting its pulses and doing as the page says gives the true boom" {
+  set_time_limit(240s)
+  (wheel, round) = (each(Wheel.all), each(0..3))
+  var rng = random.new(Int(wheel) * 10 + round)
+  (teeth, missing, extra) = (rng.between(12, 24), rng.between(1, 2), rng.between(1, 2))
+
+  // There are four places to a tooth.
+  places = List.filled_by(4 * teeth, place => match wheel {
+    :even => place % 4 == 0
+    :one_gap => place % 4 == 0 and place / 4 >= missing
+    :two_gaps => place % 4 == 0 and place / 4 >= missing and place / 4 != 4
+    :extra_tooth => place % 4 == 0 or place == extra
+  })
+
+  pulses = Drive { legs: drive_d().legs[..4] }.wheel_pulses(places.size, place => places[place])
+  tab = open_drive_d(pulses, PulsesPerTurn(places.count(has_tooth => has_tooth)))
+  go_to(tab, "curve")
+  if warnings(tab).join(" ").cut_text("Enter ").1 is some(advice) {
+    go_to(tab, "speed")
+    enter(tab, field, advice.cut(' ').0)
+    go_to(tab, "curve")
+  }
+
+  expect status(tab, "curve") == "Boom at 1,825 rpm" and warnings(tab).is_empty()
 }
