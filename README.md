@@ -20,7 +20,7 @@ The page opens on a made-up drive. Press **Use my own logs**, and go through the
 1. **Logs.** Paste, drop or open both. The noise log has a time and a level in dB on each line, or
    up to eight levels under a heading that names the microphones. The pulse log has the time of one
    pulse. Set the pulses per turn, from 0.5 to 3,600 in steps of 0.5. An ignition pickup gives 1.5
-   on three cylinders, and 0.5 on one plug lead.
+   on three cylinders, and 0.5 on one plug lead. Missing teeth count, so a 60-2 wheel has 60.
 2. **Pulses.** See each missed or doubled pulse that was mended.
 3. **Speed.** Check that the speeds are believable, and raise the smoothing if the line is jagged.
 4. **Clocks.** The offset between the loggers is estimated from the logs. Check it, since every
@@ -44,7 +44,7 @@ Three limits apply to every proof:
   each step's result to the next, saving, offering Undo, and all that the page shows are only tested.
 - **The speeds are those of the mended pulses.** No proof says that they're the real engine's. Mending
   fills in a wheel's missing teeth, so count those in the pulses per turn: 60 for a 60-2 wheel. Any
-  other number moves the boom, and the page may not warn you.
+  other number moves the boom, and the page only warns of one: the number of pulses that it gives.
 - **A proof doesn't rule out a crash,** unless it says so. The limits on numbers, such as an offset's,
   are checked at run time wherever they aren't proved.
 
@@ -58,6 +58,7 @@ that's simple enough to work out by hand (site/src/rig.tests), and another that 
 |-|-|-|
 | Mending hides nothing, and leaves a sound log alone. | Mended pulses are in strict order, and each is at a logged time or is marked as restored. The list of repairs accounts for the number removed and added. A log comes through unchanged if no gap is over 30% longer than any of the eleven on each side of it. | That the right pulses are removed and restored, and that dropouts are marked. A sound log whose gaps differ by more, as with coarse times or very uneven teeth, isn't always left alone. |
 | A speed that suddenly halves or doubles is warned of, and a sound log isn't. | A log that needed no mending has no jump, if no gap is half as long again as the next or the last. Nor has it if that holds of the same tooth's gaps, from one turn (or pair of turns) to the next. Ten even gaps, and then ten of half or twice their length, always pass the first of a jump's two tests, if the shorter are over two ticks long. | That a real fault passes both tests and is warned of, and that a real gear change is gradual enough. |
+| A wheel that's entered without its missing teeth is warned of. | There's no such warning if the log needed no mending, or the pulses per turn is under 3 or has a half. The number that it gives is never the one that was entered. | That such a wheel is found, that the number is right, and that the right number isn't questioned in a log that was mended. |
 | The speed follows the pulses. | Each reading is the mean speed, to the nearest rpm, over the fewest whole turns that fill the Smoothing time (pairs of turns, if the pulses per turn has a half). A sample's speed is within 1 rpm of the line between two readings, and no such line crosses a dropout. | That the readings leave out no part of the log. |
 | Every rising sweep is cut out. | If the readings keep climbing at 20 rpm/s or more, and gain the Least rise, they're all in one sweep. Each sweep ends at least that far above its lowest reading, and sweeps never overlap. | Where a sweep ends, and when it carries on through a dip. |
 | Every clear slowdown is found, unless missed pulses hide it. | Each glimpse is the mean speed over whole turns. If the glimpses keep falling for 0.5 s and lose 50 rpm, all of that is found as a slowdown, unless the log is jagged there or ever passes 16,000 rpm. Each one found spans at least 0.5 s, and is measured to lose at least 50 rpm, or 42 at the lowest speeds. | That glimpses are taken all through the log, that a real clear slowdown shows in them from start to end, and that a sound log isn't taken for a jagged one. |
@@ -220,6 +221,11 @@ a log with few pulses to a turn that lacks many of them, where the engine slows 
   a dropout, and samples taken during it aren't used. The first few gaps of a log can pass for
   dropouts, if the speed changes fast there. With few pulses to a turn, so can a sharp change at a low
   speed, or its pulses can pass for doubles.
+- **Missing or extra teeth.** If the same repairs recur after just as many logged pulses as Pulses per
+  turn, through more than half of the pulses, the Pulses and Curve stages and the picture warn. They
+  give the number that a mended turn has, and leave the field alone. That takes a whole number of 3 or
+  more. Repairs that come round sooner don't count, since bounces do that, so a wheel with two like
+  gaps opposite each other isn't found. Nor is one whose gap is a dropout.
 - **Rounded times** aren't taken for faults, if the logger's tick is a round one of up to 1 ms. But
   once pulses come within about four ticks of each other, a missed one may be a dropout or go unseen,
   and pulses that come faster than the ticks can't be counted. Runs then end early or have holes, so

@@ -3,7 +3,7 @@
 import random
 import test_tabs
 import ./drives { Drive, drive_d }
-import ./rig { enter, go_to, open_drive_d, status, warnings }
+import ./rig { enter, go_to, open_drive_d, open_with, status, warnings }
 import ./pipeline/speed { PulsesPerTurn }
 import ./speed_jumps { pulse_warnings }
 
@@ -33,6 +33,12 @@ test "a wheel that's entered by the pulses that it gives is warned of, with the 
   enter(tab, field, "{right}")
   for words in pulse_warnings(tab) { expect not words.contains(caution) }
   expect status(tab, "curve") == "Boom at 1,825 rpm"
+}
+
+test "the field says that missing teeth count" {
+  tab = open_with("", "0\n1")
+  go_to(tab, each("logs", "speed"))
+  expect tab.is_visible("Missing teeth count, so a 60-2 wheel has 60.")
 }
 
 type Wheel = even | one_gap | two_gaps | extra_tooth

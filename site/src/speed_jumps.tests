@@ -60,7 +60,7 @@ test "a fault that lasts to the end is one jump, and is warned of even if there'
   }
 }
 
-test "the example, a sound log, one that bounces and a gear change have no warning" {
+test "the example, a sound log, one that bounces and a gear change have neither warning" {
   set_time_limit(120s)
   gears = Drive { legs: [(4.0, 5500.0), (0.3, 3000.0), (6.0, 5500.0)] }
   tab = match each(0..4) {
@@ -70,7 +70,9 @@ test "the example, a sound log, one that bounces and a gear change have no warni
     else => open_drive_d(gears.pulses())
   }
 
-  for words in pulse_warnings(tab) { expect not words.contains(caution) }
+  for words in pulse_warnings(tab) {
+    expect not words.contains(caution) and not words.contains("Pulses per turn looks wrong")
+  }
 }
 
 type Sensor = sound | missing | doubling

@@ -3,6 +3,7 @@ import ./pipeline/before { Microphones, OldBoom }
 import ./pipeline/curve { Average, Point }
 import ./pipeline/losses { Losses }
 import ./pipeline/runs { Run }
+import ./pipeline/teeth { Miscount }
 import ./pipeline/units { Time }
 
 pub fn whole(number: F64) -> Text { number.round().to_int_clamped().with_commas() }
@@ -95,6 +96,14 @@ pub fn jumps(times: [Time]) -> List<Text> {
     "Pulses may be missed or doubled.",
     "The log has {count} at {seconds(first)} s.",
     "No engine halves or doubles its speed so suddenly, so check the sensor.",
+  ]
+}
+
+pub fn miscount(found: Miscount) -> List<Text> {
+  [
+    "Pulses per turn looks wrong.",
+    "The same repair recurs after every {found.entered.with_commas()} logged pulses.",
+    "Enter {found.mended} instead: missing teeth count, and extra ones don't.",
   ]
 }
 

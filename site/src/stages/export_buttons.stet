@@ -111,6 +111,7 @@ fn cautions() -> Text {
 // Why the finding may mislead, at more length than the cautions have room for.
 fn long_warnings() -> List<Text> {
   var sentences = wording.jumps(analysis.jumps)
+  if analysis.miscount is some(found) { sentences.append(wording.miscount(found)) }
   if analysis.comparison is some(:unlike(before, now)) {
     sentences.append(wording.unlike(before, now))
   }

@@ -41,11 +41,12 @@ pub view PulsesPerTurnField() {
     <input
       inputmode="decimal"
       aria-label="Pulses per turn"
-      aria-describedby="pulses-per-turn-range"
+      aria-describedby="pulses-per-turn-range pulses-per-turn-teeth"
       value={@count}
       on.change={session.adjust(it => it.pulses_per_turn = exactly(value))}
     />
     <small id="pulses-per-turn-range">"0.5 to 3,600, in steps of 0.5"</small>
+    <small id="pulses-per-turn-teeth">"Missing teeth count, so a 60-2 wheel has 60."</small>
   </label>
 }
 
@@ -87,6 +88,7 @@ pub view UncheckedWarning() {
 // Why the pulse log may give a wrong curve.
 pub view PulseWarnings() {
   if not analysis.jumps.is_empty() { <Warning>{wording.jumps(analysis.jumps).join(" ")}</Warning> }
+  if analysis.miscount is some(found) { <Warning>{wording.miscount(found).join(" ")}</Warning> }
   if analysis.losses.may_cut_runs() {
     <Warning>
       "{wording.cut_short} It has {wording.losses(analysis.losses)}. Check the sensor, or log "
