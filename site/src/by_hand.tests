@@ -1,0 +1,76 @@
+// An offset that's "set by hand" ends the warning and lets a curve be kept, so it has to be one
+// that she meant to set.
+import test_tabs { BrowserTab, css }
+import ./drive_m { set_offset }
+import ./drives { Drive, booming, drive_d, noise_text, pulse_text }
+import ./rig { enter, go_to, open_with, status, warnings }
+
+with test_tabs
+
+const field = "Add to noise times, s"
+const chart = css(".draggable")
+
+// Opens the Clocks stage, with no offset set.
+fn open_runs(count: Size) -> BrowserTab {
+  drive = Drive { legs: drive_d().legs[..1] + drive_d().legs[1..4].repeat(count) }
+  tab = open_with(noise_text(drive.noise(2.5, booming)), pulse_text(drive.pulses()))
+  go_to(tab, "clocks")
+  tab
+}
+
+// Presses on the lower chart, goes to each of these many pixels sideways, and lets go.
+fn press(tab: BrowserTab, path: [F64], is_finger: Bool = false) {
+  if is_finger {
+    tab.finger_down(chart, 100.0, 50.0)
+    for x in path { tab.finger_move(chart, 100.0 + x, 50.0) }
+    tab.finger_up()
+  } else {
+    tab.point_at(chart, 100.0, 50.0)
+    tab.pointer_down()
+    for x in path { tab.point_at(chart, 100.0 + x, 50.0) }
+    tab.pointer_up()
+  }
+}
+
+fn expect_unchecked(tab: BrowserTab) {
+  expect status(tab, "clocks") == "2.43 s, estimated"
+  go_to(tab, "curve")
+  expect warnings(tab)[0].starts_with("The clock offset hasn't been checked")
+  expect tab.is_disabled("Keep as before")
+  go_to(tab, "clocks")
+}
+
+test "on 30 runs, a click that slips leaves the offset, and a drag moves it" {
+  set_time_limit(180s)
+  is_finger = each(false, true)
+  tab = open_runs(30)
+  set_offset(tab)
+  go_to(tab, "clocks")
+  for slip in [1.0, 4.0, -4.0] {
+    press(tab, [slip], is_finger)
+    expect status(tab, "clocks") == "2.50 s, set by hand"
+    expect status(tab, "curve") == "Boom at 1,825 rpm"
+  }
+
+  // The chart spans the 483 s of the drive.
+  press(tab, [40.0], is_finger)
+  moved = 40.0 / tab.bounding_box(chart).width * 483.0
+  expect (tab.value(field).to_float() else 0.0).is_near(2.5 + moved, 0.05)
+}
+
+test "a slip, or tabbing through the field, leaves an estimate unchecked" {
+  set_time_limit(120s)
+  tab = open_runs(3)
+  for slip in [1.0, 4.0] { press(tab, [slip]) }
+  expect_unchecked(tab)
+  tab.press_in(field, "tab")
+  expect_unchecked(tab)
+}
+
+test "typing the estimate's own figure and pressing Enter sets it by hand" {
+  tab = open_runs(3)
+  enter(tab, field, tab.value(field))
+  expect status(tab, "clocks") == "2.43 s, set by hand"
+  go_to(tab, "curve")
+  expect warnings(tab).is_empty() and not tab.is_disabled("Keep as before")
+}
