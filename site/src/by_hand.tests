@@ -1,5 +1,6 @@
 // An offset that's "set by hand" ends the warning and lets a curve be kept, so it has to be one
 // that she meant to set.
+import random
 import test_tabs { BrowserTab, css }
 import ./drive_m { set_offset }
 import ./drives { Drive, booming, drive_d, noise_text, pulse_text }
@@ -73,4 +74,46 @@ test "typing the estimate's own figure and pressing Enter sets it by hand" {
   expect status(tab, "clocks") == "2.43 s, set by hand"
   go_to(tab, "curve")
   expect warnings(tab).is_empty() and not tab.is_disabled("Keep as before")
+}
+
+type Gesture = press | retype | type_another | type_nonsense | pass_through
+
+test "whatever her hand does, the offset is set by hand just by a real drag or an entry" {
+  set_time_limit(240s)
+  var rng = random.new(each(0..3))
+  tab = open_runs(3)
+  pixel = 51.0 / tab.bounding_box(chart).width
+  for gesture in Gesture.all + [Gesture.press].repeat(8) {
+    tab.click("Use the estimate, 2.43 s")
+    if rng.chance(0.3) { tab.click("The clocks line up") }
+    earlier = status(tab, "clocks")
+
+    // It's none if the gesture must change nothing.
+    var expected: F64? = none
+    match gesture {
+      :press => {
+        path = rng.sample([-30.0, -5.0, -4.0, -1.0, 2.0, 4.0, 5.0], 2)
+        press(tab, path)
+        if path.any(x => x.abs() >= 5.0) { expected = 2.43 + path[1] * pixel }
+      }
+      :retype | :type_another => {
+        figure = if gesture is :retype { 2.43 } else { F64(rng.below(500)) / 100.0 }
+        tab.type(field, "{figure}")
+        tab.press(["enter", "shift+enter"][rng.below(2)])
+        expected = figure
+      }
+      :type_nonsense => enter(tab, field, ["soon", "", "9e12"][rng.below(3)])
+      :pass_through => {
+        tab.click(field)
+        for key in ["left", "end", "tab"] { tab.press(key) }
+      }
+    }
+
+    if expected is some(offset) {
+      expect status(tab, "clocks").ends_with("set by hand")
+      expect (tab.value(field).to_float() else 0.0).is_near(offset, 0.015)
+    } else {
+      expect status(tab, "clocks") == earlier
+    }
+  }
 }
