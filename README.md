@@ -246,6 +246,10 @@ a log with few pulses to a turn that lacks many of them, where the engine slows 
   and the picture says "not checked". The boom is still named, and the CSV and the copied table say
   nothing of it. A check also ends the warning about a guess. It's withdrawn if you change a log, its
   unit or the pulses per turn, or leave the estimate and go back to it. The example comes checked.
+- **Setting it by hand.** Typing a valid offset and pressing Enter always does, even if it's the
+  estimate's own figure. Passing through the field without typing doesn't. A press on the lower chart
+  changes nothing until the pointer has been 5 pixels or more sideways from where it began. From then
+  on the sound follows it, even back to within those 5.
 - **Sweeps.** A sweep carries on through a pause of up to 2 s and a dip of up to 300 rpm, if its
   next climb gets past the earlier top. Its rise counts from its lowest reading. Because of the margin
   round a slowdown, about half a second is unused at each end, at the usual smoothing. At any

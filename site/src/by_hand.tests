@@ -1,7 +1,7 @@
 // An offset that's "set by hand" ends the warning and lets a curve be kept, so it has to be one
 // that she meant to set.
 import random
-import test_tabs { BrowserTab, css }
+import test_tabs { BrowserTab, css, open_blank_tab }
 import ./drive_m { set_offset }
 import ./drives { Drive, booming, drive_d, noise_text, pulse_text }
 import ./rig { enter, go_to, open_with, status, warnings }
@@ -70,10 +70,19 @@ test "a slip, or tabbing through the field, leaves an estimate unchecked" {
 
 test "typing the estimate's own figure and pressing Enter sets it by hand" {
   tab = open_runs(3)
-  enter(tab, field, tab.value(field))
+  enter(tab, field, each(tab.value(field), "2.430"))
   expect status(tab, "clocks") == "2.43 s, set by hand"
   go_to(tab, "curve")
   expect warnings(tab).is_empty() and not tab.is_disabled("Keep as before")
+}
+
+test "that holds in any language, and of an estimate that she has checked" {
+  tab = open_blank_tab()
+  tab.set_language(each("de", "ar-EG"))
+  tab.visit("/")
+  go_to(tab, "clocks")
+  enter(tab, field, tab.value(field))
+  expect status(tab, "clocks") == "3.22 s, set by hand"
 }
 
 type Gesture = press | retype | type_another | type_nonsense | pass_through
@@ -105,7 +114,7 @@ test "whatever her hand does, the offset is set by hand just by a real drag or a
       :type_nonsense => enter(tab, field, ["soon", "", "9e12"][rng.below(3)])
       :pass_through => {
         tab.click(field)
-        for key in ["left", "end", "tab"] { tab.press(key) }
+        for key in ["left", "end", "enter", "tab"] { tab.press(key) }
       }
     }
 

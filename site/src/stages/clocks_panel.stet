@@ -17,6 +17,9 @@ const nudge = micros_per_second / 20
 // A close view reaches this many seconds each way.
 const close_reach = 3.0
 
+// A press that moves fewer pixels than this sideways is only a click that slipped.
+const least_drag = 5.0
+
 pub view ClocksPanel() {
   // The run whose top is shown close up, or 0 for the whole drive.
   var close_on = 0
@@ -55,12 +58,24 @@ pub view ClocksPanel() {
 }
 
 view OffsetControls() {
+  var has_typed = false
   live offset: OffsetSeconds = OffsetSeconds(seconds(analysis.offset))
 
+  // A browser reports no change if she types the very figure that was there.
+  fn confirm(text: Str) {
+    if @has_typed and text.to_float() == F64(@offset) {
+      session.set_offset(analysis.offset)
+    }
+  }
+
   <div class="nudged">
-    <label>
+    <label on.input={@has_typed = true} on.focusout={@has_typed = false}>
       "Add to noise times, s"
-      <input value={@offset} on.change={session.set_offset(in_micros(value))}/>
+      <input
+        value={@offset}
+        on.change={session.set_offset(in_micros(value))}
+        on.keydown={if event.key == "Enter" { confirm(value) }}
+      />
     </label>
     <button
       class="icon"
@@ -102,8 +117,8 @@ fn in_micros(offset: OffsetSeconds) -> Offset {
   Offset((offset * F64(micros_per_second)).round().to_int_clamped())
 }
 
-// A drag that's under way. It only changes the offset when it ends.
-data Drag { pointer: Int, start_x: F64, micros: Int = 0 }
+// A press that's under way. It only changes the offset when it ends.
+data Drag { pointer: Int, start_x: F64, has_begun: Bool = false, micros: Int = 0 }
 
 view Overlay(time_axis: Axis) {
   var drag: Drag? = none
@@ -115,6 +130,8 @@ view Overlay(time_axis: Axis) {
 
   fn follow(event: PointerEvent) {
     if edit @drag is some(drag) and drag.pointer == event.id {
+      if (event.x - drag.start_x).abs() >= least_drag { drag.has_begun = true }
+      if not drag.has_begun { return }
       moved = (event.x - drag.start_x) / event.width * (time_axis.high - time_axis.low)
       drag.micros = (moved * 100.0).round().to_int_clamped(-1_000_000_000, 1_000_000_000) * 10_000
     }
