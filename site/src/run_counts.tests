@@ -1,0 +1,57 @@
+// How many runs saw a boom is what says whether to trust it.
+import test_tabs { BrowserTab, css }
+import ./drive_m { noise_with_rear, open_m, set_offset }
+import ./drives { Drive, drive_d, idle, like_a_cabin, noise_text, pulse_text }
+import ./rig { headline, open_with, picture_words }
+
+with test_tabs
+
+fn explained(tab: BrowserTab) -> Text { tab.texts(css(".finding p")).join("") }
+
+// Rear overloads at its boom in these runs.
+fn open_overloaded(runs: [Int]) -> BrowserTab {
+  open_m(noise_with_rear(it => if runs.has(it.run) and 2300.0 <= it.rpm < 2400.0 {
+    "OVL"
+  } else {
+    none
+  }))
+}
+
+test "a boom that a microphone overloaded at gives the runs that measured it" {
+  set_time_limit(120s)
+  (overloaded, count) = each<(List<Int>, Text)>(([2, 3], "1 of 3"), ([2], "2 of 3"))
+  tab = open_overloaded(overloaded)
+  expect explained(tab).starts_with(
+    "Measured in only {count} runs, it reaches 86.0 dB there, and stands 10.8 dB above its surroundings."
+  )
+  expect picture_words(tab).contains("The boom was measured in only {count} runs.")
+  expect tab.texts(css(".peaks th"))[6] == "Runs"
+  expect tab.texts(css(".peaks td:is(:nth-child(1), :nth-child(2), :nth-child(7))"))
+    == ["Rear", "2,350", count, "Driver", "4,150", "3 of 3"]
+
+  tab.type("Show", "Cabin average")
+  expect explained(tab)
+    .starts_with("Measured in only {count} runs, it reaches 81.5 dB there, and stands 8.0 dB")
+  tab.type("Show", "Driver")
+  expect explained(tab).starts_with("The average of 3 runs reaches 79.2 dB there")
+  expect not picture_words(tab).contains("measured in only")
+}
+
+test "so does a boom that only one run climbed as far as" {
+  short: List<(F64, F64)> = [(3000.0 / 450.0, 4000.0), (4.0, idle), (2.0, idle)]
+  drive = Drive { legs: drive_d().legs[..4] + short + short }
+  noise = drive.noise(2.5, state => {
+    boom = if state.rpm_per_second > 0.0 {
+      max(10.0 - (state.rpm - 4625.0).abs() / 20.0, 0.0)
+    } else {
+      0.0
+    }
+
+    (like_a_cabin(state) + boom).round_to(1)
+  })
+
+  tab = open_with(noise_text(noise), pulse_text(drive.pulses()))
+  set_offset(tab)
+  expect headline(tab) == "The cabin booms at 4,625 rpm"
+  expect explained(tab).starts_with("Measured in only 1 of 3 runs, it reaches 85.7 dB there")
+}
