@@ -55,3 +55,22 @@ test "so does a boom that only one run climbed as far as" {
   expect headline(tab) == "The cabin booms at 4,625 rpm"
   expect explained(tab).starts_with("Measured in only 1 of 3 runs, it reaches 85.7 dB there")
 }
+
+test "whichever runs are lost, unticked or shown, each count is of the runs that measured the boom" {
+  set_time_limit(240s)
+  overloaded = each<List<Int>>([], [1], [3], [1, 2])
+  tab = open_overloaded(overloaded)
+  unticked = each<List<Int>>([], [1])
+  for run in unticked { tab.click("Average run {run}") }
+  accepted = [1, 2, 3].filter(run => not unticked.has(run))
+  for choice in ["All microphones", "Cabin average", "Rear", "Driver"] {
+    tab.type("Show", choice)
+    measured = accepted.count(run => not headline(tab).contains("2,350") or not overloaded.has(run))
+    (count, is_full) = ("{measured} of {accepted.size}", measured == accepted.size)
+    expect explained(tab).starts_with(
+      if is_full { "The average of {measured} runs" } else { "Measured in only {count} runs" }
+    )
+    expect tab.texts(css(".peaks tbody tr:first-child td")).has(count)
+    expect picture_words(tab).contains("in only {count} runs") == not is_full
+  }
+}
