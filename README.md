@@ -273,6 +273,8 @@ a log with few pulses to a turn that lacks many of them, where the engine slows 
 - **The spread** goes from the quietest run to the loudest. The tables add the standard deviation.
 - **The boom** is the peak that stands out most from its surroundings, which may not be the loudest.
   Its speed is its band's center. A peak is looked for across gaps, and one beside a gap says so.
+  If the boom's own curve lacks an accepted run in its band, the stage and the picture say how many
+  measured it. Both peak tables give that count for every peak.
 - **A changed log** drops your offset or your check. A changed pulse log also drops your choice of runs,
   and a changed noise log your choice of microphones.
 - **Undo** is offered when a log of yours is cleared, replaced or given another unit. It lasts ten

@@ -85,11 +85,13 @@ pub live before_points = keeping.kept?.curve(@band_width) else []
 pub live before_name = keeping.kept?.name()
 pub live charted_points = widen(@points, @before_points, @band_width)
 
-pub live comparison = keeping.kept.map(kept => compare(
-  Compared { microphones: shown_microphones(), points: @points },
-  Compared { microphones: kept.microphones(), points: @before_points },
-  @least_prominence,
-))
+pub live comparison = keeping.kept.map(
+  kept => compare(
+    Compared { microphones: shown_microphones(), points: @points },
+    Compared { microphones: kept.microphones(), points: @before_points },
+    @least_prominence,
+  )
+)
 
 pub live fit = @estimate?.fit_at(@noise_log.rows, @offset) else 0.0
 pub live is_offset_unchecked = session.project.needs_check()

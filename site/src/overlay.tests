@@ -67,10 +67,11 @@ test "the peak table has every ticked microphone's peaks, with all their levels"
   tab = open_m()
   expect tab.texts(css(".peaks th"))[3..6] == ["Driver, dB", "Front, dB", "Rear, dB"]
   expect tab.count(css(".peaks tbody tr")) == 2
-  expect row(tab, ".peaks", 1) == ["Rear", "2,350", "12.0", "71.2", "73.2", "87.2", "78"]
-  expect row(tab, ".peaks", 2) == ["Driver", "4,150", "8.0", "79.2", "73.2", "75.2", "138"]
+  expect row(tab, ".peaks", 1) == ["Rear", "2,350", "12.0", "71.2", "73.2", "87.2", "3 of 3", "78"]
+  expect row(tab, ".peaks", 2)
+    == ["Driver", "4,150", "8.0", "79.2", "73.2", "75.2", "3 of 3", "138"]
   tab.click("Driver")
-  expect tab.texts(css(".peaks td")) == ["Rear", "2,350", "12.0", "73.2", "87.2", "78"]
+  expect tab.texts(css(".peaks td")) == ["Rear", "2,350", "12.0", "73.2", "87.2", "3 of 3", "78"]
   tab.type("Show", "Rear")
   expect tab.texts(css(".peaks td")) == ["2,350", "87.2", "12.0", "86.0 to 89.0", "3 of 3", "78"]
 }

@@ -23,6 +23,9 @@ pub fn seconds(micros: Int, places: u8 = 1) -> Text {
 
 pub fn band(point: Point) -> Text { "{point.from.with_commas()}–{point.to.with_commas()}" }
 
+// How many of the accepted runs a band's level is made of.
+pub fn runs_reaching(point: Point) -> Text { "{point.run_count()} of {point.runs.size}" }
+
 pub fn level_or_gap(level: F64?) -> Text { level.map(known => fixed(known, 1)) else "Gap" }
 
 pub fn spread(average: Average) -> Text {
@@ -88,7 +91,9 @@ pub fn losses(found: Losses) -> Text {
 
 pub fn jumps(times: [Time]) -> List<Text> {
   first = times.first() else return []
-  count = if times.size == 1 { "1 jump in speed," } else {
+  count = if times.size == 1 {
+    "1 jump in speed,"
+  } else {
     "{times.size.with_commas()} jumps in speed, the first"
   }
 

@@ -49,7 +49,7 @@ pub fn spread(points: [Point]) -> List<(Dot, Dot)?> {
 
 // The bands that some of the accepted runs reached, but not all.
 pub fn partial(points: [Point]) -> List<Dot> {
-  mean(points.filter(point => point.run_count() < point.runs.size)).filter_map(dot => dot)
+  mean(points.filter(point => point.lacks_a_run())).filter_map(dot => dot)
 }
 
 // Where each stretch of empty bands begins and ends.

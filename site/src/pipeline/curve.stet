@@ -24,6 +24,8 @@ pub fn Point.level(self) -> F64? { @average?.level }
 // How many runs the average is made of.
 pub fn Point.run_count(self) -> Size { @runs.count(run => run.level is not none) }
 
+pub fn Point.lacks_a_run(self) -> Bool { @run_count() < @runs.size }
+
 pub fn Point.sample_count(self) -> Int { @runs.sum(run => run.sample_count) }
 
 pub fn average_band(band: Band) -> Point {

@@ -63,9 +63,7 @@ view OffsetControls() {
 
   // A browser reports no change if she types the very figure that was there.
   fn confirm(text: Str) {
-    if @has_typed and text.to_float() == F64(@offset) {
-      session.set_offset(analysis.offset)
-    }
+    if @has_typed and text.to_float() == F64(@offset) { session.set_offset(analysis.offset) }
   }
 
   <div class="nudged">

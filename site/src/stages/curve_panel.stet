@@ -153,6 +153,11 @@ fn explanation() -> Text {
     ""
   }
 
-  "The average of {runs} reaches {level} dB there, and stands {prominence} dB above its "
-    + "surroundings.{rank}"
+  subject = if boom.point.lacks_a_run() {
+    "Measured in only {wording.runs_reaching(boom.point)} runs, it"
+  } else {
+    "The average of {runs}"
+  }
+
+  "{subject} reaches {level} dB there, and stands {prominence} dB above its surroundings.{rank}"
 }

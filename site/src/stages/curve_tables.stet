@@ -79,7 +79,7 @@ fn describe_peak(peak: Peak, cylinders: Int) -> PeakRow {
     level: peak.level,
     prominence: peak.prominence,
     spread: peak.point.average.map(wording.spread) else "",
-    runs: runs_reaching(peak.point),
+    runs: wording.runs_reaching(peak.point),
     hertz: peak.firing_hertz(cylinders),
     is_beside_gap: peak.is_beside_gap,
   }
@@ -130,9 +130,7 @@ fn describe_band(point: Point) -> BandRow {
     level: point.level(),
     spread: point.average.map(wording.spread) else "",
     deviation: point.average?.deviation,
-    runs: runs_reaching(point),
+    runs: wording.runs_reaching(point),
     samples: point.sample_count(),
   }
 }
-
-fn runs_reaching(point: Point) -> Text { "{point.run_count()} of {point.runs.size}" }

@@ -112,6 +112,10 @@ fn cautions() -> Text {
 fn long_warnings() -> List<Text> {
   var sentences = wording.jumps(analysis.jumps)
   if analysis.miscount is some(found) { sentences.append(wording.miscount(found)) }
+  if analysis.peaks.first() is some(boom) and boom.point.lacks_a_run() {
+    sentences.push("The boom was measured in only {wording.runs_reaching(boom.point)} runs.")
+  }
+
   if analysis.comparison is some(:unlike(before, now)) {
     sentences.append(wording.unlike(before, now))
   }

@@ -6,7 +6,15 @@ import ../pipeline/cabin { CabinBand, SeatPeak }
 import ../wording
 import ./parts { PeakSpeed }
 
-data PeakRow { name: Text, from: Int, rpm: F64, prominence: F64, hertz: F64, is_beside_gap: Bool }
+data PeakRow {
+  name: Text,
+  from: Int,
+  rpm: F64,
+  prominence: F64,
+  runs: Text,
+  hertz: F64,
+  is_beside_gap: Bool,
+}
 
 PeakRow is fields.Fields
 
@@ -29,7 +37,10 @@ pub view SeatPeakTable(cylinders: Int) {
     data_table.column("prominence", "Stands out, dB"),
   ]
     + @seat_columns
-    + [data_table.column("hertz", "Firing frequency, Hz")]
+    + [
+      data_table.column("runs", "Runs", sortable: false, numeric: true),
+      data_table.column("hertz", "Firing frequency, Hz"),
+    ]
   live table = data_table.table(@rows, row => "{row.from} {row.name}", @columns)
 
   <data_table.Table table={@table} label="Peaks" class="by-seat">
@@ -38,6 +49,7 @@ pub view SeatPeakTable(cylinders: Int) {
         "name" => "{row.name}"
         "rpm" => <PeakSpeed rpm={row.rpm} is_beside_gap={row.is_beside_gap}/>
         "prominence" => "{wording.fixed(row.prominence, 1)}"
+        "runs" => "{row.runs}"
         "hertz" => "{wording.whole(row.hertz)}"
         else => "{seat_level(row.from, field) else ""}"
       }
@@ -52,6 +64,7 @@ fn describe_peak(found: SeatPeak, cylinders: Int) -> PeakRow {
     from: found.peak.point.from,
     rpm: found.peak.point.center(),
     prominence: found.peak.prominence,
+    runs: wording.runs_reaching(found.peak.point),
     hertz: found.peak.firing_hertz(cylinders),
     is_beside_gap: found.peak.is_beside_gap,
   }

@@ -87,7 +87,9 @@ pub view UncheckedWarning() {
 
 // Why the pulse log may give a wrong curve.
 pub view PulseWarnings() {
-  if not analysis.jumps.is_empty() { <Warning>{wording.jumps(analysis.jumps).join(" ")}</Warning> }
+  if not analysis.jumps.is_empty() {
+    <Warning>{wording.jumps(analysis.jumps).join(" ")}</Warning>
+  }
   if analysis.miscount is some(found) { <Warning>{wording.miscount(found).join(" ")}</Warning> }
   if analysis.losses.may_cut_runs() {
     <Warning>
