@@ -21,7 +21,7 @@ The page opens on a made-up drive. Press **Use my own logs**, and go through the
    up to eight levels under a heading that names the microphones. The pulse log has the time of one
    pulse. Set the pulses per turn, from 0.5 to 3,600 in steps of 0.5. An ignition pickup gives 1.5
    on three cylinders, and 0.5 on one plug lead. Missing teeth count, so a 60-2 wheel has 60.
-2. **Pulses.** See each missed or doubled pulse that was mended.
+2. **Pulses.** See each missed or doubled pulse that was mended, and any warning about the sensor.
 3. **Speed.** Check that the speeds are believable, and raise the smoothing if the line is jagged.
 4. **Clocks.** The offset between the loggers is estimated from the logs. Check it, since every
    peak moves with it. Press **The clocks line up** if it's right, or else type it, nudge it or drag
@@ -138,13 +138,14 @@ A jump passes two tests:
    over pairs of gaps. The two may be up to 0.5 s apart, with no dropout of over 0.1 s between. Mending
    can blur a leap, so the far end of the faster ten counts too, if that's within the 0.5 s.
 2. **No engine could have done it.** A logged gap there is 1.5 times as long or as short as the one
-   before it, and one is against the same tooth's a turn earlier. Or else the two speeds were mended
-   differently, as when a bounce comes too late to be removed.
+   before it, and some gap there differs as much from the same tooth's a turn earlier. Or else the two
+   speeds were mended differently, as when a bounce comes too late to be removed.
 
 So these aren't found: a fault that lasts the whole log, one that begins or ends in a longer dropout or
-in the first turn, and one where the teeth are so uneven, or the pulses so few, that the speed never
-settles. A fault of ten pulses or fewer is usually mended instead. In about one of 8,000 drawn faults,
-all with uneven teeth, mending turns one end into two smaller steps, and only the other end is counted.
+in the first turn, and one where the speed never settles. That takes very uneven teeth, very few pulses,
+or a dropout every few pulses, as when a 12-1 wheel misses every other one. A fault of ten pulses or
+fewer is usually mended instead. In about one of 8,000 drawn faults, all with uneven teeth, mending turns
+one end into two smaller steps, and only the other end is counted.
 
 Gear changes of 0.15 s or more, from 2,500 rpm up, are tested not to be jumps, even if they halve the
 speed. One that's over within two or three pulses can't be told from a fault. Teeth so uneven that
@@ -199,11 +200,12 @@ a log with few pulses to a turn that lacks many of them, where the engine slows 
   now minus before, worked out before rounding, and is blank where either is a gap.
 - **Where it boomed before** is its most prominent peak, at the current Band width and Least peak. The
   stage and the picture say what has changed in that band, or that there are no samples there now.
-- **Like for like.** That's only said if the kept curve and the one it's compared with are of the same
-  microphones. Otherwise the stage and the picture warn, and name those on each side, even if the kept
-  curve has no boom. The gray line and change_db stay. Names must match exactly, in any order, and a
-  cabin average of one microphone is that microphone. A log's only microphone matches any single one,
-  and a cabin average that an older page saved without names matches any of as many.
+- **Like for like.** If the kept curve and the one it's compared with aren't of the same microphones,
+  the stage and the picture say nothing of the old boom. They warn instead, and name the microphones on
+  each side, even if the kept curve has no boom. The gray line and change_db stay. Names must match
+  exactly, in any order, and a cabin average of one microphone is that microphone. A log's only
+  microphone matches any single one, and a cabin average that an older page saved without names matches
+  any curve of as many microphones.
 - **If it was kept from the example,** the stage and the picture say that it's made up. No other
   warning is kept with it.
 - **It outlasts a reload, but not the tab.** It shares the browser's room with the logs. If they don't

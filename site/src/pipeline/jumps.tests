@@ -73,6 +73,14 @@ test "no gear change is a jump, up or down, even one that halves the speed" (see
 }
 
 test "a fault that lasts is a jump where it begins, and another where it ends" (seed: u32) {
+  expect_both_ends(seed)
+}
+
+test "so are these, whose ends mending blurs or moves" {
+  expect_both_ends(each<u32>(13, 32, 57, 60, 4129, 808_424_190))
+}
+
+fn expect_both_ends(seed: u32) {
   var rng = random.new(seed)
   (from, to) = (6.0 + 3.0 * rng.float(), 11.0 + 3.0 * rng.float())
   for per_turn in sensors {
@@ -117,6 +125,11 @@ test "pulses that are missed here and there, or coarsely timed, make no jump" (s
   drive = Drive { legs: [(4.0, 5500.0), (0.3, 3000.0), (6.0, 5500.0), (2.0, idle)] }
   per_turn = PulsesPerTurn(1 + rng.below(10))
   expect jumps_in(drive.pulse_seconds(per_turn).map(time => logged(time, 1000)), per_turn) == []
+}
+
+test "missed pulses that unsettle the last second of a slowdown make no jump" {
+  var rng = random.new(1_053_431_024)
+  expect jumps_in(drive_d().pulses().filter(_ => not rng.chance(0.1))) == []
 }
 
 test "any log can be searched" (times: List<Time>) {
