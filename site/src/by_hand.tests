@@ -76,7 +76,18 @@ test "typing the estimate's own figure and pressing Enter sets it by hand" {
   expect warnings(tab).is_empty() and not tab.is_disabled("Keep as before")
 }
 
-test "that holds in any language, and of an estimate that she has checked" {
+test "listening for Enter loses none of the keys before it" {
+  figure = each("2.43", "-1.25")
+  tab = open_runs(3)
+  tab.press_in(field, "end")
+  for _ in 0..4 { tab.press("backspace") }
+  for key in figure.chars { tab.press("{key}") }
+  expect tab.value(field) == figure and status(tab, "clocks") == "2.43 s, estimated"
+  tab.press("enter")
+  expect status(tab, "clocks") == "{figure} s, set by hand"
+}
+
+test "the figure of an estimate that she has checked can be typed too, in any language" {
   tab = open_blank_tab()
   tab.set_language(each("de", "ar-EG"))
   tab.visit("/")
