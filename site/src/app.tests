@@ -1,8 +1,7 @@
 import test_tabs { BrowserTab, css, open_tab }
+import ./helpers/page { go_to, headline, open_with, warnings }
+import ./helpers/rig { choppy_pulses, open_curve, rig_noise, rig_pulses }
 import ./project { LogKind }
-import ./rig {
-  choppy_pulses, go_to, headline, open_curve, open_with, rig_noise, rig_pulses, warnings,
-}
 
 with test_tabs
 

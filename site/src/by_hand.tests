@@ -2,13 +2,11 @@
 // that she meant to set.
 import random
 import test_tabs { BrowserTab, css, open_blank_tab }
-import ./drive_m { set_offset }
-import ./drives { Drive, booming, drive_d, noise_text, pulse_text }
-import ./rig { enter, go_to, open_with, status, warnings }
+import ./helpers/drives { Drive, booming, drive_d, noise_text, pulse_text }
+import ./helpers/page { enter, go_to, offset_field, open_with, set_offset, status, warnings }
 
 with test_tabs
 
-const field = "Add to noise times, s"
 const chart = css(".draggable")
 
 // Opens the Clocks stage, with no offset set.
@@ -56,7 +54,7 @@ test "on 30 runs, a click that slips leaves the offset, and a drag moves it" {
   // The chart spans the 483 s of the drive.
   press(tab, [40.0], is_finger)
   moved = 40.0 / tab.bounding_box(chart).width * 483.0
-  expect (tab.value(field).to_float() else 0.0).is_near(2.5 + moved, 0.05)
+  expect (tab.value(offset_field).to_float() else 0.0).is_near(2.5 + moved, 0.05)
 }
 
 test "a slip, or tabbing through the field, leaves an estimate unchecked" {
@@ -64,13 +62,13 @@ test "a slip, or tabbing through the field, leaves an estimate unchecked" {
   tab = open_runs(3)
   for slip in [1.0, 4.0] { press(tab, [slip]) }
   expect_unchecked(tab)
-  tab.press_in(field, "tab")
+  tab.press_in(offset_field, "tab")
   expect_unchecked(tab)
 }
 
 test "typing the estimate's own figure and pressing Enter sets it by hand" {
   tab = open_runs(3)
-  enter(tab, field, each(tab.value(field), "2.430"))
+  enter(tab, offset_field, each(tab.value(offset_field), "2.430"))
   expect status(tab, "clocks") == "2.43 s, set by hand"
   go_to(tab, "curve")
   expect warnings(tab).is_empty() and not tab.is_disabled("Keep as before")
@@ -79,10 +77,10 @@ test "typing the estimate's own figure and pressing Enter sets it by hand" {
 test "listening for Enter loses none of the keys before it" {
   figure = each("2.43", "-1.25")
   tab = open_runs(3)
-  tab.press_in(field, "end")
+  tab.press_in(offset_field, "end")
   for _ in 0..4 { tab.press("backspace") }
   for key in figure.chars { tab.press("{key}") }
-  expect tab.value(field) == figure and status(tab, "clocks") == "2.43 s, estimated"
+  expect tab.value(offset_field) == figure and status(tab, "clocks") == "2.43 s, estimated"
   tab.press("enter")
   expect status(tab, "clocks") == "{figure} s, set by hand"
 }
@@ -92,7 +90,7 @@ test "the figure of an estimate that she has checked can be typed too, in any la
   tab.set_language(each("de", "ar-EG"))
   tab.visit("/")
   go_to(tab, "clocks")
-  enter(tab, field, tab.value(field))
+  enter(tab, offset_field, tab.value(offset_field))
   expect status(tab, "clocks") == "3.22 s, set by hand"
 }
 
@@ -118,20 +116,20 @@ test "whatever her hand does, the offset is set by hand just by a real drag or a
       }
       :retype | :type_another => {
         figure = if gesture is :retype { 2.43 } else { F64(rng.below(500)) / 100.0 }
-        tab.type(field, "{figure}")
+        tab.type(offset_field, "{figure}")
         tab.press(["enter", "shift+enter"][rng.below(2)])
         expected = figure
       }
-      :type_nonsense => enter(tab, field, ["soon", "", "9e12"][rng.below(3)])
+      :type_nonsense => enter(tab, offset_field, ["soon", "", "9e12"][rng.below(3)])
       :pass_through => {
-        tab.click(field)
+        tab.click(offset_field)
         for key in ["left", "end", "enter", "tab"] { tab.press(key) }
       }
     }
 
     if expected is some(offset) {
       expect status(tab, "clocks").ends_with("set by hand")
-      expect (tab.value(field).to_float() else 0.0).is_near(offset, 0.015)
+      expect (tab.value(offset_field).to_float() else 0.0).is_near(offset, 0.015)
     } else {
       expect status(tab, "clocks") == earlier
     }

@@ -2,18 +2,15 @@
 import csv
 import markup
 import test_tabs { BrowserTab, css, open_tab, wait }
-import ./drive_m {
-  cells_n, eight_levels, eight_loud_levels, eight_seats, enter_drive, noise_m, noise_n, noise_with,
-  open_m, patchy_noise, set_offset,
+import ./helpers/charts { curve_chart, drawn_at, read_path }
+import ./helpers/drive_m {
+  at_2350, cells_n, eight_levels, eight_loud_levels, eight_seats, enter_drive, noise_m, noise_n,
+  noise_with, open_m, patchy_noise,
 }
-import ./chart/reading { read_path }
-import ./keeping { at_2350, keep_shown, verdict }
-import ./overlay { drawn_at }
-import ./rig { exported, go_to, headline, open_curve }
+import ./helpers/page { exported, go_to, headline, keep_shown, legend, old_boom, set_offset }
+import ./helpers/rig { open_curve }
 
 with test_tabs
-
-const chart = "Sound level against engine speed"
 
 // The CSV's rows, without its heading.
 fn rows(tab: BrowserTab) -> List<List<Text>> { csv.rows(exported(tab, "Export CSV"), ',')[1..] }
@@ -23,8 +20,6 @@ fn compared_at(tab: BrowserTab, center: Int) -> Text {
   row = rows(tab).first_where(it => it[2] == "{center}") else return "no such band"
   "{row[3]},{row[row.size - 2]},{row[row.size - 1]}"
 }
-
-fn legend(tab: BrowserTab) -> List<Text> { tab.texts(css(".legend li")) }
 
 fn in_svg(words: Str) -> Text {
   escaped: Html = "{words}"
@@ -81,7 +76,7 @@ test "with all microphones shown, the cabin averages are compared before they're
   tab.click("Copy table")
   expect tab.copied() == sheet.replace(",", "\t")
   expect headline(tab) == "The cabin booms at 4,150 rpm, at Driver"
-  expect verdict(tab) == at_2350("6.8 dB quieter")
+  expect old_boom(tab) == at_2350("6.8 dB quieter")
 }
 
 test "runs, microphones and the offset change only the current curve" {
@@ -215,7 +210,7 @@ test "the chart adds one line, which breaks at its gaps, has no peak label and i
   tab.type("Show", "Driver")
   expect [2350.0, 2850.0, 3250.0].map(rpm => drawn_at(tab, ".earlier", rpm))
     == ["87.2", "gap", "74.0"]
-  expect read_path(tab, chart, ".earlier").size == 2 and tab.count(css("path.spread")) == 1
+  expect read_path(tab, curve_chart, ".earlier").size == 2 and tab.count(css("path.spread")) == 1
   expect tab.texts(css(".peak")) == ["4,150"]
   tab.press_in("Band to read out", "right")
   expect tab.texts(css(".readout p"))[..2] == ["4,100–4,200 rpm", "79.2 dB"]

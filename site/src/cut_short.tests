@@ -1,9 +1,9 @@
 // A pulse log that's too coarse or too patchy ends runs early, and the page has to say so.
 import test_tabs { BrowserTab }
-import ./drives { Drive, drive_d, logged }
+import ./helpers/drives { Drive, drive_d, logged, open_drive_d }
+import ./helpers/page { exported, go_to, status, warnings }
 import ./pipeline/speed { PulsesPerTurn }
 import ./pipeline/units { Time }
-import ./rig { exported, go_to, open_drive_d, status, warnings }
 
 with test_tabs
 

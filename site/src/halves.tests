@@ -1,10 +1,10 @@
 // An ignition pickup can give a half in the pulses per turn.
 import test_tabs { css, wait }
-import ./drives {
-  Drive, drive_d, idle, logged, loud_when_slowing, noise_text, pulse_text, smoothings,
+import ./helpers/drives {
+  Drive, drive_d, idle, logged, loud_when_slowing, noise_text, open_drive_d, pulse_text, smoothings,
 }
+import ./helpers/page { enter, enter_offset, exported, go_to, headline, open_with, status }
 import ./pipeline/speed { PulsesPerTurn }
-import ./rig { enter, exported, go_to, headline, open_drive_d, open_with, status }
 
 with test_tabs
 
@@ -54,8 +54,7 @@ test "with a half, a lift-off hesitates and gives no sample, at any smoothing" {
   pulses = drive.pulse_seconds(per_turn).map(time => logged(time))
   tab = open_with(noise_text(drive.noise(2.5, loud_when_slowing)), pulse_text(pulses))
   enter(tab, field, "{per_turn}")
-  go_to(tab, "clocks")
-  enter(tab, "Add to noise times, s", "2.5")
+  enter_offset(tab, "2.5")
   for window in smoothings {
     go_to(tab, "speed")
     tab.type("Smoothing", "{window}")

@@ -1,24 +1,15 @@
 // Keeping and forgetting a curve, on drives M and N.
 import test_tabs { BrowserTab, css, open_tab, wait }
-import ./drive_m {
-  eight_levels, eight_seats, enter_drive, noise_with, noise_m, noise_n, noise_with_rear, open_m,
-  pulses_m, set_offset,
+import ./helpers/drive_m {
+  at_2350, eight_levels, eight_seats, enter_drive, noise_m, noise_n, noise_with, noise_with_rear,
+  open_m, pulses_m,
 }
-import ./drives { Drive, drive_d, pulse_text }
-import ./rig { go_to, headline, open_with, status, warnings }
-import ./typing { type_on }
+import ./helpers/drives { Drive, drive_d, pulse_text }
+import ./helpers/page {
+  go_to, headline, keep_shown, old_boom, open_with, set_offset, status, type_on, warnings,
+}
 
 with test_tabs
-
-pub fn keep_shown(tab: BrowserTab, choice: Str) {
-  tab.type("Show", choice)
-  tab.click("Keep as before")
-}
-
-// What the stage says of the old boom.
-pub fn verdict(tab: BrowserTab) -> Text { tab.texts(css(".old-boom")).join("") }
-
-pub fn at_2350(finding: Str) -> Text { "At 2,350 rpm, where it boomed before, it's now {finding}." }
 
 fn hints(tab: BrowserTab) -> List<Text> { tab.texts(css(".keeping small")) }
 
@@ -30,11 +21,11 @@ test "the stage says how much quieter or louder the old boom is" {
     each((noise_m(), noise_n(), "8.0 dB quieter"), (noise_n(), noise_m(), "8.0 dB louder"))
   tab = open_m(first)
   keep_shown(tab, "Rear")
-  expect verdict(tab) == at_2350("the same") and not tab.is_visible("Undo")
+  expect old_boom(tab) == at_2350("the same") and not tab.is_visible("Undo")
   tab.click("New drive")
   enter_drive(tab, second)
   tab.type("Show", "Rear")
-  expect verdict(tab) == at_2350(finding)
+  expect old_boom(tab) == at_2350(finding)
 }
 
 test "the old boom goes by the current Least peak and Band width, and may now be in a gap" {
@@ -42,14 +33,14 @@ test "the old boom goes by the current Least peak and Band width, and may now be
   tab = open_m()
   keep_shown(tab, "Cabin average")
   tab.type("Least peak", "9")
-  expect verdict(tab) == at_2350("the same")
+  expect old_boom(tab) == at_2350("the same")
   tab.type("Least peak", "9.5")
-  expect verdict(tab) == ""
+  expect old_boom(tab) == ""
   tab.type("Least peak", "2")
   tab.type("Band width", "200")
-  expect verdict(tab) == "At 2,300 rpm, where it boomed before, it's now the same."
+  expect old_boom(tab) == "At 2,300 rpm, where it boomed before, it's now the same."
   enter_drive(tab, noise_with_rear(it => if 2190.0 < it.rpm < 2410.0 { "" } else { none }))
-  expect verdict(tab)
+  expect old_boom(tab)
     == "At 2,300 rpm, where it boomed before, there are now no samples to compare."
 }
 
@@ -58,15 +49,15 @@ test "a kept cabin average is of the microphones and runs that were ticked" {
   for box in ["Rear", "Average run 2"] { tab.click(box) }
   tab.click("Keep as before")
   tab.click("Average run 2")
-  expect verdict(tab) == "At 4,150 rpm, where it boomed before, it's now 1.2 dB louder."
+  expect old_boom(tab) == "At 4,150 rpm, where it boomed before, it's now 1.2 dB louder."
 }
 
 test "the example can be kept, and is then said to be made up" {
   tab = open_tab("/")
-  expect verdict(tab) == "" and not tab.is_visible("Forget before")
+  expect old_boom(tab) == "" and not tab.is_visible("Forget before")
   tab.click("Keep as before")
   expect headline(tab) == "The cabin booms at 3,425 rpm"
-  expect verdict(tab) == "At 3,425 rpm, where it boomed before, it's now the same."
+  expect old_boom(tab) == "At 3,425 rpm, where it boomed before, it's now the same."
   tab.click("Use my own logs")
   go_to(tab, "curve")
   expect tab.is_disabled("Keep as before")
@@ -103,7 +94,7 @@ test "replacing or forgetting it offers Undo, until another is kept" {
   tab = open_m()
   keep_shown(tab, "Front")
   tab.type("Show", "Rear")
-  expect verdict(tab) == ""
+  expect old_boom(tab) == ""
   tab.double_click("Keep as before")
   expect kept_hint(tab) == "“Before, Rear” is kept."
   tab.click("Undo")
@@ -154,7 +145,7 @@ test "it outlasts the example and a reload, and stays in its own tab" {
   wait(1s)
   tab.reload()
   tab.type("Band width", "100")
-  expect verdict(tab).starts_with("At 2,350 rpm, where it boomed before")
+  expect old_boom(tab).starts_with("At 2,350 rpm, where it boomed before")
   expect kept_hint(tab) == "“Before, Rear” is kept." and kept_hint(open_tab("/")) == ""
 }
 
@@ -165,7 +156,7 @@ test "one that can't be stored still works, and is stored once there's room" {
   wait(1s)
   tab.set_storage_full(true)
   keep_shown(tab, "Rear")
-  expect verdict(tab) == at_2350("the same")
+  expect old_boom(tab) == at_2350("the same")
     and warnings(tab)
       == ["The browser can't store the curve that's kept as before, so a reload will lose it."]
 
@@ -201,7 +192,7 @@ test "with 75 runs of eight microphones, whichever was stored first outlasts a r
 
   // Asking about the layout moves this test to Chromium.
   expect not tab.overflows_horizontally(css("html"))
-  expect verdict(tab) == "At 4,450 rpm, where it boomed before, it's now the same."
+  expect old_boom(tab) == "At 4,450 rpm, where it boomed before, it's now the same."
   expect warnings(tab)
     == ["The browser can't store the curve that's kept as before, so a reload will lose it."]
   expect tab.stored(:session, "project") is not none

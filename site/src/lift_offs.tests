@@ -1,6 +1,6 @@
 // Draws drives of many shapes, and compares their runs with what the engine really did.
 import random
-import ./drives { Drive, idle, logged, loud_when_slowing, runs_at, smoothings }
+import ./helpers/drives { Drive, idle, logged, loud_when_slowing, runs_at, smoothings }
 import ./pipeline/pulses { Mended }
 import ./pipeline/runs { Verdict }
 import ./pipeline/speed { PulsesPerTurn, cycle_of }

@@ -1,22 +1,23 @@
 // A change in level only says what a fix did if both curves are of the same microphones.
 import random
 import test_tabs { BrowserTab, css, wait }
-import ./drive_m { cells_n, eight_levels, eight_seats, enter_drive, noise_m, noise_with, open_m }
-import ./keeping { at_2350, keep_shown, verdict }
-import ./rig { exported, picture_words, warnings }
+import ./helpers/drive_m {
+  at_2350, cells_n, eight_levels, eight_seats, enter_drive, noise_m, noise_with, open_m,
+}
+import ./helpers/page { exported, keep_shown, old_boom, picture_words, warnings }
 
 with test_tabs
 
 fn expect_unlike(tab: BrowserTab, before: Str, now: Str) {
   warning = "This isn't like for like, since the microphones differ. Before: {before}. Now: {now}."
   picture = picture_words(tab)
-  expect verdict(tab) == "" and not picture.contains("boomed before")
+  expect old_boom(tab) == "" and not picture.contains("boomed before")
   expect warnings(tab).has(warning) and picture.contains(warning)
 }
 
 fn expect_alike(tab: BrowserTab, finding: Str) {
   picture = picture_words(tab)
-  expect verdict(tab) == finding and picture.contains(finding)
+  expect old_boom(tab) == finding and picture.contains(finding)
   expect not tab.screen().contains("like for like") and not picture.contains("like for like")
 }
 

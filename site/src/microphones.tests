@@ -1,8 +1,9 @@
 // Ticks and Show, on drive M.
 import test_tabs { BrowserTab, css, wait }
-import ./drive_m { noise_m, noise_with, noise_with_rear, open_m, patchy_noise, pulses_m }
-import ./rig { exported, go_to, headline, open_with, status, warnings }
-import ./typing { type_on }
+import ./helpers/drive_m {
+  heading, noise_m, noise_with, noise_with_rear, open_m, patchy_noise, pulses_m,
+}
+import ./helpers/page { exported, go_to, headline, open_with, status, type_on, warnings }
 import ./project
 
 with test_tabs
@@ -102,7 +103,7 @@ test "ticks and Show never change the offset, its check or the runs" {
   set_time_limit(120s)
 
   // Only Driver hears run 1, and Rear misses run 2 as well.
-  noise = noise_with(drive_m.heading, it => match it.run {
+  noise = noise_with(heading, it => match it.run {
     1 => [it.cells[0], "", ""]
     2 => [it.cells[0], it.cells[1], ""]
     else => it.cells

@@ -2,10 +2,9 @@
 // in a turn aren't the number to enter.
 import random
 import test_tabs
-import ./drives { Drive, drive_d }
-import ./rig { enter, go_to, open_drive_d, open_with, status, warnings }
+import ./helpers/drives { Drive, drive_d, open_drive_d }
+import ./helpers/page { enter, go_to, open_with, pulse_warnings, status, warnings }
 import ./pipeline/speed { PulsesPerTurn }
-import ./speed_jumps { pulse_warnings }
 
 with test_tabs
 

@@ -1,16 +1,17 @@
 // The logs can't always settle the clock offset, so the engineer has to check the estimate.
 import random
 import test_tabs { BrowserTab, css, open_tab, wait }
-import ./drives { Drive, booming, drive_d, idle, noise_text, pulse_text }
+import ./helpers/drives { Drive, booming, drive_d, idle, noise_text, pulse_text }
+import ./helpers/page {
+  enter, exported, go_to, headline, offset_field, open_with, status, warnings,
+}
 import ./pipeline/units { seconds }
 import ./project { LogKind }
-import ./rig { enter, exported, go_to, headline, open_with, status, warnings }
 
 with test_tabs
 
 const unchecked = "The clock offset hasn't been checked"
 const line_up = "The clocks line up"
-const field = "Add to noise times, s"
 
 // Whether the Curve stage warns of the offset, and whether its picture does.
 fn owns_up(tab: BrowserTab) -> (Bool, Bool) {
@@ -30,7 +31,7 @@ test "a boom that rests on a wrong estimate comes with a warning, until the offs
   expect warnings(tab)[0].contains("up to 45 rpm")
 
   tab.click("Check the clocks")
-  enter(tab, field, "2.5")
+  enter(tab, offset_field, "2.5")
   expect owns_up(tab) == (false, false) and status(tab, "clocks") == "2.50 s, set by hand"
   expect headline(tab) == "The cabin booms at 1,825 rpm"
 
@@ -98,9 +99,9 @@ fn take_step(tab: BrowserTab, step: Step, before: Str, edit rng: random.Rng) -> 
         return before
       }
 
-      offset = tab.value(field)
+      offset = tab.value(offset_field)
       tab.click(line_up)
-      expect tab.value(field) == offset
+      expect tab.value(offset_field) == offset
       "checked"
     }
     :nudge => {

@@ -1,20 +1,12 @@
 // All the microphones at once, on drive M.
 import test_tabs { BrowserTab, css }
 import ./chart/pens { Pen }
-import ./chart/reading { read_path, read_pin, read_strip }
-import ./drive_m { eight_levels, eight_seats, noise_m, noise_with, open_m, patchy_noise }
-import ./drives { Drive, drive_d, pulse_text }
-import ./rig { enter, go_to, headline, open_with, status }
+import ./helpers/charts { curve_chart, drawn_at, read_pin, read_strip }
+import ./helpers/drive_m { eight_levels, eight_seats, noise_m, noise_with, open_m, patchy_noise }
+import ./helpers/drives { Drive, drive_d, pulse_text }
+import ./helpers/page { go_to, headline, legend, open_with, set_offset, status }
 
 with test_tabs
-
-const chart = "Sound level against engine speed"
-
-// A line's level at a band's center, to a tenth of a dB.
-pub fn drawn_at(tab: BrowserTab, mark: Str, rpm: F64) -> Text {
-  dots = read_path(tab, chart, mark).flatten()
-  dots.first_where(dot => dot.x.is_near(rpm, 5.0))?.y.to_fixed(1) else "gap"
-}
 
 fn row(tab: BrowserTab, table: Str, number: Int) -> List<Text> {
   tab.texts(css("{table} tbody tr:nth-child({number}) td"))
@@ -26,15 +18,14 @@ test "the chart overlays the cabin average and each ticked microphone, and break
   marks: List<Text> = [".mean", "[data-column='0']", "[data-column='1']", "[data-column='2']"]
   expect marks.map(mark => drawn_at(tab, mark, 3250.0)) == ["72.3", "71.2", "73.2", "74.0"]
   expect marks.map(mark => drawn_at(tab, mark, 2850.0)) == ["gap", "71.2", "73.2", "gap"]
-  expect tab.texts(css(".legend li"))
-    == ["Cabin average", "Driver", "Front", "Rear", "Not all runs"]
+  expect legend(tab) == ["Cabin average", "Driver", "Front", "Rear", "Not all runs"]
   expect tab.count(css(".one-run, path.spread, rect.unknown")) == 0
   expect tab.texts(css(".peak")) == ["2,350", "4,150"]
-  expect read_pin(tab, chart, ".peak.main").y.is_near(87.24, 0.1)
+  expect read_pin(tab, curve_chart, ".peak.main").y.is_near(87.24, 0.1)
 
   dashes = tab.attribute(css("[data-column='2']"), "stroke-dasharray")
   tab.click("Front")
-  expect tab.count(css("[data-column='1']")) == 0 and tab.texts(css(".legend li"))[2] == "Rear"
+  expect tab.count(css("[data-column='1']")) == 0 and legend(tab)[2] == "Rear"
   expect tab.attribute(css("[data-column='2']"), "stroke-dasharray") == dashes
 }
 
@@ -43,7 +34,7 @@ test "only a stretch that no ticked microphone has is gray" {
   tab = open_m(patchy_noise())
   expect tab.has_text(css(".controls"), "43 bands, none empty.")
   for name in ["Driver", "Front"] { tab.click(name) }
-  (from, to) = read_strip(tab, chart, ".unknown")
+  (from, to) = read_strip(tab, curve_chart, ".unknown")
   expect from.is_near(2800.0, 3.0) and to.is_near(3000.0, 3.0)
   expect tab.has_text(css(".controls"), "43 bands, 2 empty.")
 }
@@ -94,7 +85,7 @@ test "of two microphones that boom alike, the earlier is named" {
 test "names are shown as they're written" {
   tab = open_m(noise_m("time,=1+1,,<b>Rear</b>"))
   expect headline(tab) == "The cabin booms at 2,350 rpm, at <b>Rear</b>"
-  expect tab.texts(css(".legend li"))[1..4] == ["=1+1", "Mic 2", "<b>Rear</b>"]
+  expect legend(tab)[1..4] == ["=1+1", "Mic 2", "<b>Rear</b>"]
   go_to(tab, "logs")
   expect tab.texts(css(".microphones b")) == ["=1+1", "Mic 2", "<b>Rear</b>"]
 }
@@ -103,9 +94,7 @@ test "75 runs of eight microphones, logged 50 times a second, give their curves"
   set_time_limit(300s)
   drive = Drive { legs: drive_d().legs[..1] + drive_d().legs[1..4].repeat(75) }
   tab = open_with(noise_with(eight_seats, eight_levels, drive, 50.0), pulse_text(drive.pulses()))
-  go_to(tab, "clocks")
-  enter(tab, "Add to noise times, s", "2.5")
-  go_to(tab, "curve")
+  set_offset(tab)
   tab.type("Band width", "100")
   expect status(tab, "runs") == "75 of 75 accepted"
   expect headline(tab) == "The cabin booms at 4,450 rpm, at Boot"

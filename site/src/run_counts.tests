@@ -1,12 +1,10 @@
 // How many runs saw a boom is what says whether to trust it.
 import test_tabs { BrowserTab, css }
-import ./drive_m { noise_with_rear, open_m, set_offset }
-import ./drives { Drive, drive_d, idle, like_a_cabin, noise_text, pulse_text }
-import ./rig { headline, open_with, picture_words }
+import ./helpers/drive_m { noise_with_rear, open_m }
+import ./helpers/drives { Drive, drive_d, idle, like_a_cabin, noise_text, pulse_text }
+import ./helpers/page { explained, headline, open_with, picture_words, set_offset }
 
 with test_tabs
-
-fn explained(tab: BrowserTab) -> Text { tab.texts(css(".finding p")).join("") }
 
 // Rear overloads at its boom in these runs.
 fn open_overloaded(runs: [Int]) -> BrowserTab {

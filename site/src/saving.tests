@@ -1,6 +1,7 @@
 import test_tabs { css, open_tab, wait }
 import ./example
-import ./rig { go_to, headline, open_curve, rig_noise, rig_pulses, status, warnings }
+import ./helpers/page { go_to, headline, status, warnings }
+import ./helpers/rig { open_curve, rig_noise, rig_pulses }
 
 with test_tabs
 

@@ -1,14 +1,14 @@
 // What moving the Smoothing slider may change, and what it may not.
 import random
 import test_tabs { BrowserTab, css, open_tab }
-import ./drives {
+import ./example
+import ./helpers/drives {
   Drive, drive_a, drive_b, drive_c, like_a_cabin, loud_when_slowing, noise_text, pulse_text,
   runs_at, smoothings,
 }
-import ./example
+import ./helpers/page { enter_offset, exported, go_to, headline, open_with, warnings }
 import ./pipeline/logs
 import ./pipeline/pulses
-import ./rig { enter, exported, go_to, headline, open_with, warnings }
 
 const hesitates = "Hesitates on the way up"
 
@@ -115,8 +115,7 @@ test "a straight run loses only the margins at its ends" {
 test "raising the smoothing rescues a jagged log" with test_tabs {
   set_time_limit(120s)
   tab = open_drive_c()
-  go_to(tab, "clocks")
-  enter(tab, "Add to noise times, s", "2.5")
+  enter_offset(tab, "2.5")
   for window in [500, 1000] {
     smooth(tab, window)
     expect verdicts(tab) == ["Comparable", "Comparable", "Comparable"]

@@ -2,25 +2,17 @@
 // know which speed is right, and has to say so.
 import random
 import test_tabs { BrowserTab, open_tab }
-import ./drive_m { noise_m, set_offset }
-import ./drives { Drive, drive_d, echoed, logged, pulse_text, smoothings, thinned }
+import ./helpers/drive_m { noise_m }
+import ./helpers/drives {
+  Drive, drive_d, echoed, logged, open_drive_d, pulse_text, smoothings, thinned,
+}
+import ./helpers/page { go_to, headline, open_with, pulse_warnings, set_offset, status, warnings }
 import ./pipeline/speed { PulsesPerTurn }
 import ./pipeline/units { seconds }
-import ./rig { go_to, headline, open_drive_d, open_with, picture_words, status, warnings }
 
 with test_tabs
 
 const caution = "Pulses may be missed or doubled."
-
-// What the Pulses stage, the Curve stage and the picture each say.
-pub fn pulse_warnings(tab: BrowserTab) -> List<Text> {
-  shown = ["pulses", "curve"].map(stage => {
-    go_to(tab, stage)
-    warnings(tab).join(" ")
-  })
-
-  shown + [picture_words(tab)]
-}
 
 fn expect_jumps(tab: BrowserTab, count: Int, first: Str) {
   for words in pulse_warnings(tab) {

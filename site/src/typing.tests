@@ -1,23 +1,11 @@
 // Typing in a log drops the work that went with it, so it has to be possible to undo.
 import test_tabs { BrowserTab, css, open_tab, wait }
-import ./drives { drive_d }
+import ./helpers/drives { drive_d, open_drive_d }
+import ./helpers/page { enter, enter_offset, go_to, open_with, status, type_on }
+import ./helpers/rig { rig_pulses, speed_as_noise }
 import ./project { LogKind }
-import ./rig { enter, go_to, open_drive_d, open_with, rig_pulses, speed_as_noise, status }
 
 with test_tabs
-
-// Types in a log, a key at a time.
-pub fn type_on(tab: BrowserTab, kind: LogKind, keys: Str) {
-  go_to(tab, "logs")
-  tab.focus(kind.title)
-  for key in keys.chars {
-    tab.press(match key {
-      '\n' => "enter"
-      ' ' => "space"
-      else => "{key}"
-    })
-  }
-}
 
 test "a line that's typed in a log can be undone, with the offset and the choice of runs" {
   set_time_limit(120s)
@@ -99,8 +87,7 @@ test "Undo keeps later settings, and brings back no check for other pulses per t
 test "if typing drops a newer offset, that's the one that comes back" {
   tab = open_with_work("They share a clock", false)
   type_on(tab, :noise, "\n")
-  go_to(tab, "clocks")
-  enter(tab, "Add to noise times, s", "0.25")
+  enter_offset(tab, "0.25")
   before = everything(tab)
   type_on(tab, :pulses, "\n")
   tab.click("Undo")

@@ -1,6 +1,6 @@
 import random
-import ../drives { Drive, idle, like_a_cabin, logged }
 import ../example { example_pulses }
+import ../helpers/drives { Drive, idle, like_a_cabin, logged }
 import ./speed { trace_of }
 
 // The example's noise between two of its own seconds, on a clock that reads `ahead` more.

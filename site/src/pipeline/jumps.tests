@@ -1,5 +1,5 @@
 import random
-import ../drives { Drive, drive_d, echoed, idle, logged, thinned }
+import ../helpers/drives { Drive, drive_d, echoed, idle, logged, thinned }
 import ./pulses { mend, unmended }
 import ./speed { PulsesPerTurn, cycle_of }
 import ./units { seconds }

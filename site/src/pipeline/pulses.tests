@@ -1,5 +1,5 @@
 import random
-import ../drives { Drive, idle }
+import ../helpers/drives { Drive, idle }
 import ./speed { PulsesPerTurn }
 
 // Sixty pulses, 10 ms apart.

@@ -1,5 +1,5 @@
 import random
-import ../drives { Drive, drive_a, drive_b, idle, logged }
+import ../helpers/drives { Drive, drive_a, drive_b, idle, logged }
 import ./units { seconds }
 
 fn found_in(times: [Time]) -> List<Slowdown> { find_slowdowns(pulses.mend(times), 2) }

@@ -1,5 +1,5 @@
 import random
-import ../drives { Drive, idle, smoothings }
+import ../helpers/drives { Drive, idle, smoothings }
 
 fn measured(logged: [Time], per_turn: PulsesPerTurn = 1) -> Trace {
   measure(pulses.mend(logged), per_turn, 100)

@@ -1,5 +1,5 @@
 import random
-import ../drives { Drive, drive_d, idle }
+import ../helpers/drives { Drive, drive_d, idle }
 import ./jumps { find_jumps }
 import ./pulses { mend }
 

@@ -1,12 +1,9 @@
 import test_tabs { BrowserTab, css, open_tab }
-import ../chart/reading { read_path, read_strip }
-import ../rig {
-  enter, go_to, headline, open_rig, open_with, rig_noise, rig_pulses, speed_as_noise, warnings,
-}
+import ../helpers/charts { read_path, read_strip }
+import ../helpers/page { enter, go_to, headline, offset_field, open_with, warnings }
+import ../helpers/rig { open_rig, rig_pulses, speed_as_noise }
 
 with test_tabs
-
-const field = "Add to noise times, s"
 
 // When the chart first shows the rig's 120 dB, which is at 12.025 s if the clocks agree.
 fn first_lift_off(tab: BrowserTab) -> F64 {
@@ -20,19 +17,19 @@ test "the example's offset is estimated, and can be overruled and brought back" 
   expect headline(tab) == "The sound meter's clock is 3.22 s behind the tachometer's"
   expect warnings(tab).is_empty()
   tab.click("0.05 s later")
-  expect tab.value(field) == "3.27"
-  enter(tab, field, "-1.5")
+  expect tab.value(offset_field) == "3.27"
+  enter(tab, offset_field, "-1.5")
   tab.click("0.05 s earlier")
   expect headline(tab) == "The sound meter's clock is 1.55 s ahead of the tachometer's"
-  enter(tab, field, "soon")
+  enter(tab, offset_field, "soon")
   tab.click("Use the estimate, 3.22 s")
-  expect tab.value(field) == "3.22"
+  expect tab.value(offset_field) == "3.22"
 }
 
 test "an offset that no two logs could have is refused, and the one before it stays" {
   tab = open_rig()
-  enter(tab, field, each("1e30", "-1e30", "9e12", "8000000000.01"))
-  expect tab.screen().contains("{field}: This isn't valid.")
+  enter(tab, offset_field, each("1e30", "-1e30", "9e12", "8000000000.01"))
+  expect tab.screen().contains("{offset_field}: This isn't valid.")
   expect headline(tab) == "The sound meter's clock is 5.00 s ahead of the tachometer's"
   expect tab.is_visible("2 of 3 accepted")
 }
@@ -43,11 +40,11 @@ test "the largest offset is accepted, and a nudge can't pass it" {
     ("-8000000000", "0.05 s earlier", "0.05 s later", "-7999999999.95"),
   )
   tab = open_rig()
-  enter(tab, field, typed)
+  enter(tab, offset_field, typed)
   tab.click(outward)
   expect tab.is_visible("{typed}.00 s, set by hand")
   tab.click(inward)
-  expect tab.value(field) == nudged
+  expect tab.value(offset_field) == nudged
 }
 
 test "the sound is drawn at its time plus the offset" {
@@ -55,7 +52,7 @@ test "the sound is drawn at its time plus the offset" {
   tab = open_rig()
   expect first_lift_off(tab).is_near(12.025, 0.02)
   expect tab.texts(css("dd"))[1] == "up to 50 rpm"
-  enter(tab, field, "-4")
+  enter(tab, offset_field, "-4")
   tab.type("Show", "1")
   expect first_lift_off(tab).is_near(13.025, 0.01)
   expect read_path(tab, "Engine speed against time", ".speed")[0].all(dot => 7.0 < dot.x < 17.0)
@@ -85,7 +82,7 @@ test "a drag moves the sound as far as the pointer, unless Escape ends it" {
     expect first_lift_off(tab).is_near(13.025, 0.02)
     if is_canceled { tab.press("escape") }
     tab.pointer_up()
-    expect tab.value(field) == if is_canceled { "-5" } else { "-4" }
+    expect tab.value(offset_field) == if is_canceled { "-5" } else { "-4" }
   }
 }
 
@@ -96,7 +93,7 @@ test "a touch that the browser takes over leaves the offset as it was" {
   tab.finger_move(css(".draggable"), 200.0, 50.0)
   expect first_lift_off(tab) > 13.0
   tab.cancel_touch()
-  expect tab.value(field) == "-5" and first_lift_off(tab).is_near(12.025, 0.02)
+  expect tab.value(offset_field) == "-5" and first_lift_off(tab).is_near(12.025, 0.02)
 }
 
 test "the engine explains all of a level that follows it, but only at the right offset" {
@@ -104,7 +101,7 @@ test "the engine explains all of a level that follows it, but only at the right 
   go_to(tab, "clocks")
   tab.click("They share a clock")
   expect tab.texts(css("dd"))[0] == "100%"
-  enter(tab, field, "100")
+  enter(tab, offset_field, "100")
   expect tab.texts(css("dd"))[0] == "0%"
 }
 

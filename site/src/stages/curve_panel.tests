@@ -1,16 +1,13 @@
 import test_tabs { BrowserTab, css }
-import ../chart/reading { read_path, read_pin, read_strip }
-import ../rig { enter, go_to, headline, open_curve, warnings }
+import ../helpers/charts { curve_chart, read_path, read_pin, read_strip }
+import ../helpers/page { explained, go_to, headline, set_offset, warnings }
+import ../helpers/rig { open_curve }
 
 with test_tabs
 
-const chart = "Sound level against engine speed"
-
-fn explained(tab: BrowserTab) -> Text { tab.texts(css(".finding p"))[0] }
-
 // Each piece of a line, as its whole decibels at each hundred rpm.
 fn drawn(tab: BrowserTab, mark: Str) -> List<Text> {
-  read_path(tab, chart, mark)
+  read_path(tab, curve_chart, mark)
     .map(piece => piece.map(dot => "{(dot.x / 100.0).to_fixed(0)}:{dot.y.to_fixed(0)}").join(" "))
 }
 
@@ -23,10 +20,10 @@ test "the chart has the average, its spread and its runs, and they all stop at t
     == ["11:76 13:76 15:76 17:76 19:76 21:86 23:76", "27:76 29:76"]
   expect drawn(tab, ".spread")[1] == "27:70 29:70 29:76 27:76"
   expect drawn(tab, ".partial").is_empty() and tab.count(css("[data-run='3']")) == 0
-  (from, to) = read_strip(tab, chart, ".unknown")
+  (from, to) = read_strip(tab, curve_chart, ".unknown")
   expect from.is_near(2400.0, 1.0) and to.is_near(2600.0, 1.0)
   expect tab.texts(css(".peak")) == ["2,100"]
-  peak = read_pin(tab, chart, ".peak")
+  peak = read_pin(tab, curve_chart, ".peak")
   expect peak.x.is_near(2100.0, 3.0) and peak.y.is_near(83.96, 0.1)
 }
 
@@ -86,9 +83,7 @@ test "wide bands flatten the boom" {
 
 test "with no sweep, or no sound in any, the curve says where to look" {
   tab = open_curve()
-  go_to(tab, "clocks")
-  enter(tab, "Add to noise times, s", "8000000000")
-  go_to(tab, "curve")
+  set_offset(tab, "8000000000")
   expect headline(tab) == "No sound falls within a sweep" and tab.is_visible("Go to Clocks")
   go_to(tab, "runs")
   tab.type("Least rise", "5000")

@@ -1,5 +1,5 @@
 import test_tabs { BrowserTab, css }
-import ../rig { open_curve }
+import ../helpers/rig { open_curve }
 
 with test_tabs
 

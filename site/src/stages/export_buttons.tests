@@ -1,8 +1,9 @@
 import codec
 import sha256
 import test_tabs { BrowserTab, css, open_tab }
-import ../drive_m { noise_m, noise_with, noise_with_rear, open_m, patchy_noise, pulses_m }
-import ../rig { exported, go_to, open_curve, open_with, warnings }
+import ../helpers/drive_m { noise_m, noise_with, noise_with_rear, open_m, patchy_noise, pulses_m }
+import ../helpers/page { exported, go_to, open_with, warnings }
+import ../helpers/rig { open_curve }
 
 with test_tabs
 

@@ -1,6 +1,7 @@
 import test_tabs { BrowserTab, css }
-import ../drive_m { noise_m, noise_with, open_m, patchy_noise, pulses_m }
-import ../rig { enter, go_to, headline, open_with, rig_noise, rig_pulses, status, warnings }
+import ../helpers/drive_m { heading, noise_m, noise_with, open_m, patchy_noise, pulses_m }
+import ../helpers/page { enter, go_to, headline, open_with, status, warnings }
+import ../helpers/rig { rig_noise, rig_pulses }
 
 with test_tabs
 
@@ -126,7 +127,7 @@ test "several levels with no heading give no curve, and the warning suggests one
 }
 
 test "a line with a fourth level is skipped, and reported by its number" {
-  noise = noise_with(drive_m.heading, it => if it.line == 2 { it.cells + ["61"] } else { it.cells })
+  noise = noise_with(heading, it => if it.line == 2 { it.cells + ["61"] } else { it.cells })
   expect warnings(open_with(noise, pulses_m()))
     == ["Skipped line 4, which isn't just a time and 3 levels in dB: “0.125,60.0,60.0,60.0,61”."]
 }

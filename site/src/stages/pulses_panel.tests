@@ -1,6 +1,7 @@
 import test_tabs { BrowserTab, css }
-import ../chart/reading { read_path, read_strip }
-import ../rig { go_to, headline, open_with, rig_noise, rig_pulses, warnings }
+import ../helpers/charts { read_path, read_strip }
+import ../helpers/page { go_to, headline, open_with, warnings }
+import ../helpers/rig { rig_noise, rig_pulses }
 
 with test_tabs
 

@@ -1,9 +1,8 @@
 import test_tabs { BrowserTab, css, open_tab }
-import ../chart/reading { read_path }
-import ../drives { Drive, drive_d, idle, logged }
-import ../rig {
-  enter, go_to, headline, open_drive_d, open_rig, rig_noise, rig_pulses, status, warnings,
-}
+import ../helpers/charts { read_path }
+import ../helpers/drives { Drive, drive_d, idle, logged, open_drive_d }
+import ../helpers/page { enter, go_to, headline, offset_field, status, warnings }
+import ../helpers/rig { open_rig, rig_noise, rig_pulses }
 
 with test_tabs
 
@@ -86,7 +85,7 @@ test "choices outlast a new noise log, but not a new pulse log" {
 
 test "a run that has no sound can't be ticked" {
   tab = open_rig()
-  enter(tab, "Add to noise times, s", "10")
+  enter(tab, offset_field, "10")
   go_to(tab, "runs")
   expect column(tab, 2)[0] == "No usable samples" and tab.is_disabled("Average run 1")
 }

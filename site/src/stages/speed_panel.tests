@@ -1,6 +1,7 @@
 import test_tabs { css }
-import ../chart/reading { read_path }
-import ../rig { choppy_pulses, enter, go_to, headline, open_with, rig_noise, rig_pulses, warnings }
+import ../helpers/charts { read_path }
+import ../helpers/page { enter, go_to, headline, open_with, warnings }
+import ../helpers/rig { choppy_pulses, rig_noise, rig_pulses }
 
 with test_tabs
 

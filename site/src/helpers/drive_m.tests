@@ -4,7 +4,7 @@
 // 86 from 2,300 to 2,400 rpm. Run 2 is 3 dB louder. All have 60 dB at idle, and 120 while slowing.
 import test_tabs { BrowserTab }
 import ./drives { Drive, State, drive_d, pulse_text }
-import ./rig { enter, go_to, open_with }
+import ./page { go_to, open_with, set_offset }
 
 pub const heading = "time,Driver,Front,Rear"
 
@@ -97,9 +97,5 @@ pub fn enter_drive(tab: BrowserTab, noise: Str) {
   set_offset(tab)
 }
 
-// Ends on the Curve stage.
-pub fn set_offset(tab: BrowserTab, seconds: Str = "2.5") {
-  go_to(tab, "clocks")
-  enter(tab, "Add to noise times, s", seconds)
-  go_to(tab, "curve")
-}
+// What the page says of a kept curve that booms where Rear does.
+pub fn at_2350(finding: Str) -> Text { "At 2,350 rpm, where it boomed before, it's now {finding}." }

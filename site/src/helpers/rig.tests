@@ -3,10 +3,8 @@
 // The engine idles at 1,000 rpm, and climbs to 3,000 three times, in 10, 9 and 4 seconds. The runs
 // measure 70, 76 and 90 dB, and 10 dB more from 2,000 to 2,200 rpm. Nothing is logged from 2,400
 // to 2,600 rpm. Slowing down is 120 dB, so one such sample would show in any average.
-import test_tabs { BrowserTab, css, open_tab, wait }
-import ./drives { booming, drive_d, noise_text, pulse_text }
-import ./pipeline/speed { PulsesPerTurn }
-import ./pipeline/units { Time }
+import test_tabs { BrowserTab }
+import ./page { enter_offset, go_to, open_with }
 
 // The sound meter was started this many seconds before the tachometer.
 const meter_lead = 5.0
@@ -73,19 +71,10 @@ pub fn speed_as_noise() -> Text {
     .join("\n")
 }
 
-pub fn open_with(noise: Str, pulses: Str) -> BrowserTab {
-  tab = open_tab("/")
-  tab.click("Use my own logs")
-  tab.paste("Noise log", noise)
-  tab.paste("Pulse log", pulses)
-  tab
-}
-
 // Opens the rig's recording with its true offset, which can't be estimated from such odd levels.
 pub fn open_rig() -> BrowserTab {
   tab = open_with(rig_noise(), rig_pulses())
-  go_to(tab, "clocks")
-  enter(tab, "Add to noise times, s", "{-meter_lead}")
+  enter_offset(tab, "{-meter_lead}")
   tab
 }
 
@@ -95,46 +84,4 @@ pub fn open_curve() -> BrowserTab {
   go_to(tab, "curve")
   tab.type("Band width", "200")
   tab
-}
-
-// Opens the sound of drive D beside these pulses, with the true offset set by hand.
-pub fn open_drive_d(pulses: [Time], per_turn: PulsesPerTurn = 2) -> BrowserTab {
-  tab = open_with(noise_text(drive_d().noise(2.5, booming)), "")
-  enter(tab, "Pulses per turn", "{per_turn}")
-  tab.paste("Pulse log", pulse_text(pulses))
-  go_to(tab, "clocks")
-  enter(tab, "Add to noise times, s", "2.5")
-  tab
-}
-
-// Types in a field, and presses Enter.
-pub fn enter(tab: BrowserTab, field: Str, text: Str) {
-  tab.type(field, text)
-  tab.press("enter")
-}
-
-pub fn go_to(tab: BrowserTab, stage: Str) { tab.click(css("[role=tab]:has(.stage-{stage})")) }
-
-pub fn headline(tab: BrowserTab) -> Text { tab.texts(css("h2")).join("") }
-
-pub fn warnings(tab: BrowserTab) -> List<Text> { tab.texts(css(".caution")) }
-
-// What a stage's tab says.
-pub fn status(tab: BrowserTab, stage: Str) -> Text { tab.texts(css(".stage-{stage} small"))[0] }
-
-// The file that one of the Curve stage's buttons saves.
-pub fn exported(tab: BrowserTab, button: Str) -> Text {
-  go_to(tab, "curve")
-
-  // The browser drops a download that comes too soon after ten others.
-  wait(2s)
-  earlier = tab.downloads().size
-  tab.click(button)
-  tab.downloads()[earlier].text()
-}
-
-// The picture's lines of text, one after another, so that it doesn't matter where they break.
-pub fn picture_words(tab: BrowserTab) -> Text {
-  pieces = exported(tab, "Save picture").split_text("</text>")
-  pieces.filter_map(piece => piece.cut_last('>').1?.replace("&#39;", "'")).join(" ")
 }

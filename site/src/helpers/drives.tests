@@ -1,11 +1,13 @@
 // Drives whose speed goes in straight lines, so that a test knows just when the engine slows down.
-import ./pipeline/logs { Measurement }
-import ./pipeline/pulses { Mended }
-import ./pipeline/runs { Run }
-import ./pipeline/slowdowns { find_slowdowns }
-import ./pipeline/speed { PulsesPerTurn, WindowMillis }
-import ./pipeline/sweeps
-import ./pipeline/units { Offset, Time }
+import test_tabs { BrowserTab }
+import ../pipeline/logs { Measurement }
+import ../pipeline/pulses { Mended }
+import ../pipeline/runs { Run }
+import ../pipeline/slowdowns { find_slowdowns }
+import ../pipeline/speed { PulsesPerTurn, WindowMillis }
+import ../pipeline/sweeps
+import ../pipeline/units { Offset, Time }
+import ./page { enter, enter_offset, open_with }
 
 // Each position of the Smoothing slider.
 pub const smoothings: List<WindowMillis> = List.filled_by(20, index => 50 + 50 * index)
@@ -149,6 +151,15 @@ pub fn noise_text(rows: [Measurement]) -> Text {
 }
 
 fn written(time: Time) -> Text { units.seconds(time).to_fixed(6) }
+
+// Opens the sound of drive D beside these pulses, with the true offset set by hand.
+pub fn open_drive_d(pulses: [Time], per_turn: PulsesPerTurn = 2) -> BrowserTab {
+  tab = open_with(noise_text(drive_d().noise(2.5, booming)), "")
+  enter(tab, "Pulses per turn", "{per_turn}")
+  tab.paste("Pulse log", pulse_text(pulses))
+  enter_offset(tab, "2.5")
+  tab
+}
 
 // The runs at the usual settings, but for the smoothing.
 pub fn runs_at(

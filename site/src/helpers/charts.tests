@@ -1,6 +1,8 @@
 // Reads a chart back as a person would, by going from its marks to the labels on its axes.
 import test_tabs { BrowserTab, css }
-import ./frame { Dot }
+import ../chart/frame { Dot }
+
+pub const curve_chart = "Sound level against engine speed"
 
 fn number(text: Str) -> F64 {
   text.replace(",", "").to_float() else panic("{text} is no number")
@@ -55,4 +57,10 @@ pub fn read_strip(tab: BrowserTab, label: Str, mark: Str) -> (F64, F64) {
   width = number(tab.attribute(css("{chart} rect{mark}"), "width") else "")
   x = read_scale(tab, chart, "x")
   (x.value_at(left), x.value_at(left + width))
+}
+
+// The level of one of the Curve stage's lines at a band's center, to a tenth of a dB.
+pub fn drawn_at(tab: BrowserTab, mark: Str, rpm: F64) -> Text {
+  dots = read_path(tab, curve_chart, mark).flatten()
+  dots.first_where(dot => dot.x.is_near(rpm, 5.0))?.y.to_fixed(1) else "gap"
 }
