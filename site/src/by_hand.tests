@@ -2,7 +2,7 @@
 // that she meant to set.
 import random
 import test_tabs { BrowserTab, css, open_blank_tab }
-import ./helpers/drives { Drive, booming, drive_d, noise_text, pulse_text }
+import ./helpers/drives { booming, drive_d, noise_text, pulse_text }
 import ./helpers/page { enter, go_to, offset_field, open_with, set_offset, status, warnings }
 
 with test_tabs
@@ -11,7 +11,7 @@ const chart = css(".draggable")
 
 // Opens the Clocks stage, with no offset set.
 fn open_runs(count: Size) -> BrowserTab {
-  drive = Drive { legs: drive_d().legs[..1] + drive_d().legs[1..4].repeat(count) }
+  drive = drive_d(runs: count)
   tab = open_with(noise_text(drive.noise(2.5, booming)), pulse_text(drive.pulses()))
   go_to(tab, "clocks")
   tab

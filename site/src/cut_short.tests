@@ -1,9 +1,8 @@
 // A pulse log that's too coarse or too patchy ends runs early, and the page has to say so.
 import test_tabs { BrowserTab }
-import ./helpers/drives { Drive, drive_d, logged, open_drive_d }
-import ./helpers/page { exported, go_to, status, warnings }
+import ./helpers/drives { Drive, drive_d, idle, open_drive_d, with_losses }
+import ./helpers/page { exported, go_to, pulse_warnings, status, warnings }
 import ./pipeline/speed { PulsesPerTurn }
-import ./pipeline/units { Time }
 
 with test_tabs
 
@@ -12,30 +11,15 @@ const caution = "The pulse log may have cut runs short"
 // The last `missing` of its teeth give no pulse. `tick` is in microseconds.
 data Wheel { teeth: Int, missing: Int = 0, tick: Int }
 
-fn Wheel.record(self, drive: Drive) -> List<Time> {
-  var times = List<Time>()
-  for index, time in drive.pulse_seconds(PulsesPerTurn(@teeth)) {
-    if index % @teeth < @teeth - @missing { times.push(logged(time, @tick)) }
-  }
-
-  times
-}
-
-// Whether the Pulses stage says it, whether the Curve stage does, and whether the picture does.
-fn cautions(tab: BrowserTab) -> List<Bool> {
-  shown = ["pulses", "curve"].map(stage => {
-    go_to(tab, stage)
-    warnings(tab).any(warning => warning.contains(caution))
-  })
-
-  shown + [exported(tab, "Save picture").contains(caution)]
+fn open_wheel(wheel: Wheel, drive: Drive = drive_d()) -> BrowserTab {
+  Wheel { teeth, missing, tick } = wheel
+  open_drive_d(drive.wheel_pulses(teeth, it => it < teeth - missing, tick), PulsesPerTurn(teeth))
 }
 
 test "a wheel that's timed too coarsely for its teeth is warned of" {
   set_time_limit(180s)
   wheel = each(Wheel { teeth: 60, missing: 2, tick: 100 }, Wheel { teeth: 12, tick: 1000 })
-  expect cautions(open_drive_d(wheel.record(drive_d()), PulsesPerTurn(wheel.teeth)))
-    == [true, true, true]
+  expect pulse_warnings(open_wheel(wheel)).all(words => words.contains(caution))
 }
 
 test "one that's timed finely enough isn't, and gives the boom" {
@@ -45,26 +29,15 @@ test "one that's timed finely enough isn't, and gives the boom" {
     Wheel { teeth: 60, tick: 100 },
     Wheel { teeth: 4, tick: 1000 },
   )
-  tab = open_drive_d(wheel.record(drive_d()), PulsesPerTurn(wheel.teeth))
-  expect cautions(tab) == [false, false, false] and status(tab, "curve") == "Boom at 1,825 rpm"
-}
-
-// Drive D's pulses, with some written twice, and a silence of six pulses after some others.
-fn with_losses(dropouts: Int, repeats: Int) -> List<Time> {
-  var times = List<Time>()
-  for index, time in drive_d().pulses() {
-    (stretch, place) = (index / 400, index % 400)
-    if not (stretch < dropouts and 100 <= place < 106) { times.push(time) }
-    if stretch < repeats and place == 300 { times.push(time) }
-  }
-
-  times
+  tab = open_wheel(wheel)
+  expect not pulse_warnings(tab).any(words => words.contains(caution))
+  expect status(tab, "curve") == "Boom at 1,825 rpm"
 }
 
 test "ten dropouts and ten repeated times pass without a warning" {
   set_time_limit(120s)
   tab = open_drive_d(with_losses(each(0, 10), 10))
-  expect cautions(tab) == [false, false, false]
+  expect not pulse_warnings(tab).any(words => words.contains(caution))
 }
 
 test "eleven of either don't, and both stages give the count" {
@@ -75,7 +48,7 @@ test "eleven of either don't, and both stages give the count" {
     (1, 12, "1 dropout and 12 pulses that repeat the time before them"),
   )
   tab = open_drive_d(with_losses(dropouts, repeats))
-  expect cautions(tab) == [true, true, true]
+  expect pulse_warnings(tab).all(words => words.contains(caution))
   for stage in ["pulses", "curve"] {
     go_to(tab, stage)
     expect warnings(tab) == ["{caution}. It has {count}. Check the sensor, or log finer times."]
@@ -87,8 +60,7 @@ test "with any wheel and any clock, the curve reaches the top or its stage says 
   set_time_limit(300s)
   (teeth, missing) = each((2, 0), (6, 0), (12, 1), (24, 0), (36, 1), (60, 2))
   wheel = Wheel { teeth, missing, tick: each(50, 200, 500, 2000) }
-  first_run = Drive { legs: drive_d().legs[..3] }
-  tab = open_drive_d(wheel.record(first_run), PulsesPerTurn(teeth))
+  tab = open_wheel(wheel, Drive { legs: [(3.0, idle), (10.0, 5500.0), (4.0, idle)] })
   go_to(tab, "curve")
   if warnings(tab).any(warning => warning.contains(caution)) { return }
   top_band = exported(tab, "Export CSV").lines().last()?.cut(',').0.to_int() else 0

@@ -4,7 +4,7 @@ import ./helpers/drive_m {
   at_2350, eight_levels, eight_seats, enter_drive, noise_m, noise_n, noise_with, noise_with_rear,
   open_m, pulses_m,
 }
-import ./helpers/drives { Drive, drive_d, pulse_text }
+import ./helpers/drives { drive_d, pulse_text }
 import ./helpers/page {
   go_to, headline, keep_shown, old_boom, open_with, set_offset, status, type_on, warnings,
 }
@@ -181,7 +181,7 @@ test "a saved one that's damaged is dropped, and the drive still opens" {
 // Chromium has room for the logs or their cabin average, but not for both.
 test "with 75 runs of eight microphones, whichever was stored first outlasts a reload" {
   set_time_limit(400s)
-  drive = Drive { legs: drive_d().legs[..1] + drive_d().legs[1..4].repeat(75) }
+  drive = drive_d(runs: 75)
   (noise, pulses) = (noise_with(eight_seats, eight_levels, drive, 50.0), pulse_text(drive.pulses()))
   tab = open_with(noise, pulses)
   set_offset(tab)

@@ -2,7 +2,7 @@
 // in a turn aren't the number to enter.
 import random
 import test_tabs
-import ./helpers/drives { Drive, drive_d, open_drive_d }
+import ./helpers/drives { drive_d, open_drive_d }
 import ./helpers/page { enter, go_to, open_with, pulse_warnings, status, warnings }
 import ./pipeline/speed { PulsesPerTurn }
 
@@ -56,7 +56,7 @@ test "whatever the wheel, counting its pulses and doing as the page says gives t
     :extra_tooth => place % 4 == 0 or place == extra
   })
 
-  pulses = Drive { legs: drive_d().legs[..4] }.wheel_pulses(places.size, place => places[place])
+  pulses = drive_d(runs: 1).wheel_pulses(places.size, place => places[place])
   tab = open_drive_d(pulses, PulsesPerTurn(places.count(has_tooth => has_tooth)))
   go_to(tab, "curve")
   if warnings(tab).join(" ").cut_text("Enter ").1 is some(advice) {

@@ -3,7 +3,7 @@ import test_tabs { BrowserTab, css }
 import ./chart/pens { Pen }
 import ./helpers/charts { curve_chart, drawn_at, read_pin, read_strip }
 import ./helpers/drive_m { eight_levels, eight_seats, noise_m, noise_with, open_m, patchy_noise }
-import ./helpers/drives { Drive, drive_d, pulse_text }
+import ./helpers/drives { drive_d, pulse_text }
 import ./helpers/page { go_to, headline, legend, open_with, set_offset, status }
 
 with test_tabs
@@ -92,7 +92,7 @@ test "names are shown as they're written" {
 
 test "75 runs of eight microphones, logged 50 times a second, give their curves" {
   set_time_limit(300s)
-  drive = Drive { legs: drive_d().legs[..1] + drive_d().legs[1..4].repeat(75) }
+  drive = drive_d(runs: 75)
   tab = open_with(noise_with(eight_seats, eight_levels, drive, 50.0), pulse_text(drive.pulses()))
   set_offset(tab)
   tab.type("Band width", "100")

@@ -37,7 +37,7 @@ test "a boom that a microphone overloaded at gives the runs that measured it" {
 
 test "so does a boom that only one run climbed as far as" {
   short: List<(F64, F64)> = [(3000.0 / 450.0, 4000.0), (4.0, idle), (2.0, idle)]
-  drive = Drive { legs: drive_d().legs[..4] + short + short }
+  drive = Drive { legs: drive_d(runs: 1).legs + short + short }
   noise = drive.noise(2.5, state => {
     boom = if state.rpm_per_second > 0.0 {
       max(10.0 - (state.rpm - 4625.0).abs() / 20.0, 0.0)

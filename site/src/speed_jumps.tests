@@ -74,7 +74,7 @@ test "whatever the sensor, and wherever it starts to fail, it's warned of just i
   set_time_limit(240s)
   (sensor, per_turn) = (each(Sensor.all), each<PulsesPerTurn>(0.5, 1, 2.5, 12))
   var rng = random.new(Int(sensor) * 1000 + per_turn.units)
-  drive = Drive { legs: drive_d().legs[..4] }
+  drive = drive_d(runs: 1)
   (from, share) = (2000.0 + 2500.0 * rng.float(), 0.3 + 0.4 * rng.float())
   truth = drive.pulse_seconds(per_turn).map(time => logged(time))
   failing = truth.filter(time => (drive.state_at(seconds(time))?.rpm else 0.0) >= from)

@@ -38,10 +38,10 @@ pub fn drive_c() -> Drive {
   Drive { legs: [(3.0, idle)] + run + run + run }
 }
 
-// Three runs of 10 s, for a cabin that booms.
-pub fn drive_d() -> Drive {
+// Runs of 10 s, for a cabin that booms. Each ends with 4 s of slowing down and 2 s at idle.
+pub fn drive_d(runs: Size = 3) -> Drive {
   run: List<(F64, F64)> = [(10.0, 5500.0), (4.0, idle), (2.0, idle)]
-  Drive { legs: [(3.0, idle)] + run + run + run }
+  Drive { legs: [(3.0, idle)] + run.repeat(runs) }
 }
 
 // It's none once the drive is over.
@@ -87,10 +87,15 @@ pub fn Drive.pulses(self, tick: Int = 1) -> List<Time> {
 }
 
 // A wheel has this many even places, and gives a pulse at each one that has a tooth.
-pub fn Drive.wheel_pulses(self, places: Int, has_tooth: fn(Int) -> Bool) -> List<Time> {
+pub fn Drive.wheel_pulses(
+  self,
+  places: Int,
+  has_tooth: fn(Int) -> Bool,
+  tick: Int = 1,
+) -> List<Time> {
   var times = List<Time>()
   for index, time in @pulse_seconds(PulsesPerTurn(places)) {
-    if has_tooth(index % places) { times.push(logged(time)) }
+    if has_tooth(index % places) { times.push(logged(time, tick)) }
   }
 
   times
@@ -117,6 +122,18 @@ pub fn echoed(times: [Time], share: F64, is_failing: fn(Time) -> Bool) -> List<T
   }
 
   heard
+}
+
+// Drive D's pulses, with some written twice, and a silence of six pulses after some others.
+pub fn with_losses(dropouts: Int, repeats: Int) -> List<Time> {
+  var times = List<Time>()
+  for index, time in drive_d().pulses() {
+    (stretch, place) = (index / 400, index % 400)
+    if not (stretch < dropouts and 100 <= place < 106) { times.push(time) }
+    if stretch < repeats and place == 300 { times.push(time) }
+  }
+
+  times
 }
 
 // The meter is started `delay` seconds after the tachometer.

@@ -84,7 +84,7 @@ fn expect_both_ends(seed: u32) {
   var rng = random.new(seed)
   (from, to) = (6.0 + 3.0 * rng.float(), 11.0 + 3.0 * rng.float())
   for per_turn in sensors {
-    truth = record(Drive { legs: drive_d().legs[..4] }, per_turn, 0.1 * rng.float(), edit rng)
+    truth = record(drive_d(runs: 1), per_turn, 0.1 * rng.float(), edit rng)
     heard = if rng.chance(0.5) {
       thinned(truth, time => from <= seconds(time) <= to)
     } else {
