@@ -4,22 +4,16 @@ import markup
 import test_tabs { BrowserTab, css, open_tab, wait }
 import ./helpers/charts { curve_chart, drawn_at, read_path }
 import ./helpers/drive_m {
-  at_2350, cells_n, eight_levels, eight_loud_levels, eight_seats, enter_drive, noise_m, noise_n,
-  noise_with, open_m, patchy_noise,
+  at_2350, cells_n, eight_levels, eight_loud_levels, eight_seats, enter_drive, heading, noise_m,
+  noise_n, noise_with, noise_with_rear, open_m, patchy_noise,
 }
-import ./helpers/page { exported, go_to, headline, keep_shown, legend, old_boom, set_offset }
+import ./helpers/page {
+  compared_at, csv_rows, explained, exported, go_to, headline, keep_shown, legend, old_boom,
+  set_offset,
+}
 import ./helpers/rig { open_curve }
 
 with test_tabs
-
-// The CSV's rows, without its heading.
-fn rows(tab: BrowserTab) -> List<List<Text>> { csv.rows(exported(tab, "Export CSV"), ',')[1..] }
-
-// The level, before_db and change_db in the band that has this center.
-fn compared_at(tab: BrowserTab, center: Int) -> Text {
-  row = rows(tab).first_where(it => it[2] == "{center}") else return "no such band"
-  "{row[3]},{row[row.size - 2]},{row[row.size - 1]}"
-}
 
 fn in_svg(words: Str) -> Text {
   escaped: Html = "{words}"
@@ -28,7 +22,7 @@ fn in_svg(words: Str) -> Text {
 
 // Each row's center and before_db.
 fn before_column(tab: BrowserTab) -> List<(Text, Text)> {
-  rows(tab).map(row => (row[2], row[row.size - 2]))
+  csv_rows(tab).map(row => (row[2], row[row.size - 2]))
 }
 
 test "the CSV keeps its rows and its cells, and ends with the level before and the change" {
@@ -50,13 +44,13 @@ test "a damper that takes 8 dB off Rear's boom shows in that band alone" {
   set_time_limit(120s)
   tab = open_m()
   keep_shown(tab, "Rear")
-  expect rows(tab).all(row => row.last() == "0.00")
+  expect csv_rows(tab).all(row => row.last() == "0.00")
   tab.click("New drive")
   enter_drive(tab, noise_n())
   tab.type("Show", "Rear")
   expect compared_at(tab, 2350) == "79.24,87.24,-8.00"
     and compared_at(tab, 3250) == "75.24,75.24,0.00"
-  expect rows(tab).count(row => row.last() != "0.00") == 1
+  expect csv_rows(tab).count(row => row.last() != "0.00") == 1
   expect exported(tab, "Save picture").contains(">{in_svg(at_2350("8.0 dB quieter"))}<")
 }
 
@@ -77,6 +71,31 @@ test "with all microphones shown, the cabin averages are compared before they're
   expect tab.copied() == sheet.replace(",", "\t")
   expect headline(tab) == "The cabin booms at 4,150 rpm, at Driver"
   expect old_boom(tab) == at_2350("6.8 dB quieter")
+}
+
+test "levels below zero are compared as any others are, and written as plain numbers" {
+  set_time_limit(120s)
+  tab = open_m(
+    noise_with(heading, it => it.cells.map(cell => "{(cell.to_float() else 0.0) - 100.0}"))
+  )
+  tab.click("Keep as before")
+  expect headline(tab) == "The cabin booms at 2,350 rpm, at Rear"
+  expect explained(tab).contains("reaches -12.8 dB there")
+  expect exported(tab, "Export CSV")
+    .contains("\n2300,2400,2350,-17.25,-28.76,-26.76,-12.76,-17.25,0.00\r")
+}
+
+test "a curve that lacks a run is kept without it, at any Band width" {
+  set_time_limit(120s)
+  tab = open_m(noise_with_rear(it => if it.run == 2 { "" } else { none }))
+  keep_shown(tab, "Rear")
+  expect explained(tab)
+    == "Measured in only 2 of 3 runs, it reaches 86.0 dB there, and stands 12.0 dB above its surroundings."
+  tab.type("Band width", "200")
+  enter_drive(tab, noise_m())
+  tab.type("Show", "Rear")
+  expect compared_at(tab, 2300) == "84.05,82.81,1.24"
+  expect old_boom(tab) == "At 2,300 rpm, where it boomed before, it's now 1.2 dB louder."
 }
 
 test "runs, microphones and the offset change only the current curve" {
@@ -108,7 +127,7 @@ test "at another Band width, the kept curve is what its own drive gives there" {
   tab = open_m(patchy_noise())
   tab.type("Show", choice)
   tab.type("Band width", width)
-  own = rows(tab).map(row => (row[2], row[3]))
+  own = csv_rows(tab).map(row => (row[2], row[3]))
   tab.type("Band width", "100")
   tab.click("Keep as before")
   enter_drive(tab, noise_n())
@@ -182,7 +201,7 @@ test "keeping, replacing and forgetting change nothing of the current drive" {
 
 // Its levels, its findings, its peaks, and all that's saved of it.
 fn drive_seen(tab: BrowserTab) -> List<Text> {
-  rows(tab).flat_map(row => row[..6])
+  csv_rows(tab).flat_map(row => row[..6])
     + tab.texts(css(".stage small, .finding, .peaks td"))
     + [tab.stored(:session, "project") else panic("it's saved")]
 }
@@ -245,10 +264,10 @@ fn are_apart(tab: BrowserTab, upper: Str, lower: Str) -> Bool {
 test "a kept curve that's 20 dB above eight microphones isn't cut off, and fits a phone" {
   set_time_limit(240s)
   name = each("Boot", "Boot_".repeat(12))
-  heading = eight_seats.replace("Boot", name)
-  tab = open_m(noise_with(heading, eight_loud_levels))
+  seats = eight_seats.replace("Boot", name)
+  tab = open_m(noise_with(seats, eight_loud_levels))
   keep_shown(tab, name)
-  enter_drive(tab, noise_with(heading, eight_levels))
+  enter_drive(tab, noise_with(seats, eight_levels))
   expect drawn_at(tab, ".earlier", 4450.0) == "128.0" and tab.count(css(".area path.seat")) == 8
   tab.resize(360, 740)
   for choice in ["All microphones", "Driver", name] {

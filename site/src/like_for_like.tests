@@ -4,7 +4,9 @@ import test_tabs { BrowserTab, css, wait }
 import ./helpers/drive_m {
   at_2350, cells_n, eight_levels, eight_seats, enter_drive, noise_m, noise_with, open_m,
 }
-import ./helpers/page { exported, keep_shown, old_boom, picture_words, warnings }
+import ./helpers/page {
+  compared_at, exported, keep_shown, legend, old_boom, picture_words, warnings,
+}
 
 with test_tabs
 
@@ -76,6 +78,30 @@ test "a log's only microphone matches any single one, and no average of several"
   keep_shown(tab, "Cabin average")
   enter_drive(tab, only)
   expect_unlike(tab, "Driver, Front and Rear", "a single microphone")
+}
+
+test "a kept cabin average of one microphone keeps its name, and matches a log's only one" {
+  set_time_limit(120s)
+  tab = open_m()
+  for name in ["Driver", "Front"] { tab.click(name) }
+  sheet = exported(tab, "Export CSV")
+  expect sheet.contains(",cabin_db,Rear_db\r") and sheet.contains(",2350,87.24,87.24\r")
+  tab.click("Keep as before")
+  wait(1s)
+  tab.reload()
+  enter_drive(tab, noise_with("time,Rear", it => it.cells[2..]))
+  expect legend(tab).has("Before, cabin average") and warnings(tab).is_empty()
+  expect_alike(tab, at_2350("the same"))
+}
+
+test "names that differ only in their case aren't alike, though the CSV still compares them" {
+  set_time_limit(120s)
+  tab = open_m()
+  keep_shown(tab, "Rear")
+  enter_drive(tab, noise_m("time,Driver,Front,rear"))
+  tab.type("Show", "rear")
+  expect_unlike(tab, "Rear", "rear")
+  expect compared_at(tab, 2350) == "87.24,87.24,0.00"
 }
 
 test "a cabin average that was saved without its names goes by their count" {

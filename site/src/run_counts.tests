@@ -1,24 +1,15 @@
 // How many runs saw a boom is what says whether to trust it.
 import test_tabs { BrowserTab, css }
-import ./helpers/drive_m { noise_with_rear, open_m }
+import ./helpers/drive_m { noise_overloaded, open_m }
 import ./helpers/drives { Drive, drive_d, idle, like_a_cabin, noise_text, pulse_text }
 import ./helpers/page { explained, headline, open_with, picture_words, set_offset }
 
 with test_tabs
 
-// Rear overloads at its boom in these runs.
-fn open_overloaded(runs: [Int]) -> BrowserTab {
-  open_m(noise_with_rear(it => if runs.has(it.run) and 2300.0 <= it.rpm < 2400.0 {
-    "OVL"
-  } else {
-    none
-  }))
-}
-
 test "a boom that a microphone overloaded at gives the runs that measured it" {
   set_time_limit(120s)
   (overloaded, count) = each<(List<Int>, Text)>(([2, 3], "1 of 3"), ([2], "2 of 3"))
-  tab = open_overloaded(overloaded)
+  tab = open_m(noise_overloaded(runs: overloaded))
   expect explained(tab).starts_with(
     "Measured in only {count} runs, it reaches 86.0 dB there, and stands 10.8 dB above its surroundings."
   )
@@ -57,7 +48,7 @@ test "so does a boom that only one run climbed as far as" {
 test "whichever runs are lost, unticked or shown, each count is of the runs that measured the boom" {
   set_time_limit(240s)
   overloaded = each<List<Int>>([], [1], [3], [1, 2])
-  tab = open_overloaded(overloaded)
+  tab = open_m(noise_overloaded(runs: overloaded))
   unticked = each<List<Int>>([], [1])
   for run in unticked { tab.click("Average run {run}") }
   accepted = [1, 2, 3].filter(run => not unticked.has(run))

@@ -44,6 +44,11 @@ pub fn noise_with_rear(change: fn(Moment) -> Text?) -> Text {
   noise_with(heading, it => it.cells[..2] + [change(it) else it.cells[2]])
 }
 
+// Rear overloads at its boom in these runs.
+pub fn noise_overloaded(runs: [Int]) -> Text {
+  noise_with_rear(it => if runs.has(it.run) and 2300.0 <= it.rpm < 2400.0 { "OVL" } else { none })
+}
+
 // Drive N is the same, but Rear's boom is 8 dB quieter.
 pub fn cells_n(moment: Moment) -> List<Text> {
   if moment.run == 0 or not (2300.0 <= moment.rpm < 2400.0) { return moment.cells }

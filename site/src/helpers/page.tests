@@ -1,4 +1,5 @@
 // Works the page and reads it back, whichever recording a test gives it.
+import csv
 import test_tabs { BrowserTab, css, open_tab, wait }
 import ../project { LogKind }
 
@@ -74,6 +75,15 @@ pub fn exported(tab: BrowserTab, button: Str) -> Text {
   earlier = tab.downloads().size
   tab.click(button)
   tab.downloads()[earlier].text()
+}
+
+// The CSV's rows, without its heading.
+pub fn csv_rows(tab: BrowserTab) -> List<List<Text>> { csv.rows(exported(tab, "Export CSV"), ',')[1..] }
+
+// The level, before_db and change_db in the band that has this center.
+pub fn compared_at(tab: BrowserTab, center: Int) -> Text {
+  row = csv_rows(tab).first_where(it => it[2] == "{center}") else return "no such band"
+  "{row[3]},{row[row.size - 2]},{row[row.size - 1]}"
 }
 
 // The picture's lines of text, one after another, so that it doesn't matter where they break.
