@@ -17,6 +17,7 @@ import ./pipeline/slowdowns { find_slowdowns }
 import ./pipeline/speed
 import ./pipeline/sweeps { cut }
 import ./pipeline/teeth { find_miscount }
+import ./pipeline/turns { cycle_of }
 import ./pipeline/units { Offset }
 import ./session
 
@@ -37,7 +38,7 @@ pub live noise_log = logs.read_noise(@noise_source.text, @noise_source.unit)
 pub live pulse_log = logs.read_pulses(@pulse_source.text, @pulse_source.unit)
 pub live mended = pulses.mend(@pulse_log.rows)
 pub live losses = count_losses(@pulse_log.rows, @mended.repairs)
-pub live jumps = find_jumps(@pulse_log.rows, @mended, speed.cycle_of(@pulses_per_turn))
+pub live jumps = find_jumps(@pulse_log.rows, @mended, cycle_of(@pulses_per_turn))
 pub live miscount = find_miscount(@pulse_log.rows, @mended.repairs, @pulses_per_turn)
 pub live trace = speed.measure(@mended, @pulses_per_turn, @window)
 live slowdowns = find_slowdowns(@mended, @pulses_per_turn)

@@ -2,7 +2,7 @@
 import test_tabs { BrowserTab }
 import ./helpers/drives { Drive, drive_d, idle, open_drive_d, with_losses }
 import ./helpers/page { exported, go_to, pulse_warnings, status, warnings }
-import ./pipeline/speed { PulsesPerTurn }
+import ./pipeline/turns { PulsesPerTurn }
 
 with test_tabs
 

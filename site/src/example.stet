@@ -1,7 +1,7 @@
 // Makes up a test drive, so that the page has something to show and the tests have a recording
 // whose truth is known. It has all the troubles that the stages are there to deal with.
 import random
-import ./pipeline/speed { PulsesPerTurn }
+import ./pipeline/turns { PulsesPerTurn }
 
 // Both logs begin with this, so the page can tell if either is still in use.
 pub const remark = "# A made-up example"

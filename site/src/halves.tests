@@ -1,8 +1,10 @@
 // An ignition pickup can give a half in the pulses per turn.
 import test_tabs { css, wait }
-import ./helpers/drives { Drive, drive_d, idle, logged, loud_when_slowing, noise_text, open_drive_d, pulse_text, smoothings }
+import ./helpers/drives {
+  Drive, drive_d, idle, logged, loud_when_slowing, noise_text, open_drive_d, pulse_text, smoothings,
+}
 import ./helpers/page { enter, enter_offset, exported, go_to, headline, open_with, status }
-import ./pipeline/speed { PulsesPerTurn }
+import ./pipeline/turns { PulsesPerTurn }
 
 with test_tabs
 

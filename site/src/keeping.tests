@@ -1,8 +1,13 @@
 // Keeping and forgetting a curve, on drives M and N.
 import test_tabs { BrowserTab, css, open_tab, wait }
-import ./helpers/drive_m { at_2350, eight_levels, eight_seats, enter_drive, noise_m, noise_n, noise_with, noise_with_rear, open_m, pulses_m }
+import ./helpers/drive_m {
+  at_2350, eight_levels, eight_seats, enter_drive, noise_m, noise_n, noise_with, noise_with_rear,
+  open_m, pulses_m,
+}
 import ./helpers/drives { drive_d, pulse_text }
-import ./helpers/page { go_to, headline, keep_shown, old_boom, open_with, set_offset, status, type_on, warnings }
+import ./helpers/page {
+  go_to, headline, keep_shown, old_boom, open_with, set_offset, status, type_on, warnings,
+}
 
 with test_tabs
 

@@ -3,7 +3,7 @@ import random
 import ./helpers/drives { Drive, idle, logged, loud_when_slowing, runs_at, smoothings }
 import ./pipeline/pulses { Mended }
 import ./pipeline/runs { Verdict }
-import ./pipeline/speed { PulsesPerTurn, cycle_of }
+import ./pipeline/turns { PulsesPerTurn, cycle_of }
 import ./pipeline/units { Offset, Time }
 
 // How a tachometer writes its log. `tick` is in microseconds.

@@ -1,6 +1,8 @@
 // Ticks and Show, on drive M.
 import test_tabs { BrowserTab, css, wait }
-import ./helpers/drive_m { heading, noise_m, noise_with, noise_with_rear, open_m, patchy_noise, pulses_m }
+import ./helpers/drive_m {
+  heading, noise_m, noise_with, noise_with_rear, open_m, patchy_noise, pulses_m,
+}
 import ./helpers/page { exported, go_to, headline, open_with, status, type_on, warnings }
 import ./project
 

@@ -4,7 +4,7 @@ import random
 import test_tabs
 import ./helpers/drives { drive_d, open_drive_d }
 import ./helpers/page { enter, go_to, open_with, pulse_warnings, status, warnings }
-import ./pipeline/speed { PulsesPerTurn }
+import ./pipeline/turns { PulsesPerTurn }
 
 with test_tabs
 

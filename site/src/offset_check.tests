@@ -2,7 +2,9 @@
 import random
 import test_tabs { BrowserTab, css, open_tab, wait }
 import ./helpers/drives { Drive, booming, drive_d, idle, noise_text, pulse_text }
-import ./helpers/page { enter, exported, go_to, headline, offset_field, open_with, status, warnings }
+import ./helpers/page {
+  enter, exported, go_to, headline, offset_field, open_with, status, warnings,
+}
 import ./pipeline/units { seconds }
 import ./project { LogKind }
 

@@ -5,8 +5,9 @@ import ./pipeline/bands { Width }
 import ./pipeline/logs { TimeUnit }
 import ./pipeline/peaks { LeastProminence }
 import ./pipeline/runs { Choice, Tolerance }
-import ./pipeline/speed { PulsesPerTurn, WindowMillis }
+import ./pipeline/speed { WindowMillis }
 import ./pipeline/sweeps { LeastRise }
+import ./pipeline/turns { PulsesPerTurn }
 import ./pipeline/units { Offset }
 import ./selection { Selection, Showing }
 

@@ -2,7 +2,10 @@
 import random
 import test_tabs { BrowserTab, css, open_tab }
 import ./example
-import ./helpers/drives { Drive, drive_a, drive_b, drive_c, like_a_cabin, loud_when_slowing, noise_text, pulse_text, runs_at, smoothings }
+import ./helpers/drives {
+  Drive, drive_a, drive_b, drive_c, like_a_cabin, loud_when_slowing, noise_text, pulse_text,
+  runs_at, smoothings,
+}
 import ./helpers/page { enter_offset, exported, go_to, headline, open_with, warnings }
 import ./pipeline/logs
 import ./pipeline/pulses

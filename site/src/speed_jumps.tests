@@ -3,9 +3,11 @@
 import random
 import test_tabs { BrowserTab, open_tab }
 import ./helpers/drive_m { noise_m }
-import ./helpers/drives { Drive, drive_d, echoed, logged, open_drive_d, pulse_text, smoothings, thinned }
+import ./helpers/drives {
+  Drive, drive_d, echoed, logged, open_drive_d, pulse_text, smoothings, thinned,
+}
 import ./helpers/page { go_to, headline, open_with, pulse_warnings, set_offset, status, warnings }
-import ./pipeline/speed { PulsesPerTurn }
+import ./pipeline/turns { PulsesPerTurn }
 import ./pipeline/units { seconds }
 
 with test_tabs

@@ -4,8 +4,9 @@ import ../pipeline/logs { Measurement }
 import ../pipeline/pulses { Mended }
 import ../pipeline/runs { Run }
 import ../pipeline/slowdowns { find_slowdowns }
-import ../pipeline/speed { PulsesPerTurn, WindowMillis }
+import ../pipeline/speed { WindowMillis }
 import ../pipeline/sweeps
+import ../pipeline/turns { PulsesPerTurn }
 import ../pipeline/units { Offset, Time }
 import ./page { enter, enter_offset, open_with }
 

@@ -78,7 +78,9 @@ pub fn exported(tab: BrowserTab, button: Str) -> Text {
 }
 
 // The CSV's rows, without its heading.
-pub fn csv_rows(tab: BrowserTab) -> List<List<Text>> { csv.rows(exported(tab, "Export CSV"), ',')[1..] }
+pub fn csv_rows(tab: BrowserTab) -> List<List<Text>> {
+  csv.rows(exported(tab, "Export CSV"), ',')[1..]
+}
 
 // The level, before_db and change_db in the band that has this center.
 pub fn compared_at(tab: BrowserTab, center: Int) -> Text {

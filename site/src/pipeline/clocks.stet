@@ -4,7 +4,8 @@
 import ./fitting { Sums }
 import ./logs { Measurement }
 import ./pulses { Mended }
-import ./speed { PulsesPerTurn, Reading, Trace, WindowMillis }
+import ./speed { Reading, Trace, WindowMillis }
+import ./turns { PulsesPerTurn }
 import ./units { Offset, micros_per_second }
 
 // `fit` is the share of the level's variation that the engine explains at `offset`, from 0 to 1.

@@ -1,7 +1,7 @@
 // Finds where the mended pulses change speed as no engine can. Mending follows the usual gap, so
 // it can't tell a fault that lasts from another speed.
 import ./pulses { Mended, Pulse, find_tick }
-import ./speed { Cycle }
+import ./turns { Cycle }
 import ./units { Time, micros_per_second }
 
 // The speed has to be settled for this many pulses on each side of a jump.

@@ -1,7 +1,7 @@
 import random
 import ../helpers/drives { Drive, drive_d, echoed, idle, logged, thinned }
 import ./pulses { mend, unmended }
-import ./speed { PulsesPerTurn, cycle_of }
+import ./turns { PulsesPerTurn, cycle_of }
 import ./units { seconds }
 
 fn jumps_in(times: [Time], per_turn: PulsesPerTurn = 2) -> List<Time> {

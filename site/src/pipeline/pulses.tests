@@ -1,6 +1,6 @@
 import random
 import ../helpers/drives { Drive, idle }
-import ./speed { PulsesPerTurn }
+import ./turns { PulsesPerTurn }
 
 // Sixty pulses, 10 ms apart.
 fn steady() -> List<Time> { List.filled_by(60, index => index * 10_000) }

@@ -1,9 +1,9 @@
 // Stage 3 turns pulses into engine speed, and says when that was surely rising.
 import ./pulses { Mended, Pulse }
 import ./slowdowns { find_trails }
+import ./turns { Cycle, PulsesPerTurn, cycle_of }
 import ./units { Rpm, Time, micros_per_second }
 
-pub type PulsesPerTurn = Decimal(1) where 0.5 <= it <= 3600 and it.units % 5 == 0
 pub type WindowMillis = Int where 50 <= it <= 1000
 
 // A reading is a mean over its window, so it hears of a slowdown late. A moment only counts as
@@ -14,9 +14,6 @@ const margin = 2
 // enough of a clear slowdown for the rest to go unseen, and that rest may be this far away.
 const longest_safe_hole = micros_per_second / 10
 const blind_reach = micros_per_second / 2
-
-// The fewest pulses that make whole turns. That's one turn, or two if there's a half.
-pub data Cycle { pulses: Int, turns: Int } where 1 <= pulses <= 7200 and 1 <= turns <= 2
 
 // The mean speed over a window, which has `time` in its middle.
 pub data Reading {
@@ -39,14 +36,6 @@ pub type Trace {
   claim every later in 0..@readings.size {
     every earlier in 0..later { @readings[earlier].time < @readings[later].time }
   }
-
-pub fn cycle_of(per_turn: PulsesPerTurn) -> Cycle {
-  claim result.pulses * 10 == per_turn.units * result.turns
-  claim result.turns == 1 or per_turn.units % 10 != 0
-
-  turns = if per_turn.units % 10 == 0 { 1 } else { 2 }
-  Cycle { pulses: per_turn.units * turns / 10, turns }
-}
 
 // Each window is a whole number of turns, so that unevenly spaced teeth cancel out.
 pub fn measure(mended: Mended, per_turn: PulsesPerTurn, window: WindowMillis) -> Trace {

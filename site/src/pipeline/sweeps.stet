@@ -2,7 +2,8 @@
 import ./logs { Measurement }
 import ./pulses { Mended }
 import ./slowdowns { Slowdown }
-import ./speed { PulsesPerTurn, Reading, Trace, WindowMillis }
+import ./speed { Reading, Trace, WindowMillis }
+import ./turns { PulsesPerTurn }
 import ./units { Level, Offset, Rpm, Time, micros_per_second }
 
 pub type LeastRise = Int where 100 <= it <= 5000

@@ -1,7 +1,7 @@
 // Spots a wheel that was entered by the pulses that it gives. Mending fills in its missing teeth
 // and removes extra ones, so a turn then has another number of pulses, and every speed is out.
 import ./pulses { Fault, Repair }
-import ./speed { PulsesPerTurn, cycle_of }
+import ./turns { PulsesPerTurn, cycle_of }
 import ./units { Time }
 
 // A bounce on every pulse recurs after two, so fewer than this say nothing of the wheel.

@@ -3,7 +3,7 @@ import icons { Icon }
 import ../analysis
 import ../obstacles { Obstacle }
 import ../pipeline/runs { Run }
-import ../pipeline/speed { PulsesPerTurn }
+import ../pipeline/turns { PulsesPerTurn }
 import ../session
 import ../wording
 
