@@ -4,9 +4,8 @@ import ./glimpses {
   Glimpse, are_in_order, coarsest_tick, find_edge, rebound, ripple_of, rounding, sound_ripple,
   take_glimpses, without_spikes,
 }
-import ./pulses { Mended, Repair, find_tick }
-import ./speed { BlindSpot }
-import ./turns { Cycle, PulsesPerTurn, cycle_of }
+import ./pulses { Mended, find_tick }
+import ./turns { PulsesPerTurn, cycle_of }
 import ./units { Time, micros_per_second }
 
 const shortest_slowdown = micros_per_second / 2
@@ -21,10 +20,6 @@ const least_slow_loss = 42.0
 
 // How far a slowdown's surroundings reach on each side.
 const reach = 3 * micros_per_second
-
-// A trail ends with a whole glimpse, which takes it past that reach. From 450 rpm up that's by less
-// than 0.3 s, but a crawling shaft's glimpse can be of any length.
-const longest_trail = reach + 300_000
 
 // The climb beside a slowdown goes on while it gains this many rpm in this long. That's the slowest
 // climb and the longest pause that a sweep can have.
@@ -94,29 +89,6 @@ pub fn find_slowdowns(mended: Mended, per_turn: PulsesPerTurn) -> List<Slowdown>
   }
 
   found
-}
-
-// A hole can hide so much of a slowdown that the rest isn't found, however far that trails on. So
-// this gives the stretch around each hole in which the speed isn't seen to rise. A fall that goes
-// on out of reach lowers a reading at every smoothing.
-pub fn find_trails(mended: Mended, cycle: Cycle, holes: [Repair]) -> List<BlindSpot> {
-  claim result.size == holes.size and every index, trail in result {
-    holes[index].from - 3_300_000 <= trail.from and trail.to <= holes[index].to + 3_300_000
-  }
-
-  if holes.is_empty() { return [] }
-  glimpses = take_glimpses(mended, cycle)
-  speeds = without_spikes(glimpses)
-  holes.map(hole => {
-    earliest = glimpses.partition_point(it => it.to <= hole.from - reach)
-    before = glimpses.partition_point(it => it.to <= hole.from)
-    after = glimpses.partition_point(it => it.from < hole.to)
-    latest = glimpses.partition_point(it => it.from < hole.to + reach)
-    from = follow_fall(speeds[earliest..before], -1).map(at => glimpses[earliest + at].from)
-      else hole.from
-    to = follow_fall(speeds[after..latest], 1).map(at => glimpses[after + at].to) else hole.to
-    BlindSpot { from: max(from, hole.from - longest_trail), to: min(to, hole.to + longest_trail) }
-  })
 }
 
 // A fall lasts until the speed rebounds, or the log ends.
@@ -252,22 +224,6 @@ fn follow_climb(glimpses: [Glimpse], speeds: [F64], start: Size, direction: Int)
   }
 
   Size(far_end)
-}
-
-// Walks back up a fall from the last speed, or on down it from the first, until the speed rebounds.
-// It returns the position of the fall's edge, or none if there are no speeds.
-fn follow_fall(speeds: [F64], direction: Int) -> Size? {
-  if speeds.is_empty() { return none }
-  var far_end: Int = if direction < 0 { speeds.size - 1 } else { 0 }
-  var index = far_end + direction
-  while 0 <= index < speeds.size {
-    loss = F64(direction) * (speeds[far_end] - speeds[index])
-    if loss <= -rebound(speeds[far_end]) { break }
-    if loss > 0.0 { far_end = index }
-    index += direction
-  }
-
-  find_edge(speeds, Size(far_end), direction, rounding(speeds[far_end], coarsest_tick))
 }
 
 spec fn is_fall(fall: Fall, glimpses: [Glimpse], speeds: [F64]) -> Bool {

@@ -1,6 +1,6 @@
 // Stage 3 turns pulses into engine speed, and says when that was surely rising.
+import ./blind_spots { BlindSpot, Trail, blind_spot_around, find_holes, find_trails }
 import ./pulses { Mended, Pulse }
-import ./slowdowns { find_trails }
 import ./turns { Cycle, PulsesPerTurn, cycle_of }
 import ./units { Rpm, Time, micros_per_second }
 
@@ -10,11 +10,6 @@ pub type WindowMillis = Int where 50 <= it <= 1000
 // rising if this many steps on each side of it rise too.
 const margin = 2
 
-// Restored pulses give the mean speed over a hole, but not its shape. A hole this long can hide
-// enough of a clear slowdown for the rest to go unseen, and that rest may be this far away.
-const longest_safe_hole = micros_per_second / 10
-const blind_reach = micros_per_second / 2
-
 // The mean speed over a window, which has `time` in its middle.
 pub data Reading {
   time: Time,
@@ -23,15 +18,11 @@ pub data Reading {
   follows_gap: Bool = false,
 }
 
-// A stretch in which the engine may have slowed down, whatever the readings show.
-pub data BlindSpot { from: Int, to: Int }
-
 // Step `i` of a trace is the straight line from reading `i` to the next.
 pub type Trace {
   pub readonly readings: List<Reading>,
   pub readonly blind_spots: List<BlindSpot> = [],
-  // Where a slowdown that began or ended in a blind spot may have gone on.
-  pub readonly trails: List<BlindSpot> = [],
+  pub readonly trails: List<Trail> = [],
 }
   claim every later in 0..@readings.size {
     every earlier in 0..later { @readings[earlier].time < @readings[later].time }
@@ -106,11 +97,12 @@ pub fn measure(mended: Mended, per_turn: PulsesPerTurn, window: WindowMillis) ->
     (start, follows_gap) = (index, rpm is none)
   }
 
-  long_holes =
-    mended.repairs.filter(it => it.fault is :missed(_) and it.to - it.from >= longest_safe_hole)
-  blind_spots =
-    long_holes.map(it => BlindSpot { from: it.from - blind_reach, to: it.to + blind_reach })
-  Trace { readings, blind_spots, trails: find_trails(mended, cycle, long_holes) }
+  long_holes = find_holes(mended)
+  Trace {
+    readings,
+    blind_spots: long_holes.map(blind_spot_around),
+    trails: find_trails(mended, cycle, long_holes),
+  }
 }
 
 // The step that `time` is on, whether or not that's a gap.

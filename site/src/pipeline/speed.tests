@@ -85,7 +85,7 @@ test "a hole's trail reaches about 3 s, however slowly the shaft turns" {
   (gap, reach) = each((125_000, 3_000_000), (130_000, 3_120_000), (2_500_000, 3_300_000))
   logged: List<Time> = List.filled_by(100, index => index * gap)
   expect measured(logged[..50] + logged[51..]).trails
-    == [BlindSpot { from: logged[49] - reach, to: logged[51] + reach }]
+    == [Trail { from: logged[49] - reach, to: logged[51] + reach }]
 }
 
 test "the speed between two readings is on the line between them" {
