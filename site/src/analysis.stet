@@ -10,6 +10,7 @@ import ./pipeline/curve { Point }
 import ./pipeline/jumps { find_jumps }
 import ./pipeline/logs
 import ./pipeline/losses { count_losses }
+import ./pipeline/noise { read_noise }
 import ./pipeline/peaks { find_peaks }
 import ./pipeline/pulses
 import ./pipeline/runs { Run, assess, heard_by, rate }
@@ -34,7 +35,7 @@ live least_prominence = session.project.settings.least_prominence
 live unticked = session.project.selection.unticked
 pub live showing = session.project.selection.showing
 
-pub live noise_log = logs.read_noise(@noise_source.text, @noise_source.unit)
+pub live noise_log = read_noise(@noise_source.text, @noise_source.unit)
 pub live pulse_log = logs.read_pulses(@pulse_source.text, @pulse_source.unit)
 pub live mended = pulses.mend(@pulse_log.rows)
 pub live losses = count_losses(@pulse_log.rows, @mended.repairs)
@@ -114,7 +115,7 @@ pub live offset_origin = if @own_offset is not none {
 // Neither log can be read where it is, but both could be in the other's place.
 pub live are_logs_swapped = @noise_log.rows.is_empty()
   and @pulse_log.rows.is_empty()
-  and not logs.read_noise(@pulse_source.text, @pulse_source.unit).rows.is_empty()
+  and not read_noise(@pulse_source.text, @pulse_source.unit).rows.is_empty()
   and not logs.read_pulses(@noise_source.text, @noise_source.unit).rows.is_empty()
 
 pub live slowest_rpm = @trace.readings.map(reading => Int(reading.rpm)).min()

@@ -2,6 +2,7 @@ import ./pipeline/bands
 import ./pipeline/clocks
 import ./pipeline/curve
 import ./pipeline/logs
+import ./pipeline/noise { read_noise }
 import ./pipeline/peaks
 import ./pipeline/pulses
 import ./pipeline/runs
@@ -18,7 +19,7 @@ test "the stages recover the speeds, runs and booms that the example was made fr
   mended = example_pulses()
   trace = speed.measure(mended, pulses_per_turn, 200)
   slowdowns = find_slowdowns(mended, pulses_per_turn)
-  noise = logs.read_noise(noise_log(), :seconds).rows
+  noise = read_noise(noise_log(), :seconds).rows
   found = runs.assess(trace, slowdowns, sweeps.cut(trace, 1000), noise, 3_200_000, 25, [])
   expect found.map(run => run.verdict)
     == [:comparable, :comparable, :hesitates, :comparable, :comparable, :too_fast, :comparable]
@@ -39,7 +40,7 @@ test "the boom is still found if the pulses are only timed to a millisecond" {
   mended = pulses.mend(coarse)
   trace = speed.measure(mended, pulses_per_turn, 200)
   slowdowns = find_slowdowns(mended, pulses_per_turn)
-  noise = logs.read_noise(noise_log(), :seconds).rows
+  noise = read_noise(noise_log(), :seconds).rows
   offset =
     clocks.estimate(mended, pulses_per_turn, noise)?.offset else panic("the logs can be aligned")
   expect units.seconds(offset).is_near(meter_delay, 0.1)

@@ -7,7 +7,7 @@ import ./helpers/drives {
   runs_at, smoothings,
 }
 import ./helpers/page { enter_offset, exported, go_to, headline, open_with, warnings }
-import ./pipeline/logs
+import ./pipeline/noise { read_noise }
 import ./pipeline/pulses
 
 const hesitates = "Hesitates on the way up"
@@ -52,7 +52,7 @@ test "the example's third run hesitates and is unticked, at every smoothing" wit
 
 test "no run of the example has a sample from its lift-off, at any smoothing" {
   mended = example.example_pulses()
-  noise = logs.read_noise(example.noise_log(), :seconds).rows
+  noise = read_noise(example.noise_log(), :seconds).rows
   for window in smoothings {
     runs = runs_at(window, mended, noise, offset: 3_200_000)
     expect not runs[2].samples.is_empty()

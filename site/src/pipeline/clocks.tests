@@ -1,11 +1,12 @@
 import random
 import ../example { example_pulses }
 import ../helpers/drives { Drive, idle, like_a_cabin, logged }
+import ./noise { read_noise }
 import ./speed { trace_of }
 
 // The example's noise between two of its own seconds, on a clock that reads `ahead` more.
 fn noise_between(from: Int, to: Int, ahead: Int = 0) -> List<Measurement> {
-  logs.read_noise(example.noise_log(), :seconds).rows
+  read_noise(example.noise_log(), :seconds).rows
     .filter(row => from * 1_000_000 <= row.time <= to * 1_000_000)
     .map(row => Measurement { ..row, time: row.time + ahead })
 }
