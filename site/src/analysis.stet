@@ -3,11 +3,11 @@
 import ./keeping
 import ./obstacles { Obstacle }
 import ./pipeline/bands
-import ./pipeline/before { Before, Compared, Microphones, compare, record, widen }
 import ./pipeline/cabin { Seat }
 import ./pipeline/clocks
 import ./pipeline/curve { Point }
 import ./pipeline/jumps { find_jumps }
+import ./pipeline/kept { Compared, KeptCurve, Recording, Subject, compare, record, widen }
 import ./pipeline/logs
 import ./pipeline/losses { count_losses }
 import ./pipeline/noise { read_noise }
@@ -89,8 +89,8 @@ pub live charted_points = widen(@points, @before_points, @band_width)
 
 pub live comparison = keeping.kept.map(
   kept => compare(
-    Compared { microphones: shown_microphones(), points: @points },
-    Compared { microphones: kept.microphones(), points: @before_points },
+    Compared { subject: shown_subject(), points: @points },
+    Compared { subject: kept.subject, points: @before_points },
     @least_prominence,
   )
 )
@@ -125,29 +125,25 @@ pub live fastest_rpm = @trace.readings.map(reading => Int(reading.rpm)).max()
 pub live obstacle = find_obstacle()
 
 // The curve that `points` has, in the form in which it's kept.
-pub fn as_before() -> Before {
-  is_example = session.project.uses_example()
-  if @every_seat.is_empty() {
-    return Before { subject: :only_microphone, recordings: [record(@runs)], is_example }
+pub fn curve_to_keep() -> KeptCurve {
+  recordings: List<Recording> = if @every_seat.is_empty() {
+    [record(@runs)]
+  } else if @shown_seat is some(seat) {
+    [record(@heard[seat.column])]
+  } else {
+    @seats.map(seat => record(@heard[seat.column]))
   }
 
-  if @shown_seat is some(seat) {
-    recording = record(@heard[seat.column])
-    return Before { subject: :microphone(seat.name), recordings: [recording], is_example }
-  }
-
-  Before {
-    subject: :cabin,
-    recordings: @seats.map(seat => record(@heard[seat.column])),
-    is_example,
-    cabin_names: @seats.map(seat => seat.name),
-  }
+  KeptCurve { subject: shown_subject(), recordings, is_example: session.project.uses_example() }
 }
 
-// Those that `points` is of.
-fn shown_microphones() -> Microphones {
-  if @every_seat.is_empty() { return :unnamed(1) }
-  :named(if @shown_seat is some(seat) { [seat.name] } else { @seats.map(seat => seat.name) })
+fn shown_subject() -> Subject {
+  if @every_seat.is_empty() { return :only_microphone }
+  if @shown_seat is some(seat) {
+    :microphone(seat.name)
+  } else {
+    :cabin(@seats.map(seat => seat.name))
+  }
 }
 
 fn curve_of(sampled: [Run]) -> List<Point> {

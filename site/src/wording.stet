@@ -1,6 +1,6 @@
 // How numbers and verdicts are written wherever the page or an export shows them.
-import ./pipeline/before { Microphones, OldBoom }
 import ./pipeline/curve { Average, Point }
+import ./pipeline/kept { OldBoom, Subject }
 import ./pipeline/losses { Losses }
 import ./pipeline/runs { Run }
 import ./pipeline/teeth { Miscount }
@@ -55,20 +55,17 @@ pub fn old_boom(boom: OldBoom) -> Text {
   "{place}, it's now {amount} dB {if change < 0.0 { "quieter" } else { "louder" }}."
 }
 
-pub fn unlike(before: Microphones, now: Microphones) -> List<Text> {
+pub fn unlike(kept: Subject, now: Subject) -> List<Text> {
   [
     "This isn't like for like, since the microphones differ.",
-    "Before: {microphones(before)}.",
+    "Before: {microphones(kept)}.",
     "Now: {microphones(now)}.",
   ]
 }
 
-fn microphones(heard: Microphones) -> Text {
-  match heard {
-    :named(names) => join_with_and(names)
-    :unnamed(1) => "a single microphone"
-    :unnamed(count) => "{count} unnamed microphones"
-  }
+fn microphones(subject: Subject) -> Text {
+  if subject.names() is some(names) { return join_with_and(names) }
+  if subject.count() == 1 { "a single microphone" } else { "{subject.count()} unnamed microphones" }
 }
 
 pub const cut_short = "The pulse log may have cut runs short."

@@ -1,8 +1,8 @@
 // The curve as a table for a spreadsheet, with a row for each band.
 import csv
-import ../pipeline/before { change, level_beside }
 import ../pipeline/cabin { CabinBand }
 import ../pipeline/curve { Point }
+import ../pipeline/kept { change, level_beside }
 import ../pipeline/peaks { Peak }
 import ../wording
 

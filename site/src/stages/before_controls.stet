@@ -23,7 +23,7 @@ pub view BeforeControls() {
         id="keep"
         aria-describedby="keep-hint"
         disabled={@refusal is not none}
-        on.click={keeping.keep(analysis.as_before())}
+        on.click={keeping.keep(analysis.curve_to_keep())}
       >
         "Keep as before"
       </button>

@@ -4,8 +4,8 @@ import ../chart/curve_shapes
 import ../chart/frame { Dot, Frame }
 import ../chart/pens { pen_for }
 import ../chart/plot { Inked, Key, Legend, PenKey, Pin, Plot, Strip }
-import ../pipeline/before { level_beside }
 import ../pipeline/curve { Point }
+import ../pipeline/kept { level_beside }
 import ../wording
 
 pub view CurveChart() {

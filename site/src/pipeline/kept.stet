@@ -1,6 +1,5 @@
 // A curve that's kept from one drive, to compare later drives with. It holds the samples, so that
-// it can be put in bands of any width.
-import json { Json }
+// it can be put in bands of any width. The page calls it "before", and the code the kept curve.
 import ./bands { Share, Width, split_into_bands }
 import ./cabin
 import ./curve { Point, average_band, mean_as_energy }
@@ -9,26 +8,38 @@ import ./runs { Run }
 import ./sweeps { Sample }
 import ./units { Level, Rpm }
 
-// Whose curve it is. A log of one microphone gives it no name.
-pub type Subject = only_microphone | microphone(name: Text) | cabin
+// Whose a curve is, be it the kept one or the one that's shown. A log of one microphone gives it no
+// name, and an older page saved a cabin average without its microphones' names.
+pub type Subject =
+  | only_microphone
+  | microphone(name: Text)
+  | cabin(names: List<Text>)
+  | unnamed_cabin(count: Size)
 
 // One microphone's samples of each accepted run. They're bare pairs, to take little room in
 // storage.
 pub type Recording = List<List<(Rpm, Level)>>
 
-// Only a cabin average has several recordings, and they're of the same runs. `cabin_names` says
-// whose they are, unless it was saved by an older page.
-pub data Before {
-  subject: Subject,
-  recordings: List<Recording>,
-  is_example: Bool,
-  cabin_names: List<Text> = [],
-} where recordings.size > 0 and recordings.all(it => it.size == recordings[0].size)
+// Only a cabin average has several recordings, and they're of the same runs.
+pub data KeptCurve { subject: Subject, recordings: List<Recording>, is_example: Bool }
+  where recordings.size > 0 and recordings.all(it => it.size == recordings[0].size)
 
-pub Before is Json { is_saved = true }
+// A cabin average of one is no different from that microphone.
+pub fn Subject.names(self) -> List<Text>? {
+  match self {
+    :microphone(name) => [name]
+    :cabin(names) => names
+    :only_microphone | :unnamed_cabin(_) => none
+  }
+}
 
-// Those that a curve is of. A cabin average of one is no different from that microphone.
-pub type Microphones = named(names: List<Text>) | unnamed(count: Size)
+pub fn Subject.count(self) -> Size {
+  match self {
+    :only_microphone | :microphone(_) => 1
+    :cabin(names) => names.size
+    :unnamed_cabin(count) => count
+  }
+}
 
 pub fn record(runs: [Run]) -> Recording {
   // It has every sample of each accepted run, and nothing else.
@@ -40,35 +51,20 @@ pub fn record(runs: [Run]) -> Recording {
   runs.filter(run => run.is_accepted).map(run => run.samples.map(it => (it.rpm, it.level)))
 }
 
-pub fn Before.name(self) -> Text {
+pub fn KeptCurve.name(self) -> Text {
   match @subject {
     :only_microphone => "Before"
     :microphone(name) => "Before, {name}"
-    :cabin => "Before, cabin average"
-  }
-}
-
-pub fn Before.microphones(self) -> Microphones {
-  match @subject {
-    :microphone(name) => :named([name])
-    :cabin if not @cabin_names.is_empty() => :named(@cabin_names)
-    else => :unnamed(@recordings.size)
-  }
-}
-
-fn Microphones.count(self) -> Size {
-  match self {
-    :named(names) => names.size
-    :unnamed(count) => count
+    :cabin(_) | :unnamed_cabin(_) => "Before, cabin average"
   }
 }
 
 // Its runs are numbered from 1, whatever numbers they had in their drive.
-pub fn Before.curve(self, width: Width) -> List<Point> {
+pub fn KeptCurve.curve(self, width: Width) -> List<Point> {
   // Its bands are those that any curve of this width has.
   claim every point in result { point.from % width == 0 and point.to == point.from + width }
 
-  if @subject is not :cabin { return curve_of(@recordings[0], width) }
+  if @subject is :only_microphone | :microphone(_) { return curve_of(@recordings[0], width) }
   curves = @recordings.map(recording => curve_of(recording, width))
   numbers = List.filled_by(@recordings[0].size, index => index + 1)
   cabin.average_curve(cabin.overlay(curves, numbers, width))
@@ -113,10 +109,10 @@ fn curve_of(recording: Recording, width: Width) -> List<Point> {
 }
 
 // The current curve, with gaps added at its ends until it has every band of the kept one too.
-pub fn widen(now: [Point], before: [Point], width: Width) -> List<Point> {
+pub fn widen(now: [Point], kept: [Point], width: Width) -> List<Point> {
   (first, last) = (now.first() else return [], now.last() else return [])
-  below = max(first.from - (before.first()?.from else first.from), 0) / width
-  above = max((before.last()?.from else last.from) - last.from, 0) / width
+  below = max(first.from - (kept.first()?.from else first.from), 0) / width
+  above = max((kept.last()?.from else last.from) - last.from, 0) / width
   List.filled_by(below, index => cabin.gap(first.from - (below - index) * width, width, []))
     + now
     + List.filled_by(above, index => cabin.gap(last.to + index * width, width, []))
@@ -128,12 +124,12 @@ pub fn level_beside(points: [Point], point: Point) -> F64? {
 }
 
 // Now minus before, so a fix that works gives less than zero.
-pub fn change(now: Point, before: [Point]) -> F64? {
+pub fn change(now: Point, kept: [Point]) -> F64? {
   claim if result is some(difference) {
-    any earlier in before {
-      earlier.from == now.from
+    any other in kept {
+      other.from == now.from
         and now.level() is some(level)
-        and earlier.level() is some(was)
+        and other.level() is some(was)
         and identical(difference, level - was)
     }
   }
@@ -141,54 +137,60 @@ pub fn change(now: Point, before: [Point]) -> F64? {
   // It's only missing where one of the curves has no level.
   claim if result is none {
     now.average is none
-      or before.all(earlier => earlier.from != now.from)
-      or before.any(earlier => earlier.from == now.from and earlier.average is none)
+      or kept.all(other => other.from != now.from)
+      or kept.any(other => other.from == now.from and other.average is none)
   }
 
-  (try now.level()) - (try level_beside(before, now))
+  (try now.level()) - (try level_beside(kept, now))
 }
 
 // The speed of the kept curve's boom. There's no change if that band is now a gap.
 pub data OldBoom { rpm: F64, change: F64? }
 
 // Between unlike microphones, a change would pass for what a fix did, so none is given.
-pub type Comparison = alike(boom: OldBoom?) | unlike(before: Microphones, now: Microphones)
+pub type Comparison = alike(boom: OldBoom?) | unlike(kept: Subject, now: Subject)
 
-pub data Compared { microphones: Microphones, points: List<Point> }
+pub data Compared { subject: Subject, points: List<Point> }
 
-pub fn compare(now: Compared, before: Compared, least: LeastProminence) -> Comparison {
+pub fn compare(now: Compared, kept: Compared, least: LeastProminence) -> Comparison {
   // Names count in any order. If either side has none, only their number does.
-  claim (result is :alike(_)) == match (before.microphones, now.microphones) {
-    (:named(earlier), :named(later)) => is_permutation(earlier, later)
-    (:named(names), :unnamed(count)) | (:unnamed(count), :named(names)) => names.size == count
-    (:unnamed(earlier), :unnamed(later)) => earlier == later
+  claim (result is :alike(_)) == match (kept.subject.names(), now.subject.names()) {
+    (some(kept_names), some(names)) => is_permutation(kept_names, names)
+    (some(names), none) => names.size == unnamed_count(now.subject)
+    (none, some(names)) => names.size == unnamed_count(kept.subject)
+    (none, none) => unnamed_count(kept.subject) == unnamed_count(now.subject)
   }
 
   // No change is ever given if a microphone is named on one side and missing from the other.
-  claim if before.microphones is :named(earlier) and now.microphones is :named(later) {
+  claim if kept.subject.names() is some(kept_names) and now.subject.names() is some(names) {
     result is :unlike(_, _)
-      or (earlier.all(name => later.has(name)) and later.all(name => earlier.has(name)))
+      or (kept_names.all(name => names.has(name)) and names.all(name => kept_names.has(name)))
   }
 
-  claim if result is :unlike(earlier, later) {
-    earlier == before.microphones and later == now.microphones
+  claim if result is :unlike(kept_subject, subject) {
+    kept_subject == kept.subject and subject == now.subject
   }
 
-  is_alike = if before.microphones is :named(earlier) and now.microphones is :named(later) {
-    earlier.sorted() == later.sorted()
+  is_alike = if kept.subject.names() is some(kept_names) and now.subject.names() is some(names) {
+    kept_names.sorted() == names.sorted()
   } else {
-    before.microphones.count() == now.microphones.count()
+    kept.subject.count() == now.subject.count()
   }
 
-  if not is_alike { return :unlike(before.microphones, now.microphones) }
-  :alike(find_old_boom(now.points, before.points, least))
+  if not is_alike { return :unlike(kept.subject, now.subject) }
+  :alike(find_old_boom(now.points, kept.points, least))
 }
 
-fn find_old_boom(now: [Point], before: [Point], least: LeastProminence) -> OldBoom? {
-  boom = (try find_peaks(before, least).first()).point
+fn find_old_boom(now: [Point], kept: [Point], least: LeastProminence) -> OldBoom? {
+  boom = (try find_peaks(kept, least).first()).point
   same = now.find_where(point => point.from == boom.from)
   OldBoom {
     rpm: boom.center(),
-    change: if same is some(at) { change(now[at], before) } else { none },
+    change: if same is some(at) { change(now[at], kept) } else { none },
   }
+}
+
+// How many microphones a curve is of, if they have no names.
+spec fn unnamed_count(subject: Subject) -> Int {
+  if subject is :unnamed_cabin(count) { count } else { 1 }
 }
