@@ -11,7 +11,7 @@ import ./pipeline/kept { Compared, KeptCurve, Recording, Subject, compare, recor
 import ./pipeline/logs
 import ./pipeline/losses { count_losses }
 import ./pipeline/noise { read_noise }
-import ./pipeline/peaks { find_peaks }
+import ./pipeline/peaks { Peak, find_peaks }
 import ./pipeline/pulses
 import ./pipeline/runs { Run, assess, heard_by, rate }
 import ./pipeline/slowdowns { find_slowdowns }
@@ -67,7 +67,6 @@ pub live seats = @every_seat.filter(seat => not @unticked.has(seat.column))
 pub live cabin_bands =
   cabin.overlay(@seats.map(seat => seat.points), @accepted.map(run => run.number), @band_width)
 
-pub live seat_peaks = cabin.rank_peaks(@seats.map(seat => seat.peaks))
 pub live shown_seat = @seats.first_where(seat => @showing == :microphone(seat.column))
 pub live is_overlaid = not @every_seat.is_empty() and @showing is :all
 
@@ -75,7 +74,8 @@ pub live is_overlaid = not @every_seat.is_empty() and @showing is :all
 pub live points = find_points()
 
 pub live peaks = if @is_overlaid {
-  @seat_peaks.map(it => it.peak)
+  cabin.rank_peaks(@seats.map(seat => seat.peaks))
+    .map(it => Peak { ..it.peak, microphone: @seats[it.seat].name })
 } else {
   find_peaks(@points, @least_prominence)
 }

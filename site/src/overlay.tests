@@ -67,6 +67,18 @@ test "the peak table has every ticked microphone's peaks, with all their levels"
   expect tab.texts(css(".peaks td")) == ["2,350", "87.2", "12.0", "86.0 to 89.0", "3 of 3", "78"]
 }
 
+test "a table keeps its order from one curve to another, and starts afresh with all shown" {
+  tab = open_m()
+  tab.type("Show", "Rear")
+  tab.click("Show all 43 bands")
+  for _ in 0..2 { tab.click(css(".bands th:nth-child(2) button")) }
+  expect row(tab, ".bands", 1)[..2] == ["2,300–2,400", "87.2"]
+  tab.type("Show", "Driver")
+  expect row(tab, ".bands", 1)[..2] == ["4,100–4,200", "79.2"]
+  tab.type("Show", "All microphones")
+  expect row(tab, ".bands", 1)[0] == "1,100–1,200"
+}
+
 test "the band table has each level, or a gap" {
   tab = open_m(patchy_noise())
   tab.click("Show all 43 bands")

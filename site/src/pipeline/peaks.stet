@@ -11,6 +11,8 @@ pub data Peak {
   prominence: F64,
   // The true top may then be in the gap.
   is_beside_gap: Bool,
+  // Whose curve it's on, if several are laid over each other.
+  microphone: Text? = none,
 }
 
 // Each cylinder of a four-stroke engine fires on every second turn. That's usually what drives a

@@ -4,10 +4,9 @@ import ../session
 import ../wording
 import ./before_controls { BeforeControls }
 import ./curve_chart { CurveChart }
-import ./curve_tables { BandTable, Peaks }
+import ./curve_tables { Bands, Peaks }
 import ./export_buttons { ExportButtons }
 import ./microphone_controls { LostRunsWarning, MicrophoneControls }
-import ./overlay_tables { SeatBandTable }
 import ./parts { Heading, OffsetWarning, PulseWarnings, Slider, UncheckedWarning, Warning }
 import ./run_table { RunSwitch }
 
@@ -68,7 +67,7 @@ view AllBands() {
       "Show all {analysis.points.size.with_noun("band", "bands")}"
     }
   </button>
-  if @is_open and analysis.is_overlaid { <SeatBandTable/> } else if @is_open { <BandTable/> }
+  if @is_open { <Bands/> }
 }
 
 view CurveControls() {
@@ -126,9 +125,7 @@ fn finding() -> Text {
 
 // Where the finding is, if there are several microphones. With all shown, that's where the boom is.
 fn place() -> Text? {
-  if analysis.is_overlaid {
-    return "at {analysis.seats[(try analysis.seat_peaks.first()).seat].name}"
-  }
+  if analysis.is_overlaid { return "at {try analysis.peaks.first()?.microphone}" }
 
   if analysis.showing is :cabin { return "in the cabin average" }
   "at {(try analysis.shown_seat).name}"

@@ -1,15 +1,16 @@
-// The curve in numbers: its peaks, and every band.
+// The curve in numbers: its peaks, and every band. While the microphones are laid over each other,
+// each has a column for its level, in place of those that describe one curve.
 import fields
-import extra/data_table
+import extra/data_table { Column, column }
 import ../analysis
 import ../pipeline/curve { Point }
 import ../pipeline/peaks { Peak }
 import ../session
 import ../wording
-import ./overlay_tables { SeatPeakTable }
-import ./parts { PeakSpeed }
 
 data PeakRow {
+  microphone: Text,
+  from: Int,
   rpm: F64,
   level: F64,
   prominence: F64,
@@ -21,14 +22,66 @@ data PeakRow {
 
 PeakRow is fields.Fields
 
-const peak_columns = [
-  data_table.column("rpm", "Peak, rpm"),
-  data_table.column("level", "Level, dB"),
-  data_table.column("prominence", "Stands out, dB"),
-  data_table.column("spread", "Spread, dB", sortable: false, numeric: true),
-  data_table.column("runs", "Runs", sortable: false, numeric: true),
-  data_table.column("hertz", "Firing frequency, Hz"),
-]
+data BandRow {
+  from: Int,
+  band: Text,
+  level: F64?,
+  spread: Text,
+  deviation: F64?,
+  runs: Text,
+  samples: Int,
+}
+
+BandRow is fields.Fields
+
+const band_column = column("from", "Band, rpm")
+const rpm_column = column("rpm", "Peak, rpm")
+const level_column = column("level", "Level, dB")
+const prominence_column = column("prominence", "Stands out, dB")
+const spread_column = column("spread", "Spread, dB", sortable: false, numeric: true)
+const runs_column = column("runs", "Runs", sortable: false, numeric: true)
+const hertz_column = column("hertz", "Firing frequency, Hz")
+
+// A table starts afresh when its `kind` changes, since it may be sorted by a column that has gone.
+data Columns { kind: Literal, of_peaks: List<Column>, of_bands: List<Column> }
+
+const one_curve = Columns {
+  kind: "one-curve",
+  of_peaks: [rpm_column, level_column, prominence_column, spread_column, runs_column, hertz_column],
+  of_bands: [
+    band_column,
+    level_column,
+    spread_column,
+    column("deviation", "Standard deviation, dB"),
+    runs_column,
+    column("samples", "Samples"),
+  ],
+}
+
+live columns = if analysis.is_overlaid {
+  by_seat(analysis.seats.map(seat => seat.name))
+} else {
+  one_curve
+}
+
+// The field of a seat's column is its position.
+fn by_seat(names: [Text]) -> Columns {
+  seats = List.filled_by(
+    names.size,
+    seat => column("{seat}", "{names[seat]}, dB", numeric: true, has_data: false),
+  )
+  Columns {
+    kind: "by-seat",
+    of_peaks: [
+      column("microphone", "Microphone", cell_class: "wrap"),
+      rpm_column,
+      prominence_column,
+    ]
+      + seats
+      + [runs_column, hertz_column],
+    of_bands: [band_column, column("level", "Cabin average, dB")] + seats,
+  }
+}
 
 pub view Peaks() {
   live cylinders = session.project.settings.cylinders
@@ -47,26 +100,26 @@ pub view Peaks() {
         </select>
       </label>
     </header>
-    if analysis.is_overlaid {
-      <SeatPeakTable cylinders={@cylinders}/>
-    } else {
-      <PeakTable cylinders={@cylinders}/>
-    }
+    <PeakTable key={@columns.kind} cylinders={@cylinders}/>
   </section>
 }
 
 view PeakTable(cylinders: Int) {
   live rows = analysis.peaks.map(peak => describe_peak(peak, cylinders))
-  live table = data_table.table(@rows, row => "{row.rpm}", peak_columns)
+  live table = data_table.table(@rows, row => "{row.from} {row.microphone}", @columns.of_peaks)
 
-  <data_table.Table table={@table} label="Peaks">
+  <data_table.Table table={@table} label="Peaks" class={@columns.kind}>
     view cell(row, field) {
       match field {
-        "rpm" => <PeakSpeed rpm={row.rpm} is_beside_gap={row.is_beside_gap}/>
+        "rpm" => {
+          if row.is_beside_gap { <span class="badge warning">"Beside a gap"</span> " " }
+          <b>{wording.whole(row.rpm)}</b>
+        }
         "level" => "{wording.fixed(row.level, 1)}"
         "prominence" => "{wording.fixed(row.prominence, 1)}"
         "hertz" => "{wording.whole(row.hertz)}"
-        else => "{@table.cell_text(row, field)}"
+        "microphone" | "spread" | "runs" => "{@table.cell_text(row, field)}"
+        else => "{seat_level(row.from, field) else ""}"
       }
     }
   </data_table.Table>
@@ -75,6 +128,8 @@ view PeakTable(cylinders: Int) {
 
 fn describe_peak(peak: Peak, cylinders: Int) -> PeakRow {
   PeakRow {
+    microphone: peak.microphone else "",
+    from: peak.point.from,
     rpm: peak.point.center(),
     level: peak.level,
     prominence: peak.prominence,
@@ -85,38 +140,22 @@ fn describe_peak(peak: Peak, cylinders: Int) -> PeakRow {
   }
 }
 
-data BandRow {
-  from: Int,
-  band: Text,
-  level: F64?,
-  spread: Text,
-  deviation: F64?,
-  runs: Text,
-  samples: Int,
+pub view Bands() {
+  <BandTable key={@columns.kind}/>
 }
 
-BandRow is fields.Fields
-
-const band_columns = [
-  data_table.column("from", "Band, rpm"),
-  data_table.column("level", "Level, dB"),
-  data_table.column("spread", "Spread, dB", sortable: false, numeric: true),
-  data_table.column("deviation", "Standard deviation, dB"),
-  data_table.column("runs", "Runs", sortable: false, numeric: true),
-  data_table.column("samples", "Samples"),
-]
-
-pub view BandTable() {
+view BandTable() {
   live rows = analysis.points.map(describe_band)
-  live table = data_table.table(@rows, row => "{row.from}", band_columns)
+  live table = data_table.table(@rows, row => "{row.from}", @columns.of_bands)
 
-  <data_table.Table table={@table} label="Bands" class="bands">
+  <data_table.Table table={@table} label="Bands" class="bands {@columns.kind}">
     view cell(row, field) {
       match field {
         "from" => "{row.band}"
         "level" => "{wording.level_or_gap(row.level)}"
         "deviation" => "{row.deviation.map(deviation => wording.fixed(deviation, 2)) else ""}"
-        else => "{@table.cell_text(row, field)}"
+        "spread" | "runs" | "samples" => "{@table.cell_text(row, field)}"
+        else => "{seat_level(row.from, field) else ""}"
       }
     }
   </data_table.Table>
@@ -133,4 +172,10 @@ fn describe_band(point: Point) -> BandRow {
     runs: wording.runs_reaching(point),
     samples: point.sample_count(),
   }
+}
+
+// It's none for a row or a column that's on its way out.
+fn seat_level(from: Int, field: Str) -> Text? {
+  band = try analysis.cabin_bands.first_where(it => it.average.from == from)
+  wording.level_or_gap((try band.seats.get(try field.to_int())).level())
 }

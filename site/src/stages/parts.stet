@@ -105,8 +105,3 @@ pub view RunBadge(run: Run) {
     "{run.number}"
   </span>
 }
-
-pub view PeakSpeed(rpm: F64, is_beside_gap: Bool) {
-  if is_beside_gap { <span class="badge warning">"Beside a gap"</span> " " }
-  <b>{wording.whole(rpm)}</b>
-}
