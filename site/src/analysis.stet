@@ -7,13 +7,13 @@ import ./pipeline/cabin { Seat }
 import ./pipeline/clocks
 import ./pipeline/curve { Point }
 import ./pipeline/jumps { find_jumps }
-import ./pipeline/kept { Compared, KeptCurve, Recording, Subject, compare, record, widen }
+import ./pipeline/kept { Compared, KeptCurve, compare, record, widen }
 import ./pipeline/logs
 import ./pipeline/losses { count_losses }
 import ./pipeline/noise { read_noise }
-import ./pipeline/peaks { Peak, find_peaks }
 import ./pipeline/pulses
 import ./pipeline/runs { Run, assess, heard_by, rate }
+import ./pipeline/shown { ShownCurve, of_all, of_cabin, of_only_microphone, of_seat }
 import ./pipeline/slowdowns { find_slowdowns }
 import ./pipeline/speed
 import ./pipeline/sweeps { cut }
@@ -52,13 +52,10 @@ pub live accepted = @runs.filter(run => run.is_accepted)
 // A log of one microphone has no seats.
 live heard = @noise_log.microphones.map(it => heard_by(@runs, @trace, @slowdowns, it.rows, @offset))
 
-live curves = @heard.map(sampled => curve_of(sampled))
-
-pub live every_seat = List.filled_by(@curves.size, column => Seat {
+pub live every_seat = List.filled_by(@heard.size, column => Seat {
   column,
   name: @noise_log.microphones[column].name,
-  points: @curves[column],
-  peaks: find_peaks(@curves[column], @least_prominence),
+  points: curve_of(@heard[column]),
 })
 
 // Only the ticked ones, as in all that follows.
@@ -67,29 +64,19 @@ pub live seats = @every_seat.filter(seat => not @unticked.has(seat.column))
 pub live cabin_bands =
   cabin.overlay(@seats.map(seat => seat.points), @accepted.map(run => run.number), @band_width)
 
-pub live shown_seat = @seats.first_where(seat => @showing == :microphone(seat.column))
-pub live is_overlaid = not @every_seat.is_empty() and @showing is :all
-
-// The curve that's shown. With all the microphones, that's the cabin average, under their peaks.
-pub live points = find_points()
-
-pub live peaks = if @is_overlaid {
-  cabin.rank_peaks(@seats.map(seat => seat.peaks))
-    .map(it => Peak { ..it.peak, microphone: @seats[it.seat].name })
-} else {
-  find_peaks(@points, @least_prominence)
-}
+pub live shown = choose_shown()
+pub live peaks = @shown.peaks(@least_prominence)
 
 // The kept curve, in the same bands. A kept cabin average can have none, if they're too narrow for
 // its microphones to share one.
 pub live before_points = keeping.kept?.curve(@band_width) else []
 
 pub live before_name = keeping.kept?.name()
-pub live charted_points = widen(@points, @before_points, @band_width)
+pub live charted_points = widen(@shown.points, @before_points, @band_width)
 
 pub live comparison = keeping.kept.map(
   kept => compare(
-    Compared { subject: shown_subject(), points: @points },
+    Compared { subject: @shown.subject, points: @shown.points },
     Compared { subject: kept.subject, points: @before_points },
     @least_prominence,
   )
@@ -124,39 +111,32 @@ pub live fastest_rpm = @trace.readings.map(reading => Int(reading.rpm)).max()
 // The first thing that stands between the logs and a curve.
 pub live obstacle = find_obstacle()
 
-// The curve that `points` has, in the form in which it's kept.
+// The curve that's shown, in the form in which it's kept.
 pub fn curve_to_keep() -> KeptCurve {
-  recordings: List<Recording> = if @every_seat.is_empty() {
-    [record(@runs)]
-  } else if @shown_seat is some(seat) {
-    [record(@heard[seat.column])]
+  // The runs' own samples are those of a log's only microphone.
+  recordings = @shown.columns.map(column => if @heard.is_empty() {
+    record(@runs)
   } else {
-    @seats.map(seat => record(@heard[seat.column]))
-  }
+    record(@heard[column])
+  })
 
-  KeptCurve { subject: shown_subject(), recordings, is_example: session.project.uses_example() }
+  KeptCurve { subject: @shown.subject, recordings, is_example: session.project.uses_example() }
 }
 
-fn shown_subject() -> Subject {
-  if @every_seat.is_empty() { return :only_microphone }
-  if @shown_seat is some(seat) {
-    :microphone(seat.name)
-  } else {
-    :cabin(@seats.map(seat => seat.name))
+fn choose_shown() -> ShownCurve {
+  if @every_seat.is_empty() { return of_only_microphone(curve_of(@runs)) }
+  match @showing {
+    :all => of_all(@seats, @cabin_bands)
+    :cabin => of_cabin(@seats, @cabin_bands)
+
+    // Only a damaged save can show a microphone that isn't there, and that has no curve.
+    :microphone(column) =>
+      @seats.first_where(seat => seat.column == column).map(of_seat) else of_all([], [])
   }
 }
 
 fn curve_of(sampled: [Run]) -> List<Point> {
   bands.sort_into_bands(sampled, @band_width).map(curve.average_band)
-}
-
-fn find_points() -> List<Point> {
-  if @every_seat.is_empty() { return curve_of(@runs) }
-  match @showing {
-    :all => @cabin_bands.map(band => band.average)
-    :cabin => cabin.average_curve(@cabin_bands)
-    :microphone(_) => @shown_seat?.points else []
-  }
 }
 
 fn find_obstacle() -> Obstacle? {

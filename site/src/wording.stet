@@ -1,8 +1,9 @@
 // How numbers and verdicts are written wherever the page or an export shows them.
 import ./pipeline/curve { Average, Point }
-import ./pipeline/kept { OldBoom, Subject }
+import ./pipeline/kept { OldBoom }
 import ./pipeline/losses { Losses }
 import ./pipeline/runs { Run }
+import ./pipeline/subject { Subject }
 import ./pipeline/teeth { Miscount }
 import ./pipeline/units { Time }
 

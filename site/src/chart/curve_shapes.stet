@@ -1,27 +1,16 @@
 // The shapes of the averaged curve, which the page and the exported picture both draw.
-import ../pipeline/cabin { CabinBand }
 import ../pipeline/curve { Point }
 import ../pipeline/peaks { Peak }
+import ../pipeline/shown { ShownCurve }
 import ./axis
 import ./frame { Dot, Frame }
 
 // It reaches from the first band's start to the last one's end, with room for the peaks' labels.
-// It takes in the curve that's kept as "before" too.
-pub fn frame_for(points: [Point], before: [Point] = []) -> Frame {
-  levels = points.filter_map(point => point.average).flat_map(it => [it.lowest, it.highest])
-  frame_around(points, levels, before)
-}
-
-// Curves that are laid over each other are drawn without their spreads.
-pub fn frame_for_overlay(bands: [CabinBand], before: [Point] = []) -> Frame {
-  levels = bands.flat_map(band => band.levels().filter_map(level => level))
-  frame_around(bands.map(band => band.average), levels, before)
-}
-
-fn frame_around(points: [Point], levels: [F64], before: [Point]) -> Frame {
+// It takes in the kept curve too.
+pub fn frame_for(shown: ShownCurve, kept: [Point] = []) -> Frame {
   Frame {
-    x: axis.spanning((points + before).flat_map(point => [F64(point.from), F64(point.to)])),
-    y: axis.around(levels + before.filter_map(point => point.level()), headroom: 0.16),
+    x: axis.spanning((shown.points + kept).flat_map(point => [F64(point.from), F64(point.to)])),
+    y: axis.around(shown.levels() + kept.filter_map(point => point.level()), headroom: 0.16),
   }
 }
 
@@ -53,9 +42,9 @@ pub fn partial(points: [Point]) -> List<Dot> {
 }
 
 // Where each stretch of empty bands begins and ends.
-pub fn gaps(points: [Point]) -> List<(F64, F64)> {
+pub fn gaps(shown: ShownCurve) -> List<(F64, F64)> {
   var found = List<(F64, F64)>()
-  for point in points.filter(it => it.average is none) {
+  for point in shown.empty_bands() {
     if found.last() is some((from, to)) and to == F64(point.from) {
       found[found.size - 1] = (from, F64(point.to))
     } else {
@@ -66,17 +55,12 @@ pub fn gaps(points: [Point]) -> List<(F64, F64)> {
   found
 }
 
-// The stretches in which no microphone has a sample.
-pub fn overlay_gaps(bands: [CabinBand]) -> List<(F64, F64)> {
-  gaps(bands.filter(band => band.is_empty()).map(band => band.average))
-}
-
 // The peaks that get a label, which are the five most prominent that have room for one. The tables
 // have them all. Several microphones' peaks are often of one height, and so need more room.
-pub fn labeled(frame: Frame, peaks: [Peak], is_overlaid: Bool = false) -> List<Peak> {
-  room = if is_overlaid { 0.22 } else { 0.14 }
+pub fn labeled(frame: Frame, peaks: [Peak]) -> List<Peak> {
   var chosen = List<Peak>()
   for peak in peaks {
+    room = if peak.microphone is none { 0.14 } else { 0.22 }
     place = frame.x.share(peak.point.center())
     has_room = chosen.all(other => (frame.x.share(other.point.center()) - place).abs() > room)
     if has_room and chosen.size < 5 { chosen.push(peak) }

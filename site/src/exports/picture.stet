@@ -3,9 +3,10 @@ import markup
 import ../chart/curve_shapes
 import ../chart/frame { Frame }
 import ../chart/pens { Pen, pen_for }
-import ../pipeline/cabin { CabinBand, Seat }
+import ../pipeline/cabin { Seat }
 import ../pipeline/curve { Point }
 import ../pipeline/peaks { Peak }
+import ../pipeline/shown { ShownCurve }
 import ../wording
 
 const ink = "#12202c"
@@ -29,55 +30,58 @@ pub data Kept { name: Text, points: List<Point>, finding: Text? }
 // One entry in the legend. `stroke` is a piece of its line, if it has one.
 data Key { stroke: Html = "", label: Text }
 
-pub fn draw(points: [Point], peaks: [Peak], kept: Kept?, words: Words) -> Text {
+// All that differs between the picture of one curve and that of an overlay. `meaning` says what the
+// lines are, and `keys` whose.
+data Lines { paths: Html, meaning: Text, keys: List<Key> = [] }
+
+pub fn draw(shown: ShownCurve, peaks: [Peak], kept: Kept?, words: Words) -> Text {
   frame = Frame {
-    ..curve_shapes.frame_for(points, kept?.points else []),
+    ..curve_shapes.frame_for(shown, kept?.points else []),
     width: 900.0,
     height: 400.0,
+  }
+
+  lines = if shown.overlay is some(overlay) {
+    overlaid_lines(frame, shown.points, overlay.seats, kept)
+  } else {
+    curve_lines(frame, shown.points, kept)
   }
 
   labels = curve_shapes.labeled(frame, peaks).map(peak => peak_label(frame, peak))
+  has_other_curve = shown.is_overlaid() or kept is not none
   chart: Html = """
-    {curve_shapes.gaps(points).map(((from, to)) => gap(frame, from, to))}
-    {grid(frame)}
-    {shapes(frame, points, kept)}
-    {if kept is none { labels } else { [edged(labels)] }}
-    """
-  lay_out(chart, words, kept, "Line: energy average. Shading: quietest to loudest run.", [])
-}
-
-pub fn draw_overlay(
-  bands: [CabinBand],
-  seats: [Seat],
-  peaks: [Peak],
-  kept: Kept?,
-  words: Words,
-) -> Text {
-  frame = Frame {
-    ..curve_shapes.frame_for_overlay(bands, kept?.points else []),
-    width: 900.0,
-    height: 400.0,
-  }
-
-  average = bands.map(band => band.average)
-  labeled = curve_shapes.labeled(frame, peaks, is_overlaid: true)
-  chart: Html = """
-    {curve_shapes.overlay_gaps(bands).map(((from, to)) => gap(frame, from, to))}
+    {curve_shapes.gaps(shown).map(((from, to)) => gap(frame, from, to))}
     {grid(frame)}
     <g fill="none" stroke-linecap="round" stroke-linejoin="round">
+    {lines.paths}
+    </g>
+    {if has_other_curve { [edged(labels)] } else { labels }}
+    """
+  lay_out(chart, words, kept, lines.meaning, lines.keys)
+}
+
+fn curve_lines(frame: Frame, points: [Point], kept: Kept?) -> Lines {
+  paths: Html = """
+    <path id="spread" d="{frame.ribbon(curve_shapes.spread(points))}" fill="#cae0e7" stroke="#cae0e7"/>
+    {draw_kept(frame, kept)}<path id="mean" d="{frame.line(curve_shapes.mean(points))}" stroke="{ink}" stroke-width="2.5"/>
+    {rings(frame, points, ink)}
+    """
+  Lines { paths, meaning: "Line: energy average. Shading: quietest to loudest run." }
+}
+
+fn overlaid_lines(frame: Frame, average: [Point], seats: [Seat], kept: Kept?) -> Lines {
+  paths: Html = """
     {draw_kept(frame, kept)}{cabin_line(frame.line(curve_shapes.mean(average)))}
     {rings(frame, average, ink)}
     {seats.map(seat => seat_line(frame.line(curve_shapes.mean(seat.points)), pen_for(seat.column)))}
     {seats.map(seat => rings(frame, seat.points, pen_for(seat.column).color))}
-    </g>
-    {edged(labeled.map(peak => peak_label(frame, peak)))}
     """
   keys = [Key { stroke: cabin_line("M0 0h40"), label: "Cabin average" }] + seats.map(seat => Key {
     stroke: seat_line("M0 0h40", pen_for(seat.column)),
     label: seat.name,
   })
 
-  lay_out(chart, words, kept, "Lines: energy averages.", keys)
+  Lines { paths, meaning: "Lines: energy averages.", keys }
 }
 
 // A peak's label can lie over a louder curve's line, so it has a white edge.
@@ -192,16 +196,6 @@ fn grid(frame: Frame) -> List<Html> {
   }
 
   marks
-}
-
-fn shapes(frame: Frame, points: [Point], kept: Kept?) -> Html {
-  """
-    <g fill="none" stroke-linecap="round" stroke-linejoin="round">
-    <path id="spread" d="{frame.ribbon(curve_shapes.spread(points))}" fill="#cae0e7" stroke="#cae0e7"/>
-    {draw_kept(frame, kept)}<path id="mean" d="{frame.line(curve_shapes.mean(points))}" stroke="#12202c" stroke-width="2.5"/>
-    {rings(frame, points, ink)}
-    </g>
-    """
 }
 
 fn rings(frame: Frame, points: [Point], color: Str) -> Html {

@@ -4,7 +4,7 @@ import ./curve { Point, RunLevel, average_of, energy_mean, is_spread_of, mean_as
 import ./peaks { Peak }
 
 // One of several microphones, with its curve.
-pub data Seat { key column: Int, name: Text, points: List<Point>, peaks: List<Peak> }
+pub data Seat { key column: Int, name: Text, points: List<Point> }
 
 // One band of the cabin average, and the same band of each curve that it's made from.
 pub data CabinBand { average: Point, seats: List<Point> }

@@ -5,16 +5,9 @@ import ./cabin
 import ./curve { Point, average_band, mean_as_energy }
 import ./peaks { LeastProminence, find_peaks }
 import ./runs { Run }
+import ./subject { Subject }
 import ./sweeps { Sample }
 import ./units { Level, Rpm }
-
-// Whose a curve is, be it the kept one or the one that's shown. A log of one microphone gives it no
-// name, and an older page saved a cabin average without its microphones' names.
-pub type Subject =
-  | only_microphone
-  | microphone(name: Text)
-  | cabin(names: List<Text>)
-  | unnamed_cabin(count: Size)
 
 // One microphone's samples of each accepted run. They're bare pairs, to take little room in
 // storage.
@@ -23,23 +16,6 @@ pub type Recording = List<List<(Rpm, Level)>>
 // Only a cabin average has several recordings, and they're of the same runs.
 pub data KeptCurve { subject: Subject, recordings: List<Recording>, is_example: Bool }
   where recordings.size > 0 and recordings.all(it => it.size == recordings[0].size)
-
-// A cabin average of one is no different from that microphone.
-pub fn Subject.names(self) -> List<Text>? {
-  match self {
-    :microphone(name) => [name]
-    :cabin(names) => names
-    :only_microphone | :unnamed_cabin(_) => none
-  }
-}
-
-pub fn Subject.count(self) -> Size {
-  match self {
-    :only_microphone | :microphone(_) => 1
-    :cabin(names) => names.size
-    :unnamed_cabin(count) => count
-  }
-}
 
 pub fn record(runs: [Run]) -> Recording {
   // It has every sample of each accepted run, and nothing else.

@@ -50,8 +50,8 @@ pub view BeforeControls() {
 }
 
 fn find_refusal() -> Text? {
-  if analysis.points.all(point => point.average is none) {
-    is_cabin = analysis.is_overlaid and not analysis.points.is_empty()
+  if analysis.shown.points.all(point => point.average is none) {
+    is_cabin = analysis.shown.is_overlaid() and not analysis.shown.points.is_empty()
     return "There's no {if is_cabin { "cabin average" } else { "curve" }} to keep yet."
   }
 
@@ -63,6 +63,6 @@ fn find_refusal() -> Text? {
 }
 
 fn offer() -> Text {
-  what = if analysis.is_overlaid { "the cabin average" } else { "this curve" }
+  what = if analysis.shown.is_overlaid() { "the cabin average" } else { "this curve" }
   "Keeps {what}, to compare your next drive with."
 }

@@ -4,30 +4,18 @@ import ../chart/curve_shapes
 import ../chart/frame { Dot, Frame }
 import ../chart/pens { pen_for }
 import ../chart/plot { Inked, Key, Legend, PenKey, Pin, Plot, Strip }
+import ../pipeline/cabin { Seat }
 import ../pipeline/curve { Point }
 import ../pipeline/kept { level_beside }
+import ../pipeline/shown { Overlay }
 import ../wording
 
 pub view CurveChart() {
   // The position of the band that's being read out.
   var pointed: Int? = none
   live last = analysis.charted_points.size - 1
-  live frame = if analysis.is_overlaid {
-    curve_shapes.frame_for_overlay(analysis.cabin_bands, analysis.before_points)
-  } else {
-    curve_shapes.frame_for(analysis.points, analysis.before_points)
-  }
-
-  live gaps = if analysis.is_overlaid {
-    curve_shapes.overlay_gaps(analysis.cabin_bands)
-  } else {
-    curve_shapes.gaps(analysis.points)
-  }
-
-  live partial = @frame.dots(curve_shapes.partial(analysis.points))
-  live has_rings = not @partial.is_empty()
-    or (analysis.is_overlaid
-      and analysis.seats.any(seat => not curve_shapes.partial(seat.points).is_empty()))
+  live frame = curve_shapes.frame_for(analysis.shown, analysis.before_points)
+  live gaps = curve_shapes.gaps(analysis.shown)
 
   fn point_at(event: PointerEvent) {
     @pointed = (event.x / event.width * F64(analysis.charted_points.size)).to_int_clamped(0, @last)
@@ -40,7 +28,7 @@ pub view CurveChart() {
     @pointed = if @pointed is some(index) { (index + by).clamp(0, @last) } else { boom else 0 }
   }
 
-  shown: read Point? = analysis.charted_points.get(@pointed else -1)
+  pointed_band: read Point? = analysis.charted_points.get(@pointed else -1)
 
   <div class="charts result">
     <Plot
@@ -56,7 +44,7 @@ pub view CurveChart() {
       aria-valuemax={@last}
       aria-valuenow={@pointed else 0}
       aria-valuetext={
-        if shown is some(point) { readout(point).join(", ") } else { "Use the arrow keys" }
+        if pointed_band is some(point) { readout(point).join(", ") } else { "Use the arrow keys" }
       }
       on.pointermove={point_at(event)}
       on.click={point_at(event)}
@@ -69,18 +57,16 @@ pub view CurveChart() {
         <Strip class="unknown" frame={@frame} from={gap.0} to={gap.1}/>
       }
 
-      if not analysis.is_overlaid { <RunLines frame={@frame}/> }
-      if analysis.before_name is not none {
-        <path class="earlier" d={@frame.line(curve_shapes.mean(analysis.before_points))}/>
+      if analysis.shown.overlay is some(overlay) {
+        <MeanLines frame={@frame}/>
+        <SeatLines frame={@frame} seats={overlay.seats}/>
+      } else {
+        <RunLines frame={@frame}/>
+        <MeanLines frame={@frame}/>
       }
 
-      <path class="mean" d={@frame.line(curve_shapes.mean(analysis.points))}/>
-      <path class="partial" d={@partial}/>
-      <path class="hollow" d={@partial}/>
-      if analysis.is_overlaid { <SeatLines frame={@frame}/> }
       view labels() {
-        for rank, peak in curve_shapes.labeled(@frame, analysis.peaks, analysis.is_overlaid)
-            key rank {
+        for rank, peak in curve_shapes.labeled(@frame, analysis.peaks) key rank {
           <Pin
             class="peak"
             class.main={rank == 0}
@@ -91,38 +77,51 @@ pub view CurveChart() {
           </Pin>
         }
 
-        if shown is some(point) { <Readout frame={@frame} point={point}/> }
+        if pointed_band is some(point) { <Readout frame={@frame} point={point}/> }
       }
     </Plot>
     <Legend>
-      if analysis.is_overlaid {
+      if analysis.shown.overlay is some(overlay) {
         <Key mark="mean">"Cabin average"</Key>
-        for seat in analysis.seats { <PenKey pen={pen_for(seat.column)}>{seat.name}</PenKey> }
+        for seat in overlay.seats { <PenKey pen={pen_for(seat.column)}>{seat.name}</PenKey> }
       } else {
         <Key mark="mean">"Energy average"</Key>
         <Key mark="spread">"Quietest to loudest run"</Key>
       }
 
       if analysis.before_name is some(name) { <Key mark="earlier">{name}</Key> }
-      if @has_rings { <Key mark="partial">"Not all runs"</Key> }
+      if analysis.shown.has_partial_band() { <Key mark="partial">"Not all runs"</Key> }
       if not @gaps.is_empty() { <Key mark="unknown">"No samples"</Key> }
     </Legend>
   </div>
 }
 
+// The average that's shown, over the kept curve.
+view MeanLines(frame: Frame) {
+  live rings = frame.dots(curve_shapes.partial(analysis.shown.points))
+
+  if analysis.before_name is not none {
+    <path class="earlier" d={frame.line(curve_shapes.mean(analysis.before_points))}/>
+  }
+
+  <path class="mean" d={frame.line(curve_shapes.mean(analysis.shown.points))}/>
+  <path class="partial" d={@rings}/>
+  <path class="hollow" d={@rings}/>
+}
+
 view RunLines(frame: Frame) {
-  <path class="spread" d={frame.ribbon(curve_shapes.spread(analysis.points))}/>
+  <path class="spread" d={frame.ribbon(curve_shapes.spread(analysis.shown.points))}/>
   for run in analysis.accepted {
     <path
       class="one-run hue-of-{run.number % 8}"
       data-run={run.number}
-      d={frame.line(curve_shapes.one_run(analysis.points, run.number))}
+      d={frame.line(curve_shapes.one_run(analysis.shown.points, run.number))}
     />
   }
 }
 
-view SeatLines(frame: Frame) {
-  for seat in analysis.seats {
+view SeatLines(frame: Frame, seats: [Seat]) {
+  for seat in seats {
     (pen, rings) = (pen_for(seat.column), frame.dots(curve_shapes.partial(seat.points)))
     <Inked pen={pen}>
       <path
@@ -143,7 +142,7 @@ view Readout(frame: Frame, point: Point) {
   <Pin
     class="readout"
     class.flipped={is_on_right}
-    class.overlaid={analysis.is_overlaid}
+    class.overlaid={analysis.shown.is_overlaid()}
     frame={frame}
     at={Dot { x: point.center(), y: frame.y.high }}
   >
@@ -160,7 +159,7 @@ fn readout(point: Point) -> List<Text> {
 
 fn read_current(point: Point) -> List<Text> {
   band = "{wording.band(point)} rpm"
-  if analysis.is_overlaid { return [band] + levels_at(point) }
+  if analysis.shown.overlay is some(overlay) { return [band] + levels_at(overlay, point) }
   average = point.average else return [band, "No samples"]
   [
     band,
@@ -170,10 +169,9 @@ fn read_current(point: Point) -> List<Text> {
   ]
 }
 
-fn levels_at(point: Point) -> List<Text> {
-  band =
-    analysis.cabin_bands.first_where(it => it.average.from == point.from) else return ["No samples"]
-  (names, levels) = ([Text("Cabin average")] + analysis.seats.map(seat => seat.name), band.levels())
+fn levels_at(overlay: Overlay, point: Point) -> List<Text> {
+  band = overlay.band_from(point.from) else return ["No samples"]
+  (names, levels) = ([Text("Cabin average")] + overlay.names(), band.levels())
   List.filled_by(names.size, index => named_level(names[index], levels[index]))
 }
 

@@ -13,9 +13,9 @@ import ./run_table { RunSwitch }
 pub view CurvePanel() {
   <div class="panel-top">
     <Heading title={finding()}>{explanation()}</Heading>
-    if not analysis.points.is_empty() { <ExportButtons title={finding()}/> }
+    if not analysis.shown.points.is_empty() { <ExportButtons title={finding()}/> }
   </div>
-  if not analysis.points.is_empty() { <Comparison/> }
+  if not analysis.shown.points.is_empty() { <Comparison/> }
   <PulseWarnings/>
   <UncheckedWarning/>
   <OffsetWarning/>
@@ -23,7 +23,7 @@ pub view CurvePanel() {
     <div class="charts">
       if analysis.accepted.is_empty() {
         <p class="blocked muted">"Tick a run to draw its curve."</p>
-      } else if analysis.points.is_empty() {
+      } else if analysis.shown.points.is_empty() {
         <p class="blocked muted">"Tick other microphones or runs, or change what's shown."</p>
       } else {
         <CurveChart/>
@@ -46,7 +46,7 @@ pub view CurvePanel() {
 
   <LostRunsWarning/>
   if not analysis.peaks.is_empty() { <Peaks/> }
-  if not analysis.points.is_empty() { <AllBands/> }
+  if not analysis.shown.points.is_empty() { <AllBands/> }
 }
 
 view Comparison() {
@@ -64,7 +64,7 @@ view AllBands() {
     if @is_open {
       "Hide the bands"
     } else {
-      "Show all {analysis.points.size.with_noun("band", "bands")}"
+      "Show all {analysis.shown.points.size.with_noun("band", "bands")}"
     }
   </button>
   if @is_open { <Bands/> }
@@ -103,19 +103,14 @@ view CurveControls() {
 }
 
 fn count_bands() -> Text {
-  gaps = if analysis.is_overlaid {
-    analysis.cabin_bands.count(band => band.is_empty())
-  } else {
-    analysis.points.count(point => point.average is none)
-  }
-
+  gaps = analysis.shown.empty_bands().size
   empty = if gaps == 0 { "none" } else { gaps.with_commas() }
-  "{analysis.points.size.with_noun("band", "bands")}, {empty} empty"
+  "{analysis.shown.points.size.with_noun("band", "bands")}, {empty} empty"
 }
 
 fn finding() -> Text {
   if analysis.accepted.is_empty() { return "No run is accepted" }
-  if analysis.points.is_empty() {
+  if analysis.shown.points.is_empty() {
     return "There are no samples {place() else "at the ticked microphones"}"
   }
 
@@ -125,21 +120,23 @@ fn finding() -> Text {
 
 // Where the finding is, if there are several microphones. With all shown, that's where the boom is.
 fn place() -> Text? {
-  if analysis.is_overlaid { return "at {try analysis.peaks.first()?.microphone}" }
-
-  if analysis.showing is :cabin { return "in the cabin average" }
-  "at {(try analysis.shown_seat).name}"
+  if analysis.shown.is_overlaid() { return "at {try analysis.peaks.first()?.microphone}" }
+  match analysis.shown.subject {
+    :only_microphone => none
+    :microphone(name) => "at {name}"
+    :cabin(_) | :unnamed_cabin(_) => "in the cabin average"
+  }
 }
 
 fn explanation() -> Text {
-  if analysis.points.is_empty() {
+  if analysis.shown.points.is_empty() {
     return "The curve is the average of the runs that are ticked."
   }
 
   runs = analysis.accepted.size.with_noun("run", "runs")
   boom = analysis.peaks.first() else {
     least = wording.fixed(session.project.settings.least_prominence, 1)
-    anywhere = if analysis.is_overlaid { " at any ticked microphone" } else { "" }
+    anywhere = if analysis.shown.is_overlaid() { " at any ticked microphone" } else { "" }
     return "In the average of {runs}, nothing rises {least} dB above its surroundings{anywhere}."
   }
 

@@ -58,8 +58,8 @@ const one_curve = Columns {
   ],
 }
 
-live columns = if analysis.is_overlaid {
-  by_seat(analysis.seats.map(seat => seat.name))
+live columns = if analysis.shown.overlay is some(overlay) {
+  by_seat(overlay.names())
 } else {
   one_curve
 }
@@ -145,7 +145,7 @@ pub view Bands() {
 }
 
 view BandTable() {
-  live rows = analysis.points.map(describe_band)
+  live rows = analysis.shown.points.map(describe_band)
   live table = data_table.table(@rows, row => "{row.from}", @columns.of_bands)
 
   <data_table.Table table={@table} label="Bands" class="bands {@columns.kind}">
@@ -176,6 +176,7 @@ fn describe_band(point: Point) -> BandRow {
 
 // It's none for a row or a column that's on its way out.
 fn seat_level(from: Int, field: Str) -> Text? {
-  band = try analysis.cabin_bands.first_where(it => it.average.from == from)
+  if analysis.shown.overlay is not some(overlay) { return none }
+  band = try overlay.band_from(from)
   wording.level_or_gap((try band.seats.get(try field.to_int())).level())
 }

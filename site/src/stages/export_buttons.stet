@@ -42,11 +42,7 @@ fn download_sheet() {
 
 fn write_sheet(separator: csv.Separator) -> Text {
   kept: [Point]? = if keeping.kept is none { none } else { analysis.before_points }
-  if not analysis.is_overlaid {
-    return sheet.write(analysis.points, analysis.peaks, kept, separator)
-  }
-
-  sheet.write_overlay(analysis.cabin_bands, analysis.seats.map(seat => seat.name), kept, separator)
+  sheet.write(analysis.shown, analysis.peaks, kept, separator)
 }
 
 fn download_picture(title: Str) {
@@ -70,12 +66,7 @@ fn download_picture(title: Str) {
     },
   })
 
-  text = if analysis.is_overlaid {
-    picture.draw_overlay(analysis.cabin_bands, analysis.seats, analysis.peaks, kept, words)
-  } else {
-    picture.draw(analysis.points, analysis.peaks, kept, words)
-  }
-
+  text = picture.draw(analysis.shown, analysis.peaks, kept, words)
   Files.download(Files.from_bytes("noise-by-speed.svg", "image/svg+xml", text))
 }
 

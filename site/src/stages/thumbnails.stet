@@ -26,7 +26,7 @@ pub view Thumbnail(stage: Stage, is_waiting: Bool) {
             />
           }
         }
-        :curve => <path class="mean" d={filling(curve_shapes.mean(analysis.points))}/>
+        :curve => <path class="mean" d={filling(curve_shapes.mean(analysis.shown.points))}/>
       }
     }
   </svg>
