@@ -69,15 +69,14 @@ pub live peaks = @shown.peaks(@least_prominence)
 
 // The kept curve, in the same bands. A kept cabin average can have none, if they're too narrow for
 // its microphones to share one.
-pub live before_points = keeping.kept?.curve(@band_width) else []
+pub live kept_points = keeping.kept?.curve(@band_width) else []
 
-pub live before_name = keeping.kept?.name()
-pub live charted_points = widen(@shown.points, @before_points, @band_width)
+pub live charted_points = widen(@shown.points, @kept_points, @band_width)
 
 pub live comparison = keeping.kept.map(
   kept => compare(
     Compared { subject: @shown.subject, points: @shown.points },
-    Compared { subject: kept.subject, points: @before_points },
+    Compared { subject: kept.subject, points: @kept_points },
     @least_prominence,
   )
 )

@@ -2,12 +2,12 @@ import icons { Icon }
 import widgets/toasts
 import ./keeping
 import ./session
-import ./stages/before_controls { BeforeControls }
+import ./stages/keeping_controls { KeepingControls }
 import ./stages/parts { Warning }
 import ./stages/stage_tabs { Stages }
 
 // Nothing on the page changes the kept curve, but for its own two buttons and their Undo.
-claim never uses keeping.set_kept except [BeforeControls]
+claim never uses keeping.set_kept except [KeepingControls]
 
 view Page() {
   <div class="bench">

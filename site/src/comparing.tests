@@ -209,7 +209,7 @@ fn drive_seen(tab: BrowserTab) -> List<Text> {
 test "the legend names the kept curve" {
   set_time_limit(120s)
   example = open_tab("/")
-  expect example.count(css(".earlier")) == 0
+  expect example.count(css(".kept-curve")) == 0
   example.click("Keep as before")
   expect legend(example) == ["Energy average", "Quietest to loudest run", "Before", "Not all runs"]
   tab = open_m()
@@ -227,9 +227,9 @@ test "the chart adds one line, which breaks at its gaps, has no peak label and i
   tab = open_m(patchy_noise())
   keep_shown(tab, "Rear")
   tab.type("Show", "Driver")
-  expect [2350.0, 2850.0, 3250.0].map(rpm => drawn_at(tab, ".earlier", rpm))
+  expect [2350.0, 2850.0, 3250.0].map(rpm => drawn_at(tab, ".kept-curve", rpm))
     == ["87.2", "gap", "74.0"]
-  expect read_path(tab, curve_chart, ".earlier").size == 2 and tab.count(css("path.spread")) == 1
+  expect read_path(tab, curve_chart, ".kept-curve").size == 2 and tab.count(css("path.spread")) == 1
   expect tab.texts(css(".peak")) == ["4,150"]
   tab.press_in("Band to read out", "right")
   expect tab.texts(css(".readout p"))[..2] == ["4,100–4,200 rpm", "79.2 dB"]
@@ -251,7 +251,7 @@ test "the chart and its readout take in the speeds that only the kept curve reac
   tab = open_m(split_noise())
   keep_shown(tab, kept)
   if each(false, true) { tab.type("Show", other) } else { tab.click(kept) }
-  expect drawn_at(tab, ".earlier", 1100.0 + band * 100.0) == level
+  expect drawn_at(tab, ".kept-curve", 1100.0 + band * 100.0) == level
   tab.point_at(css(".pointable"), band / 43.0 * tab.bounding_box(css(".pointable")).width, 100.0)
   expect tab.texts(css(".readout p")) == [first_line, "No samples", "Before, {kept}: {level} dB"]
 }
@@ -268,7 +268,7 @@ test "a kept curve that's 20 dB above eight microphones isn't cut off, and fits 
   tab = open_m(noise_with(seats, eight_loud_levels))
   keep_shown(tab, name)
   enter_drive(tab, noise_with(seats, eight_levels))
-  expect drawn_at(tab, ".earlier", 4450.0) == "128.0" and tab.count(css(".area path.seat")) == 8
+  expect drawn_at(tab, ".kept-curve", 4450.0) == "128.0" and tab.count(css(".area path.seat")) == 8
   tab.resize(360, 740)
   for choice in ["All microphones", "Driver", name] {
     tab.type("Show", choice)
@@ -281,7 +281,7 @@ test "a kept curve that's 20 dB above eight microphones isn't cut off, and fits 
       tab.point_at(css(".pointable"), x, 100.0)
       (box, area) = (tab.bounding_box(css(".readout div")), tab.bounding_box(css(".pointable")))
       expect box.x >= 0.0 and box.x + box.width <= 360.0 and box.y >= area.y
-      expect tab.bounding_box(css("path.earlier")).y > area.y
+      expect tab.bounding_box(css("path.kept-curve")).y > area.y
     }
   }
 }

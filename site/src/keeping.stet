@@ -1,10 +1,12 @@
-// The curve that's kept as "before". It's no part of the project, so that nothing which changes,
-// replaces or restores the project can reach it.
+// The kept curve, which the page calls "before". It's no part of the project, so that nothing which
+// changes, replaces or restores the project can reach it.
 import widgets/toasts
 import ./pipeline/kept { KeptCurve }
 import ./saving
 
+// Whatever needs to know if there is one asks this.
 pub var kept = saving.load_kept()
+
 pub var is_saved = true
 
 pub fn keep(take next: KeptCurve) {

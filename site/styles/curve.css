@@ -101,11 +101,11 @@
   th button { text-align: inherit }
 }
 
-/* The curve that's kept as "before" */
+/* The kept curve */
 
 /* It's the widest line, so it shows under a curve that hasn't changed, and on paper. */
-.earlier { color: light-dark(#8c8c8c, #808080); stroke-width: 5.5 }
-.swatch.earlier { flex: none; height: 5.5px }
+.kept-curve { color: light-dark(#8c8c8c, #808080); stroke-width: 5.5 }
+.swatch.kept-curve { flex: none; height: 5.5px }
 
 .old-boom { margin: -0.5rem 0 0; font-weight: 600 }
 

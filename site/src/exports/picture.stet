@@ -24,7 +24,7 @@ pub data Words {
   left_out: List<Text>,
 }
 
-// The curve that's kept as "before". `finding` says what has changed where it boomed, if it did.
+// The kept curve. `finding` says what has changed where it boomed, if it did.
 pub data Kept { name: Text, points: List<Point>, finding: Text? }
 
 // One entry in the legend. `stroke` is a piece of its line, if it has one.
@@ -96,9 +96,7 @@ fn edged(labels: [Html]) -> Html {
 // The legend goes below the rest, in as many columns as its longest label allows.
 fn lay_out(chart: Html, words: Words, kept: Kept?, marks: Str, lines: [Key]) -> Text {
   var keys: List<Key> = lines
-  if kept is some(before) {
-    keys.push(Key { stroke: kept_line("M0 0h40"), label: before.name })
-  }
+  if kept?.name is some(label) { keys.push(Key { stroke: kept_line("M0 0h40"), label }) }
 
   keys.append(words.left_out.map(name => Key { label: "{name} is left out." }))
 
@@ -207,8 +205,8 @@ fn rings(frame: Frame, points: [Point], color: Str) -> Html {
 }
 
 fn draw_kept(frame: Frame, kept: Kept?) -> Html {
-  before = kept else return ""
-  kept_line(frame.line(curve_shapes.mean(before.points)))
+  points = kept?.points else return ""
+  kept_line(frame.line(curve_shapes.mean(points)))
 }
 
 // It's the widest line, so it shows under a curve that hasn't changed, and on paper.

@@ -1,5 +1,5 @@
 // A curve that's kept from one drive, to compare later drives with. It holds the samples, so that
-// it can be put in bands of any width. The page calls it "before", and the code the kept curve.
+// it can be put in bands of any width.
 import ./bands { Share, Width, split_into_bands }
 import ./cabin
 import ./curve { Point, average_band, mean_as_energy }

@@ -4,6 +4,7 @@ import ../chart/curve_shapes
 import ../chart/frame { Dot, Frame }
 import ../chart/pens { pen_for }
 import ../chart/plot { Inked, Key, Legend, PenKey, Pin, Plot, Strip }
+import ../keeping
 import ../pipeline/cabin { Seat }
 import ../pipeline/curve { Point }
 import ../pipeline/kept { level_beside }
@@ -14,7 +15,7 @@ pub view CurveChart() {
   // The position of the band that's being read out.
   var pointed: Int? = none
   live last = analysis.charted_points.size - 1
-  live frame = curve_shapes.frame_for(analysis.shown, analysis.before_points)
+  live frame = curve_shapes.frame_for(analysis.shown, analysis.kept_points)
   live gaps = curve_shapes.gaps(analysis.shown)
 
   fn point_at(event: PointerEvent) {
@@ -89,7 +90,7 @@ pub view CurveChart() {
         <Key mark="spread">"Quietest to loudest run"</Key>
       }
 
-      if analysis.before_name is some(name) { <Key mark="earlier">{name}</Key> }
+      if keeping.kept is some(kept) { <Key mark="kept-curve">{kept.name()}</Key> }
       if analysis.shown.has_partial_band() { <Key mark="partial">"Not all runs"</Key> }
       if not @gaps.is_empty() { <Key mark="unknown">"No samples"</Key> }
     </Legend>
@@ -100,8 +101,8 @@ pub view CurveChart() {
 view MeanLines(frame: Frame) {
   live rings = frame.dots(curve_shapes.partial(analysis.shown.points))
 
-  if analysis.before_name is not none {
-    <path class="earlier" d={frame.line(curve_shapes.mean(analysis.before_points))}/>
+  if keeping.kept is not none {
+    <path class="kept-curve" d={frame.line(curve_shapes.mean(analysis.kept_points))}/>
   }
 
   <path class="mean" d={frame.line(curve_shapes.mean(analysis.shown.points))}/>
@@ -153,8 +154,8 @@ view Readout(frame: Frame, point: Point) {
 }
 
 fn readout(point: Point) -> List<Text> {
-  name = analysis.before_name else return read_current(point)
-  read_current(point) + [named_level(name, level_beside(analysis.before_points, point))]
+  name = keeping.kept?.name() else return read_current(point)
+  read_current(point) + [named_level(name, level_beside(analysis.kept_points, point))]
 }
 
 fn read_current(point: Point) -> List<Text> {

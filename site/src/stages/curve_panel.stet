@@ -2,10 +2,10 @@
 import ../analysis
 import ../session
 import ../wording
-import ./before_controls { BeforeControls }
 import ./curve_chart { CurveChart }
 import ./curve_tables { Bands, Peaks }
 import ./export_buttons { ExportButtons }
+import ./keeping_controls { KeepingControls }
 import ./microphone_controls { LostRunsWarning, MicrophoneControls }
 import ./parts { Heading, OffsetWarning, PulseWarnings, Slider, UncheckedWarning, Warning }
 import ./run_table { RunSwitch }
@@ -29,7 +29,7 @@ pub view CurvePanel() {
         <CurveChart/>
       }
 
-      <BeforeControls/>
+      <KeepingControls/>
     </div>
     <CurveControls/>
   </div>
@@ -52,8 +52,8 @@ pub view CurvePanel() {
 view Comparison() {
   if analysis.comparison is some(:alike(some(boom))) {
     <p class="old-boom">{wording.old_boom(boom)}</p>
-  } else if analysis.comparison is some(:unlike(before, now)) {
-    <Warning>{wording.unlike(before, now).join(" ")}</Warning>
+  } else if analysis.comparison is some(:unlike(kept, now)) {
+    <Warning>{wording.unlike(kept, now).join(" ")}</Warning>
   }
 }
 

@@ -41,7 +41,7 @@ fn download_sheet() {
 }
 
 fn write_sheet(separator: csv.Separator) -> Text {
-  kept: [Point]? = if keeping.kept is none { none } else { analysis.before_points }
+  kept: [Point]? = if keeping.kept is none { none } else { analysis.kept_points }
   sheet.write(analysis.shown, analysis.peaks, kept, separator)
 }
 
@@ -56,9 +56,9 @@ fn download_picture(title: Str) {
     left_out: unticked.map(it => it.name),
   }
 
-  kept = analysis.before_name.map(name => Kept {
-    name,
-    points: analysis.before_points,
+  kept = keeping.kept.map(it => Kept {
+    name: it.name(),
+    points: analysis.kept_points,
     finding: if analysis.comparison is some(:alike(boom)) {
       boom.map(wording.old_boom)
     } else {
@@ -107,9 +107,7 @@ fn long_warnings() -> List<Text> {
     sentences.push("The boom was measured in only {wording.runs_reaching(boom.point)} runs.")
   }
 
-  if analysis.comparison is some(:unlike(before, now)) {
-    sentences.append(wording.unlike(before, now))
-  }
+  if analysis.comparison is some(:unlike(kept, now)) { sentences.append(wording.unlike(kept, now)) }
 
   sentences
 }

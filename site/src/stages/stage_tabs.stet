@@ -5,9 +5,9 @@ import ../analysis
 import ../obstacles { Obstacle }
 import ../session { Stage }
 import ../wording
-import ./before_controls { BeforeControls }
 import ./clocks_panel { ClocksPanel }
 import ./curve_panel { CurvePanel }
+import ./keeping_controls { KeepingControls }
 import ./logs_panel { LogsPanel }
 import ./parts { Blocked, PulseWarnings, UncheckedWarning }
 import ./pulses_panel { PulsesPanel }
@@ -39,7 +39,7 @@ pub view Stages() {
       if session.stage is :curve { <PulseWarnings/> }
       if obstacle is :no_samples { <UncheckedWarning/> }
       <Blocked obstacle={obstacle}/>
-      if session.stage is :curve { <BeforeControls/> }
+      if session.stage is :curve { <KeepingControls/> }
     } else {
       match session.stage {
         :logs => <LogsPanel/>

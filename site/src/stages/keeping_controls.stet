@@ -1,9 +1,9 @@
-// Keeps the curve as "before", or forgets it.
+// Keeps the curve that's shown, or forgets the kept one.
 import ../analysis
 import ../keeping
 import ../session
 
-pub view BeforeControls() {
+pub view KeepingControls() {
   // Keeping, forgetting and their Undo call nothing that changes the current drive.
   claim never uses session.adjust
   claim never uses session.set_offset
