@@ -81,6 +81,8 @@ pub live comparison = keeping.kept.map(
   )
 )
 
+pub live old_boom = if @comparison is some(:alike(boom)) { boom } else { none }
+
 pub live fit = @estimate?.fit_at(@noise_log.rows, @offset) else 0.0
 pub live is_offset_unchecked = session.project.needs_check()
 pub live is_offset_doubtful = @is_offset_unchecked and @fit < clocks.trusted_fit

@@ -15,13 +15,13 @@ const unlike: List<Text> = [
   "Now: Driver, Front and Rear.",
 ]
 
-const jumps: List<Text> = [
+const two_jumps: List<Text> = [
   "Pulses may be missed or doubled.",
   "The log has 2 jumps in speed, the first at 8.0 s.",
   "No engine halves or doubles its speed so suddenly, so check the sensor.",
 ]
 
-const cut_short = "The pulse log may have cut runs short."
+const may_be_cut = "The pulse log may have cut runs short."
 
 // Driver is kept. Then Rear overloads at its boom in two runs, 12 pulses are written twice, and
 // every other pulse is missed for half a second.
@@ -49,12 +49,12 @@ test "the stage and the picture each give several warnings in their own order" {
   expect status(tab, "pulses") == "14 faults found"
   expect warnings(tab) == [
     unlike.join(" "),
-    jumps.join(" "),
-    "{cut_short} It has 12 pulses that repeat the time before them. Check the sensor, or log finer times.",
+    two_jumps.join(" "),
+    "{may_be_cut} It has 12 pulses that repeat the time before them. Check the sensor, or log finer times.",
     "Rear cost the cabin average runs in some bands. A run only counts there if every ticked microphone has a sample of it.",
   ]
   expect red_lines(tab)
-    == (jumps + ["The boom was measured in only 1 of 3 runs."] + unlike, cut_short)
+    == (two_jumps + ["The boom was measured in only 1 of 3 runs."] + unlike, may_be_cut)
 }
 
 test "the offset's two warnings follow the pulses', and the picture says that it's unchecked" {
@@ -62,9 +62,9 @@ test "the offset's two warnings follow the pulses', and the picture says that it
   tab = open_troubled()
   go_to(tab, "clocks")
   tab.click(css(".presets button:first-child"))
-  expect red_lines(tab).1 == "{cut_short} The clock offset was not checked."
+  expect red_lines(tab).1 == "{may_be_cut} The clock offset was not checked."
   shown = warnings(tab)
-  expect shown[2].starts_with(cut_short)
+  expect shown[2].starts_with(may_be_cut)
   expect shown[3].starts_with("The clock offset hasn't been checked")
   expect shown[4].contains("the offset between the clocks is only a guess")
 }

@@ -4,8 +4,7 @@ import ./pipeline/kept { OldBoom }
 import ./pipeline/losses { Losses }
 import ./pipeline/runs { Run }
 import ./pipeline/subject { Subject }
-import ./pipeline/teeth { Miscount }
-import ./pipeline/units { Time }
+import ./pipeline/units
 
 pub fn whole(number: F64) -> Text { number.round().to_int_clamped().with_commas() }
 
@@ -56,20 +55,10 @@ pub fn old_boom(boom: OldBoom) -> Text {
   "{place}, it's now {amount} dB {if change < 0.0 { "quieter" } else { "louder" }}."
 }
 
-pub fn unlike(kept: Subject, now: Subject) -> List<Text> {
-  [
-    "This isn't like for like, since the microphones differ.",
-    "Before: {microphones(kept)}.",
-    "Now: {microphones(now)}.",
-  ]
-}
-
-fn microphones(subject: Subject) -> Text {
+pub fn microphones(subject: Subject) -> Text {
   if subject.names() is some(names) { return join_with_and(names) }
   if subject.count() == 1 { "a single microphone" } else { "{subject.count()} unnamed microphones" }
 }
-
-pub const cut_short = "The pulse log may have cut runs short."
 
 pub fn losses(found: Losses) -> Text {
   counts = [
@@ -85,29 +74,6 @@ pub fn losses(found: Losses) -> Text {
     .filter(it => it.0 > 0)
     .map(((count, one, many)) => count.with_noun(one, many))
     .join(" and ")
-}
-
-pub fn jumps(times: [Time]) -> List<Text> {
-  first = times.first() else return []
-  count = if times.size == 1 {
-    "1 jump in speed,"
-  } else {
-    "{times.size.with_commas()} jumps in speed, the first"
-  }
-
-  [
-    "Pulses may be missed or doubled.",
-    "The log has {count} at {seconds(first)} s.",
-    "No engine halves or doubles its speed so suddenly, so check the sensor.",
-  ]
-}
-
-pub fn miscount(found: Miscount) -> List<Text> {
-  [
-    "Pulses per turn looks wrong.",
-    "The same repair recurs after every {found.entered.with_commas()} logged pulses.",
-    "Enter {found.mended} instead: missing teeth count, and extra ones don't.",
-  ]
 }
 
 // Lists a few numbers in a sentence, and counts the rest.

@@ -38,13 +38,13 @@ const key_indent = 48
 const key_spacing = 22
 const most_key_columns = 5
 
-// The cautions share a line, and each of the warnings begins one. `left_out` names the microphones
-// that aren't ticked.
+// Each of the warnings begins a line under the title, and `corner` is a line at the right, above
+// the chart. `left_out` names the microphones that aren't ticked.
 pub data Words {
   title: Text,
   caption: Text,
-  cautions: Text,
   warnings: List<Text>,
+  corner: Text,
   left_out: List<Text>,
 }
 
@@ -154,7 +154,7 @@ fn lay_out(chart: Html, words: Words, kept: Kept?, lines: Lines) -> Text {
     <text x="{left}" y="{y.title}" font-size="{fitted(words.title, title_size, full_width)}" font-weight="bold" fill="{ink}">{words.title}</text>{finding}{warnings}
     <text x="{left}" y="{y.caption}">{words.caption}</text>
     <text x="{left}" y="{y.y_title}" font-weight="bold">Sound level, dB</text>
-    <text x="{right}" y="{y.y_title}" font-weight="bold" text-anchor="end" fill="{warning_ink}">{words.cautions}</text>
+    <text x="{right}" y="{y.y_title}" font-weight="bold" text-anchor="end" fill="{warning_ink}">{words.corner}</text>
     <g transform="translate({chart_left} {y.chart})">
     {chart}
     </g>

@@ -7,8 +7,9 @@ import ../chart/plot { Key, Legend, Plot, Strip }
 import ../chart/series
 import ../pipeline/units { Offset, micros_per_second, seconds, shifted }
 import ../session
+import ../warnings
 import ../wording
-import ./parts { Heading, OffsetWarning }
+import ./parts { Heading, Warnings }
 
 type OffsetSeconds = F64 where -8e9 <= it <= 8e9
 
@@ -28,7 +29,7 @@ pub view ClocksPanel() {
     "The sound should jump where each run begins, and drop where it ends. If it doesn't, drag "
     "the lower chart sideways. If it does, say that the clocks line up."
   </Heading>
-  <OffsetWarning/>
+  <Warnings given={warnings.on_clocks}/>
   <div class="workspace">
     <Overlay time_axis={time_axis(@close_on)}/>
     <div class="controls">

@@ -1,13 +1,14 @@
 // Stage 6, which is the result.
 import ../analysis
 import ../session
+import ../warnings
 import ../wording
 import ./curve_chart { CurveChart }
 import ./curve_tables { Bands, Peaks }
 import ./export_buttons { ExportButtons }
 import ./keeping_controls { KeepingControls }
-import ./microphone_controls { LostRunsWarning, MicrophoneControls }
-import ./parts { Heading, OffsetWarning, PulseWarnings, Slider, UncheckedWarning, Warning }
+import ./microphone_controls { MicrophoneControls }
+import ./parts { Heading, Slider, Warnings }
 import ./run_table { RunSwitch }
 
 pub view CurvePanel() {
@@ -15,10 +16,12 @@ pub view CurvePanel() {
     <Heading title={finding()}>{explanation()}</Heading>
     if not analysis.shown.points.is_empty() { <ExportButtons title={finding()}/> }
   </div>
-  if not analysis.shown.points.is_empty() { <Comparison/> }
-  <PulseWarnings/>
-  <UncheckedWarning/>
-  <OffsetWarning/>
+  if not analysis.shown.points.is_empty() {
+    if analysis.old_boom is some(boom) { <p class="old-boom">{wording.old_boom(boom)}</p> }
+    <Warnings given={warnings.under_headline}/>
+  }
+
+  <Warnings given={warnings.over_curve}/>
   <div class="workspace">
     <div class="charts">
       if analysis.accepted.is_empty() {
@@ -35,26 +38,9 @@ pub view CurvePanel() {
   </div>
 
   // These come after the controls, so that ticking a run doesn't move its box.
-  for run in analysis.accepted {
-    if run.verdict is not :comparable {
-      <Warning>
-        "Run {run.number} is in the average by your choice, though it isn't comparable: "
-        "{wording.verdict(run).lower_ascii()}."
-      </Warning>
-    }
-  }
-
-  <LostRunsWarning/>
+  <Warnings given={warnings.under_curve}/>
   if not analysis.peaks.is_empty() { <Peaks/> }
   if not analysis.shown.points.is_empty() { <AllBands/> }
-}
-
-view Comparison() {
-  if analysis.comparison is some(:alike(some(boom))) {
-    <p class="old-boom">{wording.old_boom(boom)}</p>
-  } else if analysis.comparison is some(:unlike(kept, now)) {
-    <Warning>{wording.unlike(kept, now).join(" ")}</Warning>
-  }
 }
 
 view AllBands() {

@@ -8,6 +8,7 @@ import ../exports/sheet
 import ../keeping
 import ../pipeline/curve { Point }
 import ../session
+import ../warnings
 import ../wording
 
 pub view ExportButtons(title: Str) {
@@ -51,19 +52,15 @@ fn download_picture(title: Str) {
   words = Words {
     title,
     caption: caption(),
-    cautions: cautions(),
-    warnings: long_warnings(),
+    warnings: warnings.under_picture_title,
+    corner: warnings.in_picture_corner.join(" "),
     left_out: unticked.map(it => it.name),
   }
 
   kept = keeping.kept.map(it => Kept {
     name: it.name(),
     points: analysis.kept_points,
-    finding: if analysis.comparison is some(:alike(boom)) {
-      boom.map(wording.old_boom)
-    } else {
-      none
-    },
+    finding: analysis.old_boom.map(wording.old_boom),
   })
 
   text = picture.draw(analysis.shown, analysis.peaks, kept, words)
@@ -89,25 +86,4 @@ fn caption() -> Text {
   }
 
   sentences.join(" ")
-}
-
-// Why the curve may be wrong.
-fn cautions() -> Text {
-  var sentences = List<Text>()
-  if analysis.losses.may_cut_runs() { sentences.push(wording.cut_short) }
-  if analysis.is_offset_unchecked { sentences.push("The clock offset was not checked.") }
-  sentences.join(" ")
-}
-
-// Why the finding may mislead, at more length than the cautions have room for.
-fn long_warnings() -> List<Text> {
-  var sentences = wording.jumps(analysis.jumps)
-  if analysis.miscount is some(found) { sentences.append(wording.miscount(found)) }
-  if analysis.peaks.first() is some(boom) and boom.point.lacks_a_run() {
-    sentences.push("The boom was measured in only {wording.runs_reaching(boom.point)} runs.")
-  }
-
-  if analysis.comparison is some(:unlike(kept, now)) { sentences.append(wording.unlike(kept, now)) }
-
-  sentences
 }

@@ -1,10 +1,7 @@
 // What the Curve stage adds for a log of several microphones.
 import ../analysis
-import ../pipeline/cabin { costs_a_run }
 import ../selection { Showing }
 import ../session
-import ../wording
-import ./parts { Warning }
 
 pub view MicrophoneControls() {
   // Ticks and Show never set or drop the clock offset, its check or a choice of runs.
@@ -49,24 +46,4 @@ pub view MicrophoneControls() {
       </label>
     }
   </div>
-}
-
-pub view LostRunsWarning() {
-  live names = find_costly()
-
-  if not @names.is_empty() {
-    <Warning>
-      "{wording.join_with_and(@names)} cost the cabin average runs in some bands. A run only "
-      "counts there if every ticked microphone has a sample of it."
-    </Warning>
-  }
-}
-
-fn find_costly() -> List<Text> {
-  var names = List<Text>()
-  for index, seat in analysis.seats {
-    if costs_a_run(analysis.cabin_bands, index) { names.push(seat.name) }
-  }
-
-  names
 }

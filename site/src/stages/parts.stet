@@ -1,11 +1,10 @@
 // The pieces that the stages' panels have in common.
 import icons { Icon }
-import ../analysis
 import ../obstacles { Obstacle }
 import ../pipeline/runs { Run }
 import ../pipeline/turns { PulsesPerTurn }
 import ../session
-import ../wording
+import ../warnings
 
 // The pulses per turn as they're typed. A Decimal would show 2 as "2.0".
 type Halves = F64 where 0.5 <= it <= 3600.0 and it % 0.5 == 0.0
@@ -23,6 +22,18 @@ pub view Warning(children: view()) {
     <Icon name={icons.triangle_alert}/>
     <div>children()</div>
   </div>
+}
+
+pub view Warnings(given: [warnings.Warning]) {
+  for index, warning in given key index {
+    <Warning>
+      {warning.sentences.join(" ")}
+      if warning.link is some(link) {
+        " "
+        <button class="link" on.click={session.show(link.stage)}>{link.label}</button>
+      }
+    </Warning>
+  }
 }
 
 pub view Blocked(obstacle: Obstacle) {
@@ -60,43 +71,6 @@ pub view Slider(label: Str, shown: Str, hint: Str, ...input) {
     <input type="range" aria-label={label} aria-valuetext={shown} .../>
     <small>{hint}</small>
   </label>
-}
-
-// Speaks up when the offset between the clocks is only a guess.
-pub view OffsetWarning() {
-  if analysis.is_offset_doubtful {
-    <Warning>
-      "The sound hardly follows the engine, so the offset between the clocks is only a guess. "
-      "Check that the logs are of one drive, and enter the offset if you know it."
-    </Warning>
-  }
-}
-
-pub view UncheckedWarning() {
-  if analysis.is_offset_unchecked {
-    <Warning>
-      "The clock offset hasn't been checked, and an estimate can be seconds out. "
-      if analysis.offset_shift is some(shift) {
-        "Each 0.1 s of error shifts the curve by up to {wording.whole(shift)} rpm. "
-      }
-
-      <button class="link" on.click={session.show(:clocks)}>"Check the clocks"</button>
-    </Warning>
-  }
-}
-
-// Why the pulse log may give a wrong curve.
-pub view PulseWarnings() {
-  if not analysis.jumps.is_empty() {
-    <Warning>{wording.jumps(analysis.jumps).join(" ")}</Warning>
-  }
-  if analysis.miscount is some(found) { <Warning>{wording.miscount(found).join(" ")}</Warning> }
-  if analysis.losses.may_cut_runs() {
-    <Warning>
-      "{wording.cut_short} It has {wording.losses(analysis.losses)}. Check the sensor, or log "
-      "finer times."
-    </Warning>
-  }
 }
 
 // A run's number, in the color that it has on every chart.

@@ -6,8 +6,9 @@ import ../chart/plot { Key, Legend, Plot }
 import ../chart/series
 import ../pipeline/pulses { Fault, Repair }
 import ../pipeline/units { seconds }
+import ../warnings
 import ../wording
-import ./parts { Heading, PulseWarnings, Warning }
+import ./parts { Heading, Warnings }
 import ./repair_view { RepairCloseUp }
 
 data RepairRow { index: Int, time: F64, fault: Text, remedy: Text }
@@ -29,13 +30,7 @@ pub view PulsesPanel() {
     "Each gap is compared with the twenty around it. A pulse that comes too soon is removed, and "
     "up to {pulses.most_missed} missed in a row are filled in. A longer silence is left unknown."
   </Heading>
-  <PulseWarnings/>
-  if @repairs.size * 10 > analysis.pulse_log.rows.size {
-    <Warning>
-      "More than one pulse in ten needed mending, so check the speed in the next stage with care."
-    </Warning>
-  }
-
+  <Warnings given={warnings.on_pulses}/>
   <Overview chosen={@repairs.get(@chosen)}/>
   if @repairs.get(@chosen) is some(repair) {
     <div class="halves">

@@ -4,12 +4,13 @@ import ./thumbnails { Thumbnail }
 import ../analysis
 import ../obstacles { Obstacle }
 import ../session { Stage }
+import ../warnings
 import ../wording
 import ./clocks_panel { ClocksPanel }
 import ./curve_panel { CurvePanel }
 import ./keeping_controls { KeepingControls }
 import ./logs_panel { LogsPanel }
-import ./parts { Blocked, PulseWarnings, UncheckedWarning }
+import ./parts { Blocked, Warnings }
 import ./pulses_panel { PulsesPanel }
 import ./runs_panel { RunsPanel }
 import ./speed_panel { SpeedPanel }
@@ -35,9 +36,7 @@ pub view Stages() {
   </tabs.Tabs>
   <tabs.Panel id="stages" class="panel">
     if blocking(session.stage) is some(obstacle) {
-      // That there's no curve can be the pulse log's doing too, or the offset's.
-      if session.stage is :curve { <PulseWarnings/> }
-      if obstacle is :no_samples { <UncheckedWarning/> }
+      if session.stage is :curve { <Warnings given={warnings.without_curve}/> }
       <Blocked obstacle={obstacle}/>
       if session.stage is :curve { <KeepingControls/> }
     } else {
