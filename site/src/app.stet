@@ -3,8 +3,9 @@ import widgets/toasts
 import ./keeping
 import ./session
 import ./stages/keeping_controls { KeepingControls }
-import ./stages/parts { Warning }
+import ./stages/parts { Warnings }
 import ./stages/stage_tabs { Stages }
+import ./warnings
 
 // Nothing on the page changes the kept curve, but for its own two buttons and their Undo.
 claim never uses keeping.set_kept except [KeepingControls]
@@ -20,22 +21,7 @@ view Page() {
       <DriveButtons/>
     </header>
     <main>
-      <MixedLogsWarning/>
-      if not session.is_saved and session.project.has_own_log() {
-        <Warning>
-          "The browser can't store these logs, so a reload will lose them. Everything else still works."
-          if keeping.kept is not none and keeping.is_saved {
-            " Forget before may make room for them."
-          }
-        </Warning>
-      }
-
-      if not keeping.is_saved and keeping.kept is not none {
-        <Warning>
-          "The browser can't store the curve that's kept as before, so a reload will lose it."
-        </Warning>
-      }
-
+      <Warnings given={warnings.on_every_stage}/>
       <Stages/>
     </main>
     <toasts.ToastList/>
@@ -57,14 +43,5 @@ view DriveButtons() {
         "New drive"
       </button>
     </div>
-  }
-}
-
-view MixedLogsWarning() {
-  if session.project.uses_example() and session.project.has_own_log() {
-    kind = if session.project.noise.is_example() { "noise" } else { "pulse" }
-    <Warning>
-      "The {kind} log is still the made-up example's, so the results mean nothing yet."
-    </Warning>
   }
 }

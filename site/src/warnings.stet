@@ -1,11 +1,14 @@
 // Every warning: when it's given, in what words, and where. A view only draws one of the lists, and
 // the picture takes its warnings from the Curve stage's lists, so a new one reaches both.
 import ./analysis
+import ./keeping
 import ./pipeline/cabin { costs_a_run }
+import ./pipeline/logs { Flaws }
 import ./pipeline/runs { Run }
 import ./session { Stage }
 import ./wording
 
+// `in_picture` only matters for those of the Curve stage.
 pub data Warning { sentences: List<Text>, link: Link? = none, in_picture: InPicture = :under_title }
 
 // A button that ends a warning, and goes to a stage.
@@ -17,8 +20,12 @@ pub type InPicture = under_title | in_corner(sentence: Text) | left_out
 
 live about_pulses = given([jumps(), miscount(), cut_short()])
 
+pub live on_every_stage = given([mixed_logs(), unsaved_logs(), unsaved_curve()])
+pub live of_swapped_logs = given([swapped_logs()])
 pub live on_pulses = @about_pulses + given([much_mending()])
+pub live on_speed = given([unusual_speed()])
 pub live on_clocks = given([guessed_offset()])
+pub live on_runs = given([no_sweep(), blind_spots()])
 
 // The Curve stage has three places. The first is where the old boom would be.
 pub live under_headline = given([unlike_microphones()])
@@ -40,7 +47,97 @@ pub live under_picture_title =
 pub live in_picture_corner =
   @for_picture.filter_map(it => if it.in_picture is :in_corner(sentence) { sentence } else { none })
 
+// These go under one log's field. `shape` says what each of its lines should have.
+pub fn under_log(text: Str, flaws: Flaws, shape: Str) -> List<Warning> {
+  given([
+    too_many_microphones(flaws),
+    backward_time(text, flaws),
+    skipped_lines(text, flaws, shape),
+  ])
+}
+
 fn given(candidates: [Warning?]) -> List<Warning> { candidates.filter_map(it => it) }
+
+fn mixed_logs() -> Warning? {
+  if not (session.project.uses_example() and session.project.has_own_log()) { return none }
+  kind = if session.project.noise.is_example() { "noise" } else { "pulse" }
+  Warning {
+    sentences: ["The {kind} log is still the made-up example's, so the results mean nothing yet."],
+  }
+}
+
+fn unsaved_logs() -> Warning? {
+  if session.is_saved or not session.project.has_own_log() { return none }
+  var sentences: List<Text> = [
+    "The browser can't store these logs, so a reload will lose them.",
+    "Everything else still works.",
+  ]
+
+  if keeping.kept is not none and keeping.is_saved {
+    sentences.push("Forget before may make room for them.")
+  }
+
+  Warning { sentences }
+}
+
+fn unsaved_curve() -> Warning? {
+  if keeping.is_saved or keeping.kept is none { return none }
+  Warning {
+    sentences: [
+      "The browser can't store the curve that's kept as before, so a reload will lose it.",
+    ],
+  }
+}
+
+fn swapped_logs() -> Warning? {
+  if not analysis.are_logs_swapped { return none }
+  Warning { sentences: ["Each log seems to be in the other's place."] }
+}
+
+fn too_many_microphones(flaws: Flaws) -> Warning? {
+  count = try flaws.too_many
+  Warning {
+    sentences: [
+      "This log has {count} microphones, and eight is the most.",
+      "It can't be used until some columns are taken out.",
+    ],
+  }
+}
+
+fn backward_time(text: Str, flaws: Flaws) -> Warning? {
+  line = try flaws.backward_line
+  Warning {
+    sentences: [
+      "The time goes back on line {line.with_commas()}, “{quote(text, line)}”.",
+      "The log can't be used until that's put right.",
+    ],
+  }
+}
+
+fn skipped_lines(text: Str, flaws: Flaws, shape: Str) -> Warning? {
+  skipped = flaws.unreadable_lines
+  first = try skipped.first()
+  var sentences: List<Text> = if skipped.size == 1 {
+    ["Skipped line {first.with_commas()}, which isn't just {shape}: “{quote(text, first)}”."]
+  } else {
+    [
+      "Skipped lines {wording.list(skipped, 5)}, which aren't just {shape}.",
+      "The first is “{quote(text, first)}”.",
+    ]
+  }
+
+  if flaws.lacks_heading {
+    sentences.push(
+      "For two to eight microphones, add a heading that has as many columns as the first line of numbers, such as “time,Driver,Rear”."
+    )
+  }
+
+  Warning { sentences }
+}
+
+fn quote(text: Str, line_number: Int) -> Text {
+  text.lines()[line_number - 1].trim().first_bytes(60)
+}
 
 fn jumps() -> Warning? {
   first = try analysis.jumps.first()
@@ -92,6 +189,16 @@ fn much_mending() -> Warning? {
   }
 }
 
+fn unusual_speed() -> Warning? {
+  if 1500 <= (try analysis.fastest_rpm) <= 16_000 { return none }
+  Warning {
+    sentences: [
+      "That's an unusual top speed.",
+      "Check the pulses per turn, and the unit of the pulse log's times.",
+    ],
+  }
+}
+
 fn unchecked_offset() -> Warning? {
   if not analysis.is_offset_unchecked { return none }
   var sentences: List<Text> = [
@@ -118,6 +225,29 @@ fn guessed_offset() -> Warning? {
     ],
     in_picture: :left_out,
   }
+}
+
+fn no_sweep() -> Warning? {
+  if not analysis.runs.is_empty() { return none }
+  Warning {
+    sentences: [
+      "The speed never rises by {session.project.settings.least_rise.with_commas()} rpm in one go.",
+      "Lower the least rise, or raise the smoothing in the Speed stage if the line is jagged.",
+    ],
+  }
+}
+
+fn blind_spots() -> Warning? {
+  numbers =
+    analysis.runs.filter(run => run.sweep.has_blind_spot(analysis.trace)).map(run => run.number)
+  if numbers.is_empty() { return none }
+  which = if numbers.size == 1 {
+    "Run {numbers[0]} has"
+  } else {
+    "Runs {wording.list(numbers, most: numbers.size)} each have"
+  }
+
+  Warning { sentences: ["{which} a blind spot.", "Missed pulses could hide a lift-off there."] }
 }
 
 fn unlike_microphones() -> Warning? {

@@ -6,8 +6,9 @@ import ../analysis
 import ../pipeline/logs { Flaws, TimeUnit }
 import ../project { LogKind, Source }
 import ../session
+import ../warnings
 import ../wording
-import ./parts { Heading, PulsesPerTurnField, Warning }
+import ./parts { Heading, PulsesPerTurnField, Warnings }
 
 // A browser takes seconds to lay out a longer log in a field, so that one only shows its start.
 const longest_editable = 200_000
@@ -24,13 +25,10 @@ pub view LogsPanel() {
       <button class="primary" on.click={session.show(:curve)}>"See the curve"</button>
     }
   </div>
-  if analysis.are_logs_swapped {
-    <Warning>
-      "Each log seems to be in the other's place. "
-      <button class="link" on.click={session.swap_logs()}>"Swap them"</button>
-    </Warning>
-  }
-
+  <Warnings given={warnings.of_swapped_logs}>
+    " "
+    <button class="link" on.click={session.swap_logs()}>"Swap them"</button>
+  </Warnings>
   <div class="log-pair">
     <LogBox
       kind={:noise}
@@ -73,8 +71,8 @@ fn summarize(times: [Int], one: Str, many: Str) -> Text {
 
 view LogBox(kind: LogKind, shape: Str, sample: Str, summary: Str, flaws: Flaws) {
   live source = session.project.source(kind)
-
   live is_long = @source.text.size > longest_editable
+  live flaw_warnings = warnings.under_log(@source.text, flaws, shape)
 
   fn replace_text(text: Str) {
     session.replace_source(kind, Source { text, unit: @source.unit })
@@ -141,7 +139,7 @@ view LogBox(kind: LogKind, shape: Str, sample: Str, summary: Str, flaws: Flaws) 
       </p>
     }
 
-    <FlawReport text={@source.text} flaws={flaws} shape={shape}/>
+    <Warnings given={@flaw_warnings}/>
     <div class="log-settings">
       <label>
         "Times are in"
@@ -168,42 +166,4 @@ view MicrophoneList() {
       </li>
     }
   </ul>
-}
-
-view FlawReport(text: Str, flaws: Flaws, shape: Str) {
-  if flaws.too_many is some(count) {
-    <Warning>
-      "This log has {count} microphones, and eight is the most. It can't be used until some "
-      "columns are taken out."
-    </Warning>
-  }
-
-  if flaws.backward_line is some(line) {
-    <Warning>
-      "The time goes back on line {line.with_commas()}, “{quote(text, line)}”. "
-      "The log can't be used until that's put right."
-    </Warning>
-  }
-
-  skipped = flaws.unreadable_lines
-
-  if skipped.first() is some(line) {
-    <Warning>
-      if skipped.size == 1 {
-        "Skipped line {line.with_commas()}, which isn't just {shape}: “{quote(text, line)}”."
-      } else {
-        "Skipped lines {wording.list(skipped, 5)}, which aren't just {shape}. The first is "
-        "“{quote(text, line)}”."
-      }
-
-      if flaws.lacks_heading {
-        " For two to eight microphones, add a heading that has as many columns as the first line "
-        "of numbers, such as “time,Driver,Rear”."
-      }
-    </Warning>
-  }
-}
-
-fn quote(text: Str, line_number: Int) -> Text {
-  text.lines()[line_number - 1].trim().first_bytes(60)
 }

@@ -4,7 +4,7 @@ import ../obstacles { Obstacle }
 import ../pipeline/runs { Run }
 import ../pipeline/turns { PulsesPerTurn }
 import ../session
-import ../warnings
+import ../warnings { Warning }
 
 // The pulses per turn as they're typed. A Decimal would show 2 as "2.0".
 type Halves = F64 where 0.5 <= it <= 3600.0 and it % 0.5 == 0.0
@@ -17,22 +17,21 @@ pub view Heading(title: Str, children: view()) {
   </hgroup>
 }
 
-pub view Warning(children: view()) {
-  <div class="caution" role="status">
-    <Icon name={icons.triangle_alert}/>
-    <div>children()</div>
-  </div>
-}
-
-pub view Warnings(given: [warnings.Warning]) {
+// `children` end each one. They're for a button that does more than a Link can.
+pub view Warnings(given: [Warning], children: view()) {
   for index, warning in given key index {
-    <Warning>
-      {warning.sentences.join(" ")}
-      if warning.link is some(link) {
-        " "
-        <button class="link" on.click={session.show(link.stage)}>{link.label}</button>
-      }
-    </Warning>
+    <div class="caution" role="status">
+      <Icon name={icons.triangle_alert}/>
+      <div>
+        {warning.sentences.join(" ")}
+        if warning.link is some(link) {
+          " "
+          <button class="link" on.click={session.show(link.stage)}>{link.label}</button>
+        }
+
+        children()
+      </div>
+    </div>
   }
 }
 

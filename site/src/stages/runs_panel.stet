@@ -6,8 +6,9 @@ import ../chart/series
 import ../pipeline/runs { Run }
 import ../pipeline/units { seconds }
 import ../session
+import ../warnings
 import ../wording
-import ./parts { Heading, RunBadge, Slider, Warning }
+import ./parts { Heading, RunBadge, Slider, Warnings }
 import ./run_table { RunTable }
 
 pub view RunsPanel() {
@@ -18,14 +19,7 @@ pub view RunsPanel() {
     "If the pulses are sound or mended, and timed to 0.1 ms or finer, no sample is used from a "
     "slowdown that lasts 0.5 s and loses 100 rpm. Smoothing can hide a smaller one."
   </Heading>
-  if analysis.runs.is_empty() {
-    <Warning>
-      "The speed never rises by {@settings.least_rise.with_commas()} rpm in one go. Lower the "
-      "least rise, or raise the smoothing in the Speed stage if the line is jagged."
-    </Warning>
-  }
-
-  <BlindSpotWarning/>
+  <Warnings given={warnings.on_runs}/>
   <div class="workspace">
     <div class="side-by-side">
       <Timeline/>
@@ -58,23 +52,6 @@ pub view RunsPanel() {
     </div>
   </div>
   if not analysis.runs.is_empty() { <RunTable/> }
-}
-
-view BlindSpotWarning() {
-  live numbers =
-    analysis.runs.filter(run => run.sweep.has_blind_spot(analysis.trace)).map(run => run.number)
-
-  if not @numbers.is_empty() {
-    <Warning>
-      if @numbers.size == 1 {
-        "Run {@numbers[0]} has a blind spot. "
-      } else {
-        "Runs {wording.list(@numbers, most: @numbers.size)} each have a blind spot. "
-      }
-
-      "Missed pulses could hide a lift-off there."
-    </Warning>
-  }
 }
 
 // The whole drive, with each sample that was kept marked on it.

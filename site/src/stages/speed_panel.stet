@@ -3,8 +3,9 @@ import ../analysis
 import ../chart/plot { Plot }
 import ../chart/series
 import ../session
+import ../warnings
 import ../wording
-import ./parts { Blocked, Heading, PulsesPerTurnField, Slider, Warning }
+import ./parts { Blocked, Heading, PulsesPerTurnField, Slider, Warnings }
 
 pub view SpeedPanel() {
   // Moving Smoothing never sets the clock offset, or drops one that was set.
@@ -58,10 +59,5 @@ view Finding() {
     "Each reading times a whole number of turns, so uneven teeth cancel out. The line breaks "
     "where the pulses were lost."
   </Heading>
-  if not (1500 <= fastest <= 16_000) {
-    <Warning>
-      "That's an unusual top speed. Check the pulses per turn, and the unit of the pulse log's "
-      "times."
-    </Warning>
-  }
+  <Warnings given={warnings.on_speed}/>
 }
