@@ -1,5 +1,5 @@
 // How many runs saw a boom is what says whether to trust it.
-import test_tabs { BrowserTab, css }
+import test_tabs { css }
 import ./helpers/drive_m { noise_overloaded, open_m }
 import ./helpers/drives { Drive, drive_d, idle, like_a_cabin, noise_text, pulse_text }
 import ./helpers/page { explained, headline, open_with, picture_words, set_offset }

@@ -24,8 +24,6 @@ pub fn around(values: [F64], headroom: F64 = 0.06) -> Axis {
 // How far along a value is, from 0 at the low end to 1 at the high end.
 pub fn Axis.share(self, value: F64) -> F64 { (value - @low) / (@high - @low) }
 
-pub fn Axis.value_at(self, share: F64) -> F64 { @low + share * (@high - @low) }
-
 // Round numbers that are 1, 2 or 5 times a power of ten apart, and no more than `most` of them.
 pub fn Axis.ticks(self, most: Int = 8) -> List<Tick> {
   least_step = (@high - @low) / F64(most - 1)

@@ -7,7 +7,6 @@ import ../pipeline/runs { Run }
 import ../pipeline/units { seconds }
 import ../session
 import ../warnings
-import ../wording
 import ./parts { Heading, RunBadge, Slider, Warnings }
 import ./run_table { RunTable }
 
