@@ -11,6 +11,7 @@ import ./pipeline/kept { Compared, KeptCurve, compare, record, widen }
 import ./pipeline/logs
 import ./pipeline/losses { count_losses }
 import ./pipeline/noise { read_noise }
+import ./pipeline/peaks { find_peaks }
 import ./pipeline/pulses
 import ./pipeline/runs { Run, assess, heard_by, rate }
 import ./pipeline/shown { ShownCurve, of_all, of_cabin, of_only_microphone, of_seat }
@@ -58,6 +59,9 @@ pub live every_seat = List.filled_by(@heard.size, column => Seat {
   points: curve_of(@heard[column]),
 })
 
+// These needn't be found again when she ticks a microphone or changes Show.
+live peaks_by_column = @every_seat.map(seat => find_peaks(seat.points, @least_prominence))
+
 // Only the ticked ones, as in all that follows.
 pub live seats = @every_seat.filter(seat => not @unticked.has(seat.column))
 
@@ -65,7 +69,7 @@ pub live cabin_bands =
   cabin.overlay(@seats.map(seat => seat.points), @accepted.map(run => run.number), @band_width)
 
 pub live shown = choose_shown()
-pub live peaks = @shown.peaks(@least_prominence)
+pub live peaks = @shown.peaks(@least_prominence, @peaks_by_column)
 
 // The kept curve, in the same bands. A kept cabin average can have none, if they're too narrow for
 // its microphones to share one.

@@ -46,9 +46,10 @@ fn averaging(seats: [Seat], take points: List<Point>) -> ShownCurve {
 pub fn ShownCurve.is_overlaid(self) -> Bool { @overlay is not none }
 
 // The most prominent comes first. An overlay has its microphones' peaks, and not their average's.
-pub fn ShownCurve.peaks(self, least: LeastProminence) -> List<Peak> {
+// `by_column` has those for every microphone.
+pub fn ShownCurve.peaks(self, least: LeastProminence, by_column: [List<Peak>]) -> List<Peak> {
   if @overlay is not some(overlay) { return find_peaks(@points, least) }
-  cabin.rank_peaks(overlay.seats.map(seat => find_peaks(seat.points, least)))
+  cabin.rank_peaks(overlay.seats.map(seat => by_column[seat.column]))
     .map(it => Peak { ..it.peak, microphone: overlay.seats[it.seat].name })
 }
 

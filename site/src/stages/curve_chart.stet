@@ -17,6 +17,7 @@ pub view CurveChart() {
   live last = analysis.charted_points.size - 1
   live frame = curve_shapes.frame_for(analysis.shown, analysis.kept_points)
   live gaps = curve_shapes.gaps(analysis.shown)
+  live has_rings = analysis.shown.has_partial_band()
 
   fn point_at(event: PointerEvent) {
     @pointed = (event.x / event.width * F64(analysis.charted_points.size)).to_int_clamped(0, @last)
@@ -91,7 +92,7 @@ pub view CurveChart() {
       }
 
       if keeping.kept is some(kept) { <Key mark="kept-curve">{kept.name()}</Key> }
-      if analysis.shown.has_partial_band() { <Key mark="partial">"Not all runs"</Key> }
+      if @has_rings { <Key mark="partial">"Not all runs"</Key> }
       if not @gaps.is_empty() { <Key mark="unknown">"No samples"</Key> }
     </Legend>
   </div>
