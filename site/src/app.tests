@@ -1,5 +1,5 @@
 import test_tabs { BrowserTab, css, open_tab }
-import ./helpers/page { go_to, headline, open_with, warnings }
+import ./helpers/page { explained, exported, go_to, headline, old_boom, open_with, warnings }
 import ./helpers/rig { choppy_pulses, open_curve, rig_noise, rig_pulses }
 import ./project { LogKind }
 
@@ -9,6 +9,30 @@ test "the page opens on the example's curve, and says that it's an example" {
   tab = open_tab("/")
   expect headline(tab) == "The cabin booms at 3,425 rpm"
   expect tab.has_text(css(".masthead"), "This is a made-up example drive.")
+}
+
+test "README.md's example runs as shown" {
+  set_time_limit(120s)
+  tab = open_tab("/")
+  expect headline(tab) == "The cabin booms at 3,425 rpm"
+  expect explained(tab).starts_with(
+    "The average of 5 runs reaches 81.0 dB there, and stands 7.1 dB above its surroundings."
+  )
+  go_to(tab, "logs")
+  expect tab.value("Noise log")
+    .starts_with("# A made-up example\ntime_s,level_dB\n0.00,57.6\n0.05,57.2\n0.10,57.5\n")
+  expect tab.value("Pulse log")
+    .starts_with("# A made-up example\npulse_time_s\n0.00001\n0.03337\n0.06667\n")
+  go_to(tab, "pulses")
+  expect headline(tab) == "17 missed pulses restored, 12 doubles removed, 1 dropout left open"
+  go_to(tab, "runs")
+  verdicts = tab.texts(css(".runs .status"))
+  expect headline(tab) == "Averaging 5 of 7 runs"
+  expect verdicts[2] == "Hesitates on the way up" and verdicts[5] == "87% faster than the median"
+  expect exported(tab, "Export CSV").contains("\n3400,3450,3425,81.03,")
+  tab.click("Keep as before")
+  tab.click("Average run 1")
+  expect old_boom(tab) == "At 3,425 rpm, where it boomed before, it's now 0.1 dB louder."
 }
 
 test "each stage says what it has found" {
