@@ -97,6 +97,64 @@ checked at run time wherever they aren't proved.
 The tests work the page, read its figures, tables, charts and exports back, and compare them with
 made-up drives whose answers can be worked out by hand.
 
+## Known limits
+
+Unless a point says otherwise, the page gives no warning of it. The first few can hide a boom or
+move it.
+
+- A sensor that gives no pulses above some speed ends each run there, so a boom at a higher speed is
+  missed. Compare the top speed in Speed with the one that you drove to.
+- A boom near the top of the runs can be missed, since their ends aren't used, and more Smoothing
+  trims more: at 1.00 s, runs to 5,500 rpm give a curve that ends at 4,650. Drive well past the
+  speed that you suspect, and use the least Smoothing that will do.
+- Loading the example sets Pulses per turn back to 2, and it stays there for your next logs, which
+  can move a boom and make a fix seem to work. Check it each time that you enter logs.
+- A sound meter that writes only whole seconds, for several samples a second, moves the boom. Have
+  it log the fractions.
+- A sensor that repeats each pulse too late to be mended can double the boom's speed. If that starts
+  during the log, the page warns of jumps, but still names the wrong speed, so mend the sensor and
+  drive again.
+- A louder run that ends before the others can make a false boom just under its end. If the boom is
+  near one run's top, untick that run and see whether it stays.
+- A peak that stands out by exactly the Least peak can be passed over. Set Least peak one step lower
+  than you need.
+- If the driver lifts off while no pulses are logged, the run can still be comparable, and Runs
+  doesn't name it. Look for breaks in the line in Speed, and untick a run that you doubt.
+- A stray pulse that comes in place of a missed one isn't noticed, and with few pulses to a turn it
+  can let a sample from a slowdown into a run. Use a sensor that gives more pulses to a turn.
+- A kept curve loses its warnings, such as that its runs may have been cut short. Deal with them
+  before you keep it, or save its picture too.
+- "In the average of 3 runs, nothing rises…" counts the accepted runs, even one that the microphone
+  missed. Show that microphone and its bands, whose Runs column has the real count.
+- With an even number of runs, the median rate is that of the slower middle one, so the quicker of
+  two runs can be left out as too fast. Tick it, or raise Rate tolerance.
+- Only the latest change to your logs can be undone, so clearing one log and then the other, or
+  pressing New drive next, loses the first for good. Changing a unit and changing it back loses your
+  offset and your choice of runs in the same way. Press Undo before you change anything else, and
+  keep your files.
+- A log whose lines end in a carriage return alone, as in "CSV (Macintosh)", is read as one line. An
+  opened file then gives no samples or pulses, and a pasted one is added to any log that's there.
+  Save it as an ordinary CSV.
+- A line of numbers above the heading can be taken for the log's first line, if it has just two
+  numbers or the log has several microphones. The log is then refused, or its real lines are
+  reported as skipped. Delete that line, or put `#` before it.
+- If one microphone's log has tabs and decimal commas, and its first level is blank, that line is
+  misread and all the others are reported as skipped. Delete that line.
+- One microphone's log isn't read if it has quoted decimal commas between commas, as in
+  `"0,025","58,5"`, and every line is reported as skipped. Save it with semicolons or tabs.
+- A row of units under the heading, such as `s,dB,dB,dB`, is taken for the microphones' names.
+  Delete it, or put `#` before it.
+- Microphones that are named "before" or "change" give a CSV that has before_db or change_db twice,
+  once a curve is kept. Rename them in the heading.
+- Large logs and a kept curve may not both outlast a reload, and the page warns of that. Chromium
+  has room for 75 runs of eight microphones, or for their cabin average, but not for both. Export
+  what you need first, or keep one microphone's curve.
+- A long caption, as with many runs, is cut off at the picture's edge, and may lose its word that
+  the gray line is made up. Check the picture before you share it. The whole caption is in the
+  file's text.
+- With Unix times, the labels on a time axis can be printed over each other. Take the starting time
+  off the times in both logs.
+
 ## The exact rules
 
 A point that begins with **Proved** is proved, up to any sentence in it that says "only tested". All
@@ -109,8 +167,11 @@ experimental model of a page, and it's only tested that the page changes nothing
 A **sample** is one level from the noise log.
 
 - Headings and lines that start with `#` are ignored. Any other line that can't be read, such as one
-  with an extra column, is skipped and reported.
-- A lone line of numbers above one microphone's heading is only a preamble, and is skipped.
+  with an extra column, is skipped and reported. That needs each line to end in a line feed, since a
+  carriage return alone doesn't end one.
+- A lone line of numbers above one microphone's heading is only a preamble, and is skipped, unless
+  it could itself be a time and a level. One above several microphones' heading isn't safe to leave
+  in.
 - A log whose time goes back isn't used.
 - Pasting several lines replaces a log.
 
@@ -329,7 +390,8 @@ whether it's comparable with the others, or why not. A run that counts in the av
   has a level. A line with the wrong number of columns is skipped and reported.
 - A cell that's empty or isn't a level costs only its microphone a sample, and Logs counts those.
   Spaces can't mark an empty cell.
-- Each column is read as it would be alone.
+- Each column is read as it would be alone, except that some logs with decimal commas are only read
+  rightly with several microphones, as the known limits say.
 - A blank or repeated name becomes "Mic 2", by position, or "Mic 2 (2)" if an earlier column is
   called that. Names are only ever text: in the CSV and the copied table, one that could run as a
   formula gets a `'` before it.
@@ -390,13 +452,13 @@ whether it's comparable with the others, or why not. A run that counts in the av
   have those of a cabin average that an older page saved.
 - If it isn't like for like, the stage and the picture warn, and name the microphones on each side,
   even if the kept curve has no boom. The gray line and change_db stay.
-- If it was kept from the example, the stage and the picture say that it's made up. No other warning
-  is kept with it.
+- If it was kept from the example, the stage and the picture say that it's made up.
 
 ### Undo
 
-- Undo is offered when a log of yours is cleared, replaced or given another unit. It lasts ten
-  seconds, or until you enter another log.
+- Undo is offered when a log of yours is cleared, replaced or given another unit. It lasts up to ten
+  seconds. It ends sooner if you enter another log, or if another such change offers its own Undo,
+  which doesn't bring back what the first one lost.
 - Typing in a log offers Undo when a keystroke drops an offset, a check, a choice of runs or a
   microphone's tick. It lasts ten seconds even if you type on, unless you replace a log. It brings
   those back, and Show too, with both logs as they were before that keystroke. It keeps your
@@ -410,8 +472,7 @@ whether it's comparable with the others, or why not. A run that counts in the av
 - All that you've entered, chosen or kept outlasts a reload, but it doesn't outlast the tab. If the
   logs are too large for the browser to store, the page says so.
 - The kept curve shares the browser's room with the logs. If they don't both fit, the one that was
-  stored first stays, and the page says which a reload would lose. Chromium has room for 75 runs of
-  eight microphones, or for their cabin average, but not for both.
+  stored first stays, and the page says which a reload would lose.
 - A log of 700,000 pulses takes two or three seconds to go through, and 75 runs of eight
   microphones, logged 50 times a second, take about one.
 
