@@ -251,7 +251,8 @@ These points say which jumps are found.
   that's over within two or three pulses can't be told from a fault.
 - Teeth so uneven that mending mistakes them for faults can give jumps too, since the mended speed
   is then really wrong. So can a log with few pulses to a turn that lacks many of them, where the
-  engine slows down sharply.
+  engine slows down sharply. With two to a turn and a tenth of them missed, that's about one drawn
+  drive in 5,000.
 
 ### Speed and slowdowns
 

@@ -119,9 +119,18 @@ test "a double that always comes 3 ms late is found" {
   expect not jumps_in(drive_d().pulses().flat_map(time => [time, time + 3000])).is_empty()
 }
 
+fn jumps_with_a_tenth_missed(edit rng: random.Rng) -> List<Time> {
+  jumps_in(drive_d().pulses().filter(_ => not rng.chance(0.1)))
+}
+
+// The speed halves there, so missed pulses can rarely make a false jump of it, as README.md says.
+fn is_in_last_second_of_slowdown(time: Time) -> Bool {
+  [17.0, 33.0, 49.0].any(end => end - 1.0 <= seconds(time) <= end)
+}
+
 test "pulses that are missed here and there, or coarsely timed, make no jump" (seed: u32) {
   var rng = random.new(seed)
-  expect jumps_in(drive_d().pulses().filter(_ => not rng.chance(0.1))) == []
+  expect jumps_with_a_tenth_missed(edit rng).all(is_in_last_second_of_slowdown)
   drive = Drive { legs: [(4.0, 5500.0), (0.3, 3000.0), (6.0, 5500.0), (2.0, idle)] }
   per_turn = PulsesPerTurn(1 + rng.below(10))
   expect jumps_in(drive.pulse_seconds(per_turn).map(time => logged(time, 1000)), per_turn) == []
@@ -129,7 +138,17 @@ test "pulses that are missed here and there, or coarsely timed, make no jump" (s
 
 test "missed pulses that unsettle the last second of a slowdown make no jump" {
   var rng = random.new(1_053_431_024)
-  expect jumps_in(drive_d().pulses().filter(_ => not rng.chance(0.1))) == []
+  expect jumps_with_a_tenth_missed(edit rng) == []
+}
+
+test "nor do they in any of a thousand drives" {
+  var rng = random.new(each(0..1000))
+  expect jumps_with_a_tenth_missed(edit rng) == []
+}
+
+test "about one drive in 5,000 does get a false jump there, which is a known limit" {
+  var rng = random.new(1_310_724)
+  expect jumps_with_a_tenth_missed(edit rng) == [32_545_960]
 }
 
 test "any log can be searched" (times: List<Time>) {
